@@ -17,11 +17,11 @@ pub fn Rgb.unpack(bits: u32) -> Rgb {
 // Returns the color as 0xrrggbb.
 pub fn Rgb.pack(self) -> u32 { (u32(@red) << 16) | (u32(@green) << 8) | u32(@blue) }
 
-Rgb is Shown {
+pub Rgb is Shown {
   fn text(self) -> Text { "#{@pack().hex(6)}" }
 }
 
-Rgb is FromText {
+pub Rgb is FromText {
   misfit = "must be a color such as #c8102e"
 
   fn read(text: Str) -> Rgb? { Rgb.parse(text) }
