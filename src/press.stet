@@ -1,0 +1,40 @@
+// What happens on the press: which screens are printed, and the color that each one leaves.
+import ./color { Rgb }
+import ./job { Ink, InkId, Percent }
+
+// How much of a spot a screen covers with ink, from 0 for none to `solid`.
+pub type Coverage = u8
+
+pub const solid: Coverage = 255
+
+// `inks` has the ink of each screen, in printing order. If there's a base, it's the first of them,
+// so it's counted wherever screens are.
+pub data Plan { inks: List<InkId>, has_base: Bool }
+
+pub fn Plan.screen_count(self) -> Size { @inks.size }
+
+pub fn Plan.is_base(self, screen: Int) -> Bool { @has_base and screen == 0 }
+
+// Predicts the color after one more screen is printed on `beneath`.
+//
+// A solid layer is a mix, by the ink's opacity, of the ink's own color and of what it lets through.
+// A tint is a mix of that and the uncovered color. Both mix sRGB values and not amounts of light,
+// which is close to how halftones look (the Yule-Nielsen model, with n near 2).
+pub inline fn print(beneath: Rgb, ink: Ink, coverage: Coverage) -> Rgb {
+  claim if coverage == 0 { result == beneath }
+  claim if coverage == solid and ink.opacity == 100 { result == ink.color }
+
+  Rgb {
+    red: print_channel(beneath.red, ink.color.red, ink.opacity, coverage),
+    green: print_channel(beneath.green, ink.color.green, ink.opacity, coverage),
+    blue: print_channel(beneath.blue, ink.color.blue, ink.opacity, coverage),
+  }
+}
+
+// The arithmetic is exact until the last line, which rounds to the nearest value.
+inline fn print_channel(beneath: u8, ink: u8, opacity: Percent, coverage: Coverage) -> u8 {
+  covered = u32(ink) * (255 * u32(opacity) + u32(100 - opacity) * u32(beneath))
+  uncovered = u32(beneath) * 25_500
+  mixed = u32(coverage) * covered + u32(solid - coverage) * uncovered
+  u8((mixed + 255 * 25_500 / 2) / (255 * 25_500))
+}
