@@ -1,0 +1,60 @@
+type Few = Int where 1 <= it <= 4
+
+fn coverages(recipes: Recipes, screens: Size) -> List<List<u8>> {
+  List.filled_by(recipes.size(), recipe => {
+    List.filled_by(screens, screen => recipes.coverage(recipe, screen))
+  })
+}
+
+// Every way to give each screen one of these coverages.
+fn combinations(levels: [u8], screens: Int) -> List<List<u8>> {
+  if screens == 0 { return [[]] }
+  combinations(levels, screens - 1).flat_map(start => levels.map(level => start + [level]))
+}
+
+test "the recipes are every combination within the limit on overprints, once each" {
+  (screens, has_base, overprints) = (each(1..=5), each(false, true), each(1..=3))
+  detail = Detail { tints: 3, overprints }
+  expected = combinations([0, 85, 170, 255], screens).filter(recipe => {
+    recipe[Int(has_base)..].count(coverage => coverage > 0) <= overprints
+  })
+
+  expect coverages(Recipes.new(screens, has_base, detail), screens).sorted() == expected
+  expect count(screens, has_base, detail) == expected.size
+}
+
+test "with no screens there's only the bare shirt" {
+  expect Recipes.new(0, false, Detail { tints: 10, overprints: 3 }).size() == 1
+}
+
+test "the steps are evenly spaced, up to solid" {
+  made = coverages(Recipes.new(1, false, Detail { tints: 10, overprints: 3 }), 1).flatten()
+  expect made.sorted() == [0, 26, 51, 77, 102, 128, 153, 179, 204, 230, 255]
+}
+
+test "recipes with fewer layers come first" (screens: Few, has_base: Bool, overprints: Few) {
+  made = coverages(Recipes.new(screens, has_base, Detail { tints: 2, overprints }), screens)
+  expect made.map(recipe => recipe.count(coverage => coverage > 0)).is_sorted()
+}
+
+test "counting stops at the limit" {
+  expect count(3, false, Detail { tints: 255, overprints: 3 }) == max_recipes
+  expect count(4, false, Detail { tints: 255, overprints: 3 }) is none
+  expect count(1_000_000, true, Detail { tints: 255, overprints: Int.max_value() }) is none
+}
+
+test "a recipe's color comes from printing its screens in order" (
+  stock: [Ink; 3],
+  shirt: Rgb,
+  has_base: Bool,
+) {
+  plan = Plan { inks: [2, 0, 1], has_base }
+  recipes = Recipes.new(3, has_base, Detail { tints: 2, overprints: 2 })
+  expected = coverages(recipes, 3).map(recipe => {
+    var printed = shirt
+    for screen, id in plan.inks { printed = press.print(printed, stock[id], recipe[screen]) }
+    printed
+  })
+
+  expect recipes.colors(plan, stock, shirt) == expected
+}
