@@ -8,6 +8,7 @@
 // The first term is the same for every recipe. The rest, the recipe's *score*, needs only four
 // numbers, its *bias* and its *pull* on each axis. So a comparison takes three multiplications
 // however many shirts there are, and it's still exact.
+import masks
 import ./color { Coordinate, Lab, max_coordinate }
 import ./job { max_shirts }
 
@@ -35,6 +36,9 @@ pub type Block = [[Coordinate; lanes]; 3]
 
 // The nearest recipe for each lane, and its squared distances on all the shirts added together.
 pub data Matches { recipe: [u32; lanes], distance: [i32; lanes] }
+
+// The colors that are within `radius` of `center` on each axis.
+pub data Region { center: Lab, radius: Lab }
 
 // Starts with no shirts. Each is then added by `add_shirt`.
 pub fn Candidates.new(recipes: Size) -> Candidates {
@@ -88,4 +92,79 @@ pub simd fn Candidates.nearest(self, block: Block) -> Matches {
   }
 
   Matches { recipe: winner, distance: best }
+}
+
+// Copies to `kept` the candidates that might be nearest to some color in the region.
+//
+// The leader is the nearest one at the center. A score is linear in the artwork color, so a rival
+// can gain at most the difference in their pulls times the radius, on each axis. One that's still
+// behind after that loses everywhere in the region, and leaving it out changes no answer.
+pub simd fn Candidates.narrow(self, region: Region, edit kept: Candidates) {
+  require @size() > 0
+
+  (l, a, b) = (region.center[0], region.center[1], region.center[2])
+  var best = i32.max_value()
+  for i in 0..@size() { best = min(best, @score(i, l, a, b)) }
+
+  var leader = 0
+  for i in 0..@size() {
+    if @score(i, l, a, b) == best {
+      leader = i
+      break
+    }
+  }
+
+  rule = Contest {
+    region,
+    best,
+    recipe: @recipe[leader],
+    pull: [@pull_l[leader], @pull_a[leader], @pull_b[leader]],
+  }
+
+  kept.clear(@shirts)
+  var at: Size = 0
+  while at + 32 <= @size() {
+    var rivals = u64(masks.bitmask_x32(k => @might_win(at + k, rule)))
+    while rivals != 0 {
+      kept.push(self, at + masks.first_set_bit(rivals))
+      rivals = masks.clear_first_set_bit(rivals)
+    }
+
+    at += 32
+  }
+
+  for i in at..@size() {
+    if @might_win(i, rule) { kept.push(self, i) }
+  }
+}
+
+// A region, with its leader's score at the center, recipe and pull.
+data Contest { region: Region, best: i32, recipe: u32, pull: [Pull; 3] }
+
+inline fn Candidates.might_win(self, i: Int, contest: Contest) -> Bool {
+  Region { center, radius } = contest.region
+  behind = @score(i, center[0], center[1], center[2]) - contest.best
+  gain = i32((@pull_l[i] - contest.pull[0]).abs()) * i32(radius[0])
+    + i32((@pull_a[i] - contest.pull[1]).abs()) * i32(radius[1])
+    + i32((@pull_b[i] - contest.pull[2]).abs()) * i32(radius[2])
+
+  // A later recipe has to beat the leader, but a tie is enough for an earlier one.
+  behind + i32(@recipe[i] > contest.recipe) <= gain
+}
+
+fn Candidates.clear(edit self, shirts: Size) {
+  @shirts = shirts
+  @recipe.clear()
+  @bias.clear()
+  @pull_l.clear()
+  @pull_a.clear()
+  @pull_b.clear()
+}
+
+inline fn Candidates.push(edit self, from: Candidates, i: Int) {
+  @recipe.push(from.recipe[i])
+  @bias.push(from.bias[i])
+  @pull_l.push(from.pull_l[i])
+  @pull_a.push(from.pull_a[i])
+  @pull_b.push(from.pull_b[i])
 }

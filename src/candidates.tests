@@ -1,14 +1,8 @@
 import random
-import ./plain { Spread, random_colors }
+import ./plain { Spread, candidates_of, random_colors }
 
 type Shirts = Int where 1 <= it <= max_shirts
 type Count = Int where 1 <= it <= 100
-
-fn candidates_of(predicted: [List<Lab>]) -> Candidates {
-  var all = Candidates.new(predicted[0].size)
-  for shirt in predicted { all.add_shirt(shirt) }
-  all
-}
 
 fn expect_plain_answers(targets: [Lab], predicted: [List<Lab>]) {
   var block: Block = [[0; lanes]; 3]
@@ -37,4 +31,22 @@ test "the largest distance on the most shirts fits in a lane" {
   corner: Lab = [max_coordinate; 3]
   opposite: Lab = [-max_coordinate; 3]
   expect_plain_answers([corner, opposite], List.filled(max_shirts, [each(corner, opposite)]))
+}
+
+test "narrowing keeps the recipes that could win, and the first of two that are equal" {
+  all = candidates_of([[[900, 0, 0], [100, 0, 0], [100, 0, 0], [130, 0, 0], [100, 200, 0]]])
+  var kept = Candidates.new(0)
+  all.narrow(Region { center: [100, 0, 0], radius: [20, 20, 20] }, edit kept)
+  expect kept.recipe == [1, 3]
+}
+
+test "narrowing opposite corners on the most shirts fits in a lane" {
+  corners: List<Lab> = [[max_coordinate; 3], [-max_coordinate; 3]]
+  leader = each(0, 1)
+  region = Region { center: corners[leader], radius: [max_coordinate; 3] }
+  var kept = Candidates.new(0)
+  candidates_of(List.filled(max_shirts, corners.repeat(20))).narrow(region, edit kept)
+
+  // The region just reaches the point where the corners tie, and recipe 0 wins there.
+  expect kept.recipe == if leader == 0 { [0] } else { [0, 1] }
 }

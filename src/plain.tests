@@ -1,5 +1,6 @@
 // The slow and obvious comparison that the fast code is tested against, and inputs for both.
 import random
+import ./candidates { Candidates }
 import ./color { Coordinate, Lab, max_coordinate }
 
 // Returns the first recipe that's nearest to `target`, and its distance. `predicted` has a list
@@ -32,4 +33,10 @@ pub fn random_colors(edit rng: random.Rng, count: Size, spread: Spread) -> List<
 
     lab
   })
+}
+
+pub fn candidates_of(predicted: [List<Lab>]) -> Candidates {
+  var all = Candidates.new(predicted[0].size)
+  for shirt in predicted { all.add_shirt(shirt) }
+  all
 }
