@@ -1,0 +1,17 @@
+import ./picture { Picture, Pixel, Resolution }
+
+fn opaque(canvas: Canvas, colors: [Rgb]) -> Picture {
+  Picture { canvas, pixels: colors.map(color => Pixel { color, alpha: 255 }) }
+}
+
+test "a gray picture reads back, with its resolution" (levels: [u8; 12], resolution: Resolution?) {
+  width = each(1, 3, 12)
+  canvas = Canvas { width, height: 12 / width, resolution }
+  grays = levels.map(level => Rgb { red: level, green: level, blue: level })
+  expect png_read.decode(encode_gray(canvas, levels)) == opaque(canvas, grays)
+}
+
+test "a color picture reads back" (colors: [Rgb; 6]) {
+  canvas = Canvas { width: 3, height: 2 }
+  expect png_read.decode(encode_colors(canvas, colors)) == opaque(canvas, colors)
+}
