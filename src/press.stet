@@ -15,6 +15,11 @@ pub fn Plan.screen_count(self) -> Size { @inks.size }
 
 pub fn Plan.is_base(self, screen: Int) -> Bool { @has_base and screen == 0 }
 
+// An exact color is a solid print of its own ink, on a solid base if there's one.
+pub fn Plan.exact_coverage(self, screen: Int, assigned: InkId) -> Coverage {
+  if @is_base(screen) or @inks[screen] == assigned { solid } else { 0 }
+}
+
 // Predicts the color after one more screen is printed on `beneath`.
 //
 // A solid layer is a mix, by the ink's opacity, of the ink's own color and of what it lets through.

@@ -1,0 +1,88 @@
+// One artwork on one job's shirts: says how well a plan would print it, and with which recipes.
+import ./candidates { Candidates }
+import ./color { Rgb }
+import ./job { Exact, Job }
+import ./palette { Palette }
+import ./picture { Pixel }
+import ./press { Plan }
+import ./recipes { Recipes }
+import ./targets { Target, Targets }
+
+// The squared distance between the artwork and its print, added up over every shirt and every
+// pixel, with each pixel weighted by its alpha.
+pub type Mismatch = i128
+
+// `targets` has the palette's colors in the same order. The exact ones have no weight there, since
+// they don't get their nearest recipe.
+pub type Design {
+  pub readonly job: Job,
+  pub readonly palette: Palette,
+  targets: Targets,
+  exact_weights: List<Size>,
+}
+
+// A mistyped exact color would otherwise leave the real one free to be printed in any ink.
+pub data NotInArtwork { color: Rgb }
+
+NotInArtwork is Shown {
+  fn text(self) -> LogLine {
+    "{@color} is marked as exact, but the artwork doesn't have it"
+  }
+}
+
+pub fn Design.new(take job: Job, pixels: [Pixel]) -> Design {
+  palette = Palette.of(pixels)
+  var wanted = List.filled_by(palette.colors.size, i => {
+    Target { lab: palette.colors[i].lab(), weight: palette.weights[i] }
+  })
+
+  var exact_weights = List<Size>()
+  for exact in job.exact {
+    position = palette.find(exact.color) else fail NotInArtwork { color: exact.color }
+    exact_weights.push(replace(edit wanted[position].weight, 0))
+  }
+
+  Design { job, palette, targets: Targets.new(wanted), exact_weights }
+}
+
+// `recipes` are those for the plan's shape, here and below.
+pub fn Design.mismatch(self, plan: Plan, recipes: Recipes) -> Mismatch {
+  var total = @targets.total_distance(@candidates(plan, recipes))
+  for i, exact in @job.exact {
+    total += i128(@exact_weights[i]) * @exact_distance(plan, exact)
+  }
+
+  total
+}
+
+// Returns the recipe for each color of the palette.
+pub fn Design.nearest_recipes(self, plan: Plan, recipes: Recipes) -> List<u32> {
+  @targets.nearest_recipes(@candidates(plan, recipes))
+}
+
+// Returns the root mean square of the color differences that a mismatch adds up, in ΔE.
+pub fn Design.delta_e(self, mismatch: Mismatch) -> F64 {
+  if @palette.colors.is_empty() { return 0.0 }
+  mean = F64(mismatch) / F64(@palette.weights.sum()) / F64(@job.shirts.size)
+  mean.sqrt() / F64(color.units_per_delta_e)
+}
+
+fn Design.candidates(self, plan: Plan, recipes: Recipes) -> Candidates {
+  var all = Candidates.new(recipes.size())
+  for shirt in @job.shirts {
+    all.add_shirt(recipes.colors(plan, @job.inks, shirt.color).map(printed => printed.lab()))
+  }
+
+  all
+}
+
+fn Design.exact_distance(self, plan: Plan, exact: Exact) -> Int {
+  @job.shirts.sum(shirt => {
+    var printed = shirt.color
+    for screen, ink in plan.inks {
+      printed = press.print(printed, @job.inks[ink], plan.exact_coverage(screen, exact.ink))
+    }
+
+    color.distance(exact.color.lab(), printed.lab())
+  })
+}

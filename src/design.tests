@@ -1,0 +1,63 @@
+import ./recipes { Detail }
+import ./studio { cyan, job_on, pixel, red, white, yellow }
+
+const detail = Detail { tints: 2, overprints: 2 }
+
+fn mismatch_of(design: Design, plan: Plan) -> Mismatch {
+  design.mismatch(plan, Recipes.new(plan.screen_count(), plan.has_base, detail))
+}
+
+test "an overprint or a tint can match a color that no ink has" {
+  design = Design.new(job_on([0xffffff]), [pixel(0x00ff00), pixel(0xffff7f)])
+  expect mismatch_of(design, Plan { inks: [cyan, yellow], has_base: false }) == 0
+  expect mismatch_of(design, Plan { inks: [yellow], has_base: false }) > 0
+}
+
+test "on a dark shirt, a transparent ink needs white under it, and not over it" {
+  design = Design.new(job_on([0x000000, 0xffffff]), [pixel(0xffff00)])
+  expect mismatch_of(design, Plan { inks: [white, yellow], has_base: true }) == 0
+  expect mismatch_of(design, Plan { inks: [yellow, white], has_base: false }) > 0
+}
+
+test "an exact color is judged in its own ink, even if another is nearer" {
+  design = Design.new(job_on([0xffffff], [(0xffff00, red)]), [pixel(0xffff00)])
+  expect mismatch_of(design, Plan { inks: [red, yellow], has_base: false })
+    == 255 * color.distance(Rgb.unpack(0xffff00).lab(), Rgb.unpack(0xff0000).lab())
+}
+
+test "an exact color has to be visible in the artwork" {
+  expect Design.new(job_on([0], [(0xff0000, red)]), [
+    pixel(0xff0001),
+    pixel(0xff0000, 0),
+  ]) fails NotInArtwork { .. }
+}
+
+test "white on a bare black shirt is off by 100, and nothing is off by 0" {
+  design = Design.new(job_on([0, 0]), [pixel(0xffffff), pixel(0xffffff, 9), pixel(0xff0000, 0)])
+  expect design.delta_e(mismatch_of(design, Plan { inks: [], has_base: false })) == 100.0
+  expect Design.new(job_on([0]), [pixel(0xff0000, 0)]).delta_e(0) == 0.0
+}
+
+test "the mismatch is that of trying every coverage on every pixel" (seed: Int, has_base: Bool) {
+  (given, pixels) = studio.random_job(seed)
+  inks: List<Size> = [given.inks.size - 1, 0]
+  var expected: i128 = 0
+  for wanted in pixels {
+    var best = Int.max_value()
+    for first in [u8(0), 128, 255] {
+      for second in [u8(0), 128, 255] {
+        distance = given.shirts.sum(shirt => {
+          under = press.print(shirt.color, given.inks[inks[0]], first)
+          color.distance(wanted.color.lab(), press.print(under, given.inks[inks[1]], second).lab())
+        })
+
+        best = min(best, distance)
+      }
+    }
+
+    expected += best * wanted.alpha
+  }
+
+  design = Design.new(Job { ..given, exact: [] }, pixels)
+  expect mismatch_of(design, Plan { inks, has_base }) == expected
+}

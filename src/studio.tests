@@ -1,0 +1,54 @@
+// A small studio's stock, and jobs and artwork for tests.
+import random
+import ./color { Rgb }
+import ./job { Exact, Ink, Job, Shirt }
+import ./picture { Pixel }
+
+pub const white = 0
+pub const black = 1
+pub const red = 2
+pub const yellow = 3
+pub const cyan = 4
+
+const stock: List<Ink> = [
+  Ink { name: "white", color: Rgb.unpack(0xffffff), opacity: 100 },
+  Ink { name: "black", color: Rgb.unpack(0x000000), opacity: 100 },
+  Ink { name: "red", color: Rgb.unpack(0xff0000), opacity: 50 },
+  Ink { name: "yellow", color: Rgb.unpack(0xffff00), opacity: 0 },
+  Ink { name: "cyan", color: Rgb.unpack(0x00ffff), opacity: 0 },
+]
+
+pub fn job_on(shirts: [u32], exact: [(u32, Size)] = []) -> Job {
+  Job {
+    shirts: shirts.map(bits => Shirt { name: "{bits}", color: Rgb.unpack(bits) }),
+    inks: stock,
+    base: white,
+    exact: exact.map(((bits, ink)) => Exact { color: Rgb.unpack(bits), ink }),
+  }
+}
+
+pub fn pixel(bits: u32, alpha: u8 = 255) -> Pixel { Pixel { color: Rgb.unpack(bits), alpha } }
+
+fn random_color(edit rng: random.Rng) -> Rgb { Rgb.unpack(u32(rng.below(1 << 24))) }
+
+// Returns a job with up to 3 shirts, 4 inks and 2 exact colors, and 40 pixels of artwork for it.
+// Some pixels share their colors, and after the first two, some are partly or fully transparent.
+pub fn random_job(seed: Int) -> (Job, List<Pixel>) {
+  var rng = random.new(seed)
+  shirts =
+    List.filled_by(1 + rng.below(3), i => Shirt { name: "{i}", color: random_color(edit rng) })
+  inks = List.filled_by(1 + rng.below(4), i => {
+    Ink { name: "{i}", color: random_color(edit rng), opacity: rng.below(5) * 25 }
+  })
+
+  colors = List.filled_by(24, i => Rgb { ..random_color(edit rng), blue: u8(10 * i) })
+  pixels = List.filled_by(40, i => {
+    if i < 2 { return Pixel { color: colors[i], alpha: 255 } }
+    alpha = [0, 255, 255, rng.below(256)][rng.below(4)]
+    Pixel { color: colors[rng.below(if i < 8 { 2 } else { colors.size })], alpha: u8(alpha) }
+  })
+
+  exact = List.filled_by(rng.below(3), i => Exact { color: colors[i], ink: rng.below(inks.size) })
+  base: Size? = if rng.chance(0.7) { rng.below(inks.size) } else { none }
+  (Job { shirts, inks, base, exact }, pixels)
+}
