@@ -1,0 +1,67 @@
+// The plans that a search starts from, and the small changes that it tries. None of them loses an
+// exact color's ink, or uses an ink twice above the base.
+import ./job { InkId, Job }
+import ./press { Plan }
+
+pub fn prints_exact_inks(plan: Plan, job: Job) -> Bool {
+  job.exact.all(exact => plan.inks.has(exact.ink))
+}
+
+// Returns the smallest plan on this base that has the inks of the exact colors.
+pub fn smallest(job: Job, base: InkId?) -> Plan {
+  claim prints_exact_inks(result, job)
+
+  var inks: List<InkId> = if base is some(ink) { [ink] } else { [] }
+  for exact in job.exact { inks.push_unique(exact.ink) }
+  Plan { inks, has_base: base is not none }
+}
+
+// The base's ink counts as unused, since it can go on a second screen for highlights.
+fn unused_inks(plan: Plan, job: Job) -> List<InkId> {
+  above_base = plan.inks[Int(plan.has_base)..]
+  List<InkId>.filled_by(job.inks.size, id => id).filter(id => not above_base.has(id))
+}
+
+fn with_screen(plan: Plan, screen: Int, ink: InkId) -> Plan {
+  var inks = copy plan.inks
+  inks.insert(screen, ink)
+  Plan { ..plan, inks }
+}
+
+fn without_screen(plan: Plan, screen: Int) -> Plan {
+  var inks = copy plan.inks
+  _ = inks.remove(screen)
+  Plan { inks, has_base: plan.has_base and screen != 0 }
+}
+
+// Each unused ink, at each place in the order.
+pub fn additions(plan: Plan, job: Job) -> List<Plan> {
+  var plans = List<Plan>()
+  for ink in unused_inks(plan, job) {
+    for screen in reverse Int(plan.has_base)..=plan.screen_count() {
+      plans.push(with_screen(plan, screen, ink))
+    }
+  }
+
+  plans
+}
+
+// One screen with each other ink on it, and at each other place in the order. The base stays.
+pub fn changes(plan: Plan, screen: Int, job: Job) -> List<Plan> {
+  var plans = List<Plan>()
+  if plan.is_base(screen) { return plans }
+
+  rest = without_screen(plan, screen)
+  for ink in unused_inks(plan, job) { plans.push(with_screen(rest, screen, ink)) }
+  for place in Int(plan.has_base)..plan.screen_count() {
+    if place != screen { plans.push(with_screen(rest, place, plan.inks[screen])) }
+  }
+
+  plans.filter(changed => prints_exact_inks(changed, job))
+}
+
+// The plan without each of its screens in turn.
+pub fn removals(plan: Plan, job: Job) -> List<Plan> {
+  plans = List.filled_by(plan.screen_count(), screen => without_screen(plan, screen))
+  plans.filter(smaller => prints_exact_inks(smaller, job))
+}
