@@ -31,13 +31,13 @@ pub fn pixel(bits: u32, alpha: u8 = 255) -> Pixel { Pixel { color: Rgb.unpack(bi
 
 fn random_color(edit rng: random.Rng) -> Rgb { Rgb.unpack(u32(rng.below(1 << 24))) }
 
-// Returns a job with up to 3 shirts, 4 inks and 2 exact colors, and 40 pixels of artwork for it.
+// Returns a job with up to 3 shirts and 2 exact colors, and 40 pixels of artwork for it.
 // Some pixels share their colors, and after the first two, some are partly or fully transparent.
-pub fn random_job(seed: Int) -> (Job, List<Pixel>) {
+pub fn random_job(seed: Int, max_inks: Int = 4) -> (Job, List<Pixel>) {
   var rng = random.new(seed)
   shirts =
     List.filled_by(1 + rng.below(3), i => Shirt { name: "{i}", color: random_color(edit rng) })
-  inks = List.filled_by(1 + rng.below(4), i => {
+  inks = List.filled_by(1 + rng.below(max_inks), i => {
     Ink { name: "{i}", color: random_color(edit rng), opacity: rng.below(5) * 25 }
   })
 

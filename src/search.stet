@@ -1,0 +1,154 @@
+// Chooses the inks and their order. It adds one screen at a time, and after each it changes inks
+// and reorders screens until no single change helps.
+import parallel
+import ./design { Design, Mismatch }
+import ./moves
+import ./press { Plan }
+import ./recipes { Detail, Recipes }
+
+pub data Choice { plan: Plan, mismatch: Mismatch }
+
+// `fewer` has the best choices with fewer screens, smallest first. `with_one_more` is the same as
+// `best` if another screen wouldn't help.
+pub data Findings { fewer: List<Choice>, best: Choice, with_one_more: Choice }
+
+pub type Refusal = too_few_screens(needed: Int) | too_many_recipes
+
+Refusal is Shown {
+  fn text(self) -> LogLine {
+    match self {
+      :too_few_screens(needed) => "the inks of the exact colors need {needed} screens"
+      :too_many_recipes => "there are too many mixtures to compare: lower --tints or --overprints"
+    }
+  }
+}
+
+pub fn search(design: Design, screens: Size, detail: Detail) -> Findings {
+  job = design.job
+  needed = moves.smallest(job, none).screen_count()
+  if screens < needed { fail Refusal.too_few_screens(needed) }
+
+  has_base = job.base is not none
+  stocked = job.inks.size + Int(has_base)
+  if recipes.count(min(screens + 1, stocked), has_base, detail) is none {
+    fail Refusal.too_many_recipes
+  }
+
+  // Nothing below depends on `screens`, apart from where it stops. That's why the plan that's
+  // quoted for one more screen is the one that a run with that screen finds.
+  judge = Judge { design, detail }
+  var progress = judge.start(), fewer = List<Choice>()
+  for allowed in needed..min(screens, stocked) {
+    earlier = progress.best
+    progress = judge.add_screen(progress, allowed + 1)
+    if progress.best != earlier { fewer.push(earlier) }
+  }
+
+  Findings {
+    fewer,
+    best: progress.best,
+    with_one_more: judge.add_screen(progress, min(screens, stocked) + 1).best,
+  }
+}
+
+type Judge { design: read Design, detail: Detail }
+
+// A base seldom pays until there are inks to put on it, and then it changes which inks are best. So
+// a plan with a base and one without grow side by side.
+data Progress { without_base: Choice, with_base: Choice?, best: Choice }
+
+fn Judge.start(self) -> Progress {
+  without_base = @improve(@judge(moves.smallest(@design.job, none)))
+  with_base = @start_on_base(without_base.plan.screen_count())
+  Progress { without_base, with_base, best: @best_of(without_base, with_base) }
+}
+
+fn Judge.start_on_base(self, allowed: Int) -> Choice? {
+  plan = moves.smallest(@design.job, try @design.job.base)
+  if plan.screen_count() <= allowed { @improve(@judge(plan)) } else { none }
+}
+
+// `allowed` is the number of screens with the new one.
+fn Judge.add_screen(self, progress: Progress, allowed: Int) -> Progress {
+  if progress.best.mismatch == 0 { return progress }
+
+  without_base = @grow(progress.without_base)
+  with_base = if progress.with_base is some(smaller) {
+    @grow(smaller)
+  } else {
+    @start_on_base(allowed)
+  }
+
+  found = @best_of(without_base, with_base)
+  best = if found.mismatch < progress.best.mismatch { found } else { progress.best }
+  Progress { without_base, with_base, best }
+}
+
+// The base wins a tie, as it does with the same white printed first but not called a base.
+fn Judge.best_of(self, without_base: Choice, with_base: Choice?) -> Choice {
+  if with_base is some(based) and based.mismatch <= without_base.mismatch { return @trim(based) }
+  @trim(without_base)
+}
+
+fn Judge.grow(self, choice: Choice) -> Choice {
+  @improve(@pick(moves.additions(choice.plan, @design.job)) else return choice)
+}
+
+fn Judge.improve(self, take start: Choice) -> Choice {
+  var current = start
+  loop {
+    current = @settle(current)
+    replaced = @replace_weakest(current.plan) else return current
+    if replaced.mismatch >= current.mismatch { return current }
+    current = replaced
+  }
+}
+
+// A new ink may only help at another place in the order. That's too many plans to try for every
+// screen, so this tries them for the one that would be missed least.
+fn Judge.replace_weakest(self, plan: Plan) -> Choice? {
+  smaller = moves.removals(plan, @design.job).filter(rest => rest.has_base == plan.has_base)
+  @pick(moves.additions((try @pick(smaller)).plan, @design.job))
+}
+
+// Goes round the screens, making the best change to each, until a whole round changes nothing.
+fn Judge.settle(self, take start: Choice) -> Choice {
+  var current = start, screen = 0, unchanged = 0
+  while unchanged < current.plan.screen_count() {
+    changed = @pick(moves.changes(current.plan, screen, @design.job))
+    if changed is some(better) and better.mismatch < current.mismatch {
+      current = better
+      unchanged = 0
+    } else {
+      unchanged += 1
+    }
+
+    screen = (screen + 1) % current.plan.screen_count()
+  }
+
+  current
+}
+
+// Takes out any screens that do nothing for the print.
+fn Judge.trim(self, take start: Choice) -> Choice {
+  var current = start
+  loop {
+    smaller = parallel.map(moves.removals(current.plan, @design.job), plan => @judge(plan))
+    current = smaller.first_where(choice => choice.mismatch <= current.mismatch) else return current
+  }
+}
+
+// Returns the first of the best plans, which all have to have the same shape.
+fn Judge.pick(self, plans: [Plan]) -> Choice? {
+  all = @recipes_for(try plans.first())
+  choices = parallel.map(plans, plan => Choice { plan, mismatch: @design.mismatch(plan, all) })
+  choices.min_by(choice => choice.mismatch)
+}
+
+fn Judge.judge(self, plan: Plan) -> Choice {
+  Choice { plan, mismatch: @design.mismatch(plan, @recipes_for(plan)) }
+}
+
+fn Judge.recipes_for(self, plan: Plan) -> Recipes {
+  Recipes.new(plan.screen_count(), plan.has_base, @detail)
+}

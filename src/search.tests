@@ -1,0 +1,89 @@
+import ./studio { black, cyan, job_on, pixel, red, white, yellow }
+
+const coarse = Detail { tints: 2, overprints: 2 }
+
+type Screens = Int where 2 <= it <= 4
+
+fn find(shirt: u32, artwork: [u32], screens: Size, exact: [(u32, Size)] = []) -> Findings {
+  search(Design.new(job_on([shirt], exact), artwork.map(bits => pixel(bits))), screens, coarse)
+}
+
+test "two inks and their overprint print three colors, and a third screen buys nothing" {
+  found = find(0xffffff, [0xffff00, 0x00ffff, 0x00ff00], each(2, 3, 1 << 56))
+  expect found.best.plan.inks.sorted() == [yellow, cyan] and found.best.mismatch == 0
+  expect found.with_one_more == found.best
+}
+
+test "a dark shirt gets a base, which takes one of the screens" {
+  found = find(0x000000, [0xffff00, 0x00ffff], 2)
+  expect found.best.plan.has_base and found.best.plan.inks.size == 2 and found.best.mismatch > 0
+  expect found.with_one_more.plan.inks.sorted() == [white, yellow, cyan]
+  expect found.with_one_more.mismatch == 0
+}
+
+test "artwork in the shirt's own color needs no screens" {
+  expect find(0x000000, [0x000000], 3).best.plan.inks.is_empty()
+}
+
+test "an exact color's ink takes a screen that another ink would use better" {
+  found = find(0xffffff, [0x000000, 0x000000, 0xfefefe], 1, [(0xfefefe, cyan)])
+  expect found.best.plan.inks == [cyan]
+  expect found.with_one_more.plan.inks.has(black)
+}
+
+test "the base can be the screen of an exact white" {
+  found = find(0x000000, [0xffffff, 0xff0000], 2, [(0xff0000, red), (0xffffff, white)])
+  expect found.best == Choice { plan: Plan { inks: [white, red], has_base: true }, mismatch: 0 }
+}
+
+test "more exact inks than screens are refused, and so are too many recipes" {
+  expect find(0, [1, 2], 1, [(1, red), (2, cyan)]) fails Refusal.too_few_screens(2)
+  design = Design.new(job_on([0]), [pixel(1)])
+  expect search(design, 3, Detail { tints: 255, overprints: 3 }) fails Refusal.too_many_recipes
+}
+
+test "a plan fits, has its exact inks, and delivers what was quoted" (seed: Int, screens: Screens) {
+  (given, pixels) = studio.random_job(seed)
+  design = Design.new(given, pixels)
+  found = search(design, screens, coarse)
+  expect found.best.plan.inks.size <= screens
+  expect given.exact.all(exact => found.best.plan.inks.has(exact.ink))
+  expect found.with_one_more.mismatch <= found.best.mismatch
+  expect found.with_one_more == search(design, screens + 1, coarse).best
+}
+
+// Every plan that adds up to `more` inks at the end of this one.
+fn every_plan(start: Plan, ink_count: Int, more: Int) -> List<Plan> {
+  var plans: List<Plan> = [start]
+  if more == 0 { return plans }
+  for ink in 0..ink_count {
+    if start.inks[Int(start.has_base)..].has(ink) { continue }
+    plans.append(every_plan(Plan { ..start, inks: start.inks + [ink] }, ink_count, more - 1))
+  }
+
+  plans
+}
+
+// The search is local, so it can miss. This records how seldom it does, and by how little.
+test "it finds the best of all plans for 296 of 300 small jobs, and is within 3% for the rest" {
+  set_time_limit(120s)
+  var misses = 0, worst = 0.0
+  for seed in 0..300 {
+    (given, pixels) = studio.random_job(seed, max_inks: 9)
+    (design, screens) = (Design.new(given, pixels), 2 + seed % 3)
+    var plans = every_plan(Plan { inks: [], has_base: false }, given.inks.size, screens)
+    if given.base is some(base) {
+      plans.append(every_plan(Plan { inks: [base], has_base: true }, given.inks.size, screens - 1))
+    }
+
+    judge = Judge { design, detail: coarse }
+    allowed = plans.filter(plan => given.exact.all(exact => plan.inks.has(exact.ink)))
+    least = allowed.map(plan => judge.judge(plan).mismatch).min() else panic("some plan fits")
+    found = search(design, screens, coarse).best.mismatch
+    expect found >= least
+    misses += Int(found > least)
+    worst = max(worst, design.delta_e(found) / design.delta_e(least))
+  }
+
+  expect misses <= 4 and worst < 1.03
+}
