@@ -1,0 +1,35 @@
+import ./design { Design }
+import ./picture { Pixel }
+import ./recipes { Detail }
+import ./search
+import ./studio
+
+test "the screens are printed in order, and the shirt shows where they're blank" {
+  white = Ink { name: "white", color: Rgb.unpack(0xffffff), opacity: 100 }
+  yellow = Ink { name: "yellow", color: Rgb.unpack(0xffff00), opacity: 0 }
+  screens = [
+    Screen { ink: white, mask: [0, 255, 255, 0] },
+    Screen { ink: yellow, mask: [0, 0, 255, 255] },
+  ]
+  expect render(Rgb.unpack(0x102030), screens, 4).map(shown => shown.pack())
+    == [0x102030, 0xffffff, 0xffff00, 0x102000]
+}
+
+test "a plan's masks print with exactly the mismatch that the search reported" (seed: Int) {
+  (given, drawn) = studio.random_job(seed)
+  pixels = drawn.map(pixel => Pixel { ..pixel, alpha: 255 })
+  (design, detail) = (Design.new(given, pixels), Detail { tints: 3, overprints: 2 })
+  best = search.search(design, 3, detail).best
+  masks = separation.separate(design, pixels, best.plan, detail)
+  screens =
+    List.filled_by(masks.size, i => Screen { ink: given.inks[best.plan.inks[i]], mask: masks[i] })
+
+  var total = 0
+  for shirt in given.shirts {
+    for i, shown in render(shirt.color, screens, pixels.size) {
+      total += 255 * color.distance(pixels[i].color.lab(), shown.lab())
+    }
+  }
+
+  expect total == best.mismatch
+}
