@@ -1,0 +1,78 @@
+// What the studio reads: the screens to prepare, and what each number of screens would buy.
+import unicode
+import ./design { Design }
+import ./job { Job }
+import ./names
+import ./press { Plan }
+import ./search { Choice, Findings }
+
+pub fn text(design: Design, findings: Findings, screens: Size) -> Text {
+  [
+    screen_list(design.job, findings.best.plan, screens),
+    preview_list(design.job),
+    comparison(design, findings),
+    one_more_screen(design, findings),
+  ].join("\n")
+}
+
+fn ink_label(job: Job, plan: Plan, screen: Int) -> Text {
+  name = job.inks[plan.inks[screen]].name
+  if plan.is_base(screen) { "{name} (base)" } else { name }
+}
+
+fn screen_list(job: Job, plan: Plan, screens: Size) -> Text {
+  rows = List.filled_by(plan.screen_count(), screen => {
+    row: List<Text> = [
+      "",
+      "{screen + 1}",
+      ink_label(job, plan, screen),
+      names.mask(job, plan, screen),
+    ]
+    exact = job.exact.filter(entry => entry.ink == plan.inks[screen]).map(entry => "{entry.color}")
+    if exact.is_empty() { row } else { row + ["exact: {exact.join(" ")}"] }
+  })
+
+  "Screens in printing order, using {plan.screen_count()} of {screens}:\n"
+    + unicode.format_table(rows, [:left, :right])
+}
+
+fn preview_list(job: Job) -> Text {
+  rows: List<List<Text>> =
+    List.filled_by(job.shirts.size, i => { ["", job.shirts[i].name, names.preview(job, i)] })
+
+  "Previews:\n" + unicode.format_table(rows, [])
+}
+
+fn comparison(design: Design, findings: Findings) -> Text {
+  var rows: List<List<Text>> = [["", "screens", "ΔE", "inks"]]
+  for choice in findings.fewer { rows.push(comparison_row(design, choice, "")) }
+  rows.push(comparison_row(design, findings.best, ">"))
+  if findings.with_one_more != findings.best {
+    rows.push(comparison_row(design, findings.with_one_more, ""))
+  }
+
+  "Difference from the artwork, over all shirts:\n"
+    + unicode.format_table(rows, [:left, :right, :right])
+}
+
+fn comparison_row(design: Design, choice: Choice, marker: Str) -> List<Text> {
+  plan = choice.plan
+  inks = List.filled_by(plan.screen_count(), screen => ink_label(design.job, plan, screen))
+  [
+    marker,
+    "{plan.screen_count()}",
+    design.delta_e(choice.mismatch).to_fixed(2),
+    if inks.is_empty() { "none" } else { inks.join(", ") },
+  ]
+}
+
+fn one_more_screen(design: Design, findings: Findings) -> Text {
+  if findings.with_one_more == findings.best {
+    return "One more screen wouldn't improve the print.\n"
+  }
+
+  (now, then) =
+    (design.delta_e(findings.best.mismatch), design.delta_e(findings.with_one_more.mismatch))
+  percent = (100.0 * (now - then) / now).to_fixed(1)
+  "One more screen would lower ΔE from {now.to_fixed(2)} to {then.to_fixed(2)}, by {percent}%.\n"
+}

@@ -1,0 +1,47 @@
+import ./studio { black, job_on, pixel, red, white }
+
+// A mismatch that comes to this ΔE, for one opaque pixel on one shirt.
+fn choice(inks: List<Size>, delta_e: Int) -> Choice {
+  Choice {
+    plan: Plan { inks, has_base: inks.first() == white },
+    mismatch: 255 * 100 * delta_e * delta_e,
+  }
+}
+
+test "it lists the screens, the previews and what another screen would buy" {
+  design = Design.new(job_on([7], [(0xff0000, red)]), [pixel(0xff0000)])
+  findings = Findings {
+    fewer: [choice([red], 40)],
+    best: choice([white, red], 8),
+    with_one_more: choice([white, red, black], 6),
+  }
+
+  expect text(design, findings, 2) == """
+    Screens in printing order, using 2 of 2:
+      1  white (base)  screen-1-white-base.png
+      2  red           screen-2-red.png         exact: #ff0000
+
+    Previews:
+      7  preview-1-7.png
+
+    Difference from the artwork, over all shirts:
+       screens     ΔE  inks
+             1  40.00  red
+    >        2   8.00  white (base), red
+             3   6.00  white (base), red, black
+
+    One more screen would lower ΔE from 8.00 to 6.00, by 25.0%.
+
+    """
+}
+
+test "it says when no screen is needed" {
+  bare = choice([], 0)
+  report = text(
+    Design.new(job_on([0]), [pixel(0)]),
+    Findings { fewer: [], best: bare, with_one_more: bare },
+    4,
+  )
+  expect report.starts_with("Screens in printing order, using 0 of 4:\n\nPreviews:")
+  expect report.ends_with("0.00  none\n\nOne more screen wouldn't improve the print.\n")
+}
