@@ -1,14 +1,14 @@
-const sample = """
-  \{
-    "shirts": [\{"name": "black", "color": "#101010"}, \{"name": "sand", "color": "#d8c8a8"}],
+const sample = `
+  {
+    "shirts": [{"name": "black", "color": "#101010"}, {"name": "sand", "color": "#d8c8a8"}],
     "inks": [
-      \{"name": "red", "color": "#c8102e", "opacity": 60},
-      \{"name": "white", "color": "#ffffff", "opacity": 90}
+      {"name": "red", "color": "#c8102e", "opacity": 60},
+      {"name": "white", "color": "#ffffff", "opacity": 90}
     ],
     "base": "white",
-    "exact": [\{"color": "#cc0000", "ink": "red"}]
+    "exact": [{"color": "#cc0000", "ink": "red"}]
   }
-  """
+  `
 
 fn job_with(shirt_count: Size, inks: Str) -> Text {
   shirts = List.filled_by(shirt_count, i => `{"color": "#000000", "name": "` + "{i}\"}")

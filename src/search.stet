@@ -39,7 +39,7 @@ pub fn search(design: Design, screens: Size, detail: Detail) -> Findings {
   judge = Judge { design, detail }
   var progress = judge.start(), fewer = List<Choice>()
   for allowed in needed..min(screens, stocked) {
-    earlier = progress.best
+    earlier = copy progress.best
     progress = judge.add_screen(progress, allowed + 1)
     if progress.best != earlier { fewer.push(earlier) }
   }
@@ -69,7 +69,7 @@ fn Judge.start_on_base(self, allowed: Int) -> Choice? {
 }
 
 // `allowed` is the number of screens with the new one.
-fn Judge.add_screen(self, progress: Progress, allowed: Int) -> Progress {
+fn Judge.add_screen(self, take progress: Progress, allowed: Int) -> Progress {
   if progress.best.mismatch == 0 { return progress }
 
   without_base = @grow(progress.without_base)
