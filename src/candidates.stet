@@ -94,12 +94,13 @@ pub simd fn Candidates.nearest(self, block: Block) -> Matches {
   Matches { recipe: winner, distance: best }
 }
 
-// Copies to `kept` the candidates that might be nearest to some color in the region.
+// Sets a bit in `marks` for each candidate that might be nearest to some color in the region, and
+// returns how many there are.
 //
 // The leader is the nearest one at the center. A score is linear in the artwork color, so a rival
 // can gain at most the difference in their pulls times the radius, on each axis. One that's still
 // behind after that loses everywhere in the region, and leaving it out changes no answer.
-pub simd fn Candidates.narrow(self, region: Region, edit kept: Candidates) {
+pub simd fn Candidates.mark_contenders(self, region: Region, edit marks: List<u32>) -> Size {
   require @size() > 0
 
   (l, a, b) = (region.center[0], region.center[1], region.center[2])
@@ -114,28 +115,24 @@ pub simd fn Candidates.narrow(self, region: Region, edit kept: Candidates) {
     }
   }
 
-  rule = Contest {
+  contest = Contest {
     region,
     best,
     recipe: @recipe[leader],
     pull: [@pull_l[leader], @pull_a[leader], @pull_b[leader]],
   }
 
-  kept.clear(@shirts)
+  marks.clear()
   var at: Size = 0
   while at + 32 <= @size() {
-    var rivals = u64(masks.bitmask_x32(k => @might_win(at + k, rule)))
-    while rivals != 0 {
-      kept.push(self, at + masks.first_set_bit(rivals))
-      rivals = masks.clear_first_set_bit(rivals)
-    }
-
+    marks.push(masks.bitmask_x32(k => @might_win(at + k, contest)))
     at += 32
   }
 
-  for i in at..@size() {
-    if @might_win(i, rule) { kept.push(self, i) }
-  }
+  var last: u32 = 0
+  for i in at..@size() { last |= u32(@might_win(i, contest)) << (i - at) }
+  marks.push(last)
+  marks.sum(word => word.count_ones())
 }
 
 // A region, with its leader's score at the center, recipe and pull.
@@ -152,19 +149,27 @@ inline fn Candidates.might_win(self, i: Int, contest: Contest) -> Bool {
   behind + i32(@recipe[i] > contest.recipe) <= gain
 }
 
-fn Candidates.clear(edit self, shirts: Size) {
-  @shirts = shirts
-  @recipe.clear()
-  @bias.clear()
-  @pull_l.clear()
-  @pull_a.clear()
-  @pull_b.clear()
+// Replaces these candidates with the marked ones of `all`, of which there are `count`.
+pub fn Candidates.copy_marked(edit self, all: Candidates, marks: [u32], count: Size) {
+  var positions = List.filled(count, u32(0)), next = 0
+  for i, word in marks {
+    var rest = u64(word)
+    while rest != 0 {
+      positions[next] = u32(32 * i + masks.first_set_bit(rest))
+      next += 1
+      rest = masks.clear_first_set_bit(rest)
+    }
+  }
+
+  @shirts = all.shirts
+  gather(edit @recipe, all.recipe, positions)
+  gather(edit @bias, all.bias, positions)
+  gather(edit @pull_l, all.pull_l, positions)
+  gather(edit @pull_a, all.pull_a, positions)
+  gather(edit @pull_b, all.pull_b, positions)
 }
 
-inline fn Candidates.push(edit self, from: Candidates, i: Int) {
-  @recipe.push(from.recipe[i])
-  @bias.push(from.bias[i])
-  @pull_l.push(from.pull_l[i])
-  @pull_a.push(from.pull_a[i])
-  @pull_b.push(from.pull_b[i])
+inline fn gather<T: Plain>(edit to: List<T>, from: [T], positions: [u32]) {
+  to.clear()
+  for position in positions { to.push(from[position]) }
 }

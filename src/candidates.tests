@@ -33,20 +33,24 @@ test "the largest distance on the most shirts fits in a lane" {
   expect_plain_answers([corner, opposite], List.filled(max_shirts, [each(corner, opposite)]))
 }
 
+fn contenders(all: Candidates, region: Region) -> List<u32> {
+  var marks = List<u32>(), kept = Candidates.new(0)
+  count = all.mark_contenders(region, edit marks)
+  kept.copy_marked(all, marks, count)
+  kept.recipe
+}
+
 test "narrowing keeps the recipes that could win, and the first of two that are equal" {
   all = candidates_of([[[900, 0, 0], [100, 0, 0], [100, 0, 0], [130, 0, 0], [100, 200, 0]]])
-  var kept = Candidates.new(0)
-  all.narrow(Region { center: [100, 0, 0], radius: [20, 20, 20] }, edit kept)
-  expect kept.recipe == [1, 3]
+  expect contenders(all, Region { center: [100, 0, 0], radius: [20, 20, 20] }) == [1, 3]
 }
 
 test "narrowing opposite corners on the most shirts fits in a lane" {
   corners: List<Lab> = [[max_coordinate; 3], [-max_coordinate; 3]]
   leader = each(0, 1)
   region = Region { center: corners[leader], radius: [max_coordinate; 3] }
-  var kept = Candidates.new(0)
-  candidates_of(List.filled(max_shirts, corners.repeat(20))).narrow(region, edit kept)
+  all = candidates_of(List.filled(max_shirts, corners.repeat(20)))
 
   // The region just reaches the point where the corners tie, and recipe 0 wins there.
-  expect kept.recipe == if leader == 0 { [0] } else { [0, 1] }
+  expect contenders(all, region) == if leader == 0 { [0] } else { [0, 1] }
 }

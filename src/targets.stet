@@ -104,8 +104,14 @@ pub fn Targets.total_distance(self, all: Candidates) -> i128 {
 const few_candidates = 12
 
 fn Targets.match_all(self, all: Candidates, report: fn(Size, Matches)) {
-  var scratch = List.filled(@blocks.size.bit_width(), Candidates.new(0))
-  @match_branch(Branch { number: 1, start: 0, end: @blocks.size }, all, edit scratch, report)
+  var scratch = List.filled(@blocks.size.bit_width(), Candidates.new(0)), marks = List<u32>()
+  @match_branch(
+    Branch { number: 1, start: 0, end: @blocks.size },
+    all,
+    edit scratch,
+    edit marks,
+    report,
+  )
 }
 
 // `scratch` has room for the candidates at each level below this one.
@@ -114,6 +120,7 @@ fn Targets.match_branch(
   branch: Branch,
   rivals: Candidates,
   edit scratch: [Candidates],
+  edit marks: List<u32>,
   report: fn(Size, Matches),
 ) {
   if branch.end - branch.start < 2 or rivals.size() <= few_candidates {
@@ -121,6 +128,18 @@ fn Targets.match_branch(
     return
   }
 
-  rivals.narrow(@regions[branch.number], edit scratch[0])
-  for half in branch.halves() { @match_branch(half, scratch[0], edit scratch[1..], report) }
+  // Copying a candidate costs more than testing it again, so wait until enough of them have lost.
+  count = rivals.mark_contenders(@regions[branch.number], edit marks)
+  if 3 * count > rivals.size() {
+    for half in branch.halves() {
+      @match_branch(half, rivals, edit scratch, edit marks, report)
+    }
+
+    return
+  }
+
+  scratch[0].copy_marked(rivals, marks, count)
+  for half in branch.halves() {
+    @match_branch(half, scratch[0], edit scratch[1..], edit marks, report)
+  }
 }
