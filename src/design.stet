@@ -68,7 +68,7 @@ pub fn Design.delta_e(self, mismatch: Mismatch) -> F64 {
 }
 
 fn Design.candidates(self, plan: Plan, recipes: Recipes) -> Candidates {
-  var all = Candidates.new(recipes.size())
+  var all = Candidates.new(recipes.size)
   for shirt in @job.shirts {
     all.add_shirt(recipes.colors(plan, @job.inks, shirt.color).map(printed => printed.lab()))
   }

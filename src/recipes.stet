@@ -15,12 +15,12 @@ pub data Detail { tints: Tints, overprints: Overprints }
 // The recipes grow as a power of the overprints, and each takes memory on every core.
 pub const max_recipes = 1 << 24
 
-// A recipe is one layer, printed on top of an earlier recipe.
-data Layer { beneath: u32, screen: u32, coverage: Coverage }
+// Makes `count` new recipes by printing one more layer on the earlier ones from `beneath` on.
+data Run { beneath: Size, count: Size, screen: Size, coverage: Coverage }
 
-// The recipes for any plan of one shape, whatever its inks are. Recipe 0 is the bare shirt, and
-// recipe n ends with `layers[n - 1]`. Those with fewer layers come first, and so win a tie.
-pub type Recipes { layers: List<Layer> }
+// The recipes for any plan of one shape, whatever its inks are. Recipe 0 is the bare shirt, and the
+// runs make the rest. Those with fewer inks above the base come first, and so win a tie.
+pub type Recipes { runs: List<Run>, pub readonly size: Size }
 
 // Counts the recipes without making them, or returns none if there are more than `max_recipes`.
 pub fn count(screens: Size, has_base: Bool, detail: Detail) -> Int? {
@@ -39,49 +39,63 @@ pub fn count(screens: Size, has_base: Bool, detail: Detail) -> Int? {
 pub fn Recipes.new(screens: Size, has_base: Bool, detail: Detail) -> Recipes {
   require count(screens, has_base, detail) is not none
 
-  // For each recipe: the first screen that can still be printed on it, and how many inks it has.
-  var open: List<(Int, Int)> = [(0, 0)]
-  var layers = List<Layer>(), beneath = 0
-  while beneath < open.size {
-    (first_screen, inks) = open[beneath]
-    if inks < detail.overprints {
-      for screen in first_screen..screens {
-        is_base = has_base and screen == 0
-        for tint in reverse 1..=detail.tints {
-          coverage = u8((tint * solid + detail.tints / 2) / detail.tints)
-          layers.push(Layer { beneath: u32(beneath), screen: u32(screen), coverage })
-          open.push((screen + 1, inks + Int(not is_base)))
-        }
-      }
+  var recipes = Recipes { runs: [], size: 1 }
+  if has_base { recipes.add_tints(0, 1, 0, detail.tints) }
+
+  // Each pass puts one more ink on the group of recipes that the last pass made. A group is in the
+  // order of its top screens, so those that a screen can be printed on are its first `usable`.
+  var group_start: Size = 0, usable = List.filled(screens, recipes.size)
+  for _ in 0..min(screens, detail.overprints) {
+    next_start = recipes.size
+    for screen in Int(has_base)..screens {
+      beneath_count = replace(edit usable[screen], recipes.size - next_start)
+      recipes.add_tints(group_start, beneath_count, screen, detail.tints)
     }
 
-    beneath += 1
+    group_start = next_start
   }
 
-  Recipes { layers }
+  recipes
 }
 
-pub fn Recipes.size(self) -> Size { @layers.size + 1 }
+fn Recipes.add_tints(edit self, beneath: Size, beneath_count: Size, screen: Size, tints: Tints) {
+  for tint in reverse 1..=tints {
+    coverage = u8((tint * solid + tints / 2) / tints)
+    @runs.push(Run { beneath, count: beneath_count, screen, coverage })
+    @size += beneath_count
+  }
+}
 
-// Returns how much of one screen a recipe prints.
-pub fn Recipes.coverage(self, recipe: Int, screen: Int) -> Coverage {
-  var rest = recipe
-  while rest > 0 {
-    layer = @layers[rest - 1]
-    if layer.screen == screen { return layer.coverage }
-    rest = layer.beneath
+// Works out a value for each recipe. `fill` is given a run, and the values of the recipes beneath.
+inline fn Recipes.tabulate<T: Plain>(self, bare: T, fill: fn(Run, [T], edit [T])) -> List<T> {
+  var values = List.filled(@size, bare), done = 1
+  for run in @runs {
+    values.edit_split(done, (edit earlier, edit rest) => {
+      fill(run, earlier[run.beneath..run.beneath + run.count], edit rest[..run.count])
+    })
+
+    done += run.count
   }
 
-  0
+  values
+}
+
+// Returns how much of one screen each recipe prints.
+pub fn Recipes.coverages(self, screen: Int) -> List<Coverage> {
+  @tabulate(u8(0), (run, beneath, edit made) => {
+    if run.screen == screen { made.fill(run.coverage) } else { made.copy_from(beneath) }
+  })
 }
 
 // Returns the color of each recipe when a plan is printed on one shirt.
 pub fn Recipes.colors(self, plan: Plan, stock: [Ink], shirt: Rgb) -> List<Rgb> {
-  inks = plan.inks.map(id => stock[id])
-  var colors = List.filled(@size(), shirt)
-  for i, layer in @layers {
-    colors[i + 1] = press.print(colors[layer.beneath], inks[layer.screen], layer.coverage)
-  }
+  @tabulate(shirt, (run, beneath, edit made) => {
+    print_all(beneath, stock[plan.inks[run.screen]], run.coverage, edit made)
+  })
+}
 
-  colors
+simd fn print_all(beneath: [Rgb], ink: Ink, coverage: Coverage, edit made: [Rgb]) {
+  require made.size == beneath.size
+
+  for i in 0..beneath.size { made[i] = press.print(beneath[i], ink, coverage) }
 }

@@ -1,9 +1,8 @@
 type Few = Int where 1 <= it <= 4
 
 fn coverages(recipes: Recipes, screens: Size) -> List<List<u8>> {
-  List.filled_by(recipes.size(), recipe => {
-    List.filled_by(screens, screen => recipes.coverage(recipe, screen))
-  })
+  by_screen = List.filled_by(screens, screen => recipes.coverages(screen))
+  List.filled_by(recipes.size, recipe => by_screen.map(column => column[recipe]))
 }
 
 // Every way to give each screen one of these coverages.
@@ -24,7 +23,7 @@ test "the recipes are every combination within the limit on overprints, once eac
 }
 
 test "with no screens there's only the bare shirt" {
-  expect Recipes.new(0, false, Detail { tints: 10, overprints: 3 }).size() == 1
+  expect Recipes.new(0, false, Detail { tints: 10, overprints: 3 }).size == 1
 }
 
 test "the steps are evenly spaced, up to solid" {
@@ -32,9 +31,13 @@ test "the steps are evenly spaced, up to solid" {
   expect made.sorted() == [0, 26, 51, 77, 102, 128, 153, 179, 204, 230, 255]
 }
 
-test "recipes with fewer layers come first" (screens: Few, has_base: Bool, overprints: Few) {
+test "recipes with fewer inks above the base come first" (
+  screens: Few,
+  has_base: Bool,
+  overprints: Few,
+) {
   made = coverages(Recipes.new(screens, has_base, Detail { tints: 2, overprints }), screens)
-  expect made.map(recipe => recipe.count(coverage => coverage > 0)).is_sorted()
+  expect made.map(recipe => recipe[Int(has_base)..].count(coverage => coverage > 0)).is_sorted()
 }
 
 test "counting stops at the limit" {

@@ -20,7 +20,8 @@ pub fn separate(design: Design, pixels: [Pixel], plan: Plan, detail: Detail) -> 
   all = Recipes.new(plan.screen_count(), plan.has_base, detail)
   nearest = design.nearest_recipes(plan, all)
   parallel.filled_by(plan.screen_count(), screen => {
-    by_color = nearest.map(recipe => all.coverage(recipe, screen))
+    by_recipe = all.coverages(screen)
+    by_color = nearest.map(recipe => by_recipe[recipe])
     pixels.map(pixel => coverage_at(pixel, design, plan, screen, by_color))
   })
 }
