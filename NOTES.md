@@ -5,7 +5,7 @@
   so all shirts share one set of masks, and every screen is printed on every shirt, the base too.
   A studio that separates light and dark shirts runs one job for each.
 - **How many tints and overprints are "every" one?** There's no end to them, so they're counted in
-  steps: 10 tints of each ink, and up to 3 inks on one spot, on top of the base. Options change both.
+  steps: 20 tints of each ink, and up to 3 inks on one spot, on top of the base. Options change both.
 
 ## Rules that must always hold
 1. I'm never asked for more screens than I have, and the white base is one of them.

@@ -5,7 +5,7 @@ import ./job { Exact, Job }
 import ./palette { Palette }
 import ./picture { Pixel }
 import ./press { Plan }
-import ./recipes { Recipes }
+import ./recipes { Detail, Recipes }
 import ./targets { Target, Targets }
 
 // The squared distance between the artwork and its print, added up over every shirt and every
@@ -45,8 +45,8 @@ pub fn Design.new(take job: Job, pixels: [Pixel]) -> Design {
   Design { job, palette, targets: Targets.new(wanted), exact_weights }
 }
 
-// `recipes` are those for the plan's shape, here and below.
-pub fn Design.mismatch(self, plan: Plan, recipes: Recipes) -> Mismatch {
+pub fn Design.mismatch(self, plan: Plan, detail: Detail) -> Mismatch {
+  recipes = Recipes.new(plan.screen_count(), plan.has_base, detail)
   var total = @targets.total_distance(@candidates(plan, recipes))
   for i, exact in @job.exact {
     total += i128(@exact_weights[i]) * @exact_distance(plan, exact)
@@ -55,7 +55,7 @@ pub fn Design.mismatch(self, plan: Plan, recipes: Recipes) -> Mismatch {
   total
 }
 
-// Returns the recipe for each color of the palette.
+// Returns the recipe for each color of the palette. `recipes` are those for the plan's shape.
 pub fn Design.nearest_recipes(self, plan: Plan, recipes: Recipes) -> List<u32> {
   @targets.nearest_recipes(@candidates(plan, recipes))
 }

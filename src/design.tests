@@ -1,11 +1,8 @@
-import ./recipes { Detail }
 import ./studio { cyan, job_on, pixel, red, white, yellow }
 
 const detail = Detail { tints: 2, overprints: 2 }
 
-fn mismatch_of(design: Design, plan: Plan) -> Mismatch {
-  design.mismatch(plan, Recipes.new(plan.screen_count(), plan.has_base, detail))
-}
+fn mismatch_of(design: Design, plan: Plan) -> Mismatch { design.mismatch(plan, detail) }
 
 test "an overprint or a tint can match a color that no ink has" {
   design = Design.new(job_on([0xffffff]), [pixel(0x00ff00), pixel(0xffff7f)])

@@ -12,8 +12,8 @@ pub type Overprints = Int where it >= 1, "must be at least 1"
 // on one spot, apart from the base.
 pub data Detail { tints: Tints, overprints: Overprints }
 
-// The recipes grow as a power of the overprints, and each takes memory on every core.
-pub const max_recipes = 1 << 24
+// The recipes grow as a power of the overprints, and each takes about 40 bytes while it's compared.
+pub const max_recipes = 1 << 26
 
 // Makes `count` new recipes by printing one more layer on the earlier ones from `beneath` on.
 data Run { beneath: Size, count: Size, screen: Size, coverage: Coverage }

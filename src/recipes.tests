@@ -41,8 +41,8 @@ test "recipes with fewer inks above the base come first" (
 }
 
 test "counting stops at the limit" {
-  expect count(3, false, Detail { tints: 255, overprints: 3 }) == max_recipes
-  expect count(4, false, Detail { tints: 255, overprints: 3 }) is none
+  expect count(26, false, Detail { tints: 1, overprints: 26 }) == max_recipes
+  expect count(27, false, Detail { tints: 1, overprints: 27 }) is none
   expect count(1_000_000, true, Detail { tints: 255, overprints: Int.max_value() }) is none
 }
 

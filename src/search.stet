@@ -4,7 +4,7 @@ import parallel
 import ./design { Design, Mismatch }
 import ./moves
 import ./press { Plan }
-import ./recipes { Detail, Recipes }
+import ./recipes { Detail }
 
 pub data Choice { plan: Plan, mismatch: Mismatch }
 
@@ -55,17 +55,17 @@ type Judge { design: read Design, detail: Detail }
 
 // A base seldom pays until there are inks to put on it, and then it changes which inks are best. So
 // a plan with a base and one without grow side by side.
-data Progress { without_base: Choice, with_base: Choice?, best: Choice }
+data Progress { without_base: Plan, with_base: Plan?, best: Choice }
 
 fn Judge.start(self) -> Progress {
-  without_base = @improve(@judge(moves.smallest(@design.job, none)))
-  with_base = @start_on_base(without_base.plan.screen_count())
+  without_base = @improve(moves.smallest(@design.job, none))
+  with_base = @start_on_base(without_base.screen_count())
   Progress { without_base, with_base, best: @best_of(without_base, with_base) }
 }
 
-fn Judge.start_on_base(self, allowed: Int) -> Choice? {
+fn Judge.start_on_base(self, allowed: Int) -> Plan? {
   plan = moves.smallest(@design.job, try @design.job.base)
-  if plan.screen_count() <= allowed { @improve(@judge(plan)) } else { none }
+  if plan.screen_count() <= allowed { @improve(plan) } else { none }
 }
 
 // `allowed` is the number of screens with the new one.
@@ -85,21 +85,32 @@ fn Judge.add_screen(self, take progress: Progress, allowed: Int) -> Progress {
 }
 
 // The base wins a tie, as it does with the same white printed first but not called a base.
-fn Judge.best_of(self, without_base: Choice, with_base: Choice?) -> Choice {
-  if with_base is some(based) and based.mismatch <= without_base.mismatch { return @trim(based) }
-  @trim(without_base)
+fn Judge.best_of(self, without_base: Plan, with_base: Plan?) -> Choice {
+  bare = @judge(without_base)
+  based = @judge(with_base else return @trim(bare))
+  @trim(if based.mismatch <= bare.mismatch { based } else { bare })
 }
 
-fn Judge.grow(self, choice: Choice) -> Choice {
-  @improve(@pick(moves.additions(choice.plan, @design.job)) else return choice)
-}
-
-fn Judge.improve(self, take start: Choice) -> Choice {
+// Takes out any screens that do nothing for the print.
+fn Judge.trim(self, take start: Choice) -> Choice {
   var current = start
   loop {
+    smaller = moves.removals(current.plan, @design.job).map(plan => @judge(plan))
+    current = smaller.first_where(choice => choice.mismatch <= current.mismatch) else return current
+  }
+}
+
+fn Judge.grow(self, plan: Plan) -> Plan {
+  larger = @pick(moves.additions(plan, @design.job)) else return plan
+  @improve(larger.plan)
+}
+
+fn Judge.improve(self, plan: Plan) -> Plan {
+  var current = @estimate(plan)
+  loop {
     current = @settle(current)
-    replaced = @replace_weakest(current.plan) else return current
-    if replaced.mismatch >= current.mismatch { return current }
+    replaced = @replace_weakest(current.plan) else return current.plan
+    if replaced.mismatch >= current.mismatch { return current.plan }
     current = replaced
   }
 }
@@ -129,26 +140,30 @@ fn Judge.settle(self, take start: Choice) -> Choice {
   current
 }
 
-// Takes out any screens that do nothing for the print.
-fn Judge.trim(self, take start: Choice) -> Choice {
-  var current = start
-  loop {
-    smaller = parallel.map(moves.removals(current.plan, @design.job), plan => @judge(plan))
-    current = smaller.first_where(choice => choice.mismatch <= current.mismatch) else return current
-  }
-}
-
-// Returns the first of the best plans, which all have to have the same shape.
+// Returns the first of the best plans.
 fn Judge.pick(self, plans: [Plan]) -> Choice? {
-  all = @recipes_for(try plans.first())
-  choices = parallel.map(plans, plan => Choice { plan, mismatch: @design.mismatch(plan, all) })
-  choices.min_by(choice => choice.mismatch)
+  parallel.map(plans, plan => @estimate(plan)).min_by(choice => choice.mismatch)
 }
 
 fn Judge.judge(self, plan: Plan) -> Choice {
-  Choice { plan, mismatch: @design.mismatch(plan, @recipes_for(plan)) }
+  Choice { plan, mismatch: @design.mismatch(plan, @detail) }
 }
 
-fn Judge.recipes_for(self, plan: Plan) -> Recipes {
-  Recipes.new(plan.screen_count(), plan.has_base, @detail)
+const quick_recipes = 10_000
+const fewest_rough_tints = 8
+
+// Finer tints smooth a gradient, but seldom change which inks are best. So the hundreds of changes
+// to a large plan are tried with fewer tints, and only the winners are judged with them all. Two
+// estimates can only be compared if their plans have the same shape.
+fn Judge.estimate(self, plan: Plan) -> Choice {
+  var rough = @detail
+  while rough.tints > fewest_rough_tints {
+    if recipes.count(plan.screen_count(), plan.has_base, rough) is some(n) and n <= quick_recipes {
+      break
+    }
+
+    rough.tints -= 1
+  }
+
+  Choice { plan, mismatch: @design.mismatch(plan, rough) }
 }

@@ -52,6 +52,22 @@ test "a plan fits, has its exact inks, and delivers what was quoted" (seed: Int,
   expect found.with_one_more == search(design, screens + 1, coarse).best
 }
 
+test "a color that only the faintest tint can match gets its screen" {
+  (design, fine) =
+    (Design.new(job_on([0xffffff]), [pixel(0xf2f2f2)]), Detail { tints: 20, overprints: 1 })
+  expect search(design, 1, fine).best
+    == Choice { plan: Plan { inks: [black], has_base: false }, mismatch: 0 }
+}
+
+test "a large plan is reported with all of its tints, and not by its estimate" {
+  (given, pixels) =
+    (job_on([0x303030, 0xffffff]), List.filled_by(50, i => pixel(u32(i * 0x04_fb35))))
+  (design, fine) = (Design.new(given, pixels), Detail { tints: 12, overprints: 3 })
+  best = search(design, 4, fine).best
+  expect best.mismatch == design.mismatch(best.plan, fine)
+  expect best.mismatch != Judge { design, detail: fine }.estimate(best.plan).mismatch
+}
+
 // Every plan that adds up to `more` inks at the end of this one.
 fn every_plan(start: Plan, ink_count: Int, more: Int) -> List<Plan> {
   var plans: List<Plan> = [start]
@@ -76,9 +92,8 @@ test "it finds the best of all plans for 296 of 300 small jobs, and is within 3%
       plans.append(every_plan(Plan { inks: [base], has_base: true }, given.inks.size, screens - 1))
     }
 
-    judge = Judge { design, detail: coarse }
     allowed = plans.filter(plan => given.exact.all(exact => plan.inks.has(exact.ink)))
-    least = allowed.map(plan => judge.judge(plan).mismatch).min() else panic("some plan fits")
+    least = allowed.map(plan => design.mismatch(plan, coarse)).min() else panic("some plan fits")
     found = search(design, screens, coarse).best.mismatch
     expect found >= least
     misses += Int(found > least)
