@@ -4,6 +4,7 @@ import io
 import system
 import ./design { Design }
 import ./job
+import ./moves
 import ./output { Output }
 import ./png_read
 import ./recipes { Detail, Overprints, Tints }
@@ -35,6 +36,16 @@ fn read_input(file: cli.File) -> List<u8> {
 }
 
 fn run(options: Options) {
+  // One set of masks is saved, with no more masks than screens, and a screen for each exact ink.
+  claim Output.save_masks.calls.size <= 1
+  claim before Output.save_masks(_, saved_job, saved_plan, _, saved_masks) {
+    saved_masks.size == saved_plan.inks.size and moves.fits(saved_plan, saved_job, options.screens)
+  }
+
+  // The previews wait for the masks, and a folder that has a report is complete.
+  claim before Output.save_previews(_, _, _, _) { Output.save_masks returned _ }
+  claim before Output.save_report(_, _) { Output.save_previews returned _ }
+
   (job_file, artwork_file) = (read_input(options.job), read_input(options.artwork))
   given = job.parse(job_file) catch e { fail Failure.bad_input("{options.job}: {e}") }
   artwork = png_read.decode(artwork_file) catch e {
@@ -54,7 +65,6 @@ fn run(options: Options) {
   masks = separation.separate(design, artwork.pixels, plan, detail)
   summary = report.text(design, findings, options.screens)
 
-  // The report is saved last, so a folder that has one is complete.
   {
     out.save_masks(design.job, plan, artwork.canvas, masks)
     out.save_previews(design.job, plan, artwork.canvas)

@@ -3,13 +3,17 @@
 import ./job { InkId, Job }
 import ./press { Plan }
 
-pub fn prints_exact_inks(plan: Plan, job: Job) -> Bool {
+fn prints_exact_inks(plan: Plan, job: Job) -> Bool {
   job.exact.all(exact => plan.inks.has(exact.ink))
+}
+
+pub spec fn fits(plan: Plan, job: Job, screens: Int) -> Bool {
+  plan.inks.size <= screens and every exact in job.exact { plan.inks.has(exact.ink) }
 }
 
 // Returns the smallest plan on this base that has the inks of the exact colors.
 pub fn smallest(job: Job, base: InkId?) -> Plan {
-  claim prints_exact_inks(result, job)
+  claim fits(result, job, result.inks.size)
 
   var inks: List<InkId> = if base is some(ink) { [ink] } else { [] }
   for exact in job.exact { inks.push_unique(exact.ink) }
@@ -36,6 +40,10 @@ fn without_screen(plan: Plan, screen: Int) -> Plan {
 
 // Each unused ink, at each place in the order.
 pub fn additions(plan: Plan, job: Job) -> List<Plan> {
+  claim if fits(plan, job, plan.inks.size) {
+    every larger in result { fits(larger, job, plan.inks.size + 1) }
+  }
+
   var plans = List<Plan>()
   for ink in unused_inks(plan, job) {
     for screen in reverse Int(plan.has_base)..=plan.screen_count() {
@@ -48,6 +56,8 @@ pub fn additions(plan: Plan, job: Job) -> List<Plan> {
 
 // One screen with each other ink on it, and at each other place in the order. The base stays.
 pub fn changes(plan: Plan, screen: Int, job: Job) -> List<Plan> {
+  claim every changed in result { fits(changed, job, plan.inks.size) }
+
   var plans = List<Plan>()
   if plan.is_base(screen) { return plans }
 
@@ -62,6 +72,8 @@ pub fn changes(plan: Plan, screen: Int, job: Job) -> List<Plan> {
 
 // The plan without each of its screens in turn.
 pub fn removals(plan: Plan, job: Job) -> List<Plan> {
+  claim every smaller in result { fits(smaller, job, plan.inks.size - 1) }
+
   plans = List.filled_by(plan.screen_count(), screen => without_screen(plan, screen))
   plans.filter(smaller => prints_exact_inks(smaller, job))
 }

@@ -2,7 +2,8 @@
 // and reorders screens until no single change helps.
 import parallel
 import ./design { Design, Mismatch }
-import ./moves
+import ./job { Job }
+import ./moves { fits }
 import ./press { Plan }
 import ./recipes { Detail }
 
@@ -24,8 +25,14 @@ Refusal is Shown {
 }
 
 pub fn search(design: Design, screens: Size, detail: Detail) -> Findings {
+  // The plan has no more screens than there are, and has the ink of each exact color.
+  claim if succeeds { fits(result.best.plan, design.job, screens) }
+  claim if succeeds { fits(result.with_one_more.plan, design.job, screens + 1) }
+  claim if succeeds { result.with_one_more.mismatch <= result.best.mismatch }
+
   job = design.job
-  needed = moves.smallest(job, none).screen_count()
+  smallest = moves.smallest(job, none)
+  needed = smallest.screen_count()
   if screens < needed { fail Refusal.too_few_screens(needed) }
 
   has_base = job.base is not none
@@ -37,18 +44,17 @@ pub fn search(design: Design, screens: Size, detail: Detail) -> Findings {
   // Nothing below depends on `screens`, apart from where it stops. That's why the plan that's
   // quoted for one more screen is the one that a run with that screen finds.
   judge = Judge { design, detail }
-  var progress = judge.start(), fewer = List<Choice>()
-  for allowed in needed..min(screens, stocked) {
+  var progress = judge.start(smallest), fewer = List<Choice>()
+  last = max(needed, min(screens, stocked))
+  for allowed in needed..last {
+    invariant progress.is_within(job, allowed)
+
     earlier = copy progress.best
     progress = judge.add_screen(progress, allowed + 1)
     if progress.best != earlier { fewer.push(earlier) }
   }
 
-  Findings {
-    fewer,
-    best: progress.best,
-    with_one_more: judge.add_screen(progress, min(screens, stocked) + 1).best,
-  }
+  Findings { fewer, best: progress.best, with_one_more: judge.add_screen(progress, last + 1).best }
 }
 
 type Judge { design: read Design, detail: Detail }
@@ -57,19 +63,34 @@ type Judge { design: read Design, detail: Detail }
 // a plan with a base and one without grow side by side.
 data Progress { without_base: Plan, with_base: Plan?, best: Choice }
 
-fn Judge.start(self) -> Progress {
-  without_base = @improve(moves.smallest(@design.job, none))
-  with_base = @start_on_base(without_base.screen_count())
+spec fn Progress.is_within(self, job: Job, allowed: Int) -> Bool {
+  fits(@without_base, job, allowed)
+    and fits(@best.plan, job, allowed)
+    and if @with_base is some(plan) { fits(plan, job, allowed) } else { true }
+}
+
+fn Judge.start(self, smallest: Plan) -> Progress {
+  proved require fits(smallest, @design.job, smallest.inks.size)
+  claim result.is_within(@design.job, smallest.inks.size)
+
+  without_base = @improve(smallest)
+  with_base = @start_on_base(smallest.screen_count())
   Progress { without_base, with_base, best: @best_of(without_base, with_base) }
 }
 
 fn Judge.start_on_base(self, allowed: Int) -> Plan? {
+  claim if result is some(started) { fits(started, @design.job, allowed) }
+
   plan = moves.smallest(@design.job, try @design.job.base)
   if plan.screen_count() <= allowed { @improve(plan) } else { none }
 }
 
 // `allowed` is the number of screens with the new one.
 fn Judge.add_screen(self, take progress: Progress, allowed: Int) -> Progress {
+  proved require progress.is_within(@design.job, allowed - 1)
+  claim result.is_within(@design.job, allowed)
+  claim result.best.mismatch <= (old progress).best.mismatch
+
   if progress.best.mismatch == 0 { return progress }
 
   without_base = @grow(progress.without_base)
@@ -86,6 +107,10 @@ fn Judge.add_screen(self, take progress: Progress, allowed: Int) -> Progress {
 
 // The base wins a tie, as it does with the same white printed first but not called a base.
 fn Judge.best_of(self, without_base: Plan, with_base: Plan?) -> Choice {
+  proved require fits(without_base, @design.job, without_base.inks.size)
+  proved require if with_base is some(plan) { fits(plan, @design.job, plan.inks.size) }
+  claim fits(result.plan, @design.job, max(without_base.inks.size, with_base?.inks.size else 0))
+
   bare = @judge(without_base)
   based = @judge(with_base else return @trim(bare))
   @trim(if based.mismatch <= bare.mismatch { based } else { bare })
@@ -93,19 +118,30 @@ fn Judge.best_of(self, without_base: Plan, with_base: Plan?) -> Choice {
 
 // Takes out any screens that do nothing for the print.
 fn Judge.trim(self, take start: Choice) -> Choice {
+  proved require fits(start.plan, @design.job, start.plan.inks.size)
+  claim fits(result.plan, @design.job, (old start).plan.inks.size)
+
   var current = start
   loop {
+    invariant fits(current.plan, @design.job, (old start).plan.inks.size)
+
     smaller = moves.removals(current.plan, @design.job).map(plan => @judge(plan))
     current = smaller.first_where(choice => choice.mismatch <= current.mismatch) else return current
   }
 }
 
 fn Judge.grow(self, plan: Plan) -> Plan {
+  proved require fits(plan, @design.job, plan.inks.size)
+  claim fits(result, @design.job, plan.inks.size + 1)
+
   larger = @pick(moves.additions(plan, @design.job)) else return plan
   @improve(larger.plan)
 }
 
 fn Judge.improve(self, plan: Plan) -> Plan {
+  proved require fits(plan, @design.job, plan.inks.size)
+  claim fits(result, @design.job, plan.inks.size)
+
   var current = @estimate(plan)
   loop {
     current = @settle(current)
@@ -118,12 +154,17 @@ fn Judge.improve(self, plan: Plan) -> Plan {
 // A new ink may only help at another place in the order. That's too many plans to try for every
 // screen, so this tries them for the one that would be missed least.
 fn Judge.replace_weakest(self, plan: Plan) -> Choice? {
+  claim if result is some(replaced) { fits(replaced.plan, @design.job, plan.inks.size) }
+
   smaller = moves.removals(plan, @design.job).filter(rest => rest.has_base == plan.has_base)
   @pick(moves.additions((try @pick(smaller)).plan, @design.job))
 }
 
 // Goes round the screens, making the best change to each, until a whole round changes nothing.
 fn Judge.settle(self, take start: Choice) -> Choice {
+  proved require fits(start.plan, @design.job, start.plan.inks.size)
+  claim fits(result.plan, @design.job, (old start).plan.inks.size)
+
   var current = start, screen = 0, unchanged = 0
   while unchanged < current.plan.screen_count() {
     changed = @pick(moves.changes(current.plan, screen, @design.job))
@@ -142,10 +183,14 @@ fn Judge.settle(self, take start: Choice) -> Choice {
 
 // Returns the first of the best plans.
 fn Judge.pick(self, plans: [Plan]) -> Choice? {
+  claim if result is some(choice) { plans.has(choice.plan) }
+
   parallel.map(plans, plan => @estimate(plan)).min_by(choice => choice.mismatch)
 }
 
 fn Judge.judge(self, plan: Plan) -> Choice {
+  claim result.plan == plan
+
   Choice { plan, mismatch: @design.mismatch(plan, @detail) }
 }
 
@@ -156,6 +201,8 @@ const fewest_rough_tints = 8
 // to a large plan are tried with fewer tints, and only the winners are judged with them all. Two
 // estimates can only be compared if their plans have the same shape.
 fn Judge.estimate(self, plan: Plan) -> Choice {
+  claim result.plan == plan
+
   var rough = @detail
   while rough.tints > fewest_rough_tints {
     if recipes.count(plan.screen_count(), plan.has_base, rough) is some(n) and n <= quick_recipes {
