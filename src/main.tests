@@ -106,3 +106,11 @@ test "two runs into one folder never mix their files" with scenarios {
     )
   })
 }
+
+test "a full disk exits with 3, and leaves no report" with scenarios {
+  with_tool(() => {
+    scenarios.set_disk_fault(:full)
+    result = run_command("job.json art.png -s 2 -o out --tints 1")
+    expect result.exit_code == 3 and result.stdout == "" and read_file("out/report.txt") is none
+  })
+}
