@@ -1,0 +1,95 @@
+#!/usr/bin/env python3
+"""Checks the built program's files for the example against a plain version written in Python.
+
+The other tests run vector code a lane at a time, so this is what checks the real instructions.
+"""
+import functools
+import glob
+import itertools
+import json
+import os
+import random
+import re
+import subprocess
+
+import pngs
+
+EXAMPLE = os.path.join(os.path.dirname(os.path.abspath(__file__)), "..", "example")
+SCREENS, TINTS = 5, 6
+
+
+def rgb(text):
+    return tuple(bytes.fromhex(text[1:]))
+
+
+def printed(beneath, ink, coverage):
+    opacity, whole = ink["opacity"], 255 * 25500
+    return tuple(
+        (coverage * own * (255 * opacity + (100 - opacity) * under)
+         + (255 - coverage) * under * 25500 + whole // 2) // whole
+        for under, own in zip(beneath, rgb(ink["color"]))
+    )
+
+
+@functools.cache
+def lab(color):
+    shares = [value / 255 for value in color]
+    light = [round(65535 * (v / 12.92 if v <= 0.04045 else ((v + 0.055) / 1.055) ** 2.4)) for v in shares]
+
+    def response(*weights):
+        t = ((sum(w * v for w, v in zip(weights, light)) + 32768) >> 16) / 65535
+        return round(65535 * (t ** (1 / 3) if t > 216 / 24389 else (t * 24389 / 27 + 16) / 116))
+
+    x, y, z = response(28439, 24655, 12442), response(13938, 46868, 4730), response(1164, 7174, 57198)
+    return (((1160 * y + 32768) >> 16) - 160, (5000 * (x - y) + 32768) >> 16, (2000 * (y - z) + 32768) >> 16)
+
+
+def distance(wanted, shown_on_shirts):
+    l, a, b = lab(wanted)
+    return sum((l - p) ** 2 + (a - q) ** 2 + (b - r) ** 2 for p, q, r in map(lab, shown_on_shirts))
+
+
+with open(f"{EXAMPLE}/job.json") as file:
+    job = json.load(file)
+report = subprocess.check_output(
+    [os.environ["PROGRAM"], f"{EXAMPLE}/job.json", f"{EXAMPLE}/sunset.png", "--out", "out",
+     "--screens", str(SCREENS), "--tints", str(TINTS)], encoding="utf-8")
+
+stock = {ink["name"]: ink for ink in job["inks"]}
+listed = re.findall(r"^ +\d+  (.+?)( \(base\))? +(screen-\S+)", report, re.MULTILINE)
+assert len(listed) == len(glob.glob("out/screen-*")) == SCREENS and listed[0][1], report
+inks = [stock[name] for name, _, _ in listed]
+masks = [[255 - level for level in pngs.read(f"out/{name}")[2]] for _, _, name in listed]
+previews = [pngs.read(path)[2] for path in sorted(glob.glob("out/preview-*"))]
+artwork = pngs.read(f"{EXAMPLE}/sunset.png")[2]
+exact = {rgb(entry["color"]): entry["ink"] for entry in job["exact"]}
+
+
+@functools.cache
+def on_shirts(recipe):
+    colors = [rgb(shirt["color"]) for shirt in job["shirts"]]
+    for ink, coverage in zip(inks, recipe):
+        colors = [printed(color, ink, coverage) for color in colors]
+    return colors
+
+
+chosen, kinds = {}, set()
+for i, recipe in enumerate(zip(*masks)):
+    color, alpha = tuple(artwork[4 * i : 4 * i + 3]), artwork[4 * i + 3]
+    assert [tuple(preview[3 * i : 3 * i + 3]) for preview in previews] == on_shirts(recipe), i
+    if alpha == 0:
+        kinds.add("transparent")
+        assert not any(recipe), i
+    elif color in exact:
+        kinds.add("exact")
+        assert list(recipe[1:]) == [alpha * (ink["name"] == exact[color]) for ink in inks[1:]], i
+    elif alpha == 255:
+        assert chosen.setdefault(color, recipe) == recipe, i
+assert kinds == {"transparent", "exact"}
+
+levels = [(tint * 255 + TINTS // 2) // TINTS for tint in range(TINTS + 1)]
+recipes = [r for r in itertools.product(levels, repeat=SCREENS) if sum(map(bool, r[1:])) <= 3]
+for color in random.Random(1).sample(sorted(chosen), 200):
+    assert chosen[color] in recipes, color
+    least = min(distance(color, on_shirts(recipe)) for recipe in recipes)
+    assert distance(color, on_shirts(chosen[color])) == least, color
