@@ -15,3 +15,21 @@
 4. The fast comparison finds the same nearest color, at the same integer distance, as a plain loop.
 5. A preview shows what the masks on disk would print, and nothing that's only in the artwork.
 6. The improvement that I'm quoted for one more screen is what I get when I ask for that screen.
+
+## Other rules
+- Every shirt counts equally in the choice, and each pixel counts by its alpha.
+- A partly transparent pixel gets its color's mixture with each ink scaled by its alpha. The base is
+  scaled twice, so that it doesn't show as a pale rim, unless it's the exact color's own ink. The
+  reported ΔE is that of the mixture before it's scaled.
+- A pixel is exact only if its color is the marked one to the last bit, so blended edges aren't.
+- If the plan has a base, it lies under every exact color.
+- An exact color that no visible pixel has is refused, as a likely typo. So are more exact inks than
+  screens, a color that's marked twice, a repeated name and an unknown field.
+- A screen is used if it helps at all, and left out if it doesn't, so a plan can have fewer screens
+  than are available, or none. The report's table shows what each one buys.
+- Of two mixtures that are equally near, the one with fewer inks above the base wins.
+- Changes to a large plan are tried with as few as 8 tints. The report and the masks use them all.
+- A run is refused if its largest plan, with the one more screen, could make over 2^26 mixtures.
+  With the default options and enough inks, that's from 15 screens up.
+- Samples of 16 bits are rounded to 8, and a PNG file's color profile is ignored.
+- A run that fails partway leaves its files with no report, and the folder has to be emptied.
