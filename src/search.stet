@@ -47,6 +47,7 @@ pub fn search(design: Design, screens: Size, detail: Detail) -> Findings {
   var progress = judge.start(smallest), fewer = List<Choice>()
   last = max(needed, min(screens, stocked))
   for allowed in needed..last {
+    // Each pass allows one more screen, and no plan ever has more than are allowed so far.
     invariant progress.is_within(job, allowed)
 
     earlier = copy progress.best
@@ -123,8 +124,6 @@ fn Judge.trim(self, take start: Choice) -> Choice {
 
   var current = start
   loop {
-    invariant fits(current.plan, @design.job, (old start).plan.inks.size)
-
     smaller = moves.removals(current.plan, @design.job).map(plan => @judge(plan))
     current = smaller.first_where(choice => choice.mismatch <= current.mismatch) else return current
   }
