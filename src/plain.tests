@@ -1,7 +1,11 @@
 // The slow and obvious comparison that the fast code is tested against, and inputs for both.
 import random
 import ./candidates { Candidates }
-import ./color { Coordinate, Lab, max_coordinate }
+import ./color { Coordinate, Lab, Rgb, max_coordinate }
+import ./job { Job }
+import ./picture { Pixel }
+import ./press { Coverage, Plan }
+import ./recipes { Detail, Recipes }
 
 // Returns the first recipe that's nearest to `target`, and its distance. `predicted` has a list
 // of the recipes' colors for each shirt.
@@ -14,6 +18,37 @@ pub fn nearest(target: Lab, predicted: [List<Lab>]) -> (Int, Int) {
   }
 
   best
+}
+
+pub fn printed(job: Job, plan: Plan, shirt: Rgb, coverage: fn(Int) -> Coverage) -> Rgb {
+  var shown = shirt
+  for screen, ink in plan.inks { shown = press.print(shown, job.inks[ink], coverage(screen)) }
+  shown
+}
+
+// Returns a list of the recipes' colors for each shirt.
+pub fn predict(job: Job, plan: Plan, detail: Detail) -> List<List<Lab>> {
+  all = Recipes.new(plan.screen_count(), plan.has_base, detail)
+  coverages = List.filled_by(plan.screen_count(), screen => all.coverages(screen))
+  job.shirts.map(shirt => {
+    List.filled_by(
+      all.size,
+      i => printed(job, plan, shirt.color, screen => coverages[screen][i]).lab(),
+    )
+  })
+}
+
+pub fn mismatch(job: Job, pixels: [Pixel], plan: Plan, detail: Detail) -> i128 {
+  predicted = predict(job, plan, detail)
+  pixels.sum(pixel => {
+    wanted = pixel.color.lab()
+    exact = job.exact.first_where(entry => entry.color == pixel.color)
+      else return i128(pixel.alpha) * nearest(wanted, predicted).1
+    i128(pixel.alpha) * job.shirts.sum(shirt => {
+      shown = printed(job, plan, shirt.color, screen => plan.exact_coverage(screen, exact.ink))
+      color.distance(wanted, shown.lab())
+    })
+  })
 }
 
 pub table Spread | reach: Int     | step: Int {

@@ -1,3 +1,4 @@
+import ./plain_search
 import ./studio { black, cyan, job_on, pixel, red, white, yellow }
 
 const coarse = Detail { tints: 2, overprints: 2 }
@@ -50,6 +51,12 @@ test "a plan fits, has its exact inks, and delivers what was quoted" (seed: Int,
   expect given.exact.all(exact => found.best.plan.inks.has(exact.ink))
   expect found.with_one_more.mismatch <= found.best.mismatch
   expect found.with_one_more == search(design, screens + 1, coarse).best
+}
+
+test "it makes the plain search's choices" (seed: Int, screens: Screens) {
+  (given, pixels) = studio.random_job(seed, max_inks: 6)
+  expect search(Design.new(given, pixels), screens, coarse)
+    == plain_search.search(given, pixels, screens, coarse)
 }
 
 test "a color that only the faintest tint can match gets its screen" {

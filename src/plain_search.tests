@@ -1,0 +1,130 @@
+// The search as it would be if time were free: every plan that it meets is measured in full, by the
+// plain comparison. The real one has to make the same choices.
+import ./job { Job }
+import ./moves
+import ./picture { Pixel }
+import ./plain
+import ./press { Plan }
+import ./recipes { Detail }
+import ./search { Choice, Findings }
+
+pub fn search(job: Job, pixels: [Pixel], screens: Size, detail: Detail) -> Findings {
+  smallest = moves.smallest(job, none)
+  needed = smallest.screen_count()
+  stocked = job.inks.size + Int(job.base is not none)
+  judge = Judge { job, pixels, detail }
+  var progress = judge.start(smallest), fewer = List<Choice>()
+  last = max(needed, min(screens, stocked))
+  for allowed in needed..last {
+    earlier = copy progress.best
+    progress = judge.add_screen(progress, allowed + 1)
+    if progress.best != earlier { fewer.push(earlier) }
+  }
+
+  Findings { fewer, best: progress.best, with_one_more: judge.add_screen(progress, last + 1).best }
+}
+
+type Judge { job: read Job, pixels: [Pixel], detail: Detail }
+
+data Progress { without_base: Plan, with_base: Plan?, best: Choice }
+
+fn Judge.start(self, smallest: Plan) -> Progress {
+  without_base = @improve(smallest)
+  with_base = @start_on_base(smallest.screen_count())
+  Progress { without_base, with_base, best: @best_of(without_base, with_base) }
+}
+
+fn Judge.start_on_base(self, allowed: Int) -> Plan? {
+  plan = moves.smallest(@job, try @job.base)
+  if plan.screen_count() <= allowed { @improve(plan) } else { none }
+}
+
+fn Judge.add_screen(self, take progress: Progress, allowed: Int) -> Progress {
+  if progress.best.mismatch == 0 { return progress }
+
+  without_base = @grow(progress.without_base)
+  with_base = if progress.with_base is some(smaller) {
+    @grow(smaller)
+  } else {
+    @start_on_base(allowed)
+  }
+
+  found = @best_of(without_base, with_base)
+  best = if found.mismatch < progress.best.mismatch { found } else { progress.best }
+  Progress { without_base, with_base, best }
+}
+
+fn Judge.best_of(self, without_base: Plan, with_base: Plan?) -> Choice {
+  bare = @judge(without_base)
+  based = @judge(with_base else return @trim(bare))
+  @trim(if based.mismatch <= bare.mismatch { based } else { bare })
+}
+
+fn Judge.trim(self, take start: Choice) -> Choice {
+  var current = start
+  loop {
+    smaller = moves.removals(current.plan, @job).map(plan => @judge(plan))
+    current = smaller.first_where(choice => choice.mismatch <= current.mismatch) else return current
+  }
+}
+
+fn Judge.grow(self, plan: Plan) -> Plan {
+  larger = @pick(moves.additions(plan, @job)) else return plan
+  @improve(larger.plan)
+}
+
+fn Judge.improve(self, plan: Plan) -> Plan {
+  var current = @estimate(plan)
+  loop {
+    current = @settle(current)
+    replaced = @replace_weakest(current.plan) else return current.plan
+    if replaced.mismatch >= current.mismatch { return current.plan }
+    current = replaced
+  }
+}
+
+fn Judge.replace_weakest(self, plan: Plan) -> Choice? {
+  smaller = moves.removals(plan, @job).filter(rest => rest.has_base == plan.has_base)
+  @pick(moves.additions((try @pick(smaller)).plan, @job))
+}
+
+fn Judge.settle(self, take start: Choice) -> Choice {
+  var current = start, screen = 0, unchanged = 0
+  while unchanged < current.plan.screen_count() {
+    changed = @pick(moves.changes(current.plan, screen, @job))
+    if changed is some(better) and better.mismatch < current.mismatch {
+      current = better
+      unchanged = 0
+    } else {
+      unchanged += 1
+    }
+
+    screen = (screen + 1) % current.plan.screen_count()
+  }
+
+  current
+}
+
+fn Judge.pick(self, plans: [Plan]) -> Choice? {
+  plans.map(plan => @estimate(plan)).min_by(choice => choice.mismatch)
+}
+
+fn Judge.judge(self, plan: Plan) -> Choice {
+  Choice { plan, mismatch: plain.mismatch(@job, @pixels, plan, @detail) }
+}
+
+const quick_recipes = 10_000
+const fewest_rough_tints = 8
+
+fn Judge.estimate(self, plan: Plan) -> Choice {
+  var rough = @detail
+  while rough.tints > fewest_rough_tints {
+    if recipes.count(plan.screen_count(), plan.has_base, rough) is some(n) and n <= quick_recipes {
+      break
+    }
+
+    rough.tints -= 1
+  }
+
+  Choice { plan, mismatch: plain.mismatch(@job, @pixels, plan, rough) }
+}
