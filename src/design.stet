@@ -1,7 +1,8 @@
 // One artwork on one job's shirts: says how well a plan would print it, and with which recipes.
-import ./candidates { Candidates }
+import ./candidates { Candidate }
 import ./color { Rgb }
 import ./job { Exact, Job }
+import ./matches { Matches }
 import ./palette { Palette }
 import ./picture { Pixel }
 import ./press { Plan }
@@ -47,7 +48,7 @@ pub fn Design.new(take job: Job, pixels: [Pixel]) -> Design {
 
 pub fn Design.mismatch(self, plan: Plan, detail: Detail) -> Mismatch {
   recipes = Recipes.new(plan.screen_count(), plan.has_base, detail)
-  var total = @targets.total_distance(@candidates(plan, recipes))
+  var total = @matches(plan, recipes).total_distance()
   for i, exact in @job.exact {
     total += i128(@exact_weights[i]) * @exact_distance(plan, exact)
   }
@@ -57,7 +58,7 @@ pub fn Design.mismatch(self, plan: Plan, detail: Detail) -> Mismatch {
 
 // Returns the recipe for each color of the palette. `recipes` are those for the plan's shape.
 pub fn Design.nearest_recipes(self, plan: Plan, recipes: Recipes) -> List<u32> {
-  @targets.nearest_recipes(@candidates(plan, recipes))
+  @matches(plan, recipes).winners(@palette.colors.size)
 }
 
 // Returns the root mean square of the color differences that a mismatch adds up, in ΔE.
@@ -67,13 +68,10 @@ pub fn Design.delta_e(self, mismatch: Mismatch) -> F64 {
   mean.sqrt() / F64(color.units_per_delta_e)
 }
 
-fn Design.candidates(self, plan: Plan, recipes: Recipes) -> Candidates {
-  var all = Candidates.new(recipes.size)
-  for shirt in @job.shirts {
-    all.add_shirt(recipes.colors(plan, @job.inks, shirt.color).map(printed => printed.lab()))
-  }
-
-  all
+fn Design.matches(self, plan: Plan, recipes: Recipes) -> Matches {
+  printed = @job.shirts.map(shirt => recipes.colors(plan, @job.inks, shirt.color))
+  rivals = List.filled_by(recipes.size, i => Candidate.of(u32(i), printed.map(own => own[i].lab())))
+  Matches.among(@targets, @job.shirts.size, rivals)
 }
 
 fn Design.exact_distance(self, plan: Plan, exact: Exact) -> Int {

@@ -1,6 +1,6 @@
 // The slow and obvious comparison that the fast code is tested against, and inputs for both.
 import random
-import ./candidates { Candidates }
+import ./candidates { Candidate }
 import ./color { Coordinate, Lab, Rgb, max_coordinate }
 import ./job { Job }
 import ./picture { Pixel }
@@ -70,8 +70,6 @@ pub fn random_colors(edit rng: random.Rng, count: Size, spread: Spread) -> List<
   })
 }
 
-pub fn candidates_of(predicted: [List<Lab>]) -> Candidates {
-  var all = Candidates.new(predicted[0].size)
-  for shirt in predicted { all.add_shirt(shirt) }
-  all
+pub fn candidates_of(predicted: [List<Lab>]) -> List<Candidate> {
+  List.filled_by(predicted[0].size, i => Candidate.of(u32(i), predicted.map(shirt => shirt[i])))
 }

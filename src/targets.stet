@@ -1,145 +1,152 @@
-// The artwork's colors, arranged so that neighbors share the work of finding their recipes.
+// Colors that are to be matched, sorted into a tree of boxes so that neighbors share the work.
 //
-// The colors are halved along their widest axis, again and again, down to single blocks. On the way
-// down this tree each branch drops the candidates that can't win inside it, so a block is usually
-// compared with a few dozen. The answers are those of comparing it with all of them.
-import ./candidates { Block, Candidates, Matches, Region, lanes }
+// Everything comes in sixteens, to fill the vector lanes. A block has 16 colors, a node of tier 0
+// has 16 blocks, and a node of each higher tier has 16 nodes of the tier below. The top of the tree
+// is a list of regions, which cores can work on separately.
+import parallel
+import ./candidates { lanes }
 import ./color { Coordinate, Lab }
 
 // `weight` says how much of the artwork has this color.
 pub data Target { lab: Lab, weight: Size }
 
+// A heavier color takes several lanes, so that a node's weighted distances add up within 64 bits.
+const max_weight = 1 << 24
+
+pub type Weight = u32 where it <= max_weight
+
 // The lanes after the last color repeat it, with a weight of 0.
-pub type Targets {
+pub data Block { lab: [[Coordinate; lanes]; 3], weight: [Weight; lanes] }
+
+pub data Bounds { low: Lab, high: Lab }
+
+// The box round each of a node's children, with a row for each axis.
+pub data Boxes { low: [[F32; lanes]; 3], high: [[F32; lanes]; 3] }
+
+// `tiers` has the nodes of each tier, and the last has only one. `origins` says where each lane's
+// color was in the list that the tree was made from.
+pub data Region {
   blocks: List<Block>,
-  weights: List<[Size; lanes]>,
-  original_position: List<u32>,
-  regions: List<Region>,  // by the number of a Branch
+  origins: List<u32>,
+  tiers: List<List<Boxes>>,
+  bounds: Bounds,
 }
 
-// The blocks from `start` up to `end`. The root is number 1.
-data Branch { number: Size, start: Size, end: Size }
+// `top` has the boxes of the regions. `squares` adds up each color's |a|², times its weight.
+pub data Targets { regions: List<Region>, top: List<Boxes>, squares: i128 }
 
-fn Branch.halves(self) -> [Branch; 2] {
-  middle = (@start + @end) / 2
-  [
-    Branch { number: 2 * @number, start: @start, end: middle },
-    Branch { number: 2 * @number + 1, start: middle, end: @end },
-  ]
-}
+const max_regions = 4 * lanes
 
-data Entry { lab: Lab, position: u32 }
+data Entry { lab: Lab, origin: u32, weight: Weight }
 
+// Colors that have no weight are left out.
 pub fn Targets.new(colors: [Target]) -> Targets {
-  var entries = List.filled_by(colors.size, i => Entry { lab: colors[i].lab, position: u32(i) })
-  block_count = colors.size.ceil_div(lanes)
-  var regions = List.filled(2 * block_count, Region { center: [0; 3], radius: [0; 3] })
-  arrange(edit entries, Branch { number: 1, start: 0, end: block_count }, edit regions)
-
-  var blocks: List<Block> = List.filled(block_count, [[0; lanes]; 3])
-  var weights: List<[Size; lanes]> = List.filled(block_count, [0; lanes])
-  for i in 0..block_count * lanes {
-    entry = entries[min(i, entries.size - 1)]
-    for axis in 0..3 { blocks[i / lanes][axis][i % lanes] = entry.lab[axis] }
-    if i < entries.size {
-      weights[i / lanes][i % lanes] = colors[entry.position].weight
+  var entries = List<Entry>(), squares: i128 = 0
+  entries.reserve(colors.size)
+  for i, target in colors {
+    squares += i128(target.weight) * color.distance(target.lab, [0; 3])
+    var left = target.weight
+    while left > 0 {
+      weight = min(left, max_weight)
+      entries.push(Entry { lab: target.lab, origin: u32(i), weight: Weight(weight) })
+      left -= weight
     }
   }
 
-  Targets { blocks, weights, original_position: entries.map(entry => entry.position), regions }
+  var region_size = lanes * lanes
+  while entries.size > max_regions * region_size { region_size *= lanes }
+  arrange(edit entries, region_size)
+
+  regions = parallel.map(entries.chunks(region_size).list(), Region.of)
+  top = regions.chunks(lanes).map(row => Boxes.of(row.map(region => region.bounds)))
+  Targets { regions, top, squares }
 }
 
-fn arrange(edit entries: [Entry], branch: Branch, edit regions: [Region]) {
-  if branch.end - branch.start < 2 { return }
+// Halves the entries across their widest axis, again and again, without cutting through any group
+// of `unit` entries. Each of those is then arranged in smaller units, down to single blocks.
+fn arrange(edit entries: [Entry], unit: Size) {
+  if entries.size <= lanes { return }
+  if entries.size <= unit { return arrange(edit entries, unit / lanes) }
 
-  edit own = entries[branch.start * lanes..min(branch.end * lanes, entries.size)]
-  region = region_around(own)
-  widest = region.radius.find_max_by(radius => radius) else panic("there are three axes")
-  own.sort_by_int(entry => entry.lab[widest])
-  regions[branch.number] = region
-  for half in branch.halves() { arrange(edit entries, half, edit regions) }
-}
-
-fn region_around(entries: [Entry]) -> Region {
-  var low = entries[0].lab, high = entries[0].lab
-  for entry in entries {
-    for axis in 0..3 {
-      low[axis] = min(low[axis], entry.lab[axis])
-      high[axis] = max(high[axis], entry.lab[axis])
-    }
-  }
-
-  var region = Region { center: [0; 3], radius: [0; 3] }
-  for axis in 0..3 {
-    region.radius[axis] = (high[axis] - low[axis] + 1) / 2
-    region.center[axis] = low[axis] + region.radius[axis]
-  }
-
-  region
-}
-
-// Returns the nearest recipe for each color, in the order that the colors were given.
-pub fn Targets.nearest_recipes(self, all: Candidates) -> List<u32> {
-  var recipes = List.filled(@original_position.size, u32(0))
-  @match_all(all, (block, found) => {
-    for k, position in @original_position.chunk_up_to(block, lanes) {
-      recipes[position] = found.recipe[k]
-    }
-  })
-
-  recipes
-}
-
-// Adds up each color's distance from its nearest recipe, times its weight.
-pub fn Targets.total_distance(self, all: Candidates) -> i128 {
-  var total: i128 = 0
-  @match_all(all, (block, found) => {
-    for k in 0..lanes { total += i128(@weights[block][k]) * found.distance[k] }
-  })
-
-  total
-}
-
-// Narrowing so few candidates costs more than it saves.
-const few_candidates = 12
-
-fn Targets.match_all(self, all: Candidates, report: fn(Size, Matches)) {
-  var scratch = List.filled(@blocks.size.bit_width(), Candidates.new(0)), marks = List<u32>()
-  @match_branch(
-    Branch { number: 1, start: 0, end: @blocks.size },
-    all,
-    edit scratch,
-    edit marks,
-    report,
+  middle = entries.size.ceil_div(unit) / 2 * unit
+  sort_on_widest_axis(edit entries)
+  parallel.parts(
+    edit entries,
+    [0, middle, entries.size],
+    (_, edit half) => arrange(edit half, unit),
   )
 }
 
-// `scratch` has room for the candidates at each level below this one.
-fn Targets.match_branch(
-  self,
-  branch: Branch,
-  rivals: Candidates,
-  edit scratch: [Candidates],
-  edit marks: List<u32>,
-  report: fn(Size, Matches),
-) {
-  if branch.end - branch.start < 2 or rivals.size() <= few_candidates {
-    for block in branch.start..branch.end { report(block, rivals.nearest(@blocks[block])) }
-    return
+fn sort_on_widest_axis(edit entries: [Entry]) {
+  Bounds { low, high } = Bounds.around(entries, entry => Bounds { low: entry.lab, high: entry.lab })
+  var axis = 0
+  for other in 1..3 {
+    if high[other] - low[other] > high[axis] - low[axis] { axis = other }
   }
 
-  // Copying a candidate costs more than testing it again, so wait until enough of them have lost.
-  count = rivals.mark_contenders(@regions[branch.number], edit marks)
-  if 3 * count > rivals.size() {
-    for half in branch.halves() {
-      @match_branch(half, rivals, edit scratch, edit marks, report)
+  var starts = List.filled(high[axis] - low[axis] + 1, u32(0)), total: u32 = 0
+  for entry in entries { starts[entry.lab[axis] - low[axis]] += 1 }
+  for edit start in starts { total += replace(edit start, total) }
+  unsorted = entries.list()
+  for entry in unsorted {
+    edit next = starts[entry.lab[axis] - low[axis]]
+    entries[next] = entry
+    next += 1
+  }
+}
+
+inline fn Bounds.around<T: Any>(items: [T], bounds_of: fn(T) -> Bounds) -> Bounds {
+  var all = bounds_of(items[0])
+  for item in items {
+    own = bounds_of(item)
+    for axis in 0..3 {
+      all.low[axis] = min(all.low[axis], own.low[axis])
+      all.high[axis] = max(all.high[axis], own.high[axis])
     }
-
-    return
   }
 
-  scratch[0].copy_marked(rivals, marks, count)
-  for half in branch.halves() {
-    @match_branch(half, scratch[0], edit scratch[1..], edit marks, report)
+  all
+}
+
+// The lanes after the last child repeat it.
+fn Boxes.of(children: [Bounds]) -> Boxes {
+  var boxes = Boxes { low: [[0.0; lanes]; 3], high: [[0.0; lanes]; 3] }
+  for k in 0..lanes {
+    child = children[min(k, children.size - 1)]
+    for axis in 0..3 {
+      (boxes.low[axis][k], boxes.high[axis][k]) = (F32(child.low[axis]), F32(child.high[axis]))
+    }
+  }
+
+  boxes
+}
+
+fn Block.of(entries: [Entry]) -> Block {
+  var block = Block { lab: [[0; lanes]; 3], weight: [0; lanes] }
+  for k in 0..lanes {
+    entry = entries[min(k, entries.size - 1)]
+    for axis in 0..3 { block.lab[axis][k] = entry.lab[axis] }
+    if k < entries.size { block.weight[k] = entry.weight }
+  }
+
+  block
+}
+
+fn Region.of(entries: [Entry]) -> Region {
+  var tiers = List<List<Boxes>>()
+  var children = entries.chunks(lanes).map(block => {
+    Bounds.around(block, entry => Bounds { low: entry.lab, high: entry.lab })
+  })
+
+  while tiers.is_empty() or children.size > 1 {
+    tiers.push(children.chunks(lanes).map(Boxes.of))
+    children = children.chunks(lanes).map(node => Bounds.around(node, child => child))
+  }
+
+  Region {
+    blocks: entries.chunks(lanes).map(Block.of),
+    origins: entries.map(entry => entry.origin),
+    tiers,
+    bounds: children[0],
   }
 }

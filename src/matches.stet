@@ -1,0 +1,184 @@
+// Each target's nearest candidate so far. The answers are those of comparing every color with every
+// candidate, but the caps leave a block of colors only a handful to look at.
+import parallel
+import ./candidates { Candidate, lanes }
+import ./caps { Caps, Openings, RegionCaps, Scores, each_child, each_contender }
+import ./targets { Block, Region, Targets }
+
+// The matches in one region, with a row for each block.
+data Patch { scores: List<Scores>, winners: List<[u32; lanes]>, caps: RegionCaps }
+
+pub type Matches { targets: read Targets, shirts: Size, patches: List<Patch> }
+
+// Starts each color just above its score with the best of a few candidates, so that the caps have
+// something to go on. Those candidates still have to be added.
+fn Matches.seeded(targets: Targets, shirts: Size, seeds: [Candidate]) -> Matches {
+  from targets
+
+  patches = parallel.map(targets.regions, region => {
+    scores = seed_scores(region.blocks, seeds)
+    caps = RegionCaps.fit(region, scores, shirts)
+    Patch { winners: List.filled(scores.size, [0; lanes]), scores, caps }
+  })
+
+  Matches { targets, shirts, patches }
+}
+
+simd fn seed_scores(blocks: [Block], seeds: [Candidate]) -> List<Scores> {
+  var all = List.filled(blocks.size, [i32(0); lanes])
+  for i, block in blocks {
+    var best = [i32.max_value(); lanes]
+    for seed in seeds {
+      for k in 0..lanes { best[k] = min(best[k], score(seed, block, k) + 1) }
+    }
+
+    all[i] = best
+  }
+
+  all
+}
+
+inline fn score(rival: Candidate, block: Block, k: Int) -> i32 {
+  rival.score(block.lab[0][k], block.lab[1][k], block.lab[2][k])
+}
+
+const seed_count = 32
+
+fn sample(rivals: [Candidate], count: Size) -> List<Candidate> {
+  List.filled_by(min(count, rivals.size), i => rivals[i * rivals.size / min(count, rivals.size)])
+}
+
+// Finds the matches among some candidates, which are in the order of their labels. Ever larger
+// samples go first, so that few of the rest get far down the tree.
+pub fn Matches.among(targets: Targets, shirts: Size, rivals: [Candidate]) -> Matches {
+  from targets
+
+  var matches = Matches.seeded(targets, shirts, sample(rivals, seed_count))
+  var count = 12 * seed_count
+  while 4 * count < rivals.size {
+    matches.add(sample(rivals, count))
+    matches.lower_caps()
+    count *= 12
+  }
+
+  matches.add(rivals)
+  matches
+}
+
+// Returns the candidates' openings in each row of regions.
+fn Matches.top_openings(self, rivals: [Candidate]) -> List<Openings> {
+  List.filled_by(@targets.top.size, row => {
+    var found: Openings = []
+    wholes = @patches.chunk_up_to(row, lanes).map(patch => patch.caps.whole)
+    _ = Caps.of(wholes).find_openings(@targets.top[row], rivals, @shirts, edit found)
+    found
+  })
+}
+
+fn contenders_in(region: Size, rivals: [Candidate], top: [Openings]) -> List<Candidate> {
+  var kept = List<Candidate>()
+  caps.copy_contenders(rivals, top[region / lanes], region % lanes, edit kept)
+  kept
+}
+
+// The candidates have to be in the order of their labels. The lowest label wins a tie.
+pub fn Matches.add(edit self, rivals: [Candidate]) {
+  from self
+
+  (top, targets, shirts) = (@top_openings(rivals), @targets, @shirts)
+  @patches.parallel_each((i, edit patch) => {
+    region = targets.regions[i]
+    patch.caps.descend(
+      region,
+      contenders_in(i, rivals, top),
+      shirts,
+      (node, near, openings, open) => {
+        find_winners(
+          region.blocks.chunk_up_to(node, lanes),
+          near,
+          openings,
+          open,
+          edit patch.scores.chunk_up_to(node, lanes),
+          edit patch.winners.chunk_up_to(node, lanes),
+        )
+      },
+    )
+  })
+}
+
+simd fn find_winners(
+  blocks: [Block],
+  rivals: [Candidate],
+  openings: Openings,
+  open: u16,
+  edit scores: [Scores],
+  edit winners: [[u32; lanes]],
+) {
+  each_child(open, child => {
+    var block = copy blocks[child], best = [i32.max_value(); lanes], first = [u32(0); lanes]
+    each_contender(rivals, openings, child, rival => {
+      for k in 0..lanes {
+        own = score(rival, block, k)
+        first[k] = if own < best[k] { rival.label } else { first[k] }
+        best[k] = min(best[k], own)
+      }
+    })
+
+    var held = scores[child], winner = winners[child]
+    for k in 0..lanes {
+      tied = if best[k] == held[k] { min(first[k], winner[k]) } else { winner[k] }
+      winner[k] = if best[k] < held[k] { first[k] } else { tied }
+      held[k] = min(held[k], best[k])
+    }
+
+    (scores[child], winners[child]) = (held, winner)
+  })
+}
+
+// Brings the caps down to the matches so far. Adding candidates leaves them valid, but loose.
+pub fn Matches.lower_caps(edit self) {
+  (targets, shirts) = (@targets, @shirts)
+  @patches.parallel_each((i, edit patch) => {
+    patch.caps = RegionCaps.fit(targets.regions[i], patch.scores, shirts)
+  })
+}
+
+// Adds up each color's distance from its match, times its weight.
+pub fn Matches.total_distance(self) -> i128 {
+  totals = parallel.filled_by(@patches.size, i => {
+    weighted_sum(@targets.regions[i].blocks, @patches[i].scores)
+  })
+
+  totals.sum() + @targets.squares * @shirts
+}
+
+simd fn weighted_sum(blocks: [Block], scores: [Scores]) -> i128 {
+  var total: i128 = 0
+  for node in 0..blocks.size.ceil_div(lanes) {
+    var sums = [0; lanes]
+    for i in 0..lanes {
+      invariant every k in 0..lanes { -i * (1 << 55) <= sums[k] <= i * (1 << 55) }
+
+      at = node * lanes + i
+      if at >= blocks.size { break }
+      for k in 0..lanes { sums[k] += Int(blocks[at].weight[k]) * Int(scores[at][k]) }
+    }
+
+    for sum in sums { total += sum }
+  }
+
+  total
+}
+
+// Returns the label of each color's match, in the order that the tree's `count` colors were given.
+// A color that has no weight gets 0.
+pub fn Matches.winners(self, count: Size) -> List<u32> {
+  var labels = List.filled(count, u32(0))
+  for i, region in @targets.regions {
+    for at, origin in region.origins {
+      labels[origin] = @patches[i].winners[at / lanes][at % lanes]
+    }
+  }
+
+  labels
+}
