@@ -8,8 +8,7 @@
 // The first term is the same for every recipe. The rest, the recipe's *score*, needs only four
 // numbers, its *bias* and its *pull* on each axis. So a comparison takes three multiplications
 // however many shirts there are, and it's still exact.
-import arrays
-import ./color { Coordinate, Lab, max_coordinate }
+import ./color { Coordinate, max_coordinate }
 import ./job { max_shirts }
 
 // Colors are compared this many at a time, one in each vector lane.
@@ -25,19 +24,6 @@ pub type Bias = i32 where 0 <= it <= max_bias
 // `mean` is its average color over the shirts, which is only used to rule it out. `label` is
 // usually the recipe's number.
 pub data Candidate { bias: Bias, pull: [Pull; 3], mean: [F32; 3], label: u32 }
-
-// `shown` has the recipe's color on each shirt.
-pub fn Candidate.of(label: u32, shown: [Lab]) -> Candidate {
-  var bias: Bias = 0, pull: [Pull; 3] = [0; 3]
-  for lab in shown {
-    for axis in 0..3 {
-      bias += i32(lab[axis]) * i32(lab[axis])
-      pull[axis] += 2 * i32(lab[axis])
-    }
-  }
-
-  Candidate { bias, pull, mean: arrays.map(pull, own => F32(own) / F32(2 * shown.size)), label }
-}
 
 pub inline fn Candidate.score(self, l: Coordinate, a: Coordinate, b: Coordinate) -> i32 {
   @bias - i32(l) * @pull[0] - i32(a) * @pull[1] - i32(b) * @pull[2]

@@ -37,4 +37,12 @@ test "every one of the 16 million colors converts, and a gray has no hue" {
   }
 }
 
+test "a row of colors converts as each one does" (channels: [[u8; row_size]; 3]) {
+  rows = lab_rows(channels)
+  for k in 0..row_size {
+    color = Rgb { red: channels[0][k], green: channels[1][k], blue: channels[2][k] }
+    expect [rows[0][k], rows[1][k], rows[2][k]] == color.lab()
+  }
+}
+
 test "distance is squared" { expect distance([10, 0, -5], [13, 4, 7]) == 169 }

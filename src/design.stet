@@ -1,8 +1,8 @@
 // One artwork on one job's shirts: says how well a plan would print it, and with which recipes.
-import ./candidates { Candidate }
 import ./color { Rgb }
 import ./job { Exact, Job }
 import ./matches { Matches }
+import ./mixer { Mixer }
 import ./palette { Palette }
 import ./picture { Pixel }
 import ./press { Plan }
@@ -69,8 +69,7 @@ pub fn Design.delta_e(self, mismatch: Mismatch) -> F64 {
 }
 
 fn Design.matches(self, plan: Plan, recipes: Recipes) -> Matches {
-  printed = @job.shirts.map(shirt => recipes.colors(plan, @job.inks, shirt.color))
-  rivals = List.filled_by(recipes.size, i => Candidate.of(u32(i), printed.map(own => own[i].lab())))
+  rivals = Mixer.new(@job, plan.inks, recipes).candidates()
   Matches.among(@targets, @job.shirts.size, rivals)
 }
 

@@ -1,6 +1,7 @@
 // The slow and obvious comparison that the fast code is tested against, and inputs for both.
+import arrays
 import random
-import ./candidates { Candidate }
+import ./candidates { Bias, Candidate, Pull }
 import ./color { Coordinate, Lab, Rgb, max_coordinate }
 import ./job { Job }
 import ./picture { Pixel }
@@ -70,6 +71,19 @@ pub fn random_colors(edit rng: random.Rng, count: Size, spread: Spread) -> List<
   })
 }
 
+// `shown` has the recipe's color on each shirt.
+fn candidate_of(label: u32, shown: [Lab]) -> Candidate {
+  var bias: Bias = 0, pull: [Pull; 3] = [0; 3]
+  for lab in shown {
+    for axis in 0..3 {
+      bias += i32(lab[axis]) * i32(lab[axis])
+      pull[axis] += 2 * i32(lab[axis])
+    }
+  }
+
+  Candidate { bias, pull, mean: arrays.map(pull, own => F32(own) * (0.5 / F32(shown.size))), label }
+}
+
 pub fn candidates_of(predicted: [List<Lab>]) -> List<Candidate> {
-  List.filled_by(predicted[0].size, i => Candidate.of(u32(i), predicted.map(shirt => shirt[i])))
+  List.filled_by(predicted[0].size, i => candidate_of(u32(i), predicted.map(shirt => shirt[i])))
 }

@@ -1,4 +1,5 @@
 // What happens on the press: which screens are printed, and the color that each one leaves.
+import arrays
 import ./color { Rgb }
 import ./job { Ink, InkId, Percent }
 
@@ -42,4 +43,28 @@ inline fn print_channel(beneath: u8, ink: u8, opacity: Percent, coverage: Covera
   uncovered = u32(beneath) * 25_500
   mixed = u32(coverage) * covered + u32(solid - coverage) * uncovered
   u8((mixed + 255 * 25_500 / 2) / (255 * 25_500))
+}
+
+const whole: u32 = 255 * 25_500
+
+// What `print` does to one channel, with all that doesn't depend on the color beneath worked out.
+pub data Ramp { scale: Scale, offset: u32 } where 255 * Int(scale) + offset < 256 * Int(whole)
+
+type Scale = u32 where it <= whole
+
+pub inline fn Ramp.over(self, beneath: u8) -> u8 { u8((@scale * beneath + @offset) / whole) }
+
+// One ink at one coverage, with a ramp for each channel.
+pub type Layer = [Ramp; 3]
+
+pub const no_layer: Layer = [Ramp { scale: whole, offset: 0 }; 3]
+
+pub fn layer(ink: Ink, coverage: Coverage) -> Layer {
+  opacity = u32(ink.opacity)
+  arrays.map([ink.color.red, ink.color.green, ink.color.blue], value => {
+    Ramp {
+      scale: u32(coverage) * value * (100 - opacity) + u32(solid - coverage) * 25_500,
+      offset: u32(coverage) * value * 255 * opacity + whole / 2,
+    }
+  })
 }

@@ -28,3 +28,9 @@ test "it rounds the formula's real value" (beneath: u8, value: u8, opacity: Perc
   expected = area * layer + (1.0 - area) * F64(beneath)
   expect (F64(print_channel(beneath, value, opacity, coverage)) - expected).abs() < 0.500001
 }
+
+test "a layer prints as its ink does" (beneath: Rgb, any_ink: Ink, coverage: u8) {
+  ramps = layer(any_ink, coverage)
+  (red, green) = (ramps[0].over(beneath.red), ramps[1].over(beneath.green))
+  expect Rgb { red, green, blue: ramps[2].over(beneath.blue) } == print(beneath, any_ink, coverage)
+}

@@ -1,8 +1,6 @@
 // Every tint and overprint that a set of screens can make. A recipe says how much of each screen
 // goes on one spot of the shirt.
-import ./color { Rgb }
-import ./job { Ink }
-import ./press { Coverage, Plan, solid }
+import ./press { Coverage, solid }
 
 // A mask's byte can't tell more tints apart.
 pub type Tints = Int where 1 <= it <= 255
@@ -12,15 +10,17 @@ pub type Overprints = Int where it >= 1, "must be at least 1"
 // on one spot, apart from the base.
 pub data Detail { tints: Tints, overprints: Overprints }
 
-// The recipes grow as a power of the overprints, and each takes about 40 bytes while it's compared.
+// The recipes grow as a power of the overprints, and so does the time that it takes to compare
+// them.
 pub const max_recipes = 1 << 26
 
-// Makes `count` new recipes by printing one more layer on the earlier ones from `beneath` on.
-data Run { beneath: Size, count: Size, screen: Size, coverage: Coverage }
+// Makes `count` recipes, numbered from `start`, by printing one more layer on the earlier ones from
+// `beneath` on.
+pub data Run { start: Size, beneath: Size, count: Size, screen: Size, coverage: Coverage }
 
 // The recipes for any plan of one shape, whatever its inks are. Recipe 0 is the bare shirt, and the
 // runs make the rest. Those with fewer inks above the base come first, and so win a tie.
-pub type Recipes { runs: List<Run>, pub readonly size: Size }
+pub type Recipes { pub readonly runs: List<Run>, pub readonly size: Size }
 
 // Counts the recipes without making them, or returns none if there are more than `max_recipes`.
 pub fn count(screens: Size, has_base: Bool, detail: Detail) -> Int? {
@@ -61,41 +61,21 @@ pub fn Recipes.new(screens: Size, has_base: Bool, detail: Detail) -> Recipes {
 fn Recipes.add_tints(edit self, beneath: Size, beneath_count: Size, screen: Size, tints: Tints) {
   for tint in reverse 1..=tints {
     coverage = u8((tint * solid + tints / 2) / tints)
-    @runs.push(Run { beneath, count: beneath_count, screen, coverage })
+    @runs.push(Run { start: @size, beneath, count: beneath_count, screen, coverage })
     @size += beneath_count
   }
 }
 
-// Works out a value for each recipe. `fill` is given a run, and the values of the recipes beneath.
-inline fn Recipes.tabulate<T: Plain>(self, bare: T, fill: fn(Run, [T], edit [T])) -> List<T> {
-  var values = List.filled(@size, bare), done = 1
+// Returns how much of one screen each recipe prints.
+pub fn Recipes.coverages(self, screen: Int) -> List<Coverage> {
+  var values = List.filled(@size, u8(0))
   for run in @runs {
-    values.edit_split(done, (edit earlier, edit rest) => {
-      fill(run, earlier[run.beneath..run.beneath + run.count], edit rest[..run.count])
-    })
-
-    done += run.count
+    if run.screen == screen {
+      values[run.start..run.start + run.count].fill(run.coverage)
+    } else {
+      values.copy_items(run.beneath, run.start, run.count)
+    }
   }
 
   values
-}
-
-// Returns how much of one screen each recipe prints.
-pub fn Recipes.coverages(self, screen: Int) -> List<Coverage> {
-  @tabulate(u8(0), (run, beneath, edit made) => {
-    if run.screen == screen { made.fill(run.coverage) } else { made.copy_from(beneath) }
-  })
-}
-
-// Returns the color of each recipe when a plan is printed on one shirt.
-pub fn Recipes.colors(self, plan: Plan, stock: [Ink], shirt: Rgb) -> List<Rgb> {
-  @tabulate(shirt, (run, beneath, edit made) => {
-    print_all(beneath, stock[plan.inks[run.screen]], run.coverage, edit made)
-  })
-}
-
-simd fn print_all(beneath: [Rgb], ink: Ink, coverage: Coverage, edit made: [Rgb]) {
-  require made.size == beneath.size
-
-  for i in 0..beneath.size { made[i] = press.print(beneath[i], ink, coverage) }
 }

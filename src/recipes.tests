@@ -45,19 +45,3 @@ test "counting stops at the limit" {
   expect count(27, false, Detail { tints: 1, overprints: 27 }) is none
   expect count(1_000_000, true, Detail { tints: 255, overprints: Int.max_value() }) is none
 }
-
-test "a recipe's color comes from printing its screens in order" (
-  stock: [Ink; 3],
-  shirt: Rgb,
-  has_base: Bool,
-) {
-  plan = Plan { inks: [2, 0, 1], has_base }
-  recipes = Recipes.new(3, has_base, Detail { tints: 2, overprints: 2 })
-  expected = coverages(recipes, 3).map(recipe => {
-    var printed = shirt
-    for screen, id in plan.inks { printed = press.print(printed, stock[id], recipe[screen]) }
-    printed
-  })
-
-  expect recipes.colors(plan, stock, shirt) == expected
-}

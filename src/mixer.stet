@@ -1,0 +1,95 @@
+// Works out the colors that recipes make on every shirt, a row of recipes at a time.
+import arrays
+import ./candidates { Candidate, Pull }
+import ./color { row_size }
+import ./job { InkId, Job }
+import ./press { Layer, Ramp }
+import ./recipes { Recipes }
+
+// Prints a layer on `count` recipes from `beneath` on. The new ones are labeled from `label` on.
+data Piece { layer: Layer, beneath: Size, count: Size, label: u32 }
+
+// Only the recipes that others are printed on are stored, which are a small part of them all.
+// `planes` has their values for each channel of each shirt in turn, with room for a whole row to be
+// read or written at any recipe.
+pub type Mixer { shirts: Size, planes: List<u8>, plane_size: Size, pieces: List<Piece> }
+
+// `inks` has the ink of each screen that the recipes name.
+pub fn Mixer.new(job: Job, inks: [InkId], recipes: Recipes) -> Mixer {
+  var stored = 1
+  for run in recipes.runs { stored = max(stored, run.beneath + run.count) }
+
+  plane_size = stored + row_size
+  var planes = List.filled(3 * job.shirts.size * plane_size, u8(0))
+  for i, shirt in job.shirts {
+    for channel, value in [shirt.color.red, shirt.color.green, shirt.color.blue] {
+      planes[(3 * i + channel) * plane_size] = value
+    }
+  }
+
+  var pieces: List<Piece> = [Piece { layer: press.no_layer, beneath: 0, count: 1, label: 0 }]
+  for run in recipes.runs {
+    layer = press.layer(job.inks[inks[run.screen]], run.coverage)
+    piece = Piece { layer, beneath: run.beneath, count: run.count, label: u32(run.start) }
+    if run.start < stored {
+      store(piece, run.start, min(run.count, stored - run.start), edit planes, plane_size)
+    }
+
+    pieces.push(piece)
+  }
+
+  Mixer { shirts: job.shirts.size, planes, plane_size, pieces }
+}
+
+inline fn printed_row(ramp: Ramp, beneath: [u8]) -> [u8; row_size] {
+  require beneath.size == row_size
+
+  var row = [u8(0); row_size]
+  for k in 0..row_size { row[k] = ramp.over(beneath[k]) }
+  row
+}
+
+// The last row runs over into recipes that are yet to be stored.
+simd fn store(piece: Piece, start: Size, count: Size, edit planes: [u8], plane_size: Size) {
+  for number in 0..planes.size / plane_size {
+    edit plane = planes.chunk(number, plane_size)
+    for i in 0..count by row_size {
+      row = printed_row(piece.layer[number % 3], plane[piece.beneath + i..][..row_size])
+      plane[start + i..][..row_size].copy_from(row)
+    }
+  }
+}
+
+pub fn Mixer.candidates(self) -> List<Candidate> {
+  var all = List<Candidate>()
+  for piece in @pieces { @mix(piece, edit all) }
+  all
+}
+
+simd fn Mixer.mix(self, piece: Piece, edit made: List<Candidate>) {
+  (layer, per_pull) = (piece.layer, 0.5 / F32(@shirts))
+  for first in 0..piece.count by row_size {
+    var bias = [i32(0); row_size], pull = [[i32(0); row_size]; 3]
+    for shirt in 0..@shirts {
+      var printed = [[u8(0); row_size]; 3]
+      for channel in 0..3 {
+        at = (3 * shirt + channel) * @plane_size + piece.beneath + first
+        printed[channel] = printed_row(layer[channel], @planes[at..at + row_size])
+      }
+
+      lab = color.lab_rows(printed)
+      for axis in 0..3 {
+        for k in 0..row_size {
+          bias[k] += i32(lab[axis][k]) * i32(lab[axis][k])
+          pull[axis][k] += 2 * i32(lab[axis][k])
+        }
+      }
+    }
+
+    for k in 0..min(row_size, piece.count - first) {
+      own: [Pull; 3] = [pull[0][k], pull[1][k], pull[2][k]]
+      mean = arrays.map(own, sum => F32(sum) * per_pull)
+      made.push(Candidate { bias: bias[k], pull: own, mean, label: piece.label + u32(first + k) })
+    }
+  }
+}
