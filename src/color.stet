@@ -30,8 +30,9 @@ pub Rgb is FromText {
 // CIELAB's coordinates are kept in tenths, so two colors that are 1 ΔE apart differ by 10.
 pub const units_per_delta_e = 10
 
-// Every sRGB color lies within this many units of zero on each axis.
-pub const max_coordinate = 1100
+// Every sRGB color lies within this many units of zero on each axis. It's a multiple of 128, so the
+// corners of a sketch's largest cubes do too.
+pub const max_coordinate = 1152
 
 pub type Coordinate = i16 where -max_coordinate <= it <= max_coordinate
 

@@ -1,24 +1,24 @@
 // One artwork on one job's shirts: says how well a plan would print it, and with which recipes.
 import ./color { Rgb }
 import ./job { Exact, Job }
-import ./matches { Matches }
+import ./ladder { Ladder, Survey }
 import ./mixer { Mixer }
 import ./palette { Palette }
 import ./picture { Pixel }
 import ./press { Plan }
 import ./recipes { Detail, Recipes }
-import ./targets { Target, Targets }
+import ./targets { Target }
 
 // The squared distance between the artwork and its print, added up over every shirt and every
 // pixel, with each pixel weighted by its alpha.
 pub type Mismatch = i128
 
-// `targets` has the palette's colors in the same order. The exact ones have no weight there, since
+// `ladder` has the palette's colors in the same order. The exact ones have no weight there, since
 // they don't get their nearest recipe.
 pub type Design {
   pub readonly job: Job,
   pub readonly palette: Palette,
-  targets: Targets,
+  pub readonly ladder: Ladder,
   exact_weights: List<Size>,
 }
 
@@ -31,7 +31,8 @@ NotInArtwork is Shown {
   }
 }
 
-pub fn Design.new(take job: Job, pixels: [Pixel]) -> Design {
+// `smallest_sketch` only changes the speed. Tests lower it, so that a few pixels get sketches.
+pub fn Design.new(take job: Job, pixels: [Pixel], smallest_sketch: Size = 800) -> Design {
   palette = Palette.of(pixels)
   var wanted = List.filled_by(palette.colors.size, i => {
     Target { lab: palette.colors[i].lab(), weight: palette.weights[i] }
@@ -43,22 +44,24 @@ pub fn Design.new(take job: Job, pixels: [Pixel]) -> Design {
     exact_weights.push(replace(edit wanted[position].weight, 0))
   }
 
-  Design { job, palette, targets: Targets.new(wanted), exact_weights }
+  ladder = Ladder.new(wanted, job.shirts.size, smallest_sketch)
+  Design { job, palette, ladder, exact_weights }
 }
 
 pub fn Design.mismatch(self, plan: Plan, detail: Detail) -> Mismatch {
-  recipes = Recipes.new(plan.screen_count(), plan.has_base, detail)
-  var total = @matches(plan, recipes).total_distance()
-  for i, exact in @job.exact {
-    total += i128(@exact_weights[i]) * @exact_distance(plan, exact)
-  }
+  @bound(plan, detail, @ladder.exact_level())
+}
 
-  total
+// Returns a number that the plan's mismatch isn't below, from one level of the ladder.
+pub fn Design.bound(self, plan: Plan, detail: Detail, level: Size) -> Mismatch {
+  var survey = @survey(plan, Recipes.new(plan.screen_count(), plan.has_base, detail))
+  survey.bound(level) + @exact_mismatch(plan)
 }
 
 // Returns the recipe for each color of the palette. `recipes` are those for the plan's shape.
 pub fn Design.nearest_recipes(self, plan: Plan, recipes: Recipes) -> List<u32> {
-  @matches(plan, recipes).winners(@palette.colors.size)
+  var survey = @survey(plan, recipes)
+  survey.winners(@palette.colors.size)
 }
 
 // Returns the root mean square of the color differences that a mismatch adds up, in ΔE.
@@ -68,9 +71,20 @@ pub fn Design.delta_e(self, mismatch: Mismatch) -> F64 {
   mean.sqrt() / F64(color.units_per_delta_e)
 }
 
-fn Design.matches(self, plan: Plan, recipes: Recipes) -> Matches {
-  rivals = Mixer.new(@job, plan.inks, recipes).candidates()
-  Matches.among(@targets, @job.shirts.size, rivals)
+fn Design.survey(self, plan: Plan, recipes: Recipes) -> Survey {
+  from self
+
+  Survey.new(@ladder, Mixer.new(@job, plan.inks, recipes).candidates())
+}
+
+// The part of a plan's mismatch that comes from the exact colors.
+fn Design.exact_mismatch(self, plan: Plan) -> Mismatch {
+  var total: Mismatch = 0
+  for i, exact in @job.exact {
+    total += i128(@exact_weights[i]) * @exact_distance(plan, exact)
+  }
+
+  total
 }
 
 fn Design.exact_distance(self, plan: Plan, exact: Exact) -> Int {

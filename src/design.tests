@@ -1,3 +1,4 @@
+import ./plain
 import ./studio { cyan, job_on, pixel, red, white, yellow }
 
 const detail = Detail { tints: 2, overprints: 2 }
@@ -57,4 +58,12 @@ test "the mismatch is that of trying every coverage on every pixel" (seed: Int, 
 
   design = Design.new(Job { ..given, exact: [] }, pixels)
   expect mismatch_of(design, Plan { inks, has_base }) == expected
+}
+
+test "each level gives a bound, and the last gives the plain mismatch" (seed: Int, has_base: Bool) {
+  (given, pixels) = studio.random_job(seed, colors: 400)
+  (design, plan) = (Design.new(given, pixels, 1), Plan { inks: [given.inks.size - 1, 0], has_base })
+  expected = plain.mismatch(given, pixels, plan, detail)
+  expect design.ladder.exact_level() == 2 and mismatch_of(design, plan) == expected
+  expect design.bound(plan, detail, each(0, 1)) <= expected
 }

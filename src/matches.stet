@@ -3,21 +3,25 @@
 import parallel
 import ./candidates { Candidate, lanes }
 import ./caps { Caps, Openings, RegionCaps, Scores, each_child, each_contender }
-import ./targets { Block, Region, Targets }
+import ./targets { Block, Place, Region, Targets }
 
 // The matches in one region, with a row for each block.
 data Patch { scores: List<Scores>, winners: List<[u32; lanes]>, caps: RegionCaps }
 
 pub type Matches { targets: read Targets, shirts: Size, patches: List<Patch> }
 
-// Starts each color just above its score with the best of a few candidates, so that the caps have
+// `seed` gives each color a score that's just above that of some candidate, so that the caps have
 // something to go on. Those candidates still have to be added.
-fn Matches.seeded(targets: Targets, shirts: Size, seeds: [Candidate]) -> Matches {
+inline fn Matches.seeded(
+  targets: Targets,
+  shirts: Size,
+  seed: pure fn(Size) -> List<Scores>,
+) -> Matches {
   from targets
 
-  patches = parallel.map(targets.regions, region => {
-    scores = seed_scores(region.blocks, seeds)
-    caps = RegionCaps.fit(region, scores, shirts)
+  patches = parallel.filled_by(targets.regions.size, i => {
+    scores = seed(i)
+    caps = RegionCaps.fit(targets.regions[i], scores, shirts)
     Patch { winners: List.filled(scores.size, [0; lanes]), scores, caps }
   })
 
@@ -25,14 +29,50 @@ fn Matches.seeded(targets: Targets, shirts: Size, seeds: [Candidate]) -> Matches
 }
 
 simd fn seed_scores(blocks: [Block], seeds: [Candidate]) -> List<Scores> {
-  var all = List.filled(blocks.size, [i32(0); lanes])
-  for i, block in blocks {
+  var all = List<Scores>()
+  for block in blocks {
     var best = [i32.max_value(); lanes]
     for seed in seeds {
       for k in 0..lanes { best[k] = min(best[k], score(seed, block, k) + 1) }
     }
 
-    all[i] = best
+    all.push(best)
+  }
+
+  all
+}
+
+// Seeds each block with the matches of a nearby block of a coarser tree, whose labels are positions
+// in `rivals`.
+pub fn Matches.guided(
+  targets: Targets,
+  guides: [List<Place>],
+  coarser: Matches,
+  rivals: [Candidate],
+) -> Matches {
+  from targets
+
+  Matches.seeded(targets, coarser.shirts, i => {
+    guided_scores(targets.regions[i].blocks, guides[i], coarser.patches, rivals)
+  })
+}
+
+simd fn guided_scores(
+  blocks: [Block],
+  guides: [Place],
+  coarser: [Patch],
+  rivals: [Candidate],
+) -> List<Scores> {
+  var all = List<Scores>()
+  all.reserve_exact(blocks.size)
+  for i, block in blocks {
+    var best = [i32.max_value(); lanes]
+    for label in coarser[guides[i].region].winners[guides[i].block] {
+      seed = rivals[label]
+      for k in 0..lanes { best[k] = min(best[k], score(seed, block, k) + 1) }
+    }
+
+    all.push(best)
   }
 
   all
@@ -53,7 +93,8 @@ fn sample(rivals: [Candidate], count: Size) -> List<Candidate> {
 pub fn Matches.among(targets: Targets, shirts: Size, rivals: [Candidate]) -> Matches {
   from targets
 
-  var matches = Matches.seeded(targets, shirts, sample(rivals, seed_count))
+  seeds = sample(rivals, seed_count)
+  var matches = Matches.seeded(targets, shirts, i => seed_scores(targets.regions[i].blocks, seeds))
   var count = 12 * seed_count
   while 4 * count < rivals.size {
     matches.add(sample(rivals, count))

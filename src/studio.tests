@@ -31,9 +31,10 @@ pub fn pixel(bits: u32, alpha: u8 = 255) -> Pixel { Pixel { color: Rgb.unpack(bi
 
 fn random_color(edit rng: random.Rng) -> Rgb { Rgb.unpack(u32(rng.below(1 << 24))) }
 
-// Returns a job with up to 3 shirts and 2 exact colors, and 40 pixels of artwork for it.
+// Returns a job with up to 3 shirts and 2 exact colors, and artwork for it, with 5 pixels
+// for every 3 of the colors that they're drawn from.
 // Some pixels share their colors, and after the first two, some are partly or fully transparent.
-pub fn random_job(seed: Int, max_inks: Int = 4) -> (Job, List<Pixel>) {
+pub fn random_job(seed: Int, max_inks: Int = 4, colors: Int = 24) -> (Job, List<Pixel>) {
   var rng = random.new(seed)
   shirts =
     List.filled_by(1 + rng.below(3), i => Shirt { name: "{i}", color: random_color(edit rng) })
@@ -41,14 +42,14 @@ pub fn random_job(seed: Int, max_inks: Int = 4) -> (Job, List<Pixel>) {
     Ink { name: "{i}", color: random_color(edit rng), opacity: rng.below(5) * 25 }
   })
 
-  colors = List.filled_by(24, i => Rgb { ..random_color(edit rng), blue: u8(10 * i) })
-  pixels = List.filled_by(40, i => {
-    if i < 2 { return Pixel { color: colors[i], alpha: 255 } }
+  paints = List.filled_by(colors, i => Rgb { ..random_color(edit rng), blue: u8.wrap(10 * i) })
+  pixels = List.filled_by(colors * 5 / 3, i => {
+    if i < 2 { return Pixel { color: paints[i], alpha: 255 } }
     alpha = [0, 255, 255, rng.below(256)][rng.below(4)]
-    Pixel { color: colors[rng.below(if i < 8 { 2 } else { colors.size })], alpha: u8(alpha) }
+    Pixel { color: paints[rng.below(if i < 8 { 2 } else { colors })], alpha: u8(alpha) }
   })
 
-  exact = List.filled_by(rng.below(3), i => Exact { color: colors[i], ink: rng.below(inks.size) })
+  exact = List.filled_by(rng.below(3), i => Exact { color: paints[i], ink: rng.below(inks.size) })
   base: Size? = if rng.chance(0.7) { rng.below(inks.size) } else { none }
   (Job { shirts, inks, base, exact }, pixels)
 }

@@ -3,6 +3,7 @@
 // Everything comes in sixteens, to fill the vector lanes. A block has 16 colors, a node of tier 0
 // has 16 blocks, and a node of each higher tier has 16 nodes of the tier below. The top of the tree
 // is a list of regions, which cores can work on separately.
+import arrays
 import parallel
 import ./candidates { lanes }
 import ./color { Coordinate, Lab }
@@ -149,4 +150,47 @@ fn Region.of(entries: [Entry]) -> Region {
     tiers,
     bounds: children[0],
   }
+}
+
+pub data Place { region: u32, block: u32 }
+
+// Finds a block of this tree that's close to each block of another tree's region.
+pub simd fn Targets.places_near(self, other: Region) -> List<Place> {
+  var places = List<Place>()
+  for i in 0..other.blocks.size {
+    (own, child) = (other.tiers[0][i / lanes], i % lanes)
+    center = arrays.map([0, 1, 2], axis => (own.low[axis][child] + own.high[axis][child]) / 2.0)
+    var region = 0, least = Int.max_value()
+    for row, boxes in @top {
+      (nearest, gap) = boxes.nearest(center)
+      if gap < least { (region, least) = (row * lanes + nearest, gap) }
+    }
+
+    var node = 0
+    for tier in reverse @regions[region].tiers {
+      node = node * lanes + tier[node].nearest(center).0
+    }
+
+    places.push(Place { region: u32(region), block: u32(node) })
+  }
+
+  places
+}
+
+// Returns the first child that's nearest to a point, and the square of its distance.
+inline fn Boxes.nearest(self, point: [F32; 3]) -> (Int, Int) {
+  var squares = [F32(0.0); lanes], least = u32.max_value()
+  for axis in 0..3 {
+    for k in 0..lanes {
+      (below, above) = (@low[axis][k] - point[axis], point[axis] - @high[axis][k])
+      outside = if below > above { below } else { above }
+      squares[k] += if outside > 0.0 { outside * outside } else { 0.0 }
+    }
+  }
+
+  for k in 0..lanes {
+    least = min(least, u32(squares[k].to_int_clamped(0, 1 << 24)) * 16 + u32(k))
+  }
+
+  (least % 16, least / 16)
 }
