@@ -71,14 +71,14 @@ pub fn Design.delta_e(self, mismatch: Mismatch) -> F64 {
   mean.sqrt() / F64(color.units_per_delta_e)
 }
 
-fn Design.survey(self, plan: Plan, recipes: Recipes) -> Survey {
+pub fn Design.survey(self, plan: Plan, recipes: Recipes) -> Survey {
   from self
 
   Survey.new(@ladder, Mixer.new(@job, plan.inks, recipes).candidates())
 }
 
 // The part of a plan's mismatch that comes from the exact colors.
-fn Design.exact_mismatch(self, plan: Plan) -> Mismatch {
+pub fn Design.exact_mismatch(self, plan: Plan) -> Mismatch {
   var total: Mismatch = 0
   for i, exact in @job.exact {
     total += i128(@exact_weights[i]) * @exact_distance(plan, exact)

@@ -76,6 +76,20 @@ pub fn Survey.bound(edit self, level: Size) -> i128 {
   @found[level].total_distance() - @ladder.slack(level)
 }
 
+// Gets a level ready for `gains`.
+pub fn Survey.prepare(edit self, level: Size) {
+  @reach(level)
+  @found[level].lower_caps()
+}
+
+// Returns how much a level's bound would fall with each of `sets` sets of new candidates. A label
+// has a bit for each set that its candidate is in.
+pub fn Survey.gains(self, level: Size, rivals: [Candidate], sets: Size) -> List<i128> {
+  if sets == 1 { return @found[level].gains<1>(rivals).list() }
+  if sets <= 4 { return @found[level].gains<4>(rivals)[..sets].list() }
+  @found[level].gains<8>(rivals)[..sets].list()
+}
+
 // Returns the label of the match for each of the artwork's `count` colors.
 pub fn Survey.winners(edit self, count: Size) -> List<u32> {
   @reach(@ladder.exact_level())

@@ -176,6 +176,83 @@ simd fn find_winners(
   })
 }
 
+// Returns how much the total distance would fall, for each of `n` sets of new candidates. A label
+// has a bit for each set that its candidate is in.
+pub fn Matches.gains<n>(self, rivals: [Candidate]) -> [i128; n] {
+  top = @top_openings(rivals)
+  by_region = parallel.filled_by(@patches.size, i => {
+    (region, patch) = (@targets.regions[i], @patches[i])
+    var own = [i128(0); n]
+    patch.caps.descend(
+      region,
+      contenders_in(i, rivals, top),
+      @shirts,
+      (node, near, openings, open) => {
+        (blocks, scores) =
+          (region.blocks.chunk_up_to(node, lanes), patch.scores.chunk_up_to(node, lanes))
+        add_gains(blocks, scores, near, openings, open, edit own)
+      },
+    )
+
+    own
+  })
+
+  var all = [i128(0); n]
+  for own in by_region {
+    for set in 0..n { all[set] += own[set] }
+  }
+
+  all
+}
+
+// For each label and set, a number to raise a score to. It puts a candidate out of the running in
+// the sets that it isn't in, with no branch.
+const floors: [[i32; 8]; 256] = {
+  var all = [[i32.max_value(); 8]; 256]
+  for label in 0..256 {
+    for set in 0..8 {
+      if ((label >> set) & 1) == 1 { all[label][set] = i32.min_value() }
+    }
+  }
+
+  all
+}
+
+simd fn add_gains<n>(
+  blocks: [Block],
+  scores: [Scores],
+  rivals: [Candidate],
+  openings: Openings,
+  open: u16,
+  edit gains: [i128; n],
+) {
+  var sums = [[u64(0); lanes]; n]
+  each_child(open, child => {
+    var block = copy blocks[child], held = scores[child], best = [scores[child]; n]
+    each_contender(rivals, openings, child, rival => {
+      var own = [i32(0); lanes]
+      for k in 0..lanes { own[k] = score(rival, block, k) }
+      for set in 0..n {
+        floor = if n == 1 { i32.min_value() } else { floors[u8.wrap(rival.label)][set] }
+        for k in 0..lanes { best[set][k] = min(best[set][k], max(own[k], floor)) }
+      }
+    })
+
+    // A score can only have fallen, by less than 2^32, so a node's 256 weighted falls fit a u64.
+    for set in 0..n {
+      for k in 0..lanes {
+        sums[set][k] +%= u64(block.weight[k]) * u64(u32.wrap(held[k] -% best[set][k]))
+      }
+    }
+  })
+
+  for set in 0..n {
+    var sum: u64 = 0
+    for k in 0..lanes { sum +%= sums[set][k] }
+    gains[set] += sum
+  }
+}
+
 // Brings the caps down to the matches so far. Adding candidates leaves them valid, but loose.
 pub fn Matches.lower_caps(edit self) {
   (targets, shirts) = (@targets, @shirts)

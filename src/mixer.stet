@@ -6,8 +6,9 @@ import ./job { InkId, Job }
 import ./press { Layer, Ramp }
 import ./recipes { Recipes }
 
-// Prints a layer on `count` recipes from `beneath` on. The new ones are labeled from `label` on.
-data Piece { layer: Layer, beneath: Size, count: Size, label: u32 }
+// Prints a layer on `count` recipes from `beneath` on. The new ones are labeled from `label` on,
+// in steps of 1 if they're numbered, or of 0 if it's the places that they're for.
+data Piece { layer: Layer, beneath: Size, count: Size, label: u32, step: u32 }
 
 // Only the recipes that others are printed on are stored, which are a small part of them all.
 // `planes` has their values for each channel of each shirt in turn, with room for a whole row to be
@@ -27,15 +28,23 @@ pub fn Mixer.new(job: Job, inks: [InkId], recipes: Recipes) -> Mixer {
     }
   }
 
-  var pieces: List<Piece> = [Piece { layer: press.no_layer, beneath: 0, count: 1, label: 0 }]
+  var pieces = List<Piece>()
+  if recipes.bare_role is :numbered {
+    pieces.push(Piece { layer: press.no_layer, beneath: 0, count: 1, label: 0, step: 1 })
+  }
+
   for run in recipes.runs {
     layer = press.layer(job.inks[inks[run.screen]], run.coverage)
-    piece = Piece { layer, beneath: run.beneath, count: run.count, label: u32(run.start) }
+    piece = Piece { layer, beneath: run.beneath, count: run.count, label: u32(run.start), step: 1 }
     if run.start < stored {
       store(piece, run.start, min(run.count, stored - run.start), edit planes, plane_size)
     }
 
-    pieces.push(piece)
+    match run.role {
+      :numbered => pieces.push(piece)
+      :groundwork => {}
+      :for_places(places) => pieces.push(Piece { ..piece, label: places, step: 0 })
+    }
   }
 
   Mixer { shirts: job.shirts.size, planes, plane_size, pieces }
@@ -89,7 +98,12 @@ simd fn Mixer.mix(self, piece: Piece, edit made: List<Candidate>) {
     for k in 0..min(row_size, piece.count - first) {
       own: [Pull; 3] = [pull[0][k], pull[1][k], pull[2][k]]
       mean = arrays.map(own, sum => F32(sum) * per_pull)
-      made.push(Candidate { bias: bias[k], pull: own, mean, label: piece.label + u32(first + k) })
+      made.push(Candidate {
+        bias: bias[k],
+        pull: own,
+        mean,
+        label: piece.label + piece.step * u32(first + k),
+      })
     }
   }
 }

@@ -32,7 +32,7 @@ fn with_screen(plan: Plan, screen: Int, ink: InkId) -> Plan {
   Plan { ..plan, inks }
 }
 
-fn without_screen(plan: Plan, screen: Int) -> Plan {
+pub fn without_screen(plan: Plan, screen: Int) -> Plan {
   var inks = copy plan.inks
   _ = inks.remove(screen)
   Plan { inks, has_base: plan.has_base and screen != 0 }

@@ -1,12 +1,13 @@
 // The search as it would be if time were free: every plan that it meets is measured in full, by the
 // plain comparison. The real one has to make the same choices.
+import ./contest { Choice }
 import ./job { Job }
 import ./moves
 import ./picture { Pixel }
 import ./plain
 import ./press { Plan }
 import ./recipes { Detail }
-import ./search { Choice, Findings }
+import ./search { Findings }
 
 pub fn search(job: Job, pixels: [Pixel], screens: Size, detail: Detail) -> Findings {
   smallest = moves.smallest(job, none)

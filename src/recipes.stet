@@ -16,11 +16,29 @@ pub const max_recipes = 1 << 26
 
 // Makes `count` recipes, numbered from `start`, by printing one more layer on the earlier ones from
 // `beneath` on.
-pub data Run { start: Size, beneath: Size, count: Size, screen: Size, coverage: Coverage }
+pub data Run {
+  start: Size,
+  beneath: Size,
+  count: Size,
+  screen: Size,
+  coverage: Coverage,
+  role: Role,
+}
+
+// A whole plan's recipes are `numbered`. Of those for a new ink, some are only `groundwork` to
+// print it on, and the rest have a bit for each of the ink's places in the order that can make
+// them.
+pub type Role = numbered | groundwork | for_places(u8)
+
+pub const max_places = 8
 
 // The recipes for any plan of one shape, whatever its inks are. Recipe 0 is the bare shirt, and the
 // runs make the rest. Those with fewer inks above the base come first, and so win a tie.
-pub type Recipes { pub readonly runs: List<Run>, pub readonly size: Size }
+pub type Recipes {
+  pub readonly runs: List<Run>,
+  pub readonly size: Size,
+  pub readonly bare_role: Role,
+}
 
 // Counts the recipes without making them, or returns none if there are more than `max_recipes`.
 pub fn count(screens: Size, has_base: Bool, detail: Detail) -> Int? {
@@ -39,8 +57,8 @@ pub fn count(screens: Size, has_base: Bool, detail: Detail) -> Int? {
 pub fn Recipes.new(screens: Size, has_base: Bool, detail: Detail) -> Recipes {
   require count(screens, has_base, detail) is not none
 
-  var recipes = Recipes { runs: [], size: 1 }
-  if has_base { recipes.add_tints(0, 1, 0, detail.tints) }
+  var recipes = Recipes { runs: [], size: 1, bare_role: :numbered }
+  if has_base { recipes.add_tints(0, 1, 0, detail.tints, :numbered) }
 
   // Each pass puts one more ink on the group of recipes that the last pass made. A group is in the
   // order of its top screens, so those that a screen can be printed on are its first `usable`.
@@ -49,7 +67,7 @@ pub fn Recipes.new(screens: Size, has_base: Bool, detail: Detail) -> Recipes {
     next_start = recipes.size
     for screen in Int(has_base)..screens {
       beneath_count = replace(edit usable[screen], recipes.size - next_start)
-      recipes.add_tints(group_start, beneath_count, screen, detail.tints)
+      recipes.add_tints(group_start, beneath_count, screen, detail.tints, :numbered)
     }
 
     group_start = next_start
@@ -58,10 +76,78 @@ pub fn Recipes.new(screens: Size, has_base: Bool, detail: Detail) -> Recipes {
   recipes
 }
 
-fn Recipes.add_tints(edit self, beneath: Size, beneath_count: Size, screen: Size, tints: Tints) {
+// The recipes that print the same screens. `places` are those of the new ink that allow it so far.
+data Stack { start: Size, count: Size, next_screen: Size, places: u8, has_new_ink: Bool }
+
+// The recipes that a plan of this shape gains from one more ink, which is numbered as the screen
+// after its last. They're made for several `places` in the order at once, since most are the same.
+pub fn Recipes.for_new_ink(
+  screens: Size,
+  has_base: Bool,
+  detail: Detail,
+  places: [Size],
+) -> Recipes {
+  require places.size <= max_places
+
+  var recipes = Recipes { runs: [], size: 1, bare_role: :groundwork }
+  if has_base { recipes.add_tints(0, 1, 0, detail.tints, :groundwork) }
+
+  var stacks: List<Stack> = [
+    Stack {
+      start: 0,
+      count: recipes.size,
+      next_screen: Int(has_base),
+      places: bits_where(places, _ => true),
+      has_new_ink: false,
+    },
+  ]
+
+  depth = min(screens + 1, detail.overprints)
+  for printed in 1..=depth {
+    for stack in stacks.take() {
+      if not stack.has_new_ink {
+        stacks.push(recipes.add_stack(Stack { ..stack, has_new_ink: true }, screens, detail.tints))
+        if printed == depth { continue }
+      }
+
+      for screen in stack.next_screen..screens {
+        allowed = stack.places & bits_where(places, place => (place <= screen) == stack.has_new_ink)
+        if allowed == 0 { continue }
+        beneath = Stack { ..stack, next_screen: screen + 1, places: allowed }
+        stacks.push(recipes.add_stack(beneath, screen, detail.tints))
+      }
+    }
+  }
+
+  recipes
+}
+
+fn bits_where(places: [Size], is_set: fn(Size) -> Bool) -> u8 {
+  var bits: u8 = 0
+  for i, place in places { bits |= u8(is_set(place)) << i }
+  bits
+}
+
+// Prints each tint of a screen on a stack's recipes, and returns the stack with those in their
+// place.
+fn Recipes.add_stack(edit self, stack: Stack, screen: Size, tints: Tints) -> Stack {
+  start = copy @size
+  role = if stack.has_new_ink { Role.for_places(stack.places) } else { Role.groundwork }
+  @add_tints(stack.start, stack.count, screen, tints, role)
+  Stack { ..stack, start, count: @size - start }
+}
+
+fn Recipes.add_tints(
+  edit self,
+  beneath: Size,
+  beneath_count: Size,
+  screen: Size,
+  tints: Tints,
+  role: Role,
+) {
   for tint in reverse 1..=tints {
     coverage = u8((tint * solid + tints / 2) / tints)
-    @runs.push(Run { start: @size, beneath, count: beneath_count, screen, coverage })
+    @runs.push(Run { start: @size, beneath, count: beneath_count, screen, coverage, role })
     @size += beneath_count
   }
 }

@@ -1,10 +1,11 @@
 // What the studio reads: the screens to prepare, and what each number of screens would buy.
 import unicode
 import ./design { Design }
+import ./contest { Choice }
 import ./job { Job }
 import ./names
 import ./press { Plan }
-import ./search { Choice, Findings }
+import ./search { Findings }
 
 pub fn text(design: Design, findings: Findings, screens: Size) -> Text {
   [

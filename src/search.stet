@@ -1,13 +1,11 @@
 // Chooses the inks and their order. It adds one screen at a time, and after each it changes inks
 // and reorders screens until no single change helps.
-import parallel
+import ./contest { Choice, Records }
 import ./design { Design, Mismatch }
 import ./job { Job }
 import ./moves { fits }
 import ./press { Plan }
 import ./recipes { Detail }
-
-pub data Choice { plan: Plan, mismatch: Mismatch }
 
 // `fewer` has the best choices with fewer screens, smallest first. `with_one_more` is the same as
 // `best` if another screen wouldn't help.
@@ -133,41 +131,45 @@ fn Judge.grow(self, plan: Plan) -> Plan {
   proved require fits(plan, @design.job, plan.inks.size)
   claim fits(result, @design.job, plan.inks.size + 1)
 
-  larger = @pick(moves.additions(plan, @design.job)) else return plan
-  @improve(larger.plan)
+  var records = Records()
+  larger = @pick(moves.additions(plan, @design.job), plan, none, edit records) else return plan
+  @improve(larger.plan, records)
 }
 
-fn Judge.improve(self, plan: Plan) -> Plan {
+fn Judge.improve(self, plan: Plan, take known: Records = Records()) -> Plan {
   proved require fits(plan, @design.job, plan.inks.size)
   claim fits(result, @design.job, plan.inks.size)
 
-  var current = @estimate(plan)
+  var records = known
+  var current = @pick([plan], none, none, edit records) else panic("there's a plan to pick")
   loop {
-    current = @settle(current)
-    replaced = @replace_weakest(current.plan) else return current.plan
-    if replaced.mismatch >= current.mismatch { return current.plan }
-    current = replaced
+    current = @settle(current, edit records)
+    current = @replace_weakest(current, edit records) else return current.plan
   }
 }
 
 // A new ink may only help at another place in the order. That's too many plans to try for every
-// screen, so this tries them for the one that would be missed least.
-fn Judge.replace_weakest(self, plan: Plan) -> Choice? {
-  claim if result is some(replaced) { fits(replaced.plan, @design.job, plan.inks.size) }
+// screen, so this tries them for the one that would be missed least. It returns none unless one of
+// them is better.
+fn Judge.replace_weakest(self, current: Choice, edit records: Records) -> Choice? {
+  claim if result is some(replaced) { fits(replaced.plan, @design.job, current.plan.inks.size) }
 
+  plan = current.plan
   smaller = moves.removals(plan, @design.job).filter(rest => rest.has_base == plan.has_base)
-  @pick(moves.additions((try @pick(smaller)).plan, @design.job))
+  rest = (try @pick(smaller, none, none, edit records)).plan
+  @pick(moves.additions(rest, @design.job), rest, current.mismatch, edit records)
 }
 
 // Goes round the screens, making the best change to each, until a whole round changes nothing.
-fn Judge.settle(self, take start: Choice) -> Choice {
+fn Judge.settle(self, take start: Choice, edit records: Records) -> Choice {
   proved require fits(start.plan, @design.job, start.plan.inks.size)
   claim fits(result.plan, @design.job, (old start).plan.inks.size)
 
   var current = start, screen = 0, unchanged = 0
   while unchanged < current.plan.screen_count() {
-    changed = @pick(moves.changes(current.plan, screen, @design.job))
-    if changed is some(better) and better.mismatch < current.mismatch {
+    changes = moves.changes(current.plan, screen, @design.job)
+    rest = moves.without_screen(current.plan, screen)
+    if @pick(changes, rest, current.mismatch, edit records) is some(better) {
       current = better
       unchanged = 0
     } else {
@@ -180,11 +182,18 @@ fn Judge.settle(self, take start: Choice) -> Choice {
   current
 }
 
-// Returns the first of the best plans.
-fn Judge.pick(self, plans: [Plan]) -> Choice? {
+// Returns the first of the plans with the best estimate, if that's below the limit. They all have
+// one shape, and if there's a `rest`, each is that with one more ink.
+fn Judge.pick(
+  self,
+  plans: [Plan],
+  rest: Plan?,
+  limit: Mismatch?,
+  edit records: Records,
+) -> Choice? {
   claim if result is some(choice) { plans.has(choice.plan) }
 
-  parallel.map(plans, plan => @estimate(plan)).min_by(choice => choice.mismatch)
+  contest.winner(@design, plans, rest, @rough_detail(try plans.first()), limit, edit records)
 }
 
 fn Judge.judge(self, plan: Plan) -> Choice {
@@ -199,9 +208,7 @@ const fewest_rough_tints = 8
 // Finer tints smooth a gradient, but seldom change which inks are best. So the hundreds of changes
 // to a large plan are tried with fewer tints, and only the winners are judged with them all. Two
 // estimates can only be compared if their plans have the same shape.
-fn Judge.estimate(self, plan: Plan) -> Choice {
-  claim result.plan == plan
-
+fn Judge.rough_detail(self, plan: Plan) -> Detail {
   var rough = @detail
   while rough.tints > fewest_rough_tints {
     if recipes.count(plan.screen_count(), plan.has_base, rough) is some(n) and n <= quick_recipes {
@@ -211,5 +218,5 @@ fn Judge.estimate(self, plan: Plan) -> Choice {
     rough.tints -= 1
   }
 
-  Choice { plan, mismatch: @design.mismatch(plan, rough) }
+  rough
 }

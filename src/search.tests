@@ -55,7 +55,7 @@ test "a plan fits, has its exact inks, and delivers what was quoted" (seed: Int,
 
 test "it makes the plain search's choices" (seed: Int, screens: Screens) {
   (given, pixels) = studio.random_job(seed, max_inks: 6)
-  expect search(Design.new(given, pixels), screens, coarse)
+  expect search(Design.new(given, pixels, each(1, 800)), screens, coarse)
     == plain_search.search(given, pixels, screens, coarse)
 }
 
@@ -72,7 +72,8 @@ test "a large plan is reported with all of its tints, and not by its estimate" {
   (design, fine) = (Design.new(given, pixels), Detail { tints: 12, overprints: 3 })
   best = search(design, 4, fine).best
   expect best.mismatch == design.mismatch(best.plan, fine)
-  expect best.mismatch != Judge { design, detail: fine }.estimate(best.plan).mismatch
+  expect best.mismatch
+    != design.mismatch(best.plan, Judge { design, detail: fine }.rough_detail(best.plan))
 }
 
 // Every plan that adds up to `more` inks at the end of this one.

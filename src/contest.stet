@@ -1,0 +1,107 @@
+// Finds the best of many plans without measuring them all in full. Each level of the ladder gives a
+// closer bound, and a plan drops out once its bound shows that it can't win.
+import parallel
+import ./design { Design, Mismatch }
+import ./family { Family }
+import ./press { Plan }
+import ./recipes { Detail }
+
+pub data Choice { plan: Plan, mismatch: Mismatch }
+
+// A plan's mismatch is at least `bound`, which came from `level`, or from none if that's -1.
+data Record { bound: Mismatch = 0, level: Int = -1 }
+
+// What earlier contests found out. They have to have given plans of one shape the same detail.
+pub type Records { by_plan: Map<Plan, Record> }
+
+pub fn Records.new() -> Records { Records { by_plan: Map() } }
+
+// A plan has to come before `to_beat` to win: by its mismatch, and then by its position.
+type Contest {
+  design: read Design,
+  plans: [Plan],
+  rest: read Plan?,
+  detail: Detail,
+  records: List<Record>,
+  to_beat: (Mismatch, Int),
+  family: Family? = none,
+}
+
+// Returns the first of the plans with the least mismatch, if that's below the limit. If there's a
+// `rest`, each plan has to be that with one more ink.
+pub fn winner(
+  design: Design,
+  plans: [Plan],
+  rest: read Plan?,
+  detail: Detail,
+  limit: Mismatch?,
+  edit known: Records,
+) -> Choice? {
+  claim if result is some(choice) { plans.has(choice.plan) }
+
+  records = plans.map(plan => known.by_plan.get(plan) else Record {})
+  to_beat = (limit else Mismatch.max_value(), -1)
+  var contest = Contest { design, plans, rest, detail, records, to_beat }
+  contest.run()
+  for i, plan in plans { known.by_plan[plan] = contest.records[i] }
+
+  (mismatch, position) = contest.to_beat
+  Choice { plan: try plans.get(position), mismatch }
+}
+
+fn Contest.run(edit self) {
+  exact = @design.ladder.exact_level()
+  for i in 0..@plans.size { @note_leader(i) }
+  for level in 0..exact {
+    @measure(@contenders().filter(i => @is_worth_bounding(i, level)), level)
+
+    // The sooner the winner's mismatch is known, the more of the others it puts out.
+    if @contenders().min_by(i => @guess(i)) is some(likely) and @guess(likely) < @to_beat.0 {
+      if @design.ladder.slack(level) < @guess(likely) / 4 { @measure([likely], exact) }
+    }
+  }
+
+  @measure(@contenders(), exact)
+}
+
+// The plans that might still win, and haven't been measured in full.
+fn Contest.contenders(self) -> List<Int> {
+  List.filled_by(@plans.size, i => i).filter(i => {
+    @records[i].level < @design.ladder.exact_level() and (@records[i].bound, i) < @to_beat
+  })
+}
+
+// A guess only chooses what to measure next, so it can't change the winner.
+fn Contest.guess(self, i: Int) -> Mismatch {
+  Record { bound, level } = @records[i]
+  if level < 0 { Mismatch.max_value() } else { bound + @design.ladder.slack(level) * 3 / 4 }
+}
+
+fn Contest.is_worth_bounding(self, i: Int, level: Size) -> Bool {
+  if @records[i].level >= level { return false }
+  slack = @design.ladder.slack(level)
+  if @records[i].level < 0 { return slack < @to_beat.0 / 2 }
+  @to_beat.0 == Mismatch.max_value() or @guess(i) - slack / 2 > @to_beat.0
+}
+
+fn Contest.measure(edit self, chosen: [Int], level: Size) {
+  if chosen.is_empty() { return }
+
+  plans = chosen.map(i => @plans[i])
+  if @family is none and @rest is some(rest) { @family = Family.new(@design, rest, @detail) }
+  bounds = if edit @family is some(family) {
+    family.bounds(plans, level)
+  } else {
+    parallel.map(plans, plan => @design.bound(plan, @detail, level))
+  }
+
+  for k, i in chosen {
+    @records[i] = Record { bound: bounds[k], level }
+    @note_leader(i)
+  }
+}
+
+fn Contest.note_leader(edit self, i: Int) {
+  Record { bound, level } = @records[i]
+  if level == @design.ladder.exact_level() and (bound, i) < @to_beat { @to_beat = (bound, i) }
+}

@@ -1,0 +1,38 @@
+import ./job { Job }
+import ./moves
+import ./studio
+
+type Few = Int where 1 <= it <= 4
+
+fn expect_own_bounds(design: Design, rest: Plan, plans: [Plan], detail: Detail) {
+  var family = Family.new(design, rest, detail)
+  for level in 0..=design.ladder.exact_level() {
+    expect family.bounds(plans, level) == plans.map(plan => design.bound(plan, detail, level))
+  }
+}
+
+test "each plan gets the bounds that it would by itself" (
+  seed: Int,
+  has_base: Bool,
+  screens: Few,
+  overprints: Few,
+  left_out: u8,
+) {
+  (given, pixels) = studio.random_job(seed, max_inks: 6)
+  rest = Plan { inks: List.filled_by(min(screens, given.inks.size), ink => ink), has_base }
+  all = moves.additions(rest, given)
+  plans =
+    List.filled_by(all.size, i => i).filter(i => ((left_out >> (i % 8)) & 1) == 0).map(i => all[i])
+  expect_own_bounds(Design.new(given, pixels, 1), rest, plans, Detail { tints: 2, overprints })
+}
+
+test "and so it does with no other screens, or more places than one batch holds" {
+  (given, pixels) = studio.random_job(3)
+  inks = List.filled_by(11, i => given.inks[i % given.inks.size])
+  design = Design.new(Job { ..given, inks }, pixels)
+  rest = Plan { inks: List.filled_by(each(0, 9), ink => ink), has_base: false }
+  expect_own_bounds(design, rest, moves.additions(rest, design.job), Detail {
+    tints: 1,
+    overprints: 3,
+  })
+}
