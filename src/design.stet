@@ -1,12 +1,14 @@
 // One artwork on one job's shirts: says how well a plan would print it, and with which recipes.
 import ./color { Rgb }
 import ./job { Exact, Job }
-import ./ladder { Ladder, Survey }
+import ./ladder { Ladder }
+import ./matches { Matches }
 import ./mixer { Mixer }
 import ./palette { Palette }
 import ./picture { Pixel }
 import ./press { Plan }
 import ./recipes { Detail, Recipes }
+import ./survey
 import ./targets { Target }
 
 // The squared distance between the artwork and its print, added up over every shirt and every
@@ -54,14 +56,13 @@ pub fn Design.mismatch(self, plan: Plan, detail: Detail) -> Mismatch {
 
 // Returns a number that the plan's mismatch isn't below, from one level of the ladder.
 pub fn Design.bound(self, plan: Plan, detail: Detail, level: Size) -> Mismatch {
-  var survey = @survey(plan, Recipes.new(plan.screen_count(), plan.has_base, detail))
-  survey.bound(level) + @exact_mismatch(plan)
+  found = @matches(plan, Recipes.new(plan.screen_count(), plan.has_base, detail), level)
+  found.total_distance() - @ladder.slack(level) + @exact_mismatch(plan)
 }
 
 // Returns the recipe for each color of the palette. `recipes` are those for the plan's shape.
 pub fn Design.nearest_recipes(self, plan: Plan, recipes: Recipes) -> List<u32> {
-  var survey = @survey(plan, recipes)
-  survey.winners(@palette.colors.size)
+  @matches(plan, recipes, @ladder.exact_level()).winners(@palette.colors.size)
 }
 
 // Returns the root mean square of the color differences that a mismatch adds up, in ΔE.
@@ -71,10 +72,10 @@ pub fn Design.delta_e(self, mismatch: Mismatch) -> F64 {
   mean.sqrt() / F64(color.units_per_delta_e)
 }
 
-pub fn Design.survey(self, plan: Plan, recipes: Recipes) -> Survey {
+fn Design.matches(self, plan: Plan, recipes: Recipes, level: Size) -> Matches {
   from self
 
-  Survey.new(@ladder, Mixer.new(@job, plan.inks, recipes).candidates())
+  survey.once(@ladder, level, Mixer.new(@job, plan.inks, recipes), recipes.size)
 }
 
 // The part of a plan's mismatch that comes from the exact colors.

@@ -67,3 +67,14 @@ test "each level gives a bound, and the last gives the plain mismatch" (seed: In
   expect design.ladder.exact_level() == 2 and mismatch_of(design, plan) == expected
   expect design.bound(plan, detail, each(0, 1)) <= expected
 }
+
+test "a plan that's mixed in rounds gets the plain version's recipes" {
+  set_time_limit(120s)
+  (given, pixels) = studio.random_job(each(1, 2), colors: 60)
+  design = Design.new(Job { ..given, exact: [] }, pixels, 1)
+  plan = Plan { inks: [0, 1, 2, 3].map(ink => ink % given.inks.size), has_base: true }
+  fine = Detail { tints: 19, overprints: 3 }
+  predicted = plain.predict(given, plan, fine)
+  expect design.nearest_recipes(plan, Recipes.new(4, true, fine))
+    == design.palette.colors.map(own => u32(plain.nearest(own.lab(), predicted).0))
+}

@@ -4,16 +4,16 @@
 import parallel
 import ./design { Design, Mismatch }
 import ./job { InkId }
-import ./ladder { Survey }
 import ./mixer { Mixer }
 import ./press { Plan }
 import ./recipes { Detail, Recipes, max_places }
+import ./survey { Survey }
 
 pub type Family { design: read Design, rest: read Plan, detail: Detail, survey: Survey }
 
 pub fn Family.new(design: Design, rest: Plan, detail: Detail) -> Family {
-  survey = design.survey(rest, Recipes.new(rest.screen_count(), rest.has_base, detail))
-  Family { design, rest, detail, survey }
+  mixer = Mixer.new(design.job, rest.inks, Recipes.new(rest.screen_count(), rest.has_base, detail))
+  Family { design, rest, detail, survey: Survey.new(design.ladder, mixer) }
 }
 
 // One ink at several places in the order.
@@ -37,14 +37,13 @@ fn Family.batches(self, plans: [Plan]) -> List<Batch> {
 
 // Returns what `Design.bound` would for each plan.
 pub fn Family.bounds(edit self, plans: [Plan], level: Size) -> List<Mismatch> {
-  @survey.prepare(level)
-  without = @survey.bound(level)
-  gains = parallel.map(@batches(plans), batch => @gains(batch, level)).flatten()
+  batches = @batches(plans)
+  without = @survey.prepare(level, batches.size * @survey.size() / 2)
+  gains = parallel.map(batches, batch => @gains(batch, level)).flatten()
   List.filled_by(plans.size, i => without - gains[i] + @design.exact_mismatch(plans[i]))
 }
 
 fn Family.gains(self, batch: Batch, level: Size) -> List<i128> {
   added = Recipes.for_new_ink(@rest.screen_count(), @rest.has_base, @detail, batch.places)
-  rivals = Mixer.new(@design.job, @rest.inks + [batch.ink], added).candidates()
-  @survey.gains(level, rivals, batch.places.size)
+  @survey.gains(level, Mixer.new(@design.job, @rest.inks + [batch.ink], added), batch.places.size)
 }

@@ -1,8 +1,10 @@
 // Each target's nearest candidate so far. The answers are those of comparing every color with every
 // candidate, but the caps leave a block of colors only a handful to look at.
+import arrays
 import parallel
 import ./candidates { Candidate, lanes }
 import ./caps { Caps, Openings, RegionCaps, Scores, each_child, each_contender }
+import ./sieve { Side, Sieve }
 import ./targets { Block, Place, Region, Targets }
 
 // The matches in one region, with a row for each block.
@@ -88,62 +90,78 @@ fn sample(rivals: [Candidate], count: Size) -> List<Candidate> {
   List.filled_by(min(count, rivals.size), i => rivals[i * rivals.size / min(count, rivals.size)])
 }
 
-// Finds the matches among some candidates, which are in the order of their labels. Ever larger
-// samples go first, so that few of the rest get far down the tree.
-pub fn Matches.among(targets: Targets, shirts: Size, rivals: [Candidate]) -> Matches {
+// Seeds the colors from ever larger samples of some candidates, so that few of the rest get far
+// down the tree.
+pub fn Matches.sampled(targets: Targets, shirts: Size, rivals: [Candidate]) -> Matches {
   from targets
 
   seeds = sample(rivals, seed_count)
   var matches = Matches.seeded(targets, shirts, i => seed_scores(targets.regions[i].blocks, seeds))
   var count = 12 * seed_count
   while 4 * count < rivals.size {
-    matches.add(sample(rivals, count))
-    matches.lower_caps()
+    some_rivals = sample(rivals, count)
+    if count > 12 * seed_count { matches.lower_caps() }
+    matches.add([some_rivals[..]])
     count *= 12
   }
 
-  matches.add(rivals)
+  // A seed's label mustn't outlast it.
+  for edit patch in matches.patches {
+    for edit row in patch.scores { row = arrays.map(row, held => held + 1) }
+  }
+
+  matches.lower_caps()
   matches
 }
 
-// Returns the candidates' openings in each row of regions.
-fn Matches.top_openings(self, rivals: [Candidate]) -> List<Openings> {
-  List.filled_by(@targets.top.size, row => {
-    var found: Openings = []
-    wholes = @patches.chunk_up_to(row, lanes).map(patch => patch.caps.whole)
-    _ = Caps.of(wholes).find_openings(@targets.top[row], rivals, @shirts, edit found)
-    found
+pub fn in_lists(rivals: [Candidate]) -> List<[Candidate]> { rivals.chunks(1 << 12).list() }
+
+// Some candidates, and their openings in each row of regions.
+data Entrants { rivals: [Candidate], openings: List<Openings> }
+
+fn Matches.enter(self, lists: [[Candidate]]) -> List<Entrants> {
+  from lists
+
+  tops = @patches.chunks(lanes).map(row => Caps.of(row.map(patch => patch.caps.whole)))
+  openings = parallel.map(lists, rivals => {
+    List.filled_by(tops.size, row => {
+      var found: Openings = []
+      _ = tops[row].find_openings(@targets.top[row], rivals, @shirts, edit found)
+      found
+    })
   })
+
+  var all = List<Entrants>()
+  for i, own in take openings { all.push(Entrants { rivals: lists[i], openings: own }) }
+  all
 }
 
-fn contenders_in(region: Size, rivals: [Candidate], top: [Openings]) -> List<Candidate> {
+fn contenders_in(region: Size, all: [Entrants]) -> List<Candidate> {
   var kept = List<Candidate>()
-  caps.copy_contenders(rivals, top[region / lanes], region % lanes, edit kept)
+  for own in all {
+    caps.copy_contenders(own.rivals, own.openings[region / lanes], region % lanes, edit kept)
+  }
+
   kept
 }
 
 // The candidates have to be in the order of their labels. The lowest label wins a tie.
-pub fn Matches.add(edit self, rivals: [Candidate]) {
+pub fn Matches.add(edit self, lists: [[Candidate]]) {
   from self
 
-  (top, targets, shirts) = (@top_openings(rivals), @targets, @shirts)
+  (top, targets, shirts) = (@enter(lists), @targets, @shirts)
   @patches.parallel_each((i, edit patch) => {
     region = targets.regions[i]
-    patch.caps.descend(
-      region,
-      contenders_in(i, rivals, top),
-      shirts,
-      (node, near, openings, open) => {
-        find_winners(
-          region.blocks.chunk_up_to(node, lanes),
-          near,
-          openings,
-          open,
-          edit patch.scores.chunk_up_to(node, lanes),
-          edit patch.winners.chunk_up_to(node, lanes),
-        )
-      },
-    )
+    patch.caps.descend(region, contenders_in(i, top), shirts, (node, near, openings, open) => {
+      find_winners(
+        region.blocks.chunk_up_to(node, lanes),
+        near,
+        openings,
+        open,
+        edit patch.scores.chunk_up_to(node, lanes),
+        edit patch.winners.chunk_up_to(node, lanes),
+      )
+    })
   })
 }
 
@@ -178,21 +196,16 @@ simd fn find_winners(
 
 // Returns how much the total distance would fall, for each of `n` sets of new candidates. A label
 // has a bit for each set that its candidate is in.
-pub fn Matches.gains<n>(self, rivals: [Candidate]) -> [i128; n] {
-  top = @top_openings(rivals)
+pub fn Matches.gains<n>(self, lists: [[Candidate]]) -> [i128; n] {
+  top = @enter(lists)
   by_region = parallel.filled_by(@patches.size, i => {
     (region, patch) = (@targets.regions[i], @patches[i])
     var own = [i128(0); n]
-    patch.caps.descend(
-      region,
-      contenders_in(i, rivals, top),
-      @shirts,
-      (node, near, openings, open) => {
-        (blocks, scores) =
-          (region.blocks.chunk_up_to(node, lanes), patch.scores.chunk_up_to(node, lanes))
-        add_gains(blocks, scores, near, openings, open, edit own)
-      },
-    )
+    patch.caps.descend(region, contenders_in(i, top), @shirts, (node, near, openings, open) => {
+      (blocks, scores) =
+        (region.blocks.chunk_up_to(node, lanes), patch.scores.chunk_up_to(node, lanes))
+      add_gains(blocks, scores, near, openings, open, edit own)
+    })
 
     own
   })
@@ -259,6 +272,17 @@ pub fn Matches.lower_caps(edit self) {
   @patches.parallel_each((i, edit patch) => {
     patch.caps = RegionCaps.fit(targets.regions[i], patch.scores, shirts)
   })
+}
+
+// Returns a sieve for about this many recipes. A finer one is tighter, but takes longer to make.
+pub fn Matches.sieve(self, recipes: Size) -> Sieve {
+  colors = lanes * @patches.sum(patch => patch.scores.size)
+  if recipes < 50_000 + colors / 4 { return Sieve.open() }
+  @sieve_with(if recipes < 600_000 { 5 } else { 4 })
+}
+
+pub fn Matches.sieve_with(self, side: Side) -> Sieve {
+  Sieve.new(@targets.regions, @patches.map(patch => patch.scores[..]), @shirts, side)
 }
 
 // Adds up each color's distance from its match, times its weight.

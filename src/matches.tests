@@ -24,13 +24,21 @@ fn expect_plain_answers(
   expect_plain_matches(wanted, predicted)
 }
 
+fn among(targets: Targets, shirts: Size, rivals: [Candidate]) -> Matches {
+  from targets
+
+  var found = Matches.sampled(targets, shirts, rivals)
+  found.add(in_lists(rivals))
+  found
+}
+
 fn expect_plain_matches(wanted: [Target], predicted: [List<Lab>]) {
   expected = wanted.map(target => plain.nearest(target.lab, predicted))
   var total: i128 = 0
   for i, (_, distance) in expected { total += i128(wanted[i].weight) * distance }
 
   targets = Targets.new(wanted)
-  found = Matches.among(targets, predicted.size, candidates_of(predicted))
+  found = among(targets, predicted.size, candidates_of(predicted))
   expect found.winners(wanted.size) == expected.map(((recipe, _)) => u32(recipe))
   expect found.total_distance() == total
 }
@@ -65,8 +73,8 @@ test "the first of two equal recipes wins, whichever is added first" {
   targets = Targets.new([Target { lab: [100, 0, 0], weight: 1 }])
   rivals = candidates_of([[[900, 0, 0], [130, 0, 0], [70, 0, 0]]])
   first = each(1, 2)
-  var found = Matches.among(targets, 1, [rivals[0], rivals[first]])
+  var found = among(targets, 1, [rivals[0], rivals[first]])
   found.lower_caps()
-  found.add([rivals[3 - first]])
+  found.add([rivals[3 - first..4 - first]])
   expect found.winners(1) == [1]
 }

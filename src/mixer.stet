@@ -1,10 +1,12 @@
 // Works out the colors that recipes make on every shirt, a row of recipes at a time.
-import arrays
+import masks
+import parallel
 import ./candidates { Candidate, Pull }
 import ./color { row_size }
 import ./job { InkId, Job }
 import ./press { Layer, Ramp }
 import ./recipes { Recipes }
+import ./sieve { Sieve }
 
 // Prints a layer on `count` recipes from `beneath` on. The new ones are labeled from `label` on,
 // in steps of 1 if they're numbered, or of 0 if it's the places that they're for.
@@ -41,13 +43,23 @@ pub fn Mixer.new(job: Job, inks: [InkId], recipes: Recipes) -> Mixer {
     }
 
     match run.role {
-      :numbered => pieces.push(piece)
+      :numbered => piece.cut(edit pieces)
       :groundwork => {}
-      :for_places(places) => pieces.push(Piece { ..piece, label: places, step: 0 })
+      :for_places(places) => Piece { ..piece, label: places, step: 0 }.cut(edit pieces)
     }
   }
 
   Mixer { shirts: job.shirts.size, planes, plane_size, pieces }
+}
+
+// Short pieces let a share of the recipes be a fair sample of them all.
+const longest_piece = 8 * row_size
+
+fn Piece.cut(self, edit pieces: List<Piece>) {
+  for first in 0..@count by longest_piece {
+    (count, label) = (min(@count - first, longest_piece), @label + @step * u32(first))
+    pieces.push(Piece { ..self, beneath: @beneath + first, count, label })
+  }
 }
 
 inline fn printed_row(ramp: Ramp, beneath: [u8]) -> [u8; row_size] {
@@ -69,13 +81,30 @@ simd fn store(piece: Piece, start: Size, count: Size, edit planes: [u8], plane_s
   }
 }
 
-pub fn Mixer.candidates(self) -> List<Candidate> {
-  var all = List<Candidate>()
-  for piece in @pieces { @mix(piece, edit all) }
-  all
+// The recipes are dealt evenly into this many shares.
+pub const shares = 1 << 12
+
+// Mixes the shares from `start` up to `end`, and returns those recipes that pass the sieve, in
+// order, in lists that fit a core's cache.
+pub fn Mixer.candidates(
+  self,
+  sieve: Sieve,
+  start: Size = 0,
+  end: Size = shares,
+) -> List<List<Candidate>> {
+  pieces_per_list = 64 * shares / (end - start)
+  parallel.filled_by(@pieces.size.ceil_div(pieces_per_list), list => {
+    var made = List<Candidate>()
+    for i in list * pieces_per_list..min((list + 1) * pieces_per_list, @pieces.size) {
+      // Steps of the golden ratio don't fall in with any pattern of the recipes.
+      if start <= i * 2531 % shares < end { @mix(@pieces[i], sieve, edit made) }
+    }
+
+    made
+  })
 }
 
-simd fn Mixer.mix(self, piece: Piece, edit made: List<Candidate>) {
+simd fn Mixer.mix(self, piece: Piece, sieve: Sieve, edit made: List<Candidate>) {
   (layer, per_pull) = (piece.layer, 0.5 / F32(@shirts))
   for first in 0..piece.count by row_size {
     var bias = [i32(0); row_size], pull = [[i32(0); row_size]; 3]
@@ -95,15 +124,23 @@ simd fn Mixer.mix(self, piece: Piece, edit made: List<Candidate>) {
       }
     }
 
-    for k in 0..min(row_size, piece.count - first) {
-      own: [Pull; 3] = [pull[0][k], pull[1][k], pull[2][k]]
-      mean = arrays.map(own, sum => F32(sum) * per_pull)
+    var mean = [[F32(0.0); row_size]; 3], squares = [F32(0.0); row_size]
+    for k in 0..row_size {
+      for axis in 0..3 { mean[axis][k] = F32(pull[axis][k]) * per_pull }
+      squares[k] = F32(bias[k]) * (2.0 * per_pull)
+    }
+
+    var passed = u64(sieve.passes(mean, squares)) & ((1 << min(row_size, piece.count - first)) - 1)
+    while passed != 0 {
+      k = masks.first_set_bit(passed)
       made.push(Candidate {
         bias: bias[k],
-        pull: own,
-        mean,
+        pull: [pull[0][k], pull[1][k], pull[2][k]],
+        mean: [mean[0][k], mean[1][k], mean[2][k]],
         label: piece.label + piece.step * u32(first + k),
       })
+
+      passed = masks.clear_first_set_bit(passed)
     }
   }
 }

@@ -96,7 +96,7 @@ fn sort_on_widest_axis(edit entries: [Entry]) {
   }
 }
 
-inline fn Bounds.around<T: Any>(items: [T], bounds_of: fn(T) -> Bounds) -> Bounds {
+pub inline fn Bounds.around<T: Any>(items: [T], bounds_of: fn(T) -> Bounds) -> Bounds {
   var all = bounds_of(items[0])
   for item in items {
     own = bounds_of(item)
