@@ -16,11 +16,12 @@ pub type Records { by_plan: Map<Plan, Record> }
 
 pub fn Records.new() -> Records { Records { by_plan: Map() } }
 
+const no_limit = Mismatch.max_value()
+
 // A plan has to come before `to_beat` to win: by its mismatch, and then by its position.
 type Contest {
   design: read Design,
   plans: [Plan],
-  rest: read Plan?,
   detail: Detail,
   records: List<Record>,
   to_beat: (Mismatch, Int),
@@ -40,24 +41,32 @@ pub fn winner(
   claim if result is some(choice) { plans.has(choice.plan) }
 
   records = plans.map(plan => known.by_plan.get(plan) else Record {})
-  to_beat = (limit else Mismatch.max_value(), -1)
-  var contest = Contest { design, plans, rest, detail, records, to_beat }
-  contest.run()
+  to_beat = (limit else no_limit, -1)
+  var contest = Contest { design, plans, detail, records, to_beat }
+  contest.run(rest)
   for i, plan in plans { known.by_plan[plan] = contest.records[i] }
 
   (mismatch, position) = contest.to_beat
   Choice { plan: try plans.get(position), mismatch }
 }
 
-fn Contest.run(edit self) {
+fn Contest.run(edit self, rest: read Plan?) {
+  from rest
+
   exact = @design.ladder.exact_level()
   for i in 0..@plans.size { @note_leader(i) }
+  if rest is some(shared) and @contenders().size > 1 {
+    @family = Family.new(@design, shared, @detail)
+  }
+
   for level in 0..exact {
     @measure(@contenders().filter(i => @is_worth_bounding(i, level)), level)
 
     // The sooner the winner's mismatch is known, the more of the others it puts out.
     if @contenders().min_by(i => @guess(i)) is some(likely) and @guess(likely) < @to_beat.0 {
-      if @design.ladder.slack(level) < @guess(likely) / 4 { @measure([likely], exact) }
+      if @design.ladder.slack(level) < min(@to_beat.0 - @guess(likely), @guess(likely) / 4) {
+        @measure([likely], exact)
+      }
     }
   }
 
@@ -74,28 +83,43 @@ fn Contest.contenders(self) -> List<Int> {
 // A guess only chooses what to measure next, so it can't change the winner.
 fn Contest.guess(self, i: Int) -> Mismatch {
   Record { bound, level } = @records[i]
-  if level < 0 { Mismatch.max_value() } else { bound + @design.ladder.slack(level) * 3 / 4 }
+  if level < 0 { no_limit } else { bound + @design.ladder.slack(level) * 15 / 16 }
 }
 
 fn Contest.is_worth_bounding(self, i: Int, level: Size) -> Bool {
   if @records[i].level >= level { return false }
   slack = @design.ladder.slack(level)
-  if @records[i].level < 0 { return slack < @to_beat.0 / 2 }
-  @to_beat.0 == Mismatch.max_value() or @guess(i) - slack / 2 > @to_beat.0
-}
-
-fn Contest.measure(edit self, chosen: [Int], level: Size) {
-  if chosen.is_empty() { return }
-
-  plans = chosen.map(i => @plans[i])
-  if @family is none and @rest is some(rest) { @family = Family.new(@design, rest, @detail) }
-  bounds = if edit @family is some(family) {
-    family.bounds(plans, level)
-  } else {
-    parallel.map(plans, plan => @design.bound(plan, @detail, level))
+  if @records[i].level >= 0 {
+    return @guess(i) - slack * 3 / 4 > @to_beat.0 or @to_beat.0 == no_limit
   }
 
-  for k, i in chosen {
+  // Until a plan has been looked at, it's likely to be about as bad as the rest is by itself.
+  if @rest_guess() is some(rest) and @to_beat.0 != no_limit { return slack < rest - @to_beat.0 }
+  slack < (@rest_guess() else no_limit) / 3
+}
+
+fn Contest.rest_guess(self) -> Mismatch? { @family?.guess }
+
+fn Contest.measure(edit self, chosen: [Int], level: Size) {
+  // The rest's caps let too much through if a plan is far better, and they take as long to make as
+  // one plan does to measure.
+  var related = chosen.filter(
+    i => @rest_guess() is some(rest) and (@records[i].level < 0 or rest < 3 * @guess(i))
+  )
+  if related.size == 1 and @family?.is_prepared(level) == false { related.clear() }
+  alone = chosen.filter(i => not related.has(i))
+
+  if not related.is_empty() and edit @family is some(family) {
+    bounds = family.bounds(related.map(i => @plans[i]), level)
+    @note(related, bounds, level)
+  }
+
+  bounds = parallel.map(alone, i => @design.bound(@plans[i], @detail, level))
+  @note(alone, bounds, level)
+}
+
+fn Contest.note(edit self, measured: [Int], bounds: [Mismatch], level: Size) {
+  for k, i in measured {
     @records[i] = Record { bound: bounds[k], level }
     @note_leader(i)
   }

@@ -9,12 +9,23 @@ import ./press { Plan }
 import ./recipes { Detail, Recipes, max_places }
 import ./survey { Survey }
 
-pub type Family { design: read Design, rest: read Plan, detail: Detail, survey: Survey }
+// `guess` is roughly the mismatch of the `rest` by itself.
+pub type Family {
+  design: read Design,
+  rest: read Plan,
+  detail: Detail,
+  survey: Survey,
+  pub readonly guess: Mismatch,
+}
 
 pub fn Family.new(design: Design, rest: Plan, detail: Detail) -> Family {
   mixer = Mixer.new(design.job, rest.inks, Recipes.new(rest.screen_count(), rest.has_base, detail))
-  Family { design, rest, detail, survey: Survey.new(design.ladder, mixer) }
+  var survey = Survey.new(design.ladder, mixer)
+  guess = survey.prepare(0, 0) + design.ladder.slack(0) + design.exact_mismatch(rest)
+  Family { design, rest, detail, survey, guess }
 }
+
+pub fn Family.is_prepared(self, level: Size) -> Bool { @survey.is_prepared(level) }
 
 // One ink at several places in the order.
 data Batch { ink: InkId, places: List<Size> = [] }

@@ -1,5 +1,6 @@
 // Chooses the inks and their order. It adds one screen at a time, and after each it changes inks
 // and reorders screens until no single change helps.
+import parallel
 import ./contest { Choice, Records }
 import ./design { Design, Mismatch }
 import ./job { Job }
@@ -84,6 +85,13 @@ fn Judge.start_on_base(self, allowed: Int) -> Plan? {
   if plan.screen_count() <= allowed { @improve(plan) } else { none }
 }
 
+fn Judge.grow_on_base(self, with_base: Plan?, allowed: Int) -> Plan? {
+  proved require if with_base is some(plan) { fits(plan, @design.job, allowed - 1) }
+  claim if result is some(grown) { fits(grown, @design.job, allowed) }
+
+  if with_base is some(smaller) { @grow(smaller) } else { @start_on_base(allowed) }
+}
+
 // `allowed` is the number of screens with the new one.
 fn Judge.add_screen(self, take progress: Progress, allowed: Int) -> Progress {
   proved require progress.is_within(@design.job, allowed - 1)
@@ -92,12 +100,10 @@ fn Judge.add_screen(self, take progress: Progress, allowed: Int) -> Progress {
 
   if progress.best.mismatch == 0 { return progress }
 
-  without_base = @grow(progress.without_base)
-  with_base = if progress.with_base is some(smaller) {
-    @grow(smaller)
-  } else {
-    @start_on_base(allowed)
-  }
+  (with_base, without_base) = parallel.both_complete(
+    () => @grow_on_base(progress.with_base, allowed),
+    () => @grow(progress.without_base),
+  )
 
   found = @best_of(without_base, with_base)
   best = if found.mismatch < progress.best.mismatch { found } else { progress.best }

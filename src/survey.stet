@@ -76,6 +76,8 @@ pub fn Survey.new(ladder: Ladder, mixer: Mixer) -> Survey {
 
 pub fn Survey.size(self) -> Size { @pool.size }
 
+pub fn Survey.is_prepared(self, level: Size) -> Bool { @steps.get(level)?.bound is not none }
+
 // Gets a level ready to try about this many new recipes, and returns a total distance that the
 // artwork's colors can't be below without them.
 pub fn Survey.prepare(edit self, level: Size, recipes: Size) -> i128 {
