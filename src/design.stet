@@ -54,6 +54,23 @@ pub fn Design.mismatch(self, plan: Plan, detail: Detail) -> Mismatch {
   @bound(plan, detail, @ladder.exact_level())
 }
 
+// `is_needed` is true for each screen without which some color would be sure to print worse, and
+// none better, leaving the exact colors aside.
+pub data Assessment { mismatch: Mismatch, is_needed: List<Bool> }
+
+pub fn Design.assess(self, plan: Plan, detail: Detail) -> Assessment {
+  recipes = Recipes.new(plan.screen_count(), plan.has_base, detail)
+  found = @matches(plan, recipes, @ladder.exact_level())
+  var is_needed = List.filled(plan.screen_count(), false), previous: u32 = 0
+  found.each_sole_winner(recipe => {
+    if replace(edit previous, recipe) == recipe { return true }
+    recipes.each_layer(recipe, (screen, _) => { is_needed[screen] = true })
+    is_needed.has(false)
+  })
+
+  Assessment { mismatch: found.total_distance() + @exact_mismatch(plan), is_needed }
+}
+
 // Returns a number that the plan's mismatch isn't below, from one level of the ladder.
 pub fn Design.bound(self, plan: Plan, detail: Detail, level: Size) -> Mismatch {
   found = @matches(plan, Recipes.new(plan.screen_count(), plan.has_base, detail), level)

@@ -7,8 +7,15 @@ import ./caps { Caps, Openings, RegionCaps, Scores, each_child, each_contender }
 import ./sieve { Side, Sieve }
 import ./targets { Block, Place, Region, Targets }
 
+// A match's label, with the `tied` bit if another candidate is just as near.
+type Winners = [u32; lanes]
+
+const tied: u32 = 1 << 31
+
+inline fn label_of(winner: u32) -> u32 { winner & ~tied }
+
 // The matches in one region, with a row for each block.
-data Patch { scores: List<Scores>, winners: List<[u32; lanes]>, caps: RegionCaps }
+data Patch { scores: List<Scores>, winners: List<Winners>, caps: RegionCaps }
 
 pub type Matches { targets: read Targets, shirts: Size, patches: List<Patch> }
 
@@ -69,8 +76,8 @@ simd fn guided_scores(
   all.reserve_exact(blocks.size)
   for i, block in blocks {
     var best = [i32.max_value(); lanes]
-    for label in coarser[guides[i].region].winners[guides[i].block] {
-      seed = rivals[label]
+    for winner in coarser[guides[i].region].winners[guides[i].block] {
+      seed = rivals[label_of(winner)]
       for k in 0..lanes { best[k] = min(best[k], score(seed, block, k) + 1) }
     }
 
@@ -145,7 +152,7 @@ fn contenders_in(region: Size, all: [Entrants]) -> List<Candidate> {
   kept
 }
 
-// The candidates have to be in the order of their labels. The lowest label wins a tie.
+// The candidates have to be new, and in the order of their labels. The lowest label wins a tie.
 pub fn Matches.add(edit self, lists: [[Candidate]]) {
   from self
 
@@ -171,22 +178,25 @@ simd fn find_winners(
   openings: Openings,
   open: u16,
   edit scores: [Scores],
-  edit winners: [[u32; lanes]],
+  edit winners: [Winners],
 ) {
   each_child(open, child => {
-    var block = copy blocks[child], best = [i32.max_value(); lanes], first = [u32(0); lanes]
+    var block = copy blocks[child], best = [i32.max_value(); lanes]
+    var first = [u32(0); lanes], last = [u32(0); lanes]
     each_contender(rivals, openings, child, rival => {
       for k in 0..lanes {
         own = score(rival, block, k)
         first[k] = if own < best[k] { rival.label } else { first[k] }
+        last[k] = if own <= best[k] { rival.label } else { last[k] }
         best[k] = min(best[k], own)
       }
     })
 
     var held = scores[child], winner = winners[child]
     for k in 0..lanes {
-      tied = if best[k] == held[k] { min(first[k], winner[k]) } else { winner[k] }
-      winner[k] = if best[k] < held[k] { first[k] } else { tied }
+      better = if first[k] == last[k] { first[k] } else { first[k] | tied }
+      kept = if best[k] == held[k] { min(first[k], label_of(winner[k])) | tied } else { winner[k] }
+      winner[k] = if best[k] < held[k] { better } else { kept }
       held[k] = min(held[k], best[k])
     }
 
@@ -318,9 +328,20 @@ pub fn Matches.winners(self, count: Size) -> List<u32> {
   var labels = List.filled(count, u32(0))
   for i, region in @targets.regions {
     for at, origin in region.origins {
-      labels[origin] = @patches[i].winners[at / lanes][at % lanes]
+      labels[origin] = label_of(@patches[i].winners[at / lanes][at % lanes])
     }
   }
 
   labels
+}
+
+// Visits the label of each match that no other candidate ties with, until `visit` returns false.
+pub fn Matches.each_sole_winner(self, visit: fn(u32) -> Bool) {
+  for patch in @patches {
+    for row in patch.winners {
+      for winner in row {
+        if winner < tied and not visit(winner) { return }
+      }
+    }
+  }
 }

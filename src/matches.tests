@@ -41,6 +41,21 @@ fn expect_plain_matches(wanted: [Target], predicted: [List<Lab>]) {
   found = among(targets, predicted.size, candidates_of(predicted))
   expect found.winners(wanted.size) == expected.map(((recipe, _)) => u32(recipe))
   expect found.total_distance() == total
+
+  var sole = Set<Int>()
+  found.each_sole_winner(label => {
+    sole.add(label)
+    true
+  })
+
+  for recipe in 0..predicted[0].size {
+    if sole.has(recipe) {
+      others = predicted.map(shirt => shirt[..recipe] + shirt[recipe + 1..])
+      expect List.filled_by(wanted.size, i => i).any(i => {
+        expected[i].0 == recipe and plain.nearest(wanted[i].lab, others).1 > expected[i].1
+      })
+    }
+  }
 }
 
 test "the tree gives the plain version's recipes and distances" (
@@ -77,4 +92,5 @@ test "the first of two equal recipes wins, whichever is added first" {
   found.lower_caps()
   found.add([rivals[3 - first..4 - first]])
   expect found.winners(1) == [1]
+  found.each_sole_winner(_ => panic("the match is a tie"))
 }

@@ -165,3 +165,13 @@ pub fn Recipes.coverages(self, screen: Int) -> List<Coverage> {
 
   values
 }
+
+// Visits each screen that one recipe prints, from the top down.
+pub fn Recipes.each_layer(self, recipe: Size, visit: fn(Size, Coverage)) {
+  var at = recipe
+  while at > 0 {
+    run = @runs[@runs.partition_point(own => own.start + own.count <= at)]
+    visit(run.screen, run.coverage)
+    at = run.beneath + (at - run.start)
+  }
+}

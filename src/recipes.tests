@@ -45,3 +45,12 @@ test "counting stops at the limit" {
   expect count(27, false, Detail { tints: 1, overprints: 27 }) is none
   expect count(1_000_000, true, Detail { tints: 255, overprints: Int.max_value() }) is none
 }
+
+test "a recipe's layers are its coverages" (screens: Few, has_base: Bool, overprints: Few) {
+  recipes = Recipes.new(screens, has_base, Detail { tints: 2, overprints })
+  for recipe, expected in coverages(recipes, screens) {
+    var printed = List.filled(screens, u8(0))
+    recipes.each_layer(recipe, (screen, coverage) => { printed[screen] = coverage })
+    expect printed == expected
+  }
+}

@@ -2,7 +2,7 @@
 // and reorders screens until no single change helps.
 import parallel
 import ./contest { Choice, Records }
-import ./design { Design, Mismatch }
+import ./design { Assessment, Design, Mismatch }
 import ./job { Job }
 import ./moves { fits }
 import ./press { Plan }
@@ -116,21 +116,39 @@ fn Judge.best_of(self, without_base: Plan, with_base: Plan?) -> Choice {
   proved require if with_base is some(plan) { fits(plan, @design.job, plan.inks.size) }
   claim fits(result.plan, @design.job, max(without_base.inks.size, with_base?.inks.size else 0))
 
-  bare = @judge(without_base)
-  based = @judge(with_base else return @trim(bare))
-  @trim(if based.mismatch <= bare.mismatch { based } else { bare })
+  based = with_base else return @trim(without_base, @design.assess(without_base, @detail))
+  assessment = @design.assess(based, @detail)
+  if not @is_below(without_base, assessment.mismatch) { return @trim(based, assessment) }
+  @trim(without_base, @design.assess(without_base, @detail))
 }
 
 // Takes out any screens that do nothing for the print.
-fn Judge.trim(self, take start: Choice) -> Choice {
-  proved require fits(start.plan, @design.job, start.plan.inks.size)
-  claim fits(result.plan, @design.job, (old start).plan.inks.size)
+fn Judge.trim(self, plan: Plan, take assessment: Assessment) -> Choice {
+  proved require fits(plan, @design.job, plan.inks.size)
+  claim fits(result.plan, @design.job, plan.inks.size)
 
-  var current = start
+  var current = copy plan, known = assessment
   loop {
-    smaller = moves.removals(current.plan, @design.job).map(plan => @judge(plan))
-    current = smaller.first_where(choice => choice.mismatch <= current.mismatch) else return current
+    smaller = moves.removals(current, @design.job)
+    current = smaller.first_where(rest => @is_as_good(rest, current, known))
+      else return Choice { plan: current, mismatch: known.mismatch }
+    known = @design.assess(current, @detail)
   }
+}
+
+// `rest` is the plan without one of its screens.
+fn Judge.is_as_good(self, rest: Plan, plan: Plan, known: Assessment) -> Bool {
+  screen = if rest.has_base == plan.has_base { plan.inks.common_prefix(rest.inks).size } else { 0 }
+  if known.is_needed[screen] and @design.exact_mismatch(rest) >= @design.exact_mismatch(plan) {
+    return false
+  }
+
+  @is_below(rest, known.mismatch + 1)
+}
+
+fn Judge.is_below(self, plan: Plan, limit: Mismatch) -> Bool {
+  var records = Records()
+  contest.winner(@design, [plan], none, @detail, limit, edit records) is not none
 }
 
 fn Judge.grow(self, plan: Plan) -> Plan {
@@ -200,12 +218,6 @@ fn Judge.pick(
   claim if result is some(choice) { plans.has(choice.plan) }
 
   contest.winner(@design, plans, rest, @rough_detail(try plans.first()), limit, edit records)
-}
-
-fn Judge.judge(self, plan: Plan) -> Choice {
-  claim result.plan == plan
-
-  Choice { plan, mismatch: @design.mismatch(plan, @detail) }
 }
 
 const quick_recipes = 10_000
