@@ -86,44 +86,19 @@ pub fn Rgb.lab(self) -> Lab {
 // Colors are converted this many at a time, one in each lane.
 pub const row_size = 32
 
-// Converts colors as `lab` does. Both have a row for each channel or axis.
-pub inline fn lab_rows(channels: [[u8; row_size]; 3]) -> [[i16; row_size]; 3] {
-  (red, green, blue) = (light_row(channels[0]), light_row(channels[1]), light_row(channels[2]))
-  var amounts = [[u32(0); row_size]; 3]
-  for k in 0..row_size {
-    (r, g, b) = (u32(red[k]), u32(green[k]), u32(blue[k]))
-    amounts[0][k] = (28_439 * r + 24_655 * g + 12_442 * b + 32_768) >> 16
-    amounts[1][k] = (13_938 * r + 46_868 * g + 4730 * b + 32_768) >> 16
-    amounts[2][k] = (1164 * r + 7174 * g + 57_198 * b + 32_768) >> 16
-  }
+// The light for each value of a channel, in pieces that are small enough to be read by shuffles.
+pub type LightTable = [[u16; 64]; 4]
 
-  var responses = [[u16(0); row_size]; 3]
-  for axis in 0..3 {
-    for k in 0..row_size { responses[axis][k] = response[amounts[axis][k]] }
-  }
-
-  var lab = [[i16(0); row_size]; 3]
-  for k in 0..row_size {
-    (x, y, z) = (i32(responses[0][k]), i32(responses[1][k]), i32(responses[2][k]))
-    lab[0][k] = i16(((1160 * y + 32_768) >> 16) - 160)
-    lab[1][k] = i16((5000 * (x - y) + 32_768) >> 16)
-    lab[2][k] = i16((2000 * (y - z) + 32_768) >> 16)
-  }
-
-  lab
-}
-
-// `light` in pieces that are small enough to be read by shuffles.
-const light_quarters: [[u16; 64]; 4] = {
+pub const plain_light: LightTable = {
   var quarters = [[u16(0); 64]; 4]
   for i, amount in light { quarters[i / 64][i % 64] = amount }
   quarters
 }
 
-inline fn light_row(values: [u8; row_size]) -> [u16; row_size] {
+pub inline fn light_row(lights: LightTable, values: [u8; row_size]) -> [u16; row_size] {
   var amounts = [u16(0); row_size]
   for i in 0..4 {
-    var quarter = light_quarters[i]
+    var quarter = lights[i]
     for k in 0..row_size {
       found = quarter[u16(values[k]) & 63]
       amounts[k] = if u16(values[k]) >= u16(64 * i) { found } else { amounts[k] }
@@ -131,4 +106,37 @@ inline fn light_row(values: [u8; row_size]) -> [u16; row_size] {
   }
 
   amounts
+}
+
+// These ranges are wider than a Coordinate's, but they follow from the arithmetic with no guard.
+pub data LabRow { l: [Lightness; row_size], a: [RedGreen; row_size], b: [YellowBlue; row_size] }
+
+type Lightness = i32 where -160 <= it <= 1000
+type RedGreen = i32 where -5000 <= it <= 5000
+type YellowBlue = i32 where -2000 <= it <= 2000
+
+// Converts colors as `lab` does, from the light of each channel.
+pub inline fn LabRow.of(channels: [[u16; row_size]; 3]) -> LabRow {
+  var amounts = [[u16(0); row_size]; 3]
+  for k in 0..row_size {
+    (r, g, b) = (u32(channels[0][k]), u32(channels[1][k]), u32(channels[2][k]))
+    amounts[0][k] = u16((28_439 * r + 24_655 * g + 12_442 * b + 32_768) >> 16)
+    amounts[1][k] = u16((13_938 * r + 46_868 * g + 4730 * b + 32_768) >> 16)
+    amounts[2][k] = u16((1164 * r + 7174 * g + 57_198 * b + 32_768) >> 16)
+  }
+
+  var responses = [[u16(0); row_size]; 3]
+  for axis in 0..3 {
+    for k in 0..row_size { responses[axis][k] = response[amounts[axis][k]] }
+  }
+
+  var row = LabRow { l: [0; row_size], a: [0; row_size], b: [0; row_size] }
+  for k in 0..row_size {
+    (x, y, z) = (i32(responses[0][k]), i32(responses[1][k]), i32(responses[2][k]))
+    row.l[k] = ((1160 * y + 32_768) >> 16) - 160
+    row.a[k] = (5000 * (x - y) + 32_768) >> 16
+    row.b[k] = (2000 * (y - z) + 32_768) >> 16
+  }
+
+  row
 }

@@ -1,3 +1,5 @@
+import arrays
+
 fn lab_of(text: Str) -> Lab { (Rgb.parse(text) else panic("a valid color")).lab() }
 
 test "a color is read from six hex digits" {
@@ -38,10 +40,10 @@ test "every one of the 16 million colors converts, and a gray has no hue" {
 }
 
 test "a row of colors converts as each one does" (channels: [[u8; row_size]; 3]) {
-  rows = lab_rows(channels)
+  row = LabRow.of(arrays.map(channels, values => light_row(plain_light, values)))
   for k in 0..row_size {
     color = Rgb { red: channels[0][k], green: channels[1][k], blue: channels[2][k] }
-    expect [rows[0][k], rows[1][k], rows[2][k]] == color.lab()
+    expect [row.l[k], row.a[k], row.b[k]] == arrays.map(color.lab(), value => i32(value))
   }
 }
 

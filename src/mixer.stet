@@ -2,20 +2,32 @@
 import masks
 import parallel
 import ./candidates { Candidate, Pull }
-import ./color { row_size }
-import ./job { InkId, Job }
+import ./color { LabRow, LightTable, row_size }
+import ./job { InkId, Job, max_shirts }
 import ./press { Layer, Ramp }
-import ./recipes { Recipes }
+import ./recipes { Recipes, Run }
 import ./sieve { Sieve }
+
+// The light of each channel after a layer is printed, by the channel's value beneath.
+type Lights = [LightTable; 3]
 
 // Prints a layer on `count` recipes from `beneath` on. The new ones are labeled from `label` on,
 // in steps of 1 if they're numbered, or of 0 if it's the places that they're for.
-data Piece { layer: Layer, beneath: Size, count: Size, label: u32, step: u32 }
+data Piece { lights: u32, beneath: Size, count: Size, label: u32, step: u32 }
 
 // Only the recipes that others are printed on are stored, which are a small part of them all.
 // `planes` has their values for each channel of each shirt in turn, with room for a whole row to be
 // read or written at any recipe.
-pub type Mixer { shirts: Size, planes: List<u8>, plane_size: Size, pieces: List<Piece> }
+pub type Mixer {
+  shirts: Shirts,
+  planes: List<u8>,
+  plane_size: Size,
+  lights: List<Lights>,
+  pieces: List<Piece>,
+  pub readonly size: Size,
+}
+
+type Shirts = Int where 0 <= it <= max_shirts
 
 // `inks` has the ink of each screen that the recipes name.
 pub fn Mixer.new(job: Job, inks: [InkId], recipes: Recipes) -> Mixer {
@@ -30,26 +42,52 @@ pub fn Mixer.new(job: Job, inks: [InkId], recipes: Recipes) -> Mixer {
     }
   }
 
-  var pieces = List<Piece>()
+  var lights: List<Lights> = [[color.plain_light; 3]], pieces = List<Piece>()
   if recipes.bare_role is :numbered {
-    pieces.push(Piece { layer: press.no_layer, beneath: 0, count: 1, label: 0, step: 1 })
+    pieces.push(Piece { lights: 0, beneath: 0, count: 1, label: 0, step: 1 })
   }
 
+  // Many runs print the same layer.
+  var lights_of = List.filled(inks.size, [u32(0); 256])
   for run in recipes.runs {
-    layer = press.layer(job.inks[inks[run.screen]], run.coverage)
-    piece = Piece { layer, beneath: run.beneath, count: run.count, label: u32(run.start), step: 1 }
+    ink = job.inks[inks[run.screen]]
     if run.start < stored {
-      store(piece, run.start, min(run.count, stored - run.start), edit planes, plane_size)
+      store(run, press.layer(ink, run.coverage), edit planes, plane_size)
     }
 
-    match run.role {
-      :numbered => piece.cut(edit pieces)
-      :groundwork => {}
-      :for_places(places) => Piece { ..piece, label: places, step: 0 }.cut(edit pieces)
+    (label, step): (u32, u32) = match run.role {
+      :numbered => (u32(run.start), 1)
+      :groundwork => continue
+      :for_places(places) => (places, 0)
+    }
+
+    edit found = lights_of[run.screen][run.coverage]
+    if found == 0 {
+      found = u32(lights.size)
+      lights.push(lights_after(press.layer(ink, run.coverage)))
+    }
+
+    Piece { lights: found, beneath: run.beneath, count: run.count, label, step }.cut(edit pieces)
+  }
+
+  size = pieces.sum(piece => piece.count)
+  Mixer { shirts: job.shirts.size, planes, plane_size, lights, pieces, size }
+}
+
+const every_value: List<u8> = List.filled_by(256, value => u8(value))
+
+simd fn lights_after(layer: Layer) -> Lights {
+  var lights = [color.plain_light; 3]
+  for channel in 0..3 {
+    for first in 0..256 by row_size {
+      printed = printed_row(layer[channel], every_value[first..first + row_size])
+      lights[channel][first / 64][first % 64..][..row_size].copy_from(
+        color.light_row(color.plain_light, printed)
+      )
     }
   }
 
-  Mixer { shirts: job.shirts.size, planes, plane_size, pieces }
+  lights
 }
 
 // Short pieces let a share of the recipes be a fair sample of them all.
@@ -71,12 +109,12 @@ inline fn printed_row(ramp: Ramp, beneath: [u8]) -> [u8; row_size] {
 }
 
 // The last row runs over into recipes that are yet to be stored.
-simd fn store(piece: Piece, start: Size, count: Size, edit planes: [u8], plane_size: Size) {
+simd fn store(run: Run, layer: Layer, edit planes: [u8], plane_size: Size) {
   for number in 0..planes.size / plane_size {
     edit plane = planes.chunk(number, plane_size)
-    for i in 0..count by row_size {
-      row = printed_row(piece.layer[number % 3], plane[piece.beneath + i..][..row_size])
-      plane[start + i..][..row_size].copy_from(row)
+    for i in 0..min(run.count, plane_size - row_size - run.start) by row_size {
+      row = printed_row(layer[number % 3], plane[run.beneath + i..][..row_size])
+      plane[run.start + i..][..row_size].copy_from(row)
     }
   }
 }
@@ -105,22 +143,29 @@ pub fn Mixer.candidates(
 }
 
 simd fn Mixer.mix(self, piece: Piece, sieve: Sieve, edit made: List<Candidate>) {
-  (layer, per_pull) = (piece.layer, 0.5 / F32(@shirts))
+  (lights, per_pull) = (@lights[piece.lights], 0.5 / F32(@shirts))
   for first in 0..piece.count by row_size {
     var bias = [i32(0); row_size], pull = [[i32(0); row_size]; 3]
     for shirt in 0..@shirts {
-      var printed = [[u8(0); row_size]; 3]
-      for channel in 0..3 {
-        at = (3 * shirt + channel) * @plane_size + piece.beneath + first
-        printed[channel] = printed_row(layer[channel], @planes[at..at + row_size])
+      invariant every k in 0..row_size { 0 <= bias[k] <= shirt * 30_000_000 }
+      invariant every axis in 0..3 {
+        every k in 0..row_size { -shirt * 10_000 <= pull[axis][k] <= shirt * 10_000 }
       }
 
-      lab = color.lab_rows(printed)
-      for axis in 0..3 {
-        for k in 0..row_size {
-          bias[k] += i32(lab[axis][k]) * i32(lab[axis][k])
-          pull[axis][k] += 2 * i32(lab[axis][k])
-        }
+      var shown = [[u16(0); row_size]; 3]
+      for channel in 0..3 {
+        at = (3 * shirt + channel) * @plane_size + piece.beneath + first
+        var beneath = [u8(0); row_size]
+        beneath.copy_from(@planes[at..at + row_size])
+        shown[channel] = color.light_row(lights[channel], beneath)
+      }
+
+      LabRow { l, a, b } = LabRow.of(shown)
+      for k in 0..row_size {
+        bias[k] += l[k] * l[k] + a[k] * a[k] + b[k] * b[k]
+        pull[0][k] += 2 * l[k]
+        pull[1][k] += 2 * a[k]
+        pull[2][k] += 2 * b[k]
       }
     }
 
