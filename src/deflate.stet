@@ -37,7 +37,7 @@ pub fn compress(bytes: [u8]) -> List<u8> {
 
   put_symbol(edit out, end_of_block)
   var stream = out.finish()
-  stream.put_be32(deflate_format.checksum(bytes))
+  stream.put_be32(deflate_format.Checksum.of(bytes).value())
   stream
 }
 

@@ -36,36 +36,97 @@ table fixed_literal_width(symbol: Int) -> u8 {
 // Returns each symbol's Huffman code, first bit lowest, or none if there are too many short codes
 // to tell apart. A width of 0 means that the symbol is unused.
 pub fn codes(widths: [u8]) -> List<Int>? {
-  var all = List.filled(widths.size, 0), next = 0
+  var next = [0; 16], code = 0
+  for width in widths { next[width] += 1 }
   for width in 1..=15 {
-    next *= 2
-    for symbol, own_width in widths {
-      if own_width != width { continue }
-      if next >= 1 << width { return none }
-      for bit in 0..width { all[symbol] = 2 * all[symbol] + ((next >> bit) & 1) }
-      next += 1
-    }
+    code = 2 * code + replace(edit next[width], 2 * code)
+    if code > 1 << width { return none }
   }
 
-  all
+  widths.map(width => {
+    if width == 0 { return 0 }
+    next[width] += 1
+    reversed(next[width] - 1) >> (16 - width)
+  })
 }
 
-// The Adler-32 checksum.
-pub fn checksum(bytes: [u8]) -> u32 {
-  var low = 1, high = 0
-  for chunk in bytes.chunks(1 << 16) {
-    for byte in chunk {
-      low += byte
-      high += low
+const reversed_bytes: List<Int> = List.filled_by(256, byte => {
+  var mirrored = 0
+  for bit in 0..8 { mirrored = 2 * mirrored + ((byte >> bit) & 1) }
+  mirrored
+})
+
+fn reversed(code: Int) -> Int {
+  256 * reversed_bytes[code % 256] + reversed_bytes[code / 256]
+}
+
+// The order in which a block gives the widths of the codes that its other widths are written in.
+pub const width_order = [16, 17, 18, 0, 8, 7, 9, 6, 10, 5, 11, 4, 12, 3, 13, 2, 14, 1, 15]
+
+const modulus = 65_521
+
+// What some bytes add to an Adler-32 checksum: their `sum`, and `weighted` by how many bytes there
+// are from each to the end. It can be worked out for each piece of a stream separately.
+pub data Checksum { size: Size = 0, sum: Int = 0, weighted: Int = 0 }
+
+pub fn Checksum.then(self, later: Checksum) -> Checksum {
+  Checksum {
+    size: @size + later.size,
+    sum: (@sum + later.sum) % modulus,
+    weighted: (@weighted + later.size % modulus * (@sum % modulus) + later.weighted) % modulus,
+  }
+}
+
+pub fn Checksum.value(self) -> u32 {
+  u32((@weighted + @size) % modulus * 65_536 + (@sum + 1) % modulus)
+}
+
+// Each of 32 lanes adds up its own bytes, in stretches that are short enough for 16 bits.
+pub simd fn Checksum.of(bytes: [u8]) -> Checksum {
+  var all = Checksum {}
+  for part in bytes[..bytes.size / 512 * 512].chunks(64 * 512) {
+    var sums = [u32(0); 32], weighted = [u32(0); 32]
+    for stretch in 0..64 {
+      invariant every k in 0..32 {
+        sums[k] <= stretch * 4080 and weighted[k] <= stretch * 5_000_000
+      }
+
+      rows = part.slice(512 * stretch, 512 * stretch + 512) else break
+      var own = [u16(0); 32], own_weighted = [u16(0); 32]
+      for row in 0..16 {
+        invariant every k in 0..32 { own[k] <= row * 255 and own_weighted[k] <= row * 4080 }
+
+        for k in 0..32 {
+          own[k] += rows[32 * row + k]
+          own_weighted[k] += own[k]
+        }
+      }
+
+      for k in 0..32 {
+        weighted[k] += 16 * sums[k] + own_weighted[k]
+        sums[k] += own[k]
+      }
     }
 
-    (low, high) = (low % 65_521, high % 65_521)
+    var own = Checksum { size: part.size }
+    for k in 0..32 {
+      own.sum += sums[k]
+      own.weighted += 32 * Int(weighted[k]) - k * sums[k]
+    }
+
+    all = all.then(own)
   }
 
-  u32(high * 65_536 + low)
+  var last = Checksum { size: bytes.size % 512 }
+  for byte in bytes.last_items(last.size) {
+    last.sum += byte
+    last.weighted += last.sum
+  }
+
+  all.then(last)
 }
 
-expect checksum("Wikipedia") == 0x11e6_0398
+expect Checksum.of("Wikipedia").value() == 0x11e6_0398
 expect codes([2, 1, 3, 3]) == [0b01, 0b0, 0b011, 0b111] and codes([1, 1, 2]) is none
 expect lengths[27] == Span { start: 227, extra_bits: 5 }
 expect distances[29] == Span { start: 24_577, extra_bits: 13 }

@@ -1,4 +1,7 @@
 import codec
+import random
+import ./deflate
+import ./plain_inflate
 
 fn from_hex(text: Str) -> List<u8> { codec.from_hex(text) else panic("valid hex") }
 
@@ -34,4 +37,60 @@ test "a changed byte is refused or makes no difference" (position: u8, byte: u8)
   changed[Int(position) % changed.size] = byte
   out = decompress(changed, 184) catch Damaged(_) { return }
   expect out == decompress(dynamic, 184)
+}
+
+// Reads a stream in pieces of random sizes, and returns none if it's refused.
+fn read_in_pieces(stream: [u8], size: Int, edit rng: random.Rng) -> List<u8>? {
+  {
+    var inflater = Inflater.new(stream), out = List<u8>(), piece = Piece {}
+    while out.size < size {
+      inflater.read(stream, min(size - out.size, 1 + rng.below(1 << rng.below(17))), edit piece)
+      out.extend(piece.bytes())
+    }
+
+    inflater.finish(stream)
+    out
+  } catch Damaged(_) {
+    none
+  }
+}
+
+fn expect_plain_answer(stream: [u8], size: Int, edit rng: random.Rng) {
+  expected: List<u8>? = plain_inflate.decompress(stream, size) catch Damaged(_) { none }
+  expect read_in_pieces(stream, size, edit rng) == expected
+}
+
+// zlib made this from skewed bytes and repeats, so it has long codes and blocks of each kind.
+const mixed: [u8] = embed "samples/mixed.zlib"
+const mixed_size = 70_000
+
+test "a long stream is read as the plain version reads it, in pieces of any size" (seed: Int) {
+  var rng = random.new(seed)
+  expect read_in_pieces(mixed, mixed_size, edit rng) == plain_inflate.decompress(mixed, mixed_size)
+}
+
+test "and so is a damaged one" (seed: Int) {
+  var rng = random.new(seed)
+  (original, size) = [(mixed, mixed_size), (dynamic[..], 184), (fixed[..], 401)][rng.below(3)]
+  var changed = original.list()
+  changed[rng.below(min(changed.size, 1 << rng.below(14)))] ^= u8(1) << rng.below(8)
+  expect_plain_answer(changed, size, edit rng)
+}
+
+test "a repeat of any period and length is copied" (seed: Int, period: u8, length: u16) {
+  var rng = random.new(seed)
+  bytes = rng.bytes(1 + period % 70).repeat(700)[..length % 700] + rng.bytes(20)
+  expect read_in_pieces(deflate.compress(bytes), bytes.size, edit rng) == bytes
+}
+
+test "a checksum is the plain one, however its bytes are cut" (
+  seed: Int,
+  size: u16,
+  is_full: Bool,
+) {
+  var rng = random.new(seed)
+  (bytes, cut) =
+    (if is_full { List.filled(size, u8(255)) } else { rng.bytes(size) }, rng.below(Int(size) + 1))
+  expect Checksum.of(bytes[..cut]).then(Checksum.of(bytes[cut..])).value()
+    == plain_inflate.checksum(bytes)
 }
