@@ -11,7 +11,7 @@ test "the first of the best plans wins if it's below the limit, whatever is know
 ) {
   // Each ink is stocked twice, so that there are always ties.
   (given, pixels) = studio.random_job(seed, colors: 200)
-  design = Design.new(Job { ..given, inks: given.inks + given.inks }, pixels, 1)
+  design = studio.design(Job { ..given, inks: given.inks + given.inks }, pixels, 1)
   rest = Plan { inks: [0], has_base }
   plans = moves.additions(rest, design.job)
   best = plans

@@ -1,11 +1,12 @@
 // One artwork on one job's shirts: says how well a plan would print it, and with which recipes.
+import parallel
 import ./color { Rgb }
 import ./job { Exact, Job }
 import ./ladder { Ladder }
 import ./matches { Matches }
 import ./mixer { Mixer }
 import ./palette { Palette }
-import ./picture { Pixel }
+import ./picture { Band }
 import ./press { Plan }
 import ./recipes { Detail, Recipes }
 import ./survey
@@ -34,9 +35,9 @@ NotInArtwork is Shown {
 }
 
 // `smallest_sketch` only changes the speed. Tests lower it, so that a few pixels get sketches.
-pub fn Design.new(take job: Job, pixels: [Pixel], smallest_sketch: Size = 800) -> Design {
-  palette = Palette.of(pixels)
-  var wanted = List.filled_by(palette.colors.size, i => {
+pub fn Design.new(take job: Job, bands: [Band], smallest_sketch: Size = 800) -> Design {
+  palette = Palette.of(bands)
+  var wanted = parallel.filled_by(palette.colors.size, i => {
     Target { lab: palette.colors[i].lab(), weight: palette.weights[i] }
   })
 

@@ -6,34 +6,34 @@ const detail = Detail { tints: 2, overprints: 2 }
 fn mismatch_of(design: Design, plan: Plan) -> Mismatch { design.mismatch(plan, detail) }
 
 test "an overprint or a tint can match a color that no ink has" {
-  design = Design.new(job_on([0xffffff]), [pixel(0x00ff00), pixel(0xffff7f)])
+  design = studio.design(job_on([0xffffff]), [pixel(0x00ff00), pixel(0xffff7f)])
   expect mismatch_of(design, Plan { inks: [cyan, yellow], has_base: false }) == 0
   expect mismatch_of(design, Plan { inks: [yellow], has_base: false }) > 0
 }
 
 test "on a dark shirt, a transparent ink needs white under it, and not over it" {
-  design = Design.new(job_on([0x000000, 0xffffff]), [pixel(0xffff00)])
+  design = studio.design(job_on([0x000000, 0xffffff]), [pixel(0xffff00)])
   expect mismatch_of(design, Plan { inks: [white, yellow], has_base: true }) == 0
   expect mismatch_of(design, Plan { inks: [yellow, white], has_base: false }) > 0
 }
 
 test "an exact color is judged in its own ink, even if another is nearer" {
-  design = Design.new(job_on([0xffffff], [(0xffff00, red)]), [pixel(0xffff00)])
+  design = studio.design(job_on([0xffffff], [(0xffff00, red)]), [pixel(0xffff00)])
   expect mismatch_of(design, Plan { inks: [red, yellow], has_base: false })
     == 255 * color.distance(Rgb.unpack(0xffff00).lab(), Rgb.unpack(0xff0000).lab())
 }
 
 test "an exact color has to be visible in the artwork" {
-  expect Design.new(job_on([0], [(0xff0000, red)]), [
+  expect studio.design(job_on([0], [(0xff0000, red)]), [
     pixel(0xff0001),
     pixel(0xff0000, 0),
   ]) fails NotInArtwork { .. }
 }
 
 test "white on a bare black shirt is off by 100, and nothing is off by 0" {
-  design = Design.new(job_on([0, 0]), [pixel(0xffffff), pixel(0xffffff, 9), pixel(0xff0000, 0)])
+  design = studio.design(job_on([0, 0]), [pixel(0xffffff), pixel(0xffffff, 9), pixel(0xff0000, 0)])
   expect design.delta_e(mismatch_of(design, Plan { inks: [], has_base: false })) == 100.0
-  expect Design.new(job_on([0]), [pixel(0xff0000, 0)]).delta_e(0) == 0.0
+  expect studio.design(job_on([0]), [pixel(0xff0000, 0)]).delta_e(0) == 0.0
 }
 
 test "the mismatch is that of trying every coverage on every pixel" (seed: Int, has_base: Bool) {
@@ -56,13 +56,14 @@ test "the mismatch is that of trying every coverage on every pixel" (seed: Int, 
     expected += best * wanted.alpha
   }
 
-  design = Design.new(Job { ..given, exact: [] }, pixels)
+  design = studio.design(Job { ..given, exact: [] }, pixels)
   expect mismatch_of(design, Plan { inks, has_base }) == expected
 }
 
 test "each level gives a bound, and the last gives the plain mismatch" (seed: Int, has_base: Bool) {
   (given, pixels) = studio.random_job(seed, colors: 400)
-  (design, plan) = (Design.new(given, pixels, 1), Plan { inks: [given.inks.size - 1, 0], has_base })
+  (design, plan) =
+    (studio.design(given, pixels, 1), Plan { inks: [given.inks.size - 1, 0], has_base })
   expected = plain.mismatch(given, pixels, plan, detail)
   expect design.ladder.exact_level() == 2 and mismatch_of(design, plan) == expected
   expect design.bound(plan, detail, each(0, 1)) <= expected
@@ -71,7 +72,7 @@ test "each level gives a bound, and the last gives the plain mismatch" (seed: In
 test "a plan that's mixed in rounds gets the plain version's recipes" {
   set_time_limit(120s)
   (given, pixels) = studio.random_job(each(1, 2), colors: 60)
-  design = Design.new(Job { ..given, exact: [] }, pixels, 1)
+  design = studio.design(Job { ..given, exact: [] }, pixels, 1)
   plan = Plan { inks: [0, 1, 2, 3].map(ink => ink % given.inks.size), has_base: true }
   fine = Detail { tints: 19, overprints: 3 }
   predicted = plain.predict(given, plan, fine)

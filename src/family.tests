@@ -23,13 +23,13 @@ test "each plan gets the bounds that it would by itself" (
   all = moves.additions(rest, given)
   plans =
     List.filled_by(all.size, i => i).filter(i => ((left_out >> (i % 8)) & 1) == 0).map(i => all[i])
-  expect_own_bounds(Design.new(given, pixels, 1), rest, plans, Detail { tints: 2, overprints })
+  expect_own_bounds(studio.design(given, pixels, 1), rest, plans, Detail { tints: 2, overprints })
 }
 
 test "and so it does with no other screens, or more places than one batch holds" {
   (given, pixels) = studio.random_job(3)
   inks = List.filled_by(11, i => given.inks[i % given.inks.size])
-  design = Design.new(Job { ..given, inks }, pixels)
+  design = studio.design(Job { ..given, inks }, pixels)
   rest = Plan { inks: List.filled_by(each(0, 9), ink => ink), has_base: false }
   expect_own_bounds(design, rest, moves.additions(rest, design.job), Detail {
     tints: 1,

@@ -52,7 +52,7 @@ fn run(options: Options) {
     fail Failure.bad_input("{options.artwork}: {e}")
   }
 
-  design = Design.new(given, artwork.pixels) catch e { fail Failure.impossible("{e}") }
+  design = Design.new(given, artwork.bands) catch e { fail Failure.impossible("{e}") }
 
   // The folder is checked before the search, which can take a while.
   out = Output.open(options.out.path()) catch e { fail Failure.not_written("{e}") }
@@ -62,7 +62,7 @@ fn run(options: Options) {
   }
 
   plan = findings.best.plan
-  masks = separation.separate(design, artwork.pixels, plan, detail)
+  masks = separation.separate(design, artwork.pixels(), plan, detail)
   summary = report.text(design, findings, options.screens)
 
   {

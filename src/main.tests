@@ -32,7 +32,8 @@ fn with_tool(scene: fn()) {
 }
 
 fn colors_in(path: Str) -> List<u32> {
-  png_read.decode(read_file_bytes(path) else panic("{path} is missing")).pixels
+  png_read.decode(read_file_bytes(path) else panic("{path} is missing"))
+    .pixels()
     .map(pixel => pixel.color.pack())
 }
 

@@ -14,7 +14,7 @@ fn preview_after_replacing_mask(file: [u8]) -> List<u32> {
   out.save_masks(on_white, just_red, canvas, [[255, 0]])
   io.save("out/screen-1-red.png", file)
   out.save_previews(on_white, just_red, canvas)
-  png_read.decode(io.read("out/preview-1-16777215.png")).pixels.map(pixel => pixel.color.pack())
+  png_read.decode(io.read("out/preview-1-16777215.png")).pixels().map(pixel => pixel.color.pack())
 }
 
 test "a preview follows the mask on disk, and not the one that was in memory" {

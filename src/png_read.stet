@@ -1,9 +1,11 @@
 // Reads PNG files of every color type and bit depth, interlaced or not. Colors are taken as sRGB.
 import crc
 import cursor
+import parallel
 import ./color { Rgb }
-import ./inflate
-import ./picture { Canvas, Picture, Pixel, Resolution, Side }
+import ./filters
+import ./inflate { Damaged, Inflater, Piece }
+import ./picture { Band, Canvas, Picture, Pixel, Resolution, Side }
 
 pub const signature: [u8; 8] = [0x89, 'P', 'N', 'G', '\r', '\n', 0x1a, '\n']
 
@@ -26,24 +28,25 @@ pub table ColorType | code: u8 | samples: Int | min_depth: Int | max_depth: Int 
   rgba              | 6        | 4            | 8              | 16
 }
 
-// The chunks that matter, with those of the pixels joined together.
+// The chunks that matter. `compressed` says where those of the pixels are in the file.
 data Chunks {
   header: [u8] = [],
   palette: [u8] = [],
   transparency: [u8] = [],
   resolution: Resolution? = none,
-  compressed: List<u8> = [],
+  compressed: List<(Size, Size)> = [],
 }
 
 fn read_chunks(file: [u8]) -> Chunks {
   var input = cursor.new(file.strip_prefix(signature) else fail Problem.not_png)
-  var chunks = Chunks {}
+  var chunks = Chunks {}, at = signature.size
   loop {
     size = input.be32() catch _ { fail Problem.cut_short }
     chunk = input.bytes(4 + Int(size) + 4) catch _ { fail Problem.cut_short }
     if chunk.be32(chunk.size - 4) != crc.crc32(0, chunk[..chunk.size - 4]) { fail Problem.damaged }
 
     body = chunk[4..chunk.size - 4]
+    at += 4 + chunk.size
     match chunk[..4].utf8() else fail Problem.damaged {
       "IHDR" => chunks.header = body
       "PLTE" => chunks.palette = body
@@ -56,7 +59,7 @@ fn read_chunks(file: [u8]) -> Chunks {
           unit: body[8],
         }
       }
-      "IDAT" => chunks.compressed.extend(body)
+      "IDAT" => chunks.compressed.push((at - 4 - body.size, body.size))
       "IEND" => return chunks
       // A capital letter marks a chunk that a reader mustn't skip.
       else => if chunk[0] is 'A'..='Z' { fail Problem.unsupported }
@@ -138,44 +141,27 @@ const interlaced_grids = [
   (0, 1, 1, 2),
 ]
 
-fn passes_of(canvas: Canvas, is_interlaced: Bool) -> List<Pass> {
-  grids: List<(Int, Int, Int, Int)> = if is_interlaced {
-    interlaced_grids.list()
-  } else {
-    [(0, 0, 1, 1)]
-  }
-
-  grids.filter_map(((left, top, across, down)) => {
+fn passes_of(canvas: Canvas) -> List<Pass> {
+  interlaced_grids.filter_map(((left, top, across, down)) => {
     (width, height) = ((canvas.width - left).ceil_div(across), (canvas.height - top).ceil_div(down))
     if width > 0 and height > 0 { Pass { left, top, across, down, width, height } } else { none }
   })
 }
 
-// Each byte is stored as its difference from a guess, which is made from the bytes of the pixels
-// to the left and above. `step` is the size of a pixel.
-fn unfilter(filter: u8, edit row: [u8], above: [u8], step: Int) {
-  match filter {
-    0 => {}
-    1 => for i in step..row.size { row[i] +%= row[i - step] }
-    2 => for i in 0..row.size { row[i] +%= above[i] }
-    3 => for i in 0..row.size {
-      left = if i < step { 0 } else { Int(row[i - step]) }
-      row[i] +%= u8((left + above[i]) / 2)
-    }
-    4 => for i in 0..row.size {
-      row[i] +%= if i < step { above[i] } else { paeth(row[i - step], above[i], above[i - step]) }
-    }
-    else => fail Problem.damaged
+// Turns a row into a red, green, blue and alpha for each pixel.
+fn Format.convert(self, row: [u8], edit samples: [u8]) {
+  if @depth == 8 and @color_type is :rgba { return samples.copy_from(row) }
+
+  for x in 0..samples.size / 4 {
+    Pixel { color, alpha } = @pixel(row, x)
+    samples.chunk(x, 4).copy_from([color.red, color.green, color.blue, alpha])
   }
 }
 
-fn paeth(left: u8, up: u8, corner: u8) -> u8 {
-  guess = Int(left) + up - corner
-  (to_left, to_up, to_corner) = ((guess - left).abs(), (guess - up).abs(), (guess - corner).abs())
-  if to_left <= min(to_up, to_corner) { left } else if to_up <= to_corner { up } else { corner }
-}
+// A file whose chunks have been checked, and whose pixels are still compressed.
+pub type Png { pub readonly canvas: Canvas, format: Format, is_interlaced: Bool, stream: List<u8> }
 
-pub fn decode(file: [u8]) -> Picture {
+pub fn Png.open(take file: List<u8>) -> Png {
   chunks = read_chunks(file)
   header = chunks.header
   if header.size != 13 { fail Problem.damaged }
@@ -187,27 +173,111 @@ pub fn decode(file: [u8]) -> Picture {
     resolution: chunks.resolution,
   }
 
-  format = Format.new(chunks)
-  passes = passes_of(canvas, header[12] == 1)
-  size = passes.sum(pass => i128(1 + format.row_bytes(pass.width)) * pass.height)
-  var rows = inflate.decompress(chunks.compressed, Int.of(size) else fail Problem.damaged) catch _ {
-    fail Problem.damaged
+  (format, is_interlaced, parts) = (Format.new(chunks), header[12] == 1, copy chunks.compressed)
+
+  // The parts of the stream are joined up where the file was.
+  var stream = file, size = 0
+  for (start, count) in parts {
+    stream.copy_items(start, size, count)
+    size += count
   }
 
-  var pixels = List.filled(canvas.width * canvas.height, Pixel { color: Rgb.unpack(0), alpha: 0 })
-  var at = 0
+  stream.truncate(size)
+  Png { canvas, format, is_interlaced, stream }
+}
+
+// Reads stored rows, each of which has its filter and then `row_bytes`.
+fn Png.read_rows(self, edit inflater: Inflater, rows: Size, row_bytes: Size, edit piece: Piece) {
+  size = Size.of(i128(rows) * (1 + row_bytes)) else fail Problem.damaged
+  inflater.read(@stream, size, edit piece) catch Damaged(_) { fail Problem.damaged }
+}
+
+fn Png.start(self) -> Inflater {
+  Inflater.new(@stream) catch Damaged(_) { fail Problem.damaged }
+}
+
+fn Png.finish(self, edit inflater: Inflater) {
+  inflater.finish(@stream) catch Damaged(_) { fail Problem.damaged }
+}
+
+// Undoes the filters of some stored rows, and visits each. `above` is the row before them, which is
+// empty at the top, and it's left as the last of them.
+inline fn Png.unfilter(
+  self,
+  edit stored: [u8],
+  row_bytes: Size,
+  edit above: List<u8>,
+  visit: fn(Size, [u8]) fails Problem,
+) {
+  above.grow_to(row_bytes, 0)
+  for y in 0..stored.size / (1 + row_bytes) {
+    filter = stored[y * (1 + row_bytes)]
+    edit row = stored.chunk(y, 1 + row_bytes)[1..]
+    if not filters.undo(filter, edit row, above, @format.row_bytes(1)) { fail Problem.damaged }
+    above.copy_from(row)
+    visit(y, row)
+  }
+}
+
+// Returns the four samples of every pixel of an interlaced file.
+fn Png.weave(self) -> List<u8> {
+  var inflater = @start(), passes = passes_of(@canvas), pieces = List<Piece>()
   for pass in passes {
-    var above = List.filled(format.row_bytes(pass.width), u8(0))
-    for y in 0..pass.height {
-      filter = rows[at]
-      edit row = rows[at + 1..at + 1 + above.size]
-      unfilter(filter, edit row, above, format.row_bytes(1))
-      start = (pass.top + y * pass.down) * canvas.width + pass.left
-      for x in 0..pass.width { pixels[start + x * pass.across] = format.pixel(row, x) }
-      above.copy_from(row)
-      at += 1 + above.size
-    }
+    var piece = Piece()
+    @read_rows(edit inflater, pass.height, @format.row_bytes(pass.width), edit piece)
+    pieces.push(piece)
   }
 
-  Picture { canvas, pixels }
+  @finish(edit inflater)
+  var samples = List.filled(4 * @canvas.width * @canvas.height, u8(0))
+  for i, pass in passes {
+    var above = List<u8>(), own = List.filled(4 * pass.width, u8(0))
+    @unfilter(edit pieces[i].bytes(), @format.row_bytes(pass.width), edit above, (y, row) => {
+      @format.convert(row, edit own)
+      start = (pass.top + y * pass.down) * @canvas.width + pass.left
+      for x in 0..pass.width {
+        samples.store_le32(4 * (start + x * pass.across), own.load_le32(4 * x))
+      }
+    })
+  }
+
+  samples
+}
+
+// Each band is inflated while another core unfilters and packs the one before.
+fn Png.bands(self) -> List<Band> {
+  if @is_interlaced {
+    samples = @weave()
+    return parallel.map(samples.chunks(4 * @canvas.width * @canvas.band_height()).list(), Band.of)
+  }
+
+  var inflater = @start(), ahead = Piece(), ready = Piece()
+  var bands = List<Band>(), above = List<u8>(), samples = List<u8>()
+  (width, row_bytes) = (@canvas.width, @format.row_bytes(@canvas.width))
+  for band in 0..=@canvas.band_count() {
+    _ = parallel.both_complete(
+      () => if band == @canvas.band_count() {
+        @finish(edit inflater)
+      } else {
+        @read_rows(edit inflater, @canvas.rows_in(band), row_bytes, edit ahead)
+      },
+      () => if band > 0 {
+        samples.grow_to(4 * width * @canvas.rows_in(0), 0)
+        @unfilter(edit ready.bytes(), row_bytes, edit above, (y, row) => {
+          @format.convert(row, edit samples.chunk(y, 4 * width))
+        })
+
+        bands.push(Band.of(samples[..4 * width * @canvas.rows_in(band - 1)]))
+      },
+    )
+
+    swap(edit ahead, edit ready)
+  }
+
+  bands
+}
+
+pub fn decode(take file: List<u8>) -> Picture {
+  png = Png.open(file)
+  Picture { canvas: png.canvas, bands: png.bands() }
 }

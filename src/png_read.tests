@@ -15,10 +15,10 @@ fn file(width: u32, height: u32, format: [u8], rows: [u8], extra: [u8] = []) -> 
 
 // Returns each pixel as 0xrrggbbaa.
 fn pixels_of(bytes: [u8]) -> List<u32> {
-  decode(bytes).pixels.map(pixel => (pixel.color.pack() << 8) | u32(pixel.alpha))
+  decode(bytes).pixels().map(pixel => (pixel.color.pack() << 8) | u32(pixel.alpha))
 }
 
-fn grays_of(bytes: [u8]) -> List<u8> { decode(bytes).pixels.map(pixel => pixel.color.red) }
+fn grays_of(bytes: [u8]) -> List<u8> { decode(bytes).pixels().map(pixel => pixel.color.red) }
 
 const gray8: [u8; 5] = [8, 0, 0, 0, 0]
 
@@ -52,6 +52,13 @@ test "an interlaced file's passes are woven together" {
   expect grays_of(file(3, 3, [8, 0, 0, 0, 1], rows)) == [1, 2, 3, 4, 5, 6, 7, 8, 9]
 }
 
+test "a row is unfiltered from the one above it, though that's in another band" {
+  width: u32 = 50_000
+  row: List<u8> = [2] + List.filled(width, u8(7))
+  expect grays_of(file(width, 3, gray8, row.repeat(3)))
+    == [u8(7), 14, 21].flat_map(level => List.filled(width, level))
+}
+
 test "the resolution is kept, and other optional chunks are skipped" {
   extra = chunk("tEXt", "a") + chunk("pHYs", [0, 0, 46, 35, 0, 0, 46, 36, 1])
   expect decode(file(1, 1, gray8, [0, 0], extra)).canvas.resolution
@@ -60,7 +67,7 @@ test "the resolution is kept, and other optional chunks are skipped" {
 
 test "what can't be read is refused, with the reason" {
   good = file(1, 1, gray8, [0, 0])
-  expect decode("GIF89a") fails Problem.not_png
+  expect decode(copy "GIF89a".bytes) fails Problem.not_png
   expect decode(good[..each(8..good.size)]) fails Problem.cut_short
   expect decode(good.replace("IDAT", "IDAt")) fails Problem.damaged
   expect decode(file(1, 1, gray8, [0, 0], chunk("CgBI", []))) fails Problem.unsupported
@@ -87,6 +94,6 @@ test "no header, palette or rows cause a panic" (
       continue
     }
 
-    expect decoded.pixels.size == width * height
+    expect decoded.pixels().size == width * height
   }
 }

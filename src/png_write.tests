@@ -1,7 +1,8 @@
 import ./picture { Picture, Pixel, Resolution }
+import ./studio
 
 fn opaque(canvas: Canvas, colors: [Rgb]) -> Picture {
-  Picture { canvas, pixels: colors.map(color => Pixel { color, alpha: 255 }) }
+  Picture { canvas, bands: [studio.band_of(colors.map(color => Pixel { color, alpha: 255 }))] }
 }
 
 test "a gray picture reads back, with its resolution" (levels: [u8; 12], resolution: Resolution?) {

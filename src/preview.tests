@@ -1,4 +1,3 @@
-import ./design { Design }
 import ./picture { Pixel }
 import ./recipes { Detail }
 import ./search
@@ -18,7 +17,7 @@ test "the screens are printed in order, and the shirt shows where they're blank"
 test "a plan's masks print with exactly the mismatch that the search reported" (seed: Int) {
   (given, drawn) = studio.random_job(seed)
   pixels = drawn.map(pixel => Pixel { ..pixel, alpha: 255 })
-  (design, detail) = (Design.new(given, pixels), Detail { tints: 3, overprints: 2 })
+  (design, detail) = (studio.design(given, pixels), Detail { tints: 3, overprints: 2 })
   best = search.search(design, 3, detail).best
   masks = separation.separate(design, pixels, best.plan, detail)
   screens =

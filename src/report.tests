@@ -9,7 +9,7 @@ fn choice(inks: List<Size>, delta_e: Int) -> Choice {
 }
 
 test "it lists the screens, the previews and what another screen would buy" {
-  design = Design.new(job_on([7], [(0xff0000, red)]), [pixel(0xff0000)])
+  design = studio.design(job_on([7], [(0xff0000, red)]), [pixel(0xff0000)])
   findings = Findings {
     fewer: [choice([red], 40)],
     best: choice([white, red], 8),
@@ -38,7 +38,7 @@ test "it lists the screens, the previews and what another screen would buy" {
 test "it says when no screen is needed" {
   bare = choice([], 0)
   report = text(
-    Design.new(job_on([0]), [pixel(0)]),
+    studio.design(job_on([0]), [pixel(0)]),
     Findings { fewer: [], best: bare, with_one_more: bare },
     4,
   )

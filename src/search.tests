@@ -6,7 +6,7 @@ const coarse = Detail { tints: 2, overprints: 2 }
 type Screens = Int where 2 <= it <= 4
 
 fn find(shirt: u32, artwork: [u32], screens: Size, exact: [(u32, Size)] = []) -> Findings {
-  search(Design.new(job_on([shirt], exact), artwork.map(bits => pixel(bits))), screens, coarse)
+  search(studio.design(job_on([shirt], exact), artwork.map(bits => pixel(bits))), screens, coarse)
 }
 
 test "two inks and their overprint print three colors, and a third screen buys nothing" {
@@ -39,13 +39,13 @@ test "the base can be the screen of an exact white" {
 
 test "more exact inks than screens are refused, and so are too many recipes" {
   expect find(0, [1, 2], 1, [(1, red), (2, cyan)]) fails Refusal.too_few_screens(2)
-  design = Design.new(job_on([0]), [pixel(1)])
+  design = studio.design(job_on([0]), [pixel(1)])
   expect search(design, 3, Detail { tints: 255, overprints: 3 }) fails Refusal.too_many_recipes
 }
 
 test "a plan fits, has its exact inks, and delivers what was quoted" (seed: Int, screens: Screens) {
   (given, pixels) = studio.random_job(seed)
-  design = Design.new(given, pixels)
+  design = studio.design(given, pixels)
   found = search(design, screens, coarse)
   expect found.best.plan.inks.size <= screens
   expect given.exact.all(exact => found.best.plan.inks.has(exact.ink))
@@ -55,13 +55,13 @@ test "a plan fits, has its exact inks, and delivers what was quoted" (seed: Int,
 
 test "it makes the plain search's choices" (seed: Int, screens: Screens) {
   (given, pixels) = studio.random_job(seed, max_inks: 6)
-  expect search(Design.new(given, pixels, each(1, 800)), screens, coarse)
+  expect search(studio.design(given, pixels, each(1, 800)), screens, coarse)
     == plain_search.search(given, pixels, screens, coarse)
 }
 
 test "a color that only the faintest tint can match gets its screen" {
   (design, fine) =
-    (Design.new(job_on([0xffffff]), [pixel(0xf2f2f2)]), Detail { tints: 20, overprints: 1 })
+    (studio.design(job_on([0xffffff]), [pixel(0xf2f2f2)]), Detail { tints: 20, overprints: 1 })
   expect search(design, 1, fine).best
     == Choice { plan: Plan { inks: [black], has_base: false }, mismatch: 0 }
 }
@@ -69,7 +69,7 @@ test "a color that only the faintest tint can match gets its screen" {
 test "a large plan is reported with all of its tints, and not by its estimate" {
   (given, pixels) =
     (job_on([0x303030, 0xffffff]), List.filled_by(50, i => pixel(u32(i * 0x04_fb35))))
-  (design, fine) = (Design.new(given, pixels), Detail { tints: 12, overprints: 3 })
+  (design, fine) = (studio.design(given, pixels), Detail { tints: 12, overprints: 3 })
   best = search(design, 4, fine).best
   expect best.mismatch == design.mismatch(best.plan, fine)
   expect best.mismatch
@@ -94,7 +94,7 @@ test "it finds the best of all plans for 296 of 300 small jobs, and is within 3%
   var misses = 0, worst = 0.0
   for seed in 0..300 {
     (given, pixels) = studio.random_job(seed, max_inks: 9)
-    (design, screens) = (Design.new(given, pixels), 2 + seed % 3)
+    (design, screens) = (studio.design(given, pixels), 2 + seed % 3)
     var plans = every_plan(Plan { inks: [], has_base: false }, given.inks.size, screens)
     if given.base is some(base) {
       plans.append(every_plan(Plan { inks: [base], has_base: true }, given.inks.size, screens - 1))

@@ -4,7 +4,7 @@ import ./studio { black, cyan, job_on, pixel, red, white, yellow }
 const coarse = Detail { tints: 2, overprints: 2 }
 
 fn masks_of(shirt: u32, pixels: [Pixel], plan: Plan, exact: [(u32, Size)] = []) -> List<Mask> {
-  separate(Design.new(job_on([shirt], exact), pixels), pixels, plan, coarse)
+  separate(studio.design(job_on([shirt], exact), pixels), pixels, plan, coarse)
 }
 
 test "each pixel gets the tint or overprint that's nearest" {
@@ -30,7 +30,7 @@ test "a chosen plan's masks leave transparent pixels bare, and exact ones to the
   seed: Int,
 ) {
   (given, pixels) = studio.random_job(seed)
-  design = Design.new(given, pixels)
+  design = studio.design(given, pixels)
   plan = search.search(design, 3, coarse).best.plan
   for screen, mask in separate(design, pixels, plan, coarse) {
     for i, drawn in pixels {

@@ -1,8 +1,9 @@
 // A small studio's stock, and jobs and artwork for tests.
 import random
 import ./color { Rgb }
+import ./design { Design }
 import ./job { Exact, Ink, Job, Shirt }
-import ./picture { Pixel }
+import ./picture { Band, Pixel }
 
 pub const white = 0
 pub const black = 1
@@ -28,6 +29,16 @@ pub fn job_on(shirts: [u32], exact: [(u32, Size)] = []) -> Job {
 }
 
 pub fn pixel(bits: u32, alpha: u8 = 255) -> Pixel { Pixel { color: Rgb.unpack(bits), alpha } }
+
+pub fn band_of(pixels: [Pixel]) -> Band {
+  Band.of(
+    pixels.flat_map(own => [own.color.red, own.color.green, own.color.blue, own.alpha].list())
+  )
+}
+
+pub fn design(job: Job, pixels: [Pixel], smallest_sketch: Size = 800) -> Design {
+  Design.new(job, [band_of(pixels)], smallest_sketch)
+}
 
 fn random_color(edit rng: random.Rng) -> Rgb { Rgb.unpack(u32(rng.below(1 << 24))) }
 
