@@ -1,76 +1,97 @@
-// Compresses bytes to a zlib stream. Masks and previews are mostly long runs and repeated rows, so
-// this takes the first match that it finds, and writes one block with the fixed codes.
-import cursor/low_bits { Writer }
-import ./deflate_format { Span, end_of_block, first_length_symbol, max_distance, max_length }
+// Compresses rows of a mask. Where the artwork is flat, they repeat the byte before or the row
+// above. Where it's grainy, they have few repeats but only a few common values, which get short
+// codes.
+import masks
+import ./deflate_format { Checksum, max_distance, max_length }
+import ./huffman_write { Code, Codes, Segment, distance_symbols, literal_symbols, symbol_for }
 
-const literal_widths = deflate_format.fixed_literal_widths
-const literal_codes = deflate_format.codes(literal_widths) else panic("the fixed codes are valid")
+// Repeats are only looked for in whole groups of this many bytes.
+const group = 32
 
-const distance_codes =
-  deflate_format.codes(deflate_format.fixed_distance_widths) else panic("the fixed codes are valid")
+// A distance of 0 means that the bytes are written out.
+data Stretch { size: Size, distance: Size }
 
-const hash_bits = 14
-const min_length = 4
+inline fn repeats(bytes: [u8], at: Size, distance: Size) -> Bool {
+  if not 0 < distance <= min(at, max_distance) { return false }
+  (own, earlier) = (bytes[at..at + group], bytes[at - distance..at - distance + group])
+  masks.bitmask_x32(k => own[k] != earlier[k]) == 0
+}
 
-pub fn compress(bytes: [u8]) -> List<u8> {
-  var out = Writer.append_to([0x78, 0x01])
-  out.put(0b011, 3)  // This is the last block, and it has the fixed codes.
+// Also counts a sample of the bytes that are to be written out.
+simd fn stretches_of(
+  bytes: [u8],
+  stride: Size,
+  edit counts: [Int; literal_symbols],
+) -> List<Stretch> {
+  var all = List<Stretch>(), start = 0, distance = 0
+  for at in 0..bytes.size - group + 1 by group {
+    if repeats(bytes, at, distance) { continue }
 
-  // Where four bytes with each hash were last seen.
-  var last_seen = List.filled(1 << hash_bits, -max_distance - 1)
-  var at = 0
-  while at < bytes.size {
-    if at + min_length <= bytes.size {
-      hash = (bytes.load_le32(at) *% 0x9e37_79b1) >> (32 - hash_bits)
-      from = replace(edit last_seen[hash], at)
-      if at - from <= max_distance and bytes.load_le32(from) == bytes.load_le32(at) {
-        length = match_length(bytes[from..], bytes[at..].first_items(max_length))
-        put_match(edit out, length, at - from)
-        at += length
-        continue
-      }
+    own = if repeats(bytes, at, 1) { 1 } else if repeats(bytes, at, stride) { stride } else { 0 }
+    if own == 0 {
+      for byte in [bytes[at + 3], bytes[at + 14], bytes[at + 25]] { counts[byte] += group / 3 }
     }
 
-    put_symbol(edit out, bytes[at])
-    at += 1
+    if own != distance {
+      all.push(Stretch { size: at - start, distance })
+      (start, distance) = (at, own)
+    }
   }
 
-  put_symbol(edit out, end_of_block)
-  var stream = out.finish()
-  stream.put_be32(deflate_format.Checksum.of(bytes).value())
-  stream
+  all.push(Stretch { size: bytes.size / group * group - start, distance })
+  all.push(Stretch { size: bytes.size % group, distance: 0 })
+  all
 }
 
-fn match_length(earlier: [u8], wanted: [u8]) -> Int {
-  var length = 0
-  while length + 8 <= wanted.size and earlier.load_le64(length) == wanted.load_le64(length) {
-    length += 8
+// `stride` is the size of a row.
+pub simd fn compress(bytes: [u8], stride: Size) -> Segment {
+  var counts = [0; literal_symbols], distance_counts = [0; distance_symbols], most_bytes = 0
+  stretches = stretches_of(bytes, stride, edit counts)
+  for own in stretches {
+    if own.distance == 0 {
+      most_bytes += 2 * own.size
+      continue
+    }
+
+    most_bytes += 6 * (2 + own.size / max_length)
+    counts[literal_symbols - 1] += own.size / max_length
+    counts[257 + symbol_for(own.size % max_length, deflate_format.lengths)] += 1
+    distance_counts[symbol_for(own.distance, deflate_format.distances)] += 1 + own.size / max_length
   }
 
-  while length < wanted.size and earlier[length] == wanted[length] { length += 1 }
-  length
+  codes = Codes.of(huffman_write.widths_for(counts), huffman_write.widths_for(distance_counts))
+  (beside, above) = (codes.distance(1), codes.distance(stride.clamp(1, max_distance)))
+  var literals = [u16(0); 256], widths: [Narrow; 256] = [0; 256]
+  for byte in 0..256 {
+    (literals[byte], widths[byte]) =
+      (u16(codes.literals[byte].bits), Narrow(codes.literals[byte].width))
+  }
+
+  var out = List.filled(most_bytes + huffman_write.block_overhead, u8(0))
+  var pen = huffman_write.begin_block(codes, edit out), at = 0
+  for own in stretches {
+    if own.distance > 0 {
+      pen.put_repeat(edit out, codes, own.size, if own.distance == 1 { beside } else { above })
+    } else {
+      written = bytes[at..at + own.size]
+      for i in 0..written.size / 4 {
+        var bits: u64 = 0, width = 0
+        for byte in written[4 * i..4 * i + 4] {
+          bits |= u64(literals[byte]) <<% width
+          width += widths[byte]
+        }
+
+        pen.put_bits(edit out, bits, width)
+      }
+
+      for byte in written.last_items(written.size % 4) { pen.put(edit out, codes.literals[byte]) }
+    }
+
+    at += own.size
+  }
+
+  huffman_write.end_block(codes, pen, edit out)
+  Segment { bytes: out, checksum: Checksum.of(bytes) }
 }
 
-inline fn put_symbol(edit out: Writer, symbol: Int) {
-  out.put(literal_codes[symbol], literal_widths[symbol])
-}
-
-const length_symbols = symbols_up_to(max_length, deflate_format.lengths)
-const distance_symbols = symbols_up_to(max_distance, deflate_format.distances)
-
-// Returns the symbol of each number, at that number's position.
-fn symbols_up_to(largest: Int, spans: [Span]) -> List<u8> {
-  List.filled_by(largest + 1, n => u8(spans[1..].partition_point(span => span.start <= n)))
-}
-
-fn put_match(edit out: Writer, length: Int, distance: Int) {
-  (length_symbol, distance_symbol) = (length_symbols[length], distance_symbols[distance])
-  put_symbol(edit out, first_length_symbol + Int(length_symbol))
-  put_extra_bits(edit out, length, deflate_format.lengths[length_symbol])
-  out.put(distance_codes[distance_symbol], deflate_format.fixed_distance_widths[distance_symbol])
-  put_extra_bits(edit out, distance, deflate_format.distances[distance_symbol])
-}
-
-fn put_extra_bits(edit out: Writer, number: Int, span: Span) {
-  out.put(number - span.start, span.extra_bits)
-}
+type Narrow = u8 where it <= huffman_write.max_width

@@ -63,7 +63,7 @@ fn reversed(code: Int) -> Int {
 // The order in which a block gives the widths of the codes that its other widths are written in.
 pub const width_order = [16, 17, 18, 0, 8, 7, 9, 6, 10, 5, 11, 4, 12, 3, 13, 2, 14, 1, 15]
 
-const modulus = 65_521
+pub const modulus = 65_521
 
 // What some bytes add to an Adler-32 checksum: their `sum`, and `weighted` by how many bytes there
 // are from each to the end. It can be worked out for each piece of a stream separately.

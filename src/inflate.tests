@@ -1,6 +1,6 @@
 import codec
 import random
-import ./deflate
+import ./plain_deflate
 import ./plain_inflate
 
 fn from_hex(text: Str) -> List<u8> { codec.from_hex(text) else panic("valid hex") }
@@ -80,7 +80,7 @@ test "and so is a damaged one" (seed: Int) {
 test "a repeat of any period and length is copied" (seed: Int, period: u8, length: u16) {
   var rng = random.new(seed)
   bytes = rng.bytes(1 + period % 70).repeat(700)[..length % 700] + rng.bytes(20)
-  expect read_in_pieces(deflate.compress(bytes), bytes.size, edit rng) == bytes
+  expect read_in_pieces(plain_deflate.compress(bytes), bytes.size, edit rng) == bytes
 }
 
 test "a checksum is the plain one, however its bytes are cut" (

@@ -10,7 +10,7 @@ import ./png_read
 import ./recipes { Detail, Overprints, Tints }
 import ./report
 import ./search
-import ./separation
+import ./separation { Separator }
 
 type Screens = Int where 1 <= it < 1 << 31, "must be a count of at least 1"
 
@@ -36,10 +36,10 @@ fn read_input(file: cli.File) -> List<u8> {
 }
 
 fn run(options: Options) {
-  // One set of masks is saved, with no more masks than screens, and a screen for each exact ink.
+  // One set of masks is saved, for a plan that fits the screens and has one for each exact ink.
   claim Output.save_masks.calls.size <= 1
-  claim before Output.save_masks(_, saved_job, saved_plan, _, saved_masks) {
-    saved_masks.size == saved_plan.inks.size and moves.fits(saved_plan, saved_job, options.screens)
+  claim before Output.save_masks(_, saved_job, separator, _) {
+    moves.fits(separator.plan, saved_job, options.screens)
   }
 
   // The previews wait for the masks, and a folder that has a report is complete.
@@ -62,12 +62,12 @@ fn run(options: Options) {
   }
 
   plan = findings.best.plan
-  masks = separation.separate(design, artwork.pixels(), plan, detail)
+  (canvas, separator) = (artwork.canvas, Separator.new(design, plan, detail))
   summary = report.text(design, findings, options.screens)
 
   {
-    out.save_masks(design.job, plan, artwork.canvas, masks)
-    out.save_previews(design.job, plan, artwork.canvas)
+    out.save_masks(design.job, separator, artwork)
+    out.save_previews(design.job, plan, canvas)
     out.save_report(summary)
     io.with_stdout(print => print(summary))
   } catch e {

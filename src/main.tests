@@ -4,7 +4,7 @@ import server/scenarios {
 }
 import ./color { Rgb }
 import ./picture { Canvas }
-import ./png_write
+import ./pngs
 
 const job_file = `
   {
@@ -23,10 +23,7 @@ const colors: List<u32> = [0xffff00, 0x00ffff, 0x00ff00, 0xffffff]
 
 fn with_tool(scene: fn()) {
   scenarios.run(main, autostart: false, files: [("job.json", job_file)], () => {
-    write_file(
-      "art.png",
-      png_write.encode_colors(Canvas { width: 2, height: 2 }, colors.map(Rgb.unpack)),
-    )
+    write_file("art.png", pngs.of_colors(Canvas { width: 2, height: 2 }, colors.map(Rgb.unpack)))
     scene()
   })
 }

@@ -281,3 +281,35 @@ pub fn decode(take file: List<u8>) -> Picture {
   png = Png.open(file)
   Picture { canvas: png.canvas, bands: png.bands() }
 }
+
+// Reads the red of a picture's pixels, some rows at a time. A file of plain gray is inflated as
+// it's read, and any other is decoded whole.
+pub type Reds { pub readonly canvas: Canvas, source: Source, next_row: Size = 0 }
+
+type Source = gray(GrayRows) | whole(List<u8>)
+
+data GrayRows { png: Png, inflater: Inflater, piece: Piece = Piece(), above: List<u8> = [] }
+
+pub fn Reds.open(take file: List<u8>) -> Reds {
+  png = Png.open(file)
+  canvas = png.canvas
+  if png.format.color_type is :gray and png.format.depth == 8 and not png.is_interlaced {
+    return Reds { canvas, source: :gray(GrayRows { inflater: png.start(), png }) }
+  }
+
+  pixels = Picture { canvas, bands: png.bands() }.pixels()
+  Reds { canvas, source: :whole(pixels.map(pixel => pixel.color.red)) }
+}
+
+// Visits each of the next rows. The file's checksum is tested along with its last.
+pub inline fn Reds.read(edit self, rows: Size, visit: fn(Size, [u8])) {
+  (width, first) = (@canvas.width, replace(edit @next_row, @next_row + rows))
+  match edit @source {
+    :whole(reds) => for y in 0..rows { visit(y, reds.chunk(first + y, width)) }
+    :gray(own) => {
+      own.png.read_rows(edit own.inflater, rows, width, edit own.piece)
+      if first + rows == @canvas.height { own.png.finish(edit own.inflater) }
+      own.png.unfilter(edit own.piece.bytes(), width, edit own.above, (y, row) => visit(y, row))
+    }
+  }
+}

@@ -1,4 +1,4 @@
-import ./deflate
+import ./plain_deflate
 
 fn chunk(name: Str, body: [u8]) -> List<u8> {
   named = concat([name, body])
@@ -8,7 +8,7 @@ fn chunk(name: Str, body: [u8]) -> List<u8> {
 // `format` is the header's last five bytes, and each of the rows begins with its filter.
 fn file(width: u32, height: u32, format: [u8], rows: [u8], extra: [u8] = []) -> List<u8> {
   header = chunk("IHDR", concat([width.be_bytes(), height.be_bytes(), format]))
-  stream = deflate.compress(rows)
+  stream = plain_deflate.compress(rows)
   halves = chunk("IDAT", stream[..3]) + chunk("IDAT", stream[3..])
   concat([signature, header, extra, halves, chunk("IEND", [])])
 }

@@ -1,32 +1,15 @@
-// Writes PNG files of 8 bits a sample, in gray for masks and in color for previews.
+// Writes PNG files of 8 bits a sample, in gray for masks and in color for previews. A file is its
+// start, a chunk for each band, and its end.
 import crc
-import ./color { Rgb }
-import ./deflate
+import ./deflate_format { Checksum }
+import ./huffman_write { Segment }
 import ./picture { Canvas }
 import ./png_read { ColorType }
 
-pub fn encode_gray(canvas: Canvas, levels: [u8]) -> List<u8> {
-  require levels.size == canvas.width * canvas.height
+// A band's rows as they go in the file, and their checksum before they were compressed.
+pub data Chunk { bytes: List<u8>, checksum: Checksum }
 
-  encode(canvas, :gray, (y, edit row) => row.copy_from(levels.chunk(y, canvas.width)))
-}
-
-pub fn encode_colors(canvas: Canvas, colors: [Rgb]) -> List<u8> {
-  require colors.size == canvas.width * canvas.height
-
-  encode(canvas, :rgb, (y, edit row) => {
-    for x, color in colors.chunk(y, canvas.width) {
-      (row[3 * x], row[3 * x + 1], row[3 * x + 2]) = (color.red, color.green, color.blue)
-    }
-  })
-}
-
-fn encode(canvas: Canvas, color_type: ColorType, fill_row: fn(Int, edit [u8])) -> List<u8> {
-  // Each row begins with a 0, which says that it isn't filtered.
-  stride = 1 + canvas.width * color_type.samples
-  var rows = List.filled(stride * canvas.height, u8(0))
-  for y in 0..canvas.height { fill_row(y, edit rows[y * stride + 1..(y + 1) * stride]) }
-
+pub fn start(canvas: Canvas, color_type: ColorType) -> List<u8> {
   var file = png_read.signature.list()
   size = concat([u32(canvas.width).be_bytes(), u32(canvas.height).be_bytes()])
   put_chunk(edit file, "IHDR", size + [8, color_type.code, 0, 0, 0])
@@ -38,8 +21,21 @@ fn encode(canvas: Canvas, color_type: ColorType, fill_row: fn(Int, edit [u8])) -
     ]))
   }
 
-  stream = deflate.compress(rows)
-  for piece in stream.chunks(1 << 20) { put_chunk(edit file, "IDAT", piece) }
+  put_chunk(edit file, "IDAT", huffman_write.stream_start)
+  file
+}
+
+pub fn chunk(segment: Segment) -> Chunk {
+  var bytes = List<u8>()
+  bytes.reserve(segment.bytes.size + 12)
+  for piece in segment.bytes.chunks(1 << 20) { put_chunk(edit bytes, "IDAT", piece) }
+  Chunk { bytes, checksum: segment.checksum }
+}
+
+// `all` is the checksum of all the chunks.
+pub fn end(all: Checksum) -> List<u8> {
+  var file = List<u8>()
+  put_chunk(edit file, "IDAT", huffman_write.stream_end(all))
   put_chunk(edit file, "IEND", [])
   file
 }

@@ -1,8 +1,11 @@
 // Draws a print from its screens. This module never sees the artwork.
 import ./color { Rgb }
-import ./job { Ink }
-import ./press
+import ./deflate_colors
+import ./job { Ink, Shirt }
+import ./png_write { Chunk }
+import ./press { Coverage }
 import ./separation { Mask }
+import ./spots { Spots }
 
 pub data Screen { ink: Ink, mask: Mask }
 
@@ -26,4 +29,22 @@ fn color_at(i: Int, shirt: Rgb, screens: [Screen]) -> Rgb {
   }
 
   color
+}
+
+// Returns one band of each shirt's preview, from that band of each mask. Few of its pixels have
+// coverages of their own, so only those are drawn, and the shirts share the rest of the work.
+pub fn encode(
+  shirts: [Shirt],
+  inks: [Ink],
+  masks: [[Coverage]],
+  width: Size,
+  size: Size,
+) -> List<Chunk> {
+  Spots { kinds, examples } = spots.sort(masks, size)
+  screens = List.filled_by(masks.size, i => {
+    Screen { ink: inks[i], mask: examples.map(pixel => masks[i][pixel]) }
+  })
+
+  palettes = shirts.map(shirt => render(shirt.color, screens, examples.size))
+  deflate_colors.compress(kinds, width, palettes).map(png_write.chunk)
 }

@@ -19,7 +19,7 @@ test "a plan's masks print with exactly the mismatch that the search reported" (
   pixels = drawn.map(pixel => Pixel { ..pixel, alpha: 255 })
   (design, detail) = (studio.design(given, pixels), Detail { tints: 3, overprints: 2 })
   best = search.search(design, 3, detail).best
-  masks = separation.separate(design, pixels, best.plan, detail)
+  masks = separation.Separator.new(design, best.plan, detail).separate(pixels)
   screens =
     List.filled_by(masks.size, i => Screen { ink: given.inks[best.plan.inks[i]], mask: masks[i] })
 

@@ -1,28 +1,123 @@
 // Separates the artwork into a coverage mask for each screen of a plan.
-import parallel
 import ./design { Design }
-import ./job { Exact, InkId }
-import ./picture { Pixel }
-import ./press { Coverage, Plan, solid }
+import ./job { Exact }
+import ./picture { Band, Pixel }
+import ./press { Coverage, Plan }
 import ./recipes { Detail, Recipes }
 
-// A coverage for each pixel of the artwork.
+// A coverage for each of some pixels.
 pub type Mask = List<Coverage>
 
-// `pixels` are those that the design was made from.
-pub fn separate(design: Design, pixels: [Pixel], plan: Plan, detail: Detail) -> List<Mask> {
-  claim result.size == plan.screen_count()
-  claim every screen, mask in result {
-    mask.size == pixels.size
-      and every i, pixel in pixels { is_faithful(mask[i], pixel, plan, screen, design.job.exact) }
+// The recipes that are used are numbered afresh as *formulas*, so that their tables are small. The
+// first formulas are those of the exact colors. `coverages` has each screen's share of each
+// formula, and `formulas` has the nearest one for each color of the palette.
+pub type Separator {
+  design: read Design,
+  pub readonly plan: read Plan,
+  formulas: List<u32>,
+  coverages: List<List<Coverage>>,
+}
+  claim @coverages.size == @plan.screen_count()
+  claim every screen, column in @coverages {
+    every i, exact in @design.job.exact { column.get(i) == @plan.exact_coverage(screen, exact.ink) }
   }
 
+pub fn Separator.new(design: Design, plan: Plan, detail: Detail) -> Separator {
+  from design, plan
+  claim result.plan == plan
+
   all = Recipes.new(plan.screen_count(), plan.has_base, detail)
-  nearest = design.nearest_recipes(plan, all)
-  parallel.filled_by(plan.screen_count(), screen => {
-    by_recipe = all.coverages(screen)
-    by_color = nearest.map(recipe => by_recipe[recipe])
-    pixels.map(pixel => coverage_at(pixel, design, plan, screen, by_color))
+  var formulas = design.nearest_recipes(plan, all)
+  nearest = renumber(edit formulas, all, plan.screen_count(), design.job.exact.size)
+  coverages = List.filled_by(plan.screen_count(), screen => {
+    design.job.exact.map(exact => plan.exact_coverage(screen, exact.ink)) + nearest[screen]
+  })
+
+  Separator { design, plan, formulas, coverages }
+}
+
+// Numbers some recipes from `first` on, and returns each screen's coverage in each of them. There's
+// always one, which a transparent pixel can be given.
+fn renumber(edit recipes: [u32], all: Recipes, screens: Size, first: Size) -> List<List<Coverage>> {
+  var is_used = List.filled(all.size.ceil_div(64), u64(0))
+  is_used[0] = 1
+  for recipe in recipes { is_used[recipe / 64] |= u64(1) << (recipe % 64) }
+
+  var used = List<Size>(), used_before = List<Size>()
+  for i, word in is_used {
+    used_before.push(first + used.size)
+    var rest = word
+    while rest != 0 {
+      used.push(64 * i + rest.trailing_zeros())
+      rest &= rest - 1
+    }
+  }
+
+  recipes.parallel_chunks(1 << 16, (_, edit part) => {
+    for edit own in part {
+      own = u32(
+        used_before[own / 64] + (is_used[own / 64] & ((u64(1) << (own % 64)) - 1)).count_ones()
+      )
+    }
+  })
+
+  var coverages = List.filled(screens, List.filled(used.size, u8(0)))
+  for i, recipe in used {
+    all.each_layer(recipe, (screen, coverage) => { coverages[screen][i] = coverage })
+  }
+
+  coverages
+}
+
+// `pixels` are among those that the design was made from.
+pub fn Separator.separate(self, pixels: [Pixel]) -> List<Mask> {
+  claim result.size == @plan.screen_count()
+  claim every screen, mask in result {
+    mask.size == pixels.size and every i, pixel in pixels {
+      is_faithful(mask[i], pixel, @plan, screen, @design.job.exact)
+    }
+  }
+
+  (formulas, alphas) = (pixels.map(pixel => @formula_for(pixel)), pixels.map(pixel => pixel.alpha))
+  List.filled_by(@plan.screen_count(), screen => {
+    by_formula = @coverages[screen][..]
+    mask = faded(formulas.map(formula => by_formula[formula]), alphas)
+    if not @plan.is_base(screen) { return mask }
+
+    // A base fades twice as fast as what's on it, or it would show as a pale rim round soft edges.
+    (exact, ink) = (@design.job.exact[..], @plan.inks[screen])
+    faded(mask, List.filled_by(pixels.size, i => {
+      if formulas[i] < exact.size and exact[formulas[i]].ink == ink { 255 } else { alphas[i] }
+    }))
+  })
+}
+
+// A transparent pixel's formula makes no difference, since it's faded to nothing.
+inline fn Separator.formula_for(self, pixel: Pixel) -> u32 {
+  if @design.job.exact.find_where(entry => entry.color == pixel.color) is some(i) { return u32(i) }
+  if pixel.alpha == 0 { return 0 }
+  @formulas[@design.palette.find(pixel.color) else panic("the palette has each visible color")]
+}
+
+simd fn faded(take mask: Mask, alphas: [u8]) -> Mask {
+  require mask.size == alphas.size
+  claim result.size == alphas.size
+  claim every i, alpha in alphas { result[i] == fade((old mask)[i], alpha) }
+
+  var own = mask
+  for i in 0..own.size { own[i] = fade(own[i], alphas[i]) }
+  own
+}
+
+// Returns each screen's mask for one band of the artwork.
+pub fn Separator.masks(self, band: Band) -> List<Mask> {
+  claim result.size == @plan.screen_count()
+
+  (flats, details) = (@separate(band.flats), @separate(band.details))
+  List.filled_by(flats.size, screen => {
+    var mask = List.filled(band.size(), u8(0))
+    band.lay_out(flats[screen], details[screen], edit mask)
+    mask
   })
 }
 
@@ -43,27 +138,6 @@ pub spec fn is_faithful(
   coverage == 0 or (plan.has_base and screen == 0)
 }
 
-// `by_color` has this screen's coverage for each color of the palette.
-fn coverage_at(
-  pixel: Pixel,
-  design: Design,
-  plan: Plan,
-  screen: Int,
-  by_color: [Coverage],
-) -> Coverage {
-  if pixel.alpha == 0 { return 0 }
-
-  marked = design.job.exact.first_where(entry => entry.color == pixel.color)
-  full = if marked is some(exact) {
-    plan.exact_coverage(screen, exact.ink)
-  } else {
-    by_color[design.palette.find(pixel.color) else panic("the palette has each visible color")]
-  }
-
-  // A base fades twice as fast as what's on it, or it would show as a pale rim round soft edges.
-  faded = fade(full, pixel.alpha)
-  is_assigned = marked is some(exact) and plan.inks[screen] == exact.ink
-  if plan.is_base(screen) and not is_assigned { fade(faded, pixel.alpha) } else { faded }
+inline fn fade(coverage: Coverage, alpha: u8) -> Coverage {
+  u8((u16(coverage) * alpha + 127) / 255)
 }
-
-fn fade(coverage: Coverage, alpha: u8) -> Coverage { u8((Int(coverage) * alpha + 127) / 255) }

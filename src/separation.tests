@@ -1,10 +1,12 @@
+import ./plain
 import ./search
 import ./studio { black, cyan, job_on, pixel, red, white, yellow }
 
 const coarse = Detail { tints: 2, overprints: 2 }
 
 fn masks_of(shirt: u32, pixels: [Pixel], plan: Plan, exact: [(u32, Size)] = []) -> List<Mask> {
-  separate(studio.design(job_on([shirt], exact), pixels), pixels, plan, coarse)
+  design = studio.design(job_on([shirt], exact), pixels)
+  Separator.new(design, plan, coarse).separate(pixels)
 }
 
 test "each pixel gets the tint or overprint that's nearest" {
@@ -32,7 +34,7 @@ test "a chosen plan's masks leave transparent pixels bare, and exact ones to the
   (given, pixels) = studio.random_job(seed)
   design = studio.design(given, pixels)
   plan = search.search(design, 3, coarse).best.plan
-  for screen, mask in separate(design, pixels, plan, coarse) {
+  for screen, mask in Separator.new(design, plan, coarse).separate(pixels) {
     for i, drawn in pixels {
       if drawn.alpha == 0 { expect mask[i] == 0 }
       exact = given.exact.first_where(entry => entry.color == drawn.color) else continue
@@ -43,4 +45,41 @@ test "a chosen plan's masks leave transparent pixels bare, and exact ones to the
       }
     }
   }
+}
+
+// `by_color` has this screen's coverage for each color of the palette.
+fn plain_coverage(
+  pixel: Pixel,
+  design: Design,
+  plan: Plan,
+  screen: Int,
+  by_color: [Coverage],
+) -> Coverage {
+  if pixel.alpha == 0 { return 0 }
+
+  marked = design.job.exact.first_where(entry => entry.color == pixel.color)
+  full = if marked is some(exact) {
+    plan.exact_coverage(screen, exact.ink)
+  } else {
+    by_color[design.palette.find(pixel.color) else panic("the palette has each visible color")]
+  }
+
+  // A base fades twice as fast as what's on it, or it would show as a pale rim round soft edges.
+  faded = fade(full, pixel.alpha)
+  is_assigned = marked is some(exact) and plan.inks[screen] == exact.ink
+  if plan.is_base(screen) and not is_assigned { fade(faded, pixel.alpha) } else { faded }
+}
+
+test "a band's masks are the plain version's" (seed: Int, has_base: Bool) {
+  (given, drawn) = studio.random_job(seed)
+  pixels = drawn + drawn[..8].flat_map(own => List.filled(100, own))
+  (design, plan) =
+    (studio.design(given, pixels), Plan { inks: [0, given.inks.size - 1, 0], has_base })
+  (predicted, all) = (plain.predict(given, plan, coarse), Recipes.new(3, has_base, coarse))
+  expect Separator.new(design, plan, coarse).masks(studio.band_of(pixels))
+    == List.filled_by(3, screen => {
+      by_recipe = all.coverages(screen)
+      by_color = design.palette.colors.map(own => by_recipe[plain.nearest(own.lab(), predicted).0])
+      pixels.map(own => plain_coverage(own, design, plan, screen, by_color))
+    })
 }
