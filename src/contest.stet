@@ -2,7 +2,7 @@
 // closer bound, and a plan drops out once its bound shows that it can't win.
 import parallel
 import ./design { Design, Mismatch }
-import ./family { Family }
+import ./family { Family, Member }
 import ./press { Plan }
 import ./recipes { Detail }
 
@@ -101,25 +101,22 @@ fn Contest.is_worth_bounding(self, i: Int, level: Size) -> Bool {
 fn Contest.rest_guess(self) -> Mismatch? { @family?.guess }
 
 fn Contest.measure(edit self, chosen: [Int], level: Size) {
-  // The rest's caps let too much through if a plan is far better, and they take as long to make as
-  // one plan does to measure.
-  var related = chosen.filter(
-    i => @rest_guess() is some(rest) and (@records[i].level < 0 or rest < 3 * @guess(i))
-  )
-  if related.size == 1 and @family?.is_prepared(level) == false { related.clear() }
-  alone = chosen.filter(i => not related.has(i))
+  if chosen.is_empty() { return }
 
-  if not related.is_empty() and edit @family is some(family) {
-    bounds = family.bounds(related.map(i => @plans[i]), level)
-    @note(related, bounds, level)
+  // A plan that hasn't been looked at can only matter if it's about as good as the one to beat.
+  members = chosen.map(i => Member {
+    plan: @plans[i],
+    guess: if @records[i].level < 0 { @to_beat.0 } else { @guess(i) },
+  })
+
+  // The rest takes about as long to measure as one plan does.
+  bounds = if edit @family is some(family) and (chosen.size > 1 or family.is_prepared(level)) {
+    family.bounds(members, level)
+  } else {
+    parallel.map(members, member => @design.bound(member.plan, @detail, level))
   }
 
-  bounds = parallel.map(alone, i => @design.bound(@plans[i], @detail, level))
-  @note(alone, bounds, level)
-}
-
-fn Contest.note(edit self, measured: [Int], bounds: [Mismatch], level: Size) {
-  for k, i in measured {
+  for k, i in chosen {
     @records[i] = Record { bound: bounds[k], level }
     @note_leader(i)
   }

@@ -9,7 +9,7 @@ import ./palette { Palette }
 import ./picture { Band }
 import ./press { Plan }
 import ./recipes { Detail, Recipes }
-import ./survey
+import ./survey { Survey }
 import ./targets { Target }
 
 // The squared distance between the artwork and its print, added up over every shirt and every
@@ -61,7 +61,7 @@ pub data Assessment { mismatch: Mismatch, is_needed: List<Bool> }
 
 pub fn Design.assess(self, plan: Plan, detail: Detail) -> Assessment {
   recipes = Recipes.new(plan.screen_count(), plan.has_base, detail)
-  found = @matches(plan, recipes, @ladder.exact_level())
+  found = @matches(plan, detail, @ladder.exact_level())
   var is_needed = List.filled(plan.screen_count(), false), previous: u32 = 0
   found.each_sole_winner(recipe => {
     if replace(edit previous, recipe) == recipe { return true }
@@ -74,13 +74,13 @@ pub fn Design.assess(self, plan: Plan, detail: Detail) -> Assessment {
 
 // Returns a number that the plan's mismatch isn't below, from one level of the ladder.
 pub fn Design.bound(self, plan: Plan, detail: Detail, level: Size) -> Mismatch {
-  found = @matches(plan, Recipes.new(plan.screen_count(), plan.has_base, detail), level)
+  found = @matches(plan, detail, level)
   found.total_distance() - @ladder.slack(level) + @exact_mismatch(plan)
 }
 
-// Returns the recipe for each color of the palette. `recipes` are those for the plan's shape.
-pub fn Design.nearest_recipes(self, plan: Plan, recipes: Recipes) -> List<u32> {
-  @matches(plan, recipes, @ladder.exact_level()).winners(@palette.colors.size)
+// Returns the recipe for each color of the palette.
+pub fn Design.nearest_recipes(self, plan: Plan, detail: Detail) -> List<u32> {
+  @matches(plan, detail, @ladder.exact_level()).winners(@palette.colors.size)
 }
 
 // Returns the root mean square of the color differences that a mismatch adds up, in ΔE.
@@ -90,10 +90,19 @@ pub fn Design.delta_e(self, mismatch: Mismatch) -> F64 {
   mean.sqrt() / F64(color.units_per_delta_e)
 }
 
-fn Design.matches(self, plan: Plan, recipes: Recipes, level: Size) -> Matches {
+pub fn Design.survey(self, plan: Plan, detail: Detail) -> Survey {
   from self
 
-  survey.once(@ladder, level, Mixer.new(@job, plan.inks, recipes), recipes.size)
+  mixer = Mixer.new(@job, plan.inks, Recipes.new(plan.screen_count(), plan.has_base, detail))
+  if not plan.has_base { return Survey.new(@ladder, mixer, mixer) }
+
+  above = Recipes.new(plan.screen_count() - 1, false, detail)
+  Survey.new(@ladder, mixer, Mixer.on_solid_base(@job, plan.inks, above))
+}
+
+fn Design.matches(self, plan: Plan, detail: Detail, level: Size) -> Matches {
+  var survey = @survey(plan, detail)
+  survey.find(level)
 }
 
 // The part of a plan's mismatch that comes from the exact colors.

@@ -76,6 +76,6 @@ test "a plan that's mixed in rounds gets the plain version's recipes" {
   plan = Plan { inks: [0, 1, 2, 3].map(ink => ink % given.inks.size), has_base: true }
   fine = Detail { tints: 19, overprints: 3 }
   predicted = plain.predict(given, plan, fine)
-  expect design.nearest_recipes(plan, Recipes.new(4, true, fine))
+  expect design.nearest_recipes(plan, fine)
     == design.palette.colors.map(own => u32(plain.nearest(own.lab(), predicted).0))
 }

@@ -4,9 +4,11 @@
 import parallel
 import ./design { Design, Mismatch }
 import ./job { InkId }
-import ./mixer { Mixer }
+import ./matches { Matches }
+import ./mixer { Mixer, shares }
 import ./press { Plan }
 import ./recipes { Detail, Recipes, max_places }
+import ./sieve { Sieve }
 import ./survey { Survey }
 
 // `guess` is roughly the mismatch of the `rest` by itself.
@@ -15,46 +17,102 @@ pub type Family {
   rest: read Plan,
   detail: Detail,
   survey: Survey,
+  steps: Map<Size, Step>,
   pub readonly guess: Mismatch,
 }
 
-pub fn Family.new(design: Design, rest: Plan, detail: Detail) -> Family {
-  mixer = Mixer.new(design.job, rest.inks, Recipes.new(rest.screen_count(), rest.has_base, detail))
-  var survey = Survey.new(design.ladder, mixer)
-  guess = survey.prepare(0, 0) + design.ladder.slack(0) + design.exact_mismatch(rest)
-  Family { design, rest, detail, survey, guess }
+// The rest's matches on one level, with the caps brought down to them.
+data Step { matches: Matches, total: i128, sieve: Sieve = Sieve.open() }
+
+fn Step.new(edit survey: Survey, level: Size) -> Step {
+  var matches = survey.find(level)
+  matches.lower_caps()
+  Step { total: matches.total_distance(), matches }
 }
 
-pub fn Family.is_prepared(self, level: Size) -> Bool { @survey.is_prepared(level) }
+pub fn Family.new(design: Design, rest: Plan, detail: Detail) -> Family {
+  var survey = design.survey(rest, detail)
+  step = Step.new(edit survey, 0)
+  Family {
+    design,
+    rest,
+    detail,
+    survey,
+    guess: step.total + design.exact_mismatch(rest),
+    steps: Map.of_pairs([(0, step)]),
+  }
+}
 
-// One ink at several places in the order.
-data Batch { ink: InkId, places: List<Size> = [] }
+pub fn Family.is_prepared(self, level: Size) -> Bool { @steps.has(level) }
 
-fn Family.batches(self, plans: [Plan]) -> List<Batch> {
+// A plan, and roughly what its mismatch is expected to be. That only changes the speed.
+pub data Member { plan: Plan, guess: Mismatch }
+
+// One ink at several places in the order. It `is_far` if they're all far better than the rest.
+data Batch { ink: InkId, places: List<Size> = [], is_far: Bool = true }
+
+fn Family.batches(self, members: [Member]) -> List<Batch> {
   var batches = List<Batch>()
-  for plan in plans {
-    place = plan.inks.common_prefix(@rest.inks).size
-    ink = plan.inks[place]
+  for member in members {
+    place = member.plan.inks.common_prefix(@rest.inks).size
+    ink = member.plan.inks[place]
     if not (batches.last() is some(last) and last.ink == ink and last.places.size < max_places) {
       batches.push(Batch { ink })
     }
 
     edit batch = batches[batches.size - 1]
     batch.places.push(place)
+    batch.is_far = batch.is_far and member.guess < @guess / 2
   }
 
   batches
 }
 
 // Returns what `Design.bound` would for each plan.
-pub fn Family.bounds(edit self, plans: [Plan], level: Size) -> List<Mismatch> {
-  batches = @batches(plans)
-  without = @survey.prepare(level, batches.size * @survey.size() / 2)
-  gains = parallel.map(batches, batch => @gains(batch, level)).flatten()
-  List.filled_by(plans.size, i => without - gains[i] + @design.exact_mismatch(plans[i]))
+pub fn Family.bounds(edit self, members: [Member], level: Size) -> List<Mismatch> {
+  batches = @batches(members)
+  if not @is_prepared(level) { @steps[level] = Step.new(edit @survey, level) }
+  if edit @steps.get(level) is some(own) and own.sieve.is_open() {
+    own.sieve = own.matches.sieve(batches.size * @survey.size() / 2)
+  }
+
+  step = @steps.get(level) else panic("the level is prepared")
+  gains = parallel
+    .map(batches, batch => {
+      count = batch.places.size
+      if count == 1 { return @gains<1>(batch, step).list() }
+      if count <= 4 {
+        @gains<4>(batch, step)[..count].list()
+      } else {
+        @gains<8>(batch, step)[..count].list()
+      }
+    })
+    .flatten()
+
+  without = step.total - @design.ladder.slack(level)
+  List.filled_by(members.size, i => without - gains[i] + @design.exact_mismatch(members[i].plan))
 }
 
-fn Family.gains(self, batch: Batch, level: Size) -> List<i128> {
-  added = Recipes.for_new_ink(@rest.screen_count(), @rest.has_base, @detail, batch.places)
-  @survey.gains(level, Mixer.new(@design.job, @rest.inks + [batch.ink], added), batch.places.size)
+fn Family.gains<n>(self, batch: Batch, step: Step) -> [i128; n] {
+  (inks, screens) = (@rest.inks + [batch.ink], @rest.screen_count())
+  mixer = Mixer.new(
+    @design.job,
+    inks,
+    Recipes.for_new_ink(screens, @rest.has_base, @detail, batch.places),
+  )
+  if not batch.is_far {
+    made = mixer.candidates(step.sieve)
+    return step.matches.gains<n>(made.map(list => list[..]), none)
+  }
+
+  scouts = if @rest.has_base {
+    above = Recipes.for_new_ink(screens - 1, false, @detail, batch.places.map(place => place - 1))
+    Mixer.on_solid_base(@design.job, inks, above).candidates(step.sieve)
+  } else {
+    mixer.candidates(step.sieve, 0, shares / 4)
+  }
+
+  forecast = step.matches.forecast<n>(scouts.map(list => list[..]), mixer.size)
+  made = mixer.candidates(if forecast.sieve.is_open() { step.sieve } else { forecast.sieve })
+  step.matches.gains<n>(made.map(list => list[..]), forecast)
 }

@@ -7,7 +7,12 @@ type Few = Int where 1 <= it <= 4
 fn expect_own_bounds(design: Design, rest: Plan, plans: [Plan], detail: Detail) {
   var family = Family.new(design, rest, detail)
   for level in 0..=design.ladder.exact_level() {
-    expect family.bounds(plans, level) == plans.map(plan => design.bound(plan, detail, level))
+    expected = plans.map(plan => design.bound(plan, detail, level))
+
+    // A guess of 0 brings in the scouts.
+    for guess in [0, family.guess] {
+      expect family.bounds(plans.map(plan => Member { plan, guess }), level) == expected
+    }
   }
 }
 

@@ -6,7 +6,7 @@ import ./targets { Place, Target, Targets }
 
 // `spread` is that of all the sketches between the artwork and this level. `guides` has a nearby
 // block of the next coarser level, for each block of each region.
-pub data Level { targets: Targets, spread: i128, guides: List<List<Place>> = [] }
+pub data Level { targets: Frozen<Targets>, spread: i128, guides: List<List<Place>> = [] }
 
 // The coarsest level is first, and the last has the artwork's own colors.
 pub type Ladder { pub readonly levels: List<Level>, pub readonly shirts: Size }
@@ -21,7 +21,7 @@ pub fn Ladder.new(colors: [Target], shirts: Size, fewest: Size) -> Ladder {
     () => sketches(colors, colors.size, 0, fewest),
   )
   var levels = sketched
-  levels.push(Level { targets: own, spread: 0 })
+  levels.push(Level { targets: Frozen.of(own), spread: 0 })
   for i in 1..levels.size {
     levels[i].guides = parallel.map(levels[i].targets.regions, region => {
       levels[i - 1].targets.places_near(region)
@@ -37,7 +37,11 @@ fn sketches(colors: [Target], size: Size, spread: i128, fewest: Size) -> List<Le
 
   sketch = Sketch.of(colors, wanted)
   var levels = sketches(sketch.colors, wanted, spread + sketch.spread, fewest)
-  levels.push(Level { targets: Targets.new(sketch.colors), spread: spread + sketch.spread })
+  levels.push(Level {
+    targets: Frozen.of(Targets.new(sketch.colors)),
+    spread: spread + sketch.spread,
+  })
+
   levels
 }
 

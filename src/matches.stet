@@ -1,6 +1,7 @@
 // Each target's nearest candidate so far. The answers are those of comparing every color with every
 // candidate, but the caps leave a block of colors only a handful to look at.
 import arrays
+import masks
 import parallel
 import ./candidates { Candidate, lanes }
 import ./caps { Caps, Openings, RegionCaps, Scores, each_child, each_contender }
@@ -17,17 +18,15 @@ inline fn label_of(winner: u32) -> u32 { winner & ~tied }
 // The matches in one region, with a row for each block.
 data Patch { scores: List<Scores>, winners: List<Winners>, caps: RegionCaps }
 
-pub type Matches { targets: read Targets, shirts: Size, patches: List<Patch> }
+pub type Matches { targets: Frozen<Targets>, shirts: Size, patches: List<Patch> }
 
 // `seed` gives each color a score that's just above that of some candidate, so that the caps have
 // something to go on. Those candidates still have to be added.
 inline fn Matches.seeded(
-  targets: Targets,
+  targets: Frozen<Targets>,
   shirts: Size,
   seed: pure fn(Size) -> List<Scores>,
 ) -> Matches {
-  from targets
-
   patches = parallel.filled_by(targets.regions.size, i => {
     scores = seed(i)
     caps = RegionCaps.fit(targets.regions[i], scores, shirts)
@@ -54,13 +53,11 @@ simd fn seed_scores(blocks: [Block], seeds: [Candidate]) -> List<Scores> {
 // Seeds each block with the matches of a nearby block of a coarser tree, whose labels are positions
 // in `rivals`.
 pub fn Matches.guided(
-  targets: Targets,
+  targets: Frozen<Targets>,
   guides: [List<Place>],
   coarser: Matches,
   rivals: [Candidate],
 ) -> Matches {
-  from targets
-
   Matches.seeded(targets, coarser.shirts, i => {
     guided_scores(targets.regions[i].blocks, guides[i], coarser.patches, rivals)
   })
@@ -99,9 +96,7 @@ fn sample(rivals: [Candidate], count: Size) -> List<Candidate> {
 
 // Seeds the colors from ever larger samples of some candidates, so that few of the rest get far
 // down the tree.
-pub fn Matches.sampled(targets: Targets, shirts: Size, rivals: [Candidate]) -> Matches {
-  from targets
-
+pub fn Matches.sampled(targets: Frozen<Targets>, shirts: Size, rivals: [Candidate]) -> Matches {
   seeds = sample(rivals, seed_count)
   var matches = Matches.seeded(targets, shirts, i => seed_scores(targets.regions[i].blocks, seeds))
   var count = 12 * seed_count
@@ -126,10 +121,10 @@ pub fn in_lists(rivals: [Candidate]) -> List<[Candidate]> { rivals.chunks(1 << 1
 // Some candidates, and their openings in each row of regions.
 data Entrants { rivals: [Candidate], openings: List<Openings> }
 
-fn Matches.enter(self, lists: [[Candidate]]) -> List<Entrants> {
+fn Matches.enter(self, lists: [[Candidate]], capped: [Patch]) -> List<Entrants> {
   from lists
 
-  tops = @patches.chunks(lanes).map(row => Caps.of(row.map(patch => patch.caps.whole)))
+  tops = capped.chunks(lanes).map(row => Caps.of(row.map(patch => patch.caps.whole)))
   openings = parallel.map(lists, rivals => {
     List.filled_by(tops.size, row => {
       var found: Openings = []
@@ -154,9 +149,7 @@ fn contenders_in(region: Size, all: [Entrants]) -> List<Candidate> {
 
 // The candidates have to be new, and in the order of their labels. The lowest label wins a tie.
 pub fn Matches.add(edit self, lists: [[Candidate]]) {
-  from self
-
-  (top, targets, shirts) = (@enter(lists), @targets, @shirts)
+  (top, targets, shirts) = (@enter(lists, @patches), @targets, @shirts)
   @patches.parallel_each((i, edit patch) => {
     region = targets.regions[i]
     patch.caps.descend(region, contenders_in(i, top), shirts, (node, near, openings, open) => {
@@ -204,17 +197,39 @@ simd fn find_winners(
   })
 }
 
+// Caps and a sieve for some new candidates, which are closer than those of the matches themselves.
+pub type Forecast { patches: List<Patch>, pub readonly sieve: Sieve }
+
+// Tries a sample of the candidates that `gains` is to be given, of which there will be about
+// `recipes`. If they do far better than the matches, they rule out most of each other.
+pub fn Matches.forecast<n>(self, lists: [[Candidate]], recipes: Size) -> Forecast {
+  top = @enter(lists, @patches)
+  patches = parallel.filled_by(@patches.size, i => {
+    (region, patch) = (@targets.regions[i], @patches[i])
+    var scores = copy patch.scores
+    patch.caps.descend(region, contenders_in(i, top), @shirts, (node, near, openings, open) => {
+      blocks = region.blocks.chunk_up_to(node, lanes)
+      lower_to_worst<n>(blocks, edit scores.chunk_up_to(node, lanes), near, openings, open)
+    })
+
+    Patch { caps: RegionCaps.fit(region, scores, @shirts), scores, winners: [] }
+  })
+
+  ahead = Matches { targets: @targets, shirts: @shirts, patches }
+  Forecast { sieve: ahead.sieve(recipes), patches: take ahead.patches }
+}
+
 // Returns how much the total distance would fall, for each of `n` sets of new candidates. A label
 // has a bit for each set that its candidate is in.
-pub fn Matches.gains<n>(self, lists: [[Candidate]]) -> [i128; n] {
-  top = @enter(lists)
+pub fn Matches.gains<n>(self, lists: [[Candidate]], forecast: read Forecast?) -> [i128; n] {
+  capped: [Patch] = if forecast is some(own) { own.patches } else { @patches }
+  top = @enter(lists, capped)
   by_region = parallel.filled_by(@patches.size, i => {
-    (region, patch) = (@targets.regions[i], @patches[i])
+    (region, scores) = (@targets.regions[i], @patches[i].scores[..])
     var own = [i128(0); n]
-    patch.caps.descend(region, contenders_in(i, top), @shirts, (node, near, openings, open) => {
-      (blocks, scores) =
-        (region.blocks.chunk_up_to(node, lanes), patch.scores.chunk_up_to(node, lanes))
-      add_gains(blocks, scores, near, openings, open, edit own)
+    capped[i].caps.descend(region, contenders_in(i, top), @shirts, (node, near, openings, open) => {
+      blocks = region.blocks.chunk_up_to(node, lanes)
+      add_gains(blocks, scores.chunk_up_to(node, lanes), near, openings, open, edit own)
     })
 
     own
@@ -241,6 +256,45 @@ const floors: [[i32; 8]; 256] = {
   all
 }
 
+// Returns a block's scores with each set of candidates.
+inline fn best_by_set<n>(
+  block: Block,
+  held: Scores,
+  rivals: [Candidate],
+  openings: Openings,
+  child: masks.Lane16,
+) -> [Scores; n] {
+  var colors = copy block, best = [held; n]
+  each_contender(rivals, openings, child, rival => {
+    var own = [i32(0); lanes]
+    for k in 0..lanes { own[k] = score(rival, colors, k) }
+    for set in 0..n {
+      floor = if n == 1 { i32.min_value() } else { floors[u8.wrap(rival.label)][set] }
+      for k in 0..lanes { best[set][k] = min(best[set][k], max(own[k], floor)) }
+    }
+  })
+
+  best
+}
+
+simd fn lower_to_worst<n>(
+  blocks: [Block],
+  edit scores: [Scores],
+  rivals: [Candidate],
+  openings: Openings,
+  open: u16,
+) {
+  each_child(open, child => {
+    best = best_by_set<n>(blocks[child], scores[child], rivals, openings, child)
+    var worst = best[0]
+    for set in 1..n {
+      for k in 0..lanes { worst[k] = max(worst[k], best[set][k]) }
+    }
+
+    scores[child] = worst
+  })
+}
+
 simd fn add_gains<n>(
   blocks: [Block],
   scores: [Scores],
@@ -251,15 +305,8 @@ simd fn add_gains<n>(
 ) {
   var sums = [[u64(0); lanes]; n]
   each_child(open, child => {
-    var block = copy blocks[child], held = scores[child], best = [scores[child]; n]
-    each_contender(rivals, openings, child, rival => {
-      var own = [i32(0); lanes]
-      for k in 0..lanes { own[k] = score(rival, block, k) }
-      for set in 0..n {
-        floor = if n == 1 { i32.min_value() } else { floors[u8.wrap(rival.label)][set] }
-        for k in 0..lanes { best[set][k] = min(best[set][k], max(own[k], floor)) }
-      }
-    })
+    var block = copy blocks[child], held = scores[child]
+    best = best_by_set<n>(block, held, rivals, openings, child)
 
     // A score can only have fallen, by less than 2^32, so a node's 256 weighted falls fit a u64.
     for set in 0..n {

@@ -24,9 +24,7 @@ fn expect_plain_answers(
   expect_plain_matches(wanted, predicted)
 }
 
-fn among(targets: Targets, shirts: Size, rivals: [Candidate]) -> Matches {
-  from targets
-
+fn among(targets: Frozen<Targets>, shirts: Size, rivals: [Candidate]) -> Matches {
   var found = Matches.sampled(targets, shirts, rivals)
   found.add(in_lists(rivals))
   found
@@ -37,7 +35,7 @@ fn expect_plain_matches(wanted: [Target], predicted: [List<Lab>]) {
   var total: i128 = 0
   for i, (_, distance) in expected { total += i128(wanted[i].weight) * distance }
 
-  targets = Targets.new(wanted)
+  targets = Frozen.of(Targets.new(wanted))
   found = among(targets, predicted.size, candidates_of(predicted))
   expect found.winners(wanted.size) == expected.map(((recipe, _)) => u32(recipe))
   expect found.total_distance() == total
@@ -85,7 +83,7 @@ test "the largest distance on the most shirts fits in a lane, for a color as hea
 }
 
 test "the first of two equal recipes wins, whichever is added first" {
-  targets = Targets.new([Target { lab: [100, 0, 0], weight: 1 }])
+  targets = Frozen.of(Targets.new([Target { lab: [100, 0, 0], weight: 1 }]))
   rivals = candidates_of([[[900, 0, 0], [130, 0, 0], [70, 0, 0]]])
   first = each(1, 2)
   var found = among(targets, 1, [rivals[0], rivals[first]])

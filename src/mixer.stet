@@ -3,7 +3,7 @@ import masks
 import parallel
 import ./candidates { Candidate, Pull }
 import ./color { LabRow, LightTable, row_size }
-import ./job { InkId, Job, max_shirts }
+import ./job { InkId, Job, Shirt, max_shirts }
 import ./press { Layer, Ramp }
 import ./recipes { Recipes, Run }
 import ./sieve { Sieve }
@@ -74,6 +74,16 @@ pub fn Mixer.new(job: Job, inks: [InkId], recipes: Recipes) -> Mixer {
   Mixer { shirts: job.shirts.size, planes, plane_size, lights, pieces, size }
 }
 
+// Most of the recipes that win have a solid base, though few of them all do. Here the first ink is
+// that base, and `above` names the other screens from 0.
+pub fn Mixer.on_solid_base(job: Job, inks: [InkId], above: Recipes) -> Mixer {
+  shirts = job.shirts.map(shirt => {
+    Shirt { ..shirt, color: press.print(shirt.color, job.inks[inks[0]], press.solid) }
+  })
+
+  Mixer.new(Job { ..job, shirts }, inks[1..], above)
+}
+
 const every_value: List<u8> = List.filled_by(256, value => u8(value))
 
 simd fn lights_after(layer: Layer) -> Lights {
@@ -122,6 +132,11 @@ simd fn store(run: Run, layer: Layer, edit planes: [u8], plane_size: Size) {
 // The recipes are dealt evenly into this many shares.
 pub const shares = 1 << 12
 
+// Returns how many shares it takes to have about this many recipes, or else all of them.
+pub fn Mixer.shares_for(self, recipes: Size) -> Size {
+  min(shares, (shares * recipes).ceil_div(@size))
+}
+
 // Mixes the shares from `start` up to `end`, and returns those recipes that pass the sieve, in
 // order, in lists that fit a core's cache.
 pub fn Mixer.candidates(
@@ -133,6 +148,7 @@ pub fn Mixer.candidates(
   pieces_per_list = 64 * shares / (end - start)
   parallel.filled_by(@pieces.size.ceil_div(pieces_per_list), list => {
     var made = List<Candidate>()
+    made.reserve(min(@size, 64 * longest_piece))
     for i in list * pieces_per_list..min((list + 1) * pieces_per_list, @pieces.size) {
       // Steps of the golden ratio don't fall in with any pattern of the recipes.
       if start <= i * 2531 % shares < end { @mix(@pieces[i], sieve, edit made) }

@@ -87,7 +87,7 @@ pub fn Recipes.for_new_ink(
   detail: Detail,
   places: [Size],
 ) -> Recipes {
-  require places.size <= max_places
+  require 1 <= places.size <= max_places
 
   var recipes = Recipes { runs: [], size: 1, bare_role: :groundwork }
   if has_base { recipes.add_tints(0, 1, 0, detail.tints, :groundwork) }
@@ -122,9 +122,10 @@ pub fn Recipes.for_new_ink(
   recipes
 }
 
+// The spare bits repeat the last place, so that no set of recipes is empty.
 fn bits_where(places: [Size], is_set: fn(Size) -> Bool) -> u8 {
   var bits: u8 = 0
-  for i, place in places { bits |= u8(is_set(place)) << i }
+  for i in 0..max_places { bits |= u8(is_set(places[min(i, places.size - 1)])) << i }
   bits
 }
 

@@ -16,7 +16,7 @@ test "a recipe that matches or beats some color's distance always passes" (
     List.filled_by(shirts, _ => random_colors(edit rng, row_size, spreads[1])),
   )
 
-  targets = Targets.new(colors.map(lab => Target { lab, weight: 1 }))
+  targets = Frozen.of(Targets.new(colors.map(lab => Target { lab, weight: 1 })))
   rivals = candidates_of(known)
   var found = Matches.sampled(targets, shirts, rivals)
   found.add(in_lists(rivals))
@@ -46,7 +46,7 @@ fn passes_of(sieve: Sieve, tried: [List<color.Lab>]) -> u32 {
 }
 
 test "one that's far away, or very different on two shirts, doesn't" {
-  targets = Targets.new([Target { lab: [500, 0, 0], weight: 1 }])
+  targets = Frozen.of(Targets.new([Target { lab: [500, 0, 0], weight: 1 }]))
   found = Matches.sampled(targets, 2, candidates_of([[[510, 0, 0]], [[510, 0, 0]]]))
   tried: List<List<color.Lab>> = [
     [[505, 0, 0], [600, 0, 0], [400, 0, 0]],
