@@ -32,4 +32,5 @@
 - A run is refused if its largest plan, with the one more screen, could make over 2^26 mixtures.
   With the default options and enough inks, that's from 15 screens up.
 - Samples of 16 bits are rounded to 8, and a PNG file's color profile is ignored.
-- A run that fails partway leaves its files with no report, and the folder has to be emptied.
+- A run that fails partway leaves its files with no report, and the folder has to be emptied. A
+  picture's name ends in `.part` until all of it is on disk.

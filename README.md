@@ -69,27 +69,41 @@ its nearest mixture by itself, so where two mixtures look alike, a gradient's ma
 between them in stripes that the preview doesn't show.
 
 ## Speed
-Comparisons run 16 at a time in vector lanes, and neighboring colors share the work of ruling out
-mixtures. On four cores, with the example's 18 inks and 3 shirts:
+Comparisons run 16 at a time in vector lanes, and most are never made. The choices are still those
+of comparing every color with every mixture, for every plan that's tried:
 
-| Artwork | Screens | Time |
-|-|-|-|
-| The example | 5, 8, 14 | 1 s, 19 s, 7 min |
-| 4500 × 5400 pixels, a million colors | 4 | 6 s |
-| All 16.7 million colors | 4 | 30 s |
+- Neighboring colors share the work of ruling out mixtures (`caps`), and one look at a table rules
+  out most before that (`sieve`).
+- A few stand-in colors give a bound that puts most plans out of the running (`sketch`, `contest`).
+- Plans that differ by one ink share the work on the other inks (`family`).
+- Masks and previews are made and written a band of rows at a time.
+
+On four cores with AVX-512:
+
+| Artwork | Inks, shirts | Screens | Time | Memory |
+|-|-|-|-|-|
+| The example | 18, 3 | 5, 8, 14 | 0.1 s, 0.4 s, 2.4 s | 32, 67, 111 MB |
+| A flat logo, 3600 × 4800 | 30, 4 | 4 | 0.14 s | 37 MB |
+| A painting, 3600 × 4800, a million colors | 30, 4 | 6, 8 | 1.5 s, 3.7 s | 186, 217 MB |
+| All 16.7 million colors | 18, 3 | 4 | 4 s | 1.2 GB |
+
+`bench/make_load.py FOLDER` writes the logo and the painting, which go with `bench/job.json`.
 
 ## What's proved, and what's tested
 Proved:
-- There are never more masks than screens, counting the base, and each exact color's ink has one.
-- No mask has ink on a transparent pixel. An exact color gets all of its own ink, and no other but
-  the base. These two are about pixels and masks in memory. Reading the job and the PNG file, and
-  writing the masks to files, are only tested.
-- A preview shows the bare shirt wherever its masks are blank.
+- The plan whose masks are saved never has more screens than there are, counting the base, and each
+  exact color's ink has one. That each screen gets one file is only tested.
+- When pixels are separated, a transparent one gets no ink. An exact color gets all of its own ink,
+  and no other but the base. Reading the job and the PNG file, laying the pixels' coverages out as a
+  mask, and writing it to a file, are only tested.
+- A spot of a preview is drawn as the bare shirt if no screen has ink there. Each kind of spot is
+  drawn once, and giving each pixel the color of its kind is only tested.
 - The plan that's quoted for one more screen fits in that many, and is never measured as worse.
 
 Only tested:
-- The vector code finds the same mixtures and integer distances as a plain loop. The built program
-  is also compared with a plain version in Python.
+- The vector code finds the same mixtures and integer distances as a plain loop, and nothing that's
+  ruled out could have won. The search makes the same choices as one that measures each plan in
+  full. The built program is also compared with a plain version in Python.
 - Previews are drawn from the masks as they're read back from disk.
 - For opaque artwork, the masks print with exactly the reported difference.
 - A run with one more screen gives the plan that was quoted for it.
