@@ -23,6 +23,7 @@ pub type Design {
   pub readonly palette: Palette,
   pub readonly ladder: Ladder,
   exact_weights: List<Size>,
+  total_weight: Size,
 }
 
 // A mistyped exact color would otherwise leave the real one free to be printed in any ink.
@@ -37,9 +38,8 @@ NotInArtwork is Shown {
 // `smallest_sketch` only changes the speed. Tests lower it, so that a few pixels get sketches.
 pub fn Design.new(take job: Job, bands: [Band], smallest_sketch: Size = 800) -> Design {
   palette = Palette.of(bands)
-  var wanted = parallel.filled_by(palette.colors.size, i => {
-    Target { lab: palette.colors[i].lab(), weight: palette.weights[i] }
-  })
+  var wanted = targets_of(palette, bands)
+  total_weight = wanted.sum(target => target.weight)
 
   var exact_weights = List<Size>()
   for exact in job.exact {
@@ -48,7 +48,12 @@ pub fn Design.new(take job: Job, bands: [Band], smallest_sketch: Size = 800) -> 
   }
 
   ladder = Ladder.new(wanted, job.shirts.size, smallest_sketch)
-  Design { job, palette, ladder, exact_weights }
+  Design { job, palette, ladder, exact_weights, total_weight }
+}
+
+fn targets_of(palette: Palette, bands: [Band]) -> List<Target> {
+  (weights, colors) = (palette.weights(bands), palette.colors())
+  parallel.filled_by(palette.size, i => Target { lab: colors[i].lab(), weight: weights[i] })
 }
 
 pub fn Design.mismatch(self, plan: Plan, detail: Detail) -> Mismatch {
@@ -80,13 +85,13 @@ pub fn Design.bound(self, plan: Plan, detail: Detail, level: Size) -> Mismatch {
 
 // Returns the recipe for each color of the palette.
 pub fn Design.nearest_recipes(self, plan: Plan, detail: Detail) -> List<u32> {
-  @matches(plan, detail, @ladder.exact_level()).winners(@palette.colors.size)
+  @matches(plan, detail, @ladder.exact_level()).winners(@palette.size)
 }
 
 // Returns the root mean square of the color differences that a mismatch adds up, in ΔE.
 pub fn Design.delta_e(self, mismatch: Mismatch) -> F64 {
-  if @palette.colors.is_empty() { return 0.0 }
-  mean = F64(mismatch) / F64(@palette.weights.sum()) / F64(@job.shirts.size)
+  if @total_weight == 0 { return 0.0 }
+  mean = F64(mismatch) / F64(@total_weight) / F64(@job.shirts.size)
   mean.sqrt() / F64(color.units_per_delta_e)
 }
 

@@ -77,5 +77,5 @@ test "a plan that's mixed in rounds gets the plain version's recipes" {
   fine = Detail { tints: 19, overprints: 3 }
   predicted = plain.predict(given, plan, fine)
   expect design.nearest_recipes(plan, fine)
-    == design.palette.colors.map(own => u32(plain.nearest(own.lab(), predicted).0))
+    == design.palette.colors().map(own => u32(plain.nearest(own.lab(), predicted).0))
 }

@@ -3,39 +3,37 @@ import parallel
 import ./color { Rgb }
 import ./picture { Band, Pixel, tile_size }
 
-// The colors are in the order of their packed values, and each weight is the sum of its pixels'
-// alphas. A bit for each of the 16 million colors, and a count of the bits before each word, find
-// a color's position from tables that fit in the processor's cache.
-pub type Palette {
-  pub readonly colors: List<Rgb>,
-  pub readonly weights: List<Size>,
-  is_present: List<u64>,
-  count_before: List<u32>,
-}
-
-// Each part of the work has its own tables, which only pay if there are enough pixels.
-fn parts_for(bands: [Band]) -> Size { (bands.sum(band => band.details.size) >> 20).clamp(1, 4) }
+// The colors are in the order of their packed values. A bit for each of the 16 million colors, and
+// a count of the bits before each word, find a color's position from tables that fit in the
+// processor's cache.
+pub type Palette { pub readonly size: Size, is_present: List<u64>, count_before: List<u32> }
 
 // Leaves out transparent pixels, whose colors nobody sees.
 pub fn Palette.of(bands: [Band]) -> Palette {
-  parts = parts_for(bands)
-  is_present = combined(
-    parts,
+  is_present = tally<u64>(
+    bands,
+    1 << 18,
+    0,
     (a, b) => a | b,
-    part => {
-      var own = List.filled(1 << 18, u64(0))
-      for i in part * bands.size / parts..(part + 1) * bands.size / parts {
-        mark(bands[i].flats, edit own)
-        mark(bands[i].details, edit own)
-      }
-
-      own
+    (band, edit own) => {
+      mark(band.flats, edit own)
+      mark(band.details, edit own)
     },
   )
 
-  var colors = List<Rgb>(), count_before = List.filled(is_present.size, u32(0))
+  var size = 0, count_before = List.filled(is_present.size, u32(0))
   for i, word in is_present {
-    count_before[i] = u32(colors.size)
+    count_before[i] = u32(size)
+    size += word.count_ones()
+  }
+
+  Palette { size, is_present, count_before }
+}
+
+pub fn Palette.colors(self) -> List<Rgb> {
+  var colors = List<Rgb>()
+  colors.reserve_exact(@size)
+  for i, word in @is_present {
     var rest = word
     while rest != 0 {
       colors.push(Rgb.unpack(u32(64 * i + rest.trailing_zeros())))
@@ -43,31 +41,43 @@ pub fn Palette.of(bands: [Band]) -> Palette {
     }
   }
 
-  unweighed = Palette { weights: [], colors, is_present, count_before }
-  weights = combined<Size>(
-    parts,
-    (a, b) => a + b,
-    part => {
-      var own = List<Size>.filled(unweighed.colors.size, 0)
-      for i in part * bands.size / parts..(part + 1) * bands.size / parts {
-        unweighed.weigh(bands[i].flats, tile_size, edit own)
-        unweighed.weigh(bands[i].details, 1, edit own)
-      }
-
-      own
-    },
-  )
-
-  Palette { ..unweighed, weights }
+  colors
 }
 
-// Makes a table for each part, and joins them item by item.
-inline fn combined<T: Plain>(
-  parts: Size,
+// Returns the sum of each color's alphas.
+pub fn Palette.weights(self, bands: [Band]) -> List<Size> {
+  tally<Size>(
+    bands,
+    @size,
+    0,
+    (a, b) => a + b,
+    (band, edit own) => {
+      @weigh(band.flats, tile_size, edit own)
+      @weigh(band.details, 1, edit own)
+    },
+  )
+}
+
+// Adds each band to a table that starts as zeros. Each part of the work has its own table, which
+// only pays if there are several pixels for each entry.
+inline fn tally<T: Plain>(
+  bands: [Band],
+  size: Size,
+  zero: T,
   join: pure fn(T, T) -> T,
-  make: pure fn(Size) -> List<T>,
+  add: pure fn(Band, edit [T]),
 ) -> List<T> {
-  var tables = parallel.filled_by(parts, part => make(part)), all = tables.swap_remove(0)
+  parts = (bands.sum(band => band.details.size) / max(1 << 20, 3 * size)).clamp(1, 4)
+  var tables = parallel.filled_by(parts, part => {
+    var own = List.filled(size, zero)
+    for band in bands[part * bands.size / parts..(part + 1) * bands.size / parts] {
+      add(band, edit own)
+    }
+
+    own
+  })
+
+  var all = tables.swap_remove(0)
   all.parallel_chunks(1 << 16, (start, edit chunk) => {
     for other in tables {
       for i, item in other[start..start + chunk.size] { chunk[i] = join(chunk[i], item) }

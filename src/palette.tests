@@ -9,10 +9,12 @@ table Shade     | bits: u32 {
 }
 
 test "it has each visible color once, with the sum of its alphas" (drawn: List<(Shade, u8, u8)>) {
-  palette = Palette.of(drawn.map(((shade, alpha, count)) => {
+  bands = drawn.map(((shade, alpha, count)) => {
     studio.band_of(List.filled(count, Pixel { color: Rgb.unpack(shade.bits), alpha }))
-  }))
+  })
 
+  palette = Palette.of(bands)
+  (colors, weights) = (palette.colors(), palette.weights(bands))
   var position = 0
   for shade in Shade.all {
     color = Rgb.unpack(shade.bits)
@@ -23,9 +25,9 @@ test "it has each visible color once, with the sum of its alphas" (drawn: List<(
     }
 
     expect palette.find(color) == position
-    expect palette.colors[position] == color and palette.weights[position] == weight
+    expect colors[position] == color and weights[position] == weight
     position += 1
   }
 
-  expect palette.colors.size == position
+  expect palette.size == position and colors.size == position
 }

@@ -79,7 +79,8 @@ test "a band's masks are the plain version's" (seed: Int, has_base: Bool) {
   expect Separator.new(design, plan, coarse).masks(studio.band_of(pixels))
     == List.filled_by(3, screen => {
       by_recipe = all.coverages(screen)
-      by_color = design.palette.colors.map(own => by_recipe[plain.nearest(own.lab(), predicted).0])
+      by_color =
+        design.palette.colors().map(own => by_recipe[plain.nearest(own.lab(), predicted).0])
       pixels.map(own => plain_coverage(own, design, plan, screen, by_color))
     })
 }
