@@ -94,6 +94,16 @@ pub inline fn each_contender(
   }
 }
 
+pub simd fn count_contenders(openings: [[u16; row_size]], child: masks.Lane16) -> Size {
+  var count = 0
+  bit = u16(1) << child
+  for row in openings {
+    count += masks.bitmask_x64(k => (row[k] & bit) != 0).count_ones()
+  }
+
+  count
+}
+
 pub simd fn copy_contenders(
   rivals: [Candidate],
   openings: [[u16; row_size]],

@@ -139,9 +139,11 @@ fn Matches.enter(self, lists: [[Candidate]], capped: [Patch]) -> List<Entrants> 
 }
 
 fn contenders_in(region: Size, all: [Entrants]) -> List<Candidate> {
+  (row, child) = (region / lanes, region % lanes)
   var kept = List<Candidate>()
+  kept.reserve_exact(all.sum(own => caps.count_contenders(own.openings[row], child)))
   for own in all {
-    caps.copy_contenders(own.rivals, own.openings[region / lanes], region % lanes, edit kept)
+    caps.copy_contenders(own.rivals, own.openings[row], child, edit kept)
   }
 
   kept

@@ -148,7 +148,7 @@ pub fn Mixer.candidates(
   pieces_per_list = 64 * shares / (end - start)
   parallel.filled_by(@pieces.size.ceil_div(pieces_per_list), list => {
     var made = List<Candidate>()
-    made.reserve(min(@size, 64 * longest_piece))
+    if sieve.is_open() { made.reserve(min(@size, 64 * longest_piece)) }
     for i in list * pieces_per_list..min((list + 1) * pieces_per_list, @pieces.size) {
       // Steps of the golden ratio don't fall in with any pattern of the recipes.
       if start <= i * 2531 % shares < end { @mix(@pieces[i], sieve, edit made) }
