@@ -77,7 +77,7 @@ pub simd fn compress(bytes: [u8], stride: Size) -> Segment {
       for i in 0..written.size / 4 {
         var bits: u64 = 0, width = 0
         for byte in written[4 * i..4 * i + 4] {
-          bits |= u64(literals[byte]) <<% width
+          bits |= u64(literals[byte]) << width
           width += widths[byte]
         }
 

@@ -108,7 +108,7 @@ pub data Pen { at: Int = 0, word: u64 = 0, count: Int = 0 }
 pub const block_overhead = 200
 
 pub inline fn Pen.put_bits(edit self, edit out: [u8], bits: u64, width: Int) {
-  @word |= bits <<% @count
+  @word |= bits << @count
   @count += width
   low_bits.flush_bytes(edit out, edit @at, edit @word, edit @count)
 }

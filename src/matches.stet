@@ -305,23 +305,27 @@ simd fn add_gains<n>(
   open: u16,
   edit gains: [i128; n],
 ) {
-  var sums = [[u64(0); lanes]; n]
-  each_child(open, child => {
+  var sums = [[0; lanes]; n], rest = open
+  for done in 0..lanes {
+    invariant every set in 0..n {
+      every k in 0..lanes { -done * (1 << 56) <= sums[set][k] <= done * (1 << 56) }
+    }
+
+    if rest == 0 { break }
+    child = rest.trailing_zeros()
+    rest &= rest - 1
+
     var block = copy blocks[child], held = scores[child]
     best = best_by_set<n>(block, held, rivals, openings, child)
-
-    // A score can only have fallen, by less than 2^32, so a node's 256 weighted falls fit a u64.
     for set in 0..n {
       for k in 0..lanes {
-        sums[set][k] +%= u64(block.weight[k]) * u64(u32.wrap(held[k] -% best[set][k]))
+        sums[set][k] += Int(block.weight[k]) * (Int(held[k]) - best[set][k])
       }
     }
-  })
+  }
 
   for set in 0..n {
-    var sum: u64 = 0
-    for k in 0..lanes { sum +%= sums[set][k] }
-    gains[set] += sum
+    for sum in sums[set] { gains[set] += sum }
   }
 }
 
