@@ -94,6 +94,7 @@ pub simd fn Checksum.of(bytes: [u8]) -> Checksum {
       rows = part.slice(512 * stretch, 512 * stretch + 512) else break
       var own = [u16(0); 32], own_weighted = [u16(0); 32]
       for row in 0..16 {
+        // Sixteen rows are few enough that these sums fit 16 bits.
         invariant every k in 0..32 { own[k] <= row * 255 and own_weighted[k] <= row * 4080 }
 
         for k in 0..32 {

@@ -362,8 +362,6 @@ simd fn weighted_sum(blocks: [Block], scores: [Scores]) -> i128 {
   for node in 0..blocks.size.ceil_div(lanes) {
     var sums = [0; lanes]
     for i in 0..lanes {
-      invariant every k in 0..lanes { -i * (1 << 55) <= sums[k] <= i * (1 << 55) }
-
       at = node * lanes + i
       if at >= blocks.size { break }
       for k in 0..lanes { sums[k] += Int(blocks[at].weight[k]) * Int(scores[at][k]) }

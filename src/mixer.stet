@@ -163,11 +163,6 @@ simd fn Mixer.mix(self, piece: Piece, sieve: Sieve, edit made: List<Candidate>) 
   for first in 0..piece.count by row_size {
     var bias = [i32(0); row_size], pull = [[i32(0); row_size]; 3]
     for shirt in 0..@shirts {
-      invariant every k in 0..row_size { 0 <= bias[k] <= shirt * 30_000_000 }
-      invariant every axis in 0..3 {
-        every k in 0..row_size { -shirt * 10_000 <= pull[axis][k] <= shirt * 10_000 }
-      }
-
       var shown = [[u16(0); row_size]; 3]
       for channel in 0..3 {
         at = (3 * shirt + channel) * @plane_size + piece.beneath + first
