@@ -82,10 +82,10 @@ On four cores with AVX-512:
 
 | Artwork | Inks, shirts | Screens | Time | Memory |
 |-|-|-|-|-|
-| The example | 18, 3 | 5, 8, 14 | 0.1 s, 0.4 s, 2.4 s | 32, 67, 111 MB |
-| A flat logo, 3600 × 4800 | 30, 4 | 4 | 0.14 s | 37 MB |
-| A painting, 3600 × 4800, a million colors | 30, 4 | 6, 8 | 1.5 s, 3.7 s | 186, 217 MB |
-| All 16.7 million colors | 18, 3 | 4 | 4 s | 1.2 GB |
+| The example | 18, 3 | 5, 8, 14 | 0.1 s, 0.4 s, 2 s | 31, 47, 59 MB |
+| A flat logo, 3600 × 4800 | 30, 4 | 4 | 0.13 s | 37 MB |
+| A painting, 3600 × 4800, a million colors | 30, 4 | 6, 8 | 1.4 s, 3.6 s | 165, 190 MB |
+| All 16.7 million colors | 18, 3 | 4 | 5 s | 1 GB |
 
 `bench/make_load.py FOLDER` writes the logo and the painting, which go with `bench/job.json`.
 
