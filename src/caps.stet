@@ -4,9 +4,9 @@
 // of all its colors. A candidate whose own distance is above the cap everywhere in the box can't
 // match or beat any of them. The arithmetic here is in floats, but each cap is raised by more than
 // they can be off, so rounding can only keep a candidate and never lose one.
-import arrays
 import masks
 import ./candidates { Candidate, lanes }
+import ./fixed
 import ./targets { Block, Boxes, Region }
 
 // The score of each color of a block, with its match so far.
@@ -162,11 +162,11 @@ const max_slope: F32 = 2048.0
 simd fn fit_node(children: [Samples; lanes]) -> (Caps, Samples) {
   var points = [no_samples; lanes]
   for axis in 0..3 {
-    rows = transposed(arrays.map(children, child => child.lab[axis]))
+    rows = transposed(fixed.map(children, child => child.lab[axis]))
     for i in 0..lanes { points[i].lab[axis] = rows[i] }
   }
 
-  distances = transposed(arrays.map(children, child => child.distance))
+  distances = transposed(fixed.map(children, child => child.distance))
   for i in 0..lanes { points[i].distance = distances[i] }
 
   var mean = no_samples
@@ -280,7 +280,7 @@ pub fn RegionCaps.fit(region: Region, scores: [Scores], shirts: Size) -> RegionC
       (fitted, mean) = fit_node(padded)
       averages.push(mean)
       for k in 0..group.size {
-        (slope, child) = (arrays.map(fitted.slope, row => row[k]), children.size)
+        (slope, child) = (fixed.map(fitted.slope, row => row[k]), children.size)
         (blocks, own) = (region.blocks.chunk_up_to(child, span), scores.chunk_up_to(child, span))
         children.push(Cap { slope, height: height_over(blocks, own, per_shirt, slope) })
       }

@@ -1,4 +1,4 @@
-import arrays
+import ./fixed
 
 fn lab_of(text: Str) -> Lab { (Rgb.parse(text) else panic("a valid color")).lab() }
 
@@ -40,10 +40,10 @@ test "every one of the 16 million colors converts, and a gray has no hue" {
 }
 
 test "a row of colors converts as each one does" (channels: [[u8; row_size]; 3]) {
-  row = LabRow.of(arrays.map(channels, values => light_row(plain_light, values)))
+  row = LabRow.of(fixed.map(channels, values => light_row(plain_light, values)))
   for k in 0..row_size {
     color = Rgb { red: channels[0][k], green: channels[1][k], blue: channels[2][k] }
-    expect [row.l[k], row.a[k], row.b[k]] == arrays.map(color.lab(), value => i32(value))
+    expect [row.l[k], row.a[k], row.b[k]] == fixed.map(color.lab(), value => i32(value))
   }
 }
 

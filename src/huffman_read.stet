@@ -1,5 +1,4 @@
 // Tables that turn the next bits of a deflate stream into what they stand for.
-import hint
 import ./deflate_format { Span, end_of_block, first_length_symbol }
 
 // A step is packed into one word, so that it takes one load. From the lowest byte up, it has the
@@ -86,6 +85,5 @@ pub inline fn Decoder.next<n>(self, bits: u64) -> Step {
 }
 
 fn long_step(codes: [LongCode], bits: u16) -> Step {
-  hint.cold_path()
   codes.first_where(long => (bits & long.mask) == long.code)?.step else no_step
 }

@@ -1,10 +1,10 @@
 // Each target's nearest candidate so far. The answers are those of comparing every color with every
 // candidate, but the caps leave a block of colors only a handful to look at.
-import arrays
 import masks
 import parallel
 import ./candidates { Candidate, lanes }
 import ./caps { Caps, Openings, RegionCaps, Scores, each_child, each_contender }
+import ./fixed
 import ./sieve { Side, Sieve }
 import ./targets { Block, Place, Region, Targets }
 
@@ -109,7 +109,7 @@ pub fn Matches.sampled(targets: Frozen<Targets>, shirts: Size, rivals: [Candidat
 
   // A seed's label mustn't outlast it.
   for edit patch in matches.patches {
-    for edit row in patch.scores { row = arrays.map(row, held => held + 1) }
+    for edit row in patch.scores { row = fixed.map(row, held => held + 1) }
   }
 
   matches.lower_caps()

@@ -1,8 +1,8 @@
 // The slow and obvious comparison that the fast code is tested against, and inputs for both.
-import arrays
 import random
 import ./candidates { Bias, Candidate, Pull }
 import ./color { Coordinate, Lab, Rgb, max_coordinate }
+import ./fixed
 import ./job { Job }
 import ./picture { Pixel }
 import ./press { Coverage, Plan }
@@ -81,7 +81,7 @@ fn candidate_of(label: u32, shown: [Lab]) -> Candidate {
     }
   }
 
-  Candidate { bias, pull, mean: arrays.map(pull, own => F32(own) * (0.5 / F32(shown.size))), label }
+  Candidate { bias, pull, mean: fixed.map(pull, own => F32(own) * (0.5 / F32(shown.size))), label }
 }
 
 pub fn candidates_of(predicted: [List<Lab>]) -> List<Candidate> {

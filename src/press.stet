@@ -1,6 +1,6 @@
 // What happens on the press: which screens are printed, and the color that each one leaves.
-import arrays
 import ./color { Rgb }
+import ./fixed
 import ./job { Ink, InkId, Percent }
 
 // How much of a spot a screen covers with ink, from 0 for none to `solid`.
@@ -61,7 +61,7 @@ pub const no_layer: Layer = [Ramp { scale: whole, offset: 0 }; 3]
 
 pub fn layer(ink: Ink, coverage: Coverage) -> Layer {
   opacity = u32(ink.opacity)
-  arrays.map([ink.color.red, ink.color.green, ink.color.blue], value => {
+  fixed.map([ink.color.red, ink.color.green, ink.color.blue], value => {
     Ramp {
       scale: u32(coverage) * value * (100 - opacity) + u32(solid - coverage) * 25_500,
       offset: u32(coverage) * value * 255 * opacity + whole / 2,

@@ -3,12 +3,12 @@
 // On the average shirt, a recipe's distance from a color is that of its mean color, plus its
 // *variance* between the shirts. For each cell of a grid, the table has the variance at which a
 // recipe whose mean is in that cell is too far from every color to match its distance so far.
-import arrays
 import masks
 import parallel
 import ./candidates { lanes }
 import ./caps { Scores }
 import ./color { row_size }
+import ./fixed
 import ./targets { Block, Bounds, Region }
 
 // Distances are counted in these units, so that they fit 16 bits.
@@ -33,8 +33,8 @@ pub fn Sieve.is_open(self) -> Bool { @limits.size == 1 }
 
 // There's a border of empty cells, so that recipes far outside aren't taken for ones on the edge.
 fn Grid.around(bounds: Bounds, side: Side) -> Grid {
-  low = arrays.map(bounds.low, value => value - (3 << side))
-  last = arrays.map([0, 1, 2], axis => Steps(((bounds.high[axis] - low[axis]) >> side) + 3))
+  low = fixed.map(bounds.low, value => value - (3 << side))
+  last = fixed.map([0, 1, 2], axis => Steps(((bounds.high[axis] - low[axis]) >> side) + 3))
   Grid { low, last, stride: [(last[1] + 1) * (last[2] + 1), last[2] + 1, 1], side }
 }
 

@@ -4,9 +4,9 @@
 // it's concave. Sharing a color's weight among the corners of a cube round it, so that their
 // weighted average is the color itself, can therefore only lower the total score. The other part of
 // the distance, shirts * |a|², goes up by an amount that's the same for every plan.
-import arrays
 import parallel
 import ./color { Coordinate, Lab, max_coordinate }
+import ./fixed
 import ./targets { Target }
 
 // For any recipes, the original colors' total distance is at least that of `colors`, less `spread`
@@ -28,7 +28,7 @@ data Cell { corner: [Size; 3], weight: Size = 0, colors: Size = 0, side: Size = 
 const share_bits = 3 * largest_side
 
 // Positions are counted from the corner of the color space, so that none is negative.
-fn position(lab: Lab) -> [Size; 3] { arrays.map(lab, value => Int(value) + max_coordinate) }
+fn position(lab: Lab) -> [Size; 3] { fixed.map(lab, value => Int(value) + max_coordinate) }
 
 fn cell_number(at: [Size; 3]) -> Size {
   ((at[0] >> cell_side) * cells_across + (at[1] >> cell_side)) * cells_across + (at[2] >> cell_side)
@@ -101,7 +101,7 @@ pub fn Sketch.of(colors: [Target], wanted: Size) -> Sketch {
     at = position(target.lab)
     edit found = cell_at[cell_number(at)]
     if found == 0 {
-      cells.push(Cell { corner: arrays.map(at, value => (value >> cell_side) << cell_side) })
+      cells.push(Cell { corner: fixed.map(at, value => (value >> cell_side) << cell_side) })
       found = u32(cells.size)
     }
 
@@ -133,7 +133,7 @@ fn merged_corners(cells: [Cell], shares: [Int]) -> List<Target> {
     if cell.side == 0 { continue }
 
     var next = cell.first
-    origin = arrays.map(cell.corner, value => ((value >> cell.side) << cell.side) - max_coordinate)
+    origin = fixed.map(cell.corner, value => ((value >> cell.side) << cell.side) - max_coordinate)
     for l in 0..cell.span() {
       for a in 0..cell.span() {
         for b in 0..cell.span() {

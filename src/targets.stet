@@ -3,10 +3,10 @@
 // Everything comes in sixteens, to fill the vector lanes. A block has 16 colors, a node of tier 0
 // has 16 blocks, and a node of each higher tier has 16 nodes of the tier below. The top of the tree
 // is a list of regions, which cores can work on separately.
-import arrays
 import parallel
 import ./candidates { lanes }
 import ./color { Coordinate, Lab }
+import ./fixed
 
 // `weight` says how much of the artwork has this color.
 pub data Target { lab: Lab, weight: Size }
@@ -159,7 +159,7 @@ pub simd fn Targets.places_near(self, other: Region) -> List<Place> {
   var places = List<Place>()
   for i in 0..other.blocks.size {
     (own, child) = (other.tiers[0][i / lanes], i % lanes)
-    center = arrays.map([0, 1, 2], axis => (own.low[axis][child] + own.high[axis][child]) / 2.0)
+    center = fixed.map([0, 1, 2], axis => (own.low[axis][child] + own.high[axis][child]) / 2.0)
     var region = 0, least = Int.max_value()
     for row, boxes in @top {
       (nearest, gap) = boxes.nearest(center)
