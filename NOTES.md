@@ -22,7 +22,8 @@
   scaled twice, so that it doesn't show as a pale rim, unless it's the exact color's own ink. The
   reported ΔE is that of the mixture before it's scaled.
 - A pixel is exact only if its color is the marked one to the last bit, so blended edges aren't.
-- If the plan has a base, it lies under every exact color.
+- If the plan has a base, it lies under every exact color, and is solid where that's opaque. Scaled
+  twice, it rounds to nothing under an alpha of 11 or less.
 - An exact color that no visible pixel has is refused, as a likely typo. So are more exact inks than
   screens, a color that's marked twice, a repeated name and an unknown field.
 - A screen is used if it helps at all, and left out if it doesn't, so a plan can have fewer screens

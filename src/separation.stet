@@ -135,7 +135,11 @@ pub spec fn is_faithful(
   // An exact color gets all of its own ink, and none of any other but the base.
   marked = exact.first_where(entry => entry.color == pixel.color) else return true
   if plan.inks.get(screen) == marked.ink { return coverage == pixel.alpha }
-  coverage == 0 or (plan.has_base and screen == 0)
+  if not (plan.has_base and screen == 0) { return coverage == 0 }
+
+  // The base lies under it: solid if it's opaque, and otherwise the nearest coverage to alpha².
+  if pixel.alpha == 255 { return coverage == 255 }
+  -127 <= 255 * coverage - Int(pixel.alpha) * pixel.alpha <= 127
 }
 
 inline fn fade(coverage: Coverage, alpha: u8) -> Coverage {

@@ -28,6 +28,12 @@ test "an exact color keeps its ink, where the color next to it gets a nearer one
   expect masks_of(0xffffff, pixels, plan, [(0x010101, red)]) == [[255, 0], [255, 0], [0, 255]]
 }
 
+test "the base lies under an exact color that would look better without it, unless it's very faint" {
+  pixels = [u8(255), 12, 11].map(alpha => pixel(0x000000, alpha))
+  expect masks_of(0, pixels, Plan { inks: [white, cyan], has_base: true }, [(0x000000, cyan)])
+    == [[255, 1, 0], [255, 12, 11]]
+}
+
 test "a chosen plan's masks leave transparent pixels bare, and exact ones to their ink" (
   seed: Int,
 ) {
@@ -40,7 +46,9 @@ test "a chosen plan's masks leave transparent pixels bare, and exact ones to the
       exact = given.exact.first_where(entry => entry.color == drawn.color) else continue
       if plan.inks[screen] == exact.ink {
         expect mask[i] == drawn.alpha
-      } else if not plan.is_base(screen) {
+      } else if plan.is_base(screen) {
+        expect F64(mask[i]) == (F64(drawn.alpha) * F64(drawn.alpha) / 255.0).round()
+      } else {
         expect mask[i] == 0
       }
     }
