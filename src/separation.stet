@@ -112,6 +112,11 @@ simd fn faded(take mask: Mask, alphas: [u8]) -> Mask {
 // Returns each screen's mask for one band of the artwork.
 pub fn Separator.masks(self, band: Band) -> List<Mask> {
   claim result.size == @plan.screen_count()
+  claim every screen, mask in result {
+    mask.size == band.size() and every i in 0..band.size() {
+      is_faithful(mask[i], band.pixel(i), @plan, screen, @design.job.exact)
+    }
+  }
 
   (flats, details) = (@separate(band.flats), @separate(band.details))
   List.filled_by(flats.size, screen => {
