@@ -37,6 +37,8 @@ NotInArtwork is Shown {
 
 // `smallest_sketch` only changes the speed. Tests lower it, so that a few pixels get sketches.
 pub fn Design.new(take job: Job, bands: [Band], smallest_sketch: Size = 800) -> Design {
+  claim if succeeds { result.job == old job }
+
   palette = Palette.of(bands)
   var wanted = targets_of(palette, bands)
   total_weight = wanted.sum(target => target.weight)

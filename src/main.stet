@@ -38,9 +38,24 @@ fn read_input(file: cli.File) -> List<u8> {
 fn run(options: Options) {
   // One set of masks is saved, for a plan that fits the screens and has one for each exact ink.
   claim Output.save_masks.calls.size <= 1
-  claim before Output.save_masks(_, saved_job, separator, _) {
-    moves.fits(separator.plan, saved_job, options.screens)
+  claim if succeeds { Output.save_masks returned _ }
+  claim before Output.save_masks(_, separator, _) {
+    moves.fits(separator.plan, separator.design.job, options.screens)
   }
+
+  // They're made from the job and the artwork that were read, and nothing else writes a file.
+  claim before Output.save_masks(_, separator, picture) {
+    (last job.parse returned parsed and separator.design.job == parsed)
+      and (last png_read.decode returned decoded and picture == decoded)
+  }
+
+  claim never uses files except [
+    files.read,
+    Output.open,
+    Output.save_masks,
+    Output.save_previews,
+    Output.save_report,
+  ]
 
   // The previews wait for the masks, and a folder that has a report is complete.
   claim before Output.save_previews(_, _, _, _) { Output.save_masks returned _ }
@@ -66,7 +81,7 @@ fn run(options: Options) {
   summary = report.text(design, findings, options.screens)
 
   {
-    out.save_masks(design.job, separator, artwork)
+    out.save_masks(separator, artwork)
     out.save_previews(design.job, plan, canvas)
     out.save_report(summary)
     io.with_stdout(print => print(summary))

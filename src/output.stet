@@ -2,12 +2,11 @@
 // come from the masks on disk.
 import io
 import parallel
-import ./deflate_format { Checksum }
+import ./drafts { Drafts }
 import ./film { Film }
 import ./job { Job }
 import ./names
-import ./picture { Canvas, Picture }
-import ./png_read { ColorType }
+import ./picture { Band, Canvas, Picture }
 import ./png_write { Chunk }
 import ./press { Plan }
 import ./preview
@@ -35,14 +34,47 @@ pub fn Output.open(path: Path) -> Output {
   Output { folder, _lock: lock }
 }
 
-pub fn Output.save_masks(self, job: Job, separator: Separator, take artwork: Picture) {
-  plan = separator.plan
+const bands_at_once = 12
+
+pub fn Output.save_masks(self, separator: Separator, take artwork: Picture) {
+  require artwork.bands.size == artwork.canvas.band_count()
+
+  // There's one whole file for each screen of the plan, and no other.
+  claim never uses files except [Drafts.start, Drafts.add, Drafts.finish]
+  claim Drafts.start.calls.size <= 1
+  claim if succeeds { Drafts.finish returned _ }
+  claim before Drafts.finish(drafts) {
+    drafts.canvas == (old artwork).canvas
+      and drafts.names.size == separator.plan.screen_count()
+      and every screen, name in drafts.names {
+        name == names.mask(separator.design.job, separator.plan, screen)
+      }
+  }
+
+  // Each band of a screen's file is that screen's mask for the same band of the artwork.
+  claim before Drafts.add(drafts, chunks) {
+    (old artwork).bands.get(drafts.added) is some(band)
+      and chunks == encode_masks(separator, (old artwork).canvas, band)
+  }
+
+  (job, plan, canvas) = (separator.design.job, separator.plan, artwork.canvas)
   files = List.filled_by(plan.screen_count(), screen => names.mask(job, plan, screen))
-  @save_pngs(files, artwork.canvas, :gray, (first, count) => {
-    parallel.map(artwork.bands[first..first + count], band => {
-      separator.masks(band).map(mask => film.encode(artwork.canvas, mask))
-    })
-  })
+  var drafts = Drafts.start(@folder, files, canvas, :gray)
+  while drafts.added < canvas.band_count() {
+    bands = artwork.bands[drafts.added..].first_items(bands_at_once)
+    for chunks in parallel.map(bands, band => encode_masks(separator, canvas, band)) {
+      drafts.add(chunks)
+    }
+  }
+
+  drafts.finish()
+}
+
+fn encode_masks(separator: Separator, canvas: Canvas, band: Band) -> List<Chunk> {
+  claim result.size == separator.plan.screen_count()
+  claim every screen, mask in separator.masks(band) { result[screen] == film.encode(canvas, mask) }
+
+  separator.masks(band).map(mask => film.encode(canvas, mask))
 }
 
 pub fn Output.save_previews(self, job: Job, plan: Plan, canvas: Canvas) {
@@ -53,48 +85,24 @@ pub fn Output.save_previews(self, job: Job, plan: Plan, canvas: Canvas) {
 
   inks = plan.inks.map(ink => job.inks[ink])
   files = List.filled_by(job.shirts.size, shirt => names.preview(job, shirt))
-  @save_pngs(files, canvas, :rgb, (first, count) => {
+  var drafts = Drafts.start(@folder, files, canvas, :rgb)
+  while drafts.added < canvas.band_count() {
+    (first, count) = (copy drafts.added, min(bands_at_once, canvas.band_count() - drafts.added))
     films.parallel_each((screen, edit own) => {
       if not own.read_bands(first, count) {
         fail Trouble.mask_changed(names.mask(job, plan, screen))
       }
     })
 
-    parallel.filled_by(count, i => {
+    bands = parallel.filled_by(count, i => {
       size = canvas.width * canvas.rows_in(first + i)
       preview.encode(job.shirts, inks, films.map(own => own.bands[i][..]), canvas.width, size)
     })
-  })
-}
 
-const bands_at_once = 12
-
-// Writes some pictures side by side, so that none is ever in memory whole. `encode` gives each
-// picture's part of some bands. A file only gets its name once all of it is safely on disk.
-inline fn Output.save_pngs<E>(
-  self,
-  file_names: [Text],
-  canvas: Canvas,
-  color_type: ColorType,
-  encode: fn(Size, Size) -> List<List<Chunk>> fails E,
-) {
-  drafts = file_names.map(name => @folder.create_new("{name}.part", none))
-  for draft in drafts { draft.add(png_write.start(canvas, color_type)) }
-
-  var checksums = List.filled(drafts.size, Checksum {})
-  for first in 0..canvas.band_count() by bands_at_once {
-    for chunks in encode(first, min(bands_at_once, canvas.band_count() - first)) {
-      for i, chunk in chunks {
-        drafts[i].add(chunk.bytes)
-        checksums[i] = checksums[i].then(chunk.checksum)
-      }
-    }
+    for chunks in bands { drafts.add(chunks) }
   }
 
-  for i, draft in drafts { draft.add(png_write.end(checksums[i])) }
-  for draft in drafts { draft.sync() }
-  for name in file_names { @folder.rename("{name}.part", name, durable: false) }
-  @folder.sync()
+  drafts.finish()
 }
 
 pub fn Output.save_report(self, report: Str) { @folder.save(names.report, report) }

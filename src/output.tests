@@ -3,6 +3,7 @@ import ./design { Design }
 import ./pngs
 import ./recipes { Detail }
 import ./studio { job_on, pixel, red }
+import ./png_read
 
 with Fs, Disk, FileInfo, FileControl = FakeDisk.new()
 
@@ -15,11 +16,7 @@ fn preview_after_replacing_mask(file: [u8]) -> List<u32> {
   out = Output.open("out")
   artwork = Picture { canvas, bands: [studio.band_of([pixel(0xff0000), pixel(0xffffff)])] }
   design = Design.new(on_white, artwork.bands)
-  out.save_masks(
-    on_white,
-    Separator.new(design, just_red, Detail { tints: 1, overprints: 1 }),
-    artwork,
-  )
+  out.save_masks(Separator.new(design, just_red, Detail { tints: 1, overprints: 1 }), artwork)
   expect io.read("out/screen-1-red.png") == pngs.of_mask(canvas, [255, 0])
   io.save("out/screen-1-red.png", file)
   out.save_previews(on_white, just_red, canvas)

@@ -12,7 +12,7 @@ pub type Mask = List<Coverage>
 // first formulas are those of the exact colors. `coverages` has each screen's share of each
 // formula, and `formulas` has the nearest one for each color of the palette.
 pub type Separator {
-  design: read Design,
+  pub readonly design: read Design,
   pub readonly plan: read Plan,
   formulas: List<u32>,
   coverages: List<List<Coverage>>,
@@ -24,7 +24,7 @@ pub type Separator {
 
 pub fn Separator.new(design: Design, plan: Plan, detail: Detail) -> Separator {
   from design, plan
-  claim result.plan == plan
+  claim result.plan == plan and result.design.job == design.job
 
   all = Recipes.new(plan.screen_count(), plan.has_base, detail)
   var formulas = design.nearest_recipes(plan, detail)

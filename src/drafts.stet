@@ -1,0 +1,86 @@
+// Pictures that are written side by side, some bands at a time, so that none is ever in memory
+// whole. A file only gets its name once all of it is safely on disk.
+import io
+import ./deflate_format { Checksum }
+import ./picture { Canvas }
+import ./png_read { ColorType }
+import ./png_write { Chunk }
+
+// `added` counts the bands that each picture has so far.
+pub type Drafts {
+  folder: read io.Folder,
+  pub readonly names: List<Text>,
+  pub readonly canvas: Canvas,
+  pub readonly added: Size = 0,
+  files: List<io.File>,
+  checksums: List<Checksum>,
+}
+  claim @files.size == @names.size and @checksums.size == @names.size
+  claim every i, file in @files { file.name == @folder.name_of(draft_name(@names[i])) }
+
+fn draft_name(name: Str) -> Text { "{name}.part" }
+
+pub fn Drafts.start(
+  folder: io.Folder,
+  take names: List<Text>,
+  canvas: Canvas,
+  color_type: ColorType,
+) -> Drafts {
+  from folder
+  claim if succeeds {
+    result.names == old names and result.canvas == canvas and result.added == 0
+  }
+
+  files = names.map(name => folder.create_new(draft_name(name), none))
+  for file in files { file.add(png_write.start(canvas, color_type)) }
+  Drafts { folder, checksums: List.filled(names.size, Checksum {}), names, canvas, files }
+}
+
+// `chunks` has the next band of each picture.
+pub fn Drafts.add(edit self, chunks: [Chunk]) {
+  require chunks.size == @names.size
+  claim @names == old @names and @canvas == old @canvas
+  claim if succeeds { @added == old @added + 1 }
+
+  // Each picture's file gets its own chunk, and nothing else.
+  claim before io.File.add(file, bytes) {
+    i = io.File.add.calls.size
+    i < chunks.size and file.name == (old self).files[i].name and bytes == chunks[i].bytes
+  }
+
+  claim if succeeds { io.File.add.calls.size == chunks.size }
+
+  for i, chunk in chunks {
+    @files[i].add(chunk.bytes)
+    @checksums[i] = @checksums[i].then(chunk.checksum)
+  }
+
+  @added += 1
+}
+
+pub fn Drafts.finish(self) {
+  proved require @added == @canvas.band_count()
+
+  // Each picture's draft gets that picture's name, and only after it's synced.
+  claim before io.Folder.rename(_, from, to, _, _) {
+    i = io.Folder.rename.calls.size
+    i < @names.size
+      and to == @names[i]
+      and from == draft_name(to)
+      and any io.File.sync(file) returned _ { file.name == @files[i].name }
+  }
+
+  claim if succeeds { io.Folder.rename.calls.size == @names.size }
+
+  for i, file in @files { file.add(png_write.end(@checksums[i])) }
+  for done, own in @files {
+    invariant every i in 0..done {
+      any io.File.sync(file) returned _ { file.name == @files[i].name }
+    }
+
+    own.sync()
+  }
+
+  for name in @names { @folder.rename(draft_name(name), name, durable: false) }
+  @folder.sync()
+}
