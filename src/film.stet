@@ -25,28 +25,40 @@ simd fn invert(from: [u8], edit to: [u8]) {
   for i in 0..from.size { to[i] = solid - from[i] }
 }
 
-// A mask that's being read from its file. `bands` are those that were read last.
-pub type Film { reds: Reds, pub readonly bands: List<Mask> = [] }
+// A mask that's being read from a `file`. `bands` are those that were read last, and `next` is the
+// number of the one after them.
+pub type Film {
+  reds: Reds,
+  pub readonly file: ProofOnly<List<u8>>,
+  pub readonly bands: List<Mask> = [],
+  pub readonly next: Size = 0,
+  pub readonly is_damaged: Bool = false,
+}
 
 // Returns none unless the file is a picture of this canvas.
 pub fn Film.open(canvas: Canvas, take file: List<u8>) -> Film? {
+  claim if result is some(opened) { opened.file == old file and opened.next == 0 }
+
+  spec source = file
   reds = Reds.open(file) catch Problem(_) { return none }
-  if reds.canvas == canvas { Film { reds } } else { none }
+  if reds.canvas == canvas { Film { reds, file: proof_only(source) } } else { none }
 }
 
-// The bands have to be read in order. This returns false if the file is damaged.
-pub fn Film.read_bands(edit self, first: Size, count: Size) -> Bool {
-  canvas = copy @reds.canvas
+// Reads the next bands, or finds that the file `is_damaged`.
+pub fn Film.read_bands(edit self, count: Size) {
+  claim @file == old @file and @next == old @next + count and @bands.size == count
+
+  (canvas, first) = (copy @reds.canvas, replace(edit @next, @next + count))
   @bands.grow_to(count, [])
+  @bands.truncate(count)
   for i in 0..count {
     rows = canvas.rows_in(first + i)
     edit mask = @bands[i]
     mask.grow_to(rows * canvas.width, 0)
     mask.truncate(rows * canvas.width)
     @reds.read(rows, (y, row) => invert(row, edit mask.chunk(y, canvas.width))) catch Problem(_) {
-      return false
+      @is_damaged = true
+      return
     }
   }
-
-  true
 }

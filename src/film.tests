@@ -5,7 +5,8 @@ const canvas = Canvas { width: 2, height: 2 }
 
 fn decode(size: Canvas, file: [u8]) -> Mask? {
   var opened = try Film.open(size, file.list())
-  if opened.read_bands(0, 1) { opened.bands[0] } else { none }
+  opened.read_bands(1)
+  if opened.is_damaged { none } else { opened.bands[0] }
 }
 
 test "a mask reads back, and its ink is black" (mask: [u8; 4]) {

@@ -58,7 +58,12 @@ fn run(options: Options) {
   ]
 
   // The previews wait for the masks, and a folder that has a report is complete.
-  claim before Output.save_previews(_, _, _, _) { Output.save_masks returned _ }
+  claim before Output.save_previews(_, shown_job, shown_plan, _) {
+    any Output.save_masks(_, separator, _) returned _ {
+      shown_job == separator.design.job and shown_plan == separator.plan
+    }
+  }
+
   claim before Output.save_report(_, _) { Output.save_previews returned _ }
 
   (job_file, artwork_file) = (read_input(options.job), read_input(options.artwork))
