@@ -1,8 +1,11 @@
+import random
 import system { FakeDisk }
 import ./design { Design }
+import ./picture { Pixel }
+import ./plain
 import ./pngs
 import ./recipes { Detail }
-import ./studio { job_on, pixel, red }
+import ./studio { cyan, job_on, pixel, red, white, yellow }
 import ./png_read
 
 with Fs, Disk, FileInfo, FileControl = FakeDisk.new()
@@ -36,4 +39,72 @@ test "nor if it turns out to be damaged partway" {
     0, 0, 0, 0,
   ])) fails Trouble.mask_changed("screen-1-red.png")
   expect not io.exists("out/preview-1-16777215.png")
+}
+
+const on_three = job_on([0x000000, 0x203060, 0xffffff])
+
+// Saves the masks of some artwork that needs no ink, and puts others in their place. They have
+// stripes that differ from screen to screen and from row to row, and some are blank on all.
+fn expect_previews_of_other_masks(size: Canvas, plan: Plan, stripe: Size) {
+  out = Output.open("out")
+  bands = List.filled_by(size.band_count(), band => {
+    Band.of(List.filled(4 * size.width * size.rows_in(band), u8(0)))
+  })
+
+  design = Design.new(on_three, bands)
+  separator = Separator.new(design, plan, Detail { tints: 1, overprints: 1 })
+  out.save_masks(separator, Picture { canvas: size, bands })
+
+  var rng = random.new(1)
+  stripes = List.filled_by(size.width * size.height / stripe, i => {
+    plan.inks.map(_ => if i % 5 == 0 or rng.chance(0.3) { u8(0) } else { u8(rng.below(256)) })
+  })
+
+  for screen in 0..plan.screen_count() {
+    mask = stripes.flat_map(own => List.filled(stripe, own[screen]))
+    io.save("out/{names.mask(on_three, plan, screen)}", pngs.of_mask(size, mask))
+  }
+
+  out.save_previews(on_three, plan, size)
+  expect io.list_names("out").size == plan.screen_count() + on_three.shirts.size
+  for i, shirt in on_three.shirts {
+    shown = png_read.decode(io.read("out/{names.preview(on_three, i)}"))
+    expected = stripes.flat_map(own => {
+      color = plain.printed(on_three, plan, shirt.color, screen => own[screen])
+      List.filled(stripe, Pixel { color, alpha: 255 })
+    })
+
+    is_right = shown.canvas == size and shown.pixels() == expected
+    expect is_right
+  }
+}
+
+test "each shirt's preview follows each mask on disk, over more bands than are read at once" {
+  set_time_limit(120s)
+  size = Canvas { width: 44_000, height: 2 * bands_at_once + 3 }
+  expect size.band_count() == bands_at_once + 2 and size.rows_in(bands_at_once + 1) == 1
+  expect_previews_of_other_masks(size, Plan { inks: [white, yellow, cyan], has_base: true }, 900)
+}
+
+test "and so it does with no screens, or with more than one key holds" {
+  inks = List.filled_by(each(0, 8, 9, 13), screen => Size([yellow, cyan, red][screen % 3]))
+  expect_previews_of_other_masks(
+    Canvas { width: 70, height: 6 },
+    Plan { inks, has_base: false },
+    each(1, 35),
+  )
+}
+
+test "it's the damaged one of several masks that's named" {
+  out = Output.open("out")
+  plan = Plan { inks: [white, red, cyan], has_base: true }
+  for screen in 0..3 {
+    rows = if screen == 1 { 2 } else { 1 }
+    io.save(
+      "out/{names.mask(on_white, plan, screen)}",
+      pngs.of_mask(canvas, List.filled(2 * rows, 9)),
+    )
+  }
+
+  expect out.save_previews(on_white, plan, canvas) fails Trouble.mask_changed("screen-2-red.png")
 }
