@@ -112,3 +112,28 @@ test "a full disk exits with 3, and leaves no report" with scenarios {
     expect result.exit_code == 3 and result.stdout == "" and read_file("out/report.txt") is none
   })
 }
+
+test "whatever fails, a file that has its name is whole, and a report comes with them all"
+    with scenarios {
+  with_tool(() => {
+    command = "job.json art.png -s 2 --tints 1 -o"
+    expect run_command("{command} whole").exit_code == 0
+    files = [
+      "screen-1-white-base.png",
+      "screen-2-yellow.png",
+      "preview-1-jet-black.png",
+      "preview-2-white.png",
+      "report.txt",
+    ]
+
+    exit_code = simulate(() => run_command("{command} out").exit_code)
+    scenarios.power_loss()
+    has_report = read_file("out/report.txt") is not none
+    expect has_report or exit_code != 0
+    for name in files {
+      whole = read_file_bytes("whole/{name}") else panic("{name} is missing")
+      found = read_file_bytes("out/{name}")
+      expect found == whole or (found is none and not has_report)
+    }
+  })
+}
