@@ -6,6 +6,9 @@
   A studio that separates light and dark shirts runs one job for each.
 - **How many tints and overprints are "every" one?** There's no end to them, so they're counted in
   steps: 20 tints of each ink, and up to 3 inks on one spot, on top of the base. Options change both.
+- **What if one more screen would make too many mixtures to compare?** The spec has every run quote
+  one. But refusing such a run would refuse a plan that the run before it had quoted, against rule 6.
+  So it goes ahead, and its report has no quote.
 
 ## Rules that must always hold
 1. I'm never asked for more screens than I have, and the white base is one of them.
@@ -30,8 +33,8 @@
   than are available, or none. The report's table shows what each one buys.
 - Of two mixtures that are equally near, the one with fewer inks above the base wins.
 - Changes to a large plan are tried with as few as 8 tints. The report and the masks use them all.
-- A run is refused if its largest plan, with the one more screen, could make over 2^26 mixtures.
-  With the default options and enough inks, that's from 15 screens up.
+- A run is refused if its plan could make over 2^26 mixtures. With the default options and enough
+  inks, that's from 16 screens up. The run just below that says so in place of quoting one more.
 - Samples of 16 bits are rounded to 8, and a PNG file's color profile is ignored.
 - A run that fails partway leaves its files with no report, and the folder has to be emptied. A
   picture's name ends in `.part` until all of it is on disk.

@@ -48,8 +48,8 @@ fn comparison(design: Design, findings: Findings) -> Text {
   var rows: List<List<Text>> = [["", "screens", "ΔE", "inks"]]
   for choice in findings.fewer { rows.push(comparison_row(design, choice, "")) }
   rows.push(comparison_row(design, findings.best, ">"))
-  if findings.with_one_more != findings.best {
-    rows.push(comparison_row(design, findings.with_one_more, ""))
+  if findings.with_one_more is some(quoted) and quoted != findings.best {
+    rows.push(comparison_row(design, quoted, ""))
   }
 
   "Difference from the artwork, over all shirts:\n"
@@ -68,12 +68,11 @@ fn comparison_row(design: Design, choice: Choice, marker: Str) -> List<Text> {
 }
 
 fn one_more_screen(design: Design, findings: Findings) -> Text {
-  if findings.with_one_more == findings.best {
-    return "One more screen wouldn't improve the print.\n"
-  }
+  quoted =
+    findings.with_one_more else return "One more screen would make too many mixtures to compare.\n"
+  if quoted == findings.best { return "One more screen wouldn't improve the print.\n" }
 
-  (now, then) =
-    (design.delta_e(findings.best.mismatch), design.delta_e(findings.with_one_more.mismatch))
+  (now, then) = (design.delta_e(findings.best.mismatch), design.delta_e(quoted.mismatch))
   percent = (100.0 * (now - then) / now).to_fixed(1)
   "One more screen would lower ΔE from {now.to_fixed(2)} to {then.to_fixed(2)}, by {percent}%.\n"
 }

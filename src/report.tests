@@ -45,3 +45,9 @@ test "it says when no screen is needed" {
   expect report.starts_with("Screens in printing order, using 0 of 4:\n\nPreviews:")
   expect report.ends_with("0.00  none\n\nOne more screen wouldn't improve the print.\n")
 }
+
+test "it says when one more screen can't be quoted" {
+  findings = Findings { fewer: [], best: choice([red], 3), with_one_more: none }
+  expect text(studio.design(job_on([0]), [pixel(0)]), findings, 1)
+    .ends_with("3.00  red\n\nOne more screen would make too many mixtures to compare.\n")
+}

@@ -9,8 +9,8 @@ import ./press { Plan }
 import ./recipes { Detail }
 
 // `fewer` has the best choices with fewer screens, smallest first. `with_one_more` is the same as
-// `best` if another screen wouldn't help.
-pub data Findings { fewer: List<Choice>, best: Choice, with_one_more: Choice }
+// `best` if another screen wouldn't help, and none if a run with that screen would be refused.
+pub data Findings { fewer: List<Choice>, best: Choice, with_one_more: Choice? }
 
 pub type Refusal = too_few_screens(needed: Int) | too_many_recipes
 
@@ -26,25 +26,22 @@ Refusal is Shown {
 pub fn search(design: Design, screens: Size, detail: Detail) -> Findings {
   // The plan has no more screens than there are, and has the ink of each exact color.
   claim if succeeds { fits(result.best.plan, design.job, screens) }
-  claim if succeeds { fits(result.with_one_more.plan, design.job, screens + 1) }
-  claim if succeeds { result.with_one_more.mismatch <= result.best.mismatch }
+  claim if succeeds and result.with_one_more is some(quoted) {
+    fits(quoted.plan, design.job, screens + 1) and quoted.mismatch <= result.best.mismatch
+  }
 
   job = design.job
   smallest = moves.smallest(job, none)
   needed = smallest.screen_count()
   if screens < needed { fail Refusal.too_few_screens(needed) }
 
-  has_base = job.base is not none
-  stocked = job.inks.size + Int(has_base)
-  if recipes.count(min(screens + 1, stocked), has_base, detail) is none {
-    fail Refusal.too_many_recipes
-  }
+  if has_too_many_recipes(job, screens, detail) { fail Refusal.too_many_recipes }
 
   // Nothing below depends on `screens`, apart from where it stops. That's why the plan that's
   // quoted for one more screen is the one that a run with that screen finds.
   judge = Judge { design, detail }
   var progress = judge.start(smallest), fewer = List<Choice>()
-  last = max(needed, min(screens, stocked))
+  last = max(needed, min(screens, stocked(job)))
   for allowed in needed..last {
     // Each pass allows one more screen, and no plan ever has more than are allowed so far.
     invariant progress.is_within(job, allowed)
@@ -54,7 +51,19 @@ pub fn search(design: Design, screens: Size, detail: Detail) -> Findings {
     if progress.best != earlier { fewer.push(earlier) }
   }
 
-  Findings { fewer, best: progress.best, with_one_more: judge.add_screen(progress, last + 1).best }
+  best = copy progress.best
+  if has_too_many_recipes(job, screens + 1, detail) {
+    return Findings { fewer, best, with_one_more: none }
+  }
+
+  Findings { fewer, best, with_one_more: judge.add_screen(progress, last + 1).best }
+}
+
+// The most screens that a plan could use.
+fn stocked(job: Job) -> Int { job.inks.size + Int(job.base is not none) }
+
+fn has_too_many_recipes(job: Job, screens: Int, detail: Detail) -> Bool {
+  recipes.count(min(screens, stocked(job)), job.base is not none, detail) is none
 }
 
 type Judge { design: read Design, detail: Detail }

@@ -9,6 +9,8 @@ fn find(shirt: u32, artwork: [u32], screens: Size, exact: [(u32, Size)] = []) ->
   search(studio.design(job_on([shirt], exact), artwork.map(bits => pixel(bits))), screens, coarse)
 }
 
+fn Findings.quoted(self) -> Choice { @with_one_more else panic("one more screen is quoted") }
+
 test "two inks and their overprint print three colors, and a third screen buys nothing" {
   found = find(0xffffff, [0xffff00, 0x00ffff, 0x00ff00], each(2, 3, 1 << 56))
   expect found.best.plan.inks.sorted() == [yellow, cyan] and found.best.mismatch == 0
@@ -18,8 +20,8 @@ test "two inks and their overprint print three colors, and a third screen buys n
 test "a dark shirt gets a base, which takes one of the screens" {
   found = find(0x000000, [0xffff00, 0x00ffff], 2)
   expect found.best.plan.has_base and found.best.plan.inks.size == 2 and found.best.mismatch > 0
-  expect found.with_one_more.plan.inks.sorted() == [white, yellow, cyan]
-  expect found.with_one_more.mismatch == 0
+  expect found.quoted().plan.inks.sorted() == [white, yellow, cyan]
+  expect found.quoted().mismatch == 0
 }
 
 test "artwork in the shirt's own color needs no screens" {
@@ -29,7 +31,7 @@ test "artwork in the shirt's own color needs no screens" {
 test "an exact color's ink takes a screen that another ink would use better" {
   found = find(0xffffff, [0x000000, 0x000000, 0xfefefe], 1, [(0xfefefe, cyan)])
   expect found.best.plan.inks == [cyan]
-  expect found.with_one_more.plan.inks.has(black)
+  expect found.quoted().plan.inks.has(black)
 }
 
 test "the base can be the screen of an exact white" {
@@ -40,7 +42,13 @@ test "the base can be the screen of an exact white" {
 test "more exact inks than screens are refused, and so are too many recipes" {
   expect find(0, [1, 2], 1, [(1, red), (2, cyan)]) fails Refusal.too_few_screens(2)
   design = studio.design(job_on([0]), [pixel(1)])
-  expect search(design, 3, Detail { tints: 255, overprints: 3 }) fails Refusal.too_many_recipes
+  expect search(design, 4, Detail { tints: 255, overprints: 3 }) fails Refusal.too_many_recipes
+}
+
+test "the largest plan that's quoted can be asked for, and then no larger one is quoted" {
+  (design, finest) = (studio.design(job_on([0]), [pixel(0)]), Detail { tints: 255, overprints: 3 })
+  largest = search(design, 3, finest)
+  expect search(design, 2, finest).with_one_more == largest.best and largest.with_one_more is none
 }
 
 test "a plan fits, has its exact inks, and delivers what was quoted" (seed: Int, screens: Screens) {
@@ -49,7 +57,7 @@ test "a plan fits, has its exact inks, and delivers what was quoted" (seed: Int,
   found = search(design, screens, coarse)
   expect found.best.plan.inks.size <= screens
   expect given.exact.all(exact => found.best.plan.inks.has(exact.ink))
-  expect found.with_one_more.mismatch <= found.best.mismatch
+  expect found.quoted().mismatch <= found.best.mismatch
   expect found.with_one_more == search(design, screens + 1, coarse).best
 }
 
