@@ -43,6 +43,15 @@ fn run(options: Options) {
     moves.fits(separator.plan, separator.design.job, options.screens)
   }
 
+  // That's the plan that the search gave, and the one that the report is about.
+  claim before Output.save_masks(_, separator, _) {
+    (last search.search(screens: screens) returned found
+        and screens == options.screens
+        and found.best.plan == separator.plan)
+      and last report.text(findings: told) returned _
+      and told.best.plan == separator.plan
+  }
+
   // They're made from the job and the artwork that were read, and nothing else writes a file.
   claim before Output.save_masks(_, separator, picture) {
     (last job.parse returned parsed and separator.design.job == parsed)

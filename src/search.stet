@@ -30,21 +30,31 @@ pub fn search(design: Design, screens: Size, detail: Detail) -> Findings {
     fits(quoted.plan, design.job, screens + 1) and quoted.mismatch <= result.best.mismatch
   }
 
+  // It's only refused for these two reasons.
+  claim succeeds
+    == (screens >= fewest_screens(design.job)
+      and not has_too_many_recipes(design.job, screens, detail))
+
+  // The plan and the quote are two steps of one sequence, which doesn't depend on `screens`.
+  claim if succeeds { result.best == best_with(design, detail, screens) }
+  claim if succeeds and result.with_one_more is some(quoted) {
+    quoted == best_with(design, detail, screens + 1)
+      and not has_too_many_recipes(design.job, screens + 1, detail)
+  }
+
   job = design.job
-  smallest = moves.smallest(job, none)
-  needed = smallest.screen_count()
+  needed = fewest_screens(job)
   if screens < needed { fail Refusal.too_few_screens(needed) }
 
   if has_too_many_recipes(job, screens, detail) { fail Refusal.too_many_recipes }
 
-  // Nothing below depends on `screens`, apart from where it stops. That's why the plan that's
-  // quoted for one more screen is the one that a run with that screen finds.
   judge = Judge { design, detail }
-  var progress = judge.start(smallest), fewer = List<Choice>()
+  var progress = judge.start(moves.smallest(job, none)), fewer = List<Choice>()
   last = max(needed, min(screens, stocked(job)))
   for allowed in needed..last {
     // Each pass allows one more screen, and no plan ever has more than are allowed so far.
     invariant progress.is_within(job, allowed)
+    invariant judge.after(allowed) == progress
 
     earlier = copy progress.best
     progress = judge.add_screen(progress, allowed + 1)
@@ -56,8 +66,46 @@ pub fn search(design: Design, screens: Size, detail: Detail) -> Findings {
     return Findings { fewer, best, with_one_more: none }
   }
 
+  if last >= stocked(job) { return Findings { fewer, best, with_one_more: best } }
   Findings { fewer, best, with_one_more: judge.add_screen(progress, last + 1).best }
 }
+
+// A run with one more screen isn't refused, and gives the plan and the mismatch that were quoted.
+pub proof fn quote_is_kept(design: Design, screens: Size, detail: Detail) {
+  require screens < 1 << 31
+  require search(design, screens, detail) returns found and found.with_one_more is not none
+  claim not (search(design, screens + 1, detail) fails _)
+  claim if search(design, screens + 1, detail) returns larger {
+    search(design, screens, detail).with_one_more == larger.best
+  }
+}
+
+spec fn best_with(design: Design, detail: Detail, screens: Int) -> Choice? {
+  opaque
+
+  Judge { design, detail }.after(min(screens, stocked(design.job)))?.best
+}
+
+// The search's progress once it has been allowed this many screens.
+spec fn Judge.after(self, allowed: Int) -> Progress? {
+  decreases max(allowed, 0)
+
+  if allowed <= max(fewest_screens(@design.job), 0) { return @first_step() }
+  progress = try @after(allowed - 1)
+  if allowed > 1 << 56 or not progress.is_within(@design.job, allowed - 1) { return none }
+  @next_step(progress, allowed)
+}
+
+// To a proof, these two are none if the step never returns.
+fn Judge.first_step(self) -> Progress? { @start(moves.smallest(@design.job, none)) }
+
+fn Judge.next_step(self, progress: Progress, allowed: Int) -> Progress? {
+  proved require progress.is_within(@design.job, allowed - 1)
+
+  @add_screen(progress, allowed)
+}
+
+fn fewest_screens(job: Job) -> Int { moves.smallest(job, none).screen_count() }
 
 // The most screens that a plan could use.
 fn stocked(job: Job) -> Int { job.inks.size + Int(job.base is not none) }
