@@ -68,6 +68,28 @@ The colors are a model's predictions, which haven't been compared with real prin
 its nearest mixture by itself, so where two mixtures look alike, a gradient's masks can alternate
 between them in stripes that the preview doesn't show.
 
+## How far the plan can be from the best
+The search changes one ink at a time, so it can miss a plan that needs several changed together.
+With a full stock of inks that's common, and the miss can be large. `bench/misses.stet` tries every
+plan for 900 random flat designs of four colors, each on one of the example's shirts, with its 18
+inks, the default options and no exact color:
+
+| Screens | Missed the best plan | By over 2 ΔE | Worst in ΔE | Worst in proportion |
+|-|-|-|-|-|
+| 2 | 116 (13%) | 38 (4%) | 24.52, where 14.71 was possible | 12.52 for 6.19, or 2.0 times |
+| 3 | 172 (19%) | 67 (7%) | 34.46, where 24.21 was possible | 7.84 for 3.25, or 2.4 times |
+
+Those are the worst that were seen, and not a limit. Larger plans, several shirts and detailed
+artwork haven't been measured with such a stock.
+
+So a run with fewer inks in the job file can give a better plan. Take #8353a9, #2bac32, #5fd27a and
+#c93432, in areas of 6, 8, 8 and 2, on the sand shirt with 3 screens. The search's plan has a ΔE of
+18.66, where process magenta, teal and process yellow give 16.12. The reported ΔE is always that of
+the plan that you get.
+
+On far smaller jobs, with at most 9 inks and 2 tints, it found the best plan for 296 of 300, and was
+within 3% for the rest.
+
 ## Speed
 Comparisons run 16 at a time in vector lanes, and most are never made. The choices are still those
 of comparing every color with every mixture, for every plan that's tried:
@@ -107,5 +129,3 @@ Only tested:
 - Previews are drawn from the masks as they're read back from disk.
 - For opaque artwork, the masks print with exactly the reported difference.
 - A run with one more screen gives the plan that was quoted for it.
-- The search is local, so it can miss the best plan. On 300 small jobs it found it for 296, and was
-  within 3% for the rest.
