@@ -25,6 +25,15 @@ pub type Bias = i32 where 0 <= it <= max_bias
 // usually the recipe's number.
 pub data Candidate { bias: Bias, pull: [Pull; 3], mean: [F32; 3], label: u32 }
 
+// Its bias and pull are those of colors in range on this many shirts, and its mean follows from
+// them.
+pub spec fn Candidate.is_for(self, per_shirt: F32) -> Bool {
+  0.015 <= per_shirt <= 1.0 and F64(@bias) * F64(per_shirt) <= 4e6 and every axis in 0..3 {
+    @mean[axis].abs() <= 1153.0
+      and (2.0 * F64(@mean[axis]) - F64(@pull[axis]) * F64(per_shirt)).abs() <= 0.0006
+  }
+}
+
 pub inline fn Candidate.score(self, l: Coordinate, a: Coordinate, b: Coordinate) -> i32 {
   @bias - i32(l) * @pull[0] - i32(a) * @pull[1] - i32(b) * @pull[2]
 }

@@ -4,10 +4,13 @@
 // of all its colors. A candidate whose own distance is above the cap everywhere in the box can't
 // match or beat any of them. The arithmetic here is in floats, but each cap is raised by more than
 // they can be off, so rounding can only keep a candidate and never lose one.
+part proofs/caps
+
 import masks
 import ./candidates { Candidate, lanes }
+import ./color { Coordinate, Lab }
 import ./fixed
-import ./targets { Block, Boxes, Region }
+import ./targets { Block, Boxes, Region, ancestor }
 
 // The score of each color of a block, with its match so far.
 pub type Scores = [i32; lanes]
@@ -21,10 +24,56 @@ pub data Caps { slope: [Row; 3], height: Row }
 // One box's cap.
 pub data Cap { slope: [F32; 3], height: F32 }
 
+// The cap is above a color's distance with this score or any lower one, and leaves room for the
+// rounding in `openings`.
+pub spec fn Cap.covers(self, lab: Lab, score: i32, per_shirt: F32) -> Bool {
+  opaque
+
+  every own: i32 {
+    if own <= score and is_in_range(own, per_shirt) {
+      is_usable(@slope) and F64(@height) >= reach(@slope, lab, own, per_shirt) + 11.0
+    }
+  }
+}
+
+pub spec fn Cap.covers_block(self, block: Block, scores: Scores, per_shirt: F32) -> Bool {
+  every k in 0..lanes { @covers(block.color(k), scores[k], per_shirt) }
+}
+
+pub spec fn Caps.child(self, k: Int) -> Cap {
+  require 0 <= k < lanes
+
+  Cap { slope: [@slope[0][k], @slope[1][k], @slope[2][k]], height: @height[k] }
+}
+
+// The candidate might win some color that's in one child's box and under its cap.
+pub spec fn Caps.must_admit(
+  self,
+  boxes: Boxes,
+  child: Int,
+  rival: Candidate,
+  per_shirt: F32,
+) -> Bool {
+  any lab: Lab {
+    any held: i32 {
+      boxes.has(child, lab)
+        and @child(child).covers(lab, held, per_shirt)
+        and is_contender(rival, lab, held, per_shirt)
+    }
+  }
+}
+
+// The candidate is at least as near to a color as the match that it has.
+pub spec fn is_contender(rival: Candidate, lab: Lab, held: i32, per_shirt: F32) -> Bool {
+  rival.score(lab[0], lab[1], lab[2]) <= held and rival.is_for(per_shirt)
+}
+
 // A lane that has no child lets nothing through.
 const no_caps = Caps { slope: [[0.0; lanes]; 3], height: [-F32.max_value(); lanes] }
 
 pub fn Caps.of(children: [Cap]) -> Caps {
+  claim every k, child in children { k < lanes and identical(result.child(k), child) }
+
   var caps = no_caps
   for k, child in children {
     for axis in 0..3 { caps.slope[axis][k] = child.slope[axis] }
@@ -36,18 +85,60 @@ pub fn Caps.of(children: [Cap]) -> Caps {
 
 // Returns a bit for each child in which the candidate might match or beat some color's distance.
 inline fn Caps.openings(self, boxes: Boxes, candidate: Candidate, per_shirt: F32) -> u16 {
+  claim every k in 0..lanes {
+    if @must_admit(boxes, k, candidate, per_shirt) { has_bit(result, k) }
+  }
+
   // Its distance less the slope is a bowl, which is lowest at the box's nearest point to `center`.
   var lowest = [F32(candidate.bias) * per_shirt; lanes]
   for axis in 0..3 {
     for k in 0..lanes {
       center = candidate.mean[axis] + @slope[axis][k]
-      raised = if center > boxes.low[axis][k] { center } else { boxes.low[axis][k] }
-      at = if raised < boxes.high[axis][k] { raised } else { boxes.high[axis][k] }
-      lowest[k] = at.mul_add(center.mul_add(-2.0, at), lowest[k])
+      lowest[k] = lower(lowest[k], center, boxes.low[axis][k], boxes.high[axis][k])
     }
   }
 
+  prove every k in 0..lanes {
+    identical(
+      lowest[k],
+      lowest_point(@child(k), column(boxes.low, k), column(boxes.high, k), candidate, per_shirt),
+    )
+  }
+
+  prove every k in 0..lanes {
+    every lab: Lab {
+      every held: i32 {
+        if boxes.has(k, lab)
+            and @child(k).covers(lab, held, per_shirt)
+            and is_contender(candidate, lab, held, per_shirt) {
+          lowest[k] <= @height[k]
+        }
+      }
+    }
+  } by {
+    contender_is_open(
+      @child(k),
+      column(boxes.low, k),
+      column(boxes.high, k),
+      candidate,
+      lab,
+      held,
+      per_shirt,
+    )
+  }
+
   masks.bitmask_x16(k => lowest[k] <= @height[k])
+}
+
+// Adds one axis's part of the bowl, at its lowest point in the box.
+inline fn lower(lowest: F32, center: F32, low: F32, high: F32) -> F32 {
+  at = nearest_to(center, low, high)
+  at.mul_add(center.mul_add(-2.0, at), lowest)
+}
+
+inline fn nearest_to(center: F32, low: F32, high: F32) -> F32 {
+  raised = if center > low { center } else { low }
+  if raised < high { raised } else { high }
 }
 
 // A candidate's openings in one node are a bit for each child. They're kept in rows of this many,
@@ -56,6 +147,14 @@ const row_size = 64
 
 pub type Openings = List<[u16; row_size]>
 
+pub spec fn is_open(openings: [[u16; row_size]], rival: Int, child: Int) -> Bool {
+  rival >= 0
+    and 0 <= child < lanes
+    and openings.get(rival / row_size) is some(row)
+    and has_bit(row[rival % row_size], child)
+}
+
+// Returns a bit for each child in which some candidate has an opening.
 pub simd fn Caps.find_openings(
   self,
   boxes: Boxes,
@@ -63,18 +162,48 @@ pub simd fn Caps.find_openings(
   shirts: Size,
   edit found: Openings,
 ) -> u16 {
-  var caps = copy self, own_boxes = copy boxes, any: u16 = 0
+  claim every i, rival in rivals {
+    every k in 0..lanes {
+      if @must_admit(boxes, k, rival, 1.0 / F32(shirts)) {
+        is_open(found, i, k) and has_bit(result, k)
+      }
+    }
+  }
+
+  var caps = copy self, own_boxes = copy boxes, open: u16 = 0
   per_shirt = 1.0 / F32(shirts)
   found.clear()
   found.grow_by(rivals.size.ceil_div(row_size), [0; row_size])
   for i, edit row in found {
+    invariant found.size == rivals.size.ceil_div(row_size)
+    invariant every at in 0..min(i * row_size, rivals.size) {
+      every child in 0..lanes {
+        if @must_admit(boxes, child, rivals[at], per_shirt) {
+          is_open(found, at, child) and has_bit(open, child)
+        }
+      }
+    }
+
+    spec earlier = open
     for k, rival in rivals[i * row_size..].first_items(row_size) {
+      invariant every child in 0..lanes {
+        if has_bit(earlier, child) { has_bit(open, child) }
+      }
+
+      invariant every at in 0..k {
+        every child in 0..lanes {
+          if @must_admit(boxes, child, rivals[i * row_size + at], per_shirt) {
+            has_bit(row[at], child) and has_bit(open, child)
+          }
+        }
+      }
+
       row[k] = caps.openings(own_boxes, rival, per_shirt)
-      any |= row[k]
+      open |= row[k]
     }
   }
 
-  any
+  open
 }
 
 // Visits the candidates that have an opening in one child, in order.
@@ -119,33 +248,73 @@ data Samples { lab: [Row; 3], distance: Row }
 const no_samples = Samples { lab: [[0.0; lanes]; 3], distance: [0.0; lanes] }
 
 inline fn Samples.of(block: Block, scores: Scores, per_shirt: F32) -> Samples {
+  claim are_samples_of(result, block, scores, per_shirt)
+
   var samples = no_samples
   for k in 0..lanes {
     (l, a, b) = (F32(block.lab[0][k]), F32(block.lab[1][k]), F32(block.lab[2][k]))
     (samples.lab[0][k], samples.lab[1][k], samples.lab[2][k]) = (l, a, b)
-    samples.distance[k] = F32(scores[k]).mul_add(per_shirt, l.mul_add(l, a.mul_add(a, b * b)))
+    samples.distance[k] = distance_at(l, a, b, scores[k], per_shirt)
   }
 
   samples
 }
 
-// How high a plane with this slope has to be to reach one of the samples.
-inline fn Samples.height(self, k: masks.Lane16, l: F32, a: F32, b: F32) -> F32 {
-  @lab[0][k].mul_add(l, @lab[1][k].mul_add(a, @lab[2][k] * b)).mul_add(-2.0, @distance[k])
+inline fn distance_at(l: F32, a: F32, b: F32, score: i32, per_shirt: F32) -> F32 {
+  F32(score).mul_add(per_shirt, l.mul_add(l, a.mul_add(a, b * b)))
 }
 
-// The sums here and in `openings` are below 2^24 + 2^12 * (the slopes added up), and each of their
-// two dozen roundings is off by at most 2^-24 of that.
+// How high a plane with this slope has to be to reach one of the samples.
+inline fn Samples.height(self, k: masks.Lane16, l: F32, a: F32, b: F32) -> F32 {
+  height_at(@lab[0][k], @lab[1][k], @lab[2][k], @distance[k], l, a, b)
+}
+
+inline fn height_at(l: F32, a: F32, b: F32, distance: F32, sl: F32, sa: F32, sb: F32) -> F32 {
+  l.mul_add(sl, a.mul_add(sa, b * sb)).mul_add(-2.0, distance)
+}
+
+// This is more than the floats here and in `openings` can be off by, as proofs/caps.stet shows.
 inline fn with_margin(height: F32, l: F32, a: F32, b: F32) -> F32 {
   height + 24.0 + (l.abs() + a.abs() + b.abs()) / 128.0
 }
 
+// Returns the first sample of each child, then the second, and so on.
+inline fn by_position(children: [Samples; lanes]) -> [Samples; lanes] {
+  claim every i in 0..lanes {
+    every k in 0..lanes {
+      identical(result[i].distance[k], children[k].distance[i])
+        and every axis in 0..3 { identical(result[i].lab[axis][k], children[k].lab[axis][i]) }
+    }
+  }
+
+  l = transposed(fixed.map(children, child => child.lab[0]))
+  a = transposed(fixed.map(children, child => child.lab[1]))
+  b = transposed(fixed.map(children, child => child.lab[2]))
+  distances = transposed(fixed.map(children, child => child.distance))
+  var points = [no_samples; lanes]
+  for i in 0..lanes {
+    points[i] = Samples { lab: [l[i], a[i], b[i]], distance: distances[i] }
+  }
+
+  points
+}
+
 // Four perfect shuffles swap the rows and columns.
 inline fn transposed(rows: [Row; lanes]) -> [Row; lanes] {
+  claim every i in 0..lanes {
+    every k in 0..lanes { identical(result[i][k], rows[k][i]) }
+  }
+
   shuffled(shuffled(shuffled(shuffled(rows))))
 }
 
 inline fn shuffled(rows: [Row; lanes]) -> [Row; lanes] {
+  claim every i in 0..lanes {
+    every k in 0..lanes {
+      identical(result[i][k], rows[i / 2 + k % 2 * 8][i % 2 * 8 + k / 2])
+    }
+  }
+
   var out: [Row; lanes] = [[0.0; lanes]; lanes]
   for i in 0..lanes {
     for k in 0..lanes { out[i][k] = rows[i / 2 + k % 2 * 8][i % 2 * 8 + k / 2] }
@@ -160,15 +329,9 @@ const max_slope: F32 = 2048.0
 // Fits a plane to each child's samples by least squares, and returns caps over those samples, and
 // each child's average sample.
 simd fn fit_node(children: [Samples; lanes]) -> (Caps, Samples) {
-  var points = [no_samples; lanes]
-  for axis in 0..3 {
-    rows = transposed(fixed.map(children, child => child.lab[axis]))
-    for i in 0..lanes { points[i].lab[axis] = rows[i] }
-  }
+  claim every k, child in children { clears(result.0.child(k), child) }
 
-  distances = transposed(fixed.map(children, child => child.distance))
-  for i in 0..lanes { points[i].distance = distances[i] }
-
+  points = by_position(children)
   var mean = no_samples
   for point in points {
     for k in 0..lanes {
@@ -193,30 +356,64 @@ simd fn fit_node(children: [Samples; lanes]) -> (Caps, Samples) {
     }
   }
 
-  var caps = no_caps
+  var slope = no_caps.slope
   for k in 0..lanes {
+    invariant every axis in 0..3 {
+      every i in 0..lanes { slope[axis][i].abs() <= max_slope }
+    }
+
     (xx, yy) = (aa[k] * bb[k] - ab[k] * ab[k], ll[k] * bb[k] - lb[k] * lb[k])
     (zz, xy) = (ll[k] * aa[k] - la[k] * la[k], lb[k] * ab[k] - la[k] * bb[k])
     (xz, yz) = (la[k] * ab[k] - lb[k] * aa[k], la[k] * lb[k] - ll[k] * ab[k])
     scale = 0.5 / (ll[k] * xx + la[k] * xy + lb[k] * xz)
-    caps.slope[0][k] = usable((xx * ld[k] + xy * ad[k] + xz * bd[k]) * scale)
-    caps.slope[1][k] = usable((xy * ld[k] + yy * ad[k] + yz * bd[k]) * scale)
-    caps.slope[2][k] = usable((xz * ld[k] + yz * ad[k] + zz * bd[k]) * scale)
+    slope[0][k] = usable((xx * ld[k] + xy * ad[k] + xz * bd[k]) * scale)
+    slope[1][k] = usable((xy * ld[k] + yy * ad[k] + yz * bd[k]) * scale)
+    slope[2][k] = usable((xz * ld[k] + yz * ad[k] + zz * bd[k]) * scale)
   }
 
-  for point in points {
-    for k in 0..lanes {
-      height = point.height(k, caps.slope[0][k], caps.slope[1][k], caps.slope[2][k])
-      caps.height[k] = if height > caps.height[k] { height } else { caps.height[k] }
+  (Caps.over(points, slope), mean)
+}
+
+// Raises a plane in each lane until it clears that lane of all the points.
+inline fn Caps.over(points: [Samples; lanes], slope: [Row; 3]) -> Caps {
+  claim identical(result.slope, slope)
+  claim every k in 0..lanes {
+    every point in points {
+      is_cleared(result.child(k), point.height(k, slope[0][k], slope[1][k], slope[2][k]))
     }
   }
 
-  for k in 0..lanes {
-    caps.height[k] =
-      with_margin(caps.height[k], caps.slope[0][k], caps.slope[1][k], caps.slope[2][k])
+  var top = no_caps.height
+  for i, point in points {
+    invariant every k in 0..lanes {
+      not top[k].is_nan() and every done in 0..i {
+        not points[done].height(k, slope[0][k], slope[1][k], slope[2][k]) > top[k]
+      }
+    }
+
+    for k in 0..lanes {
+      height = point.height(k, slope[0][k], slope[1][k], slope[2][k])
+      top[k] = if height > top[k] { height } else { top[k] }
+    }
   }
 
-  (caps, mean)
+  var height = top
+  for k in 0..lanes {
+    height[k] = with_margin(top[k], slope[0][k], slope[1][k], slope[2][k])
+  }
+
+  prove every k in 0..lanes {
+    every point in points {
+      is_cleared(
+        Caps { slope, height }.child(k),
+        point.height(k, slope[0][k], slope[1][k], slope[2][k]),
+      )
+    }
+  } by {
+    margin_clears(column(slope, k), top[k], point.height(k, slope[0][k], slope[1][k], slope[2][k]))
+  }
+
+  Caps { slope, height }
 }
 
 // A fit that has lost its precision, or isn't a number, is replaced by a level cap.
@@ -227,9 +424,19 @@ inline fn usable(slope: F32) -> F32 {
 // Returns the height at which a plane clears all the colors of some blocks.
 simd fn height_over(blocks: [Block], scores: [Scores], per_shirt: F32, slope: [F32; 3]) -> F32 {
   require blocks.size == scores.size
+  proved require is_usable(slope)
+  claim every i, block in blocks {
+    Cap { slope, height: result }.covers_block(block, scores[i], per_shirt)
+  }
 
   var highest = no_caps.height
   for i, block in blocks {
+    invariant every k in 0..lanes {
+      not highest[k].is_nan() and every done in 0..i {
+        not rounded_reach(slope, blocks[done].color(k), scores[done][k], per_shirt) > highest[k]
+      }
+    }
+
     samples = Samples.of(block, scores[i], per_shirt)
     for k in 0..lanes {
       height = samples.height(k, slope[0], slope[1], slope[2])
@@ -238,21 +445,48 @@ simd fn height_over(blocks: [Block], scores: [Scores], per_shirt: F32, slope: [F
   }
 
   var top = highest[0]
-  for height in highest {
+  for k, height in highest {
+    invariant not top.is_nan() and every done in 0..k { highest[done] <= top }
+
     top = if height > top { height } else { top }
+  }
+
+  spec cap = Cap { slope, height: with_margin(top, slope[0], slope[1], slope[2]) }
+  prove every i, block in blocks {
+    every k in 0..lanes { cap.covers(block.color(k), scores[i][k], per_shirt) }
+  } by {
+    margin_clears(slope, top, rounded_reach(slope, block.color(k), scores[i][k], per_shirt))
+    cleared_is_covered(cap, block.color(k), scores[i][k], per_shirt)
   }
 
   with_margin(top, slope[0], slope[1], slope[2])
 }
 
 simd fn fit_blocks(blocks: [Block], scores: [Scores], per_shirt: F32) -> (Caps, Samples) {
+  require blocks.size <= lanes
+  claim every k, block in blocks {
+    scores.get(k) is some(own) and result.0.child(k).covers_block(block, own, per_shirt)
+  }
+
   var children = [no_samples; lanes]
   for k, edit child in children {
+    invariant every i in 0..min(k, blocks.size) {
+      i < scores.size and are_samples_of(children[i], blocks[i], scores[i], per_shirt)
+    }
+
     own = min(k, blocks.size - 1)
     child = Samples.of(blocks[own], scores[own], per_shirt)
   }
 
   var (caps, mean) = fit_node(children)
+  prove every i, block in blocks {
+    every k in 0..lanes {
+      caps.child(i).covers(block.color(k), scores[i][k], per_shirt)
+    }
+  } by {
+    cleared_is_covered(caps.child(i), block.color(k), scores[i][k], per_shirt)
+  }
+
   for k in blocks.size..lanes { caps.height[k] = no_caps.height[k] }
   (caps, mean)
 }
@@ -260,36 +494,121 @@ simd fn fit_blocks(blocks: [Block], scores: [Scores], per_shirt: F32) -> (Caps, 
 // The caps for each node of a region's tiers, and the one over all of it.
 pub data RegionCaps { tiers: List<List<Caps>>, whole: Cap }
 
+// Each color is under the cap of every box that it's in.
+pub spec fn RegionCaps.covers(self, blocks: [Block], scores: [Scores], per_shirt: F32) -> Bool {
+  scores.size == blocks.size
+    and @tiers.size > 0
+    and (every i, block in blocks {
+      ancestor(i, @tiers.size) == 0 and @whole.covers_block(block, scores[i], per_shirt)
+    })
+    and every tier, nodes in @tiers { tier_covers(nodes, tier, blocks, scores, per_shirt) }
+}
+
+pub spec fn tier_covers(
+  nodes: [Caps],
+  tier: Int,
+  blocks: [Block],
+  scores: [Scores],
+  per_shirt: F32,
+) -> Bool {
+  every i, block in blocks {
+    nodes.get(ancestor(i, tier) / lanes) is some(caps)
+      and scores.get(i) is some(own)
+      and caps.child(ancestor(i, tier) % lanes).covers_block(block, own, per_shirt)
+  }
+}
+
 pub fn RegionCaps.fit(region: Region, scores: [Scores], shirts: Size) -> RegionCaps {
-  per_shirt = 1.0 / F32(shirts)
-  var tiers: List<List<Caps>> = [[]], means = List<Samples>()
-  for node in 0..region.tiers[0].size {
+  require scores.size == region.blocks.size
+  claim result.covers(region.blocks, scores, 1.0 / F32(shirts))
+
+  (blocks, per_shirt) = (region.blocks[..], 1.0 / F32(shirts))
+  var lowest = List<Caps>(), means = List<Samples>()
+  for node in 0..blocks.size.ceil_div(lanes) {
+    invariant lowest.size == node and means.size == node
+    invariant every i in 0..min(lanes * node, blocks.size) {
+      lowest[i / lanes].child(i % lanes).covers_block(blocks[i], scores[i], per_shirt)
+    }
+
     (caps, mean) =
-      fit_blocks(region.blocks.chunk_up_to(node, lanes), scores.chunk_up_to(node, lanes), per_shirt)
-    tiers[0].push(caps)
+      fit_blocks(blocks.chunk_up_to(node, lanes), scores.chunk_up_to(node, lanes), per_shirt)
+    lowest.push(caps)
     means.push(mean)
   }
 
   // Higher up, a slope is fitted to the averages from below, but it has to clear every color.
-  var span = lanes
+  var tiers: List<List<Caps>> = [lowest], span = lanes
   loop {
-    var children = List<Cap>(), averages = List<Samples>()
-    for group in means.chunks(lanes) {
-      var padded = [no_samples; lanes]
-      for k, edit child in padded { child = group[min(k, group.size - 1)] }
-      (fitted, mean) = fit_node(padded)
-      averages.push(mean)
-      for k in 0..group.size {
-        (slope, child) = (fixed.map(fitted.slope, row => row[k]), children.size)
-        (blocks, own) = (region.blocks.chunk_up_to(child, span), scores.chunk_up_to(child, span))
-        children.push(Cap { slope, height: height_over(blocks, own, per_shirt, slope) })
-      }
+    invariant tiers.size > 0 and span > 0
+    invariant every i in 0..blocks.size {
+      ancestor(i, tiers.size) == i / span and i / span < means.size
     }
 
+    invariant every tier, nodes in tiers { tier_covers(nodes, tier, blocks, scores, per_shirt) }
+
+    (slopes, averages) = fit_slopes(means)
+    children = caps_over(blocks, scores, per_shirt, slopes, span)
     if children.size == 1 { return RegionCaps { tiers, whole: children[0] } }
-    tiers.push(children.chunks(lanes).map(Caps.of))
+
+    prove every i in 0..blocks.size { i / span / lanes == i / (span * lanes) }
+    tiers.push(in_nodes(children))
     (means, span) = (averages, span * lanes)
   }
+}
+
+// Returns a slope for each of some nodes, and the averages for the tier above them.
+fn fit_slopes(means: [Samples]) -> (List<[F32; 3]>, List<Samples>) {
+  claim result.0.size == means.size and result.1.size == means.size.ceil_div(lanes)
+  claim every slope in result.0 { is_usable(slope) }
+
+  var slopes = List<[F32; 3]>(), averages = List<Samples>()
+  for node in 0..means.size.ceil_div(lanes) {
+    invariant slopes.size == min(lanes * node, means.size) and averages.size == node
+    invariant every slope in slopes { is_usable(slope) }
+
+    group = means.chunk_up_to(node, lanes)
+    var padded = [no_samples; lanes]
+    for k, edit child in padded { child = group[min(k, group.size - 1)] }
+    (fitted, mean) = fit_node(padded)
+    averages.push(mean)
+    for k in 0..group.size {
+      slopes.push([fitted.slope[0][k], fitted.slope[1][k], fitted.slope[2][k]])
+    }
+  }
+
+  (slopes, averages)
+}
+
+// Returns a cap for each `span` of blocks.
+fn caps_over(
+  blocks: [Block],
+  scores: [Scores],
+  per_shirt: F32,
+  slopes: [[F32; 3]],
+  span: Int,
+) -> List<Cap> {
+  proved require span > 0, scores.size == blocks.size, every slope in slopes { is_usable(slope) }
+  claim result.size == slopes.size
+  claim every child, cap in result {
+    every i, block in blocks {
+      if child * span <= i < child * span + span { cap.covers_block(block, scores[i], per_shirt) }
+    }
+  }
+
+  List.filled_by(slopes.size, child => {
+    (own_blocks, own_scores) = (blocks.chunk_up_to(child, span), scores.chunk_up_to(child, span))
+    Cap {
+      slope: slopes[child],
+      height: height_over(own_blocks, own_scores, per_shirt, slopes[child]),
+    }
+  })
+}
+
+pub fn in_nodes(children: [Cap]) -> List<Caps> {
+  claim result.size == children.size.ceil_div(lanes)
+  claim every i, child in children { identical(result[i / lanes].child(i % lanes), child) }
+
+  List.filled_by(children.size.ceil_div(lanes), node => Caps.of(children.chunk_up_to(node, lanes)))
 }
 
 // The candidates that reach a node, and their openings in its children.

@@ -19,10 +19,22 @@ pub type Weight = u32 where it <= max_weight
 // The lanes after the last color repeat it, with a weight of 0.
 pub data Block { lab: [[Coordinate; lanes]; 3], weight: [Weight; lanes] }
 
+pub spec fn Block.color(self, k: Int) -> Lab {
+  require 0 <= k < lanes
+
+  [@lab[0][k], @lab[1][k], @lab[2][k]]
+}
+
 pub data Bounds { low: Lab, high: Lab }
 
 // The box round each of a node's children, with a row for each axis.
 pub data Boxes { low: [[F32; lanes]; 3], high: [[F32; lanes]; 3] }
+
+pub spec fn Boxes.has(self, child: Int, lab: Lab) -> Bool {
+  0 <= child < lanes and every axis in 0..3 {
+    -1152.01 <= @low[axis][child] <= F32(lab[axis]) <= @high[axis][child] <= 1152.01
+  }
+}
 
 // `tiers` has the nodes of each tier, and the last has only one. `origins` says where each lane's
 // color was in the list that the tree was made from.
@@ -31,6 +43,13 @@ pub data Region {
   origins: List<u32>,
   tiers: List<List<Boxes>>,
   bounds: Bounds,
+}
+
+// Which child of a tier a block is in, counting over all of that tier's nodes.
+pub spec fn ancestor(block: Int, tier: Int) -> Int {
+  claim if block >= 0 { 0 <= result <= block }
+
+  if tier <= 0 { block } else { ancestor(block, tier - 1) / lanes }
 }
 
 // `top` has the boxes of the regions. `squares` adds up each color's |a|², times its weight.
