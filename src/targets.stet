@@ -5,7 +5,7 @@
 // is a list of regions, which cores can work on separately.
 import parallel
 import ./candidates { lanes }
-import ./color { Coordinate, Lab }
+import ./color { Coordinate, Lab, max_coordinate }
 import ./fixed
 
 // `weight` says how much of the artwork has this color.
@@ -27,6 +27,14 @@ pub spec fn Block.color(self, k: Int) -> Lab {
 
 pub data Bounds { low: Lab, high: Lab }
 
+pub spec fn Bounds.has(self, lab: Lab) -> Bool {
+  every axis in 0..3 { @low[axis] <= lab[axis] <= @high[axis] }
+}
+
+pub spec fn Bounds.has_block(self, block: Block) -> Bool {
+  every k in 0..lanes { @has(block.color(k)) }
+}
+
 // The box round each of a node's children, with a row for each axis.
 pub data Boxes { low: [[F32; lanes]; 3], high: [[F32; lanes]; 3] }
 
@@ -34,6 +42,10 @@ pub spec fn Boxes.has(self, child: Int, lab: Lab) -> Bool {
   0 <= child < lanes and every axis in 0..3 {
     -1152.01 <= @low[axis][child] <= F32(lab[axis]) <= @high[axis][child] <= 1152.01
   }
+}
+
+pub spec fn Boxes.has_block(self, child: Int, block: Block) -> Bool {
+  every k in 0..lanes { @has(child, block.color(k)) }
 }
 
 // `tiers` has the nodes of each tier, and the last has only one. `origins` says where each lane's
@@ -53,7 +65,29 @@ pub spec fn ancestor(block: Int, tier: Int) -> Int {
 }
 
 // `top` has the boxes of the regions. `squares` adds up each color's |a|², times its weight.
-pub data Targets { regions: List<Region>, top: List<Boxes>, squares: i128 }
+pub type Targets {
+  pub readonly regions: List<Region>,
+  pub readonly top: List<Boxes>,
+  pub readonly squares: i128,
+}
+  claim every i, region in @regions {
+    region.is_boxed()
+      and @top.get(i / lanes) is some(boxes)
+      and every block in region.blocks { boxes.has_block(i % lanes, block) }
+  }
+
+// Each color is inside every box above it.
+pub spec fn Region.is_boxed(self) -> Bool {
+  (every block in @blocks { @bounds.has_block(block) })
+    and every tier, nodes in @tiers { tier_has(nodes, tier, @blocks) }
+}
+
+pub spec fn tier_has(nodes: [Boxes], tier: Int, blocks: [Block]) -> Bool {
+  every i, block in blocks {
+    nodes.get(ancestor(i, tier) / lanes) is some(boxes)
+      and boxes.has_block(ancestor(i, tier) % lanes, block)
+  }
+}
 
 const max_regions = 4 * lanes
 
@@ -78,7 +112,7 @@ pub fn Targets.new(colors: [Target]) -> Targets {
   arrange(edit entries, region_size)
 
   regions = parallel.map(entries.chunks(region_size).list(), Region.of)
-  top = regions.chunks(lanes).map(row => Boxes.of(row.map(region => region.bounds)))
+  top = in_nodes(regions.map(region => region.bounds))
   Targets { regions, top, squares }
 }
 
@@ -116,6 +150,13 @@ fn sort_on_widest_axis(edit entries: [Entry]) {
 }
 
 pub inline fn Bounds.around<T: Any>(items: [T], bounds_of: fn(T) -> Bounds) -> Bounds {
+  claim every item in items {
+    every axis in 0..3 {
+      result.low[axis] <= bounds_of(item).low[axis]
+        and bounds_of(item).high[axis] <= result.high[axis]
+    }
+  }
+
   var all = bounds_of(items[0])
   for item in items {
     own = bounds_of(item)
@@ -128,17 +169,60 @@ pub inline fn Bounds.around<T: Any>(items: [T], bounds_of: fn(T) -> Bounds) -> B
   all
 }
 
+fn in_nodes(children: [Bounds]) -> List<Boxes> {
+  claim result.size == children.size.ceil_div(lanes)
+  claim every i, child in children {
+    every lab: Lab {
+      if child.has(lab) { result[i / lanes].has(i % lanes, lab) }
+    }
+  }
+
+  List.filled_by(children.size.ceil_div(lanes), node => Boxes.of(children.chunk_up_to(node, lanes)))
+}
+
 // The lanes after the last child repeat it.
 fn Boxes.of(children: [Bounds]) -> Boxes {
+  require children.size <= lanes
+  claim every k, child in children {
+    every lab: Lab {
+      if child.has(lab) { result.has(k, lab) }
+    }
+  }
+
   var boxes = Boxes { low: [[0.0; lanes]; 3], high: [[0.0; lanes]; 3] }
   for k in 0..lanes {
+    invariant every i in 0..min(k, children.size) {
+      every axis in 0..3 {
+        identical(boxes.low[axis][i], F32(children[i].low[axis]))
+          and identical(boxes.high[axis][i], F32(children[i].high[axis]))
+      }
+    }
+
     child = children[min(k, children.size - 1)]
     for axis in 0..3 {
       (boxes.low[axis][k], boxes.high[axis][k]) = (F32(child.low[axis]), F32(child.high[axis]))
     }
   }
 
+  prove every k, child in children {
+    every lab: Lab {
+      every axis in 0..3 {
+        if child.has(lab) {
+          -1152.01 <= boxes.low[axis][k] <= F32(lab[axis]) <= boxes.high[axis][k] <= 1152.01
+        }
+      }
+    }
+  } by {
+    floats_keep_order(child.low[axis], lab[axis])
+    floats_keep_order(lab[axis], child.high[axis])
+  }
+
   boxes
+}
+
+proof fn floats_keep_order(low: Coordinate, high: Coordinate) {
+  require low <= high
+  claim -1152.01 <= F32(low) <= F32(high) <= 1152.01 by { cases low == high }
 }
 
 fn Block.of(entries: [Entry]) -> Block {
@@ -153,22 +237,50 @@ fn Block.of(entries: [Entry]) -> Block {
 }
 
 fn Region.of(entries: [Entry]) -> Region {
-  var tiers = List<List<Boxes>>()
-  var children = entries.chunks(lanes).map(block => {
-    Bounds.around(block, entry => Bounds { low: entry.lab, high: entry.lab })
-  })
+  claim result.is_boxed()
 
+  blocks = entries.chunks(lanes).map(Block.of)
+  var tiers = List<List<Boxes>>(), children = blocks.map(block => block.bounds())
   while tiers.is_empty() or children.size > 1 {
-    tiers.push(children.chunks(lanes).map(Boxes.of))
-    children = children.chunks(lanes).map(node => Bounds.around(node, child => child))
+    invariant every i, block in blocks {
+      children.get(ancestor(i, tiers.size)) is some(own) and own.has_block(block)
+    }
+
+    invariant every tier, nodes in tiers { tier_has(nodes, tier, blocks) }
+
+    tiers.push(in_nodes(children))
+    children = parents_of(children)
   }
 
-  Region {
-    blocks: entries.chunks(lanes).map(Block.of),
-    origins: entries.map(entry => entry.origin),
-    tiers,
-    bounds: children[0],
+  Region { blocks, origins: entries.map(entry => entry.origin), tiers, bounds: children[0] }
+}
+
+fn Block.bounds(self) -> Bounds {
+  claim result.has_block(self)
+
+  var bounds = Bounds { low: [max_coordinate; 3], high: [-max_coordinate; 3] }
+  for axis in 0..3 {
+    for value in @lab[axis] {
+      bounds.low[axis] = min(bounds.low[axis], value)
+      bounds.high[axis] = max(bounds.high[axis], value)
+    }
   }
+
+  bounds
+}
+
+fn parents_of(children: [Bounds]) -> List<Bounds> {
+  claim result.size == children.size.ceil_div(lanes)
+  claim every i, child in children {
+    every lab: Lab {
+      if child.has(lab) { result[i / lanes].has(lab) }
+    }
+  }
+
+  List.filled_by(
+    children.size.ceil_div(lanes),
+    node => Bounds.around(children.chunk_up_to(node, lanes), child => child),
+  )
 }
 
 pub data Place { region: u32, block: u32 }
