@@ -37,3 +37,7 @@ pub spec fn Candidate.is_for(self, per_shirt: F32) -> Bool {
 pub inline fn Candidate.score(self, l: Coordinate, a: Coordinate, b: Coordinate) -> i32 {
   @bias - i32(l) * @pull[0] - i32(a) * @pull[1] - i32(b) * @pull[2]
 }
+
+pub spec fn is_among(rival: Candidate, rivals: [Candidate]) -> Bool {
+  any own in rivals { identical(own, rival) }
+}

@@ -7,7 +7,7 @@
 part proofs/caps
 
 import masks
-import ./candidates { Candidate, lanes }
+import ./candidates { Candidate, is_among, lanes }
 import ./color { Coordinate, Lab }
 import ./fixed
 import ./targets { Block, Boxes, Region, ancestor }
@@ -206,21 +206,58 @@ pub simd fn Caps.find_openings(
   open
 }
 
-// Visits the candidates that have an opening in one child, in order.
-pub inline fn each_contender(
+// The candidate is one of those that have an opening in this child.
+pub spec fn enters(
   rivals: [Candidate],
   openings: [[u16; row_size]],
+  child: Int,
+  rival: Candidate,
+) -> Bool {
+  any i, own in rivals { identical(own, rival) and is_open(openings, i, child) }
+}
+
+// The positions of the candidates that have an opening in one child, in order. `rest` has those
+// that are left of the row before `row`.
+pub type Contenders {
+  openings: [[u16; row_size]],
   child: masks.Lane16,
-  visit: fn(Candidate),
-) {
-  bit = u16(1) << child
-  for i, row in openings {
-    var rest = masks.bitmask_x64(k => (row[k] & bit) != 0)
-    while rest != 0 {
-      visit(rivals[i * row_size + masks.first_set_bit(rest)])
-      rest = masks.clear_first_set_bit(rest)
-    }
+  row: Size = 0,
+  rest: u64 = 0,
+}
+  claim @rest == 0 or @row > 0
+
+pub spec fn Contenders.has(self, i: Int) -> Bool {
+  if i < 0 { return false }
+  if i / row_size >= @row { return is_open(@openings, i, @child) }
+  i / row_size == @row - 1 and has_bit(@rest, i % row_size)
+}
+
+pub inline fn Contenders.new(openings: [[u16; row_size]], child: masks.Lane16) -> Contenders {
+  claim every i: Int { result.has(i) == is_open(openings, i, child) }
+
+  Contenders { openings, child }
+}
+
+pub inline fn Contenders.next(edit self) -> Int? {
+  claim if result is some(i) { (old self).has(i) }
+  claim every i: Int { @has(i) == ((old self).has(i) and result != i) }
+  claim if result is none {
+    every i: Int { not @has(i) }
   }
+
+  bit = u16(1) << @child
+  while @rest == 0 {
+    invariant every i: Int { @has(i) == (old self).has(i) }
+
+    if @row >= @openings.size { return none }
+    row = @openings[@row]
+    @rest = masks.bitmask_x64(k => (row[k] & bit) != 0)
+    @row += 1
+  }
+
+  k = masks.first_set_bit(@rest)
+  @rest = masks.clear_first_set_bit(@rest)
+  (@row - 1) * row_size + k
 }
 
 pub simd fn count_contenders(openings: [[u16; row_size]], child: masks.Lane16) -> Size {
@@ -239,7 +276,30 @@ pub simd fn copy_contenders(
   child: masks.Lane16,
   edit kept: List<Candidate>,
 ) {
-  each_contender(rivals, openings, child, rival => kept.push(rival))
+  claim every rival: Candidate {
+    is_among(rival, kept) == (is_among(rival, old kept) or enters(rivals, openings, child, rival))
+  }
+
+  var left = Contenders(openings, child)
+  while left.next() is some(i) {
+    invariant every at: Int {
+      if left.has(at) { is_open(openings, at, child) }
+    }
+
+    invariant every rival: Candidate {
+      if is_among(rival, old kept) { is_among(rival, kept) }
+    }
+
+    invariant every at, rival in rivals {
+      if is_open(openings, at, child) { left.has(at) or is_among(rival, kept) }
+    }
+
+    invariant every rival in kept {
+      is_among(rival, old kept) or enters(rivals, openings, child, rival)
+    }
+
+    kept.push(rivals[i])
+  }
 }
 
 // A color and its distance on the average shirt, in each lane.
@@ -609,47 +669,6 @@ pub fn in_nodes(children: [Cap]) -> List<Caps> {
   claim every i, child in children { identical(result[i / lanes].child(i % lanes), child) }
 
   List.filled_by(children.size.ceil_div(lanes), node => Caps.of(children.chunk_up_to(node, lanes)))
-}
-
-// The candidates that reach a node, and their openings in its children.
-data Arrivals { rivals: List<Candidate> = [], openings: Openings = [] }
-
-// Takes candidates down a region's tree, and passes each node of tier 0 those that reach it, along
-// with their openings in its blocks. `rivals` are those that have an opening in the whole region.
-pub fn RegionCaps.descend(
-  self,
-  region: Region,
-  take rivals: List<Candidate>,
-  shirts: Size,
-  arrive: fn(Size, [Candidate], Openings, u16),
-) {
-  var path = List.filled(@tiers.size, Arrivals {})
-  path[path.size - 1].rivals = rivals
-  @descend_from(region, 0, edit path, shirts, arrive)
-}
-
-// The node's own tier is the last of `path`.
-fn RegionCaps.descend_from(
-  self,
-  region: Region,
-  node: Size,
-  edit path: [Arrivals],
-  shirts: Size,
-  arrive: fn(Size, [Candidate], Openings, u16),
-) {
-  tier = path.size - 1
-  path.edit_split(tier, (edit below, edit own) => {
-    edit here = own[0]
-    boxes = region.tiers[tier][node]
-    open = @tiers[tier][node].find_openings(boxes, here.rivals, shirts, edit here.openings)
-    if tier == 0 { return arrive(node, here.rivals, here.openings, open) }
-
-    each_child(open, child => {
-      below[tier - 1].rivals.clear()
-      copy_contenders(here.rivals, here.openings, child, edit below[tier - 1].rivals)
-      @descend_from(region, node * lanes + child, edit below, shirts, arrive)
-    })
-  })
 }
 
 pub inline fn each_child(children: u16, visit: fn(masks.Lane16)) {

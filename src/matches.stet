@@ -3,7 +3,8 @@
 import masks
 import parallel
 import ./candidates { Candidate, lanes }
-import ./caps { Caps, Openings, RegionCaps, Scores, each_child, each_contender }
+import ./caps { Contenders, Openings, RegionCaps, Scores, each_child }
+import ./descent { Arrivals, Descent }
 import ./fixed
 import ./sieve { Side, Sieve }
 import ./targets { Block, Place, Region, Targets }
@@ -124,7 +125,7 @@ data Entrants { rivals: [Candidate], openings: List<Openings> }
 fn Matches.enter(self, lists: [[Candidate]], capped: [Patch]) -> List<Entrants> {
   from lists
 
-  tops = capped.chunks(lanes).map(row => Caps.of(row.map(patch => patch.caps.whole)))
+  tops = caps.in_nodes(capped.map(patch => patch.caps.whole))
   openings = parallel.map(lists, rivals => {
     List.filled_by(tops.size, row => {
       var found: Openings = []
@@ -154,16 +155,18 @@ pub fn Matches.add(edit self, lists: [[Candidate]]) {
   (top, targets, shirts) = (@enter(lists, @patches), @targets, @shirts)
   @patches.parallel_each((i, edit patch) => {
     region = targets.regions[i]
-    patch.caps.descend(region, contenders_in(i, top), shirts, (node, near, openings, open) => {
+    var down = Descent(patch.caps, region, contenders_in(i, top), shirts)
+    while down.next() is some(open) {
+      here = down.path[0]
       find_winners(
-        region.blocks.chunk_up_to(node, lanes),
-        near,
-        openings,
+        region.blocks.chunk_up_to(here.node, lanes),
+        here.rivals,
+        here.openings,
         open,
-        edit patch.scores.chunk_up_to(node, lanes),
-        edit patch.winners.chunk_up_to(node, lanes),
+        edit patch.scores.chunk_up_to(here.node, lanes),
+        edit patch.winners.chunk_up_to(here.node, lanes),
       )
-    })
+    }
   })
 }
 
@@ -178,14 +181,16 @@ simd fn find_winners(
   each_child(open, child => {
     var block = copy blocks[child], best = [i32.max_value(); lanes]
     var first = [u32(0); lanes], last = [u32(0); lanes]
-    each_contender(rivals, openings, child, rival => {
+    var left = Contenders(openings, child)
+    while left.next() is some(i) {
+      rival = rivals[i]
       for k in 0..lanes {
         own = score(rival, block, k)
         first[k] = if own < best[k] { rival.label } else { first[k] }
         last[k] = if own <= best[k] { rival.label } else { last[k] }
         best[k] = min(best[k], own)
       }
-    })
+    }
 
     var held = scores[child], winner = winners[child]
     for k in 0..lanes {
@@ -209,10 +214,12 @@ pub fn Matches.forecast<n>(self, lists: [[Candidate]], recipes: Size) -> Forecas
   patches = parallel.filled_by(@patches.size, i => {
     (region, patch) = (@targets.regions[i], @patches[i])
     var scores = copy patch.scores
-    patch.caps.descend(region, contenders_in(i, top), @shirts, (node, near, openings, open) => {
+    var down = Descent(patch.caps, region, contenders_in(i, top), @shirts)
+    while down.next() is some(open) {
+      Arrivals { node, rivals, openings, .. } = down.path[0]
       blocks = region.blocks.chunk_up_to(node, lanes)
-      lower_to_worst<n>(blocks, edit scores.chunk_up_to(node, lanes), near, openings, open)
-    })
+      lower_to_worst<n>(blocks, edit scores.chunk_up_to(node, lanes), rivals, openings, open)
+    }
 
     Patch { caps: RegionCaps.fit(region, scores, @shirts), scores, winners: [] }
   })
@@ -229,10 +236,12 @@ pub fn Matches.gains<n>(self, lists: [[Candidate]], forecast: read Forecast?) ->
   by_region = parallel.filled_by(@patches.size, i => {
     (region, scores) = (@targets.regions[i], @patches[i].scores[..])
     var own = [i128(0); n]
-    capped[i].caps.descend(region, contenders_in(i, top), @shirts, (node, near, openings, open) => {
+    var down = Descent(capped[i].caps, region, contenders_in(i, top), @shirts)
+    while down.next() is some(open) {
+      Arrivals { node, rivals, openings, .. } = down.path[0]
       blocks = region.blocks.chunk_up_to(node, lanes)
-      add_gains(blocks, scores.chunk_up_to(node, lanes), near, openings, open, edit own)
-    })
+      add_gains(blocks, scores.chunk_up_to(node, lanes), rivals, openings, open, edit own)
+    }
 
     own
   })
@@ -267,14 +276,16 @@ inline fn best_by_set<n>(
   child: masks.Lane16,
 ) -> [Scores; n] {
   var colors = copy block, best = [held; n]
-  each_contender(rivals, openings, child, rival => {
+  var left = Contenders(openings, child)
+  while left.next() is some(i) {
+    rival = rivals[i]
     var own = [i32(0); lanes]
     for k in 0..lanes { own[k] = score(rival, colors, k) }
     for set in 0..n {
       floor = if n == 1 { i32.min_value() } else { floors[u8.wrap(rival.label)][set] }
       for k in 0..lanes { best[set][k] = min(best[set][k], max(own[k], floor)) }
     }
-  })
+  }
 
   best
 }
