@@ -578,6 +578,32 @@ pub spec fn tier_covers(
   }
 }
 
+// Caps stay valid as the matches get nearer.
+pub proof fn still_covers(
+  caps: RegionCaps,
+  blocks: [Block],
+  held: [Scores],
+  lower_scores: [Scores],
+  per_shirt: F32,
+) {
+  require caps.covers(blocks, held, per_shirt), lower_scores.size == held.size
+  require every i, row in lower_scores {
+    every k in 0..lanes { row[k] <= held[i][k] }
+  }
+
+  claim caps.covers(blocks, lower_scores, per_shirt)
+
+  prove every i, block in blocks {
+    every cap: Cap {
+      if cap.covers_block(block, held[i], per_shirt) {
+        cap.covers_block(block, lower_scores[i], per_shirt)
+      }
+    }
+  } by {
+    block_stays_covered(cap, block, held[i], lower_scores[i], per_shirt)
+  }
+}
+
 pub fn RegionCaps.fit(region: Region, scores: [Scores], shirts: Size) -> RegionCaps {
   require scores.size == region.blocks.size
   claim result.covers(region.blocks, scores, 1.0 / F32(shirts))

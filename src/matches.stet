@@ -1,13 +1,17 @@
 // Each target's nearest candidate so far. The answers are those of comparing every color with every
 // candidate, but the caps leave a block of colors only a handful to look at.
+part proofs/matches
+
 import masks
 import parallel
-import ./candidates { Candidate, lanes }
-import ./caps { Contenders, Openings, RegionCaps, Scores, each_child }
-import ./descent { Arrivals, Descent }
+import ./candidates { Candidate, is_among, lanes }
+import ./caps {
+  Caps, Contenders, Openings, RegionCaps, Scores, each_child, enters, is_contender, is_open,
+}
+import ./descent { Arrivals, Descent, is_on_its_way, is_on_path, must_reach }
 import ./fixed
 import ./sieve { Side, Sieve }
-import ./targets { Block, Place, Region, Targets }
+import ./targets { Block, Boxes, Place, Region, Targets }
 
 // A match's label, with the `tied` bit if another candidate is just as near.
 type Winners = [u32; lanes]
@@ -20,6 +24,17 @@ inline fn label_of(winner: u32) -> u32 { winner & ~tied }
 data Patch { scores: List<Scores>, winners: List<Winners>, caps: RegionCaps }
 
 pub type Matches { targets: Frozen<Targets>, shirts: Size, patches: List<Patch> }
+  claim are_capped(@patches, @targets, @shirts)
+  claim every patch in @patches { patch.winners.size == patch.scores.size }
+
+spec fn Patch.is_capped(self, region: Region, shirts: Size) -> Bool {
+  @caps.covers(region.blocks, @scores, 1.0 / F32(shirts))
+}
+
+spec fn are_capped(patches: [Patch], targets: Targets, shirts: Size) -> Bool {
+  patches.size == targets.regions.size
+    and every i, patch in patches { patch.is_capped(targets.regions[i], shirts) }
+}
 
 // `seed` gives each color a score that's just above that of some candidate, so that the caps have
 // something to go on. Those candidates still have to be added.
@@ -109,12 +124,11 @@ pub fn Matches.sampled(targets: Frozen<Targets>, shirts: Size, rivals: [Candidat
   }
 
   // A seed's label mustn't outlast it.
-  for edit patch in matches.patches {
-    for edit row in patch.scores { row = fixed.map(row, held => held + 1) }
-  }
-
-  matches.lower_caps()
-  matches
+  Matches.seeded(
+    targets,
+    shirts,
+    i => matches.patches[i].scores.map(row => fixed.map(row, held => held + 1)),
+  )
 }
 
 pub fn in_lists(rivals: [Candidate]) -> List<[Candidate]> { rivals.chunks(1 << 12).list() }
@@ -122,28 +136,109 @@ pub fn in_lists(rivals: [Candidate]) -> List<[Candidate]> { rivals.chunks(1 << 1
 // Some candidates, and their openings in each row of regions.
 data Entrants { rivals: [Candidate], openings: List<Openings> }
 
+// Each candidate that might win a color of this region has an opening there.
+spec fn Entrants.are_admitted(
+  self,
+  targets: Targets,
+  patch: Patch,
+  region: Int,
+  shirts: Size,
+) -> Bool {
+  targets.regions.get(region) is some(own)
+    and @openings.get(region / lanes) is some(row)
+    and every i, rival in @rivals {
+      if patch.can_lose_to(rival, own.blocks, shirts) { is_open(row, i, region % lanes) }
+    }
+}
+
+spec fn Patch.can_lose_to(self, rival: Candidate, blocks: [Block], shirts: Size) -> Bool {
+  any at, block in blocks {
+    @scores.get(at) is some(held) and can_win(rival, block, held, shirts)
+  }
+}
+
+spec fn can_win(rival: Candidate, block: Block, held: Scores, shirts: Size) -> Bool {
+  any k in 0..lanes {
+    is_contender(rival, block.color(k), held[k], 1.0 / F32(shirts))
+  }
+}
+
 fn Matches.enter(self, lists: [[Candidate]], capped: [Patch]) -> List<Entrants> {
   from lists
+  claim result.size == lists.size and every i, own in result { identical(own.rivals, lists[i]) }
+  claim if are_capped(capped, @targets, @shirts) {
+    every own in result {
+      every region, patch in capped { own.are_admitted(@targets, patch, region, @shirts) }
+    }
+  }
 
   tops = caps.in_nodes(capped.map(patch => patch.caps.whole))
-  openings = parallel.map(lists, rivals => {
-    List.filled_by(tops.size, row => {
-      var found: Openings = []
-      _ = tops[row].find_openings(@targets.top[row], rivals, @shirts, edit found)
-      found
-    })
-  })
+  openings = parallel.map(lists, rivals => openings_in(tops, @targets.top, rivals, @shirts))
+  prove if are_capped(capped, @targets, @shirts) {
+    every region, patch in capped {
+      every rival: Candidate {
+        if patch.can_lose_to(rival, @targets.regions[region].blocks, @shirts) {
+          tops[region / lanes].must_admit(
+            @targets.top[region / lanes],
+            region % lanes,
+            rival,
+            1.0 / F32(@shirts),
+          )
+        }
+      }
+    }
+  }
 
   var all = List<Entrants>()
-  for i, own in take openings { all.push(Entrants { rivals: lists[i], openings: own }) }
+  spec found = openings
+  for i, own in take openings {
+    invariant all.size == i and every at, done in all {
+      identical(done.rivals, lists[at]) and identical(done.openings, found[at])
+    }
+
+    all.push(Entrants { rivals: lists[i], openings: own })
+  }
+
   all
 }
 
+fn openings_in(tops: [Caps], boxes: [Boxes], rivals: [Candidate], shirts: Size) -> List<Openings> {
+  claim result.size == tops.size
+  claim every row, own in tops {
+    every i, rival in rivals {
+      every k in 0..lanes {
+        if boxes.get(row) is some(box) and own.must_admit(box, k, rival, 1.0 / F32(shirts)) {
+          is_open(result[row], i, k)
+        }
+      }
+    }
+  }
+
+  List.filled_by(tops.size, row => {
+    var found: Openings = []
+    _ = tops[row].find_openings(boxes[row], rivals, shirts, edit found)
+    found
+  })
+}
+
 fn contenders_in(region: Size, all: [Entrants]) -> List<Candidate> {
+  claim every rival: Candidate {
+    is_among(rival, result) == any own in all {
+      own.openings.get(region / lanes) is some(row)
+        and enters(own.rivals, row, region % lanes, rival)
+    }
+  }
+
   (row, child) = (region / lanes, region % lanes)
   var kept = List<Candidate>()
   kept.reserve_exact(all.sum(own => caps.count_contenders(own.openings[row], child)))
-  for own in all {
+  for done, own in all {
+    invariant every rival: Candidate {
+      is_among(rival, kept) == any earlier in all[..done] {
+        earlier.openings.get(row) is some(found) and enters(earlier.rivals, found, child, rival)
+      }
+    }
+
     caps.copy_contenders(own.rivals, own.openings[row], child, edit kept)
   }
 
@@ -152,56 +247,293 @@ fn contenders_in(region: Size, all: [Entrants]) -> List<Candidate> {
 
 // The candidates have to be new, and in the order of their labels. The lowest label wins a tie.
 pub fn Matches.add(edit self, lists: [[Candidate]]) {
+  claim identical(@targets, old @targets) and @shirts == old @shirts
+
+  // No candidate is nearer to any color than that color's match is now.
+  claim every list in lists {
+    every rival in list {
+      if rival.is_for(1.0 / F32(@shirts)) {
+        every i, region in @targets.regions {
+          every at, block in region.blocks { is_as_near(block, @patches[i].scores[at], rival) }
+        }
+      }
+    }
+  }
+
+  // Each match is the one from before, or else one of the candidates, at its true distance.
+  claim every i, region in @targets.regions {
+    every at, block in region.blocks {
+      every k in 0..lanes {
+        (now, before) = (@patches[i].match_at(at, k), (old self).patches[i].match_at(at, k))
+        now.score <= before.score
+          and (now.is_kept(before) or any list in lists { now.is_one_of(list, block, k) })
+      }
+    }
+  }
+
   (top, targets, shirts) = (@enter(lists, @patches), @targets, @shirts)
+  spec before = @patches
   @patches.parallel_each((i, edit patch) => {
-    region = targets.regions[i]
-    var down = Descent(patch.caps, region, contenders_in(i, top), shirts)
-    while down.next() is some(open) {
-      here = down.path[0]
-      find_winners(
-        region.blocks.chunk_up_to(here.node, lanes),
-        here.rivals,
-        here.openings,
-        open,
-        edit patch.scores.chunk_up_to(here.node, lanes),
-        edit patch.winners.chunk_up_to(here.node, lanes),
+    invariant @patches.size == before.size
+      and every later in i..before.size { identical(@patches[later], before[later]) }
+    invariant every done in 0..i {
+      @patches[done].has_met(lists, before[done], targets.regions[done], shirts)
+    }
+
+    rivals = contenders_in(i, top)
+    spec (earlier, entered) = (patch, rivals)
+    prove every rival in entered {
+      any list in lists { is_among(rival, list) }
+    }
+
+    prove every list in lists {
+      every rival in list {
+        if earlier.can_lose_to(rival, targets.regions[i].blocks, shirts) {
+          is_among(rival, entered)
+        }
+      }
+    }
+
+    patch.add(targets.regions[i], rivals, shirts)
+    proof all_are_met(patch, earlier, targets.regions[i], entered, lists, shirts)
+  })
+}
+
+spec fn Patch.has_met(
+  self,
+  lists: [[Candidate]],
+  before: Patch,
+  region: Region,
+  shirts: Size,
+) -> Bool {
+  @is_capped(region, shirts)
+    and @winners.size == @scores.size
+    and before.scores.size == @scores.size
+    and before.winners.size == @scores.size
+    and every at, block in region.blocks {
+      (every list in lists {
+        every rival in list {
+          if rival.is_for(1.0 / F32(shirts)) { is_as_near(block, @scores[at], rival) }
+        }
+      })
+        and every k in 0..lanes {
+          (now, earlier) = (@match_at(at, k), before.match_at(at, k))
+          now.score <= earlier.score
+            and (now.is_kept(earlier) or any list in lists { now.is_one_of(list, block, k) })
+        }
+    }
+}
+
+spec data Match { score: i32, label: u32 }
+
+spec fn Patch.match_at(self, block: Int, k: Int) -> Match {
+  require 0 <= block < @scores.size, block < @winners.size, 0 <= k < lanes
+
+  Match { score: @scores[block][k], label: label_of(@winners[block][k]) }
+}
+
+// A color that has no match yet has the highest score, and any label.
+spec fn Match.is_kept(self, before: Match) -> Bool {
+  @score == before.score and (@label == before.label or @score == i32.max_value())
+}
+
+spec fn Match.is_one_of(self, rivals: [Candidate], block: Block, k: Int) -> Bool {
+  0 <= k < lanes and any rival in rivals {
+    score(rival, block, k) == @score and label_of(rival.label) == @label
+  }
+}
+
+spec fn is_as_near(block: Block, scores: Scores, rival: Candidate) -> Bool {
+  every k in 0..lanes { scores[k] <= score(rival, block, k) }
+}
+
+spec fn is_fair(
+  block: Block,
+  scores: Scores,
+  winners: Winners,
+  held: Scores,
+  holders: Winners,
+  rivals: [Candidate],
+) -> Bool {
+  every k in 0..lanes {
+    now = Match { score: scores[k], label: label_of(winners[k]) }
+    scores[k] <= held[k]
+      and (now.is_kept(Match { score: held[k], label: label_of(holders[k]) })
+        or now.is_one_of(rivals, block, k))
+  }
+}
+
+fn Patch.add(edit self, region: Region, take rivals: List<Candidate>, shirts: Size) {
+  proved require @is_capped(region, shirts), @winners.size == @scores.size, region.is_boxed()
+  claim @is_capped(region, shirts) and @winners.size == @scores.size
+  claim every at, block in region.blocks {
+    is_fair(block, @scores[at], @winners[at], (old @scores)[at], (old @winners)[at], old rivals)
+  }
+
+  claim every at, block in region.blocks {
+    every rival in old rivals {
+      if rival.is_for(1.0 / F32(shirts)) { is_as_near(block, @scores[at], rival) }
+    }
+  }
+
+  prove every at, block in region.blocks {
+    every rival in rivals {
+      if can_win(rival, block, @scores[at], shirts) { must_reach(@caps, region, shirts, at, rival) }
+    }
+  }
+
+  var down = Descent(@caps, region, rivals, shirts)
+  loop {
+    invariant identical(down.caps, @caps)
+      and identical(down.region, region)
+      and down.shirts == shirts
+    invariant @scores.size == region.blocks.size and @winners.size == region.blocks.size
+    invariant every rival: Candidate {
+      if is_on_path(down.path, rival) { is_among(rival, old rivals) }
+    }
+
+    invariant every at, block in region.blocks {
+      is_fair(block, @scores[at], @winners[at], (old @scores)[at], (old @winners)[at], old rivals)
+    }
+
+    invariant every at, block in region.blocks {
+      every rival in old rivals {
+        if must_reach(@caps, region, shirts, at, rival) {
+          is_on_its_way(down.path, at, rival) or is_as_near(block, @scores[at], rival)
+        }
+      }
+    }
+
+    open = down.next() else break
+    spec (held, holders) = (@scores, @winners)
+    find_winners(region.blocks, down.path[0], open, edit @scores, edit @winners)
+    prove every rival in down.path[0].rivals { is_among(rival, old rivals) }
+    prove every at, block in region.blocks {
+      is_fair(block, @scores[at], @winners[at], (old @scores)[at], (old @winners)[at], old rivals)
+    } by {
+      fair_twice(
+        block,
+        [(old @scores)[at], held[at], @scores[at]],
+        [(old @winners)[at], holders[at], @winners[at]],
+        down.path[0].rivals,
+        old rivals,
       )
     }
-  })
+  }
+
+  prove every at, block in region.blocks {
+    every k in 0..lanes { @scores[at][k] <= (old @scores)[at][k] }
+  }
+
+  proof caps.still_covers(@caps, region.blocks, old @scores, @scores, 1.0 / F32(shirts))
+  prove every at, block in region.blocks {
+    every rival in old rivals {
+      if can_win(rival, block, (old @scores)[at], shirts) { is_as_near(block, @scores[at], rival) }
+    }
+  }
+
+  prove every at, block in region.blocks {
+    every rival in old rivals {
+      if rival.is_for(1.0 / F32(shirts)) { is_as_near(block, @scores[at], rival) }
+    }
+  } by {
+    loser_stays_behind(block, (old @scores)[at], @scores[at], rival, shirts)
+  }
 }
 
 simd fn find_winners(
   blocks: [Block],
-  rivals: [Candidate],
-  openings: Openings,
+  here: Arrivals,
   open: u16,
   edit scores: [Scores],
   edit winners: [Winners],
 ) {
-  each_child(open, child => {
-    var block = copy blocks[child], best = [i32.max_value(); lanes]
-    var first = [u32(0); lanes], last = [u32(0); lanes]
-    var left = Contenders(openings, child)
-    while left.next() is some(i) {
-      rival = rivals[i]
-      for k in 0..lanes {
-        own = score(rival, block, k)
-        first[k] = if own < best[k] { rival.label } else { first[k] }
-        last[k] = if own <= best[k] { rival.label } else { last[k] }
-        best[k] = min(best[k], own)
+  require scores.size == blocks.size, winners.size == blocks.size
+  claim every at, block in blocks {
+    is_fair(block, scores[at], winners[at], (old scores)[at], (old winners)[at], here.rivals)
+  }
+
+  claim every at, block in blocks {
+    every rival: Candidate {
+      if Arrivals { ..here, open }.has_waiting(0, at, rival) {
+        is_as_near(block, scores[at], rival)
+      }
+    }
+  }
+
+  var rest = open
+  while rest != 0 {
+    invariant every at, block in blocks {
+      is_fair(block, scores[at], winners[at], (old scores)[at], (old winners)[at], here.rivals)
+    }
+
+    invariant every at, block in blocks {
+      every rival: Candidate {
+        if Arrivals { ..here, open }.has_waiting(0, at, rival) {
+          has_bit(rest, at % lanes) or is_as_near(block, scores[at], rival)
+        }
       }
     }
 
-    var held = scores[child], winner = winners[child]
-    for k in 0..lanes {
-      better = if first[k] == last[k] { first[k] } else { first[k] | tied }
-      kept = if best[k] == held[k] { min(first[k], label_of(winner[k])) | tied } else { winner[k] }
-      winner[k] = if best[k] < held[k] { better } else { kept }
-      held[k] = min(held[k], best[k])
+    child = rest.trailing_zeros()
+    rest &= rest - 1
+    at = here.node * lanes + child
+    (scores[at], winners[at]) =
+      match_block(blocks[at], here.rivals, here.openings, child, scores[at], winners[at])
+  }
+}
+
+inline fn match_block(
+  colors: Block,
+  rivals: [Candidate],
+  openings: Openings,
+  child: masks.Lane16,
+  held: Scores,
+  holders: Winners,
+) -> (Scores, Winners) {
+  claim is_fair(colors, result.0, result.1, held, holders, rivals)
+  claim every rival: Candidate {
+    if enters(rivals, openings, child, rival) { is_as_near(colors, result.0, rival) }
+  }
+
+  var block = copy colors, best = [i32.max_value(); lanes]
+  var first = [u32(0); lanes], last = [u32(0); lanes]
+  var left = Contenders(openings, child)
+  while left.next() is some(i) {
+    invariant every at, rival in rivals {
+      if is_open(openings, at, child) { left.has(at) or is_as_near(colors, best, rival) }
     }
 
-    (scores[child], winners[child]) = (held, winner)
-  })
+    invariant every k in 0..lanes {
+      best[k] == i32.max_value() or any rival in rivals {
+        score(rival, colors, k) == best[k] and rival.label == first[k]
+      }
+    }
+
+    rival = rivals[i]
+    for k in 0..lanes {
+      own = score(rival, block, k)
+      first[k] = if own < best[k] { rival.label } else { first[k] }
+      last[k] = if own <= best[k] { rival.label } else { last[k] }
+      best[k] = min(best[k], own)
+    }
+  }
+
+  var scores = held, winners = holders
+  for k in 0..lanes {
+    invariant every done in 0..k {
+      scores[done] == min(held[done], best[done])
+        and ((best[done] >= held[done] and label_of(winners[done]) == label_of(holders[done]))
+          or (best[done] <= held[done] and label_of(winners[done]) == label_of(first[done])))
+    }
+
+    better = if first[k] == last[k] { first[k] } else { first[k] | tied }
+    kept = if best[k] == held[k] { min(first[k], label_of(holders[k])) | tied } else { holders[k] }
+    winners[k] = if best[k] < held[k] { better } else { kept }
+    scores[k] = min(held[k], best[k])
+  }
+
+  (scores, winners)
 }
 
 // Caps and a sieve for some new candidates, which are closer than those of the matches themselves.
@@ -224,8 +556,7 @@ pub fn Matches.forecast<n>(self, lists: [[Candidate]], recipes: Size) -> Forecas
     Patch { caps: RegionCaps.fit(region, scores, @shirts), scores, winners: [] }
   })
 
-  ahead = Matches { targets: @targets, shirts: @shirts, patches }
-  Forecast { sieve: ahead.sieve(recipes), patches: take ahead.patches }
+  Forecast { sieve: @sieve_for(patches, recipes), patches }
 }
 
 // Returns how much the total distance would fall, for each of `n` sets of new candidates. A label
@@ -349,14 +680,18 @@ pub fn Matches.lower_caps(edit self) {
 }
 
 // Returns a sieve for about this many recipes. A finer one is tighter, but takes longer to make.
-pub fn Matches.sieve(self, recipes: Size) -> Sieve {
-  colors = lanes * @patches.sum(patch => patch.scores.size)
+pub fn Matches.sieve(self, recipes: Size) -> Sieve { @sieve_for(@patches, recipes) }
+
+pub fn Matches.sieve_with(self, side: Side) -> Sieve { @sieve_over(@patches, side) }
+
+fn Matches.sieve_for(self, patches: [Patch], recipes: Size) -> Sieve {
+  colors = lanes * patches.sum(patch => patch.scores.size)
   if recipes < 50_000 + colors / 4 { return Sieve.open() }
-  @sieve_with(if recipes < 600_000 { 5 } else { 4 })
+  @sieve_over(patches, if recipes < 600_000 { 5 } else { 4 })
 }
 
-pub fn Matches.sieve_with(self, side: Side) -> Sieve {
-  Sieve.new(@targets.regions, @patches.map(patch => patch.scores[..]), @shirts, side)
+fn Matches.sieve_over(self, patches: [Patch], side: Side) -> Sieve {
+  Sieve.new(@targets.regions, patches.map(patch => patch.scores[..]), @shirts, side)
 }
 
 // Adds up each color's distance from its match, times its weight.

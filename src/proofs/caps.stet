@@ -278,3 +278,15 @@ spec fn column(rows: [Row; 3], k: Int) -> [F32; 3] {
 
   [rows[0][k], rows[1][k], rows[2][k]]
 }
+
+proof fn block_stays_covered(
+  cap: Cap,
+  block: Block,
+  held: Scores,
+  lower_scores: Scores,
+  per_shirt: F32,
+) {
+  require cap.covers_block(block, held, per_shirt),
+    every k in 0..lanes { lower_scores[k] <= held[k] }
+  claim cap.covers_block(block, lower_scores, per_shirt)
+}
