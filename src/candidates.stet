@@ -8,7 +8,9 @@
 // The first term is the same for every recipe. The rest, the recipe's *score*, needs only four
 // numbers, its *bias* and its *pull* on each axis. So a comparison takes three multiplications
 // however many shirts there are, and it's still exact.
-import ./color { Coordinate, max_coordinate }
+part proofs/candidates
+
+import ./color { Coordinate, Lab, max_coordinate }
 import ./job { max_shirts }
 
 // Colors are compared this many at a time, one in each vector lane.
@@ -28,10 +30,17 @@ pub data Candidate { bias: Bias, pull: [Pull; 3], mean: [F32; 3], label: u32 }
 // Its bias and pull are those of colors in range on this many shirts, and its mean follows from
 // them.
 pub spec fn Candidate.is_for(self, per_shirt: F32) -> Bool {
-  0.015 <= per_shirt <= 1.0 and F64(@bias) * F64(per_shirt) <= 4e6 and every axis in 0..3 {
-    @mean[axis].abs() <= 1153.0
-      and (2.0 * F64(@mean[axis]) - F64(@pull[axis]) * F64(per_shirt)).abs() <= 0.0006
-  }
+  variance = F64(@bias) * F64(per_shirt)
+    - F64(@mean[0]) * @mean[0]
+    - F64(@mean[1]) * @mean[1]
+    - F64(@mean[2]) * @mean[2]
+  0.015 <= per_shirt <= 1.0
+    and F64(@bias) * F64(per_shirt) <= 4e6
+    and variance >= -4.0
+    and every axis in 0..3 {
+      @mean[axis].abs() <= 1153.0
+        and (2.0 * F64(@mean[axis]) - F64(@pull[axis]) * F64(per_shirt)).abs() <= 0.0006
+    }
 }
 
 pub inline fn Candidate.score(self, l: Coordinate, a: Coordinate, b: Coordinate) -> i32 {
@@ -40,4 +49,9 @@ pub inline fn Candidate.score(self, l: Coordinate, a: Coordinate, b: Coordinate)
 
 pub spec fn is_among(rival: Candidate, rivals: [Candidate]) -> Bool {
   any own in rivals { identical(own, rival) }
+}
+
+// Any real candidate's score is this small on the average shirt.
+pub spec fn is_in_range(score: i32, per_shirt: F32) -> Bool {
+  0.015 <= per_shirt <= 1.0 and (F64(score) * F64(per_shirt)).abs() <= 12e6
 }

@@ -7,7 +7,7 @@
 part proofs/caps
 
 import masks
-import ./candidates { Candidate, is_among, lanes }
+import ./candidates { Candidate, is_among, is_in_range, lanes }
 import ./color { Coordinate, Lab }
 import ./fixed
 import ./targets { Block, Boxes, Region, ancestor }

@@ -7,8 +7,8 @@ part proofs/sieve
 
 import masks
 import parallel
-import ./candidates { lanes }
-import ./caps { Scores }
+import ./candidates { Candidate, lanes }
+import ./caps { Scores, is_contender }
 import ./color { Coordinate, Lab, row_size }
 import ./fixed
 import ./targets { Block, Bounds, Region }
@@ -363,21 +363,79 @@ inline fn raise_by(edit highest: [[u16; 32]; 4], before: [u16], after: [u16], lo
 
 type Row = [F32; row_size]
 
+// The candidate might win some color that the sieve was made for.
+pub spec fn Sieve.must_pass(self, rival: Candidate, per_shirt: F32) -> Bool {
+  any lab: Lab {
+    any held: i32 {
+      @covers(lab, held, per_shirt) and is_contender(rival, lab, held, per_shirt)
+    }
+  }
+}
+
+pub spec fn is_in_lane(
+  rival: Candidate,
+  per_shirt: F32,
+  mean: [Row; 3],
+  squares: Row,
+  k: Int,
+) -> Bool {
+  0 <= k < row_size
+    and (every axis in 0..3 { identical(mean[axis][k], rival.mean[axis]) })
+    and (F64(squares[k]) - F64(rival.bias) * F64(per_shirt)).abs() <= 1.5
+}
+
 // Returns a bit for each of a row of recipes that might match or beat some color's distance.
 // `squares` has the average of each one's |p|² over the shirts.
 pub inline fn Sieve.passes(self, mean: [Row; 3], squares: Row) -> u32 {
+  claim every k in 0..row_size {
+    every rival: Candidate {
+      every per_shirt: F32 {
+        if is_in_lane(rival, per_shirt, mean, squares, k) and @must_pass(rival, per_shirt) {
+          has_bit(result, k)
+        }
+      }
+    }
+  }
+
   var cell = [i32(0); row_size], variance = squares
   for axis in 0..3 {
+    invariant every k in 0..row_size {
+      cell[k] == @grid.cell_of_mean([mean[0][k], mean[1][k], mean[2][k]], axis)
+        and identical(
+          variance[k],
+          variance_of([mean[0][k], mean[1][k], mean[2][k]], squares[k], axis),
+        )
+    }
+
     for k in 0..row_size {
       // The colors have whole coordinates, so a mean may be rounded either way to one of those.
-      cell[k] += @grid.offset(axis, i16(mean[axis][k].to_int_clamped(-2048, 2048)))
+      cell[k] += @grid.offset(axis, whole(mean[axis][k]))
       variance[k] = mean[axis][k].mul_add(-mean[axis][k], variance[k])
     }
   }
 
   var limit = [u16(0); row_size]
   for k in 0..row_size { limit[k] = @limits[cell[k]] }
-  masks.bitmask_x32(k => max_zero(variance[k]) < F32(limit[k]) * F32(unit))
+  prove every k in 0..row_size {
+    every rival: Candidate {
+      every per_shirt: F32 {
+        if is_in_lane(rival, per_shirt, mean, squares, k) and @must_pass(rival, per_shirt) {
+          is_below(variance[k], limit[k])
+        }
+      }
+    }
+  } by {
+    prove identical([mean[0][k], mean[1][k], mean[2][k]], rival.mean)
+    some_contender_passes(self, rival, per_shirt, squares[k], limit[k])
+  }
+
+  masks.bitmask_x32(k => is_below(variance[k], limit[k]))
+}
+
+inline fn whole(mean: F32) -> i16 { i16(mean.to_int_clamped(-2048, 2048)) }
+
+inline fn is_below(variance: F32, limit: u16) -> Bool {
+  max_zero(variance) < F32(limit) * F32(unit)
 }
 
 inline fn max_zero(value: F32) -> F32 {

@@ -16,10 +16,6 @@ spec fn is_usable(slope: [F32; 3]) -> Bool {
   slope[0].abs() <= max_slope and slope[1].abs() <= max_slope and slope[2].abs() <= max_slope
 }
 
-spec fn is_in_range(score: i32, per_shirt: F32) -> Bool {
-  0.015 <= per_shirt <= 1.0 and (F64(score) * F64(per_shirt)).abs() <= 12e6
-}
-
 // How high the code finds that plane to be.
 spec fn rounded_reach(slope: [F32; 3], lab: Lab, score: i32, per_shirt: F32) -> F32 {
   (l, a, b) = (F32(lab[0]), F32(lab[1]), F32(lab[2]))
@@ -181,7 +177,7 @@ proof fn contender_is_open(
   claim lowest_point(cap, low, high, rival, per_shirt) <= cap.height
 
   own = rival.score(lab[0], lab[1], lab[2])
-  score_is_scaled(rival, lab, per_shirt)
+  candidates.score_is_scaled(rival, lab, per_shirt)
   prove is_usable(cap.slope) and F64(cap.height) >= reach(cap.slope, lab, own, per_shirt) + 11.0
   start = F32(rival.bias) * per_shirt
   prove (F64(start) - F64(rival.bias) * F64(per_shirt)).abs() <= 0.5
@@ -235,30 +231,6 @@ proof fn errors_add_up(
   require bias - pulled[0] - pulled[1] - pulled[2] <= held + 0.01
   require F64(height) >= held + bowls[0] + bowls[1] + bowls[2] + 11.0
   claim sums[3] <= height
-}
-
-proof fn score_is_scaled(rival: Candidate, lab: Lab, per_shirt: F32) {
-  require rival.is_for(per_shirt)
-  claim (
-    F64(rival.bias) * F64(per_shirt)
-      - F64(lab[0]) * (F64(rival.pull[0]) * F64(per_shirt))
-      - F64(lab[1]) * (F64(rival.pull[1]) * F64(per_shirt))
-      - F64(lab[2]) * (F64(rival.pull[2]) * F64(per_shirt))
-      - F64(rival.score(lab[0], lab[1], lab[2])) * F64(per_shirt)
-  ).abs() <= 0.005
-  claim is_in_range(rival.score(lab[0], lab[1], lab[2]), per_shirt)
-
-  own = rival.score(lab[0], lab[1], lab[2])
-  score = F64(rival.bias)
-    - F64(lab[0]) * F64(rival.pull[0])
-    - F64(lab[1]) * F64(rival.pull[1])
-    - F64(lab[2]) * F64(rival.pull[2])
-  prove (score - F64(own)).abs() <= 0.001
-  prove (score * F64(per_shirt) - F64(own) * F64(per_shirt)).abs() <= 0.002
-  prove every axis in 0..3 { (F64(rival.pull[axis]) * F64(per_shirt)).abs() <= 2307.0 }
-  prove every axis in 0..3 {
-    (F64(lab[axis]) * (F64(rival.pull[axis]) * F64(per_shirt))).abs() <= 2.66e6
-  }
 }
 
 spec fn lowest_point(

@@ -208,3 +208,244 @@ proof fn cell_is_inside(grid: Grid, at: [i16; 3]) {
   prove grid.step(1, at[1]) * grid.stride[1] <= grid.last[1] * grid.stride[1]
   prove grid.step(0, at[0]) * grid.stride[0] <= grid.last[0] * grid.stride[0]
 }
+
+// A cell and a variance, as far as `passes` has got with them after some axes.
+spec fn Grid.cell_of_mean(self, mean: [F32; 3], axes: Int) -> Int {
+  (if axes > 0 { @step(0, whole(mean[0])) * @stride[0] } else { 0 })
+    + (if axes > 1 { @step(1, whole(mean[1])) * @stride[1] } else { 0 })
+    + (if axes > 2 { @step(2, whole(mean[2])) * @stride[2] } else { 0 })
+}
+
+spec fn variance_of(mean: [F32; 3], squares: F32, axes: Int) -> F32 {
+  first = if axes > 0 { mean[0].mul_add(-mean[0], squares) } else { squares }
+  second = if axes > 1 { mean[1].mul_add(-mean[1], first) } else { first }
+  if axes > 2 { mean[2].mul_add(-mean[2], second) } else { second }
+}
+
+proof fn some_contender_passes(
+  sieve: Sieve,
+  rival: Candidate,
+  per_shirt: F32,
+  squares: F32,
+  limit: u16,
+) {
+  require sieve.must_pass(rival, per_shirt),
+    (F64(squares) - F64(rival.bias) * F64(per_shirt)).abs() <= 1.5
+  require sieve.limits.get(sieve.grid.cell_of_mean(rival.mean, 3)) == limit
+  claim is_below(variance_of(rival.mean, squares, 3), limit)
+
+  prove every lab: Lab {
+    every held: i32 {
+      if sieve.covers(lab, held, per_shirt) and is_contender(rival, lab, held, per_shirt) {
+        is_below(variance_of(rival.mean, squares, 3), limit)
+      }
+    }
+  } by {
+    contender_passes(sieve, rival, lab, held, per_shirt, squares, limit)
+  }
+}
+
+// The sums from here on are in F64, where they're as good as exact.
+spec fn square(value: F64) -> F64 { value * value }
+
+spec fn true_variance(rival: Candidate, per_shirt: F32) -> F64 {
+  F64(rival.bias) * F64(per_shirt)
+    - square(rival.mean[0])
+    - square(rival.mean[1])
+    - square(rival.mean[2])
+}
+
+spec fn true_distance(lab: Lab, score: i32, per_shirt: F32) -> F64 {
+  F64(score) * F64(per_shirt) + square(F64(lab[0])) + square(F64(lab[1])) + square(F64(lab[2]))
+}
+
+proof fn contender_passes(
+  sieve: Sieve,
+  rival: Candidate,
+  lab: Lab,
+  held: i32,
+  per_shirt: F32,
+  squares: F32,
+  limit: u16,
+) {
+  require sieve.covers(lab, held, per_shirt), is_contender(rival, lab, held, per_shirt)
+  require (F64(squares) - F64(rival.bias) * F64(per_shirt)).abs() <= 1.5
+  require sieve.limits.get(sieve.grid.cell_of_mean(rival.mean, 3)) == limit
+  claim is_below(variance_of(rival.mean, squares, 3), limit)
+
+  (grid, at) = (sieve.grid, [whole(rival.mean[0]), whole(rival.mean[1]), whole(rival.mean[2])])
+  (own, start) =
+    (rival.score(lab[0], lab[1], lab[2]), limit_for(lab[0], lab[1], lab[2], held, per_shirt))
+  (l, a, b) = (
+    grid.loss_along(0, lab[0], at[0]),
+    grid.loss_along(1, lab[1], at[1]),
+    grid.loss_along(2, lab[2], at[2]),
+  )
+  prove is_at_least(sieve.limits, grid.cell(at), start - l - a - b)
+  prove limit >= start - l - a - b
+  candidates.score_is_scaled(rival, lab, per_shirt)
+  limit_is_above(lab, held, own, per_shirt)
+  distance_is_split(rival, lab, per_shirt)
+  variance_is_close(rival, per_shirt, squares)
+  loss_is_real(grid, 0, lab[0], rival.mean[0])
+  loss_is_real(grid, 1, lab[1], rival.mean[1])
+  loss_is_real(grid, 2, lab[2], rival.mean[2])
+  gaps = [
+    square(F64(lab[0]) - rival.mean[0]),
+    square(F64(lab[1]) - rival.mean[1]),
+    square(F64(lab[2]) - rival.mean[2]),
+  ]
+  errors_add_up(
+    true_distance(lab, own, per_shirt),
+    true_variance(rival, per_shirt),
+    gaps,
+    variance_of(rival.mean, squares, 3),
+    start,
+    l,
+    a,
+    b,
+    limit,
+  )
+}
+
+proof fn errors_add_up(
+  distance: F64,
+  variance: F64,
+  gaps: [F64; 3],
+  rounded: F32,
+  start: i32,
+  l: Int,
+  a: Int,
+  b: Int,
+  limit: u16,
+) {
+  require distance.abs() <= 17e6, -4.01 <= variance <= 4.1e6, (F64(rounded) - variance).abs() <= 3.0
+  require every gap in gaps { 0.0 <= gap <= 6e6 }
+  require 0 <= l <= 1 << 20, 0 <= a <= 1 << 20, 0 <= b <= 1 << 20, limit >= start - l - a - b
+  require 256.0 * F64(l) <= gaps[0] + 0.1,
+    256.0 * F64(a) <= gaps[1] + 0.1,
+    256.0 * F64(b) <= gaps[2] + 0.1
+  require distance >= variance + gaps[0] + gaps[1] + gaps[2] - 2.2,
+    256.0 * F64(start) >= distance + 9.0
+  claim is_below(rounded, limit)
+
+  prove 256.0 * F64(limit) >= variance + 6.4
+  prove limit >= 1
+  prove F64(F32(limit) * F32(unit)) >= variance + 4.0
+}
+
+// Part of `rounding` pays for the floats in making the table.
+proof fn limit_is_above(lab: Lab, held: i32, own: i32, per_shirt: F32) {
+  require own <= held, candidates.is_in_range(own, per_shirt)
+  claim 256.0 * F64(limit_for(lab[0], lab[1], lab[2], held, per_shirt))
+    >= true_distance(lab, own, per_shirt) + 9.0
+  claim true_distance(lab, own, per_shirt).abs() <= 16e6
+
+  (l, a, b) = (F32(lab[0]), F32(lab[1]), F32(lab[2]))
+  (scaled, squares) = (F32(held) * per_shirt, l * l + a * a + b * b)
+  prove (F64(squares) - (square(F64(lab[0])) + square(F64(lab[1])) + square(F64(lab[2])))).abs()
+    <= 1.3
+  prove 0.0 <= squares <= 3.99e6
+  prove F64(own) * F64(per_shirt) <= F64(held) * F64(per_shirt) + 0.001
+  prove (F64(scaled) - F64(held) * F64(per_shirt)).abs()
+      <= 0.01 + 1.21e-7 * (F64(held) * F64(per_shirt)).abs() by {
+    cases held >= 0
+  }
+
+  prove F64(scaled) >= F64(own) * F64(per_shirt) - 1.6 by {
+    cases F64(held) * F64(per_shirt) > 12.01e6
+  }
+
+  prove scaled.abs() <= 3e9
+  units = (scaled + squares + rounding) / F32(unit)
+  prove 256.0 * F64(units) >= true_distance(lab, own, per_shirt) + 9.5 by { cases scaled > 12.1e6 }
+  prove F64(units.to_int_clamped(0, 65_534) + 1) >= F64(units) - 0.0001
+    or units.to_int_clamped(0, 65_534) == 65_534
+}
+
+// A distance is the variance, and the square of the gap to the mean on each axis.
+proof fn distance_is_split(rival: Candidate, lab: Lab, per_shirt: F32) {
+  require rival.is_for(per_shirt)
+  claim true_distance(lab, rival.score(lab[0], lab[1], lab[2]), per_shirt)
+    >= true_variance(rival, per_shirt)
+      + square(F64(lab[0]) - rival.mean[0])
+      + square(F64(lab[1]) - rival.mean[1])
+      + square(F64(lab[2]) - rival.mean[2])
+      - 2.2
+
+  candidates.score_is_scaled(rival, lab, per_shirt)
+  pull = [
+    F64(rival.pull[0]) * F64(per_shirt),
+    F64(rival.pull[1]) * F64(per_shirt),
+    F64(rival.pull[2]) * F64(per_shirt),
+  ]
+  sums_are_split(
+    F64(rival.bias) * F64(per_shirt),
+    F64(rival.score(lab[0], lab[1], lab[2])) * F64(per_shirt),
+    [F64(lab[0]), F64(lab[1]), F64(lab[2])],
+    rival.mean,
+    pull,
+  )
+}
+
+proof fn sums_are_split(bias: F64, score: F64, at: [F64; 3], mean: [F32; 3], pull: [F64; 3]) {
+  require 0.0 <= bias <= 4e6, score.abs() <= 12e6
+  require every axis in 0..3 {
+    at[axis].abs() <= 1152.01
+      and mean[axis].abs() <= 1153.0
+      and (2.0 * F64(mean[axis]) - pull[axis]).abs() <= 0.0006
+  }
+
+  require (bias - at[0] * pull[0] - at[1] * pull[1] - at[2] * pull[2] - score).abs() <= 0.005
+  claim score + square(at[0]) + square(at[1]) + square(at[2])
+    >= bias
+      - square(mean[0])
+      - square(mean[1])
+      - square(mean[2])
+      + square(at[0] - mean[0])
+      + square(at[1] - mean[1])
+      + square(at[2] - mean[2])
+      - 2.2
+
+  prove every axis in 0..3 { pull[axis].abs() <= 2307.0 }
+  prove every axis in 0..3 {
+    (
+      square(at[axis]) - at[axis] * pull[axis] + square(mean[axis]) - square(at[axis] - mean[axis])
+    ).abs() <= 0.7
+  }
+}
+
+proof fn variance_is_close(rival: Candidate, per_shirt: F32, squares: F32) {
+  require rival.is_for(per_shirt), (F64(squares) - F64(rival.bias) * F64(per_shirt)).abs() <= 1.5
+  claim (F64(variance_of(rival.mean, squares, 3)) - true_variance(rival, per_shirt)).abs() <= 3.0
+  claim -4.01 <= true_variance(rival, per_shirt) <= 4.1e6
+
+  prove squares.abs() <= 4.01e6
+}
+
+// A color and a mean that are some cells apart have the cells between them as a gap.
+proof fn loss_is_real(grid: Grid, axis: Int, value: Coordinate, mean: F32) {
+  require 0 <= axis < 3, mean.abs() <= 1153.0
+  claim 256.0 * F64(grid.loss_along(axis, value, whole(mean))) <= square(F64(value) - mean) + 0.1
+  claim grid.loss_along(axis, value, whole(mean)) <= 1 << 20
+    and 0.0 <= square(F64(value) - mean) <= 6e6
+
+  steps = (Int(grid.step(axis, whole(mean))) - grid.step(axis, value)).abs()
+  gap = max(steps - 1, 0) << grid.side
+  prove gap == 0 or gap < (Int(whole(mean)) - value).abs() by { cases grid.side }
+  prove (F64(whole(mean)) - mean).abs() <= 1.000_001
+  gap_is_real(gap, value, whole(mean), mean)
+}
+
+proof fn gap_is_real(gap: Int, value: Coordinate, near: i16, mean: F32) {
+  require mean.abs() <= 1153.0,
+    (F64(near) - mean).abs() <= 1.000_001,
+    gap == 0 or 0 < gap < (Int(near) - value).abs()
+  claim gap <= 2400 and 256.0 * F64(gap * gap / unit) <= square(F64(value) - mean) + 0.1
+
+  prove gap <= 2400
+  prove F64(gap) <= (F64(value) - mean).abs() + 0.000_002 by { cases near > value }
+  prove square(F64(gap)) <= square(F64(value) - mean) + 0.05 by { cases F64(value) > mean }
+  prove (F64(gap * gap) - square(F64(gap))).abs() <= 0.001
+  prove 256.0 * F64(gap * gap / unit) <= F64(gap * gap) + 0.001
+}
