@@ -10,7 +10,7 @@
 // however many shirts there are, and it's still exact.
 part proofs/candidates
 
-import ./color { Coordinate, Lab, max_coordinate }
+import ./color { Coordinate, Lab, max_coordinate, plain_distance }
 import ./job { max_shirts }
 
 // Colors are compared this many at a time, one in each vector lane.
@@ -42,6 +42,41 @@ pub spec fn Candidate.is_for(self, per_shirt: F32) -> Bool {
         and (2.0 * F64(@mean[axis]) - F64(@pull[axis]) * F64(per_shirt)).abs() <= 0.0006
     }
 }
+
+// The candidate stands for a recipe that shows these colors, one on each shirt.
+pub spec fn Candidate.stands_for(self, shown: [Lab]) -> Bool {
+  1 <= shown.size <= max_shirts
+    and @bias == shown.sum(own => plain_distance(own, [0; 3]))
+    and every axis in 0..3 {
+      @pull[axis] == 2 * shown.sum(own => own[axis])
+        and identical(@mean[axis], mean_of(@pull[axis], per_pull(shown.size)))
+    }
+}
+
+// A score gives the very distance that a plain loop over the shirts adds up.
+pub proof fn score_gives_distance(rival: Candidate, shown: [Lab], lab: Lab) {
+  require rival.stands_for(shown)
+  claim rival.score(lab[0], lab[1], lab[2]) + shown.size * plain_distance(lab, [0; 3])
+    == shown.sum(own => plain_distance(lab, own))
+
+  distances_expand(shown, lab)
+}
+
+// Every real recipe meets what the proofs about the caps and the sieve ask of a candidate.
+pub proof fn recipe_is_sound(rival: Candidate, shown: [Lab]) {
+  require rival.stands_for(shown)
+  claim rival.is_for(1.0 / F32(shown.size))
+
+  sums_are_bounded(shown)
+  (l, a, b) = (shown.sum(own => own[0]), shown.sum(own => own[1]), shown.sum(own => own[2]))
+  prove 4 * shown.size * rival.bias
+    >= rival.pull[0] * rival.pull[0] + rival.pull[1] * rival.pull[1] + rival.pull[2] * rival.pull[2]
+  numbers_are_sound(rival, shown.size)
+}
+
+pub inline fn per_pull(shirts: Int) -> F32 { 0.5 / F32(shirts) }
+
+pub inline fn mean_of(pull: i32, share: F32) -> F32 { F32(pull) * share }
 
 pub inline fn Candidate.score(self, l: Coordinate, a: Coordinate, b: Coordinate) -> i32 {
   @bias - i32(l) * @pull[0] - i32(a) * @pull[1] - i32(b) * @pull[2]

@@ -41,6 +41,8 @@ pub type Lab = [Coordinate; 3]
 
 // Returns the square of the distance between two colors.
 pub fn distance(first: Lab, second: Lab) -> Int {
+  claim result == plain_distance(first, second)
+
   var total = 0
   for axis in 0..3 {
     gap = Int(first[axis]) - Int(second[axis])
@@ -48,6 +50,11 @@ pub fn distance(first: Lab, second: Lab) -> Int {
   }
 
   total
+}
+
+pub spec fn plain_distance(first: Lab, second: Lab) -> Int {
+  (l, a, b) = (first[0] - second[0], first[1] - second[1], first[2] - second[2])
+  l * l + a * a + b * b
 }
 
 // Both tables hold fractions of this.

@@ -1,12 +1,12 @@
 // Works out the colors that recipes make on every shirt, a row of recipes at a time.
 import masks
 import parallel
-import ./candidates { Candidate, Pull }
+import ./candidates { Bias, Candidate, is_among, mean_of, per_pull }
 import ./color { LabRow, LightTable, row_size }
 import ./job { InkId, Job, Shirt, max_shirts }
 import ./press { Layer, Ramp }
 import ./recipes { Recipes, Run }
-import ./sieve { Sieve }
+import ./sieve { Sieve, is_in_lane }
 
 // The light of each channel after a layer is printed, by the channel's value beneath.
 type Lights = [LightTable; 3]
@@ -159,7 +159,7 @@ pub fn Mixer.candidates(
 }
 
 simd fn Mixer.mix(self, piece: Piece, sieve: Sieve, edit made: List<Candidate>) {
-  (lights, per_pull) = (@lights[piece.lights], 0.5 / F32(@shirts))
+  lights = @lights[piece.lights]
   for first in 0..piece.count by row_size {
     var bias = [i32(0); row_size], pull = [[i32(0); row_size]; 3]
     for shirt in 0..@shirts {
@@ -180,23 +180,78 @@ simd fn Mixer.mix(self, piece: Piece, sieve: Sieve, edit made: List<Candidate>) 
       }
     }
 
-    var mean = [[F32(0.0); row_size]; 3], squares = [F32(0.0); row_size]
-    for k in 0..row_size {
-      for axis in 0..3 { mean[axis][k] = F32(pull[axis][k]) * per_pull }
-      squares[k] = F32(bias[k]) * (2.0 * per_pull)
+    sums = Sums { bias, pull, label: piece.label + piece.step * u32(first), step: piece.step }
+    sums.keep(min(row_size, piece.count - first), @shirts, sieve, edit made)
+  }
+}
+
+// A row of recipes, added up over the shirts. Their labels go up from `label` by `step`.
+data Sums { bias: [i32; row_size], pull: [[i32; row_size]; 3], label: u32, step: u32 }
+
+spec fn Sums.has(self, k: Int, shirts: Shirts, rival: Candidate) -> Bool {
+  0 <= k < row_size
+    and rival.bias == @bias[k]
+    and rival.label == @label + @step * k
+    and every axis in 0..3 {
+      rival.pull[axis] == @pull[axis][k]
+        and identical(rival.mean[axis], mean_of(@pull[axis][k], per_pull(shirts)))
+    }
+}
+
+// Makes candidates of the first `count`, apart from those that the sieve rules out.
+inline fn Sums.keep(self, count: Size, shirts: Shirts, sieve: Sieve, edit made: List<Candidate>) {
+  require count <= row_size
+  claim every k in 0..count {
+    every rival: Candidate {
+      if @has(k, shirts, rival) and sieve.must_pass(rival, 1.0 / F32(shirts)) {
+        is_among(rival, made)
+      }
+    }
+  }
+
+  share = per_pull(shirts)
+  var mean = [[F32(0.0); row_size]; 3], squares = [F32(0.0); row_size]
+  for k in 0..row_size {
+    for axis in 0..3 { mean[axis][k] = mean_of(@pull[axis][k], share) }
+    squares[k] = F32(@bias[k]) * (2.0 * share)
+  }
+
+  prove every k in 0..count {
+    every rival: Candidate {
+      if @has(k, shirts, rival) and rival.is_for(1.0 / F32(shirts)) {
+        is_in_lane(rival, 1.0 / F32(shirts), mean, squares, k)
+      }
+    }
+  } by {
+    squares_are_close(rival.bias, shirts)
+  }
+
+  var passed = u64(sieve.passes(mean, squares)) & ((1 << count) - 1)
+  while passed != 0 {
+    invariant every k in 0..count {
+      every rival: Candidate {
+        if @has(k, shirts, rival) and sieve.must_pass(rival, 1.0 / F32(shirts)) {
+          has_bit(passed, k) or is_among(rival, made)
+        }
+      }
     }
 
-    var passed = u64(sieve.passes(mean, squares)) & ((1 << min(row_size, piece.count - first)) - 1)
-    while passed != 0 {
-      k = masks.first_set_bit(passed)
-      made.push(Candidate {
-        bias: bias[k],
-        pull: [pull[0][k], pull[1][k], pull[2][k]],
-        mean: [mean[0][k], mean[1][k], mean[2][k]],
-        label: piece.label + piece.step * u32(first + k),
-      })
+    k = masks.first_set_bit(passed)
+    made.push(Candidate {
+      bias: @bias[k],
+      pull: [@pull[0][k], @pull[1][k], @pull[2][k]],
+      mean: [mean[0][k], mean[1][k], mean[2][k]],
+      label: @label + @step * u32(k),
+    })
 
-      passed = masks.clear_first_set_bit(passed)
-    }
+    passed = masks.clear_first_set_bit(passed)
+  }
+}
+
+proof fn squares_are_close(bias: Bias, shirts: Shirts) {
+  require 1.0 / F32(shirts) <= 1.0, F64(bias) * F64(1.0 / F32(shirts)) <= 4e6
+  claim (F64(F32(bias) * (2.0 * per_pull(shirts))) - F64(bias) * F64(1.0 / F32(shirts))).abs()
+      <= 1.5 by {
+    cases shirts
   }
 }
