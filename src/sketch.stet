@@ -5,7 +5,7 @@
 // weighted average is the color itself, can therefore only lower the total score. The other part of
 // the distance, shirts * |a|², goes up by an amount that's the same for every plan.
 import parallel
-import ./color { Coordinate, Lab, max_coordinate }
+import ./color { Coordinate, Lab, max_coordinate, plain_distance }
 import ./fixed
 import ./targets { Target }
 
@@ -68,17 +68,108 @@ fn choose_sides(edit cells: [Cell], wanted: Size) -> Size {
   corners
 }
 
+// How a color's weight is shared among the corners of its cube. Each axis has a part for its low
+// end and its high one, and a corner's share is the product of its three parts.
+data Sharing { parts: [[Int; 2]; 3], spread: Int }
+
+inline fn Sharing.of(lab: Lab, side: Size) -> Sharing {
+  require side <= largest_side
+  claim every ends in result.parts {
+    ends[0] >= 0 and ends[1] >= 0 and ends[0] + ends[1] == 1 << side
+  }
+
+  // From any recipe's color, the corners are on average just `spread` further than the color is. A
+  // corner's own nearest recipe is no further than that one, which is what gives the bound.
+  claim every shown: Lab {
+    result.total_distance(lab, side, shown)
+      == (1 << (3 * side)) * (plain_distance(lab, shown) + result.spread)
+  }
+
+  (at, size) = (position(lab), 1 << side)
+  (l, a, b) = (at[0] & (size - 1), at[1] & (size - 1), at[2] & (size - 1))
+  sharing = Sharing {
+    parts: [[size - l, l], [size - a, a], [size - b, b]],
+    spread: l * (size - l) + a * (size - a) + b * (size - b),
+  }
+
+  prove low_corner(lab[0], side) == lab[0] - l
+      and low_corner(lab[1], side) == lab[1] - a
+      and low_corner(lab[2], side) == lab[2] - b by {
+    cases side
+  }
+
+  prove 1 << (3 * side) == size * size * size by { cases side }
+  prove every shown: Lab {
+    sharing.total_distance(lab, side, shown)
+      == size * size * size * (plain_distance(lab, shown) + sharing.spread)
+  } by {
+    cube_averages(
+      sharing.parts,
+      size,
+      lab[0] - l - shown[0],
+      lab[1] - a - shown[1],
+      lab[2] - b - shown[2],
+    )
+    prove along(sharing.parts[0], lab[0] - l - shown[0])
+        + along(sharing.parts[1], lab[1] - a - shown[1])
+        + along(sharing.parts[2], lab[2] - b - shown[2])
+      == plain_distance(lab, shown) + sharing.spread
+  }
+
+  sharing
+}
+
+spec fn low_corner(value: Int, side: Size) -> Int {
+  (((value + max_coordinate) >> side) << side) - max_coordinate
+}
+
+// Adds up each corner's distance from a color, times its share.
+spec fn Sharing.total_distance(self, lab: Lab, side: Size, shown: Lab) -> Int {
+  over_cube(
+    @parts,
+    1 << side,
+    low_corner(lab[0], side) - shown[0],
+    low_corner(lab[1], side) - shown[1],
+    low_corner(lab[2], side) - shown[2],
+  )
+}
+
+// The cube's low corner is `l`, `a` and `b` away from that color.
+spec fn over_cube(parts: [[Int; 2]; 3], size: Int, l: Int, a: Int, b: Int) -> Int {
+  parts[0][0] * over_face(parts, size, l, a, b)
+    + parts[0][1] * over_face(parts, size, l + size, a, b)
+}
+
+spec fn over_face(parts: [[Int; 2]; 3], size: Int, l: Int, a: Int, b: Int) -> Int {
+  parts[1][0] * over_edge(parts, size, l, a, b)
+    + parts[1][1] * over_edge(parts, size, l, a + size, b)
+}
+
+spec fn over_edge(parts: [[Int; 2]; 3], size: Int, l: Int, a: Int, b: Int) -> Int {
+  parts[2][0] * (l * l + a * a + b * b) + parts[2][1] * (l * l + a * a + (b + size) * (b + size))
+}
+
+proof fn cube_averages(parts: [[Int; 2]; 3], size: Int, l: Int, a: Int, b: Int) {
+  require parts[0][0] == size - parts[0][1],
+    parts[1][0] == size - parts[1][1],
+    parts[2][0] == size - parts[2][1]
+  claim over_cube(parts, size, l, a, b)
+    == size * size * size * (along(parts[0], l) + along(parts[1], a) + along(parts[2], b))
+}
+
+spec fn along(ends: [Int; 2], gap: Int) -> Int {
+  (gap + ends[1]) * (gap + ends[1]) + ends[0] * ends[1]
+}
+
 data Tally { shares: List<Int>, spread: i128 = 0, kept: List<Target> = [] }
 
 fn Tally.add(edit self, target: Target, cell: Cell) {
   if cell.side == 0 { return @kept.push(target) }
 
-  (at, size, span) = (position(target.lab), 1 << cell.side, cell.span())
-  var parts = [[0; 2]; 3], corner = 0, spread = 0
+  Sharing { parts, spread } = Sharing.of(target.lab, cell.side)
+  (at, span) = (position(target.lab), cell.span())
+  var corner = 0
   for axis in 0..3 {
-    past = at[axis] & (size - 1)
-    parts[axis] = [size - past, past]
-    spread += past * (size - past)
     corner = corner * span + ((at[axis] - cell.corner[axis]) >> cell.side)
   }
 
