@@ -69,13 +69,25 @@ test "each level gives a bound, and the last gives the plain mismatch" (seed: In
   expect design.bound(plan, detail, each(0, 1)) <= expected
 }
 
-test "a plan that's mixed in rounds gets the plain version's recipes" {
+test "a plan that's large enough for a sieve gets the plain version's recipes" {
   set_time_limit(120s)
   (given, pixels) = studio.random_job(each(1, 2), colors: 60)
   design = studio.design(Job { ..given, exact: [] }, pixels, 1)
   plan = Plan { inks: [0, 1, 2, 3].map(ink => ink % given.inks.size), has_base: true }
   fine = Detail { tints: 19, overprints: 3 }
   predicted = plain.predict(given, plan, fine)
+  expect design.nearest_recipes(plan, fine)
+    == design.palette.colors().map(own => u32(plain.nearest(own.lab(), predicted).0))
+}
+
+test "and so does one that takes several rounds, with the sieve tightened between them" {
+  set_time_limit(120s)
+  pixels = List.filled_by(12, i => pixel(u32(i * 0x14_fb35)))
+  given = job_on([0x303030])
+  plan = Plan { inks: [white, cyan, red, yellow], has_base: true }
+  fine = Detail { tints: 28, overprints: 3 }
+  (design, predicted) = (studio.design(given, pixels, 1), plain.predict(given, plan, fine))
+  expect predicted[0].size > 700_000
   expect design.nearest_recipes(plan, fine)
     == design.palette.colors().map(own => u32(plain.nearest(own.lab(), predicted).0))
 }

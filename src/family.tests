@@ -1,5 +1,6 @@
-import ./job { Job }
+import ./job { Ink, Job }
 import ./moves
+import ./plain
 import ./studio
 
 type Few = Int where 1 <= it <= 4
@@ -40,4 +41,20 @@ test "and so it does with no other screens, or more places than one batch holds"
     tints: 1,
     overprints: 3,
   })
+}
+
+test "with enough recipes for sieves, each plan still gets the plain version's mismatch" {
+  set_time_limit(120s)
+  (given, pixels) = studio.random_job(each(1, 2), colors: 12)
+  inks = List.filled_by(4, i => Ink { ..given.inks[i % given.inks.size], opacity: 30 * i })
+  job = Job { ..given, inks, exact: [] }
+  (design, fine) = (studio.design(job, pixels), Detail { tints: 16, overprints: 3 })
+  rest = Plan { inks: [3, 0, 1], has_base: true }
+  plans = moves.additions(rest, job)
+  expected = plans.map(plan => plain.mismatch(job, pixels, plan, fine))
+
+  var family = Family.new(design, rest, fine)
+  for guess in [0, family.guess] {
+    expect family.bounds(plans.map(plan => Member { plan, guess }), 0) == expected
+  }
 }

@@ -421,7 +421,7 @@ fn Patch.add(edit self, region: Region, take rivals: List<Candidate>, shirts: Si
     }
   }
 
-  prove every at, block in region.blocks {
+  prove every at in 0..region.blocks.size {
     every k in 0..lanes { @scores[at][k] <= (old @scores)[at][k] }
   }
 

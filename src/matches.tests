@@ -92,3 +92,17 @@ test "the first of two equal recipes wins, whichever is added first" {
   expect found.winners(1) == [1]
   found.each_sole_winner(_ => panic("the match is a tie"))
 }
+
+test "a tree with a third tier, as a photograph has, gives the plain answers" {
+  set_time_limit(120s)
+  var rng = random.new(3)
+  predicted = [random_colors(edit rng, 24, :anywhere)]
+  wanted = random_colors(edit rng, 270_000, :anywhere).map(lab => Target { lab, weight: 1 })
+  targets = Frozen.of(Targets.new(wanted))
+  expect targets.regions[0].tiers.size == 3
+
+  expected = wanted.map(target => plain.nearest(target.lab, predicted))
+  found = among(targets, 1, candidates_of(predicted))
+  is_same = found.winners(wanted.size) == expected.map(((recipe, _)) => u32(recipe))
+  expect is_same and found.total_distance() == expected.sum(((_, distance)) => distance)
+}

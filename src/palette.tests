@@ -31,3 +31,17 @@ test "it has each visible color once, with the sum of its alphas" (drawn: List<(
 
   expect palette.size == position and colors.size == position
 }
+
+test "artwork that's large enough to be counted in parts has each color once, with all its weight" {
+  set_time_limit(120s)
+  bands = List.filled_by(18, band => {
+    Band.of(
+      List<u8>.filled_by(4 << 17, i => [u8(0), u8(i / 4 % 2), u8(band * (i / 4 % 2)), 3][i % 4])
+    )
+  })
+
+  palette = Palette.of(bands)
+  expect palette.colors().map(own => own.pack())
+    == [u32(0)] + List.filled_by(18, band => u32(256 + band))
+  expect palette.weights(bands) == [Size((18 * 3) << 16)] + List.filled(18, Size(3 << 16))
+}

@@ -159,3 +159,11 @@ test "with a full stock, it can miss by far more" {
   areas = [(0x7f9b4f, 8), (0x673a3e, 2), (0xffa313, 3), (0x1b3e67, 7)]
   expect found_and_missed("sand", areas, ["gold", "teal", "process magenta"]) == "7.84 for 3.25"
 }
+
+test "it makes the plain search's choices when changes are tried with fewer tints" {
+  set_time_limit(120s)
+  (given, pixels) = studio.random_job(each(1, 2, 3), colors: 6)
+  fine = Detail { tints: 24, overprints: 3 }
+  expect search(studio.design(given, pixels, 1), 2, fine)
+    == plain_search.search(given, pixels, 2, fine)
+}
