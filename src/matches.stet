@@ -680,7 +680,18 @@ pub fn Matches.lower_caps(edit self) {
 }
 
 // Returns a sieve for about this many recipes. A finer one is tighter, but takes longer to make.
-pub fn Matches.sieve(self, recipes: Size) -> Sieve { @sieve_for(@patches, recipes) }
+pub fn Matches.sieve(self, recipes: Size) -> Sieve {
+  // It has to pass each candidate that's as near to some color as that color's match.
+  claim every i, patch in @patches {
+    every rival: Candidate {
+      if patch.can_lose_to(rival, @targets.regions[i].blocks, @shirts) {
+        result.must_pass(rival, 1.0 / F32(@shirts))
+      }
+    }
+  }
+
+  @sieve_for(@patches, recipes)
+}
 
 pub fn Matches.sieve_with(self, side: Side) -> Sieve { @sieve_over(@patches, side) }
 
