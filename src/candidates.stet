@@ -68,9 +68,6 @@ pub proof fn recipe_is_sound(rival: Candidate, shown: [Lab]) {
   claim rival.is_for(1.0 / F32(shown.size))
 
   sums_are_bounded(shown)
-  (l, a, b) = (shown.sum(own => own[0]), shown.sum(own => own[1]), shown.sum(own => own[2]))
-  prove 4 * shown.size * rival.bias
-    >= rival.pull[0] * rival.pull[0] + rival.pull[1] * rival.pull[1] + rival.pull[2] * rival.pull[2]
   numbers_are_sound(rival, shown.size)
 }
 

@@ -175,7 +175,6 @@ pub simd fn Caps.find_openings(
   found.clear()
   found.grow_by(rivals.size.ceil_div(row_size), [0; row_size])
   for i, edit row in found {
-    invariant found.size == rivals.size.ceil_div(row_size)
     invariant every at in 0..min(i * row_size, rivals.size) {
       every child in 0..lanes {
         if @must_admit(boxes, child, rivals[at], per_shirt) {
@@ -247,8 +246,6 @@ pub inline fn Contenders.next(edit self) -> Int? {
 
   bit = u16(1) << @child
   while @rest == 0 {
-    invariant every i: Int { @has(i) == (old self).has(i) }
-
     if @row >= @openings.size { return none }
     row = @openings[@row]
     @rest = masks.bitmask_x64(k => (row[k] & bit) != 0)
@@ -286,16 +283,8 @@ pub simd fn copy_contenders(
       if left.has(at) { is_open(openings, at, child) }
     }
 
-    invariant every rival: Candidate {
-      if is_among(rival, old kept) { is_among(rival, kept) }
-    }
-
     invariant every at, rival in rivals {
       if is_open(openings, at, child) { left.has(at) or is_among(rival, kept) }
-    }
-
-    invariant every rival in kept {
-      is_among(rival, old kept) or enters(rivals, openings, child, rival)
     }
 
     kept.push(rivals[i])
@@ -505,9 +494,7 @@ simd fn height_over(blocks: [Block], scores: [Scores], per_shirt: F32, slope: [F
   }
 
   var top = highest[0]
-  for k, height in highest {
-    invariant not top.is_nan() and every done in 0..k { highest[done] <= top }
-
+  for height in highest {
     top = if height > top { height } else { top }
   }
 
@@ -599,8 +586,6 @@ pub proof fn still_covers(
         cap.covers_block(block, lower_scores[i], per_shirt)
       }
     }
-  } by {
-    block_stays_covered(cap, block, held[i], lower_scores[i], per_shirt)
   }
 }
 
@@ -625,7 +610,6 @@ pub fn RegionCaps.fit(region: Region, scores: [Scores], shirts: Size) -> RegionC
   // Higher up, a slope is fitted to the averages from below, but it has to clear every color.
   var tiers: List<List<Caps>> = [lowest], span = lanes
   loop {
-    invariant tiers.size > 0 and span > 0
     invariant every i in 0..blocks.size {
       ancestor(i, tiers.size) == i / span and i / span < means.size
     }
@@ -636,7 +620,6 @@ pub fn RegionCaps.fit(region: Region, scores: [Scores], shirts: Size) -> RegionC
     children = caps_over(blocks, scores, per_shirt, slopes, span)
     if children.size == 1 { return RegionCaps { tiers, whole: children[0] } }
 
-    prove every i in 0..blocks.size { i / span / lanes == i / (span * lanes) }
     tiers.push(in_nodes(children))
     (means, span) = (averages, span * lanes)
   }
@@ -649,7 +632,6 @@ fn fit_slopes(means: [Samples]) -> (List<[F32; 3]>, List<Samples>) {
 
   var slopes = List<[F32; 3]>(), averages = List<Samples>()
   for node in 0..means.size.ceil_div(lanes) {
-    invariant slopes.size == min(lanes * node, means.size) and averages.size == node
     invariant every slope in slopes { is_usable(slope) }
 
     group = means.chunk_up_to(node, lanes)

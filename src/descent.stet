@@ -128,11 +128,6 @@ pub fn Descent.next(edit self) -> u16? {
   }
 
   loop {
-    invariant @path.size == @caps.tiers.size
-    invariant every rival: Candidate {
-      if is_on_path(@path, rival) { is_on_path(old @path, rival) }
-    }
-
     invariant every block: Int {
       every rival: Candidate {
         if must_reach(@caps, @region, @shirts, block, rival)

@@ -136,21 +136,6 @@ pub fn in_lists(rivals: [Candidate]) -> List<[Candidate]> { rivals.chunks(1 << 1
 // Some candidates, and their openings in each row of regions.
 data Entrants { rivals: [Candidate], openings: List<Openings> }
 
-// Each candidate that might win a color of this region has an opening there.
-spec fn Entrants.are_admitted(
-  self,
-  targets: Targets,
-  patch: Patch,
-  region: Int,
-  shirts: Size,
-) -> Bool {
-  targets.regions.get(region) is some(own)
-    and @openings.get(region / lanes) is some(row)
-    and every i, rival in @rivals {
-      if patch.can_lose_to(rival, own.blocks, shirts) { is_open(row, i, region % lanes) }
-    }
-}
-
 spec fn Patch.can_lose_to(self, rival: Candidate, blocks: [Block], shirts: Size) -> Bool {
   any at, block in blocks {
     @scores.get(at) is some(held) and can_win(rival, block, held, shirts)
@@ -232,13 +217,7 @@ fn contenders_in(region: Size, all: [Entrants]) -> List<Candidate> {
   (row, child) = (region / lanes, region % lanes)
   var kept = List<Candidate>()
   kept.reserve_exact(all.sum(own => caps.count_contenders(own.openings[row], child)))
-  for done, own in all {
-    invariant every rival: Candidate {
-      is_among(rival, kept) == any earlier in all[..done] {
-        earlier.openings.get(row) is some(found) and enters(earlier.rivals, found, child, rival)
-      }
-    }
-
+  for own in all {
     caps.copy_contenders(own.rivals, own.openings[row], child, edit kept)
   }
 
@@ -276,52 +255,13 @@ pub fn Matches.add(edit self, lists: [[Candidate]]) {
   @patches.parallel_each((i, edit patch) => {
     invariant @patches.size == before.size
       and every later in i..before.size { identical(@patches[later], before[later]) }
-    invariant every done in 0..i {
-      @patches[done].has_met(lists, before[done], targets.regions[done], shirts)
-    }
 
     rivals = contenders_in(i, top)
     spec (earlier, entered) = (patch, rivals)
-    prove every rival in entered {
-      any list in lists { is_among(rival, list) }
-    }
-
-    prove every list in lists {
-      every rival in list {
-        if earlier.can_lose_to(rival, targets.regions[i].blocks, shirts) {
-          is_among(rival, entered)
-        }
-      }
-    }
 
     patch.add(targets.regions[i], rivals, shirts)
     proof all_are_met(patch, earlier, targets.regions[i], entered, lists, shirts)
   })
-}
-
-spec fn Patch.has_met(
-  self,
-  lists: [[Candidate]],
-  before: Patch,
-  region: Region,
-  shirts: Size,
-) -> Bool {
-  @is_capped(region, shirts)
-    and @winners.size == @scores.size
-    and before.scores.size == @scores.size
-    and before.winners.size == @scores.size
-    and every at, block in region.blocks {
-      (every list in lists {
-        every rival in list {
-          if rival.is_for(1.0 / F32(shirts)) { is_as_near(block, @scores[at], rival) }
-        }
-      })
-        and every k in 0..lanes {
-          (now, earlier) = (@match_at(at, k), before.match_at(at, k))
-          now.score <= earlier.score
-            and (now.is_kept(earlier) or any list in lists { now.is_one_of(list, block, k) })
-        }
-    }
 }
 
 spec data Match { score: i32, label: u32 }
@@ -347,22 +287,6 @@ spec fn is_as_near(block: Block, scores: Scores, rival: Candidate) -> Bool {
   every k in 0..lanes { scores[k] <= score(rival, block, k) }
 }
 
-spec fn is_fair(
-  block: Block,
-  scores: Scores,
-  winners: Winners,
-  held: Scores,
-  holders: Winners,
-  rivals: [Candidate],
-) -> Bool {
-  every k in 0..lanes {
-    now = Match { score: scores[k], label: label_of(winners[k]) }
-    scores[k] <= held[k]
-      and (now.is_kept(Match { score: held[k], label: label_of(holders[k]) })
-        or now.is_one_of(rivals, block, k))
-  }
-}
-
 fn Patch.add(edit self, region: Region, take rivals: List<Candidate>, shirts: Size) {
   proved require @is_capped(region, shirts), @winners.size == @scores.size, region.is_boxed()
   claim @is_capped(region, shirts) and @winners.size == @scores.size
@@ -376,6 +300,7 @@ fn Patch.add(edit self, region: Region, take rivals: List<Candidate>, shirts: Si
     }
   }
 
+  // The caps and the boxes leave a way open to each block that a candidate can win in.
   prove every at, block in region.blocks {
     every rival in rivals {
       if can_win(rival, block, @scores[at], shirts) { must_reach(@caps, region, shirts, at, rival) }
@@ -465,14 +390,6 @@ simd fn find_winners(
   while rest != 0 {
     invariant every at, block in blocks {
       is_fair(block, scores[at], winners[at], (old scores)[at], (old winners)[at], here.rivals)
-    }
-
-    invariant every at, block in blocks {
-      every rival: Candidate {
-        if Arrivals { ..here, open }.has_waiting(0, at, rival) {
-          has_bit(rest, at % lanes) or is_as_near(block, scores[at], rival)
-        }
-      }
     }
 
     child = rest.trailing_zeros()

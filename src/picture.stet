@@ -127,13 +127,6 @@ inline fn is_uniform(tile: [u8]) -> Bool {
 
   is_same = masks.bitmask_x16(k => differences[k] != 0) == 0
   is_clear = masks.bitmask_x16(k => bits[k] >= 1 << 24) == 0
-  prove if is_same {
-    every k in 0..16 { differences[k] == 0 }
-  }
-
-  prove if is_clear {
-    every k in 0..16 { bits[k] < 1 << 24 }
-  }
 
   prove if is_same {
     every i in 0..tile_size { tile.load_le32(4 * i) == tile.load_le32(0) }

@@ -28,7 +28,7 @@ test "an exact color keeps its ink, where the color next to it gets a nearer one
   expect masks_of(0xffffff, pixels, plan, [(0x010101, red)]) == [[255, 0], [255, 0], [0, 255]]
 }
 
-test "the base lies under an exact color that would look better without it, unless it's very faint" {
+test "the base lies under any exact color that isn't very faint, even if that looks worse" {
   pixels = [u8(255), 12, 11].map(alpha => pixel(0x000000, alpha))
   expect masks_of(0, pixels, Plan { inks: [white, cyan], has_base: true }, [(0x000000, cyan)])
     == [[255, 1, 0], [255, 12, 11]]

@@ -164,13 +164,6 @@ fn part_limits(
 
   var limits = List.filled(grid.size(), u16(0))
   for i, region in regions {
-    invariant limits.size == grid.size()
-    invariant every done in 0..i {
-      if done % parts == part {
-        has_limits(limits, grid, regions[done].blocks, scores[done], shirts)
-      }
-    }
-
     if i % parts == part {
       raise_limits(grid, region.blocks, scores[i], shirts, edit limits)
     }
@@ -190,8 +183,6 @@ simd fn raise_limits(
 
   per_shirt = 1.0 / F32(shirts)
   for i, block in blocks {
-    invariant is_above(limits, old limits) and has_limits(limits, grid, blocks[..i], scores, shirts)
-
     var cell = [i32(0); lanes], limit = [i32(0); lanes]
     for k in 0..lanes {
       invariant every done in 0..k {
@@ -288,7 +279,6 @@ fn spread_along(
     }
   } by {
     loss_grows(min(reach + 1, by_steps.abs()), by_steps.abs(), grid.side)
-    prove padded[steps * stride + from] == (old limits)[from]
     neighbor_is_taken(
       limits[from + by_steps * stride],
       padded,
@@ -316,10 +306,6 @@ simd fn spread(
 
   losses = List.filled_by(steps + 1, step => u16(loss(step, side)))
   for group in 0..limits.size.ceil_div(width) {
-    invariant every i in 0..min(group * width, limits.size) {
-      takes_from(limits[i], padded, first + i, stride, steps, steps + 1, side)
-    }
-
     start = group * width
     var highest = [[u16(0); 32]; 4]
     for step, lost in losses {

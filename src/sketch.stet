@@ -93,28 +93,10 @@ inline fn Sharing.of(lab: Lab, side: Size) -> Sharing {
   }
 
   prove low_corner(lab[0], side) == lab[0] - l
-      and low_corner(lab[1], side) == lab[1] - a
-      and low_corner(lab[2], side) == lab[2] - b by {
-    cases side
-  }
+    and low_corner(lab[1], side) == lab[1] - a
+    and low_corner(lab[2], side) == lab[2] - b
 
-  prove 1 << (3 * side) == size * size * size by { cases side }
-  prove every shown: Lab {
-    sharing.total_distance(lab, side, shown)
-      == size * size * size * (plain_distance(lab, shown) + sharing.spread)
-  } by {
-    cube_averages(
-      sharing.parts,
-      size,
-      lab[0] - l - shown[0],
-      lab[1] - a - shown[1],
-      lab[2] - b - shown[2],
-    )
-    prove along(sharing.parts[0], lab[0] - l - shown[0])
-        + along(sharing.parts[1], lab[1] - a - shown[1])
-        + along(sharing.parts[2], lab[2] - b - shown[2])
-      == plain_distance(lab, shown) + sharing.spread
-  }
+  prove 1 << (3 * side) == size * size * size
 
   sharing
 }
@@ -147,18 +129,6 @@ spec fn over_face(parts: [[Int; 2]; 3], size: Int, l: Int, a: Int, b: Int) -> In
 
 spec fn over_edge(parts: [[Int; 2]; 3], size: Int, l: Int, a: Int, b: Int) -> Int {
   parts[2][0] * (l * l + a * a + b * b) + parts[2][1] * (l * l + a * a + (b + size) * (b + size))
-}
-
-proof fn cube_averages(parts: [[Int; 2]; 3], size: Int, l: Int, a: Int, b: Int) {
-  require parts[0][0] == size - parts[0][1],
-    parts[1][0] == size - parts[1][1],
-    parts[2][0] == size - parts[2][1]
-  claim over_cube(parts, size, l, a, b)
-    == size * size * size * (along(parts[0], l) + along(parts[1], a) + along(parts[2], b))
-}
-
-spec fn along(ends: [Int; 2], gap: Int) -> Int {
-  (gap + ends[1]) * (gap + ends[1]) + ends[0] * ends[1]
 }
 
 data Tally { shares: List<Int>, spread: i128 = 0, kept: List<Target> = [] }

@@ -78,7 +78,6 @@ simd fn split(masks: [[Coverage]], earlier: [u32], size: Size) -> Spots {
     keys = keys_at(masks, earlier, start, count)
     edit own = kinds[start..start + count]
     for k, key in keys[..count] {
-      invariant every example in examples { example < size }
       invariant every i in 0..start + k {
         has_key(kinds[i], key_of(masks, earlier, i), masks, earlier, examples)
       }

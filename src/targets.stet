@@ -204,25 +204,7 @@ fn Boxes.of(children: [Bounds]) -> Boxes {
     }
   }
 
-  prove every k, child in children {
-    every lab: Lab {
-      every axis in 0..3 {
-        if child.has(lab) {
-          -1152.01 <= boxes.low[axis][k] <= F32(lab[axis]) <= boxes.high[axis][k] <= 1152.01
-        }
-      }
-    }
-  } by {
-    floats_keep_order(child.low[axis], lab[axis])
-    floats_keep_order(lab[axis], child.high[axis])
-  }
-
   boxes
-}
-
-proof fn floats_keep_order(low: Coordinate, high: Coordinate) {
-  require low <= high
-  claim -1152.01 <= F32(low) <= F32(high) <= 1152.01 by { cases low == high }
 }
 
 fn Block.of(entries: [Entry]) -> Block {

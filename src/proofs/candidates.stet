@@ -78,10 +78,7 @@ proof fn squares_are_positive(shown: [Lab], axis: Int, from: Int) {
       + shown.size * from * from
     >= 0
 
-  if shown.last() is some(last) {
-    squares_are_positive(shown[..shown.size - 1], axis, from)
-    prove (last[axis] - from) * (last[axis] - from) >= 0
-  }
+  if shown.last() is some(last) { squares_are_positive(shown[..shown.size - 1], axis, from) }
 }
 
 proof fn numbers_are_sound(rival: Candidate, shirts: Int) {
@@ -113,9 +110,7 @@ proof fn mean_is_close(pull: Pull, shirts: Int) {
   require 1 <= shirts <= max_shirts, Int(pull).abs() <= 2 * max_coordinate * shirts
   claim (2.0 * F64(mean_of(pull, per_pull(shirts))) - F64(pull) / F64(shirts)).abs() <= 0.0006
   claim (2.0 * F64(mean_of(pull, per_pull(shirts))) - F64(pull) * F64(1.0 / F32(shirts))).abs()
-      <= 0.0006 by {
-    cases shirts
-  }
+    <= 0.0006
 
   claim mean_of(pull, per_pull(shirts)).abs() <= 1153.0
 
@@ -141,38 +136,12 @@ proof fn exact_variance_is_positive(bias: Bias, l: Pull, a: Pull, b: Pull, shirt
       - 0.1
 
   (more, less) = (4 * shirts * bias, l * l + a * a + b * b)
-  prove 0 <= less <= more <= 1 << 36
-  prove (F64(more) - 4.0 * F64(shirts) * F64(bias)).abs() <= 0.001
-  prove (F64(less) - (F64(l) * F64(l) + F64(a) * F64(a) + F64(b) * F64(b))).abs() <= 0.001
   wholes_keep_order(less, more)
-  prove 4.0 * F64(shirts) * F64(bias) >= F64(l) * F64(l) + F64(a) * F64(a) + F64(b) * F64(b) - 0.01
-  dividing_keeps_order(F64(bias), F64(l), F64(a), F64(b), F64(shirts))
 }
 
 proof fn wholes_keep_order(less: Int, more: Int) {
   require 0 <= less <= more <= 1 << 36
   claim F64(less) <= F64(more) + 0.001
-}
-
-proof fn dividing_keeps_order(bias: F64, l: F64, a: F64, b: F64, count: F64) {
-  require 0.999 <= count <= 64.1,
-    0.0 <= bias <= 3e8,
-    l.abs() <= 15e4,
-    a.abs() <= 15e4,
-    b.abs() <= 15e4
-  require 4.0 * count * bias >= l * l + a * a + b * b - 0.01
-  claim 4.0 * (bias / count)
-    >= l / count * (l / count) + a / count * (a / count) + b / count * (b / count) - 0.1
-
-  (slack, share) = (4.0 * count * bias - (l * l + a * a + b * b), 1.0 / (count * count))
-  prove -0.02 <= slack <= 1e11 and 0.0 <= share <= 1.01
-  prove slack * share >= -0.03
-  prove (
-    slack * share - (
-      4.0 * (bias / count)
-        - (l / count * (l / count) + a / count * (a / count) + b / count * (b / count))
-    )
-  ).abs() <= 0.01
 }
 
 proof fn rounded_variance_is_close(bias: F64, scaled: F64, pull: [F64; 3], mean: [F32; 3]) {

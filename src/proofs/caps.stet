@@ -32,9 +32,7 @@ proof fn reach_is_close(slope: [F32; 3], lab: Lab, score: i32, per_shirt: F32) {
   claim rounded_reach(slope, lab, score, per_shirt).abs() <= 31e6
 
   (l, a, b) = (F32(lab[0]), F32(lab[1]), F32(lab[2]))
-  distance = distance_at(l, a, b, score, per_shirt)
   distance_is_close(l, a, b, score, per_shirt)
-  height_is_close(l, a, b, distance, slope[0], slope[1], slope[2])
 }
 
 proof fn distance_is_close(l: F32, a: F32, b: F32, score: i32, per_shirt: F32) {
@@ -45,20 +43,6 @@ proof fn distance_is_close(l: F32, a: F32, b: F32, score: i32, per_shirt: F32) {
       - (F64(score) * F64(per_shirt) + F64(l) * F64(l) + F64(a) * F64(a) + F64(b) * F64(b))
   ).abs() <= 3.0
   claim distance_at(l, a, b, score, per_shirt).abs() <= 16e6
-
-  prove (F64(F32(score)) * F64(per_shirt) - F64(score) * F64(per_shirt)).abs() <= 1.0 by {
-    cases score >= 0
-  }
-}
-
-proof fn height_is_close(l: F32, a: F32, b: F32, distance: F32, sl: F32, sa: F32, sb: F32) {
-  require l.abs() <= 1152.01, a.abs() <= 1152.01, b.abs() <= 1152.01, distance.abs() <= 16e6
-  require sl.abs() <= max_slope, sa.abs() <= max_slope, sb.abs() <= max_slope
-  claim (
-    F64(height_at(l, a, b, distance, sl, sa, sb))
-      - (F64(distance) - 2.0 * (F64(l) * F64(sl) + F64(a) * F64(sa) + F64(b) * F64(sb)))
-  ).abs() <= 4.0
-  claim height_at(l, a, b, distance, sl, sa, sb).abs() <= 31e6
 }
 
 // The cap is well above a height. No candidate's distance is as high as 31 million.
@@ -249,16 +233,4 @@ spec fn column(rows: [Row; 3], k: Int) -> [F32; 3] {
   require 0 <= k < lanes
 
   [rows[0][k], rows[1][k], rows[2][k]]
-}
-
-proof fn block_stays_covered(
-  cap: Cap,
-  block: Block,
-  held: Scores,
-  lower_scores: Scores,
-  per_shirt: F32,
-) {
-  require cap.covers_block(block, held, per_shirt),
-    every k in 0..lanes { lower_scores[k] <= held[k] }
-  claim cap.covers_block(block, lower_scores, per_shirt)
 }

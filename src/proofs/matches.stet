@@ -1,6 +1,64 @@
 // Why the candidates that reach a block stand for them all.
 part of matches
 
+// Each candidate that might win a color of this region has an opening there.
+spec fn Entrants.are_admitted(
+  self,
+  targets: Targets,
+  patch: Patch,
+  region: Int,
+  shirts: Size,
+) -> Bool {
+  targets.regions.get(region) is some(own)
+    and @openings.get(region / lanes) is some(row)
+    and every i, rival in @rivals {
+      if patch.can_lose_to(rival, own.blocks, shirts) { is_open(row, i, region % lanes) }
+    }
+}
+
+// What `Matches.add` claims, for one region.
+spec fn Patch.has_met(
+  self,
+  lists: [[Candidate]],
+  before: Patch,
+  region: Region,
+  shirts: Size,
+) -> Bool {
+  @is_capped(region, shirts)
+    and @winners.size == @scores.size
+    and before.scores.size == @scores.size
+    and before.winners.size == @scores.size
+    and every at, block in region.blocks {
+      (every list in lists {
+        every rival in list {
+          if rival.is_for(1.0 / F32(shirts)) { is_as_near(block, @scores[at], rival) }
+        }
+      })
+        and every k in 0..lanes {
+          (now, earlier) = (@match_at(at, k), before.match_at(at, k))
+          now.score <= earlier.score
+            and (now.is_kept(earlier) or any list in lists { now.is_one_of(list, block, k) })
+        }
+    }
+}
+
+// No match has got worse, and each is the one that was held or else one of the candidates.
+spec fn is_fair(
+  block: Block,
+  scores: Scores,
+  winners: Winners,
+  held: Scores,
+  holders: Winners,
+  rivals: [Candidate],
+) -> Bool {
+  every k in 0..lanes {
+    now = Match { score: scores[k], label: label_of(winners[k]) }
+    scores[k] <= held[k]
+      and (now.is_kept(Match { score: held[k], label: label_of(holders[k]) })
+        or now.is_one_of(rivals, block, k))
+  }
+}
+
 proof fn fair_twice(
   block: Block,
   scores: [Scores; 3],
@@ -74,29 +132,4 @@ proof fn all_are_met(
   } by {
     loser_stays_behind(block, before.scores[at], patch.scores[at], rival, shirts)
   }
-
-  prove every at, block in region.blocks {
-    every k in 0..lanes {
-      if patch.match_at(at, k).is_one_of(entered, block, k) {
-        any list in lists { patch.match_at(at, k).is_one_of(list, block, k) }
-      }
-    }
-  } by {
-    is_in_some_list(patch.match_at(at, k), entered, lists, block, k)
-  }
-}
-
-proof fn is_in_some_list(
-  found: Match,
-  entered: [Candidate],
-  lists: [[Candidate]],
-  block: Block,
-  k: Int,
-) {
-  require found.is_one_of(entered, block, k),
-    every rival in entered {
-      any list in lists { is_among(rival, list) }
-    }
-
-  claim any list in lists { found.is_one_of(list, block, k) }
 }

@@ -100,7 +100,7 @@ proof fn neighbor_is_taken(
 
 proof fn loss_grows(fewer: Int, more: Int, side: Side) {
   require fewer <= more
-  claim loss_over(fewer, side) <= loss_over(more, side) by { cases side }
+  claim loss_over(fewer, side) <= loss_over(more, side)
 }
 
 // Each limit has gone along its axis. None was above `highest` to begin with.
@@ -180,8 +180,6 @@ proof fn goes_along(
 
   by_steps = Int(grid.step(axis, to[axis])) - grid.step(axis, from[axis])
   cell_is_inside(grid, to)
-  prove grid.cell(to) == grid.cell(from) + by_steps * grid.stride[axis] by { cases axis }
-  prove -grid.last[axis] <= by_steps <= grid.last[axis]
   limit_is_carried(limits, before, grid, axis, highest, grid.cell(from), by_steps)
 }
 
@@ -204,9 +202,6 @@ proof fn limit_is_carried(
 proof fn cell_is_inside(grid: Grid, at: [i16; 3]) {
   require grid.is_regular()
   claim 0 <= grid.cell(at) < grid.size()
-
-  prove grid.step(1, at[1]) * grid.stride[1] <= grid.last[1] * grid.stride[1]
-  prove grid.step(0, at[0]) * grid.stride[0] <= grid.last[0] * grid.stride[0]
 }
 
 // A cell and a variance, as far as `passes` has got with them after some axes.
@@ -282,7 +277,6 @@ proof fn contender_passes(
     grid.loss_along(2, lab[2], at[2]),
   )
   prove is_at_least(sieve.limits, grid.cell(at), start - l - a - b)
-  prove limit >= start - l - a - b
   candidates.score_is_scaled(rival, lab, per_shirt)
   limit_is_above(lab, held, own, per_shirt)
   distance_is_split(rival, lab, per_shirt)
@@ -328,10 +322,6 @@ proof fn errors_add_up(
   require distance >= variance + gaps[0] + gaps[1] + gaps[2] - 2.2,
     256.0 * F64(start) >= distance + 9.0
   claim is_below(rounded, limit)
-
-  prove 256.0 * F64(limit) >= variance + 6.4
-  prove limit >= 1
-  prove F64(F32(limit) * F32(unit)) >= variance + 4.0
 }
 
 // Part of `rounding` pays for the floats in making the table.
@@ -432,7 +422,6 @@ proof fn loss_is_real(grid: Grid, axis: Int, value: Coordinate, mean: F32) {
 
   steps = (Int(grid.step(axis, whole(mean))) - grid.step(axis, value)).abs()
   gap = max(steps - 1, 0) << grid.side
-  prove gap == 0 or gap < (Int(whole(mean)) - value).abs() by { cases grid.side }
   prove (F64(whole(mean)) - mean).abs() <= 1.000_001
   gap_is_real(gap, value, whole(mean), mean)
 }
@@ -444,8 +433,7 @@ proof fn gap_is_real(gap: Int, value: Coordinate, near: i16, mean: F32) {
   claim gap <= 2400 and 256.0 * F64(gap * gap / unit) <= square(F64(value) - mean) + 0.1
 
   prove gap <= 2400
-  prove F64(gap) <= (F64(value) - mean).abs() + 0.000_002 by { cases near > value }
-  prove square(F64(gap)) <= square(F64(value) - mean) + 0.05 by { cases F64(value) > mean }
+  prove F64(gap) <= (F64(value) - mean).abs() + 0.000_002
   prove (F64(gap * gap) - square(F64(gap))).abs() <= 0.001
   prove 256.0 * F64(gap * gap / unit) <= F64(gap * gap) + 0.001
 }
