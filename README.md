@@ -112,20 +112,51 @@ On four cores with AVX-512:
 `bench/make_load.py FOLDER` writes the logo and the painting, which go with `bench/job.json`.
 
 ## What's proved, and what's tested
-Proved:
-- The plan whose masks are saved never has more screens than there are, counting the base, and each
-  exact color's ink has one. That each screen gets one file is only tested.
-- When pixels are separated, a transparent one gets no ink. An exact color gets all of its own ink,
-  and no other but the base. Reading the job and the PNG file, laying the pixels' coverages out as a
-  mask, and writing it to a file, are only tested.
-- A spot of a preview is drawn as the bare shirt if no screen has ink there. Each kind of spot is
-  drawn once, and giving each pixel the color of its kind is only tested.
-- The plan that's quoted for one more screen fits in that many, and is never measured as worse.
+Each rule is given with where its proof stops. `stet prove --list-claims` prints the claims.
 
-Only tested:
-- The vector code finds the same mixtures and integer distances as a plain loop, and nothing that's
-  ruled out could have won. The search makes the same choices as one that measures each plan in
-  full. The built program is also compared with a plain version in Python.
-- Previews are drawn from the masks as they're read back from disk.
+**Screens.** It's proved that the plan never has more screens than there are, counting the base, and
+that each exact color's ink has one. A run that succeeds has written one mask file for each screen
+of that plan, with every band of that screen's mask in order, and no other mask. The files' names
+and the report's wording are only tested.
+
+**Transparent and exact pixels.** It's proved for every pixel of every mask that a transparent one
+gets no ink, and that an exact color gets all of its own ink and no other but the base. If there's a
+base, it's solid under an opaque exact color, and fades as NOTES.md says under any other. The proof
+goes from the artwork's decoded pixels to the mask's coverages. Reading the job, and reading and
+writing the PNG format, are only tested.
+
+**Previews.** It's proved that each shirt gets one, drawn from the files that are read back from the
+output folder under the masks' names. Each pixel is what those masks print there, in order, and so
+it's the bare shirt wherever none has ink. Decoding the masks and encoding the preview are only
+tested. So is the formula for one layer of ink, apart from no ink and a solid, opaque one.
+
+**One more screen.** It's proved that the plan that's quoted fits in that many screens, and is never
+measured as worse. The same search with that screen isn't refused, and if it ends, it gives that
+very plan at that very mismatch.
+
+**Integer distances.** The comparison is proved, but the code round it isn't. So that a whole run
+gives a plain version's answers is only tested. These parts are proved:
+- A recipe's score gives exactly the distance that a plain loop over the shirts adds up.
+- When recipes are compared with the tree of colors, each color ends up with the nearest of them, at
+  its true distance, unless it had one as near. That covers the vector code, the walk down the tree
+  and the caps, with all the rounding of their floats.
+- The sieve passes every recipe that's as near to some color as that color's match, again with all
+  the rounding.
+- A sketch shares each color among the corners of a cube so that, from any recipe, they're further
+  on average by just the amount that's later taken off.
+
+These are only tested, against plain versions in Stet, and the built program against one in Python:
+- Every recipe is mixed, in its right colors, and is offered to the sieve and the tree.
+- The tree has every color of the artwork with its weight, and each seed gives way to a real match.
+  Each pixel that isn't exact gets its color's match, and the first recipe wins a tie.
+- A sketch's shares are added up at the right corners, and so bound a whole plan's mismatch.
+- Plans that are measured as a family get their own mismatches, and the search makes the same
+  choices as one that measures each plan in full.
 - For opaque artwork, the masks print with exactly the reported difference.
-- A run with one more screen gives the plan that was quoted for it.
+
+**Failures.** It's proved that a picture only gets its name after it's synced, and that the report
+is written after the pictures. That a named file is whole after a kill, a power cut or a disk fault,
+and that two runs never mix their files, are tested in simulation.
+
+The proofs are about runs that don't panic. Indexes, sizes and overflow that the compiler couldn't
+rule out are checked at run time.
