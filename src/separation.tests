@@ -22,6 +22,13 @@ test "ink fades with alpha and the base fades faster, down to nothing, even for 
     == [[255, 64, 0, 0], [255, 128, 0, 0]]
 }
 
+test "white artwork that fades out on a dark shirt is printed as thick as its alpha" {
+  pixels = [u8(255), 128, 11, 0].map(alpha => pixel(0xffffff, alpha))
+  plan = search.search(studio.design(job_on([0]), pixels), 1, coarse).best.plan
+  expect plan == Plan { inks: [white], has_base: true }
+  expect masks_of(0, pixels, plan) == [[255, 128, 11, 0]]
+}
+
 test "an exact color keeps its ink, where the color next to it gets a nearer one" {
   pixels = [pixel(0x010101), pixel(0x010102)]
   plan = Plan { inks: [white, red, black], has_base: true }
