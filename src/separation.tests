@@ -62,6 +62,37 @@ test "a chosen plan's masks leave transparent pixels bare, and exact ones to the
   }
 }
 
+test "a color that takes one screen blends into each shirt as the artwork does" (
+  seed: Int,
+  has_base: Bool,
+  alpha: u8,
+) {
+  (given, drawn) = studio.random_job(seed)
+  plan = Plan { inks: [0, given.inks.size - 1], has_base }
+  colors = drawn.map(own => own.color) + given.inks.map(ink => ink.color)
+  (opaque, soft) =
+    (colors.map(color => Pixel { color, alpha: 255 }), colors.map(color => Pixel { color, alpha }))
+  design = studio.design(given, opaque)
+  separator = Separator.new(design, plan, coarse)
+  (full, thinned) = (separator.separate(opaque), separator.separate(soft))
+  for i in 0..colors.size {
+    if full.count(mask => mask[i] > 0) != 1 { continue }
+    for shirt in given.shirts {
+      whole = plain.printed(given, plan, shirt.color, screen => full[screen][i])
+      shown = plain.printed(given, plan, shirt.color, screen => thinned[screen][i])
+      for (bare, solid, own) in [
+        (shirt.color.red, whole.red, shown.red),
+        (shirt.color.green, whole.green, shown.green),
+        (shirt.color.blue, whole.blue, shown.blue),
+      ] {
+        // The coverage and the two printed colors are each rounded, by up to a half.
+        blend = F64(bare) + (F64(solid) - F64(bare)) * F64(alpha) / 255.0
+        expect (F64(own) - blend).abs() <= 1.5
+      }
+    }
+  }
+}
+
 // `by_color` has this screen's coverage for each color of the palette.
 fn plain_coverage(
   pixel: Pixel,
