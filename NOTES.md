@@ -21,9 +21,10 @@
 
 ## Other rules
 - Every shirt counts equally in the choice, and each pixel counts by its alpha.
-- A partly transparent pixel gets its color's mixture with each ink scaled by its alpha. The base is
-  scaled twice, so that it doesn't show as a pale rim, unless it's the exact color's own ink. The
-  reported ΔE is that of the mixture before it's scaled.
+- A partly transparent pixel gets its color's mixture with each ink scaled by its alpha. So that the
+  base doesn't show as a pale rim, it's scaled twice under a solid ink, once where it's bare or is an
+  exact color's own ink, and in proportion under a tint. The reported ΔE is that of the mixture
+  before it's scaled.
 - A pixel is exact only if its color is the marked one to the last bit, so blended edges aren't.
 - If the plan has a base, it lies under every exact color, and is solid where that's opaque. Scaled
   twice, it rounds to nothing under an alpha of 11 or less.

@@ -10,17 +10,20 @@ pub type Mask = List<Coverage>
 
 // The recipes that are used are numbered afresh as *formulas*, so that their tables are small. The
 // first formulas are those of the exact colors. `coverages` has each screen's share of each
-// formula, and `formulas` has the nearest one for each color of the palette.
+// formula, `over_base` has how much of its base is printed over, and `formulas` has the nearest one
+// for each color of the palette.
 pub type Separator {
   pub readonly design: read Design,
   pub readonly plan: read Plan,
   formulas: List<u32>,
   coverages: List<List<Coverage>>,
+  over_base: List<Coverage>,
 }
   claim @coverages.size == @plan.screen_count()
   claim every screen, column in @coverages {
     every i, exact in @design.job.exact { column.get(i) == @plan.exact_coverage(screen, exact.ink) }
   }
+  claim every i, exact in @design.job.exact { @over_base.get(i) == exact_over_base(@plan, exact) }
 
 pub fn Separator.new(design: Design, plan: Plan, detail: Detail) -> Separator {
   from design, plan
@@ -33,7 +36,24 @@ pub fn Separator.new(design: Design, plan: Plan, detail: Detail) -> Separator {
     design.job.exact.map(exact => plan.exact_coverage(screen, exact.ink)) + nearest[screen]
   })
 
-  Separator { design, plan, formulas, coverages }
+  over_base =
+    design.job.exact.map(exact => exact_over_base(plan, exact)) + heaviest_over_base(nearest)
+  Separator { design, plan, formulas, coverages, over_base }
+}
+
+// An exact color whose own ink is the base has to get all of it.
+fn exact_over_base(plan: Plan, exact: Exact) -> Coverage {
+  if plan.inks.first() == exact.ink { 0 } else { press.solid }
+}
+
+// Returns each recipe's highest coverage on any screen after the first.
+fn heaviest_over_base(coverages: [List<Coverage>]) -> List<Coverage> {
+  var heaviest = List.filled(coverages.first()?.size else 0, u8(0))
+  for screen in 1..coverages.size {
+    for i, coverage in coverages[screen] { heaviest[i] = max(heaviest[i], coverage) }
+  }
+
+  heaviest
 }
 
 // Numbers some recipes from `first` on, and returns each screen's coverage in each of them. There's
@@ -84,11 +104,13 @@ pub fn Separator.separate(self, pixels: [Pixel]) -> List<Mask> {
     mask = faded(formulas.map(formula => by_formula[formula]), alphas)
     if not @plan.is_base(screen) { return mask }
 
-    // A base fades twice as fast as what's on it, or it would show as a pale rim round soft edges.
-    (exact, ink) = (@design.job.exact[..], @plan.inks[screen])
-    faded(mask, List.filled_by(pixels.size, i => {
-      if formulas[i] < exact.size and exact[formulas[i]].ink == ink { 255 } else { alphas[i] }
-    }))
+    // A base fades again as far as it's printed over, or it would show as a pale rim round soft
+    // edges. Where nothing is on it, it's the color that's meant to show.
+    over_base = @over_base[..]
+    faded(
+      mask,
+      List.filled_by(pixels.size, i => 255 - fade(over_base[formulas[i]], 255 - alphas[i])),
+    )
   })
 }
 

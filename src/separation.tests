@@ -22,6 +22,12 @@ test "ink fades with alpha and the base fades faster, down to nothing, even for 
     == [[255, 64, 0, 0], [255, 128, 0, 0]]
 }
 
+test "a base fades faster by as much as it's printed over, so a gradient has no step" {
+  pixels = [u32(0xffffff), 0xffff7f, 0xffff00].map(bits => pixel(bits, 128))
+  expect masks_of(0, pixels, Plan { inks: [white, yellow], has_base: true })
+    == [[128, 96, 64], [0, 64, 128]]
+}
+
 test "white artwork that fades out on a dark shirt is printed as thick as its alpha" {
   pixels = [u8(255), 128, 11, 0].map(alpha => pixel(0xffffff, alpha))
   plan = search.search(studio.design(job_on([0]), pixels), 1, coarse).best.plan
@@ -93,27 +99,27 @@ test "a color that takes one screen blends into each shirt as the artwork does" 
   }
 }
 
-// `by_color` has this screen's coverage for each color of the palette.
+// `by_color` has each screen's coverage for each color of the palette.
 fn plain_coverage(
   pixel: Pixel,
   design: Design,
   plan: Plan,
   screen: Int,
-  by_color: [Coverage],
+  by_color: [List<Coverage>],
 ) -> Coverage {
   if pixel.alpha == 0 { return 0 }
 
-  marked = design.job.exact.first_where(entry => entry.color == pixel.color)
-  full = if marked is some(exact) {
-    plan.exact_coverage(screen, exact.ink)
-  } else {
-    by_color[design.palette.find(pixel.color) else panic("the palette has each visible color")]
+  if design.job.exact.first_where(entry => entry.color == pixel.color) is some(exact) {
+    faded = fade(plan.exact_coverage(screen, exact.ink), pixel.alpha)
+    return if plan.inks[screen] == exact.ink { faded } else { fade(faded, pixel.alpha) }
   }
 
-  // A base fades twice as fast as what's on it, or it would show as a pale rim round soft edges.
-  faded = fade(full, pixel.alpha)
-  is_assigned = marked is some(exact) and plan.inks[screen] == exact.ink
-  if plan.is_base(screen) and not is_assigned { fade(faded, pixel.alpha) } else { faded }
+  position = design.palette.find(pixel.color) else panic("the palette has each visible color")
+  faded = fade(by_color[screen][position], pixel.alpha)
+  if not plan.is_base(screen) { return faded }
+
+  heaviest = by_color[1..].map(own => own[position]).max() else 0
+  fade(faded, 255 - fade(heaviest, 255 - pixel.alpha))
 }
 
 test "a band's masks are the plain version's" (seed: Int, has_base: Bool) {
@@ -122,11 +128,14 @@ test "a band's masks are the plain version's" (seed: Int, has_base: Bool) {
   (design, plan) =
     (studio.design(given, pixels), Plan { inks: [0, given.inks.size - 1, 0], has_base })
   (predicted, all) = (plain.predict(given, plan, coarse), Recipes.new(3, has_base, coarse))
-  expect Separator.new(design, plan, coarse).masks(studio.band_of(pixels))
-    == List.filled_by(3, screen => {
-      by_recipe = all.coverages(screen)
-      by_color =
-        design.palette.colors().map(own => by_recipe[plain.nearest(own.lab(), predicted).0])
-      pixels.map(own => plain_coverage(own, design, plan, screen, by_color))
-    })
+  nearest = design.palette.colors().map(own => plain.nearest(own.lab(), predicted).0)
+  by_color = List.filled_by(3, screen => {
+    by_recipe = all.coverages(screen)
+    nearest.map(recipe => by_recipe[recipe])
+  })
+
+  expect Separator.new(design, plan, coarse).masks(studio.band_of(pixels)) == List.filled_by(
+    3,
+    screen => pixels.map(own => plain_coverage(own, design, plan, screen, by_color)),
+  )
 }
