@@ -1,3 +1,4 @@
+import ./recipes { Detail }
 import ./studio { black, job_on, pixel, red, white }
 
 // A mismatch that comes to this ΔE, for one opaque pixel on one shirt.
@@ -50,4 +51,19 @@ test "it says when one more screen can't be quoted" {
   findings = Findings { fewer: [], best: choice([red], 3), with_one_more: none }
   expect text(studio.design(job_on([0]), [pixel(0)]), findings, 1)
     .ends_with("3.00  red\n\nOne more screen would make too many mixtures to compare.\n")
+}
+
+const example: [u8] = embed "../example/job.json"
+
+test "a better plan that fits the screens isn't offered as the gain from one more" {
+  set_time_limit(120s)
+  stock = job.parse(example)
+  on_black = Job { ..stock, shirts: stock.shirts.filter(own => own.name == "black"), exact: [] }
+  design = studio.design(on_black, [pixel(0x7d31b3)])
+  findings = search.search(design, 4, Detail { tints: 20, overprints: 3 })
+  expect findings.with_one_more?.plan.inks.size == 4
+  expect text(design, findings, 4).lines().last_items(2) == [
+    "A better plan fits the screens that you have. To get it, run again with --screens 5.",
+    "It uses only 4, and would lower ΔE from 24.56 to 15.88, by 35.3%.",
+  ]
 }
