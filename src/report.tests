@@ -53,6 +53,21 @@ test "it says when one more screen can't be quoted" {
     .ends_with("3.00  red\n\nOne more screen would make too many mixtures to compare.\n")
 }
 
+test "it only credits one more screen with a gain that the screens there are can't give" {
+  screens = each(1..=4)
+  (used, needed) = (each(0..=screens), each(1..=screens + 1))
+  findings = Findings {
+    fewer: [],
+    best: choice(List.filled_by(used, ink => ink), 8),
+    with_one_more: choice(List.filled_by(needed, ink => 4 - ink), 6),
+  }
+
+  report = text(studio.design(job_on([0]), [pixel(0)]), findings, screens)
+  expect report.contains("would lower ΔE from 8.00 to 6.00, by 25.0%")
+  expect report.contains("One more screen") == (needed > screens)
+  expect report.contains("--screens {screens + 1}") == (needed <= screens)
+}
+
 const example: [u8] = embed "../example/job.json"
 
 test "a better plan that fits the screens isn't offered as the gain from one more" {
