@@ -9,6 +9,9 @@
 - **What if one more screen would make too many mixtures to compare?** The spec has every run quote
   one. But refusing such a run would refuse a plan that the run before it had quoted, against rule 6.
   So it goes ahead, and its report has no quote.
+- **Should a run take a better plan that it only finds while it tries one more screen?** It would
+  save a second run, but the run with one screen fewer would have quoted another plan, against rule
+  6. So the report says that the plan fits, and how to get it.
 
 ## Rules that must always hold
 1. I'm never asked for more screens than I have, and the white base is one of them.

@@ -87,6 +87,10 @@ So a run with fewer inks in the job file can give a better plan. Take #8353a9, #
 18.66, where process magenta, teal and process yellow give 16.12. The reported ΔE is always that of
 the plan that you get.
 
+A run with one more screen can also come upon a better plan that doesn't need it, as it did for 30
+of 1,500 random flat designs. The report then says so, and how to get that plan. For the same
+reason, its table can have two rows with the same number of screens.
+
 On far smaller jobs, with at most 9 inks and 2 tints, it found the best plan for 296 of 300, and was
 within 3% for the rest.
 

@@ -12,7 +12,7 @@ pub fn text(design: Design, findings: Findings, screens: Size) -> Text {
     screen_list(design.job, findings.best.plan, screens),
     preview_list(design.job),
     comparison(design, findings),
-    one_more_screen(design, findings),
+    one_more_screen(design, findings, screens),
   ].join("\n")
 }
 
@@ -67,12 +67,19 @@ fn comparison_row(design: Design, choice: Choice, marker: Str) -> List<Text> {
   ]
 }
 
-fn one_more_screen(design: Design, findings: Findings) -> Text {
+fn one_more_screen(design: Design, findings: Findings, screens: Size) -> Text {
   quoted =
     findings.with_one_more else return "One more screen would make too many mixtures to compare.\n"
   if quoted == findings.best { return "One more screen wouldn't improve the print.\n" }
 
   (now, then) = (design.delta_e(findings.best.mismatch), design.delta_e(quoted.mismatch))
   percent = (100.0 * (now - then) / now).to_fixed(1)
-  "One more screen would lower ΔE from {now.to_fixed(2)} to {then.to_fixed(2)}, by {percent}%.\n"
+  gain = "would lower ΔE from {now.to_fixed(2)} to {then.to_fixed(2)}, by {percent}%"
+  needed = quoted.plan.screen_count()
+  if needed > screens { return "One more screen {gain}.\n" }
+
+  // With a spare screen to work in, the search can reach a plan that then does without it. This run
+  // can't take that plan, since it has to give the one that a run with one screen fewer quotes.
+  "A better plan fits the screens that you have. To get it, run again with --screens {screens + 1}.\n"
+    + "It uses only {needed}, and {gain}.\n"
 }
