@@ -42,6 +42,12 @@ test "one color can be the transparent one" {
     == [0x555555ff, 0xffffff00]
 }
 
+test "a transparent white that's written with all 16 bits set is still transparent" {
+  key = chunk("tRNS", [0xff; 6])
+  expect pixels_of(file(2, 1, [8, 2, 0, 0, 0], [0, 0xff, 0xff, 0xff, 1, 2, 3], key))
+    == [0xffffff00, 0x010203ff]
+}
+
 test "each filter is undone" {
   rows: List<u8> = [1, 10, 250, 2, 1, 2, 3, 5, 5, 4, 1, 1]
   expect grays_of(file(2, 4, gray8, rows)) == [10, 4, 11, 6, 10, 13, 11, 14]
