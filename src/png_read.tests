@@ -48,6 +48,30 @@ test "a transparent white that's written with all 16 bits set is still transpare
     == [0xffffff00, 0x010203ff]
 }
 
+// One row, with its filter.
+fn row_of(samples: [Int], depth: Int) -> List<u8> {
+  bits = samples.flat_map(sample => List.filled_by(depth, i => (sample >> (depth - 1 - i)) & 1))
+  var row = List.filled(1 + bits.size.ceil_div(8), u8(0))
+  for i, bit in bits { row[1 + i / 8] |= u8(bit << (7 - i % 8)) }
+  row
+}
+
+test "at each depth, the transparent color is transparent, and one that's a bit off isn't" (
+  key: [u16; 3],
+  changed: (u8, u8),
+) {
+  (color_type, depth) = (each(ColorType.gray, ColorType.rgb), each(1, 2, 4, 8, 16))
+  if depth < color_type.min_depth { return }
+
+  written = key[..color_type.samples]
+  clear = written.map(sample => Int(sample) % (1 << depth))
+  var near = copy clear
+  near[changed.0 % near.size] ^= 1 << (changed.1 % depth)
+  extra = chunk("tRNS", written.flat_map(sample => sample.be_bytes().list()))
+  given = file(2, 1, [u8(depth), color_type.code, 0, 0, 0], row_of(clear + near, depth), extra)
+  expect decode(given).pixels().map(pixel => pixel.alpha) == [0, 255]
+}
+
 test "each filter is undone" {
   rows: List<u8> = [1, 10, 250, 2, 1, 2, 3, 5, 5, 4, 1, 1]
   expect grays_of(file(2, 4, gray8, rows)) == [10, 4, 11, 6, 10, 13, 11, 14]
