@@ -88,7 +88,10 @@ fn Format.new(chunks: Chunks) -> Format {
   var transparent_key = List<Int>()
   if color_type is :gray | :rgb and not chunks.transparency.is_empty() {
     if chunks.transparency.size != 2 * color_type.samples { fail Problem.damaged }
-    transparent_key = chunks.transparency.chunks(2).map(pair => Int(pair.load_be16(0)))
+
+    // Each sample is given in 16 bits, of which only the lowest `depth` count.
+    transparent_key =
+      chunks.transparency.chunks(2).map(pair => Int(pair.load_be16(0)) % (1 << depth))
   }
 
   Format { color_type, depth, palette, transparent_key }
