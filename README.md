@@ -134,9 +134,10 @@ output folder under the masks' names. Each pixel is what those masks print there
 it's the bare shirt wherever none has ink. Decoding the masks and encoding the preview are only
 tested. So is the formula for one layer of ink, apart from no ink and a solid, opaque one.
 
-**One more screen.** It's proved that the plan that's quoted fits in that many screens, and is never
-measured as worse. The same search with that screen isn't refused, and if it ends, it gives that
-very plan at that very mismatch.
+**One more screen.** It's proved that a plan is quoted unless it could make too many mixtures. It
+fits in that many screens, and is never measured as worse. The same search with that screen isn't
+refused, and if it ends, it gives that very plan at that very mismatch. The report is made from
+those findings, but its figures and its advice are only tested.
 
 **Integer distances.** The comparison is proved, but the code round it isn't. So that a whole run
 gives a plain version's answers is only tested. These parts are proved:

@@ -72,6 +72,9 @@ pub fn Drafts.finish(self) {
 
   claim if succeeds { io.Folder.rename.calls.size == @names.size }
 
+  // Nothing is left to write by then.
+  claim before io.File.add(_, _) { io.File.sync never called }
+
   for i, file in @files { file.add(png_write.end(@checksums[i])) }
   for done, own in @files {
     invariant every i in 0..done {

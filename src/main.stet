@@ -43,13 +43,25 @@ fn run(options: Options) {
     moves.fits(separator.plan, separator.design.job, options.screens)
   }
 
-  // That's the plan that the search gave, and the one that the report is about.
+  // That's the plan that the search gave, and the report is about all that the search found.
   claim before Output.save_masks(_, separator, _) {
-    (last search.search(screens: screens) returned found
-        and screens == options.screens
-        and found.best.plan == separator.plan)
-      and last report.text(findings: told) returned _
-      and told.best.plan == separator.plan
+    last search.search(screens: screens) returned found
+      and screens == options.screens
+      and found.best.plan == separator.plan
+      and last report.text(findings: told, screens: available) returned _
+      and told == found
+      and available == screens
+  }
+
+  claim before Output.save_report(_, saved) { last report.text returned text and saved == text }
+
+  // The plan is chosen and separated with the tints and overprints that were asked for.
+  claim before search.search(_, _, used) {
+    used.tints == options.tints and used.overprints == options.overprints
+  }
+
+  claim before Separator.new(_, _, used) {
+    used.tints == options.tints and used.overprints == options.overprints
   }
 
   // They're made from the job and the artwork that were read, and nothing else writes a file.

@@ -35,11 +35,15 @@ pub fn search(design: Design, screens: Size, detail: Detail) -> Findings {
     == (screens >= fewest_screens(design.job)
       and not has_too_many_recipes(design.job, screens, detail))
 
+  // There's a quote unless a run with one more screen would be refused.
+  claim if succeeds {
+    (result.with_one_more is none) == has_too_many_recipes(design.job, screens + 1, detail)
+  }
+
   // The plan and the quote are two steps of one sequence, which doesn't depend on `screens`.
   claim if succeeds { result.best == best_with(design, detail, screens) }
   claim if succeeds and result.with_one_more is some(quoted) {
     quoted == best_with(design, detail, screens + 1)
-      and not has_too_many_recipes(design.job, screens + 1, detail)
   }
 
   job = design.job
