@@ -12,6 +12,9 @@
 - **Should a run take a better plan that it only finds while it tries one more screen?** It would
   save a second run, but the run with one screen fewer would have quoted another plan, against rule
   6. So the report says that the plan fits, and how to get it.
+- **Should `--tints 1` print soft edges solid?** They're scaled by their alpha, so the masks still
+  have grays: 2,366 pixels of the example's base, with 4 screens. Cutting at half alpha would give
+  pure black and white films, but would drop anything fainter.
 
 ## Rules that must always hold
 1. I'm never asked for more screens than I have, and the white base is one of them.

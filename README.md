@@ -55,8 +55,9 @@ The artwork is any PNG file, taken as sRGB. The job is a JSON file, such as:
   its screen, and can go on a second screen for highlights.
 - `exact` (optional): artwork colors that are always a solid print of one ink.
 
-`--tints N` sets the steps from no ink to solid (20, and 1 means no halftones). `--overprints N` sets
-how many inks may lie on one spot, apart from the base (3).
+`--tints N` sets the steps from no ink to solid (20). With 1, opaque artwork gets no halftones, but
+partly transparent pixels, such as those of soft edges, still do. `--overprints N` sets how many inks
+may lie on one spot, apart from the base (3).
 
 ## Output
 `--out` has to be a new or empty folder, so that two plans' masks never mix. Masks are gray film

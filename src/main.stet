@@ -21,7 +21,7 @@ data Options {
   artwork: cli.File,           // a PNG file
   screens: Screens,            // how many screens there are, counting a white base
   out: cli.File,               // a new or empty folder
-  tints: Tints = 20,           // steps from no ink to solid, so 1 means no halftones
+  tints: Tints = 20,           // steps from no ink to solid, so 1 keeps opaque art solid
   overprints: Overprints = 3,  // how many inks may lie on one spot, apart from the base
 }
 
