@@ -15,6 +15,21 @@
 - **Should `--tints 1` print soft edges solid?** They're scaled by their alpha, so the masks still
   have grays: 2,366 pixels of the example's base, with 4 screens. Cutting at half alpha would give
   pure black and white films, but would drop anything fainter.
+- **How much does a screen have to help?** Any gain is enough, so a stray pixel can cost a screen.
+  One of #ffe0e0 at an alpha of 1, beside a black logo on a white shirt, gets a scarlet screen whose
+  mask rounds to blank. A least gain, such as 0.1 ΔE, would stop that, but could drop a small detail
+  that's meant.
+- **Should partly transparent pixels be matched as they look on the shirt?** They're matched as if
+  they were opaque, so the report can flatter soft artwork. Process cyan at half alpha on the
+  example's black shirt, with 3 screens, is reported at a ΔE of 2.6, and its preview is 17.8 from the
+  artwork's own blend. Matching each pair of color and alpha would mend that, with far more to compare.
+- **Should a gradient keep to one mixture?** Each color gets its nearest, so masks can have stripes
+  that the preview doesn't show. In one smooth ramp of 256 pixels with 6 screens, one mask jumped by
+  over a quarter of solid 24 times. Smoother masks would be further from the artwork by the numbers.
+- **Is a closer search worth more time?** It misses the best plan for 19% of flat designs with 3
+  screens, as README.md shows. Changing two inks at once would find more of them.
+- **Should artwork with another color profile be refused?** It's taken as sRGB with no warning, so
+  Adobe RGB or linear artwork is matched to the wrong colors.
 
 ## Rules that must always hold
 1. I'm never asked for more screens than I have, and the white base is one of them.
@@ -36,8 +51,8 @@
   twice, it rounds to nothing under an alpha of 11 or less.
 - An exact color that no visible pixel has is refused, as a likely typo. So are more exact inks than
   screens, a color that's marked twice, a repeated name and an unknown field.
-- A screen is used if it helps at all, and left out if it doesn't, so a plan can have fewer screens
-  than are available, or none. The report's table shows what each one buys.
+- A screen is used if it brings any visible color's mixture nearer, and left out if it doesn't, so a
+  plan can have fewer screens than are available, or none. The report's table shows what each buys.
 - Of two mixtures that are equally near, the one with fewer inks above the base wins.
 - Changes to a large plan are tried with as few as 8 tints. The report and the masks use them all.
 - A run is refused if its plan could make over 2^26 mixtures. With the default options and enough

@@ -31,7 +31,8 @@ Difference from the artwork, over all shirts:
 One more screen would lower ΔE from 9.50 to 3.14, by 67.0%.
 ```
 
-ΔE is the root mean square distance in CIELAB. About 2 is just noticeable.
+ΔE is the root mean square distance in CIELAB. About 2 is just noticeable. It's measured as if partly
+transparent pixels were opaque, so judge soft artwork by its previews.
 
 ## Input
 The artwork is any PNG file, taken as sRGB. The job is a JSON file, such as:
@@ -126,9 +127,10 @@ and the report's wording are only tested.
 
 **Transparent and exact pixels.** It's proved for every pixel of every mask that a transparent one
 gets no ink, and that an exact color gets all of its own ink and no other but the base. If there's a
-base, it's solid under an opaque exact color, and fades as NOTES.md says under any other. The proof
-goes from the artwork's decoded pixels to the mask's coverages. Reading the job, and reading and
-writing the PNG format, are only tested.
+base, it's solid under an opaque exact color, and fades as NOTES.md says under one that's partly
+transparent. For other colors, it's only proved that no screen prints more than the pixel's alpha,
+and how they fade is tested. The proof goes from the artwork's decoded pixels to the mask's
+coverages. Reading the job, and reading and writing the PNG format, are only tested.
 
 **Previews.** It's proved that each shirt gets one, drawn from the files that are read back from the
 output folder under the masks' names. Each pixel is what those masks print there, in order, and so
