@@ -74,7 +74,9 @@ test "a color that takes one screen blends into each shirt as the artwork does" 
   alpha: u8,
 ) {
   (given, drawn) = studio.random_job(seed)
-  plan = Plan { inks: [0, given.inks.size - 1], has_base }
+  var plan = Plan { inks: [0, given.inks.size - 1], has_base }
+  for exact in given.exact { plan.inks.push_unique(exact.ink) }
+
   colors = drawn.map(own => own.color) + given.inks.map(ink => ink.color)
   (opaque, soft) =
     (colors.map(color => Pixel { color, alpha: 255 }), colors.map(color => Pixel { color, alpha }))
