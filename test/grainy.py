@@ -2,6 +2,7 @@
 """Checks the built program on artwork with enough colors for sketches, sieves and rounds.
 
 The answers were recorded from a version that had none of those, and measured every plan in full.
+Only the base at the soft left edge, and its previews, come from a later one.
 """
 import hashlib
 import os
@@ -25,7 +26,7 @@ TABLE = """\
 
 One more screen would lower ΔE from 5.92 to 5.75, by 2.9%.
 """
-PIXELS = "5b9eda1ca457c3049098e6ec8e39f1f7d68d244d675033f521a4d321da82582a"
+PIXELS = "adbd65102391c44ce46bed861f28e73ad334e3555d278badb7b1f857f7005ab2"
 
 rng, rows = random.Random(1), []
 for y in range(SIDE):
