@@ -1,3 +1,5 @@
+import ./picture { Pixel }
+import ./plain
 import ./plain_search
 import ./studio { black, cyan, job_on, pixel, red, white, yellow }
 
@@ -59,6 +61,29 @@ test "a plan fits, has its exact inks, and delivers what was quoted" (seed: Int,
   expect given.exact.all(exact => found.best.plan.inks.has(exact.ink))
   expect found.quoted().mismatch <= found.best.mismatch
   expect found.with_one_more == search(design, screens + 1, coarse).best
+}
+
+// A job whose artwork has a large area of one color, beside which the others may hardly matter.
+fn lopsided_job(seed: Int, area: u8) -> (Job, List<Pixel>) {
+  (given, pixels) = studio.random_job(seed, max_inks: 6, colors: 6)
+  (given, pixels + List.filled(area, pixels[0]))
+}
+
+test "each screen lowers ΔE by more than the least gain, or has an exact color's ink" (
+  seed: Int,
+  area: u8,
+  screens: Screens,
+) {
+  (given, pixels) = lopsided_job(seed, area)
+  design = studio.design(given, pixels)
+  plan = search(design, screens, coarse).best.plan
+  own = design.delta_e(plain.mismatch(given, pixels, plan, coarse))
+  for screen in 0..plan.screen_count() {
+    rest = moves.without_screen(plan, screen)
+    if given.exact.all(exact => rest.inks.has(exact.ink)) {
+      expect design.delta_e(plain.mismatch(given, pixels, rest, coarse)) - own > 0.25
+    }
+  }
 }
 
 test "it makes the plain search's choices" (seed: Int, screens: Screens) {
