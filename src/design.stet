@@ -90,6 +90,9 @@ pub fn Design.nearest_recipes(self, plan: Plan, detail: Detail) -> List<u32> {
   @matches(plan, detail, @ladder.exact_level()).winners(@palette.size)
 }
 
+// What a mismatch is added up over: every pixel's alpha, on every shirt.
+pub fn Design.weight(self) -> i128 { i128(@total_weight) * @job.shirts.size }
+
 // Returns the root mean square of the color differences that a mismatch adds up, in ΔE.
 pub fn Design.delta_e(self, mismatch: Mismatch) -> F64 {
   if @total_weight == 0 { return 0.0 }
