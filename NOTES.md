@@ -15,10 +15,6 @@
 - **Should `--tints 1` print soft edges solid?** They're scaled by their alpha, so the masks still
   have grays: 2,366 pixels of the example's base, with 4 screens. Cutting at half alpha would give
   pure black and white films, but would drop anything fainter.
-- **How much does a screen have to help?** Any gain is enough, so a stray pixel can cost a screen.
-  One of #ffe0e0 at an alpha of 1, beside a black logo on a white shirt, gets a scarlet screen whose
-  mask rounds to blank. A least gain, such as 0.1 ΔE, would stop that, but could drop a small detail
-  that's meant.
 - **Should partly transparent pixels be matched as they look on the shirt?** They're matched as if
   they were opaque, so the report can flatter soft artwork. Process cyan at half alpha on the
   example's black shirt, with 3 screens, is reported at a ΔE of 2.6, and its preview is 17.8 from the
@@ -39,6 +35,9 @@
 4. The fast comparison finds the same nearest color, at the same integer distance, as a plain loop.
 5. A preview shows what the masks on disk would print, and nothing that's only in the artwork.
 6. The improvement that I'm quoted for one more screen is what I get when I ask for that screen.
+7. Every screen that I prepare lowers ΔE by more than my least gain, or carries an exact color's ink.
+8. My plan never costs more than the one I'd get with fewer screens, and a quote never has a higher
+   ΔE than my plan.
 
 ## Other rules
 - Every shirt counts equally in the choice, and each pixel counts by its alpha.
@@ -51,8 +50,10 @@
   twice, it rounds to nothing under an alpha of 11 or less.
 - An exact color that no visible pixel has is refused, as a likely typo. So are more exact inks than
   screens, a color that's marked twice, a repeated name and an unknown field.
-- A screen is used if it brings any visible color's mixture nearer, and left out if it doesn't, so a
-  plan can have fewer screens than are available, or none. The report's table shows what each buys.
+- A plan can have fewer screens than are available, or none. The report's table shows only plans
+  that some number of screens would give, which with no exact color begins with the bare shirt.
+- A cheaper plan that turns up with one more screen is passed over if its ΔE is higher, by rule 8.
+- `--least-gain` is plain digits with at most two after the point, so `0.250` and `1e1` are refused.
 - Of two mixtures that are equally near, the one with fewer inks above the base wins.
 - Changes to a large plan are tried with as few as 8 tints. The report and the masks use them all.
 - A run is refused if its plan could make over 2^26 mixtures. With the default options and enough

@@ -60,6 +60,11 @@ The artwork is any PNG file, taken as sRGB. The job is a JSON file, such as:
 partly transparent pixels, such as those of soft edges, still do. `--overprints N` sets how many inks
 may lie on one spot, apart from the base (3).
 
+`--least-gain X` sets how much ΔE a screen has to be worth, from 0 to 100 with at most two decimals
+(0.25). A plan's cost is its unrounded ΔE plus X for each screen, counting the base. The lower cost
+is better, and on a tie, fewer screens, so with 0 any gain is enough. A small detail can be worth
+less than X. To keep it, lower X, or mark its color as exact, since that ink always has a screen.
+
 ## Output
 `--out` has to be a new or empty folder, so that two plans' masks never mix. Masks are gray film
 positives at the artwork's size and resolution: black is solid ink, and a gray is a tint for your

@@ -6,6 +6,7 @@
 import parallel
 import random
 import /src/color { Rgb }
+import /src/cost
 import /src/design { Design }
 import /src/job { Job }
 import /src/picture { Band }
@@ -49,7 +50,7 @@ fn try_design(stock: Job, screens: Size, seed: Int) -> Outcome {
   plans = every_plan(Plan { inks: [], has_base: false }, stock.inks.size, screens)
     + every_plan(Plan { inks: [base], has_base: true }, stock.inks.size, screens - 1)
   least = plans.map(plan => design.mismatch(plan, detail)).min() else panic("there are plans")
-  found = search.search(design, screens, detail).best.mismatch
+  found = search.search(design, screens, detail, cost.any_gain).best.mismatch
   Outcome { name, found: design.delta_e(found), least: design.delta_e(least) }
 }
 

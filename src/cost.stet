@@ -8,7 +8,7 @@ import ./design { Design, Mismatch }
 // The ΔE that a screen has to gain more than, to be worth preparing.
 pub data Gain { delta_e: Amount }
 
-type Hundredths = Decimal(2)
+pub type Hundredths = Decimal(2)
 type Amount = Hundredths where 0 <= it <= 100
 
 pub const any_gain = Gain { delta_e: 0 }

@@ -2,6 +2,7 @@
 import cli
 import io
 import system
+import ./cost { Gain }
 import ./design { Design }
 import ./job
 import ./moves
@@ -14,19 +15,26 @@ import ./separation { Separator }
 
 type Screens = Int where 1 <= it < 1 << 31, "must be a count of at least 1"
 
+const usual_gain = Gain { delta_e: 0.25 }
+
 // Picks a few stocked inks for a shirt design, and writes a mask for each screen and a preview on
 // each shirt.
 data Options {
-  job: cli.File,               // a JSON file of shirts, inks and exact colors
-  artwork: cli.File,           // a PNG file
-  screens: Screens,            // how many screens there are, counting a white base
-  out: cli.File,               // a new or empty folder
-  tints: Tints = 20,           // steps from no ink to solid, so 1 keeps opaque art solid
-  overprints: Overprints = 3,  // how many inks may lie on one spot, apart from the base
+  job: cli.File,                  // a JSON file of shirts, inks and exact colors
+  artwork: cli.File,              // a PNG file
+  screens: Screens,               // how many screens there are, counting a white base
+  out: cli.File,                  // a new or empty folder
+  tints: Tints = 20,              // steps from no ink to solid, so 1 keeps opaque art solid
+  overprints: Overprints = 3,     // how many inks may lie on one spot, apart from the base
+  least_gain: Gain = usual_gain,  // each screen has to lower ΔE by more than this
 }
 
 Options is cli.Cli {
-  job as "JOB", artwork as "ARTWORK", screens as "-s --screens N", out as "-o --out FOLDER"
+  job as "JOB",
+  artwork as "ARTWORK",
+  screens as "-s --screens N",
+  out as "-o --out FOLDER",
+  least_gain as "--least-gain X"
 }
 
 type Failure = impossible(Text) | bad_input(Text) | not_written(Text)
@@ -48,16 +56,19 @@ fn run(options: Options) {
     last search.search(screens: screens) returned found
       and screens == options.screens
       and found.best.plan == separator.plan
-      and last report.text(findings: told, screens: available) returned _
+      and last report.text(findings: told, screens: available, least_gain: told_gain) returned _
+      and told_gain == options.least_gain
       and told == found
       and available == screens
   }
 
   claim before Output.save_report(_, saved) { last report.text returned text and saved == text }
 
-  // The plan is chosen and separated with the tints and overprints that were asked for.
-  claim before search.search(_, _, used) {
-    used.tints == options.tints and used.overprints == options.overprints
+  // The plan is chosen and separated with the options that were asked for.
+  claim before search.search(_, _, used, least_gain) {
+    used.tints == options.tints
+      and used.overprints == options.overprints
+      and least_gain == options.least_gain
   }
 
   claim before Separator.new(_, _, used) {
@@ -98,13 +109,13 @@ fn run(options: Options) {
   // The folder is checked before the search, which can take a while.
   out = Output.open(options.out.path()) catch e { fail Failure.not_written("{e}") }
   detail = Detail { tints: options.tints, overprints: options.overprints }
-  findings = search.search(design, options.screens, detail) catch e {
+  findings = search.search(design, options.screens, detail, options.least_gain) catch e {
     fail Failure.impossible("{e}")
   }
 
   plan = findings.best.plan
   (canvas, separator) = (artwork.canvas, Separator.new(design, plan, detail))
-  summary = report.text(design, findings, options.screens)
+  summary = report.text(design, findings, options.screens, options.least_gain)
 
   {
     out.save_masks(separator, artwork)

@@ -87,6 +87,21 @@ test "bad input exits with 2" with scenarios {
   })
 }
 
+test "the least gain is checked before the artwork is read" with scenarios {
+  with_tool(() => {
+    write_file("art.png", "not a picture\n")
+    for gain in ["0", "100.00"] {
+      expect run_command("job.json art.png -s 3 -o out --least-gain {gain}")
+        == refusal(2, "art.png: it isn't a PNG file")
+    }
+
+    for gain in ["100.01", "0.125"] {
+      result = run_command("job.json art.png -s 3 -o out --least-gain {gain}")
+      expect result.exit_code == 2 and result.stdout == "" and result.stderr.contains("least-gain")
+    }
+  })
+}
+
 test "a folder that has files is left alone, with exit code 3" with scenarios {
   with_tool(() => {
     write_file("out/screen-9-old.png", "old")

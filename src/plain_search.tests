@@ -1,6 +1,8 @@
 // The search as it would be if time were free: every plan that it meets is measured in full, by the
 // plain comparison. The real one has to make the same choices.
+import ./color
 import ./contest { Choice }
+import ./cost { Gain }
 import ./job { Job }
 import ./moves
 import ./picture { Pixel }
@@ -9,11 +11,17 @@ import ./press { Plan }
 import ./recipes { Detail }
 import ./search { Findings }
 
-pub fn search(job: Job, pixels: [Pixel], screens: Size, detail: Detail) -> Findings {
+pub fn search(
+  job: Job,
+  pixels: [Pixel],
+  screens: Size,
+  detail: Detail,
+  least_gain: Gain,
+) -> Findings {
   smallest = moves.smallest(job, none)
   needed = smallest.screen_count()
   stocked = job.inks.size + Int(job.base is not none)
-  judge = Judge { job, pixels, detail }
+  judge = Judge { job, pixels, detail, least_gain }
   var progress = judge.start(smallest), fewer = List<Choice>()
   last = max(needed, min(screens, stocked))
   for allowed in needed..last {
@@ -25,7 +33,7 @@ pub fn search(job: Job, pixels: [Pixel], screens: Size, detail: Detail) -> Findi
   Findings { fewer, best: progress.best, with_one_more: judge.add_screen(progress, last + 1).best }
 }
 
-type Judge { job: read Job, pixels: [Pixel], detail: Detail }
+type Judge { job: read Job, pixels: [Pixel], detail: Detail, least_gain: Gain }
 
 data Progress { without_base: Plan, with_base: Plan?, best: Choice }
 
@@ -50,9 +58,30 @@ fn Judge.add_screen(self, take progress: Progress, allowed: Int) -> Progress {
     @start_on_base(allowed)
   }
 
-  found = @best_of(without_base, with_base)
-  best = if found.mismatch < progress.best.mismatch { found } else { progress.best }
+  best = @challenge(progress.best, @best_of(without_base, with_base))
   Progress { without_base, with_base, best }
+}
+
+// The lower cost is better, and on a tie, fewer screens.
+fn Judge.rank(self, choice: Choice) -> (F64, Int) {
+  weight = @job.shirts.size * @pixels.sum(pixel => Int(pixel.alpha))
+  delta_e = (F64(choice.mismatch) / F64(weight)).sqrt() / F64(color.units_per_delta_e)
+  screens = choice.plan.screen_count()
+  (delta_e + F64(@least_gain.delta_e) * F64(screens), screens)
+}
+
+fn Judge.challenge(self, best: Choice, found: Choice) -> Choice {
+  if @rank(found) >= @rank(best) { return best }
+
+  var lean = copy found
+  loop {
+    smaller = moves.removals(lean.plan, @job).map(plan => @judge(plan))
+    cheapest = smaller.min_by(choice => @rank(choice)) else break
+    if @rank(cheapest) >= @rank(lean) { break }
+    lean = cheapest
+  }
+
+  if lean.mismatch <= best.mismatch { lean } else { best }
 }
 
 fn Judge.best_of(self, without_base: Plan, with_base: Plan?) -> Choice {

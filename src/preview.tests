@@ -1,3 +1,4 @@
+import ./cost
 import ./picture { Pixel }
 import ./recipes { Detail }
 import ./search
@@ -22,7 +23,7 @@ test "a plan's masks print with exactly the mismatch that the search reported" (
   (given, drawn) = studio.random_job(seed)
   pixels = drawn.map(pixel => Pixel { ..pixel, alpha: 255 })
   (design, detail) = (studio.design(given, pixels), Detail { tints: 3, overprints: 2 })
-  best = search.search(design, 3, detail).best
+  best = search.search(design, 3, detail, cost.any_gain).best
   masks = separation.Separator.new(design, best.plan, detail).separate(pixels)
   inks = best.plan.inks.map(ink => given.inks[ink])
 

@@ -2,17 +2,18 @@
 import unicode
 import ./design { Design }
 import ./contest { Choice }
+import ./cost { Gain }
 import ./job { Job }
 import ./names
 import ./press { Plan }
 import ./search { Findings }
 
-pub fn text(design: Design, findings: Findings, screens: Size) -> Text {
+pub fn text(design: Design, findings: Findings, screens: Size, least_gain: Gain) -> Text {
   [
     screen_list(design.job, findings.best.plan, screens),
     preview_list(design.job),
     comparison(design, findings),
-    one_more_screen(design, findings, screens),
+    one_more_screen(design, findings, screens, least_gain),
   ].join("\n")
 }
 
@@ -67,14 +68,22 @@ fn comparison_row(design: Design, choice: Choice, marker: Str) -> List<Text> {
   ]
 }
 
-fn one_more_screen(design: Design, findings: Findings, screens: Size) -> Text {
+fn one_more_screen(design: Design, findings: Findings, screens: Size, least_gain: Gain) -> Text {
   quoted =
     findings.with_one_more else return "One more screen would make too many mixtures to compare.\n"
-  if quoted == findings.best { return "One more screen wouldn't improve the print.\n" }
+  if quoted == findings.best {
+    if least_gain == cost.any_gain { return "One more screen wouldn't improve the print.\n" }
+    return "One more screen wouldn't be worth it, at a least gain of {least_gain} ΔE a screen.\n"
+  }
 
   (now, then) = (design.delta_e(findings.best.mismatch), design.delta_e(quoted.mismatch))
-  percent = (100.0 * (now - then) / now).to_fixed(1)
-  gain = "would lower ΔE from {now.to_fixed(2)} to {then.to_fixed(2)}, by {percent}%"
+  gain = if quoted.mismatch == findings.best.mismatch {
+    "would keep ΔE at {now.to_fixed(2)}"
+  } else {
+    percent = (100.0 * (now - then) / now).to_fixed(1)
+    "would lower ΔE from {now.to_fixed(2)} to {then.to_fixed(2)}, by {percent}%"
+  }
+
   needed = quoted.plan.screen_count()
   if needed > screens { return "One more screen {gain}.\n" }
 

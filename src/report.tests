@@ -1,3 +1,4 @@
+import ./cost { any_gain }
 import ./recipes { Detail }
 import ./studio { black, job_on, pixel, red, white }
 
@@ -17,7 +18,7 @@ test "it lists the screens, the previews and what another screen would buy" {
     with_one_more: choice([white, red, black], 6),
   }
 
-  expect text(design, findings, 2) == """
+  expect text(design, findings, 2, any_gain) == """
     Screens in printing order, using 2 of 2:
       1  white (base)  screen-1-white-base.png
       2  red           screen-2-red.png         exact: #ff0000
@@ -42,14 +43,27 @@ test "it says when no screen is needed" {
     studio.design(job_on([0]), [pixel(0)]),
     Findings { fewer: [], best: bare, with_one_more: bare },
     4,
+    any_gain,
   )
   expect report.starts_with("Screens in printing order, using 0 of 4:\n\nPreviews:")
   expect report.ends_with("0.00  none\n\nOne more screen wouldn't improve the print.\n")
 }
 
+test "it gives the least gain that one more screen falls short of" {
+  findings = Findings { fewer: [], best: choice([red], 3), with_one_more: choice([red], 3) }
+  expect text(studio.design(job_on([0]), [pixel(0)]), findings, 1, Gain { delta_e: 1.5 })
+    .ends_with("\n\nOne more screen wouldn't be worth it, at a least gain of 1.50 ΔE a screen.\n")
+}
+
+test "a plan that's only better for having fewer screens isn't said to lower ΔE" {
+  findings = Findings { fewer: [], best: choice([red, black], 3), with_one_more: choice([red], 3) }
+  expect text(studio.design(job_on([0]), [pixel(0)]), findings, 2, any_gain)
+    .ends_with("It uses only 1, and would keep ΔE at 3.00.\n")
+}
+
 test "it says when one more screen can't be quoted" {
   findings = Findings { fewer: [], best: choice([red], 3), with_one_more: none }
-  expect text(studio.design(job_on([0]), [pixel(0)]), findings, 1)
+  expect text(studio.design(job_on([0]), [pixel(0)]), findings, 1, any_gain)
     .ends_with("3.00  red\n\nOne more screen would make too many mixtures to compare.\n")
 }
 
@@ -62,7 +76,7 @@ test "it only credits one more screen with a gain that the screens there are can
     with_one_more: choice(List.filled_by(needed, ink => 4 - ink), 6),
   }
 
-  report = text(studio.design(job_on([0]), [pixel(0)]), findings, screens)
+  report = text(studio.design(job_on([0]), [pixel(0)]), findings, screens, any_gain)
   expect report.contains("would lower ΔE from 8.00 to 6.00, by 25.0%")
   expect report.contains("One more screen") == (needed > screens)
   expect report.contains("--screens {screens + 1}") == (needed <= screens)
@@ -75,9 +89,9 @@ test "a better plan that fits the screens isn't offered as the gain from one mor
   stock = job.parse(example)
   on_black = Job { ..stock, shirts: stock.shirts.filter(own => own.name == "black"), exact: [] }
   design = studio.design(on_black, [pixel(0x7d31b3)])
-  findings = search.search(design, 4, Detail { tints: 20, overprints: 3 })
+  findings = search.search(design, 4, Detail { tints: 20, overprints: 3 }, any_gain)
   expect findings.with_one_more?.plan.inks.size == 4
-  expect text(design, findings, 4).lines().last_items(2) == [
+  expect text(design, findings, 4, any_gain).lines().last_items(2) == [
     "A better plan fits the screens that you have. To get it, run again with --screens 5.",
     "It uses only 4, and would lower ΔE from 24.56 to 15.88, by 35.3%.",
   ]

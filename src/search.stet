@@ -2,6 +2,7 @@
 // and reorders screens until no single change helps.
 import parallel
 import ./contest { Choice, Records }
+import ./cost { Gain }
 import ./design { Assessment, Design, Mismatch }
 import ./job { Job }
 import ./moves { fits }
@@ -9,7 +10,7 @@ import ./press { Plan }
 import ./recipes { Detail }
 
 // `fewer` has the best choices with fewer screens, smallest first. `with_one_more` is the same as
-// `best` if another screen wouldn't help, and none if a run with that screen would be refused.
+// `best` if another screen isn't worth it, and none if a run with that screen would be refused.
 pub data Findings { fewer: List<Choice>, best: Choice, with_one_more: Choice? }
 
 pub type Refusal = too_few_screens(needed: Int) | too_many_recipes
@@ -23,11 +24,16 @@ Refusal is Shown {
   }
 }
 
-pub fn search(design: Design, screens: Size, detail: Detail) -> Findings {
+pub fn search(design: Design, screens: Size, detail: Detail, least_gain: Gain) -> Findings {
   // The plan has no more screens than there are, and has the ink of each exact color.
   claim if succeeds { fits(result.best.plan, design.job, screens) }
   claim if succeeds and result.with_one_more is some(quoted) {
     fits(quoted.plan, design.job, screens + 1) and quoted.mismatch <= result.best.mismatch
+  }
+
+  // One more screen gives the same plan, or a better one.
+  claim if succeeds and result.with_one_more is some(quoted) {
+    quoted == result.best or cost.is_better(design, least_gain, quoted, result.best)
   }
 
   // It's only refused for these two reasons.
@@ -41,9 +47,12 @@ pub fn search(design: Design, screens: Size, detail: Detail) -> Findings {
   }
 
   // The plan and the quote are two steps of one sequence, which doesn't depend on `screens`.
-  claim if succeeds { result.best == best_with(design, detail, screens) }
+  claim if succeeds {
+    result.best == best_with(design, detail, least_gain, screens)
+  }
+
   claim if succeeds and result.with_one_more is some(quoted) {
-    quoted == best_with(design, detail, screens + 1)
+    quoted == best_with(design, detail, least_gain, screens + 1)
   }
 
   job = design.job
@@ -52,7 +61,7 @@ pub fn search(design: Design, screens: Size, detail: Detail) -> Findings {
 
   if has_too_many_recipes(job, screens, detail) { fail Refusal.too_many_recipes }
 
-  judge = Judge { design, detail }
+  judge = Judge { design, detail, least_gain }
   var progress = judge.start(moves.smallest(job, none)), fewer = List<Choice>()
   last = max(needed, min(screens, stocked(job)))
   for allowed in needed..last {
@@ -75,19 +84,20 @@ pub fn search(design: Design, screens: Size, detail: Detail) -> Findings {
 }
 
 // A run with one more screen isn't refused, and gives the plan and the mismatch that were quoted.
-pub proof fn quote_is_kept(design: Design, screens: Size, detail: Detail) {
+pub proof fn quote_is_kept(design: Design, screens: Size, detail: Detail, least_gain: Gain) {
   require screens < 1 << 31
-  require search(design, screens, detail) returns found and found.with_one_more is not none
-  claim not (search(design, screens + 1, detail) fails _)
-  claim if search(design, screens + 1, detail) returns larger {
-    search(design, screens, detail).with_one_more == larger.best
+  require search(design, screens, detail, least_gain) returns found
+    and found.with_one_more is not none
+  claim not (search(design, screens + 1, detail, least_gain) fails _)
+  claim if search(design, screens + 1, detail, least_gain) returns larger {
+    search(design, screens, detail, least_gain).with_one_more == larger.best
   }
 }
 
-spec fn best_with(design: Design, detail: Detail, screens: Int) -> Choice? {
+spec fn best_with(design: Design, detail: Detail, least_gain: Gain, screens: Int) -> Choice? {
   opaque
 
-  Judge { design, detail }.after(min(screens, stocked(design.job)))?.best
+  Judge { design, detail, least_gain }.after(min(screens, stocked(design.job)))?.best
 }
 
 // The search's progress once it has been allowed this many screens.
@@ -118,7 +128,7 @@ fn has_too_many_recipes(job: Job, screens: Int, detail: Detail) -> Bool {
   recipes.count(min(screens, stocked(job)), job.base is not none, detail) is none
 }
 
-type Judge { design: read Design, detail: Detail }
+type Judge { design: read Design, detail: Detail, least_gain: Gain }
 
 // A base seldom pays until there are inks to put on it, and then it changes which inks are best. So
 // a plan with a base and one without grow side by side.
@@ -158,6 +168,7 @@ fn Judge.add_screen(self, take progress: Progress, allowed: Int) -> Progress {
   proved require progress.is_within(@design.job, allowed - 1)
   claim result.is_within(@design.job, allowed)
   claim result.best.mismatch <= (old progress).best.mismatch
+  claim result.best == (old progress).best or @is_better(result.best, (old progress).best)
 
   if progress.best.mismatch == 0 { return progress }
 
@@ -166,9 +177,40 @@ fn Judge.add_screen(self, take progress: Progress, allowed: Int) -> Progress {
     () => @grow(progress.without_base),
   )
 
-  found = @best_of(without_base, with_base)
-  best = if found.mismatch < progress.best.mismatch { found } else { progress.best }
+  best = @challenge(progress.best, @best_of(without_base, with_base))
   Progress { without_base, with_base, best }
+}
+
+fn Judge.is_better(self, choice: Choice, rival: Choice) -> Bool {
+  cost.is_better(@design, @least_gain, choice, rival)
+}
+
+// Returns what's worth printing of the plan that was `found`, if that's better than the best so
+// far. It's going to be the quote for one more screen, so it mustn't be further from the artwork
+// either.
+fn Judge.challenge(self, best: Choice, found: Choice) -> Choice {
+  proved require fits(found.plan, @design.job, found.plan.inks.size)
+  claim result == best or fits(result.plan, @design.job, found.plan.inks.size)
+
+  // Weighing each screen of a large plan takes long, so that's kept for a plan that's ahead.
+  lean = if @is_better(found, best) { @economize(found) } else { found }
+  if @is_better(lean, best) and lean.mismatch <= best.mismatch { lean } else { best }
+}
+
+// Takes out the screen that's missed least, until each gains more than the least gain. Those that
+// gain nothing at all have to be gone already.
+fn Judge.economize(self, take trimmed: Choice) -> Choice {
+  proved require fits(trimmed.plan, @design.job, trimmed.plan.inks.size)
+  claim fits(result.plan, @design.job, (old trimmed).plan.inks.size)
+
+  var current = trimmed, records = Records()
+  while @least_gain != cost.any_gain and current.plan.screen_count() > 0 {
+    limit = cost.limit(@design, @least_gain, current.plan.screen_count() - 1, current)
+    smaller = moves.removals(current.plan, @design.job)
+    current = contest.winner(@design, smaller, none, @detail, limit, edit records) else break
+  }
+
+  current
 }
 
 // The base wins a tie, as it does with the same white printed first but not called a base.

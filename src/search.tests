@@ -1,3 +1,4 @@
+import ./cost { any_gain }
 import ./picture { Pixel }
 import ./plain
 import ./plain_search
@@ -8,7 +9,12 @@ const coarse = Detail { tints: 2, overprints: 2 }
 type Screens = Int where 2 <= it <= 4
 
 fn find(shirt: u32, artwork: [u32], screens: Size, exact: [(u32, Size)] = []) -> Findings {
-  search(studio.design(job_on([shirt], exact), artwork.map(bits => pixel(bits))), screens, coarse)
+  search(
+    studio.design(job_on([shirt], exact), artwork.map(bits => pixel(bits))),
+    screens,
+    coarse,
+    any_gain,
+  )
 }
 
 fn Findings.quoted(self) -> Choice { @with_one_more else panic("one more screen is quoted") }
@@ -44,23 +50,33 @@ test "the base can be the screen of an exact white" {
 test "more exact inks than screens are refused, and so are too many recipes" {
   expect find(0, [1, 2], 1, [(1, red), (2, cyan)]) fails Refusal.too_few_screens(2)
   design = studio.design(job_on([0]), [pixel(1)])
-  expect search(design, 4, Detail { tints: 255, overprints: 3 }) fails Refusal.too_many_recipes
+  expect search(
+    design,
+    4,
+    Detail { tints: 255, overprints: 3 },
+    any_gain,
+  ) fails Refusal.too_many_recipes
 }
 
 test "the largest plan that's quoted can be asked for, and then no larger one is quoted" {
   (design, finest) = (studio.design(job_on([0]), [pixel(0)]), Detail { tints: 255, overprints: 3 })
-  largest = search(design, 3, finest)
-  expect search(design, 2, finest).with_one_more == largest.best and largest.with_one_more is none
+  largest = search(design, 3, finest, any_gain)
+  expect search(design, 2, finest, any_gain).with_one_more == largest.best
+    and largest.with_one_more is none
 }
 
-test "a plan fits, has its exact inks, and delivers what was quoted" (seed: Int, screens: Screens) {
+test "a plan fits, has its exact inks, and delivers what was quoted" (
+  seed: Int,
+  screens: Screens,
+  least_gain: Gain,
+) {
   (given, pixels) = studio.random_job(seed)
   design = studio.design(given, pixels)
-  found = search(design, screens, coarse)
+  found = search(design, screens, coarse, least_gain)
   expect found.best.plan.inks.size <= screens
   expect given.exact.all(exact => found.best.plan.inks.has(exact.ink))
   expect found.quoted().mismatch <= found.best.mismatch
-  expect found.with_one_more == search(design, screens + 1, coarse).best
+  expect found.with_one_more == search(design, screens + 1, coarse, least_gain).best
 }
 
 // A job whose artwork has a large area of one color, beside which the others may hardly matter.
@@ -73,29 +89,56 @@ test "each screen lowers ΔE by more than the least gain, or has an exact color'
   seed: Int,
   area: u8,
   screens: Screens,
+  least_gain: Gain,
 ) {
   (given, pixels) = lopsided_job(seed, area)
   design = studio.design(given, pixels)
-  plan = search(design, screens, coarse).best.plan
+  plan = search(design, screens, coarse, least_gain).best.plan
   own = design.delta_e(plain.mismatch(given, pixels, plan, coarse))
   for screen in 0..plan.screen_count() {
     rest = moves.without_screen(plan, screen)
     if given.exact.all(exact => rest.inks.has(exact.ink)) {
-      expect design.delta_e(plain.mismatch(given, pixels, rest, coarse)) - own > 0.25
+      expect design.delta_e(plain.mismatch(given, pixels, rest, coarse)) - own
+        > F64(least_gain.delta_e)
     }
   }
 }
 
-test "it makes the plain search's choices" (seed: Int, screens: Screens) {
+test "more screens never cost more, and the table only has plans that some number of them gives" (
+  seed: Int,
+  area: u8,
+  least_gain: Gain,
+) {
+  (given, pixels) = lopsided_job(seed, area)
+  design = studio.design(given, pixels)
+  var so_far = List<Choice>(), least = F64.infinity()
+  for screens in fewest_screens(given)..=5 {
+    Findings { fewer, best, .. } = search(design, screens, coarse, least_gain)
+    expect best.mismatch == plain.mismatch(given, pixels, best.plan, coarse)
+    own = design.delta_e(best.mismatch) + F64(least_gain.delta_e * best.plan.screen_count())
+    expect own <= least
+    least = own
+    so_far.push_unique(best)
+    expect fewer + [best] == so_far
+  }
+}
+
+test "a screen that gains exactly the least gain is left out" {
+  design = studio.design(job_on([0x000000]), [pixel(0xffffff)])
+  expect search(design, 1, coarse, Gain { delta_e: 99.99 }).best.plan.inks == [white]
+  expect search(design, 1, coarse, Gain { delta_e: 100 }).best.plan.inks.is_empty()
+}
+
+test "it makes the plain search's choices" (seed: Int, screens: Screens, least_gain: Gain) {
   (given, pixels) = studio.random_job(seed, max_inks: 6)
-  expect search(studio.design(given, pixels, each(1, 800)), screens, coarse)
-    == plain_search.search(given, pixels, screens, coarse)
+  expect search(studio.design(given, pixels, each(1, 800)), screens, coarse, least_gain)
+    == plain_search.search(given, pixels, screens, coarse, least_gain)
 }
 
 test "a color that only the faintest tint can match gets its screen" {
   (design, fine) =
     (studio.design(job_on([0xffffff]), [pixel(0xf2f2f2)]), Detail { tints: 20, overprints: 1 })
-  expect search(design, 1, fine).best
+  expect search(design, 1, fine, any_gain).best
     == Choice { plan: Plan { inks: [black], has_base: false }, mismatch: 0 }
 }
 
@@ -103,10 +146,12 @@ test "a large plan is reported with all of its tints, and not by its estimate" {
   (given, pixels) =
     (job_on([0x303030, 0xffffff]), List.filled_by(50, i => pixel(u32(i * 0x04_fb35))))
   (design, fine) = (studio.design(given, pixels), Detail { tints: 12, overprints: 3 })
-  best = search(design, 4, fine).best
+  best = search(design, 4, fine, any_gain).best
   expect best.mismatch == design.mismatch(best.plan, fine)
-  expect best.mismatch
-    != design.mismatch(best.plan, Judge { design, detail: fine }.rough_detail(best.plan))
+  expect best.mismatch != design.mismatch(
+    best.plan,
+    Judge { design, detail: fine, least_gain: any_gain }.rough_detail(best.plan),
+  )
 }
 
 // Every plan that adds up to `more` inks at the end of this one.
@@ -135,7 +180,7 @@ test "it finds the best of all plans for 296 of 300 small jobs, and is within 3%
 
     allowed = plans.filter(plan => given.exact.all(exact => plan.inks.has(exact.ink)))
     least = allowed.map(plan => design.mismatch(plan, coarse)).min() else panic("some plan fits")
-    found = search(design, screens, coarse).best.mismatch
+    found = search(design, screens, coarse, any_gain).best.mismatch
     expect found >= least
     misses += Int(found > least)
     worst = max(worst, design.delta_e(found) / design.delta_e(least))
@@ -159,7 +204,7 @@ fn found_and_missed(shirt: Str, areas: [(u32, Size)], inks: [Str]) -> Text {
     has_base: false,
   }
 
-  [search(design, inks.size, usual).best.mismatch, design.mismatch(missed, usual)]
+  [search(design, inks.size, usual, any_gain).best.mismatch, design.mismatch(missed, usual)]
     .map(mismatch => design.delta_e(mismatch).to_fixed(2))
     .join(" for ")
 }
@@ -189,6 +234,6 @@ test "it makes the plain search's choices when changes are tried with fewer tint
   set_time_limit(120s)
   (given, pixels) = studio.random_job(each(1, 2, 3), colors: 6)
   fine = Detail { tints: 24, overprints: 3 }
-  expect search(studio.design(given, pixels, 1), 2, fine)
-    == plain_search.search(given, pixels, 2, fine)
+  expect search(studio.design(given, pixels, 1), 2, fine, any_gain)
+    == plain_search.search(given, pixels, 2, fine, any_gain)
 }

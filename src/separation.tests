@@ -1,3 +1,4 @@
+import ./cost
 import ./plain
 import ./search
 import ./studio { black, cyan, job_on, pixel, red, white, yellow }
@@ -30,7 +31,7 @@ test "a base fades faster by as much as it's printed over, so a gradient has no 
 
 test "white artwork that fades out on a dark shirt is printed as thick as its alpha" {
   pixels = [u8(255), 128, 11, 0].map(alpha => pixel(0xffffff, alpha))
-  plan = search.search(studio.design(job_on([0]), pixels), 1, coarse).best.plan
+  plan = search.search(studio.design(job_on([0]), pixels), 1, coarse, cost.any_gain).best.plan
   expect plan == Plan { inks: [white], has_base: true }
   expect masks_of(0, pixels, plan) == [[255, 128, 11, 0]]
 }
@@ -52,7 +53,7 @@ test "a chosen plan's masks leave transparent pixels bare, and exact ones to the
 ) {
   (given, pixels) = studio.random_job(seed)
   design = studio.design(given, pixels)
-  plan = search.search(design, 3, coarse).best.plan
+  plan = search.search(design, 3, coarse, cost.any_gain).best.plan
   for screen, mask in Separator.new(design, plan, coarse).separate(pixels) {
     for i, drawn in pixels {
       if drawn.alpha == 0 { expect mask[i] == 0 }

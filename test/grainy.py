@@ -40,7 +40,8 @@ rows[0][-4:] = b"\xc8\x10\x2e\xff"  # The job's exact color.
 pngs.write("art.png", SIDE, SIDE, 6, rows)
 
 report = subprocess.check_output(
-    [os.environ["PROGRAM"], JOB, "art.png", "--screens", "6", "--out", "out"], encoding="utf-8")
+    [os.environ["PROGRAM"], JOB, "art.png", "--screens", "6", "--least-gain", "0", "--out", "out"],
+    encoding="utf-8")
 assert report.endswith(TABLE), report
 
 pixels = hashlib.sha256()

@@ -10,7 +10,7 @@ EXAMPLE = os.path.join(os.path.dirname(os.path.abspath(__file__)), "..", "exampl
 def run(screens):
     return subprocess.run(
         [os.environ["PROGRAM"], f"{EXAMPLE}/job.json", f"{EXAMPLE}/sunset.png", "--screens", str(screens),
-         "--out", f"out-{screens}"], capture_output=True, encoding="utf-8")
+         "--least-gain", "0", "--out", f"out-{screens}"], capture_output=True, encoding="utf-8")
 
 
 for screens in [1, 4, 14]:
