@@ -166,6 +166,34 @@ fn every_plan(start: Plan, ink_count: Int, more: Int) -> List<Plan> {
   plans
 }
 
+// Every plan that has the exact colors' inks, and at most this many screens.
+fn allowed_plans(given: Job, screens: Int) -> List<Plan> {
+  var plans = every_plan(Plan { inks: [], has_base: false }, given.inks.size, screens)
+  if given.base is some(base) {
+    plans.append(every_plan(Plan { inks: [base], has_base: true }, given.inks.size, screens - 1))
+  }
+
+  plans.filter(plan => given.exact.all(exact => plan.inks.has(exact.ink)))
+}
+
+test "with up to 3 screens, no plan is better than the one that's given" {
+  set_time_limit(120s)
+  seed = each(0..120)
+  (given, pixels) = studio.random_job(seed, max_inks: 10, colors: [3, 4, 30][seed % 3])
+  design = studio.design(given, pixels, if seed % 2 == 0 { 1 } else { 800 })
+  all = allowed_plans(given, 3)
+    .map(plan => Choice { plan, mismatch: design.mismatch(plan, coarse) })
+  for least_gain in [any_gain, Gain { delta_e: 0.25 }, Gain { delta_e: 4 }] {
+    for screens in max(fewest_screens(given), 1)..=3 {
+      best = search(design, screens, coarse, least_gain).best
+      expect all.has(best)
+      for other in all.filter(choice => choice.plan.screen_count() <= screens) {
+        expect not cost.is_better(design, least_gain, other, best)
+      }
+    }
+  }
+}
+
 // The search is local, so it can miss. It seldom does with at most 9 inks and 2 tints.
 test "it finds the best of all plans for 296 of 300 small jobs, and is within 3% for the rest" {
   set_time_limit(120s)
@@ -173,12 +201,7 @@ test "it finds the best of all plans for 296 of 300 small jobs, and is within 3%
   for seed in 0..300 {
     (given, pixels) = studio.random_job(seed, max_inks: 9)
     (design, screens) = (studio.design(given, pixels), 2 + seed % 3)
-    var plans = every_plan(Plan { inks: [], has_base: false }, given.inks.size, screens)
-    if given.base is some(base) {
-      plans.append(every_plan(Plan { inks: [base], has_base: true }, given.inks.size, screens - 1))
-    }
-
-    allowed = plans.filter(plan => given.exact.all(exact => plan.inks.has(exact.ink)))
+    allowed = allowed_plans(given, screens)
     least = allowed.map(plan => design.mismatch(plan, coarse)).min() else panic("some plan fits")
     found = search(design, screens, coarse, any_gain).best.mismatch
     expect found >= least
