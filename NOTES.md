@@ -22,8 +22,6 @@
 - **Should a gradient keep to one mixture?** Each color gets its nearest, so masks can have stripes
   that the preview doesn't show. In one smooth ramp of 256 pixels with 6 screens, one mask jumped by
   over a quarter of solid 24 times. Smoother masks would be further from the artwork by the numbers.
-- **Is a closer search worth more time?** It misses the best plan for 19% of flat designs with 3
-  screens, as README.md shows. Changing two inks at once would find more of them.
 - **Should artwork with another color profile be refused?** It's taken as sRGB with no warning, so
   Adobe RGB or linear artwork is matched to the wrong colors.
 
@@ -38,6 +36,8 @@
 7. Every screen that I prepare lowers ΔE by more than my least gain, or carries an exact color's ink.
 8. My plan never costs more than the one I'd get with fewer screens, and a quote never has a higher
    ΔE than my plan.
+9. With up to 3 screens, 30 inks, 8 shirts and 20 tints, no plan from my stock is better than the one
+   I get.
 
 ## Other rules
 - Every shirt counts equally in the choice, and each pixel counts by its alpha.
@@ -52,6 +52,7 @@
   screens, a color that's marked twice, a repeated name and an unknown field.
 - A plan can have fewer screens than are available, or none. The report's table shows only plans
   that some number of screens would give, which with no exact color begins with the bare shirt.
+- No plan has an ink on two screens, except that the base's white can be printed once more above it.
 - A cheaper plan that turns up with one more screen is passed over if its ΔE is higher, by rule 8.
 - `--least-gain` is plain digits with at most two after the point, so `0.250` and `1e1` are refused.
 - Of two mixtures that are equally near, the one with fewer inks above the base wins.

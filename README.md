@@ -76,30 +76,19 @@ its nearest mixture by itself, so where two mixtures look alike, a gradient's ma
 between them in stripes that the preview doesn't show.
 
 ## How far the plan can be from the best
-The search changes one ink at a time, so it can miss a plan that needs several changed together.
-With a full stock of inks that's common, and the miss can be large. `bench/misses.stet` tries every
-plan for 900 random flat designs of four colors, each on one of the example's shirts, with its 18
-inks, the default options and no exact color:
+With up to 3 screens, you get the best of all plans, in any order, with or without the base. That
+holds for any artwork, with up to 30 inks, 8 shirts and 20 tints. With more screens for such a job,
+the plan is at least as good as that one.
 
-| Screens | Missed the best plan | By over 2 ΔE | Worst in ΔE | Worst in proportion |
-|-|-|-|-|-|
-| 2 | 116 (13%) | 38 (4%) | 24.52, where 14.71 was possible | 12.52 for 6.19, or 2.0 times |
-| 3 | 172 (19%) | 67 (7%) | 34.46, where 24.21 was possible | 7.84 for 3.25, or 2.4 times |
+Otherwise the search changes one ink at a time, so it can miss a plan that needs several changed
+together, and a run with fewer inks in the job file can give a better plan. With a full stock of inks
+the miss can be several ΔE, and how often that happens hasn't been measured. On 100 small jobs with 4
+screens, at most 9 inks and 2 tints, it found the best plan for 97, and was within 3% for the rest.
+The reported ΔE is always that of the plan that you get.
 
-Those are the worst that were seen, and not a limit. Larger plans, several shirts and detailed
-artwork haven't been measured with such a stock.
-
-So a run with fewer inks in the job file can give a better plan. Take #8353a9, #2bac32, #5fd27a and
-#c93432, in areas of 6, 8, 8 and 2, on the sand shirt with 3 screens. The search's plan has a ΔE of
-18.66, where process magenta, teal and process yellow give 16.12. The reported ΔE is always that of
-the plan that you get.
-
-A run with one more screen can also come upon a better plan that doesn't need it, as it did for 30
-of 1,500 random flat designs. The report then says so, and how to get that plan. For the same
-reason, its table can have two rows with the same number of screens.
-
-On far smaller jobs, with at most 9 inks and 2 tints, it found the best plan for 296 of 300, and was
-within 3% for the rest.
+A run with one more screen can also come upon a better plan that doesn't need it. The report then
+says so, and how to get that plan. For the same reason, its table can have two rows with the same
+number of screens.
 
 ## Speed
 Comparisons run 16 at a time in vector lanes, and most are never made. The choices are still those

@@ -1,6 +1,6 @@
-// Measures how far the search can miss, by trying every plan for random flat designs. Each has four
-// colors, and is printed on one of the example's shirts with all its inks and the default options.
-// It takes about ten minutes on four cores.
+// Checks that the search misses no small plan, by measuring them all for flat designs. Each has
+// four colors, and is printed on one of the example's shirts with all its inks and the default
+// options. It takes about ten minutes on four cores.
 //
 //     stet build bench/misses.stet -o tmp/misses && tmp/misses
 import parallel

@@ -77,3 +77,33 @@ pub fn removals(plan: Plan, job: Job) -> List<Plan> {
   plans = List.filled_by(plan.screen_count(), screen => without_screen(plan, screen))
   plans.filter(smaller => prints_exact_inks(smaller, job))
 }
+
+// Every plan with just this many screens, in every order, with those on the base first. The plans
+// of a family only differ in their last ink, and no family is empty.
+pub fn families(job: Job, screens: Size) -> List<List<Plan>> {
+  require screens >= 1
+  claim every family in result {
+    every plan in family { fits(plan, job, screens) }
+  }
+
+  bare = Plan { inks: [], has_base: false }
+  var all: List<List<Plan>> = [with_each_last(bare, job)]
+  if job.base is some(ink) { all.insert(0, [Plan { inks: [ink], has_base: true }]) }
+  for size in 1..screens {
+    invariant every family in all {
+      every plan in family { plan.inks.size == size }
+    }
+
+    all = all.flatten().map(plan => with_each_last(plan, job))
+  }
+
+  all
+    .map(family => family.filter(plan => prints_exact_inks(plan, job)))
+    .filter(family => not family.is_empty())
+}
+
+fn with_each_last(plan: Plan, job: Job) -> List<Plan> {
+  claim every larger in result { larger.inks.size == plan.inks.size + 1 }
+
+  unused_inks(plan, job).map(ink => Plan { ..plan, inks: plan.inks + [ink] })
+}

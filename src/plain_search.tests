@@ -40,7 +40,8 @@ data Progress { without_base: Plan, with_base: Plan?, best: Choice }
 fn Judge.start(self, smallest: Plan) -> Progress {
   without_base = @improve(smallest)
   with_base = @start_on_base(smallest.screen_count())
-  Progress { without_base, with_base, best: @best_of(without_base, with_base) }
+  best = @try_all(@best_of(without_base, with_base), smallest.screen_count())
+  Progress { without_base, with_base, best }
 }
 
 fn Judge.start_on_base(self, allowed: Int) -> Plan? {
@@ -58,8 +59,33 @@ fn Judge.add_screen(self, take progress: Progress, allowed: Int) -> Progress {
     @start_on_base(allowed)
   }
 
-  best = @challenge(progress.best, @best_of(without_base, with_base))
+  var found: List<Choice> = [progress.best, @best_of(without_base, with_base)]
+  leader = progress.best.plan
+  if allowed > 3
+      and leader.screen_count() == allowed - 1
+      and leader != progress.without_base
+      and leader != progress.with_base {
+    found.push(@trim(@judge(@grow(leader))))
+  }
+
+  best = @challenge(progress.best, @try_all(@first_best(found), allowed))
   Progress { without_base, with_base, best }
+}
+
+fn Judge.try_all(self, known: Choice, screens: Int) -> Choice {
+  if screens == 0
+      or screens > 3
+      or @job.inks.size > 30
+      or @job.shirts.size > 8
+      or @detail.tints > 20 {
+    return known
+  }
+
+  @first_best([known] + moves.families(@job, screens).flatten().map(plan => @judge(plan)))
+}
+
+fn Judge.first_best(self, choices: [Choice]) -> Choice {
+  choices.min_by(choice => @rank(choice)) else panic("there's a choice")
 }
 
 // The lower cost is better, and on a tie, fewer screens.

@@ -88,11 +88,11 @@ test "a better plan that fits the screens isn't offered as the gain from one mor
   set_time_limit(120s)
   stock = job.parse(example)
   on_black = Job { ..stock, shirts: stock.shirts.filter(own => own.name == "black"), exact: [] }
-  design = studio.design(on_black, [pixel(0x7d31b3)])
-  findings = search.search(design, 4, Detail { tints: 20, overprints: 3 }, any_gain)
+  design = studio.design(on_black, [pixel(0x94c96b)])
+  findings = search.search(design, 4, Detail { tints: 4, overprints: 3 }, any_gain)
   expect findings.with_one_more?.plan.inks.size == 4
   expect text(design, findings, 4, any_gain).lines().last_items(2) == [
     "A better plan fits the screens that you have. To get it, run again with --screens 5.",
-    "It uses only 4, and would lower ΔE from 24.56 to 15.88, by 35.3%.",
+    "It uses only 4, and would lower ΔE from 4.22 to 2.11, by 49.9%.",
   ]
 }

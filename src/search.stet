@@ -1,5 +1,6 @@
 // Chooses the inks and their order. It adds one screen at a time, and after each it changes inks
-// and reorders screens until no single change helps.
+// and reorders screens until no single change helps. While the plans are small, it
+// also tries them all.
 import parallel
 import ./contest { Choice, Records }
 import ./cost { Gain }
@@ -140,13 +141,25 @@ spec fn Progress.is_within(self, job: Job, allowed: Int) -> Bool {
     and if @with_base is some(plan) { fits(plan, job, allowed) } else { true }
 }
 
+// Trying every plan can give a best one that's neither of those two. It grows beside them, for as
+// long as it stays the best and uses all the screens.
+fn Progress.third_plan(self, allowed: Int) -> Plan? {
+  plan = @best.plan
+  if plan.screen_count() == allowed and plan != @without_base and plan != @with_base {
+    plan
+  } else {
+    none
+  }
+}
+
 fn Judge.start(self, smallest: Plan) -> Progress {
   proved require fits(smallest, @design.job, smallest.inks.size)
   claim result.is_within(@design.job, smallest.inks.size)
 
   without_base = @improve(smallest)
   with_base = @start_on_base(smallest.screen_count())
-  Progress { without_base, with_base, best: @best_of(without_base, with_base) }
+  best = @try_all(@best_of(without_base, with_base), smallest.screen_count())
+  Progress { without_base, with_base, best }
 }
 
 fn Judge.start_on_base(self, allowed: Int) -> Plan? {
@@ -177,8 +190,44 @@ fn Judge.add_screen(self, take progress: Progress, allowed: Int) -> Progress {
     () => @grow(progress.without_base),
   )
 
-  best = @challenge(progress.best, @best_of(without_base, with_base))
-  Progress { without_base, with_base, best }
+  var ahead = @better_of(progress.best, @best_of(without_base, with_base))
+  if not @can_try_all(allowed) and progress.third_plan(allowed - 1) is some(plan) {
+    grown = @grow(plan)
+    ahead = @better_of(ahead, @trim(grown, @design.assess(grown, @detail)))
+  }
+
+  Progress { without_base, with_base, best: @challenge(progress.best, @try_all(ahead, allowed)) }
+}
+
+// These limits are those that README.md gives.
+fn Judge.can_try_all(self, screens: Int) -> Bool {
+  1 <= screens <= 3
+    and @design.job.inks.size <= 30
+    and @design.job.shirts.size <= 8
+    and @detail.tints <= 20
+}
+
+// Returns the best of all plans with just this many screens, if they can be tried and it's better
+// than the one that's `known`. The closer that is, the sooner the others are ruled out.
+fn Judge.try_all(self, take known: Choice, screens: Int) -> Choice {
+  claim result == old known or fits(result.plan, @design.job, screens)
+
+  var best = known
+  if not @can_try_all(screens) { return best }
+
+  for family in moves.families(@design.job, screens) {
+    rest = moves.without_screen(family[0], screens - 1)
+    limit = cost.limit(@design, @least_gain, screens, best)
+    var records = Records()
+    best = contest.winner(@design, family, rest, @detail, limit, edit records) else continue
+  }
+
+  best
+}
+
+// The first wins a tie.
+fn Judge.better_of(self, first: Choice, second: Choice) -> Choice {
+  if @is_better(second, first) { second } else { first }
 }
 
 fn Judge.is_better(self, choice: Choice, rival: Choice) -> Bool {

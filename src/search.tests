@@ -194,8 +194,9 @@ test "with up to 3 screens, no plan is better than the one that's given" {
   }
 }
 
-// The search is local, so it can miss. It seldom does with at most 9 inks and 2 tints.
-test "it finds the best of all plans for 296 of 300 small jobs, and is within 3% for the rest" {
+// With 4 screens the search is local, so it can miss. It seldom does with at most 9 inks and 2
+// tints.
+test "it finds the best of all plans for 297 of 300 small jobs, and is within 3% for the rest" {
   set_time_limit(120s)
   var misses = 0, worst = 0.0
   for seed in 0..300 {
@@ -209,48 +210,7 @@ test "it finds the best of all plans for 296 of 300 small jobs, and is within 3%
     worst = max(worst, design.delta_e(found) / design.delta_e(least))
   }
 
-  expect misses <= 4 and worst < 1.03
-}
-
-const example: [u8] = embed "../example/job.json"
-
-// Returns the ΔE of the search's plan and of another, for flat artwork on one of the example's
-// shirts.
-fn found_and_missed(shirt: Str, areas: [(u32, Size)], inks: [Str]) -> Text {
-  (stock, usual) = (job.parse(example), Detail { tints: 20, overprints: 3 })
-  given = Job { ..stock, shirts: stock.shirts.filter(own => own.name == shirt), exact: [] }
-  design = studio.design(given, areas.flat_map(((bits, area)) => List.filled(area, pixel(bits))))
-  missed = Plan {
-    inks: inks.map(
-      name => Size(stock.inks.find_where(ink => ink.name == name) else panic("it's stocked"))
-    ),
-    has_base: false,
-  }
-
-  [search(design, inks.size, usual, any_gain).best.mismatch, design.mismatch(missed, usual)]
-    .map(mismatch => design.delta_e(mismatch).to_fixed(2))
-    .join(" for ")
-}
-
-// These are the misses that README.md gives. If the search changes, run bench/misses.stet again.
-test "with a full stock, it can miss by far more" {
-  set_time_limit(120s)
-  var areas: List<(u32, Size)> = [(0x8353a9, 6), (0x2bac32, 8), (0x5fd27a, 8), (0xc93432, 2)]
-  expect found_and_missed("sand", areas, ["process magenta", "teal", "process yellow"])
-    == "18.66 for 16.12"
-
-  areas = [(0x6b5f8b, 4), (0x206703, 8), (0xb9a7c2, 1), (0xf6b728, 2)]
-  expect found_and_missed("sand", areas, ["royal", "process yellow"]) == "24.52 for 14.71"
-
-  areas = [(0x768687, 7), (0x3a6302, 8), (0xa38f16, 5), (0xdee061, 1)]
-  expect found_and_missed("sand", areas, ["royal", "process yellow"]) == "12.52 for 6.19"
-
-  areas = [(0xa3a073, 1), (0x0a78ba, 3), (0x0fea0d, 3), (0x207893, 2)]
-  expect found_and_missed("black", areas, ["white", "process yellow", "process cyan"])
-    == "34.46 for 24.21"
-
-  areas = [(0x7f9b4f, 8), (0x673a3e, 2), (0xffa313, 3), (0x1b3e67, 7)]
-  expect found_and_missed("sand", areas, ["gold", "teal", "process magenta"]) == "7.84 for 3.25"
+  expect misses <= 3 and worst < 1.03
 }
 
 test "it makes the plain search's choices when changes are tried with fewer tints" {
