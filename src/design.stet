@@ -53,6 +53,12 @@ pub fn Design.new(take job: Job, bands: [Band], smallest_sketch: Size = 800) -> 
   Design { job, palette, ladder, exact_weights, total_weight }
 }
 
+// A tiny sketch pays where most plans are quick to mix and far from the best. Elsewhere it only
+// slows a contest down.
+pub fn Design.with_tiny_sketch(self) -> Design {
+  Design { ..self, ladder: @ladder.with_tiny_sketch() }
+}
+
 fn targets_of(palette: Palette, bands: [Band]) -> List<Target> {
   (weights, colors) = (palette.weights(bands), palette.colors())
   parallel.filled_by(palette.size, i => Target { lab: colors[i].lab(), weight: weights[i] })

@@ -69,6 +69,19 @@ test "each level gives a bound, and the last gives the plain mismatch" (seed: In
   expect design.bound(plan, detail, each(0, 1)) <= expected
 }
 
+test "a tiny sketch gives a bound too, and leaves the other levels as they are" {
+  (count, alphas) = (each(3000, 12_000), each(1, 255))
+  pixels = List.filled_by(count, i => pixel(u32(i * 1381), u8(1 + i % alphas)))
+  (given, plan) =
+    (job_on([0x303030, 0xffffff]), Plan { inks: [red, cyan], has_base: each(false, true) })
+  usual = studio.design(given, pixels)
+  design = usual.with_tiny_sketch()
+  expect design.ladder.exact_level() == usual.ladder.exact_level() + 1
+  expect design.bound(plan, detail, 0) <= design.bound(plan, detail, 1)
+  expect design.bound(plan, detail, 1) == usual.bound(plan, detail, 0)
+  expect mismatch_of(design, plan) == plain.mismatch(given, pixels, plan, detail)
+}
+
 test "a plan that's large enough for a sieve gets the plain version's recipes" {
   set_time_limit(120s)
   (given, pixels) = studio.random_job(each(1, 2), colors: 60)

@@ -22,13 +22,34 @@ pub fn Ladder.new(colors: [Target], shirts: Size, fewest: Size) -> Ladder {
   )
   var levels = sketched
   levels.push(Level { targets: Frozen.of(own), spread: 0 })
-  for i in 1..levels.size {
-    levels[i].guides = parallel.map(levels[i].targets.regions, region => {
-      levels[i - 1].targets.places_near(region)
-    })
+  for i in 1..levels.size { levels[i].guides = levels[i].guides_to(levels[i - 1]) }
+  Ladder { levels, shirts }
+}
+
+fn Level.guides_to(self, coarser: Level) -> List<List<Place>> {
+  parallel.map(@targets.regions, region => coarser.targets.places_near(region))
+}
+
+const tiny = 64
+
+// Returns the ladder with one more level, that's about as coarse as a sketch can be.
+pub fn Ladder.with_tiny_sketch(self) -> Ladder {
+  var levels = copy @levels
+  colors = levels[0].targets.colors()
+  sketch = Sketch.of(colors, tiny)
+
+  // Weights are rounded down, which can leave nothing of a few faint colors.
+  if 0 < sketch.colors.count(corner => corner.weight > 0) < colors.size / 2 {
+    added = Level {
+      targets: Frozen.of(Targets.new(sketch.colors)),
+      spread: levels[0].spread + sketch.spread,
+    }
+
+    levels[0].guides = levels[0].guides_to(added)
+    levels.insert(0, added)
   }
 
-  Ladder { levels, shirts }
+  Ladder { levels, shirts: @shirts }
 }
 
 fn sketches(colors: [Target], size: Size, spread: i128, fewest: Size) -> List<Level> {

@@ -215,11 +215,12 @@ fn Judge.try_all(self, take known: Choice, screens: Int) -> Choice {
   var best = known
   if not @can_try_all(screens) { return best }
 
+  sketched = @design.with_tiny_sketch()
   for family in moves.families(@design.job, screens) {
     rest = moves.without_screen(family[0], screens - 1)
     limit = cost.limit(@design, @least_gain, screens, best)
     var records = Records()
-    best = contest.winner(@design, family, rest, @detail, limit, edit records) else continue
+    best = contest.winner(sketched, family, rest, @detail, limit, edit records) else continue
   }
 
   best

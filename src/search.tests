@@ -194,6 +194,15 @@ test "with up to 3 screens, no plan is better than the one that's given" {
   }
 }
 
+test "nor is one for artwork whose plans are ruled out by a tiny sketch" {
+  (given, _) = studio.random_job(each(0..6), max_inks: 8)
+  free = Job { ..given, exact: [] }
+  design = studio.design(free, List.filled_by(2000, i => pixel(u32(i * 0x01_0d07) & 0x7f_7f7f)))
+  expect design.with_tiny_sketch().ladder.exact_level() == 1
+  expect search(design, 3, coarse, any_gain).best.mismatch
+    == allowed_plans(free, 3).map(plan => design.mismatch(plan, coarse)).min()
+}
+
 // With 4 screens the search is local, so it can miss. It seldom does with at most 9 inks and 2
 // tints.
 test "it finds the best of all plans for 297 of 300 small jobs, and is within 3% for the rest" {

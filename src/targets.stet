@@ -116,6 +116,22 @@ pub fn Targets.new(colors: [Target]) -> Targets {
   Targets { regions, top, squares }
 }
 
+// The colors that have some weight, in the tree's order. A heavy one may come in several parts.
+pub fn Targets.colors(self) -> List<Target> {
+  var all = List<Target>()
+  for region in @regions {
+    for block in region.blocks {
+      for k, weight in block.weight {
+        if weight > 0 {
+          all.push(Target { lab: fixed.map(block.lab, row => row[k]), weight })
+        }
+      }
+    }
+  }
+
+  all
+}
+
 // Halves the entries across their widest axis, again and again, without cutting through any group
 // of `unit` entries. Each of those is then arranged in smaller units, down to single blocks.
 fn arrange(edit entries: [Entry], unit: Size) {
