@@ -4,7 +4,9 @@ import server/scenarios {
 }
 import ./color { Rgb }
 import ./picture { Canvas }
+import ./plain
 import ./pngs
+import ./studio
 
 const job_file = `
   {
@@ -18,6 +20,8 @@ const job_file = `
     "exact": [{"color": "#ffff00", "ink": "yellow"}]
   }
   `
+
+type Repeats = Int where 1 <= it <= 150
 
 const colors: List<u32> = [0xffff00, 0x00ffff, 0x00ff00, 0xffffff]
 
@@ -49,6 +53,27 @@ test "a run writes the masks, the previews and the report" with scenarios {
     expect colors_in("out/screen-3-cyan.png") == [0xffffff, 0, 0, 0xffffff]
     expect colors_in("out/preview-1-jet-black.png") == colors
     expect colors_in("out/preview-2-white.png") == colors
+  })
+}
+
+test "each preview's figure is the distance of its file from the artwork on that shirt" (
+  seed: Int,
+  repeats: Repeats,
+) with scenarios {
+  drawn = studio.random_job(seed).1 + [studio.pixel(0xffff00, 200)]
+  artwork = drawn.flat_map(pixel => List.filled(repeats, pixel))
+  weight = F64(artwork.sum(pixel => Int(pixel.alpha)))
+  with_tool(() => {
+    write_file("art.png", pngs.of_pixels(Canvas { width: artwork.size, height: 1 }, artwork))
+    report = run_command("job.json art.png -s {each(1, 3)} -o out --tints 2").stdout
+    for (name, shirt) in [("preview-1-jet-black.png", u32(0)), ("preview-2-white.png", 0xffffff)] {
+      shown =
+        png_read.decode(read_file_bytes("out/{name}") else panic("{name} is missing")).pixels()
+      figure =
+        (F64(plain.preview_mismatch(artwork, Rgb.unpack(shirt), shown)) / weight).sqrt() / 10.0
+      expect report.lines()
+        .any(line => line.contains(name) and line.ends_with("  ΔE {figure.to_fixed(2)}"))
+    }
   })
 }
 

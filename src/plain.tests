@@ -52,6 +52,27 @@ pub fn mismatch(job: Job, pixels: [Pixel], plan: Plan, detail: Detail) -> i128 {
   })
 }
 
+// Adds up how far a preview is from the artwork as laid on its shirt, with each pixel by its alpha.
+pub fn preview_mismatch(artwork: [Pixel], shirt: Rgb, shown: [Pixel]) -> i128 {
+  var total: i128 = 0
+  for i, pixel in artwork {
+    share = F64(pixel.alpha) / 255.0
+    wanted = Rgb {
+      red: blend(pixel.color.red, shirt.red, share),
+      green: blend(pixel.color.green, shirt.green, share),
+      blue: blend(pixel.color.blue, shirt.blue, share),
+    }
+
+    total += pixel.alpha * color.distance(wanted.lab(), shown[i].color.lab())
+  }
+
+  total
+}
+
+fn blend(over: u8, under: u8, share: F64) -> u8 {
+  u8((F64(over) * share + F64(under) * (1.0 - share)).round().to_int() else panic("it's a number"))
+}
+
 pub table Spread | reach: Int     | step: Int {
   same           | 0              | 1
   full_of_ties   | 2              | 1
