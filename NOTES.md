@@ -15,10 +15,6 @@
 - **Should `--tints 1` print soft edges solid?** They're scaled by their alpha, so the masks still
   have grays: 2,366 pixels of the example's base, with 4 screens. Cutting at half alpha would give
   pure black and white films, but would drop anything fainter.
-- **Should partly transparent pixels be matched as they look on the shirt?** They're matched as if
-  they were opaque, so the report can flatter soft artwork. Process cyan at half alpha on the
-  example's black shirt, with 3 screens, is reported at a ΔE of 2.6, and its preview is 17.8 from the
-  artwork's own blend. Matching each pair of color and alpha would mend that, with far more to compare.
 - **Should a gradient keep to one mixture?** Each color gets its nearest, so masks can have stripes
   that the preview doesn't show. In one smooth ramp of 256 pixels with 6 screens, one mask jumped by
   over a quarter of solid 24 times. Smoother masks would be further from the artwork by the numbers.
@@ -38,12 +34,13 @@
    ΔE than my plan.
 9. With up to 3 screens, 30 inks, 8 shirts and 20 tints, no plan from my stock is better than the one
    I get.
+10. The figure beside a preview is that preview's true distance from my artwork on that shirt.
 
 ## Other rules
 - Every shirt counts equally in the choice, and each pixel counts by its alpha.
 - A partly transparent pixel gets its color's mixture with each ink scaled by its alpha. So that the
   base doesn't show as a pale rim, it's scaled twice under a solid ink, once where it's bare or is an
-  exact color's own ink, and in proportion under a tint. The reported ΔE is that of the mixture
+  exact color's own ink, and in proportion under a tint. The table's ΔE is that of the mixture
   before it's scaled.
 - A pixel is exact only if its color is the marked one to the last bit, so blended edges aren't.
 - If the plan has a base, it lies under every exact color, and is solid where that's opaque. Scaled

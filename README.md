@@ -16,9 +16,9 @@ Screens in printing order, using 4 of 4:
   4  royal           screen-4-royal.png
 
 Previews:
-  black  preview-1-black.png
-  navy   preview-2-navy.png
-  sand   preview-3-sand.png
+  black  preview-1-black.png  ΔE 9.76
+  navy   preview-2-navy.png   ΔE 9.65
+  sand   preview-3-sand.png   ΔE 9.17
 
 Difference from the artwork, over all shirts:
    screens     ΔE  inks
@@ -31,8 +31,10 @@ Difference from the artwork, over all shirts:
 One more screen would lower ΔE from 9.50 to 3.14, by 67.0%.
 ```
 
-ΔE is the root mean square distance in CIELAB. About 2 is just noticeable. It's measured as if partly
-transparent pixels were opaque, so judge soft artwork by its previews.
+ΔE is the root mean square distance in CIELAB. About 2 is just noticeable. Each pixel counts by
+its alpha. The figure beside a preview is that preview's own distance from the artwork as laid on that
+shirt, with its channels blended by alpha. The table and the choice of plan match partly transparent
+pixels as if they were opaque, so judge soft artwork by the previews' figures.
 
 ## Input
 The artwork is any PNG file, taken as sRGB. The job is a JSON file, such as:

@@ -100,9 +100,12 @@ pub fn Design.nearest_recipes(self, plan: Plan, detail: Detail) -> List<u32> {
 pub fn Design.weight(self) -> i128 { i128(@total_weight) * @job.shirts.size }
 
 // Returns the root mean square of the color differences that a mismatch adds up, in ΔE.
-pub fn Design.delta_e(self, mismatch: Mismatch) -> F64 {
+pub fn Design.delta_e(self, mismatch: Mismatch) -> F64 { @delta_e_over(@job.shirts.size, mismatch) }
+
+// The same, for a mismatch that's added up over this many shirts.
+pub fn Design.delta_e_over(self, shirts: Size, mismatch: Mismatch) -> F64 {
   if @total_weight == 0 { return 0.0 }
-  mean = F64(mismatch) / F64(@total_weight) / F64(@job.shirts.size)
+  mean = F64(mismatch) / F64(@total_weight) / F64(shirts)
   mean.sqrt() / F64(color.units_per_delta_e)
 }
 

@@ -51,15 +51,21 @@ fn run(options: Options) {
     moves.fits(separator.plan, separator.design.job, options.screens)
   }
 
-  // That's the plan that the search gave, and the report is about all that the search found.
+  // That's the plan that the search gave.
   claim before Output.save_masks(_, separator, _) {
     last search.search(screens: screens) returned found
       and screens == options.screens
       and found.best.plan == separator.plan
-      and last report.text(findings: told, screens: available, least_gain: told_gain) returned _
-      and told_gain == options.least_gain
-      and told == found
-      and available == screens
+  }
+
+  // The report is about all that the search found, and the previews that were saved.
+  claim before report.text(design, told, told_previews, screens, least_gain) {
+    (last search.search(design: searched) returned found
+        and told == found
+        and identical(design, searched))
+      and (last Output.save_previews returned previews and told_previews == previews)
+      and screens == options.screens
+      and least_gain == options.least_gain
   }
 
   claim before Output.save_report(_, saved) { last report.text returned text and saved == text }
@@ -90,9 +96,9 @@ fn run(options: Options) {
   ]
 
   // The previews wait for the masks, and a folder that has a report is complete.
-  claim before Output.save_previews(_, shown_job, shown_plan, _) {
-    any Output.save_masks(_, separator, _) returned _ {
-      shown_job == separator.design.job and shown_plan == separator.plan
+  claim before Output.save_previews(_, shown_job, shown_plan, compared) {
+    any Output.save_masks(_, separator, picture) returned _ {
+      shown_job == separator.design.job and shown_plan == separator.plan and compared == picture
     }
   }
 
@@ -114,12 +120,12 @@ fn run(options: Options) {
   }
 
   plan = findings.best.plan
-  (canvas, separator) = (artwork.canvas, Separator.new(design, plan, detail))
-  summary = report.text(design, findings, options.screens, options.least_gain)
+  separator = Separator.new(design, plan, detail)
 
   {
     out.save_masks(separator, artwork)
-    out.save_previews(design.job, plan, canvas)
+    previews = out.save_previews(design.job, plan, artwork)
+    summary = report.text(design, findings, previews, options.screens, options.least_gain)
     out.save_report(summary)
     io.with_stdout(print => print(summary))
   } catch e {

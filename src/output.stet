@@ -1,10 +1,12 @@
-// Writes a run's files. The previews aren't given the artwork or the separator, so they can only
-// come from the masks on disk.
+// Writes a run's files. The previews are drawn from the masks on disk, and only then compared with
+// the artwork.
 import io
 import parallel
+import ./design { Mismatch }
 import ./drafts { Drafts }
 import ./film { Film }
 import ./job { Ink, Job, Shirt }
+import ./likeness
 import ./names
 import ./picture { Band, Canvas, Picture }
 import ./png_write { Chunk }
@@ -36,7 +38,7 @@ pub fn Output.open(path: Path) -> Output {
 
 const bands_at_once = 12
 
-pub fn Output.save_masks(self, separator: Separator, take artwork: Picture) {
+pub fn Output.save_masks(self, separator: Separator, artwork: Picture) {
   require artwork.bands.size == artwork.canvas.band_count()
 
   // There's one whole file for each screen of the plan, and no other.
@@ -44,7 +46,7 @@ pub fn Output.save_masks(self, separator: Separator, take artwork: Picture) {
   claim Drafts.start.calls.size <= 1
   claim if succeeds { Drafts.finish returned _ }
   claim before Drafts.finish(drafts) {
-    drafts.canvas == (old artwork).canvas
+    drafts.canvas == artwork.canvas
       and drafts.names.size == separator.plan.screen_count()
       and every screen, name in drafts.names {
         name == names.mask(separator.design.job, separator.plan, screen)
@@ -53,8 +55,8 @@ pub fn Output.save_masks(self, separator: Separator, take artwork: Picture) {
 
   // Each band of a screen's file is that screen's mask for the same band of the artwork.
   claim before Drafts.add(drafts, chunks) {
-    (old artwork).bands.get(drafts.added) is some(band)
-      and chunks == encode_masks(separator, (old artwork).canvas, band)
+    artwork.bands.get(drafts.added) is some(band)
+      and chunks == encode_masks(separator, artwork.canvas, band)
   }
 
   (job, plan, canvas) = (separator.design.job, separator.plan, artwork.canvas)
@@ -77,20 +79,24 @@ fn encode_masks(separator: Separator, canvas: Canvas, band: Band) -> List<Chunk>
   separator.masks(band).map(mask => film.encode(canvas, mask))
 }
 
-pub fn Output.save_previews(self, job: Job, plan: Plan, canvas: Canvas) {
+// Returns each preview's mismatch with the artwork on its shirt.
+pub fn Output.save_previews(self, job: Job, plan: Plan, artwork: Picture) -> List<Mismatch> {
+  require artwork.bands.size == artwork.canvas.band_count()
+
   // There's one whole file for each shirt, and no other.
   claim never uses files except [files.read, Drafts.start, Drafts.add, Drafts.finish]
   claim Drafts.start.calls.size <= 1
   claim if succeeds { Drafts.finish returned _ }
   claim before Drafts.finish(drafts) {
-    drafts.canvas == canvas
+    drafts.canvas == artwork.canvas
       and drafts.names.size == job.shirts.size
       and every shirt, name in drafts.names { name == names.preview(job, shirt) }
   }
 
   // They're drawn with the plan's inks, from what's read from each screen's file.
-  claim before encode_previews(shirts, inks, _, films, _, _) {
+  claim before encode_previews(shirts, inks, picture, films, _, _) {
     shirts == job.shirts
+      and picture == artwork
       and inks == plan.inks.map(ink => job.inks[ink])
       and films.size == plan.screen_count()
       and every screen, own in films {
@@ -102,10 +108,12 @@ pub fn Output.save_previews(self, job: Job, plan: Plan, canvas: Canvas) {
 
   // Each band goes in its own place.
   claim before Drafts.add(drafts, chunks) {
-    last encode_previews(first: first) returned bands and bands.get(drafts.added - first) == chunks
+    last encode_previews(first: first) returned bands
+      and bands.get(drafts.added - first)?.chunks == chunks
   }
 
-  var films = @open_films(job, plan, canvas)
+  canvas = artwork.canvas
+  var films = @open_films(job, plan, canvas), totals = List<Mismatch>.filled(job.shirts.size, 0)
   inks = plan.inks.map(ink => job.inks[ink])
   files = List.filled_by(job.shirts.size, shirt => names.preview(job, shirt))
   var drafts = Drafts.start(@folder, files, canvas, :rgb)
@@ -121,12 +129,14 @@ pub fn Output.save_previews(self, job: Job, plan: Plan, canvas: Canvas) {
       fail Trouble.mask_changed(names.mask(job, plan, screen))
     }
 
-    for chunks in encode_previews(job.shirts, inks, canvas, films, first, count) {
-      drafts.add(chunks)
+    for band in encode_previews(job.shirts, inks, artwork, films, first, count) {
+      drafts.add(band.chunks)
+      for shirt, own in band.mismatches { totals[shirt] += own }
     }
   }
 
   drafts.finish()
+  totals
 }
 
 fn Output.open_films(self, job: Job, plan: Plan, canvas: Canvas) -> List<Film> {
@@ -154,32 +164,37 @@ fn read_bands(edit films: [Film], count: Size) {
   films.parallel_each((_, edit own) => own.read_bands(count))
 }
 
+// One band of each shirt's preview.
+data PreviewBand { chunks: List<Chunk>, mismatches: List<Mismatch> }
+
 fn encode_previews(
   shirts: [Shirt],
   inks: [Ink],
-  canvas: Canvas,
+  artwork: Picture,
   films: [Film],
   first: Size,
   count: Size,
-) -> List<List<Chunk>> {
+) -> List<PreviewBand> {
   proved require every own in films {
     own.next == first + count and own.bands.size == count and not own.is_damaged
   }
 
+  // What's written is drawn from the masks alone, and that same drawing is what's measured.
   claim result.size == count
-  claim every i, chunks in result {
-    chunks == preview.encode(
-      shirts,
-      inks,
-      films.map(own => own.bands[i][..]),
-      canvas.width,
-      canvas.width * canvas.rows_in(first + i),
-    )
+  claim every i, band in result {
+    size = artwork.canvas.width * artwork.canvas.rows_in(first + i)
+    drawing = preview.draw(shirts, inks, films.map(own => own.bands[i][..]), size)
+    band.chunks == drawing.encode(artwork.canvas.width)
+      and band.mismatches == likeness.mismatches(drawing, shirts, artwork.bands[first + i].pixels())
   }
 
   parallel.filled_by(count, i => {
-    size = canvas.width * canvas.rows_in(first + i)
-    preview.encode(shirts, inks, films.map(own => own.bands[i][..]), canvas.width, size)
+    size = artwork.canvas.width * artwork.canvas.rows_in(first + i)
+    drawing = preview.draw(shirts, inks, films.map(own => own.bands[i][..]), size)
+    PreviewBand {
+      chunks: drawing.encode(artwork.canvas.width),
+      mismatches: likeness.mismatches(drawing, shirts, artwork.bands[first + i].pixels()),
+    }
   })
 }
 

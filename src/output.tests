@@ -14,15 +14,19 @@ const canvas = Canvas { width: 2, height: 1 }
 const on_white = job_on([0xffffff])
 const just_red = Plan { inks: [red], has_base: false }
 
+fn red_and_white() -> Picture {
+  Picture { canvas, bands: [studio.band_of([pixel(0xff0000), pixel(0xffffff)])] }
+}
+
 // Saves a mask with ink on the left, and then replaces its file before the preview is made.
 fn preview_after_replacing_mask(file: [u8]) -> List<u32> {
   out = Output.open("out")
-  artwork = Picture { canvas, bands: [studio.band_of([pixel(0xff0000), pixel(0xffffff)])] }
+  artwork = red_and_white()
   design = Design.new(on_white, artwork.bands)
   out.save_masks(Separator.new(design, just_red, Detail { tints: 1, overprints: 1 }), artwork)
   expect io.read("out/screen-1-red.png") == pngs.of_mask(canvas, [255, 0])
   io.save("out/screen-1-red.png", file)
-  out.save_previews(on_white, just_red, canvas)
+  _ = out.save_previews(on_white, just_red, artwork)
   png_read.decode(io.read("out/preview-1-16777215.png")).pixels().map(pixel => pixel.color.pack())
 }
 
@@ -43,17 +47,18 @@ test "nor if it turns out to be damaged partway" {
 
 const on_three = job_on([0x000000, 0x203060, 0xffffff])
 
-// Saves the masks of some artwork that needs no ink, and puts others in their place. They have
-// stripes that differ from screen to screen and from row to row, and some are blank on all.
+// Saves the masks of some artwork, and puts others in their place. They have stripes that differ
+// from screen to screen and from row to row, and some are blank on all.
 fn expect_previews_of_other_masks(size: Canvas, plan: Plan, stripe: Size) {
   out = Output.open("out")
   bands = List.filled_by(size.band_count(), band => {
-    Band.of(List.filled(4 * size.width * size.rows_in(band), u8(0)))
+    Band.of(List.filled(4 * size.width * size.rows_in(band), u8(255 - 19 * band)))
   })
 
   design = Design.new(on_three, bands)
   separator = Separator.new(design, plan, Detail { tints: 1, overprints: 1 })
-  out.save_masks(separator, Picture { canvas: size, bands })
+  artwork = Picture { canvas: size, bands }
+  out.save_masks(separator, artwork)
 
   var rng = random.new(1)
   stripes = List.filled_by(size.width * size.height / stripe, i => {
@@ -65,7 +70,7 @@ fn expect_previews_of_other_masks(size: Canvas, plan: Plan, stripe: Size) {
     io.save("out/{names.mask(on_three, plan, screen)}", pngs.of_mask(size, mask))
   }
 
-  out.save_previews(on_three, plan, size)
+  mismatches = out.save_previews(on_three, plan, artwork)
   expect io.list_names("out").size == plan.screen_count() + on_three.shirts.size
   for i, shirt in on_three.shirts {
     shown = png_read.decode(io.read("out/{names.preview(on_three, i)}"))
@@ -76,6 +81,7 @@ fn expect_previews_of_other_masks(size: Canvas, plan: Plan, stripe: Size) {
 
     is_right = shown.canvas == size and shown.pixels() == expected
     expect is_right
+    expect mismatches[i] == plain.preview_mismatch(artwork.pixels(), shirt.color, expected)
   }
 }
 
@@ -106,5 +112,7 @@ test "it's the damaged one of several masks that's named" {
     )
   }
 
-  expect out.save_previews(on_white, plan, canvas) fails Trouble.mask_changed("screen-2-red.png")
+  expect out.save_previews(on_white, plan, red_and_white()) fails Trouble.mask_changed(
+    "screen-2-red.png"
+  )
 }

@@ -168,10 +168,12 @@ pub inline fn Band.lay_out<T: Plain>(self, flats: [T], details: [T], edit out: [
   }
 }
 
-pub fn Picture.pixels(self) -> List<Pixel> {
-  @bands.flat_map(band => {
-    var own = List.filled(band.size(), Pixel { color: Rgb.unpack(0), alpha: 0 })
-    band.lay_out(band.flats, band.details, edit own)
-    own
-  })
+pub fn Band.pixels(self) -> List<Pixel> {
+  claim result.size == @size() and every i, own in result { own == @pixel(i) }
+
+  var all = List.filled(@size(), Pixel { color: Rgb.unpack(0), alpha: 0 })
+  @lay_out(@flats, @details, edit all)
+  all
 }
+
+pub fn Picture.pixels(self) -> List<Pixel> { @bands.flat_map(band => band.pixels()) }

@@ -82,14 +82,7 @@ proof fn alike_pixels_print_alike(
   claim printed(shirt, inks, masks, first, screens) == printed(shirt, inks, masks, second, screens)
 }
 
-// Returns one band of each shirt's preview, from that band of each mask.
-pub fn encode(
-  shirts: [Shirt],
-  inks: [Ink],
-  masks: [[Coverage]],
-  width: Size,
-  size: Size,
-) -> List<Chunk> {
-  Drawing { kinds, palettes } = draw(shirts, inks, masks, size)
-  deflate_colors.compress(kinds, width, palettes).map(png_write.chunk)
+// Returns one band of each shirt's preview.
+pub fn Drawing.encode(self, width: Size) -> List<Chunk> {
+  deflate_colors.compress(@kinds, width, @palettes).map(png_write.chunk)
 }

@@ -1,6 +1,6 @@
 // What the studio reads: the screens to prepare, and what each number of screens would buy.
 import unicode
-import ./design { Design }
+import ./design { Design, Mismatch }
 import ./contest { Choice }
 import ./cost { Gain }
 import ./job { Job }
@@ -8,10 +8,17 @@ import ./names
 import ./press { Plan }
 import ./search { Findings }
 
-pub fn text(design: Design, findings: Findings, screens: Size, least_gain: Gain) -> Text {
+// `previews` has each preview's mismatch with the artwork on its shirt.
+pub fn text(
+  design: Design,
+  findings: Findings,
+  previews: [Mismatch],
+  screens: Size,
+  least_gain: Gain,
+) -> Text {
   [
     screen_list(design.job, findings.best.plan, screens),
-    preview_list(design.job),
+    preview_list(design, previews),
     comparison(design, findings),
     one_more_screen(design, findings, screens, least_gain),
   ].join("\n")
@@ -38,9 +45,16 @@ fn screen_list(job: Job, plan: Plan, screens: Size) -> Text {
     + unicode.format_table(rows, [:left, :right])
 }
 
-fn preview_list(job: Job) -> Text {
-  rows: List<List<Text>> =
-    List.filled_by(job.shirts.size, i => { ["", job.shirts[i].name, names.preview(job, i)] })
+fn preview_list(design: Design, previews: [Mismatch]) -> Text {
+  job = design.job
+  rows: List<List<Text>> = List.filled_by(job.shirts.size, i => {
+    [
+      "",
+      job.shirts[i].name,
+      names.preview(job, i),
+      "ΔE {design.delta_e_over(1, previews[i]).to_fixed(2)}",
+    ]
+  })
 
   "Previews:\n" + unicode.format_table(rows, [])
 }

@@ -18,13 +18,13 @@ test "it lists the screens, the previews and what another screen would buy" {
     with_one_more: choice([white, red, black], 6),
   }
 
-  expect text(design, findings, 2, any_gain) == """
+  expect text(design, findings, [255 * 100 * 81], 2, any_gain) == """
     Screens in printing order, using 2 of 2:
       1  white (base)  screen-1-white-base.png
       2  red           screen-2-red.png         exact: #ff0000
 
     Previews:
-      7  preview-1-7.png
+      7  preview-1-7.png  ΔE 9.00
 
     Difference from the artwork, over all shirts:
        screens     ΔE  inks
@@ -42,6 +42,7 @@ test "it says when no screen is needed" {
   report = text(
     studio.design(job_on([0]), [pixel(0)]),
     Findings { fewer: [], best: bare, with_one_more: bare },
+    [0],
     4,
     any_gain,
   )
@@ -51,19 +52,19 @@ test "it says when no screen is needed" {
 
 test "it gives the least gain that one more screen falls short of" {
   findings = Findings { fewer: [], best: choice([red], 3), with_one_more: choice([red], 3) }
-  expect text(studio.design(job_on([0]), [pixel(0)]), findings, 1, Gain { delta_e: 1.5 })
+  expect text(studio.design(job_on([0]), [pixel(0)]), findings, [0], 1, Gain { delta_e: 1.5 })
     .ends_with("\n\nOne more screen wouldn't be worth it, at a least gain of 1.50 ΔE a screen.\n")
 }
 
 test "a plan that's only better for having fewer screens isn't said to lower ΔE" {
   findings = Findings { fewer: [], best: choice([red, black], 3), with_one_more: choice([red], 3) }
-  expect text(studio.design(job_on([0]), [pixel(0)]), findings, 2, any_gain)
+  expect text(studio.design(job_on([0]), [pixel(0)]), findings, [0], 2, any_gain)
     .ends_with("It uses only 1, and would keep ΔE at 3.00.\n")
 }
 
 test "it says when one more screen can't be quoted" {
   findings = Findings { fewer: [], best: choice([red], 3), with_one_more: none }
-  expect text(studio.design(job_on([0]), [pixel(0)]), findings, 1, any_gain)
+  expect text(studio.design(job_on([0]), [pixel(0)]), findings, [0], 1, any_gain)
     .ends_with("3.00  red\n\nOne more screen would make too many mixtures to compare.\n")
 }
 
@@ -76,7 +77,7 @@ test "it only credits one more screen with a gain that the screens there are can
     with_one_more: choice(List.filled_by(needed, ink => 4 - ink), 6),
   }
 
-  report = text(studio.design(job_on([0]), [pixel(0)]), findings, screens, any_gain)
+  report = text(studio.design(job_on([0]), [pixel(0)]), findings, [0], screens, any_gain)
   expect report.contains("would lower ΔE from 8.00 to 6.00, by 25.0%")
   expect report.contains("One more screen") == (needed > screens)
   expect report.contains("--screens {screens + 1}") == (needed <= screens)
@@ -91,7 +92,7 @@ test "a better plan that fits the screens isn't offered as the gain from one mor
   design = studio.design(on_black, [pixel(0x94c96b)])
   findings = search.search(design, 4, Detail { tints: 4, overprints: 3 }, any_gain)
   expect findings.with_one_more?.plan.inks.size == 4
-  expect text(design, findings, 4, any_gain).lines().last_items(2) == [
+  expect text(design, findings, [0], 4, any_gain).lines().last_items(2) == [
     "A better plan fits the screens that you have. To get it, run again with --screens 5.",
     "It uses only 4, and would lower ΔE from 4.22 to 2.11, by 49.9%.",
   ]

@@ -93,3 +93,11 @@ for color in random.Random(1).sample(sorted(chosen), 200):
     assert chosen[color] in recipes, color
     least = min(distance(color, on_shirts(recipe)) for recipe in recipes)
     assert distance(color, on_shirts(chosen[color])) == least, color
+
+figures = re.findall(r"preview-\S+ +ΔE (\S+)", report)
+for shirt, preview, figure in zip(job["shirts"], previews, figures, strict=True):
+    total = 0
+    for i, alpha in enumerate(artwork[3::4]):
+        blend = [own * alpha + under * (255 - alpha) for own, under in zip(artwork[4 * i : 4 * i + 3], rgb(shirt["color"]))]
+        total += alpha * distance(tuple(round(value / 255) for value in blend), [tuple(preview[3 * i : 3 * i + 3])])
+    assert figure == f"{(total / sum(artwork[3::4])) ** 0.5 / 10:.2f}", report
