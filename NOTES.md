@@ -1,25 +1,9 @@
 # Notes
 
 ## Open questions
-- **Does each shirt color get its own screens?** The spec has one plan and previews on each shirt,
-  so all shirts share one set of masks, and every screen is printed on every shirt, the base too.
-  A studio that separates light and dark shirts runs one job for each.
-- **How many tints and overprints are "every" one?** There's no end to them, so they're counted in
-  steps: 20 tints of each ink, and up to 3 inks on one spot, on top of the base. Options change both.
-- **What if one more screen would make too many mixtures to compare?** The spec has every run quote
-  one. But refusing such a run would refuse a plan that the run before it had quoted, against rule 6.
-  So it goes ahead, and its report has no quote.
-- **Should a run take a better plan that it only finds while it tries one more screen?** It would
-  save a second run, but the run with one screen fewer would have quoted another plan, against rule
-  6. So the report says that the plan fits, and how to get it.
-- **Should `--tints 1` print soft edges solid?** They're scaled by their alpha, so the masks still
-  have grays: 2,366 pixels of the example's base, with 4 screens. Cutting at half alpha would give
-  pure black and white films, but would drop anything fainter.
-- **Should a gradient keep to one mixture?** Each color gets its nearest, so masks can have stripes
-  that the preview doesn't show. In one smooth ramp of 256 pixels with 6 screens, one mask jumped by
-  over a quarter of solid 24 times. Smoother masks would be further from the artwork by the numbers.
-- **Should artwork with another color profile be refused?** It's taken as sRGB with no warning, so
-  Adobe RGB or linear artwork is matched to the wrong colors.
+- **Should artwork that's faint all over get screens?** A screen's gain is measured as if each pixel
+  were opaque, with alpha as its weight against the others. So a picture that's nothing but #ffe0e0 at
+  an alpha of 1, on a white shirt, still gets screens whose masks round to blank.
 
 ## Rules that must always hold
 1. I'm never asked for more screens than I have, and the white base is one of them.
@@ -37,6 +21,13 @@
 10. The figure beside a preview is that preview's true distance from my artwork on that shirt.
 
 ## Other rules
+- All shirts share one set of masks, and every screen is printed on every shirt, the base too.
+- By default there are 20 tints of each ink, and up to 3 inks on one spot, on top of the base.
+- Each color gets its nearest mixture, even in a gradient, so masks can have stripes that the preview
+  doesn't show.
+- `--tints 1` leaves soft edges gray, since they're scaled by their alpha.
+- A better plan that's only found with one more screen takes a second run, to keep rule 6. The report
+  says that it fits, and how to get it.
 - Every shirt counts equally in the choice, and each pixel counts by its alpha.
 - A partly transparent pixel gets its color's mixture with each ink scaled by its alpha. So that the
   base doesn't show as a pale rim, it's scaled twice under a solid ink, once where it's bare or is an
@@ -55,7 +46,8 @@
 - Of two mixtures that are equally near, the one with fewer inks above the base wins.
 - Changes to a large plan are tried with as few as 8 tints. The report and the masks use them all.
 - A run is refused if its plan could make over 2^26 mixtures. With the default options and enough
-  inks, that's from 16 screens up. The run just below that says so in place of quoting one more.
-- Samples of 16 bits are rounded to 8, and a PNG file's color profile is ignored.
+  inks, that's from 16 screens up. The run just below that goes ahead, and says so in place of
+  quoting one more.
+- Samples of 16 bits are rounded to 8, and artwork is taken as sRGB, whatever its color profile.
 - A run that fails partway leaves its files with no report, and the folder has to be emptied. A
   picture's name ends in `.part` until all of it is on disk.

@@ -31,8 +31,8 @@ Difference from the artwork, over all shirts:
 One more screen would lower ΔE from 9.50 to 3.14, by 67.0%.
 ```
 
-ΔE is the root mean square distance in CIELAB. About 2 is just noticeable. Each pixel counts by
-its alpha. The figure beside a preview is that preview's own distance from the artwork as laid on that
+ΔE is the root mean square distance in CIELAB. About 2 is just noticeable. Each pixel counts by its
+alpha. The figure beside a preview is that preview's own distance from the artwork as laid on that
 shirt, with its channels blended by alpha. The table and the choice of plan match partly transparent
 pixels as if they were opaque, so judge soft artwork by the previews' figures.
 
@@ -106,10 +106,14 @@ On four cores with AVX-512:
 
 | Artwork | Inks, shirts | Screens | Time | Memory |
 |-|-|-|-|-|
-| The example | 18, 3 | 5, 8, 14 | 0.1 s, 0.4 s, 2 s | 31, 47, 59 MB |
-| A flat logo, 3600 × 4800 | 30, 4 | 4 | 0.13 s | 37 MB |
-| A painting, 3600 × 4800, a million colors | 30, 4 | 6, 8 | 1.4 s, 3.6 s | 165, 190 MB |
-| All 16.7 million colors | 18, 3 | 4 | 5 s | 1 GB |
+| The example | 18, 3 | 5, 8, 14 | 0.6 s, 1.5 s, 4.5 s | 50, 75, 80 MB |
+| A flat logo, 3600 × 4800 | 30, 4 | 4 | 0.3 s | 48 MB |
+| A painting, 3600 × 4800, a million colors | 30, 4 | 6, 8 | 3.2 s, 8 s | 175, 195 MB |
+| All 16.7 million colors | 18, 3 | 4 | 10 s | 1 GB |
+
+Those jobs have exact colors, which leave few small plans to try. With none, 30 inks make 25,000, and
+any run with 2 screens or more takes 2 to 10 s longer. Plans that tie all have to be measured in full,
+so a stock of 30 copies of one ink can take minutes on the painting.
 
 `bench/make_load.py FOLDER` writes the logo and the painting, which go with `bench/job.json`.
 
@@ -133,10 +137,20 @@ output folder under the masks' names. Each pixel is what those masks print there
 it's the bare shirt wherever none has ink. Decoding the masks and encoding the preview are only
 tested. So is the formula for one layer of ink, apart from no ink and a solid, opaque one.
 
+**The previews' figures.** It's proved that each band is measured from the very drawing that's
+encoded, against that band of the artwork, and that its total has every pixel's distance from the
+artwork's blend, times its alpha. The conversion to CIELAB, adding up the bands, and the root mean
+square in the report are only tested, against the files on disk.
+
+**The choice of plan** is only tested. Tests check that each screen gains more than the least gain,
+that more screens never cost more, that costs are compared exactly, and that with up to 3 screens no
+plan is better. `bench/misses.stet` checks that last for 1,800 flat designs with the example's stock.
+
 **One more screen.** It's proved that a plan is quoted unless it could make too many mixtures. It
-fits in that many screens, and is never measured as worse. The same search with that screen isn't
-refused, and if it ends, it gives that very plan at that very mismatch. The report is made from
-those findings, but its figures and its advice are only tested.
+fits in that many screens, and is never measured as further from the artwork. It's the same plan, or
+one that the comparison of costs takes as better. The same search with that screen isn't refused,
+and if it ends, it gives that very plan at that very mismatch. The report is made from those
+findings, but its figures and its advice are only tested.
 
 **Integer distances.** The comparison is proved, but the code round it isn't. So that a whole run
 gives a plain version's answers is only tested. These parts are proved:
