@@ -129,7 +129,9 @@ pub fn Output.save_previews(self, job: Job, plan: Plan, artwork: Picture) -> Lis
       fail Trouble.mask_changed(names.mask(job, plan, screen))
     }
 
-    for band in encode_previews(job.shirts, inks, artwork, films, first, count) {
+    for i, band in encode_previews(job.shirts, inks, artwork, films, first, count) {
+      invariant drafts.added == first + i
+
       drafts.add(band.chunks)
       for shirt, own in band.mismatches { totals[shirt] += own }
     }
