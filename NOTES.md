@@ -1,9 +1,10 @@
 # Notes
 
 ## Open questions
-- **Should artwork that's faint all over get screens?** A screen's gain is measured as if each pixel
-  were opaque, with alpha as its weight against the others. So a picture that's nothing but #ffe0e0 at
-  an alpha of 1, on a white shirt, still gets screens whose masks round to blank.
+- **Which base does the choke multiply, on a soft pixel?** It takes the one that the mask would have
+  without the choke, which is already printable. Taking the faded one could differ by a step.
+- **Are 11,811 and 11,812 pixels a meter different resolutions?** They're taken as the same, since
+  both are 300 dpi. The film records each of them, times its factor.
 
 ## Rules that must always hold
 1. I'm never asked for more screens than I have, and the white base is one of them.
@@ -19,10 +20,15 @@
 9. With up to 3 screens, 30 inks, 8 shirts and 20 tints, no plan from my stock is better than the one
    I get.
 10. The figure beside a preview is that preview's true distance from my artwork on that shirt.
+11. No mask has a coverage that my mesh can't hold.
+12. The choke only ever takes away base, and only within its distance of bare shirt.
+13. A film has no ink where its mask has none, and no gap where its mask is solid. All of a run's
+    films line up, with their crosses on the same pixels.
 
 ## Other rules
 - All shirts share one set of masks, and every screen is printed on every shirt, the base too.
 - By default there are 20 tints of each ink, and up to 3 inks on one spot, on top of the base.
+- Only the tints that `--dots` allows count toward rule 9's 20, and toward the limit on mixtures.
 - Each color gets its nearest mixture, even in a gradient, so masks can have stripes that the preview
   doesn't show.
 - `--tints 1` leaves soft edges gray, since they're scaled by their alpha.
@@ -32,10 +38,15 @@
 - A partly transparent pixel gets its color's mixture with each ink scaled by its alpha. So that the
   base doesn't show as a pale rim, it's scaled twice under a solid ink, once where it's bare or is an
   exact color's own ink, and in proportion under a tint. The table's ΔE is that of the mixture
-  before it's scaled.
+  before it's scaled. Each scaled coverage then goes to the nearest printable one, so it can be above
+  the pixel's alpha, and a faint pixel of an exact color can get no ink.
+- A screen's gain is measured as if each pixel were opaque, and without the choke. So faint artwork,
+  or a base that's all choked away, can keep a screen whose mask is `blank`. It still gets its film.
 - A pixel is exact only if its color is the marked one to the last bit, so blended edges aren't.
-- If the plan has a base, it lies under every exact color, and is solid where that's opaque. Scaled
-  twice, it rounds to nothing under an alpha of 11 or less.
+- If the plan has a base, it lies under every exact color that it isn't choked from, and is solid where
+  that's opaque. Scaled twice, it rounds to nothing under an alpha of 11 or less.
+- Under an exact color in the base's own white, the base isn't choked, even if that white has a second
+  screen.
 - An exact color that no visible pixel has is refused, as a likely typo. So are more exact inks than
   screens, a color that's marked twice, a repeated name and an unknown field.
 - A plan can have fewer screens than are available, or none. The report's table shows only plans
@@ -43,11 +54,18 @@
 - No plan has an ink on two screens, except that the base's white can be printed once more above it.
 - A cheaper plan that turns up with one more screen is passed over if its ΔE is higher, by rule 8.
 - `--least-gain` is plain digits with at most two after the point, so `0.250` and `1e1` are refused.
+  So are `22.50` as an angle, and a sign or a space in `--dots` or `--angles`.
 - Of two mixtures that are equally near, the one with fewer inks above the base wins.
-- Changes to a large plan are tried with as few as 8 tints. The report and the masks use them all.
+- Changes to a large plan are tried with as few as 8 printable tints. The report and the masks use
+  them all.
 - A run is refused if its plan could make over 2^26 mixtures. With the default options and enough
   inks, that's from 16 screens up. The run just below that goes ahead, and says so in place of
   quoting one more.
 - Samples of 16 bits are rounded to 8, and artwork is taken as sRGB, whatever its color profile.
+- A resolution that rounds to 0 dpi counts as none. A film's inches, for its dots and margins, are
+  those of the whole dpi.
+- A film's grid is within 0.05% of `--lpi` and 0.03 degrees of its angle. Its dots stay round as they
+  grow, so from about 79% they run together.
+- A film isn't mirrored. Its name is left of the top cross, and gets smaller before it's cut short.
 - A run that fails partway leaves its files with no report, and the folder has to be emptied. A
   picture's name ends in `.part` until all of it is on disk.
