@@ -4,6 +4,7 @@ import io
 import system
 import ./cost { Gain }
 import ./design { Design }
+import ./dots { Dots, any_dots }
 import ./job
 import ./moves
 import ./output { Output }
@@ -27,6 +28,7 @@ data Options {
   tints: Tints = 20,              // steps from no ink to solid, so 1 keeps opaque art solid
   overprints: Overprints = 3,     // how many inks may lie on one spot, apart from the base
   least_gain: Gain = usual_gain,  // each screen has to lower ΔE by more than this
+  dots: Dots = any_dots,          // the tints that the mesh holds, in percent
 }
 
 Options is cli.Cli {
@@ -34,7 +36,8 @@ Options is cli.Cli {
   artwork as "ARTWORK",
   screens as "-s --screens N",
   out as "-o --out FOLDER",
-  least_gain as "--least-gain X"
+  least_gain as "--least-gain X",
+  dots as "--dots LOW-HIGH"
 }
 
 type Failure = impossible(Text) | bad_input(Text) | not_written(Text)
@@ -74,11 +77,14 @@ fn run(options: Options) {
   claim before search.search(_, _, used, least_gain) {
     used.tints == options.tints
       and used.overprints == options.overprints
+      and used.dots == options.dots
       and least_gain == options.least_gain
   }
 
   claim before Separator.new(_, _, used) {
-    used.tints == options.tints and used.overprints == options.overprints
+    used.tints == options.tints
+      and used.overprints == options.overprints
+      and used.dots == options.dots
   }
 
   // They're made from the job and the artwork that were read, and nothing else writes a file.
@@ -114,7 +120,7 @@ fn run(options: Options) {
 
   // The folder is checked before the search, which can take a while.
   out = Output.open(options.out.path()) catch e { fail Failure.not_written("{e}") }
-  detail = Detail { tints: options.tints, overprints: options.overprints }
+  detail = Detail { tints: options.tints, overprints: options.overprints, dots: options.dots }
   findings = search.search(design, options.screens, detail, options.least_gain) catch e {
     fail Failure.impossible("{e}")
   }

@@ -127,6 +127,19 @@ test "the least gain is checked before the artwork is read" with scenarios {
   })
 }
 
+test "the options for finishing masks are checked before the artwork is read" with scenarios {
+  with_tool(() => {
+    write_file("art.png", "not a picture\n")
+    expect run_command("job.json art.png -s 3 -o out --dots 50-50")
+      == refusal(2, "art.png: it isn't a PNG file")
+
+    for (options, named) in [("--dots 85-10", "dots")] {
+      result = run_command("job.json art.png -s 3 -o out {options}")
+      expect result.exit_code == 2 and result.stdout == "" and result.stderr.contains(named)
+    }
+  })
+}
+
 test "a folder that has files is left alone, with exit code 3" with scenarios {
   with_tool(() => {
     write_file("out/screen-9-old.png", "old")

@@ -77,7 +77,7 @@ fn Judge.try_all(self, known: Choice, screens: Int) -> Choice {
       or screens > 3
       or @job.inks.size > 30
       or @job.shirts.size > 8
-      or @detail.tints > 20 {
+      or @detail.steps().size > 20 {
     return known
   }
 
@@ -174,7 +174,7 @@ const fewest_rough_tints = 8
 
 fn Judge.estimate(self, plan: Plan) -> Choice {
   var rough = @detail
-  while rough.tints > fewest_rough_tints {
+  while rough.steps().size > fewest_rough_tints {
     if recipes.count(plan.screen_count(), plan.has_base, rough) is some(n) and n <= quick_recipes {
       break
     }

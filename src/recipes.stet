@@ -1,5 +1,6 @@
 // Every tint and overprint that a set of screens can make. A recipe says how much of each screen
 // goes on one spot of the shirt.
+import ./dots { Dots, any_dots }
 import ./press { Coverage, solid }
 
 // A mask's byte can't tell more tints apart.
@@ -8,7 +9,14 @@ pub type Overprints = Int where it >= 1, "must be at least 1"
 
 // `tints` is the number of equal steps from no ink to solid. `overprints` is how many inks may lie
 // on one spot, apart from the base.
-pub data Detail { tints: Tints, overprints: Overprints }
+pub data Detail { tints: Tints, overprints: Overprints, dots: Dots = any_dots }
+
+// The coverages that mixtures use, from solid down. They're the steps that the mesh holds.
+pub fn Detail.steps(self) -> List<Coverage> {
+  List
+    .filled_by(@tints, lighter => u8(((@tints - lighter) * solid + @tints / 2) / @tints))
+    .filter(coverage => @dots.holds(coverage))
+}
 
 // The recipes grow as a power of the overprints, and so does the time that it takes to compare
 // them.
@@ -42,11 +50,11 @@ pub type Recipes {
 
 // Counts the recipes without making them, or returns none if there are more than `max_recipes`.
 pub fn count(screens: Size, has_base: Bool, detail: Detail) -> Int? {
-  inks = screens - Int(has_base)
-  var with_this_many = if has_base { 1 + detail.tints } else { 1 }
+  (inks, steps) = (screens - Int(has_base), detail.steps().size)
+  var with_this_many = if has_base { 1 + steps } else { 1 }
   var total = with_this_many
   for used in 1..=min(inks, detail.overprints) {
-    with_this_many = with_this_many * detail.tints * (inks - used + 1) / used
+    with_this_many = with_this_many * steps * (inks - used + 1) / used
     total += with_this_many
     if total > max_recipes { return none }
   }
@@ -57,8 +65,9 @@ pub fn count(screens: Size, has_base: Bool, detail: Detail) -> Int? {
 pub fn Recipes.new(screens: Size, has_base: Bool, detail: Detail) -> Recipes {
   require count(screens, has_base, detail) is not none
 
+  steps = detail.steps()
   var recipes = Recipes { runs: [], size: 1, bare_role: :numbered }
-  if has_base { recipes.add_tints(0, 1, 0, detail.tints, :numbered) }
+  if has_base { recipes.add_tints(0, 1, 0, steps, :numbered) }
 
   // Each pass puts one more ink on the group of recipes that the last pass made. A group is in the
   // order of its top screens, so those that a screen can be printed on are its first `usable`.
@@ -67,7 +76,7 @@ pub fn Recipes.new(screens: Size, has_base: Bool, detail: Detail) -> Recipes {
     next_start = recipes.size
     for screen in Int(has_base)..screens {
       beneath_count = replace(edit usable[screen], recipes.size - next_start)
-      recipes.add_tints(group_start, beneath_count, screen, detail.tints, :numbered)
+      recipes.add_tints(group_start, beneath_count, screen, steps, :numbered)
     }
 
     group_start = next_start
@@ -89,8 +98,9 @@ pub fn Recipes.for_new_ink(
 ) -> Recipes {
   require 1 <= places.size <= max_places
 
+  steps = detail.steps()
   var recipes = Recipes { runs: [], size: 1, bare_role: :groundwork }
-  if has_base { recipes.add_tints(0, 1, 0, detail.tints, :groundwork) }
+  if has_base { recipes.add_tints(0, 1, 0, steps, :groundwork) }
 
   var stacks: List<Stack> = [
     Stack {
@@ -106,7 +116,7 @@ pub fn Recipes.for_new_ink(
   for printed in 1..=depth {
     for stack in stacks.take() {
       if not stack.has_new_ink {
-        stacks.push(recipes.add_stack(Stack { ..stack, has_new_ink: true }, screens, detail.tints))
+        stacks.push(recipes.add_stack(Stack { ..stack, has_new_ink: true }, screens, steps))
         if printed == depth { continue }
       }
 
@@ -114,7 +124,7 @@ pub fn Recipes.for_new_ink(
         allowed = stack.places & bits_where(places, place => (place <= screen) == stack.has_new_ink)
         if allowed == 0 { continue }
         beneath = Stack { ..stack, next_screen: screen + 1, places: allowed }
-        stacks.push(recipes.add_stack(beneath, screen, detail.tints))
+        stacks.push(recipes.add_stack(beneath, screen, steps))
       }
     }
   }
@@ -131,10 +141,10 @@ fn bits_where(places: [Size], is_set: fn(Size) -> Bool) -> u8 {
 
 // Prints each tint of a screen on a stack's recipes, and returns the stack with those in their
 // place.
-fn Recipes.add_stack(edit self, stack: Stack, screen: Size, tints: Tints) -> Stack {
+fn Recipes.add_stack(edit self, stack: Stack, screen: Size, steps: [Coverage]) -> Stack {
   start = copy @size
   role = if stack.has_new_ink { Role.for_places(stack.places) } else { Role.groundwork }
-  @add_tints(stack.start, stack.count, screen, tints, role)
+  @add_tints(stack.start, stack.count, screen, steps, role)
   Stack { ..stack, start, count: @size - start }
 }
 
@@ -143,11 +153,10 @@ fn Recipes.add_tints(
   beneath: Size,
   beneath_count: Size,
   screen: Size,
-  tints: Tints,
+  steps: [Coverage],
   role: Role,
 ) {
-  for tint in reverse 1..=tints {
-    coverage = u8((tint * solid + tints / 2) / tints)
+  for coverage in steps {
     @runs.push(Run { start: @size, beneath, count: beneath_count, screen, coverage, role })
     @size += beneath_count
   }

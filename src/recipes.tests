@@ -54,3 +54,13 @@ test "a recipe's layers are its coverages" (screens: Few, has_base: Bool, overpr
     expect printed == expected
   }
 }
+
+test "recipes only have the steps that the mesh holds, and only those are counted" (dots: Dots) {
+  (has_base, detail) = (each(false, true), Detail { tints: 5, overprints: 3, dots })
+  levels = [u8(0), 51, 102, 153, 204, 255].filter(own => {
+    own is 0 | 255 or dots.low <= Int(own) / 51 * 20 <= dots.high
+  })
+
+  expect coverages(Recipes.new(3, has_base, detail), 3).sorted() == combinations(levels, 3)
+  expect count(3, has_base, detail) == levels.size.pow(3)
+}

@@ -204,7 +204,7 @@ fn Judge.can_try_all(self, screens: Int) -> Bool {
   1 <= screens <= 3
     and @design.job.inks.size <= 30
     and @design.job.shirts.size <= 8
-    and @detail.tints <= 20
+    and @detail.steps().size <= 20
 }
 
 // Returns the best of all plans with just this many screens, if they can be tried and it's better
@@ -381,7 +381,7 @@ const fewest_rough_tints = 8
 // estimates can only be compared if their plans have the same shape.
 fn Judge.rough_detail(self, plan: Plan) -> Detail {
   var rough = @detail
-  while rough.tints > fewest_rough_tints {
+  while rough.steps().size > fewest_rough_tints {
     if recipes.count(plan.screen_count(), plan.has_base, rough) is some(n) and n <= quick_recipes {
       break
     }

@@ -1,4 +1,5 @@
 import ./cost { any_gain }
+import ./dots { Dots }
 import ./picture { Pixel }
 import ./plain
 import ./plain_search
@@ -228,4 +229,18 @@ test "it makes the plain search's choices when changes are tried with fewer tint
   fine = Detail { tints: 24, overprints: 3 }
   expect search(studio.design(given, pixels, 1), 2, fine, any_gain)
     == plain_search.search(given, pixels, 2, fine, any_gain)
+}
+
+test "with any mesh, it makes the plain search's choices" (seed: Int, dots: Dots) {
+  (given, pixels) = studio.random_job(seed, colors: 6)
+  detail = Detail { tints: 4, overprints: 2, dots }
+  expect search(studio.design(given, pixels), 3, detail, any_gain)
+    == plain_search.search(given, pixels, 3, detail, any_gain)
+}
+
+test "tints that the mesh can't hold neither stop all plans from being tried, nor refuse a run" {
+  (given, pixels) = studio.random_job(each(0..40), max_inks: 10, colors: 3)
+  design = studio.design(given, pixels)
+  halves = Detail { tints: 100, overprints: 2, dots: Dots { low: 50, high: 50 } }
+  expect search(design, 4, halves, any_gain) == search(design, 4, coarse, any_gain)
 }

@@ -14,16 +14,28 @@ BLACK, SAND, WHITE = (
     {"name": name, "color": color} for name, color in [("black", "#141416"), ("sand", "#d9c9a8"), ("white", "#ffffff")])
 
 
-def run(areas, shirts, screens, *options, **job):
-    """Returns the report. `areas` has the number of pixels of each color, as rrggbb or rrggbbaa."""
-    row = b"".join(bytes.fromhex(color.ljust(8, "f")) * count for color, count in areas.items())
+def stock(*names):
+    return [ink for ink in EXAMPLE["inks"] if ink["name"] in names]
+
+
+def print_rows(rows, shirts, screens, *options, **job):
+    """Returns the report, and each mask's coverages. A pixel of a row is rrggbb or rrggbbaa."""
+    stored = [b"\0" + b"".join(bytes.fromhex(color.ljust(8, "f")) for color in row) for row in rows]
     with tempfile.TemporaryDirectory(dir=".") as folder:
-        pngs.write(f"{folder}/art.png", len(row) // 4, 1, 6, [b"\0" + row])
+        pngs.write(f"{folder}/art.png", len(rows[0]), len(rows), 6, stored)
         with open(f"{folder}/job.json", "w") as file:
             json.dump({**EXAMPLE, "shirts": shirts, "exact": [], **job}, file)
-        return subprocess.check_output(
+        report = subprocess.check_output(
             [os.environ["PROGRAM"], f"{folder}/job.json", f"{folder}/art.png", "--screens", str(screens),
              "--out", f"{folder}/out", *options], encoding="utf-8")
+        names = re.findall(r"screen-\S+", report)
+        return report, [[255 - level for level in pngs.read(f"{folder}/out/{name}")[2]] for name in names]
+
+
+def run(areas, shirts, screens, *options, **job):
+    """Returns the report. `areas` has the number of pixels of each color, as rrggbb or rrggbbaa."""
+    row = [color for color, count in areas.items() for _ in range(count)]
+    return print_rows([row], shirts, screens, *options, **job)[0]
 
 
 def expect_plan(report, delta_e, inks):

@@ -1,0 +1,22 @@
+#!/usr/bin/env python3
+"""Checks that the built program only prints the tints that a mesh holds."""
+import re
+
+from flat import WHITE, print_rows, stock
+
+
+def expect_delta_e(report, textbook):
+    """The table and the preview agree. The program's integers may miss textbook CIELAB by up to 0.2."""
+    figure = re.search(r"^> +\d+ +(\S+)", report, re.MULTILINE)[1]
+    assert abs(float(figure) - textbook) <= 0.2 and f".png  ΔE {figure}\n" in report, report
+
+
+GRAYS, ONLY_BLACK = ["f3f3f3", "e7e7e7", "151515"], {"inks": stock("black"), "base": None}
+for row, options, coverages, delta_e in [
+    (GRAYS, [], [[13, 26, 255]], 0),
+    (GRAYS, ["--dots", "15-85"], [[0, 38, 255]], 3.29),
+    (GRAYS[:1], ["--dots", "15-85"], [], 4.16),
+]:
+    report, masks = print_rows([row], [WHITE], 1, *options, **ONLY_BLACK)
+    assert masks == coverages, masks
+    expect_delta_e(report, delta_e)
