@@ -25,3 +25,23 @@ pub Dots is FromText {
 pub fn Dots.holds(self, coverage: Coverage) -> Bool {
   coverage == 0 or coverage == solid or @low <= (100 * Int(coverage) + 127) / 255 <= @high
 }
+
+// Returns the nearest coverage that the mesh holds, and the lighter on a tie.
+pub inline fn Dots.nearest(self, coverage: Coverage) -> Coverage {
+  claim @holds(result)
+  claim every other: Coverage {
+    if @holds(other) and other != result {
+      (own, rival) = ((Int(result) - coverage).abs(), (Int(other) - coverage).abs())
+      own < rival or (own == rival and result < other)
+    }
+  }
+
+  lightest = u8(max(255 * @low - 28, 0) / 100)
+  heaviest = u8(min((255 * @high + 127) / 100, 255))
+  if coverage < lightest {
+    return if coverage <= lightest / 2 { 0 } else { lightest }
+  }
+
+  if coverage <= heaviest { return coverage }
+  if coverage - heaviest <= solid - coverage { heaviest } else { solid }
+}

@@ -1,5 +1,6 @@
 // Separates the artwork into a coverage mask for each screen of a plan.
 import ./design { Design }
+import ./dots { Dots }
 import ./job { Exact }
 import ./picture { Band, Pixel }
 import ./press { Coverage, Plan }
@@ -15,6 +16,7 @@ pub type Mask = List<Coverage>
 pub type Separator {
   pub readonly design: read Design,
   pub readonly plan: read Plan,
+  pub readonly dots: Dots,
   formulas: List<u32>,
   coverages: List<List<Coverage>>,
   over_base: List<Coverage>,
@@ -27,7 +29,7 @@ pub type Separator {
 
 pub fn Separator.new(design: Design, plan: Plan, detail: Detail) -> Separator {
   from design, plan
-  claim result.plan == plan and result.design.job == design.job
+  claim result.plan == plan and result.design.job == design.job and result.dots == detail.dots
 
   all = Recipes.new(plan.screen_count(), plan.has_base, detail)
   var formulas = design.nearest_recipes(plan, detail)
@@ -38,7 +40,7 @@ pub fn Separator.new(design: Design, plan: Plan, detail: Detail) -> Separator {
 
   over_base =
     design.job.exact.map(exact => exact_over_base(plan, exact)) + heaviest_over_base(nearest)
-  Separator { design, plan, formulas, coverages, over_base }
+  Separator { design, plan, dots: detail.dots, formulas, coverages, over_base }
 }
 
 // An exact color whose own ink is the base has to get all of it.
@@ -94,7 +96,7 @@ pub fn Separator.separate(self, pixels: [Pixel]) -> List<Mask> {
   claim result.size == @plan.screen_count()
   claim every screen, mask in result {
     mask.size == pixels.size and every i, pixel in pixels {
-      is_faithful(mask[i], pixel, @plan, screen, @design.job.exact)
+      is_faithful(mask[i], pixel, @plan, screen, @design.job.exact, @dots)
     }
   }
 
@@ -102,15 +104,13 @@ pub fn Separator.separate(self, pixels: [Pixel]) -> List<Mask> {
   List.filled_by(@plan.screen_count(), screen => {
     by_formula = @coverages[screen][..]
     mask = faded(formulas.map(formula => by_formula[formula]), alphas)
-    if not @plan.is_base(screen) { return mask }
+    if not @plan.is_base(screen) { return printable(mask, @dots) }
 
     // A base fades again as far as it's printed over, or it would show as a pale rim round soft
     // edges. Where nothing is on it, it's the color that's meant to show.
     over_base = @over_base[..]
-    faded(
-      mask,
-      List.filled_by(pixels.size, i => 255 - fade(over_base[formulas[i]], 255 - alphas[i])),
-    )
+    kept = List.filled_by(pixels.size, i => 255 - fade(over_base[formulas[i]], 255 - alphas[i]))
+    printable(faded(mask, kept), @dots)
   })
 }
 
@@ -131,12 +131,26 @@ simd fn faded(take mask: Mask, alphas: [u8]) -> Mask {
   own
 }
 
+simd fn printable(take mask: Mask, dots: Dots) -> Mask {
+  claim result.size == (old mask).size
+  claim every i, coverage in old mask { result[i] == dots.nearest(coverage) }
+  claim every i, coverage in old mask {
+    every limit: Coverage {
+      if coverage <= limit { result[i] <= dots.nearest(limit) }
+    }
+  }
+
+  var own = mask
+  for i in 0..own.size { own[i] = dots.nearest(own[i]) }
+  own
+}
+
 // Returns each screen's mask for one band of the artwork.
 pub fn Separator.masks(self, band: Band) -> List<Mask> {
   claim result.size == @plan.screen_count()
   claim every screen, mask in result {
     mask.size == band.size() and every i in 0..band.size() {
-      is_faithful(mask[i], band.pixel(i), @plan, screen, @design.job.exact)
+      is_faithful(mask[i], band.pixel(i), @plan, screen, @design.job.exact, @dots)
     }
   }
 
@@ -150,23 +164,27 @@ pub fn Separator.masks(self, band: Band) -> List<Mask> {
 
 // What a studio relies on, for one pixel on one screen.
 pub spec fn is_faithful(
-  coverage: Int,
+  coverage: Coverage,
   pixel: Pixel,
   plan: Plan,
   screen: Int,
   exact: [Exact],
+  dots: Dots,
 ) -> Bool {
-  // No screen prints more than the artwork's alpha, so a transparent pixel stays bare.
-  if coverage > pixel.alpha { return false }
+  if not dots.holds(coverage) { return false }
+
+  // No screen prints more than the alpha does when it's made printable, so a transparent pixel
+  // stays bare.
+  if coverage > dots.nearest(pixel.alpha) or (pixel.alpha == 0 and coverage > 0) { return false }
 
   // An exact color gets all of its own ink, and none of any other but the base.
   marked = exact.first_where(entry => entry.color == pixel.color) else return true
-  if plan.inks.get(screen) == marked.ink { return coverage == pixel.alpha }
+  if plan.inks.get(screen) == marked.ink { return coverage == dots.nearest(pixel.alpha) }
   if not (plan.has_base and screen == 0) { return coverage == 0 }
 
   // The base lies under it: solid if it's opaque, and otherwise the nearest coverage to alpha².
   if pixel.alpha == 255 { return coverage == 255 }
-  -127 <= 255 * coverage - Int(pixel.alpha) * pixel.alpha <= 127
+  coverage == dots.nearest(u8((Int(pixel.alpha) * pixel.alpha + 127) / 255))
 }
 
 inline fn fade(coverage: Coverage, alpha: u8) -> Coverage {

@@ -125,20 +125,22 @@ fn plain_coverage(
   fade(faded, 255 - fade(heaviest, 255 - pixel.alpha))
 }
 
-test "a band's masks are the plain version's" (seed: Int, has_base: Bool) {
+test "a band's masks are the plain version's" (seed: Int, has_base: Bool, mesh: Dots) {
+  dots = each(coarse.dots, mesh)
+  detail = Detail { ..coarse, dots }
   (given, drawn) = studio.random_job(seed)
   pixels = drawn + drawn[..8].flat_map(own => List.filled(100, own))
   (design, plan) =
     (studio.design(given, pixels), Plan { inks: [0, given.inks.size - 1, 0], has_base })
-  (predicted, all) = (plain.predict(given, plan, coarse), Recipes.new(3, has_base, coarse))
+  (predicted, all) = (plain.predict(given, plan, detail), Recipes.new(3, has_base, detail))
   nearest = design.palette.colors().map(own => plain.nearest(own.lab(), predicted).0)
   by_color = List.filled_by(3, screen => {
     by_recipe = all.coverages(screen)
     nearest.map(recipe => by_recipe[recipe])
   })
 
-  expect Separator.new(design, plan, coarse).masks(studio.band_of(pixels)) == List.filled_by(
+  expect Separator.new(design, plan, detail).masks(studio.band_of(pixels)) == List.filled_by(
     3,
-    screen => pixels.map(own => plain_coverage(own, design, plan, screen, by_color)),
+    screen => pixels.map(own => dots.nearest(plain_coverage(own, design, plan, screen, by_color))),
   )
 }

@@ -2,7 +2,7 @@
 """Checks that the built program only prints the tints that a mesh holds."""
 import re
 
-from flat import WHITE, print_rows, stock
+from flat import SCARLET, WHITE, print_rows, stock
 
 
 def expect_delta_e(report, textbook):
@@ -20,3 +20,7 @@ for row, options, coverages, delta_e in [
     report, masks = print_rows([row], [WHITE], 1, *options, **ONLY_BLACK)
     assert masks == coverages, masks
     expect_delta_e(report, delta_e)
+
+SOFT = [f"c8102e{alpha:02x}" for alpha in [12, 13, 100, 236, 237]]
+report, masks = print_rows([SOFT], [WHITE], 1, "--dots", "10-85", exact=[SCARLET])
+assert masks == [[0, 25, 100, 218, 255]], masks
