@@ -61,11 +61,12 @@ fn run(options: Options) {
       and found.best.plan == separator.plan
   }
 
-  // The report is about all that the search found, and the previews that were saved.
-  claim before report.text(design, told, told_previews, screens, least_gain) {
+  // The report is about all that the search found, and the masks and previews that were saved.
+  claim before report.text(design, told, told_ink, told_previews, screens, least_gain) {
     (last search.search(design: searched) returned found
         and told == found
         and identical(design, searched))
+      and (last Output.save_masks returned has_ink and told_ink == has_ink)
       and (last Output.save_previews returned previews and told_previews == previews)
       and screens == options.screens
       and least_gain == options.least_gain
@@ -129,9 +130,9 @@ fn run(options: Options) {
   separator = Separator.new(design, plan, detail)
 
   {
-    out.save_masks(separator, artwork)
+    has_ink = out.save_masks(separator, artwork)
     previews = out.save_previews(design.job, plan, artwork)
-    summary = report.text(design, findings, previews, options.screens, options.least_gain)
+    summary = report.text(design, findings, has_ink, previews, options.screens, options.least_gain)
     out.save_report(summary)
     io.with_stdout(print => print(summary))
   } catch e {

@@ -12,7 +12,7 @@ import ./picture { Band, Canvas, Picture }
 import ./png_write { Chunk }
 import ./press { Plan }
 import ./preview
-import ./separation { Separator }
+import ./separation { Mask, Separator }
 
 pub type Trouble = not_empty | mask_changed(Text)
 
@@ -38,7 +38,8 @@ pub fn Output.open(path: Path) -> Output {
 
 const bands_at_once = 12
 
-pub fn Output.save_masks(self, separator: Separator, artwork: Picture) {
+// Returns whether each mask has any ink.
+pub fn Output.save_masks(self, separator: Separator, artwork: Picture) -> List<Bool> {
   require artwork.bands.size == artwork.canvas.band_count()
 
   // There's one whole file for each screen of the plan, and no other.
@@ -56,27 +57,42 @@ pub fn Output.save_masks(self, separator: Separator, artwork: Picture) {
   // Each band of a screen's file is that screen's mask for the same band of the artwork.
   claim before Drafts.add(drafts, chunks) {
     artwork.bands.get(drafts.added) is some(band)
-      and chunks == encode_masks(separator, artwork.canvas, band)
+      and chunks == encode_masks(separator, artwork.canvas, band).chunks
   }
 
   (job, plan, canvas) = (separator.design.job, separator.plan, artwork.canvas)
   files = List.filled_by(plan.screen_count(), screen => names.mask(job, plan, screen))
-  var drafts = Drafts.start(@folder, files, canvas, :gray)
+  var drafts = Drafts.start(@folder, files, canvas, :gray), has_ink = List.filled(files.size, false)
   while drafts.added < canvas.band_count() {
     bands = artwork.bands[drafts.added..].first_items(bands_at_once)
-    for chunks in parallel.map(bands, band => encode_masks(separator, canvas, band)) {
-      drafts.add(chunks)
+    for encoded in parallel.map(bands, band => encode_masks(separator, canvas, band)) {
+      drafts.add(encoded.chunks)
+      for screen, own in encoded.has_ink { has_ink[screen] = has_ink[screen] or own }
     }
   }
 
   drafts.finish()
+  has_ink
 }
 
-fn encode_masks(separator: Separator, canvas: Canvas, band: Band) -> List<Chunk> {
-  claim result.size == separator.plan.screen_count()
-  claim every screen, mask in separator.masks(band) { result[screen] == film.encode(canvas, mask) }
+// One band of each screen's mask.
+data MaskBand { chunks: List<Chunk>, has_ink: List<Bool> }
 
-  separator.masks(band).map(mask => film.encode(canvas, mask))
+fn encode_masks(separator: Separator, canvas: Canvas, band: Band) -> MaskBand {
+  claim result.chunks.size == separator.plan.screen_count()
+  claim every screen, mask in separator.masks(band) {
+    result.chunks[screen] == film.encode(canvas, mask)
+  }
+
+  masks = separator.masks(band)
+  MaskBand { chunks: masks.map(mask => film.encode(canvas, mask)), has_ink: masks.map(is_inked) }
+}
+
+// This doesn't stop at the first ink, so that it can go in vector lanes.
+simd fn is_inked(mask: Mask) -> Bool {
+  var all: u8 = 0
+  for coverage in mask { all |= coverage }
+  all != 0
 }
 
 // Returns each preview's mismatch with the artwork on its shirt.

@@ -23,7 +23,7 @@ fn preview_after_replacing_mask(file: [u8]) -> List<u32> {
   out = Output.open("out")
   artwork = red_and_white()
   design = Design.new(on_white, artwork.bands)
-  out.save_masks(Separator.new(design, just_red, Detail { tints: 1, overprints: 1 }), artwork)
+  _ = out.save_masks(Separator.new(design, just_red, Detail { tints: 1, overprints: 1 }), artwork)
   expect io.read("out/screen-1-red.png") == pngs.of_mask(canvas, [255, 0])
   io.save("out/screen-1-red.png", file)
   _ = out.save_previews(on_white, just_red, artwork)
@@ -58,7 +58,7 @@ fn expect_previews_of_other_masks(size: Canvas, plan: Plan, stripe: Size) {
   design = Design.new(on_three, bands)
   separator = Separator.new(design, plan, Detail { tints: 1, overprints: 1 })
   artwork = Picture { canvas: size, bands }
-  out.save_masks(separator, artwork)
+  _ = out.save_masks(separator, artwork)
 
   var rng = random.new(1)
   stripes = List.filled_by(size.width * size.height / stripe, i => {
@@ -115,4 +115,19 @@ test "it's the damaged one of several masks that's named" {
   expect out.save_previews(on_white, plan, red_and_white()) fails Trouble.mask_changed(
     "screen-2-red.png"
   )
+}
+
+test "a mask has ink if any one of its bands does" {
+  size = Canvas { width: 1 << 17, height: 3 }
+  inked = each(0..=3)
+  bands = List.filled_by(3, band => {
+    var samples = List.filled(4 * size.width, u8(0))
+    if band == inked { samples[400..404].copy_from([255, 0, 0, 1]) }
+    Band.of(samples)
+  })
+
+  (design, plan) = (Design.new(on_white, bands), Plan { inks: [cyan, red], has_base: false })
+  separator = Separator.new(design, plan, Detail { tints: 1, overprints: 1 })
+  expect Output.open("out").save_masks(separator, Picture { canvas: size, bands })
+    == [false, inked < 3]
 }

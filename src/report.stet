@@ -8,16 +8,18 @@ import ./names
 import ./press { Plan }
 import ./search { Findings }
 
-// `previews` has each preview's mismatch with the artwork on its shirt.
+// `has_ink` says whether each mask has any. `previews` has each preview's mismatch with the artwork
+// on its shirt.
 pub fn text(
   design: Design,
   findings: Findings,
+  has_ink: [Bool],
   previews: [Mismatch],
   screens: Size,
   least_gain: Gain,
 ) -> Text {
   [
-    screen_list(design.job, findings.best.plan, screens),
+    screen_list(design.job, findings.best.plan, has_ink, screens),
     preview_list(design, previews),
     comparison(design, findings),
     one_more_screen(design, findings, screens, least_gain),
@@ -29,16 +31,18 @@ fn ink_label(job: Job, plan: Plan, screen: Int) -> Text {
   if plan.is_base(screen) { "{name} (base)" } else { name }
 }
 
-fn screen_list(job: Job, plan: Plan, screens: Size) -> Text {
+fn screen_list(job: Job, plan: Plan, has_ink: [Bool], screens: Size) -> Text {
   rows = List.filled_by(plan.screen_count(), screen => {
-    row: List<Text> = [
+    var row: List<Text> = [
       "",
       "{screen + 1}",
       ink_label(job, plan, screen),
       names.mask(job, plan, screen),
     ]
     exact = job.exact.filter(entry => entry.ink == plan.inks[screen]).map(entry => "{entry.color}")
-    if exact.is_empty() { row } else { row + ["exact: {exact.join(" ")}"] }
+    if not exact.is_empty() { row.push("exact: {exact.join(" ")}") }
+    if not has_ink[screen] { row.push("blank") }
+    row
   })
 
   "Screens in printing order, using {plan.screen_count()} of {screens}:\n"

@@ -18,7 +18,7 @@ test "it lists the screens, the previews and what another screen would buy" {
     with_one_more: choice([white, red, black], 6),
   }
 
-  expect text(design, findings, [255 * 100 * 81], 2, any_gain) == """
+  expect text(design, findings, [true; 2], [255 * 100 * 81], 2, any_gain) == """
     Screens in printing order, using 2 of 2:
       1  white (base)  screen-1-white-base.png
       2  red           screen-2-red.png         exact: #ff0000
@@ -37,11 +37,22 @@ test "it lists the screens, the previews and what another screen would buy" {
     """
 }
 
+test "the row of a mask with no ink ends with blank" {
+  design = studio.design(job_on([7], [(0xff0000, red)]), [pixel(0xff0000)])
+  findings = Findings { fewer: [], best: choice([white, red, black], 8), with_one_more: none }
+  expect text(design, findings, [false, false, true], [0], 3, any_gain).lines()[1..4] == [
+    "  1  white (base)  screen-1-white-base.png  blank",
+    "  2  red           screen-2-red.png         exact: #ff0000  blank",
+    "  3  black         screen-3-black.png",
+  ]
+}
+
 test "it says when no screen is needed" {
   bare = choice([], 0)
   report = text(
     studio.design(job_on([0]), [pixel(0)]),
     Findings { fewer: [], best: bare, with_one_more: bare },
+    [],
     [0],
     4,
     any_gain,
@@ -52,19 +63,20 @@ test "it says when no screen is needed" {
 
 test "it gives the least gain that one more screen falls short of" {
   findings = Findings { fewer: [], best: choice([red], 3), with_one_more: choice([red], 3) }
-  expect text(studio.design(job_on([0]), [pixel(0)]), findings, [0], 1, Gain { delta_e: 1.5 })
-    .ends_with("\n\nOne more screen wouldn't be worth it, at a least gain of 1.50 ΔE a screen.\n")
+  expect text(studio.design(job_on([0]), [pixel(0)]), findings, [true], [0], 1, Gain {
+    delta_e: 1.5,
+  }).ends_with("\n\nOne more screen wouldn't be worth it, at a least gain of 1.50 ΔE a screen.\n")
 }
 
 test "a plan that's only better for having fewer screens isn't said to lower ΔE" {
   findings = Findings { fewer: [], best: choice([red, black], 3), with_one_more: choice([red], 3) }
-  expect text(studio.design(job_on([0]), [pixel(0)]), findings, [0], 2, any_gain)
+  expect text(studio.design(job_on([0]), [pixel(0)]), findings, [true; 2], [0], 2, any_gain)
     .ends_with("It uses only 1, and would keep ΔE at 3.00.\n")
 }
 
 test "it says when one more screen can't be quoted" {
   findings = Findings { fewer: [], best: choice([red], 3), with_one_more: none }
-  expect text(studio.design(job_on([0]), [pixel(0)]), findings, [0], 1, any_gain)
+  expect text(studio.design(job_on([0]), [pixel(0)]), findings, [true], [0], 1, any_gain)
     .ends_with("3.00  red\n\nOne more screen would make too many mixtures to compare.\n")
 }
 
@@ -77,7 +89,14 @@ test "it only credits one more screen with a gain that the screens there are can
     with_one_more: choice(List.filled_by(needed, ink => 4 - ink), 6),
   }
 
-  report = text(studio.design(job_on([0]), [pixel(0)]), findings, [0], screens, any_gain)
+  report = text(
+    studio.design(job_on([0]), [pixel(0)]),
+    findings,
+    List.filled(used, true),
+    [0],
+    screens,
+    any_gain,
+  )
   expect report.contains("would lower ΔE from 8.00 to 6.00, by 25.0%")
   expect report.contains("One more screen") == (needed > screens)
   expect report.contains("--screens {screens + 1}") == (needed <= screens)
@@ -92,7 +111,7 @@ test "a better plan that fits the screens isn't offered as the gain from one mor
   design = studio.design(on_black, [pixel(0x94c96b)])
   findings = search.search(design, 4, Detail { tints: 4, overprints: 3 }, any_gain)
   expect findings.with_one_more?.plan.inks.size == 4
-  expect text(design, findings, [0], 4, any_gain).lines().last_items(2) == [
+  expect text(design, findings, [true; 4], [0], 4, any_gain).lines().last_items(2) == [
     "A better plan fits the screens that you have. To get it, run again with --screens 5.",
     "It uses only 4, and would lower ΔE from 4.22 to 2.11, by 49.9%.",
   ]

@@ -23,4 +23,11 @@ for row, options, coverages, delta_e in [
 
 SOFT = [f"c8102e{alpha:02x}" for alpha in [12, 13, 100, 236, 237]]
 report, masks = print_rows([SOFT], [WHITE], 1, "--dots", "10-85", exact=[SCARLET])
-assert masks == [[0, 25, 100, 218, 255]], masks
+assert masks == [[0, 25, 100, 218, 255]] and "blank" not in report, masks
+
+report, masks = print_rows([SOFT[:1]], [WHITE], 1, "--dots", "10-85", exact=[SCARLET])
+assert masks == [[0]] and "  1  scarlet  screen-1-scarlet.png  exact: #c8102e  blank\n" in report, report
+
+# Artwork that's faint all over keeps its plan, with or without the option.
+report, masks = print_rows([["ffe0e001"]], [WHITE], 3)
+assert masks and masks == [[0]] * len(re.findall(r"\.png +blank$", report, re.MULTILINE)), report
