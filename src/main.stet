@@ -2,6 +2,7 @@
 import cli
 import io
 import system
+import ./choke { Distance }
 import ./cost { Gain }
 import ./design { Design }
 import ./dots { Dots, any_dots }
@@ -29,6 +30,7 @@ data Options {
   overprints: Overprints = 3,     // how many inks may lie on one spot, apart from the base
   least_gain: Gain = usual_gain,  // each screen has to lower ΔE by more than this
   dots: Dots = any_dots,          // the tints that the mesh holds, in percent
+  choke: Distance = 0,            // pull the base back this many pixels from bare shirt
 }
 
 Options is cli.Cli {
@@ -37,7 +39,8 @@ Options is cli.Cli {
   screens as "-s --screens N",
   out as "-o --out FOLDER",
   least_gain as "--least-gain X",
-  dots as "--dots LOW-HIGH"
+  dots as "--dots LOW-HIGH",
+  choke as "--choke N"
 }
 
 type Failure = impossible(Text) | bad_input(Text) | not_written(Text)
@@ -50,12 +53,12 @@ fn run(options: Options) {
   // One set of masks is saved, for a plan that fits the screens and has one for each exact ink.
   claim Output.save_masks.calls.size <= 1
   claim if succeeds { Output.save_masks returned _ }
-  claim before Output.save_masks(_, separator, _) {
+  claim before Output.save_masks(_, separator, _, _) {
     moves.fits(separator.plan, separator.design.job, options.screens)
   }
 
   // That's the plan that the search gave.
-  claim before Output.save_masks(_, separator, _) {
+  claim before Output.save_masks(_, separator, _, _) {
     last search.search(screens: screens) returned found
       and screens == options.screens
       and found.best.plan == separator.plan
@@ -88,8 +91,10 @@ fn run(options: Options) {
       and used.dots == options.dots
   }
 
+  claim before Output.save_masks(_, _, _, distance) { distance == options.choke }
+
   // They're made from the job and the artwork that were read, and nothing else writes a file.
-  claim before Output.save_masks(_, separator, picture) {
+  claim before Output.save_masks(_, separator, picture, _) {
     (last job.parse returned parsed and separator.design.job == parsed)
       and (last png_read.decode returned decoded and picture == decoded)
   }
@@ -104,7 +109,7 @@ fn run(options: Options) {
 
   // The previews wait for the masks, and a folder that has a report is complete.
   claim before Output.save_previews(_, shown_job, shown_plan, compared) {
-    any Output.save_masks(_, separator, picture) returned _ {
+    any Output.save_masks(_, separator, picture, _) returned _ {
       shown_job == separator.design.job and shown_plan == separator.plan and compared == picture
     }
   }
@@ -130,7 +135,7 @@ fn run(options: Options) {
   separator = Separator.new(design, plan, detail)
 
   {
-    has_ink = out.save_masks(separator, artwork)
+    has_ink = out.save_masks(separator, artwork, options.choke)
     previews = out.save_previews(design.job, plan, artwork)
     summary = report.text(design, findings, has_ink, previews, options.screens, options.least_gain)
     out.save_report(summary)

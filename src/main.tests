@@ -130,10 +130,14 @@ test "the least gain is checked before the artwork is read" with scenarios {
 test "the options for finishing masks are checked before the artwork is read" with scenarios {
   with_tool(() => {
     write_file("art.png", "not a picture\n")
-    expect run_command("job.json art.png -s 3 -o out --dots 50-50")
+    expect run_command("job.json art.png -s 3 -o out --dots 50-50 --choke 16")
       == refusal(2, "art.png: it isn't a PNG file")
 
-    for (options, named) in [("--dots 85-10", "dots")] {
+    for (options, named) in [
+      ("--dots 85-10", "dots"),
+      ("--choke 17", "choke"),
+      ("--choke -1", "choke"),
+    ] {
       result = run_command("job.json art.png -s 3 -o out {options}")
       expect result.exit_code == 2 and result.stdout == "" and result.stderr.contains(named)
     }

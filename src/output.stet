@@ -2,13 +2,14 @@
 // the artwork.
 import io
 import parallel
+import ./choke { Choke, Distance }
 import ./design { Mismatch }
 import ./drafts { Drafts }
 import ./film { Film }
 import ./job { Ink, Job, Shirt }
 import ./likeness
 import ./names
-import ./picture { Band, Canvas, Picture }
+import ./picture { Canvas, Picture }
 import ./png_write { Chunk }
 import ./press { Plan }
 import ./preview
@@ -39,7 +40,12 @@ pub fn Output.open(path: Path) -> Output {
 const bands_at_once = 12
 
 // Returns whether each mask has any ink.
-pub fn Output.save_masks(self, separator: Separator, artwork: Picture) -> List<Bool> {
+pub fn Output.save_masks(
+  self,
+  separator: Separator,
+  artwork: Picture,
+  distance: Distance = 0,
+) -> List<Bool> {
   require artwork.bands.size == artwork.canvas.band_count()
 
   // There's one whole file for each screen of the plan, and no other.
@@ -56,16 +62,16 @@ pub fn Output.save_masks(self, separator: Separator, artwork: Picture) -> List<B
 
   // Each band of a screen's file is that screen's mask for the same band of the artwork.
   claim before Drafts.add(drafts, chunks) {
-    artwork.bands.get(drafts.added) is some(band)
-      and chunks == encode_masks(separator, artwork.canvas, band).chunks
+    chunks == encode_masks(Choke.new(separator, artwork, distance), drafts.added).chunks
   }
 
   (job, plan, canvas) = (separator.design.job, separator.plan, artwork.canvas)
+  choke = Choke.new(separator, artwork, distance)
   files = List.filled_by(plan.screen_count(), screen => names.mask(job, plan, screen))
   var drafts = Drafts.start(@folder, files, canvas, :gray), has_ink = List.filled(files.size, false)
   while drafts.added < canvas.band_count() {
-    bands = artwork.bands[drafts.added..].first_items(bands_at_once)
-    for encoded in parallel.map(bands, band => encode_masks(separator, canvas, band)) {
+    (first, count) = (copy drafts.added, min(bands_at_once, canvas.band_count() - drafts.added))
+    for encoded in parallel.filled_by(count, i => encode_masks(choke, first + i)) {
       drafts.add(encoded.chunks)
       for screen, own in encoded.has_ink { has_ink[screen] = has_ink[screen] or own }
     }
@@ -78,13 +84,13 @@ pub fn Output.save_masks(self, separator: Separator, artwork: Picture) -> List<B
 // One band of each screen's mask.
 data MaskBand { chunks: List<Chunk>, has_ink: List<Bool> }
 
-fn encode_masks(separator: Separator, canvas: Canvas, band: Band) -> MaskBand {
-  claim result.chunks.size == separator.plan.screen_count()
-  claim every screen, mask in separator.masks(band) {
-    result.chunks[screen] == film.encode(canvas, mask)
+fn encode_masks(choke: Choke, band: Size) -> MaskBand {
+  claim result.chunks.size == choke.separator.plan.screen_count()
+  claim every screen, mask in choke.masks(band) {
+    result.chunks[screen] == film.encode(choke.artwork.canvas, mask)
   }
 
-  masks = separator.masks(band)
+  (canvas, masks) = (choke.artwork.canvas, choke.masks(band))
   MaskBand { chunks: masks.map(mask => film.encode(canvas, mask)), has_ink: masks.map(is_inked) }
 }
 

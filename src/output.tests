@@ -1,7 +1,7 @@
 import random
 import system { FakeDisk }
 import ./design { Design }
-import ./picture { Pixel }
+import ./picture { Band, Pixel }
 import ./plain
 import ./pngs
 import ./recipes { Detail }

@@ -162,6 +162,24 @@ pub fn Separator.masks(self, band: Band) -> List<Mask> {
   })
 }
 
+// Says which of the pixels any screen prints.
+pub fn Separator.inked(self, pixels: [Pixel]) -> List<Bool> {
+  masks = @separate(pixels)
+  List.filled_by(pixels.size, i => masks.any(mask => mask[i] > 0))
+}
+
+// Returns the base's mask for one band, as it would be if every pixel were choked.
+pub fn Separator.choked_base(self, band: Band) -> Mask {
+  var mask = List.filled(band.size(), u8(0))
+  band.lay_out(@choked(band.flats), @choked(band.details), edit mask)
+  mask
+}
+
+fn Separator.choked(self, pixels: [Pixel]) -> Mask {
+  showing = pixels.map(pixel => 255 - @over_base[@formula_for(pixel)])
+  printable(faded(@separate(pixels)[0], showing), @dots)
+}
+
 // What a studio relies on, for one pixel on one screen.
 pub spec fn is_faithful(
   coverage: Coverage,

@@ -1,0 +1,90 @@
+import random
+import ./design { Design }
+import ./dots { Dots, any_dots }
+import ./job
+import ./picture { Canvas, Pixel }
+import ./press { Plan }
+import ./recipes { Detail }
+import ./studio { job_on, pixel, red, white, yellow }
+
+type Side = Int where 1 <= it <= 40
+
+fn picture_of(width: Size, pixels: [Pixel]) -> Picture {
+  canvas = Canvas { width, height: pixels.size / width }
+  Picture { canvas, bands: pixels.chunks(width * canvas.band_height()).map(studio.band_of) }
+}
+
+fn whole_masks(separator: Separator, artwork: Picture, distance: Distance) -> List<Mask> {
+  choke = Choke.new(separator, artwork, distance)
+  bands = List.filled_by(artwork.bands.size, band => choke.masks(band))
+  List.filled_by(separator.plan.screen_count(), screen => bands.flat_map(masks => masks[screen]))
+}
+
+fn is_near_bare_shirt(masks: [Mask], width: Size, i: Size, distance: Int) -> Bool {
+  for y in i / width - distance..=i / width + distance {
+    for x in i % width - distance..=i % width + distance {
+      if F64((x - i % width).pow(2) + (y - i / width).pow(2)).sqrt() > F64(distance) { continue }
+      if not 0 <= x < width or not 0 <= y < masks[0].size / width { return true }
+      if masks.all(mask => mask[y * width + x] == 0) { return true }
+    }
+  }
+
+  false
+}
+
+test "the masks are the plain version's" (seed: Int, width: Side, distance: Distance, mesh: Dots) {
+  (given, drawn) = studio.random_job(seed)
+  var rng = random.new(seed), plan = Plan { inks: [0, given.inks.size - 1], has_base: true }
+  for exact in given.exact { plan.inks.push_unique(exact.ink) }
+
+  // Most pixels are opaque, or few would be far from bare shirt.
+  pixels = List.filled_by(width * (2 + rng.below(38)), i => {
+    own = drawn[if i < 2 { i } else { rng.below(drawn.size) }]
+    if rng.chance(0.02) { own } else { Pixel { ..own, alpha: max(own.alpha, 200) } }
+  })
+
+  (artwork, dots) = (picture_of(width, pixels), each(any_dots, mesh))
+  design = Design.new(given, artwork.bands)
+  separator = Separator.new(design, plan, Detail { tints: 5, overprints: 2, dots })
+  unchoked = separator.separate(pixels)
+  var expected = copy unchoked
+  for i, own in pixels {
+    if given.exact.has(job.Exact { color: own.color, ink: plan.inks[0] }) { continue }
+    if unchoked[0][i] == 0 or not is_near_bare_shirt(unchoked, width, i, distance) { continue }
+    mixture = separator.separate([Pixel { ..own, alpha: 255 }]).flatten()
+    left = F64(unchoked[0][i]) * F64(255 - (mixture[1..].max() else 0)) / 255.0
+    expected[0][i] = dots.nearest(u8(left.round().to_int() else panic("it's a number")))
+  }
+
+  expect whole_masks(separator, artwork, distance) == expected
+}
+
+const solids = Detail { tints: 1, overprints: 1 }
+
+test "it reaches across several bands, from a transparent pixel or one in the shirt's color" {
+  set_time_limit(120s)
+  (width, height, distance) = (44_000, 17, 3)
+  var pixels = List.filled(width * height, pixel(0xffff00))
+  (pixels[7 * width + 10], pixels[8 * width + 20]) = (pixel(0xffff00, 0), pixel(0x000000))
+  artwork = picture_of(width, pixels)
+  expect artwork.canvas.band_height() == 2
+
+  (design, plan) =
+    (Design.new(job_on([0]), artwork.bands), Plan { inks: [white, yellow], has_base: true })
+  separator = Separator.new(design, plan, solids)
+  (unchoked, base) =
+    (whole_masks(separator, artwork, 0), whole_masks(separator, artwork, distance)[0])
+  for y in 0..height {
+    for i in y * width - 5 * min(y, 1)..y * width + 30 {
+      expect (base[i] == 0) == is_near_bare_shirt(unchoked, width, i, distance)
+    }
+  }
+}
+
+test "white that's printed first isn't choked unless it's a base, nor if it's an exact color's ink" {
+  artwork = picture_of(2, [pixel(0xff0000), pixel(0xffffff)])
+  design = Design.new(job_on([0], [(0xffffff, white)]), artwork.bands)
+  plan = Plan { inks: [white, red, white], has_base: each(false, true) }
+  masks = whole_masks(Separator.new(design, plan, Detail { tints: 1, overprints: 3 }), artwork, 16)
+  expect masks == [[if plan.has_base { 0 } else { 255 }, 255], [255, 0], [0, 255]]
+}
