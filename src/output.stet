@@ -5,7 +5,7 @@ import parallel
 import ./choke { Choke, Distance }
 import ./design { Mismatch }
 import ./drafts { Drafts }
-import ./film { Film }
+import ./mask_file { MaskFile }
 import ./job { Ink, Job, Shirt }
 import ./likeness
 import ./names
@@ -87,11 +87,14 @@ data MaskBand { chunks: List<Chunk>, has_ink: List<Bool> }
 fn encode_masks(choke: Choke, band: Size) -> MaskBand {
   claim result.chunks.size == choke.separator.plan.screen_count()
   claim every screen, mask in choke.masks(band) {
-    result.chunks[screen] == film.encode(choke.artwork.canvas, mask)
+    result.chunks[screen] == mask_file.encode(choke.artwork.canvas, mask)
   }
 
   (canvas, masks) = (choke.artwork.canvas, choke.masks(band))
-  MaskBand { chunks: masks.map(mask => film.encode(canvas, mask)), has_ink: masks.map(is_inked) }
+  MaskBand {
+    chunks: masks.map(mask => mask_file.encode(canvas, mask)),
+    has_ink: masks.map(is_inked),
+  }
 }
 
 // This doesn't stop at the first ink, so that it can go in vector lanes.
@@ -116,12 +119,12 @@ pub fn Output.save_previews(self, job: Job, plan: Plan, artwork: Picture) -> Lis
   }
 
   // They're drawn with the plan's inks, from what's read from each screen's file.
-  claim before encode_previews(shirts, inks, picture, films, _, _) {
+  claim before encode_previews(shirts, inks, picture, masks, _, _) {
     shirts == job.shirts
       and picture == artwork
       and inks == plan.inks.map(ink => job.inks[ink])
-      and films.size == plan.screen_count()
-      and every screen, own in films {
+      and masks.size == plan.screen_count()
+      and every screen, own in masks {
         any io.Folder.read(_, name, _) returned file {
           name == names.mask(job, plan, screen) and own.file == file
         }
@@ -135,23 +138,23 @@ pub fn Output.save_previews(self, job: Job, plan: Plan, artwork: Picture) -> Lis
   }
 
   canvas = artwork.canvas
-  var films = @open_films(job, plan, canvas), totals = List<Mismatch>.filled(job.shirts.size, 0)
+  var masks = @open_masks(job, plan, canvas), totals = List<Mismatch>.filled(job.shirts.size, 0)
   inks = plan.inks.map(ink => job.inks[ink])
   files = List.filled_by(job.shirts.size, shirt => names.preview(job, shirt))
   var drafts = Drafts.start(@folder, files, canvas, :rgb)
-  spec opened = films
+  spec opened = masks
   while drafts.added < canvas.band_count() {
-    invariant films.size == opened.size and every screen, own in films {
+    invariant masks.size == opened.size and every screen, own in masks {
       own.file == opened[screen].file and own.next == drafts.added
     }
 
     (first, count) = (copy drafts.added, min(bands_at_once, canvas.band_count() - drafts.added))
-    read_bands(edit films, count)
-    if films.find_where(own => own.is_damaged) is some(screen) {
+    read_bands(edit masks, count)
+    if masks.find_where(own => own.is_damaged) is some(screen) {
       fail Trouble.mask_changed(names.mask(job, plan, screen))
     }
 
-    for i, band in encode_previews(job.shirts, inks, artwork, films, first, count) {
+    for i, band in encode_previews(job.shirts, inks, artwork, masks, first, count) {
       invariant drafts.added == first + i
 
       drafts.add(band.chunks)
@@ -163,7 +166,7 @@ pub fn Output.save_previews(self, job: Job, plan: Plan, artwork: Picture) -> Lis
   totals
 }
 
-fn Output.open_films(self, job: Job, plan: Plan, canvas: Canvas) -> List<Film> {
+fn Output.open_masks(self, job: Job, plan: Plan, canvas: Canvas) -> List<MaskFile> {
   claim if succeeds {
     result.size == plan.screen_count() and every screen, own in result {
       own.next == 0 and any io.Folder.read(_, name, _) returned file {
@@ -174,18 +177,18 @@ fn Output.open_films(self, job: Job, plan: Plan, canvas: Canvas) -> List<Film> {
 
   List.filled_by(plan.screen_count(), screen => {
     name = names.mask(job, plan, screen)
-    Film.open(canvas, @folder.read(name)) else fail Trouble.mask_changed(name)
+    MaskFile.open(canvas, @folder.read(name)) else fail Trouble.mask_changed(name)
   })
 }
 
-fn read_bands(edit films: [Film], count: Size) {
-  claim films.size == (old films).size and every screen, own in films {
-    own.file == (old films)[screen].file
-      and own.next == (old films)[screen].next + count
+fn read_bands(edit masks: [MaskFile], count: Size) {
+  claim masks.size == (old masks).size and every screen, own in masks {
+    own.file == (old masks)[screen].file
+      and own.next == (old masks)[screen].next + count
       and own.bands.size == count
   }
 
-  films.parallel_each((_, edit own) => own.read_bands(count))
+  masks.parallel_each((_, edit own) => own.read_bands(count))
 }
 
 // One band of each shirt's preview.
@@ -195,11 +198,11 @@ fn encode_previews(
   shirts: [Shirt],
   inks: [Ink],
   artwork: Picture,
-  films: [Film],
+  masks: [MaskFile],
   first: Size,
   count: Size,
 ) -> List<PreviewBand> {
-  proved require every own in films {
+  proved require every own in masks {
     own.next == first + count and own.bands.size == count and not own.is_damaged
   }
 
@@ -207,14 +210,14 @@ fn encode_previews(
   claim result.size == count
   claim every i, band in result {
     size = artwork.canvas.width * artwork.canvas.rows_in(first + i)
-    drawing = preview.draw(shirts, inks, films.map(own => own.bands[i][..]), size)
+    drawing = preview.draw(shirts, inks, masks.map(own => own.bands[i][..]), size)
     band.chunks == drawing.encode(artwork.canvas.width)
       and band.mismatches == likeness.mismatches(drawing, shirts, artwork.bands[first + i].pixels())
   }
 
   parallel.filled_by(count, i => {
     size = artwork.canvas.width * artwork.canvas.rows_in(first + i)
-    drawing = preview.draw(shirts, inks, films.map(own => own.bands[i][..]), size)
+    drawing = preview.draw(shirts, inks, masks.map(own => own.bands[i][..]), size)
     PreviewBand {
       chunks: drawing.encode(artwork.canvas.width),
       mismatches: likeness.mismatches(drawing, shirts, artwork.bands[first + i].pixels()),

@@ -2,7 +2,7 @@
 import ./color { Rgb }
 import ./deflate
 import ./deflate_colors
-import ./film
+import ./mask_file
 import ./picture { Canvas, Pixel }
 import ./png_read { ColorType }
 import ./png_write { Chunk }
@@ -12,7 +12,7 @@ fn file_of(canvas: Canvas, color_type: ColorType, chunk: Chunk) -> List<u8> {
 }
 
 pub fn of_mask(canvas: Canvas, mask: [u8]) -> List<u8> {
-  file_of(canvas, :gray, film.encode(canvas, mask.list()))
+  file_of(canvas, :gray, mask_file.encode(canvas, mask.list()))
 }
 
 pub fn of_colors(canvas: Canvas, colors: [Rgb]) -> List<u8> {

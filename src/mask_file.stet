@@ -27,7 +27,7 @@ simd fn invert(from: [u8], edit to: [u8]) {
 
 // A mask that's being read from a `file`. `bands` are those that were read last, and `next` is the
 // number of the one after them.
-pub type Film {
+pub type MaskFile {
   reds: Reds,
   pub readonly file: ProofOnly<List<u8>>,
   pub readonly bands: List<Mask> = [],
@@ -36,16 +36,16 @@ pub type Film {
 }
 
 // Returns none unless the file is a picture of this canvas.
-pub fn Film.open(canvas: Canvas, take file: List<u8>) -> Film? {
+pub fn MaskFile.open(canvas: Canvas, take file: List<u8>) -> MaskFile? {
   claim if result is some(opened) { opened.file == old file and opened.next == 0 }
 
   spec source = file
   reds = Reds.open(file) catch Problem(_) { return none }
-  if reds.canvas == canvas { Film { reds, file: proof_only(source) } } else { none }
+  if reds.canvas == canvas { MaskFile { reds, file: proof_only(source) } } else { none }
 }
 
 // Reads the next bands, or finds that the file `is_damaged`.
-pub fn Film.read_bands(edit self, count: Size) {
+pub fn MaskFile.read_bands(edit self, count: Size) {
   claim @file == old @file and @next == old @next + count and @bands.size == count
 
   (canvas, first) = (copy @reds.canvas, replace(edit @next, @next + count))
