@@ -1,5 +1,4 @@
-// A mask as a file. It's a film positive, as a screen is burned from: black is solid ink, white is
-// none, and a gray is a tint.
+// A mask as a file. It's a positive: black is solid ink, white is none, and a gray is a tint.
 import ./deflate
 import ./picture { Canvas }
 import ./png_read { Problem, Reds }
@@ -62,3 +61,27 @@ pub fn MaskFile.read_bands(edit self, count: Size) {
     }
   }
 }
+
+// Some rows of a mask's file, from `first` on.
+pub type MaskRows { pub readonly source: MaskFile, first: Size = 0, rows: List<Mask> = [] }
+
+pub fn MaskRows.new(take source: MaskFile) -> MaskRows {
+  require source.next == 0
+
+  MaskRows { source }
+}
+
+// Moves down to the rows from `first` up to `end`, or finds that the source `is_damaged`.
+pub fn MaskRows.move_to(edit self, first: Size, end: Size) {
+  require @first <= first <= end
+
+  while @first + @rows.size < end {
+    @source.read_bands(1)
+    if @source.is_damaged { return }
+    for row in @source.bands[0].chunks(@source.reds.canvas.width) { @rows.push(row.list()) }
+  }
+
+  @rows.remove_range(0, first - replace(edit @first, first))
+}
+
+pub fn MaskRows.row(self, y: Int) -> [u8] { @rows[y - @first] }

@@ -1,5 +1,5 @@
-// Writes PNG files of 8 bits a sample, in gray for masks and in color for previews. A file is its
-// start, a chunk for each band, and its end.
+// Writes PNG files, in gray for masks and films and in color for previews. A file is its start, a
+// chunk for each band, and its end.
 import crc
 import ./deflate_format { Checksum }
 import ./huffman_write { Segment }
@@ -9,10 +9,11 @@ import ./png_read { ColorType }
 // A band's rows as they go in the file, and their checksum before they were compressed.
 pub data Chunk { bytes: List<u8>, checksum: Checksum }
 
-pub fn start(canvas: Canvas, color_type: ColorType) -> List<u8> {
+// `depth` is the number of bits in a sample.
+pub fn start(canvas: Canvas, color_type: ColorType, depth: u8 = 8) -> List<u8> {
   var file = png_read.signature.list()
   size = concat([u32(canvas.width).be_bytes(), u32(canvas.height).be_bytes()])
-  put_chunk(edit file, "IHDR", size + [8, color_type.code, 0, 0, 0])
+  put_chunk(edit file, "IHDR", size + [depth, color_type.code, 0, 0, 0])
   if canvas.resolution is some(dots) {
     put_chunk(edit file, "pHYs", concat([
       dots.across.be_bytes(),

@@ -1,0 +1,64 @@
+// A film that's ready to burn: a mask that's enlarged and turned into dots, with marks round it.
+import ./deflate
+import ./halftone { Angle, Halftone, Lpi }
+import ./marks { Mark }
+import ./mask_file { MaskRows }
+import ./png_write { Chunk }
+import ./press { Coverage }
+import ./sheet { Sheet }
+
+pub type Film { pub readonly sheet: Sheet, halftone: Halftone, marks: List<Mark> }
+
+pub fn Film.new(sheet: Sheet, name: Str, lpi: Lpi, angle: Angle) -> Film {
+  Film {
+    sheet,
+    halftone: Halftone.new(sheet.dpi, lpi, angle),
+    marks: marks.crosses(sheet) + marks.label(sheet, name),
+  }
+}
+
+// Says which pixels of a row are black. `mask` has to have the row that's under it, if there's one.
+fn Film.row(self, y: Size, mask: MaskRows) -> List<Bool> {
+  var row = List.filled(@sheet.canvas.width, false)
+  for mark in @marks {
+    if mark.has_row(y) { row[mark.left..mark.left + mark.width].fill(true) }
+  }
+
+  margin = @sheet.margin
+  if margin <= y < @sheet.canvas.height - margin {
+    coverages = enlarged(mask.row((y - margin) / @sheet.factor), @sheet.factor)
+    row[margin..row.size - margin].copy_from(@halftone.inked(coverages, y - margin))
+  }
+
+  row
+}
+
+fn enlarged(coverages: [Coverage], factor: Size) -> List<Coverage> {
+  var all = List.filled(coverages.size * factor, u8(0))
+  for x, coverage in coverages { all.chunk(x, factor).fill(coverage) }
+  all
+}
+
+// Returns one band of the film's file, which has a bit for each pixel.
+pub fn Film.encode(self, band: Size, mask: MaskRows) -> Chunk {
+  // Each row begins with a 0, which says that it isn't filtered.
+  canvas = @sheet.canvas
+  stride = 1 + Int(canvas.width).ceil_div(8)
+  var rows = List.filled(canvas.rows_in(band) * stride, u8(0))
+  for y in 0..canvas.rows_in(band) {
+    pack(@row(band * canvas.band_height() + y, mask), edit rows.chunk(y, stride)[1..])
+  }
+
+  png_write.chunk(deflate.compress(rows, stride))
+}
+
+// The first pixel goes in the highest bit, and a 0 is black.
+simd fn pack(take is_black: List<Bool>, edit bytes: [u8]) {
+  var padded = is_black
+  padded.grow_to(8 * bytes.size, false)
+  for i in 0..bytes.size {
+    var byte: u8 = 0
+    for k, own in padded[8 * i..8 * i + 8] { byte |= u8(not own) << (7 - k) }
+    bytes[i] = byte
+  }
+}
