@@ -25,6 +25,7 @@ pub fn Drafts.start(
   take names: List<Text>,
   canvas: Canvas,
   color_type: ColorType,
+  depth: u8 = 8,
 ) -> Drafts {
   from folder
   claim if succeeds {
@@ -32,7 +33,7 @@ pub fn Drafts.start(
   }
 
   files = names.map(name => folder.create_new(draft_name(name), none))
-  for file in files { file.add(png_write.start(canvas, color_type)) }
+  for file in files { file.add(png_write.start(canvas, color_type, depth)) }
   Drafts { folder, checksums: List.filled(names.size, Checksum {}), names, canvas, files }
 }
 

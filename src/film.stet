@@ -1,4 +1,5 @@
 // A film that's ready to burn: a mask that's enlarged and turned into dots, with marks round it.
+import ./angles { Angles }
 import ./deflate
 import ./halftone { Angle, Halftone, Lpi }
 import ./marks { Mark }
@@ -6,6 +7,9 @@ import ./mask_file { MaskRows }
 import ./png_write { Chunk }
 import ./press { Coverage }
 import ./sheet { Sheet }
+
+// How all of a run's films are made.
+pub data Screening { sheet: Sheet, lpi: Lpi, angles: Angles }
 
 pub type Film { pub readonly sheet: Sheet, halftone: Halftone, marks: List<Mark> }
 

@@ -5,9 +5,13 @@ import ./press { Plan }
 
 pub const report = "report.txt"
 
-pub fn mask(job: Job, plan: Plan, screen: Int) -> Text {
+pub fn mask(job: Job, plan: Plan, screen: Int) -> Text { "screen-{ending(job, plan, screen)}" }
+
+pub fn film(job: Job, plan: Plan, screen: Int) -> Text { "film-{ending(job, plan, screen)}" }
+
+fn ending(job: Job, plan: Plan, screen: Int) -> Text {
   suffix = if plan.is_base(screen) { "-base" } else { "" }
-  "screen-{screen + 1}{slug(job.inks[plan.inks[screen]].name)}{suffix}.png"
+  "{screen + 1}{slug(job.inks[plan.inks[screen]].name)}{suffix}.png"
 }
 
 pub fn preview(job: Job, shirt: Int) -> Text {

@@ -1,11 +1,12 @@
-// Writes a run's files. The previews are drawn from the masks on disk, and only then compared with
-// the artwork.
+// Writes a run's files. The films and the previews are drawn from the masks on disk, and only then
+// are the previews compared with the artwork.
 import io
 import parallel
 import ./choke { Choke, Distance }
 import ./design { Mismatch }
 import ./drafts { Drafts }
-import ./mask_file { MaskFile }
+import ./mask_file { MaskFile, MaskRows }
+import ./film { Film, Screening }
 import ./job { Ink, Job, Shirt }
 import ./likeness
 import ./names
@@ -21,7 +22,7 @@ Trouble is Shown {
   fn text(self) -> LogLine {
     match self {
       :not_empty => "the output folder already has files in it"
-      :mask_changed(name) => "{name} was changed while the previews were being made"
+      :mask_changed(name) => "{name} was changed while the previews or films were being made"
     }
   }
 }
@@ -223,6 +224,39 @@ fn encode_previews(
       mismatches: likeness.mismatches(drawing, shirts, artwork.bands[first + i].pixels()),
     }
   })
+}
+
+pub fn Output.save_films(self, job: Job, plan: Plan, screening: Screening) {
+  Screening { sheet, lpi, angles } = screening
+  files = List.filled_by(plan.screen_count(), screen => names.film(job, plan, screen))
+  films = parallel.filled_by(files.size, screen => {
+    Film.new(sheet, files[screen], lpi, angles.of_screen(screen))
+  })
+
+  canvas = sheet.canvas
+  var masks = List<MaskRows>()
+  for opened in take @open_masks(job, plan, sheet.artwork) { masks.push(MaskRows.new(opened)) }
+
+  var drafts = Drafts.start(@folder, files, canvas, :gray, depth: 1)
+  while drafts.added < canvas.band_count() {
+    (first, count) = (copy drafts.added, min(bands_at_once, canvas.band_count() - drafts.added))
+    (top, _) = sheet.rows_above(first * canvas.band_height())
+    (_, end) = sheet.rows_above((first + count) * canvas.band_height())
+    masks.parallel_each((_, edit own) => own.move_to(top, end))
+    if masks.find_where(own => own.source.is_damaged) is some(screen) {
+      fail Trouble.mask_changed(names.mask(job, plan, screen))
+    }
+
+    for chunks in parallel.filled_by(count, i => encode_films(films, masks, first + i)) {
+      drafts.add(chunks)
+    }
+  }
+
+  drafts.finish()
+}
+
+fn encode_films(films: [Film], masks: [MaskRows], band: Size) -> List<Chunk> {
+  List.filled_by(films.size, screen => films[screen].encode(band, masks[screen]))
 }
 
 pub fn Output.save_report(self, report: Str) { @folder.save(names.report, report) }

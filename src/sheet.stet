@@ -57,3 +57,9 @@ pub fn Sheet.new(artwork: Canvas) -> Sheet {
 
   Sheet { artwork, canvas: Canvas { width, height, resolution }, dpi, factor, margin }
 }
+
+// Returns how many of the artwork's rows end above the film's row `y`, and how many begin above it.
+pub fn Sheet.rows_above(self, y: Size) -> (Size, Size) {
+  inside = (y - @margin).clamp(0, @factor * @artwork.height)
+  (inside / @factor, inside.ceil_div(@factor))
+}

@@ -1,0 +1,42 @@
+// The angles of the films' grids, which screens take in printing order.
+import ./halftone { Angle }
+
+pub data Angles { tenths: List<Angle> } where tenths.size > 0
+
+pub const usual_angles = Angles { tenths: [225, 525, 825, 75] }
+
+pub fn Angles.of_screen(self, screen: Size) -> Angle { @tenths[screen % @tenths.size] }
+
+pub Angles is Shown {
+  fn text(self) -> Text { @tenths.map(angle => "{angle / 10}.{angle % 10}").join(",") }
+}
+
+pub Angles is FromText {
+  misfit = "must be degrees from 0 to 90, with at most one decimal, and commas between them"
+
+  fn read(text: Str) -> Angles? {
+    var tenths = List<Angle>()
+    for item in text.split(',') { tenths.push(try read_angle(item)) }
+    Angles { tenths }
+  }
+}
+
+fn read_angle(text: Str) -> Angle? {
+  (whole, after_point) = text.cut('.')
+  decimal = after_point else "0"
+  if whole.is_empty() or decimal.size != 1 { return none }
+  Angle.of(try "{whole}{decimal}".parse_digits(10))
+}
+
+expect Angles.read("0,22.5,90,90.0") == Angles { tenths: [0, 225, 900, 900] }
+expect "{usual_angles}" == "22.5,52.5,82.5,7.5" and usual_angles.of_screen(5) == 525
+
+test "anything else isn't a list of angles" {
+  for text in [
+    "", "1,", ",1", "90.1", "91", "22.50", "1.", ".5", "-0", "+1", "1, 2", "1e1", "1.2.3",
+  ] {
+    expect Angles.read(text) is none
+  }
+
+  expect Angles.read("9".repeat(30)) is none
+}
