@@ -23,18 +23,17 @@ pub Angles is FromText {
 
 fn read_angle(text: Str) -> Angle? {
   (whole, after_point) = text.cut('.')
-  decimal = after_point else "0"
-  if whole.is_empty() or decimal.size != 1 { return none }
-  Angle.of(try "{whole}{decimal}".parse_digits(10))
+  decimals = after_point else ""
+  if decimals.size > 1 { return none }
+  digits = try Angle.of(try "{whole}{decimals}".parse_digits(10))
+  if decimals.is_empty() { Angle.of(10 * digits) } else { digits }
 }
 
-expect Angles.read("0,22.5,90,90.0") == Angles { tenths: [0, 225, 900, 900] }
+expect Angles.read("0,22.5,90,90.0,.5,1.") == Angles { tenths: [0, 225, 900, 900, 5, 10] }
 expect "{usual_angles}" == "22.5,52.5,82.5,7.5" and usual_angles.of_screen(5) == 525
 
 test "anything else isn't a list of angles" {
-  for text in [
-    "", "1,", ",1", "90.1", "91", "22.50", "1.", ".5", "-0", "+1", "1, 2", "1e1", "1.2.3",
-  ] {
+  for text in ["", "1,", ",1", "90.1", "91", "22.50", ".", "-0", "+1", "1, 2", "1e1", "1.2.3"] {
     expect Angles.read(text) is none
   }
 

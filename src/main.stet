@@ -2,18 +2,23 @@
 import cli
 import io
 import system
+import ./angles { Angles, usual_angles }
 import ./choke { Distance }
 import ./cost { Gain }
 import ./design { Design }
 import ./dots { Dots, any_dots }
+import ./film { Screening }
+import ./halftone { Lpi }
 import ./job
 import ./moves
 import ./output { Output }
+import ./picture { Canvas }
 import ./png_read
 import ./recipes { Detail, Overprints, Tints }
 import ./report
 import ./search
 import ./separation { Separator }
+import ./sheet { Sheet }
 
 type Screens = Int where 1 <= it < 1 << 31, "must be a count of at least 1"
 
@@ -31,7 +36,9 @@ data Options {
   least_gain: Gain = usual_gain,  // each screen has to lower ΔE by more than this
   dots: Dots = any_dots,          // the tints that the mesh holds, in percent
   choke: Distance = 0,            // pull the base back this many pixels from bare shirt
-}
+  lpi: Lpi?,                      // also write films, with this many dots to the inch
+  angles: Angles?,                // the films' angles in degrees (default: 22.5,52.5,82.5,7.5)
+} where angles is none or lpi is not none, "--angles needs --lpi"
 
 Options is cli.Cli {
   job as "JOB",
@@ -40,13 +47,21 @@ Options is cli.Cli {
   out as "-o --out FOLDER",
   least_gain as "--least-gain X",
   dots as "--dots LOW-HIGH",
-  choke as "--choke N"
+  choke as "--choke N",
+  lpi as "--lpi N",
+  angles as "--angles LIST"
 }
 
 type Failure = impossible(Text) | bad_input(Text) | not_written(Text)
 
 fn read_input(file: cli.File) -> List<u8> {
   io.read(file.path()) catch e { fail Failure.bad_input("{e}") }
+}
+
+fn screening_for(options: Options, artwork: Canvas) -> Screening? {
+  lpi = try options.lpi
+  sheet = Sheet.new(artwork) catch e { fail Failure.impossible("{e}") }
+  Screening { sheet, lpi, angles: options.angles else usual_angles }
 }
 
 fn run(options: Options) {
@@ -65,7 +80,7 @@ fn run(options: Options) {
   }
 
   // The report is about all that the search found, and the masks and previews that were saved.
-  claim before report.text(design, told, told_ink, told_previews, screens, least_gain) {
+  claim before report.text(design, told, told_ink, told_previews, screens, least_gain, has_films) {
     (last search.search(design: searched) returned found
         and told == found
         and identical(design, searched))
@@ -73,6 +88,7 @@ fn run(options: Options) {
       and (last Output.save_previews returned previews and told_previews == previews)
       and screens == options.screens
       and least_gain == options.least_gain
+      and has_films == (options.lpi is not none)
   }
 
   claim before Output.save_report(_, saved) { last report.text returned text and saved == text }
@@ -103,6 +119,7 @@ fn run(options: Options) {
     files.read,
     Output.open,
     Output.save_masks,
+    Output.save_films,
     Output.save_previews,
     Output.save_report,
   ]
@@ -116,12 +133,27 @@ fn run(options: Options) {
 
   claim before Output.save_report(_, _) { Output.save_previews returned _ }
 
+  // So do the films, and artwork that can't have them is refused before the folder is touched.
+  claim before Output.save_films(_, film_job, film_plan, screening) {
+    any Output.save_masks(_, separator, picture, _) returned _ {
+      film_job == separator.design.job
+        and film_plan == separator.plan
+        and screening.sheet.artwork == picture.canvas
+        and screening.lpi == options.lpi
+        and screening.angles == (options.angles else usual_angles)
+    }
+  }
+
+  claim before Output.save_report(_, _) { options.lpi is none or Output.save_films returned _ }
+  claim before Output.open(_) { options.lpi is none or Sheet.new returned _ }
+
   (job_file, artwork_file) = (read_input(options.job), read_input(options.artwork))
   given = job.parse(job_file) catch e { fail Failure.bad_input("{options.job}: {e}") }
   artwork = png_read.decode(artwork_file) catch e {
     fail Failure.bad_input("{options.artwork}: {e}")
   }
 
+  screening = screening_for(options, artwork.canvas)
   design = Design.new(given, artwork.bands) catch e { fail Failure.impossible("{e}") }
 
   // The folder is checked before the search, which can take a while.
@@ -136,8 +168,17 @@ fn run(options: Options) {
 
   {
     has_ink = out.save_masks(separator, artwork, options.choke)
+    if screening is some(asked) { out.save_films(design.job, plan, asked) }
     previews = out.save_previews(design.job, plan, artwork)
-    summary = report.text(design, findings, has_ink, previews, options.screens, options.least_gain)
+    summary = report.text(
+      design,
+      findings,
+      has_ink,
+      previews,
+      options.screens,
+      options.least_gain,
+      screening is not none,
+    )
     out.save_report(summary)
     io.with_stdout(print => print(summary))
   } catch e {

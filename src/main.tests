@@ -3,7 +3,7 @@ import server/scenarios {
   CommandResult, check_concurrent, read_file, read_file_bytes, run_command, write_file,
 }
 import ./color { Rgb }
-import ./picture { Canvas }
+import ./picture { Canvas, Resolution }
 import ./plain
 import ./pngs
 import ./studio
@@ -25,9 +25,16 @@ type Repeats = Int where 1 <= it <= 150
 
 const colors: List<u32> = [0xffff00, 0x00ffff, 0x00ff00, 0xffffff]
 
+const at_600_dpi = Resolution { across: 23_622, down: 23_622, unit: 1 }
+
+fn write_artwork(resolution: Resolution?) {
+  canvas = Canvas { width: 2, height: 2, resolution }
+  write_file("art.png", pngs.of_colors(canvas, colors.map(Rgb.unpack)))
+}
+
 fn with_tool(scene: fn()) {
   scenarios.run(main, autostart: false, files: [("job.json", job_file)], () => {
-    write_file("art.png", pngs.of_colors(Canvas { width: 2, height: 2 }, colors.map(Rgb.unpack)))
+    write_artwork(none)
     scene()
   })
 }
@@ -92,6 +99,43 @@ test "a job that can't be printed exits with 1" with scenarios {
   })
 }
 
+test "the report names each film after its mask" with scenarios {
+  with_tool(() => {
+    write_artwork(at_600_dpi)
+    expect run_command("job.json art.png -s 2 -o out --tints 1 --lpi 60").stdout.lines()[1..3] == [
+      "  1  white (base)  screen-1-white-base.png  film-1-white-base.png",
+      "  2  yellow        screen-2-yellow.png      film-2-yellow.png      exact: #ffff00",
+    ]
+
+    expect colors_in("out/film-2-yellow.png")[300 * 602 + 299..][..4]
+      == [0xffffff, 0, 0xffffff, 0xffffff]
+  })
+}
+
+test "artwork that can't have films exits with 1, and nothing is written" with scenarios {
+  with_tool(() => {
+    cases: List<(Resolution?, Str)> = [
+      (none, "the artwork has no physical resolution, which a film needs"),
+      (
+        Resolution { ..at_600_dpi, down: 11_811 },
+        "the artwork has different resolutions across and down, 600 and 300 dpi",
+      ),
+      (
+        Resolution { across: 1_181_102, down: 1_181_102, unit: 1 },
+        "a film would be 30002 by 30002 pixels, which is over 30,000 on a side",
+      ),
+    ]
+
+    for (resolution, message) in cases {
+      write_artwork(resolution)
+      expect run_command("job.json art.png -s 2 -o out --lpi 50") == refusal(1, message)
+    }
+
+    // The folder would be refused if it had any file.
+    expect run_command("job.json art.png -s 2 -o out --tints 1").exit_code == 0
+  })
+}
+
 test "bad input exits with 2" with scenarios {
   with_tool(() => {
     expect run_command("job.json x -s 2 -o out") == refusal(2, `"x": no such file or folder`)
@@ -130,13 +174,19 @@ test "the least gain is checked before the artwork is read" with scenarios {
 test "the options for finishing masks are checked before the artwork is read" with scenarios {
   with_tool(() => {
     write_file("art.png", "not a picture\n")
-    expect run_command("job.json art.png -s 3 -o out --dots 50-50 --choke 16")
-      == refusal(2, "art.png: it isn't a PNG file")
+    expect run_command(
+      "job.json art.png -s 3 -o out --dots 50-50 --choke 16 --lpi 85 --angles 0,22.5,90"
+    ) == refusal(2, "art.png: it isn't a PNG file")
 
     for (options, named) in [
       ("--dots 85-10", "dots"),
       ("--choke 17", "choke"),
       ("--choke -1", "choke"),
+      ("--angles 22.5", "lpi"),
+      ("--lpi 19", "lpi"),
+      ("--lpi 86", "lpi"),
+      ("--lpi 50.5", "lpi"),
+      ("--lpi 50 --angles 90.1", "angles"),
     ] {
       result = run_command("job.json art.png -s 3 -o out {options}")
       expect result.exit_code == 2 and result.stdout == "" and result.stderr.contains(named)
@@ -170,27 +220,40 @@ test "a full disk exits with 3, and leaves no report" with scenarios {
   })
 }
 
+fn expect_whole_files(command: Str, files: [Str]) {
+  expect run_command("{command} -o whole").exit_code == 0
+  exit_code = simulate(() => run_command("{command} -o out").exit_code)
+  scenarios.power_loss()
+  has_report = read_file("out/report.txt") is not none
+  expect has_report or exit_code != 0
+  for name in files {
+    whole = read_file_bytes("whole/{name}") else panic("{name} is missing")
+    found = read_file_bytes("out/{name}")
+    expect found == whole or (found is none and not has_report)
+  }
+}
+
 test "whatever fails, a file that has its name is whole, and a report comes with them all"
     with scenarios {
   with_tool(() => {
-    command = "job.json art.png -s 2 --tints 1 -o"
-    expect run_command("{command} whole").exit_code == 0
-    files = [
+    expect_whole_files("job.json art.png -s 2 --tints 1", [
       "screen-1-white-base.png",
       "screen-2-yellow.png",
       "preview-1-jet-black.png",
       "preview-2-white.png",
       "report.txt",
-    ]
+    ])
+  })
+}
 
-    exit_code = simulate(() => run_command("{command} out").exit_code)
-    scenarios.power_loss()
-    has_report = read_file("out/report.txt") is not none
-    expect has_report or exit_code != 0
-    for name in files {
-      whole = read_file_bytes("whole/{name}") else panic("{name} is missing")
-      found = read_file_bytes("out/{name}")
-      expect found == whole or (found is none and not has_report)
-    }
+test "and so it is with films" with scenarios {
+  set_time_limit(120s)
+  with_tool(() => {
+    write_artwork(at_600_dpi)
+    expect_whole_files("job.json art.png -s 1 --tints 1 --lpi 60 --angles 0", [
+      "screen-1-yellow.png",
+      "film-1-yellow.png",
+      "report.txt",
+    ])
   })
 }

@@ -17,9 +17,10 @@ pub fn text(
   previews: [Mismatch],
   screens: Size,
   least_gain: Gain,
+  has_films: Bool = false,
 ) -> Text {
   [
-    screen_list(design.job, findings.best.plan, has_ink, screens),
+    screen_list(design.job, findings.best.plan, has_ink, has_films, screens),
     preview_list(design, previews),
     comparison(design, findings),
     one_more_screen(design, findings, screens, least_gain),
@@ -31,7 +32,7 @@ fn ink_label(job: Job, plan: Plan, screen: Int) -> Text {
   if plan.is_base(screen) { "{name} (base)" } else { name }
 }
 
-fn screen_list(job: Job, plan: Plan, has_ink: [Bool], screens: Size) -> Text {
+fn screen_list(job: Job, plan: Plan, has_ink: [Bool], has_films: Bool, screens: Size) -> Text {
   rows = List.filled_by(plan.screen_count(), screen => {
     var row: List<Text> = [
       "",
@@ -39,6 +40,7 @@ fn screen_list(job: Job, plan: Plan, has_ink: [Bool], screens: Size) -> Text {
       ink_label(job, plan, screen),
       names.mask(job, plan, screen),
     ]
+    if has_films { row.push(names.film(job, plan, screen)) }
     exact = job.exact.filter(entry => entry.ink == plan.inks[screen]).map(entry => "{entry.color}")
     if not exact.is_empty() { row.push("exact: {exact.join(" ")}") }
     if not has_ink[screen] { row.push("blank") }
