@@ -104,7 +104,19 @@ fn Palette.weigh(self, pixels: [Pixel], times: Size, edit weights: [Size]) {
   }
 }
 
+// This is `find` for claims, which can't call what might panic.
+pub spec fn Palette.position(self, color: Rgb) -> Int? {
+  opaque
+
+  bits = color.pack()
+  (word, bit) = (try @is_present.get(bits / 64), u64(1) << (bits % 64))
+  if (word & bit) == 0 { return none }
+  Int(try @count_before.get(bits / 64)) + (word & (bit - 1)).count_ones()
+}
+
 pub inline fn Palette.find(self, color: Rgb) -> Size? {
+  claim result == @position(color)
+
   bits = color.pack()
   (word, bit) = (@is_present[bits / 64], u64(1) << (bits % 64))
   if (word & bit) == 0 { return none }

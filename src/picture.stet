@@ -176,4 +176,12 @@ pub fn Band.pixels(self) -> List<Pixel> {
   all
 }
 
+// The pixel in a column and row, if that's in the picture.
+pub spec fn Picture.pixel(self, x: Int, y: Int) -> Pixel? {
+  if not (0 <= x < @canvas.width and 0 <= y < @canvas.height) { return none }
+  band = try @bands.get(y / @canvas.band_height())
+  i = y % @canvas.band_height() * @canvas.width + x
+  if 0 <= i < band.details.size + tile_size * band.flats.size { band.pixel(i) } else { none }
+}
+
 pub fn Picture.pixels(self) -> List<Pixel> { @bands.flat_map(band => band.pixels()) }

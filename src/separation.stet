@@ -100,6 +100,10 @@ pub fn Separator.separate(self, pixels: [Pixel]) -> List<Mask> {
     }
   }
 
+  claim every screen, mask in result {
+    every i, pixel in pixels { mask[i] == @coverage(screen, pixel) }
+  }
+
   (formulas, alphas) = (pixels.map(pixel => @formula_for(pixel)), pixels.map(pixel => pixel.alpha))
   List.filled_by(@plan.screen_count(), screen => {
     by_formula = @coverages[screen][..]
@@ -114,8 +118,33 @@ pub fn Separator.separate(self, pixels: [Pixel]) -> List<Mask> {
   })
 }
 
+// What one screen prints for a pixel, without the choke.
+pub spec fn Separator.coverage(self, screen: Int, pixel: Pixel) -> Coverage {
+  opaque
+
+  claim @dots.holds(result)
+
+  mixed = @coverages.get(screen)?.get(@formula(pixel)) else 0
+  kept = if @plan.is_base(screen) { 255 - fade(@heaviest(pixel), 255 - pixel.alpha) } else { 255 }
+  @dots.nearest(fade(fade(mixed, pixel.alpha), kept))
+}
+
+// How much of a pixel's base is printed over, before fading.
+pub spec fn Separator.heaviest(self, pixel: Pixel) -> Coverage {
+  @over_base.get(@formula(pixel)) else 0
+}
+
+spec fn Separator.formula(self, pixel: Pixel) -> Int {
+  if @design.job.exact.find_where(entry => entry.color == pixel.color) is some(i) { return i }
+  if pixel.alpha == 0 { return 0 }
+  position = @design.palette.position(pixel.color) else return 0
+  @formulas.get(position) else 0
+}
+
 // A transparent pixel's formula makes no difference, since it's faded to nothing.
 inline fn Separator.formula_for(self, pixel: Pixel) -> u32 {
+  claim result == @formula(pixel)
+
   if @design.job.exact.find_where(entry => entry.color == pixel.color) is some(i) { return u32(i) }
   if pixel.alpha == 0 { return 0 }
   @formulas[@design.palette.find(pixel.color) else panic("the palette has each visible color")]
@@ -154,6 +183,10 @@ pub fn Separator.masks(self, band: Band) -> List<Mask> {
     }
   }
 
+  claim every screen, mask in result {
+    every i in 0..band.size() { mask[i] == @coverage(screen, band.pixel(i)) }
+  }
+
   (flats, details) = (@separate(band.flats), @separate(band.details))
   List.filled_by(flats.size, screen => {
     var mask = List.filled(band.size(), u8(0))
@@ -162,20 +195,46 @@ pub fn Separator.masks(self, band: Band) -> List<Mask> {
   })
 }
 
+pub spec fn Separator.has_ink(self, pixel: Pixel) -> Bool {
+  any screen in 0..@plan.screen_count() { @coverage(screen, pixel) > 0 }
+}
+
 // Says which of the pixels any screen prints.
 pub fn Separator.inked(self, pixels: [Pixel]) -> List<Bool> {
+  claim result.size == pixels.size and every i, pixel in pixels { result[i] == @has_ink(pixel) }
+
   masks = @separate(pixels)
   List.filled_by(pixels.size, i => masks.any(mask => mask[i] > 0))
 }
 
+// What the base prints for a pixel that's near bare shirt.
+pub spec fn Separator.choked_coverage(self, pixel: Pixel) -> Coverage {
+  claim @dots.holds(result)
+  claim result <= @coverage(0, pixel)
+
+  // An exact color's own ink is never choked.
+  claim if @design.job.exact.first_where(entry => entry.color == pixel.color) is some(marked)
+      and @plan.inks.first() == marked.ink {
+    result == @coverage(0, pixel)
+  }
+
+  @dots.nearest(fade(@coverage(0, pixel), 255 - @heaviest(pixel)))
+}
+
 // Returns the base's mask for one band, as it would be if every pixel were choked.
 pub fn Separator.choked_base(self, band: Band) -> Mask {
+  claim result.size == band.size()
+  claim every i in 0..band.size() { result[i] == @choked_coverage(band.pixel(i)) }
+
   var mask = List.filled(band.size(), u8(0))
   band.lay_out(@choked(band.flats), @choked(band.details), edit mask)
   mask
 }
 
 fn Separator.choked(self, pixels: [Pixel]) -> Mask {
+  claim result.size == pixels.size
+  claim every i, pixel in pixels { result[i] == @choked_coverage(pixel) }
+
   showing = pixels.map(pixel => 255 - @over_base[@formula_for(pixel)])
   printable(faded(@separate(pixels)[0], showing), @dots)
 }
