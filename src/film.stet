@@ -11,9 +11,11 @@ import ./sheet { Sheet }
 // How all of a run's films are made.
 pub data Screening { sheet: Sheet, lpi: Lpi, angles: Angles }
 
-pub type Film { pub readonly sheet: Sheet, halftone: Halftone, marks: List<Mark> }
+pub type Film { pub readonly sheet: Sheet, halftone: Halftone, pub readonly marks: List<Mark> }
 
 pub fn Film.new(sheet: Sheet, name: Str, lpi: Lpi, angle: Angle) -> Film {
+  claim result.sheet == sheet and result.marks == marks.crosses(sheet) + marks.label(sheet, name)
+
   Film {
     sheet,
     halftone: Halftone.new(sheet.dpi, lpi, angle),
@@ -23,8 +25,26 @@ pub fn Film.new(sheet: Sheet, name: Str, lpi: Lpi, angle: Angle) -> Film {
 
 // Says which pixels of a row are black. `mask` has to have the row that's under it, if there's one.
 fn Film.row(self, y: Size, mask: MaskRows) -> List<Bool> {
+  claim result.size == @sheet.canvas.width
+
+  // There's no ink where the mask has none, and no gap where it's solid. The margins have the
+  // marks, and nothing else.
+  claim every x, is_black in result {
+    Sheet { artwork, factor, margin, .. } = @sheet
+    if 0 <= x - margin < factor * artwork.width and 0 <= y - margin < factor * artwork.height {
+      mask.row((y - margin) / factor).get((x - margin) / factor) is some(coverage)
+        and if is_black { coverage > 0 } else { coverage < press.solid }
+    } else {
+      is_black == any mark in @marks { mark.covers(x, y) }
+    }
+  }
+
   var row = List.filled(@sheet.canvas.width, false)
-  for mark in @marks {
+  for done, mark in @marks {
+    invariant every x, is_black in row {
+      is_black == any own in @marks[..done] { own.covers(x, y) }
+    }
+
     if mark.has_row(y) { row[mark.left..mark.left + mark.width].fill(true) }
   }
 
@@ -38,8 +58,17 @@ fn Film.row(self, y: Size, mask: MaskRows) -> List<Bool> {
 }
 
 fn enlarged(coverages: [Coverage], factor: Size) -> List<Coverage> {
+  require factor > 0
+  claim result.size == coverages.size * factor
+  claim every x, coverage in result { coverage == coverages[x / factor] }
+
   var all = List.filled(coverages.size * factor, u8(0))
-  for x, coverage in coverages { all.chunk(x, factor).fill(coverage) }
+  for done, coverage in coverages {
+    invariant every x in 0..done * factor { all[x] == coverages[x / factor] }
+
+    all.chunk(done, factor).fill(coverage)
+  }
+
   all
 }
 

@@ -7,10 +7,22 @@ pub data Mark { left: Int, top: Int, width: Size, height: Size }
 
 pub fn Mark.has_row(self, y: Int) -> Bool { @top <= y < @top + @height }
 
+pub spec fn Mark.covers(self, x: Int, y: Int) -> Bool {
+  @left <= x < @left + @width and @top <= y < @top + @height
+}
+
 // A cross is a quarter of an inch across, in lines of a hundredth.
 fn cross_size(sheet: Sheet) -> Size { sheet.dpi / 4 }
 
 pub fn crosses(sheet: Sheet) -> List<Mark> {
+  // They're in the margins, so no mask can change them.
+  claim every line in result {
+    line.top + line.height <= sheet.margin
+      or line.left + line.width <= sheet.margin
+      or line.top >= sheet.canvas.height - sheet.margin
+      or line.left >= sheet.canvas.width - sheet.margin
+  }
+
   (width, height, margin) = (sheet.canvas.width, sheet.canvas.height, sheet.margin)
   (long, thin) = (cross_size(sheet), sheet.dpi / 100)
   [

@@ -67,6 +67,7 @@ pub type MaskRows { pub readonly source: MaskFile, first: Size = 0, rows: List<M
 
 pub fn MaskRows.new(take source: MaskFile) -> MaskRows {
   require source.next == 0
+  claim result.source.file == (old source).file
 
   MaskRows { source }
 }
@@ -74,6 +75,7 @@ pub fn MaskRows.new(take source: MaskFile) -> MaskRows {
 // Moves down to the rows from `first` up to `end`, or finds that the source `is_damaged`.
 pub fn MaskRows.move_to(edit self, first: Size, end: Size) {
   require @first <= first <= end
+  claim @source.file == old @source.file
 
   while @first + @rows.size < end {
     @source.read_bands(1)

@@ -5,6 +5,7 @@ import parallel
 import ./choke { Choke, Distance }
 import ./design { Mismatch }
 import ./drafts { Drafts }
+import ./marks
 import ./mask_file { MaskFile, MaskRows }
 import ./film { Film, Screening }
 import ./job { Ink, Job, Shirt }
@@ -227,6 +228,39 @@ fn encode_previews(
 }
 
 pub fn Output.save_films(self, job: Job, plan: Plan, screening: Screening) {
+  // There's one whole file for each screen, and no other.
+  claim never uses files except [files.read, Drafts.start, Drafts.add, Drafts.finish]
+  claim Drafts.start.calls.size <= 1
+  claim if succeeds { Drafts.finish returned _ }
+  claim before Drafts.finish(drafts) {
+    drafts.canvas == screening.sheet.canvas
+      and drafts.names.size == plan.screen_count()
+      and every screen, name in drafts.names { name == names.film(job, plan, screen) }
+  }
+
+  // They share one sheet and its crosses, and each is drawn from what's read from its mask's file.
+  claim before encode_films(films, _, _, _) {
+    films.size == plan.screen_count() and every screen, own in films {
+      own.sheet == screening.sheet
+        and own.marks
+          == marks.crosses(screening.sheet)
+            + marks.label(screening.sheet, names.film(job, plan, screen))
+    }
+  }
+
+  claim before encode_films(_, masks, _, _) {
+    masks.size == plan.screen_count() and every screen, own in masks {
+      any io.Folder.read(_, name, _) returned file {
+        name == names.mask(job, plan, screen) and own.source.file == file
+      }
+    }
+  }
+
+  // Each band goes in its own place.
+  claim before Drafts.add(drafts, chunks) {
+    last encode_films(first: first) returned bands and bands.get(drafts.added - first) == chunks
+  }
+
   Screening { sheet, lpi, angles } = screening
   files = List.filled_by(plan.screen_count(), screen => names.film(job, plan, screen))
   films = parallel.filled_by(files.size, screen => {
@@ -234,20 +268,24 @@ pub fn Output.save_films(self, job: Job, plan: Plan, screening: Screening) {
   })
 
   canvas = sheet.canvas
-  var masks = List<MaskRows>()
-  for opened in take @open_masks(job, plan, sheet.artwork) { masks.push(MaskRows.new(opened)) }
-
+  var masks = rows_of(@open_masks(job, plan, sheet.artwork))
   var drafts = Drafts.start(@folder, files, canvas, :gray, depth: 1)
+  spec opened = masks
   while drafts.added < canvas.band_count() {
+    invariant masks.size == opened.size
+      and every screen, own in masks { own.source.file == opened[screen].source.file }
+
     (first, count) = (copy drafts.added, min(bands_at_once, canvas.band_count() - drafts.added))
     (top, _) = sheet.rows_above(first * canvas.band_height())
     (_, end) = sheet.rows_above((first + count) * canvas.band_height())
-    masks.parallel_each((_, edit own) => own.move_to(top, end))
+    move_rows(edit masks, top, end)
     if masks.find_where(own => own.source.is_damaged) is some(screen) {
       fail Trouble.mask_changed(names.mask(job, plan, screen))
     }
 
-    for chunks in parallel.filled_by(count, i => encode_films(films, masks, first + i)) {
+    for i, chunks in encode_films(films, masks, first, count) {
+      invariant drafts.added == first + i
+
       drafts.add(chunks)
     }
   }
@@ -255,8 +293,33 @@ pub fn Output.save_films(self, job: Job, plan: Plan, screening: Screening) {
   drafts.finish()
 }
 
-fn encode_films(films: [Film], masks: [MaskRows], band: Size) -> List<Chunk> {
-  List.filled_by(films.size, screen => films[screen].encode(band, masks[screen]))
+fn rows_of(take files: List<MaskFile>) -> List<MaskRows> {
+  claim result.size == (old files).size
+    and every screen, own in result { own.source.file == (old files)[screen].file }
+
+  var all = List<MaskRows>()
+  for file in take files { all.push(MaskRows.new(file)) }
+  all
+}
+
+fn move_rows(edit masks: [MaskRows], first: Size, end: Size) {
+  claim masks.size == (old masks).size
+    and every screen, own in masks { own.source.file == (old masks)[screen].source.file }
+
+  masks.parallel_each((_, edit own) => own.move_to(first, end))
+}
+
+// Returns some bands, each with a chunk of every film.
+fn encode_films(films: [Film], masks: [MaskRows], first: Size, count: Size) -> List<List<Chunk>> {
+  claim result.size == count
+  claim every i, chunks in result {
+    chunks.size == films.size
+      and every screen, own in films { chunks[screen] == own.encode(first + i, masks[screen]) }
+  }
+
+  parallel.filled_by(count, i => {
+    List.filled_by(films.size, screen => films[screen].encode(first + i, masks[screen]))
+  })
 }
 
 pub fn Output.save_report(self, report: Str) { @folder.save(names.report, report) }
