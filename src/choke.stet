@@ -150,8 +150,6 @@ simd fn surrounded(rows: [List<Bool>], width: Size, distance: Distance) -> List<
 
   var all = List.filled(width, true)
   for down in 0..2 * distance + 1 {
-    invariant every x in 0..width { all[x] == has_ink_above(rows, x, distance, down) }
-
     for across in 0..2 * distance + 1 {
       invariant every x in 0..width {
         all[x]

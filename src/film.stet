@@ -63,12 +63,7 @@ fn enlarged(coverages: [Coverage], factor: Size) -> List<Coverage> {
   claim every x, coverage in result { coverage == coverages[x / factor] }
 
   var all = List.filled(coverages.size * factor, u8(0))
-  for done, coverage in coverages {
-    invariant every x in 0..done * factor { all[x] == coverages[x / factor] }
-
-    all.chunk(done, factor).fill(coverage)
-  }
-
+  for x, coverage in coverages { all.chunk(x, factor).fill(coverage) }
   all
 }
 

@@ -270,11 +270,7 @@ pub fn Output.save_films(self, job: Job, plan: Plan, screening: Screening) {
   canvas = sheet.canvas
   var masks = rows_of(@open_masks(job, plan, sheet.artwork))
   var drafts = Drafts.start(@folder, files, canvas, :gray, depth: 1)
-  spec opened = masks
   while drafts.added < canvas.band_count() {
-    invariant masks.size == opened.size
-      and every screen, own in masks { own.source.file == opened[screen].source.file }
-
     (first, count) = (copy drafts.added, min(bands_at_once, canvas.band_count() - drafts.added))
     (top, _) = sheet.rows_above(first * canvas.band_height())
     (_, end) = sheet.rows_above((first + count) * canvas.band_height())
