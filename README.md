@@ -3,7 +3,7 @@
 Picks a few stocked inks for a screen-printed shirt design. It predicts every tint and overprint
 that a set of inks can make, compares them with every color of the artwork, and tries other inks
 and printing orders. It writes a mask for each screen and a preview on each shirt, and says what
-one more screen would buy.
+one more screen would buy. It can also write films that are ready to burn.
 
     stet build -o tmp/shirt-ink
     tmp/shirt-ink example/job.json example/sunset.png --screens 4 --out tmp/sunset
@@ -67,11 +67,36 @@ may lie on one spot, apart from the base (3).
 is better, and on a tie, fewer screens, so with 0 any gain is enough. A small detail can be worth
 less than X. To keep it, lower X, or mark its color as exact, since that ink always has a screen.
 
+## Finishing
+Here a coverage runs from 0 for no ink to 255 for solid.
+
+`--dots LOW-HIGH` gives the tints that your mesh holds, in whole percentages (0-100). A coverage is
+printable if it's none, solid, or in that range when it's rounded to the nearest percent. Plans are
+chosen, measured and quoted with only the printable steps of `--tints`. A soft pixel's faded coverage
+goes to the nearest printable one, and the lighter on a tie.
+
+`--choke N` pulls the base back from bare shirt, by 0 to 16 pixels (0). Bare shirt is all that's
+outside the picture, and each pixel where no screen would print. Within N pixels of it, the base is
+multiplied by (255 − H) / 255 and made printable, where H is the mixture's heaviest coverage above the
+base, before fading. So it goes from under solid ink, and stays where it's the color that shows. An
+exact color's own ink is never choked. The plan and the table ignore the choke, and the masks, the
+previews and their figures show it.
+
+`--lpi N`, from 20 to 85, also writes a film for each mask, such as `film-2-scarlet.png`. It's a PNG
+file with one bit a pixel, in which tints are round dots on a square grid, N to the inch.
+- `--angles` turns the grids counterclockwise, by degrees from 0 to 90 with at most one decimal
+  (22.5,52.5,82.5,7.5). Screens take them in printing order, and start over when they run out.
+- The artwork is enlarged by the smallest whole factor that reaches 600 dpi, and prints at its own size.
+- Each side has half an inch of margin with a registration cross, and the top one has the film's name.
+- The run is refused if the artwork has no physical resolution, has different ones across and down,
+  or would need a film of over 30,000 pixels on a side.
+
 ## Output
-`--out` has to be a new or empty folder, so that two plans' masks never mix. Masks are gray film
+`--out` has to be a new or empty folder, so that two plans' masks never mix. Masks are gray
 positives at the artwork's size and resolution: black is solid ink, and a gray is a tint for your
-RIP to turn into dots. `report.txt` is written last. The exit code is 1 for a job that can't be done
-as asked, 2 for a bad option or input file, and 3 if the output couldn't be written.
+RIP or `--lpi` to turn into dots. If a mask has no ink, its row in the report ends with `blank`.
+`report.txt` is written last. The exit code is 1 for a job that can't be done as asked, 2 for a bad
+option or input file, and 3 if the output couldn't be written.
 
 The colors are a model's predictions, which haven't been compared with real prints. Each color gets
 its nearest mixture by itself, so where two mixtures look alike, a gradient's masks can alternate
@@ -79,8 +104,8 @@ between them in stripes that the preview doesn't show.
 
 ## How far the plan can be from the best
 With up to 3 screens, you get the best of all plans, in any order, with or without the base. That
-holds for any artwork, with up to 30 inks, 8 shirts and 20 tints. With more screens for such a job,
-the plan is at least as good as that one.
+holds for any artwork, with up to 30 inks, 8 shirts and 20 printable tints. With more screens for
+such a job, the plan is at least as good as that one.
 
 Otherwise the search changes one ink at a time, so it can miss a plan that needs several changed
 together, and a run with fewer inks in the job file can give a better plan. With a full stock of inks
@@ -100,7 +125,7 @@ of comparing every color with every mixture, for every plan that's tried:
   out most before that (`sieve`).
 - A few stand-in colors give a bound that puts most plans out of the running (`sketch`, `contest`).
 - Plans that differ by one ink share the work on the other inks (`family`).
-- Masks and previews are made and written a band of rows at a time.
+- Masks, films and previews are made and written a band of rows at a time.
 
 On four cores with AVX-512:
 
@@ -115,6 +140,10 @@ Those jobs have exact colors, which leave few small plans to try. With none, 30 
 any run with 2 screens or more takes 2 to 10 s longer. Plans that tie all have to be measured in full,
 so a stock of 30 copies of one ink can take minutes on the painting.
 
+On the painting with 6 screens, `--choke 16` adds 0.2 s, and so do its films at 300 dpi. Artwork of
+29,400 × 29,400 at 600 dpi, which is the largest that can have films, took 8 s and 2.8 GB with 4
+screens, and 16 s and 3.4 GB with the choke and films.
+
 `bench/make_load.py FOLDER` writes the logo and the painting, which go with `bench/job.json`.
 
 ## What's proved, and what's tested
@@ -126,11 +155,26 @@ of that plan, with every band of that screen's mask in order, and no other mask.
 and the report's wording are only tested.
 
 **Transparent and exact pixels.** It's proved for every pixel of every mask that a transparent one
-gets no ink, and that an exact color gets all of its own ink and no other but the base. If there's a
-base, it's solid under an opaque exact color, and fades as NOTES.md says under one that's partly
-transparent. For other colors, it's only proved that no screen prints more than the pixel's alpha,
-and how they fade is tested. The proof goes from the artwork's decoded pixels to the mask's
+gets no ink, and that an exact color gets its own ink at the printable coverage that's nearest to its
+alpha, and no other but the base. Before the choke, a base is solid under an opaque exact color, and
+fades as NOTES.md says under one that's partly transparent. For other colors, it's proved that no
+screen prints more than the printable coverage that's nearest to the alpha, and that they fade from
+the right mixture is tested. The proof goes from the artwork's decoded pixels to the mask's
 coverages. Reading the job, and reading and writing the PNG format, are only tested.
+
+**Printable dots.** It's proved that every coverage of every mask is one that the mesh holds, with or
+without the choke, and that a coverage is moved to the nearest such one, or the lighter on a tie.
+That plans use just the printable steps is only tested, and so is finding which masks are `blank`.
+
+**The choke.** It's proved that it changes no mask but the base's, never adds to that, and leaves an
+exact color's own ink alone. It's applied to just the pixels within its distance of bare shirt, even
+across bands. Finding a mixture's heaviest coverage, and so how much is taken away, is only tested.
+
+**Films.** It's proved that each screen gets one, drawn from the file that's read back under its
+mask's name. A film has no ink where the rows that it's given have none, and no gap where they're
+solid. All films have one size, with the artwork and the crosses on the same pixels. Decoding those
+rows from the mask, and encoding the film, are only tested. So are the dots' shape, grid and share,
+where the crosses and the name go, the recorded resolution, and which artwork is refused.
 
 **Previews.** It's proved that each shirt gets one, drawn from the files that are read back from the
 output folder under the masks' names. Each pixel is what those masks print there, in order, and so
