@@ -1,10 +1,10 @@
 # Notes
 
 ## Open questions
-- **Which base does the choke multiply, on a soft pixel?** It takes the one that the mask would have
-  without the choke, which is already printable. Taking the faded one could differ by a step.
-- **Are 11,811 and 11,812 pixels a meter different resolutions?** They're taken as the same, since
-  both are 300 dpi. The film records each of them, times its factor.
+- **Should the trap spread ink under an exact color?** The ticket for `--trap` makes no exception, but
+  rule 3 lets no other ink but the base touch one, and the ticket doesn't lift that. So the rule
+  stands, and nothing spreads onto an exact color's pixels. Its own ink still spreads under later
+  ones. An edge where the exact color is printed later gets no trap, so a slip can still show there.
 
 ## Rules that must always hold
 1. I'm never asked for more screens than I have, and the white base is one of them.
@@ -24,6 +24,9 @@
 12. The choke only ever takes away base, and only within its distance of bare shirt.
 13. A film has no ink where its mask has none, and no gap where its mask is solid. All of a run's
     films line up, with their crosses on the same pixels.
+14. The trap only ever adds ink, and never changes the base's mask.
+15. The trap adds an ink only under a later solid one, and only within its distance of where that ink
+    was already solid.
 
 ## Other rules
 - All shirts share one set of masks, and every screen is printed on every shirt, the base too.
@@ -42,6 +45,8 @@
   the pixel's alpha, and a faint pixel of an exact color can get no ink.
 - A screen's gain is measured as if each pixel were opaque, and without the choke. So faint artwork,
   or a base that's all choked away, can keep a screen whose mask is `blank`. It still gets its film.
+- On a soft pixel, the choke multiplies the base that's already printable.
+- A soft pixel counts as solid for the trap if `--dots` has made its coverage solid.
 - A pixel is exact only if its color is the marked one to the last bit, so blended edges aren't.
 - If the plan has a base, it lies under every exact color that it isn't choked from, and is solid where
   that's opaque. Scaled twice, it rounds to nothing under an alpha of 11 or less.
@@ -62,8 +67,8 @@
   inks, that's from 16 screens up. The run just below that goes ahead, and says so in place of
   quoting one more.
 - Samples of 16 bits are rounded to 8, and artwork is taken as sRGB, whatever its color profile.
-- A resolution that rounds to 0 dpi counts as none. A film's inches, for its dots and margins, are
-  those of the whole dpi.
+- A resolution that rounds to 0 dpi counts as none, and two that round to the same dpi count as the
+  same. A film's inches, for its dots and margins, are those of the whole dpi.
 - A film's grid is within 0.05% of `--lpi` and 0.03 degrees of its angle. Its dots stay round as they
   grow, so from about 79% they run together.
 - A film isn't mirrored. Its name is left of the top cross, and gets smaller before it's cut short.
