@@ -1,10 +1,8 @@
 // Pulls the base back from bare shirt, so that it can't peek out from under the other inks.
 import parallel
+import ./nearby { Distance, Flags }
 import ./picture { Picture, Pixel }
 import ./separation { Mask, Separator }
-
-// In pixels, in a straight line between their centers.
-pub type Distance = Int where 0 <= it <= 16
 
 // Whether any screen would print without the choke, for each of a band's flats and details.
 data Inked { flats: List<Bool>, details: List<Bool> }
@@ -87,49 +85,20 @@ pub fn Choke.masks(self, band: Size) -> List<Mask> {
   if @inked.is_empty() { return masks }
 
   (choked, inside) = (@separator.choked_base(@artwork.bands[band]), @inside(band))
-  width = @artwork.canvas.width
-  masks[0] = List.filled_by(choked.size, i => {
-    if inside[i / width][i % width] { masks[0][i] } else { choked[i] }
-  })
-
+  masks[0] = List.filled_by(choked.size, i => if inside[i] { masks[0][i] } else { choked[i] })
   masks
 }
 
-// For each row of a band, says which of its pixels have no bare shirt within the distance.
-fn Choke.inside(self, band: Size) -> List<List<Bool>> {
-  claim every y, row in result {
-    every x, is_inside in row {
-      is_inside == not @is_near_bare(x, band * @artwork.canvas.band_height() + y)
-    }
+// Says which of a band's pixels have no bare shirt within the distance.
+fn Choke.inside(self, band: Size) -> List<Bool> {
+  claim every i, is_inside in result {
+    canvas = @artwork.canvas
+    is_inside == not @is_near_bare(i % canvas.width, band * canvas.band_height() + i / canvas.width)
   }
 
-  canvas = @artwork.canvas
-  (top, count) = (band * canvas.band_height(), canvas.rows_in(band))
-  rows = @inked_rows(top - @distance, top + count + @distance)
-  List.filled_by(count, y => surrounded(rows[y..y + 2 * @distance + 1], canvas.width, @distance))
-}
-
-// Returns where there's ink in some rows, which go on for the distance to either side of the
-// picture. They may be above it or below it, too.
-fn Choke.inked_rows(self, top: Int, end: Int) -> List<List<Bool>> {
-  claim every y, row in result {
-    every x, has_ink in row { has_ink == not @is_bare(x - @distance, top + y) }
-  }
-
-  (canvas, band_height) = (@artwork.canvas, @artwork.canvas.band_height())
-  (first, last) = (max(top, 0) / band_height, (min(end, canvas.height) - 1) / band_height)
-  bands = List.filled_by(last + 1 - first, i => @inked_pixels(first + i))
-  List.filled_by(end - top, i => {
-    var row = List.filled(canvas.width + 2 * @distance, false)
-    y = top + i
-    if 0 <= y < canvas.height {
-      row[@distance..@distance + canvas.width].copy_from(
-        bands[y / band_height - first].chunk(y % band_height, canvas.width)
-      )
-    }
-
-    row
-  })
+  (first, count) = nearby.bands(@artwork.canvas, band, @distance)
+  bands = List.filled_by(count, i => @inked_pixels(first + i))
+  Flags { canvas: @artwork.canvas, first, bands, outside: false }.surrounded(band, @distance)
 }
 
 fn Choke.inked_pixels(self, band: Size) -> List<Bool> {
@@ -139,52 +108,4 @@ fn Choke.inked_pixels(self, band: Size) -> List<Bool> {
   var all = List.filled(@artwork.bands[band].size(), false)
   @artwork.bands[band].lay_out(@inked[band].flats, @inked[band].details, edit all)
   all
-}
-
-// Says which pixels of the middle row have ink everywhere within the distance.
-simd fn surrounded(rows: [List<Bool>], width: Size, distance: Distance) -> List<Bool> {
-  claim result.size == width
-  claim every x in 0..width {
-    result[x] == has_ink_above(rows, x, distance, 2 * distance + 1)
-  }
-
-  var all = List.filled(width, true)
-  for down in 0..2 * distance + 1 {
-    for across in 0..2 * distance + 1 {
-      invariant every x in 0..width {
-        all[x]
-          == (has_ink_above(rows, x, distance, down)
-            and has_ink_before(rows, x, distance, down, across))
-      }
-
-      if not is_within(across - distance, down - distance, distance) { continue }
-      shifted = rows[down][across..across + width]
-      for x in 0..width { all[x] = all[x] and shifted[x] }
-    }
-  }
-
-  all
-}
-
-// The circle round a pixel has ink in all of its rows above `end`.
-spec fn has_ink_above(rows: [List<Bool>], x: Int, distance: Distance, end: Int) -> Bool {
-  every down in 0..end { has_ink_before(rows, x, distance, down, 2 * distance + 1) }
-}
-
-// One row of it has ink in all of its columns before `end`.
-spec fn has_ink_before(
-  rows: [List<Bool>],
-  x: Int,
-  distance: Distance,
-  down: Int,
-  end: Int,
-) -> Bool {
-  every across in 0..end {
-    (u, v) = (across - distance, down - distance)
-    if u * u + v * v <= distance * distance { rows.get(down)?.get(x + across) == true }
-  }
-}
-
-inline fn is_within(across: Int, down: Int, distance: Distance) -> Bool {
-  across * across + down * down <= distance * distance
 }

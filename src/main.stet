@@ -3,7 +3,6 @@ import cli
 import io
 import system
 import ./angles { Angles, usual_angles }
-import ./choke { Distance }
 import ./cost { Gain }
 import ./design { Design }
 import ./dots { Dots, any_dots }
@@ -11,6 +10,7 @@ import ./film { Screening }
 import ./halftone { Lpi }
 import ./job
 import ./moves
+import ./nearby { Distance }
 import ./output { Output }
 import ./picture { Canvas }
 import ./png_read

@@ -2,7 +2,7 @@
 // are the previews compared with the artwork.
 import io
 import parallel
-import ./choke { Choke, Distance }
+import ./choke { Choke }
 import ./design { Mismatch }
 import ./drafts { Drafts }
 import ./marks
@@ -11,6 +11,7 @@ import ./film { Film, Screening }
 import ./job { Ink, Job, Shirt }
 import ./likeness
 import ./names
+import ./nearby { Distance }
 import ./picture { Canvas, Picture }
 import ./png_write { Chunk }
 import ./press { Plan }

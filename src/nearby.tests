@@ -1,0 +1,38 @@
+import random
+
+// `all` has a flag for each pixel of the picture.
+fn is_surrounded(all: [Bool], canvas: Canvas, outside: Bool, i: Size, distance: Int) -> Bool {
+  (middle_x, middle_y) = (i % canvas.width, i / canvas.width)
+  for y in middle_y - distance..=middle_y + distance {
+    for x in middle_x - distance..=middle_x + distance {
+      if F64((x - middle_x).pow(2) + (y - middle_y).pow(2)).sqrt() > F64(distance) { continue }
+      is_in_picture = 0 <= x < canvas.width and 0 <= y < canvas.height
+      if not (if is_in_picture { all[y * canvas.width + x] } else { outside }) { return false }
+    }
+  }
+
+  true
+}
+
+type Side = Int where 1 <= it <= 24
+
+test "the surrounded pixels are the plain version's, whatever is outside the picture" (
+  seed: Int,
+  width: Side,
+  height: Side,
+  distance: Distance,
+  outside: Bool,
+) {
+  var rng = random.new(seed)
+  (canvas, all) = (Canvas { width, height }, List.filled_by(width * height, _ => rng.chance(0.98)))
+  expect Flags { canvas, first: 0, bands: [all], outside }.surrounded(0, distance)
+    == List.filled_by(all.size, i => is_surrounded(all, canvas, outside, i, distance))
+}
+
+test "the bands within a distance stop at the top and the bottom of the picture" {
+  canvas = Canvas { width: 1 << 15, height: 21 }
+  expect canvas.band_height() == 4
+  expect bands(canvas, 2, 0) == (2, 1) and bands(canvas, 2, 4) == (1, 3)
+  expect bands(canvas, 2, 5) == (0, 5) and bands(canvas, 2, 16) == (0, 6)
+  expect bands(canvas, 0, 1) == (0, 2) and bands(canvas, 5, 1) == (4, 2)
+}
