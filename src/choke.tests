@@ -2,17 +2,12 @@ import random
 import ./design { Design }
 import ./dots { Dots, any_dots }
 import ./job
-import ./picture { Canvas, Pixel }
+import ./picture { Pixel }
 import ./press { Plan }
 import ./recipes { Detail }
-import ./studio { job_on, pixel, red, white, yellow }
+import ./studio { job_on, picture_of, pixel, red, white, yellow }
 
 type Side = Int where 1 <= it <= 40
-
-fn picture_of(width: Size, pixels: [Pixel]) -> Picture {
-  canvas = Canvas { width, height: pixels.size / width }
-  Picture { canvas, bands: pixels.chunks(width * canvas.band_height()).map(studio.band_of) }
-}
 
 fn whole_masks(separator: Separator, artwork: Picture, distance: Distance) -> List<Mask> {
   choke = Choke.new(separator, artwork, distance)

@@ -239,6 +239,22 @@ fn Separator.choked(self, pixels: [Pixel]) -> Mask {
   printable(faded(@separate(pixels)[0], showing), @dots)
 }
 
+// Says which of a band's pixels have an exact color.
+pub fn Separator.exact_pixels(self, band: Band) -> List<Bool> {
+  var all = List.filled(band.size(), false)
+  band.lay_out(
+    band.flats.map(pixel => @is_exact(pixel)),
+    band.details.map(pixel => @is_exact(pixel)),
+    edit all,
+  )
+
+  all
+}
+
+pub inline fn Separator.is_exact(self, pixel: Pixel) -> Bool {
+  @design.job.exact.any(entry => entry.color == pixel.color)
+}
+
 // What a studio relies on, for one pixel on one screen.
 pub spec fn is_faithful(
   coverage: Coverage,

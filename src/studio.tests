@@ -3,7 +3,7 @@ import random
 import ./color { Rgb }
 import ./design { Design }
 import ./job { Exact, Ink, Job, Shirt }
-import ./picture { Band, Pixel }
+import ./picture { Band, Canvas, Picture, Pixel }
 
 pub const white = 0
 pub const black = 1
@@ -34,6 +34,11 @@ pub fn band_of(pixels: [Pixel]) -> Band {
   Band.of(
     pixels.flat_map(own => [own.color.red, own.color.green, own.color.blue, own.alpha].list())
   )
+}
+
+pub fn picture_of(width: Size, pixels: [Pixel]) -> Picture {
+  canvas = Canvas { width, height: pixels.size / width }
+  Picture { canvas, bands: pixels.chunks(width * canvas.band_height()).map(band_of) }
 }
 
 pub fn design(job: Job, pixels: [Pixel], smallest_sketch: Size = 800) -> Design {

@@ -1,0 +1,143 @@
+import random
+import ./design { Design }
+import ./dots { Dots, any_dots }
+import ./job { Exact }
+import ./picture { Picture, Pixel }
+import ./press { Plan }
+import ./recipes { Detail }
+import ./separation { Separator }
+import ./studio { black, cyan, job_on, picture_of, pixel, red, white, yellow }
+
+type Side = Int where 1 <= it <= 24
+
+fn whole_masks(choke: Choke, distance: Spread) -> List<Mask> {
+  bands = List.filled_by(choke.artwork.bands.size, band => Trap { choke, distance }.masks(band))
+  List.filled_by(bands[0].size, screen => bands.flat_map(masks => masks[screen]))
+}
+
+// What the ticket asks for at one pixel of a screen that isn't the base. `masks` have no trap.
+fn plain_coverage(masks: [Mask], screen: Size, width: Size, i: Size, distance: Int) -> u8 {
+  if not masks[screen + 1..].any(later => later[i] == 255) { return masks[screen][i] }
+
+  for y in max(i / width - distance, 0)..=min(i / width + distance, masks[0].size / width - 1) {
+    for x in max(i % width - distance, 0)..=min(i % width + distance, width - 1) {
+      if F64((x - i % width).pow(2) + (y - i / width).pow(2)).sqrt() > F64(distance) { continue }
+      if masks[screen][y * width + x] == 255 { return 255 }
+    }
+  }
+
+  masks[screen][i]
+}
+
+test "the masks are the plain version's" (
+  seed: Int,
+  width: Side,
+  distance: Spread,
+  choked_by: Distance,
+  has_base: Bool,
+  mesh: Dots,
+) {
+  (given, drawn) = studio.random_job(seed)
+  var rng = random.new(seed), plan = Plan { inks: [0, given.inks.size - 1, 0], has_base }
+  for ink in 0..given.inks.size { plan.inks.push_unique(ink) }
+
+  // Most pixels are the last ink's color, so that the others have somewhere to spread.
+  ground = Pixel { color: given.inks[plan.inks[plan.inks.size - 1]].color, alpha: 255 }
+  pixels = List.filled_by(width * (2 + rng.below(22)), i => {
+    if i < 2 { drawn[i] } else if rng.chance(0.8) { ground } else { drawn[rng.below(drawn.size)] }
+  })
+
+  (artwork, dots) = (picture_of(width, pixels), each(any_dots, mesh))
+  design = Design.new(given, artwork.bands)
+  separator = Separator.new(design, plan, Detail { tints: 3, overprints: 2, dots })
+  choke = Choke.new(separator, artwork, choked_by)
+  untrapped = choke.masks(0)
+  var expected = copy untrapped
+  for screen in Int(has_base)..plan.screen_count() {
+    for i, own in pixels {
+      if given.exact.any(exact => exact.color == own.color) { continue }
+      expected[screen][i] = plain_coverage(untrapped, screen, width, i, distance)
+    }
+  }
+
+  expect whole_masks(choke, distance) == expected
+}
+
+const solids = Detail { tints: 1, overprints: 1 }
+
+test "it reaches across several bands, and not round the end of a row" {
+  set_time_limit(120s)
+  (width, height, distance) = (44_000, 13, 3)
+  var pixels = List.filled(width * height, pixel(0x000000))
+  for i in [0, 5 * width + 10, 6 * width + 20, 8 * width - 1, 12 * width + 5] {
+    pixels[i] = pixel(0xffff00)
+  }
+
+  artwork = picture_of(width, pixels)
+  expect artwork.canvas.band_height() == 2
+
+  design = Design.new(job_on([0xffffff]), artwork.bands)
+  separator = Separator.new(design, Plan { inks: [yellow, black], has_base: false }, solids)
+  choke = Choke.new(separator, artwork, 0)
+  (untrapped, spread_yellow) = (whole_masks(choke, 0), whole_masks(choke, distance)[0])
+  expect spread_yellow.count(coverage => coverage == solid) == 11 + 29 + 29 + 18 + 18
+  for y in 0..height {
+    for i in y * width - 5 * min(y, 1)..y * width + 30 {
+      expect spread_yellow[i] == plain_coverage(untrapped, 0, width, i, distance)
+    }
+  }
+}
+
+// Returns the masks for one row, with a trap of 1.
+fn trapped_row(
+  shirt: u32,
+  pixels: [Pixel],
+  plan: Plan,
+  exact: [(u32, Size)] = [],
+  dots: Dots = any_dots,
+) -> List<Mask> {
+  artwork = picture_of(pixels.size, pixels)
+  design = Design.new(job_on([shirt], exact), artwork.bands)
+  separator = Separator.new(design, plan, Detail { ..solids, dots })
+  whole_masks(Choke.new(separator, artwork, 0), 1)
+}
+
+test "an ink spreads under any later one, whatever the overprints, and spreads just once" {
+  pixels =
+    [u32(0x000000), 0x000000, 0xffff00, 0x000000, 0x00ffff, 0xffffff].map(bits => pixel(bits))
+  expect trapped_row(0xffffff, pixels, Plan { inks: [yellow, cyan, black], has_base: false })
+    == [[0, 255, 255, 255, 0, 0], [0, 0, 0, 255, 255, 0], [255, 255, 0, 255, 0, 0]]
+}
+
+test "white that's printed first spreads unless it's a base, and so does its second screen" {
+  pixels = [pixel(0xffffff), pixel(0x000000)]
+  has_base = each(false, true)
+  expect trapped_row(0x808080, pixels, Plan { inks: [white, black], has_base })
+    == [[255, if has_base { 0 } else { 255 }], [0, 255]]
+
+  plan = Plan { inks: [white, white, black], has_base: true }
+  expect trapped_row(0x808080, pixels, plan, [(0xffffff, white)])
+    == [[255, 0], [255, 255], [0, 255]]
+}
+
+test "nothing spreads under an exact color, though its own ink spreads under others" {
+  pixels = [u32(0xffff00), 0xff0000, 0x000000].map(bits => pixel(bits))
+  plan = Plan { inks: [yellow, red, black], has_base: false }
+  expect trapped_row(0xffffff, pixels, plan) == [[255, 255, 0], [0, 255, 255], [0, 0, 255]]
+  expect trapped_row(0xffffff, pixels, plan, [(0xff0000, red)])
+    == [[255, 0, 0], [0, 255, 255], [0, 0, 255]]
+}
+
+test "a soft pixel only counts as solid if the mesh makes it so" {
+  pixels = [pixel(0x000000, 250), pixel(0xffff00), pixel(0, 0), pixel(0xffff00, 250), pixel(0)]
+  plan = Plan { inks: [yellow, black], has_base: false }
+  expect trapped_row(0xffffff, pixels, plan) == [[0, 255, 0, 250, 0], [250, 0, 0, 0, 255]]
+  expect trapped_row(0xffffff, pixels, plan, dots: Dots { low: 10, high: 85 })
+    == [[255, 255, 0, 255, 255], [255, 0, 0, 0, 255]]
+}
+
+test "a plan with no screens, or with just one, has nothing to trap" {
+  pixels = [pixel(0xffffff), pixel(0x000000)]
+  expect trapped_row(0, pixels, Plan { inks: [], has_base: false }).is_empty()
+  expect trapped_row(0, pixels, Plan { inks: [white], has_base: each(false, true) }) == [[255, 0]]
+}
