@@ -19,6 +19,7 @@ import ./report
 import ./search
 import ./separation { Separator }
 import ./sheet { Sheet }
+import ./trap { Spread }
 
 type Screens = Int where 1 <= it < 1 << 31, "must be a count of at least 1"
 
@@ -36,6 +37,7 @@ data Options {
   least_gain: Gain = usual_gain,  // each screen has to lower ΔE by more than this
   dots: Dots = any_dots,          // the tints that the mesh holds, in percent
   choke: Distance = 0,            // pull the base back this many pixels from bare shirt
+  trap: Spread = 0,               // spread solid inks this many pixels under later solid ones
   lpi: Lpi?,                      // also write films, with this many dots to the inch
   angles: Angles?,                // the films' angles in degrees (default: 22.5,52.5,82.5,7.5)
 } where angles is none or lpi is not none, "--angles needs --lpi"
@@ -48,6 +50,7 @@ Options is cli.Cli {
   least_gain as "--least-gain X",
   dots as "--dots LOW-HIGH",
   choke as "--choke N",
+  trap as "--trap N",
   lpi as "--lpi N",
   angles as "--angles LIST"
 }
@@ -68,12 +71,12 @@ fn run(options: Options) {
   // One set of masks is saved, for a plan that fits the screens and has one for each exact ink.
   claim Output.save_masks.calls.size <= 1
   claim if succeeds { Output.save_masks returned _ }
-  claim before Output.save_masks(_, separator, _, _) {
+  claim before Output.save_masks(_, separator, _, _, _) {
     moves.fits(separator.plan, separator.design.job, options.screens)
   }
 
   // That's the plan that the search gave.
-  claim before Output.save_masks(_, separator, _, _) {
+  claim before Output.save_masks(_, separator, _, _, _) {
     last search.search(screens: screens) returned found
       and screens == options.screens
       and found.best.plan == separator.plan
@@ -107,10 +110,12 @@ fn run(options: Options) {
       and used.dots == options.dots
   }
 
-  claim before Output.save_masks(_, _, _, distance) { distance == options.choke }
+  claim before Output.save_masks(_, _, _, choke_by, trap_by) {
+    choke_by == options.choke and trap_by == options.trap
+  }
 
   // They're made from the job and the artwork that were read, and nothing else writes a file.
-  claim before Output.save_masks(_, separator, picture, _) {
+  claim before Output.save_masks(_, separator, picture, _, _) {
     (last job.parse returned parsed and separator.design.job == parsed)
       and (last png_read.decode returned decoded and picture == decoded)
   }
@@ -126,7 +131,7 @@ fn run(options: Options) {
 
   // The previews wait for the masks, and a folder that has a report is complete.
   claim before Output.save_previews(_, shown_job, shown_plan, compared) {
-    any Output.save_masks(_, separator, picture, _) returned _ {
+    any Output.save_masks(_, separator, picture, _, _) returned _ {
       shown_job == separator.design.job and shown_plan == separator.plan and compared == picture
     }
   }
@@ -135,7 +140,7 @@ fn run(options: Options) {
 
   // So do the films, and artwork that can't have them is refused before the folder is touched.
   claim before Output.save_films(_, film_job, film_plan, screening) {
-    any Output.save_masks(_, separator, picture, _) returned _ {
+    any Output.save_masks(_, separator, picture, _, _) returned _ {
       film_job == separator.design.job
         and film_plan == separator.plan
         and screening.sheet.artwork == picture.canvas
@@ -167,7 +172,7 @@ fn run(options: Options) {
   separator = Separator.new(design, plan, detail)
 
   {
-    has_ink = out.save_masks(separator, artwork, options.choke)
+    has_ink = out.save_masks(separator, artwork, options.choke, options.trap)
     if screening is some(asked) { out.save_films(design.job, plan, asked) }
     previews = out.save_previews(design.job, plan, artwork)
     summary = report.text(

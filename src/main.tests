@@ -174,14 +174,22 @@ test "the least gain is checked before the artwork is read" with scenarios {
 test "the options for finishing masks are checked before the artwork is read" with scenarios {
   with_tool(() => {
     write_file("art.png", "not a picture\n")
-    expect run_command(
-      "job.json art.png -s 3 -o out --dots 50-50 --choke 16 --lpi 85 --angles 0,22.5,90"
-    ) == refusal(2, "art.png: it isn't a PNG file")
+    for options in [
+      "--dots 50-50 --choke 16 --lpi 85 --angles 0,22.5,90",
+      "--trap 0",
+      "--trap 8 --choke 2 --dots 10-85 --lpi 55",
+    ] {
+      expect run_command("job.json art.png -s 3 -o out {options}")
+        == refusal(2, "art.png: it isn't a PNG file")
+    }
 
     for (options, named) in [
       ("--dots 85-10", "dots"),
       ("--choke 17", "choke"),
       ("--choke -1", "choke"),
+      ("--trap 9", "trap"),
+      ("--trap 1.5", "trap"),
+      ("--trap -1", "trap"),
       ("--angles 22.5", "lpi"),
       ("--lpi 19", "lpi"),
       ("--lpi 86", "lpi"),

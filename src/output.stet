@@ -17,6 +17,7 @@ import ./png_write { Chunk }
 import ./press { Plan }
 import ./preview
 import ./separation { Mask, Separator }
+import ./trap { Spread, Trap }
 
 pub type Trouble = not_empty | mask_changed(Text)
 
@@ -47,7 +48,8 @@ pub fn Output.save_masks(
   self,
   separator: Separator,
   artwork: Picture,
-  distance: Distance = 0,
+  choke_by: Distance = 0,
+  trap_by: Spread = 0,
 ) -> List<Bool> {
   require artwork.bands.size == artwork.canvas.band_count()
 
@@ -65,16 +67,18 @@ pub fn Output.save_masks(
 
   // Each band of a screen's file is that screen's mask for the same band of the artwork.
   claim before Drafts.add(drafts, chunks) {
-    chunks == encode_masks(Choke.new(separator, artwork, distance), drafts.added).chunks
+    asked = Trap { choke: Choke.new(separator, artwork, choke_by), distance: trap_by }
+    chunks == encode_masks(asked, drafts.added).chunks
   }
 
   (job, plan, canvas) = (separator.design.job, separator.plan, artwork.canvas)
-  choke = Choke.new(separator, artwork, distance)
+  choke = Choke.new(separator, artwork, choke_by)
+  trap = Trap { choke, distance: trap_by }
   files = List.filled_by(plan.screen_count(), screen => names.mask(job, plan, screen))
   var drafts = Drafts.start(@folder, files, canvas, :gray), has_ink = List.filled(files.size, false)
   while drafts.added < canvas.band_count() {
     (first, count) = (copy drafts.added, min(bands_at_once, canvas.band_count() - drafts.added))
-    for encoded in parallel.filled_by(count, i => encode_masks(choke, first + i)) {
+    for encoded in parallel.filled_by(count, i => encode_masks(trap, first + i)) {
       drafts.add(encoded.chunks)
       for screen, own in encoded.has_ink { has_ink[screen] = has_ink[screen] or own }
     }
@@ -87,13 +91,13 @@ pub fn Output.save_masks(
 // One band of each screen's mask.
 data MaskBand { chunks: List<Chunk>, has_ink: List<Bool> }
 
-fn encode_masks(choke: Choke, band: Size) -> MaskBand {
-  claim result.chunks.size == choke.separator.plan.screen_count()
-  claim every screen, mask in choke.masks(band) {
-    result.chunks[screen] == mask_file.encode(choke.artwork.canvas, mask)
+fn encode_masks(trap: Trap, band: Size) -> MaskBand {
+  claim result.chunks.size == trap.choke.separator.plan.screen_count()
+  claim every screen, mask in trap.masks(band) {
+    result.chunks[screen] == mask_file.encode(trap.choke.artwork.canvas, mask)
   }
 
-  (canvas, masks) = (choke.artwork.canvas, choke.masks(band))
+  (canvas, masks) = (trap.choke.artwork.canvas, trap.masks(band))
   MaskBand {
     chunks: masks.map(mask => mask_file.encode(canvas, mask)),
     has_ink: masks.map(is_inked),

@@ -1,7 +1,6 @@
 import random
 import ./design { Design }
 import ./dots { Dots, any_dots }
-import ./job { Exact }
 import ./picture { Picture, Pixel }
 import ./press { Plan }
 import ./recipes { Detail }
