@@ -37,7 +37,7 @@ data Options {
   least_gain: Gain = usual_gain,  // each screen has to lower ΔE by more than this
   dots: Dots = any_dots,          // the tints that the mesh holds, in percent
   choke: Distance = 0,            // pull the base back this many pixels from bare shirt
-  trap: Spread = 0,               // spread solid inks this many pixels under later solid ones
+  trap: Spread = 0,               // spread inks this many pixels under later solid ones
   lpi: Lpi?,                      // also write films, with this many dots to the inch
   angles: Angles?,                // the films' angles in degrees (default: 22.5,52.5,82.5,7.5)
 } where angles is none or lpi is not none, "--angles needs --lpi"

@@ -1,10 +1,11 @@
 // Spreads solid inks under later ones, so that a small slip of the press leaves no gap.
 import ./choke { Choke }
-import ./nearby { Distance, Flags }
+import ./nearby { Flags }
 import ./press { solid }
 import ./separation { Mask }
 
-pub type Spread = Distance where 0 <= it <= 8
+// In pixels, in a straight line between their centers.
+pub type Spread = Int where 0 <= it <= 8
 
 // The choke only changes the base, which neither spreads nor is spread under. So the trap can judge
 // by the separator's masks.

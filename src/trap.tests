@@ -1,6 +1,7 @@
 import random
 import ./design { Design }
 import ./dots { Dots, any_dots }
+import ./nearby { Distance }
 import ./picture { Picture, Pixel }
 import ./press { Plan }
 import ./recipes { Detail }

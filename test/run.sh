@@ -17,5 +17,6 @@ expect() {
 
 echo '{"shirts": [], "inks": []}' > job.json
 expect 0 usage --help
+expect 0 'under later solid ones (0 to 8) (0 by default)' --help
 expect 2 'no such file or folder' job.json missing.png --screens 2 --out out
 expect 2 'there are no shirts' job.json job.json --screens 2 --out out
