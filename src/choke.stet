@@ -98,7 +98,13 @@ fn Choke.inside(self, band: Size) -> List<Bool> {
 
   (first, count) = nearby.bands(@artwork.canvas, band, @distance)
   bands = List.filled_by(count, i => @inked_pixels(first + i))
-  Flags { canvas: @artwork.canvas, first, bands, outside: false }.surrounded(band, @distance)
+  flags = Flags { canvas: @artwork.canvas, first, bands, outside: false }
+  spec top = band * flags.canvas.band_height()
+  prove every y in top - @distance..top + flags.canvas.rows_in(band) + @distance {
+    every x: Int { flags.is_set(x, y) == not @is_bare(x, y) }
+  }
+
+  flags.surrounded(band, @distance)
 }
 
 fn Choke.inked_pixels(self, band: Size) -> List<Bool> {

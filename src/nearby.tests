@@ -14,12 +14,12 @@ fn is_surrounded(all: [Bool], canvas: Canvas, outside: Bool, i: Size, distance: 
   true
 }
 
-type Side = Int where 1 <= it <= 24
+type Short = Int where 1 <= it <= 24
 
 test "the surrounded pixels are the plain version's, whatever is outside the picture" (
   seed: Int,
-  width: Side,
-  height: Side,
+  width: Short,
+  height: Short,
   distance: Distance,
   outside: Bool,
 ) {

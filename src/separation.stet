@@ -241,6 +241,8 @@ fn Separator.choked(self, pixels: [Pixel]) -> Mask {
 
 // Says which of a band's pixels have an exact color.
 pub fn Separator.exact_pixels(self, band: Band) -> List<Bool> {
+  claim result.size == band.size() and every i, own in result { own == @is_exact(band.pixel(i)) }
+
   var all = List.filled(band.size(), false)
   band.lay_out(
     band.flats.map(pixel => @is_exact(pixel)),

@@ -1,8 +1,9 @@
 // Spreads solid inks under later ones, so that a small slip of the press leaves no gap.
 import ./choke { Choke }
 import ./nearby { Flags }
+import ./picture { Pixel }
 import ./press { solid }
-import ./separation { Mask }
+import ./separation { Mask, is_faithful }
 
 // In pixels, in a straight line between their centers.
 pub type Spread = Int where 0 <= it <= 8
@@ -11,8 +12,78 @@ pub type Spread = Int where 0 <= it <= 8
 // by the separator's masks.
 pub data Trap { choke: read Choke, distance: Spread }
 
+// Whether a screen would be solid without the trap.
+spec fn Trap.is_solid(self, screen: Int, x: Int, y: Int) -> Bool {
+  pixel = @choke.artwork.pixel(x, y) else return false
+  @choke.separator.coverage(screen, pixel) == solid
+}
+
+spec fn Trap.is_near_solid(self, screen: Int, x: Int, y: Int) -> Bool {
+  any down in -@distance..=@distance {
+    any across in -@distance..=@distance {
+      across * across + down * down <= @distance * @distance
+        and @is_solid(screen, x + across, y + down)
+    }
+  }
+}
+
+spec fn Trap.is_under_solid(self, screen: Int, pixel: Pixel) -> Bool {
+  any later in screen + 1..@choke.separator.plan.screen_count() {
+    @choke.separator.coverage(later, pixel) == solid
+  }
+}
+
+// Whether the trap makes a screen solid at one of a band's pixels.
+spec fn Trap.spreads_to(self, screen: Int, band: Int, i: Int, pixel: Pixel) -> Bool {
+  canvas = @choke.artwork.canvas
+  @distance > 0
+    and not @choke.separator.plan.is_base(screen)
+    and not @choke.separator.is_exact(pixel)
+    and @is_under_solid(screen, pixel)
+    and @is_near_solid(screen, i % canvas.width, band * canvas.band_height() + i / canvas.width)
+}
+
 // Returns each screen's mask for one band of the artwork.
 pub fn Trap.masks(self, band: Size) -> List<Mask> {
+  claim result.size == @choke.separator.plan.screen_count()
+
+  // An ink is added just under a later solid one, and within the distance of where it was solid.
+  claim every screen, mask in result {
+    own = @choke.artwork.bands[band]
+    mask.size == own.size() and every i in 0..own.size() {
+      mask[i]
+        == if @spreads_to(screen, band, i, own.pixel(i)) {
+          solid
+        } else {
+          @choke.masks(band)[screen][i]
+        }
+    }
+  }
+
+  // So no mask loses ink, or gets a coverage that the mesh can't hold, and the base is as it was.
+  claim every screen, mask in result {
+    every i, coverage in mask {
+      coverage >= @choke.masks(band)[screen][i] and @choke.separator.dots.holds(coverage)
+    }
+  }
+
+  claim if @choke.separator.plan.has_base { result.first() == @choke.masks(band).first() }
+
+  // Transparent pixels stay bare, and exact colors keep just their own ink.
+  claim every screen, mask in result {
+    (own, made_by) = (@choke.artwork.bands[band], @choke.separator)
+    made_by.plan.is_base(screen) or every i in 0..own.size() {
+      is_faithful(
+        mask[i],
+        own.pixel(i),
+        made_by.plan,
+        screen,
+        made_by.design.job.exact,
+        made_by.dots,
+      )
+    }
+  }
+
   (separator, artwork) = (@choke.separator, @choke.artwork)
   lowest = Int(separator.plan.has_base)
   var masks = @choke.masks(band)
@@ -21,32 +92,90 @@ pub fn Trap.masks(self, band: Size) -> List<Mask> {
   (first, count) = nearby.bands(artwork.canvas, band, @distance)
   around = List.filled_by(count, i => separator.masks(artwork.bands[first + i]))
   is_exact = separator.exact_pixels(artwork.bands[band])
-  var is_covered = List.filled(is_exact.size, false)
+  var is_uncovered = not_solid(masks[masks.size - 1])
+  spec untrapped = masks
+  spec own = artwork.bands[band]
   for screen in reverse lowest..masks.size - 1 {
-    // That screen has already spread, but only where a later one is solid anyway.
-    cover(edit is_covered, masks[screen + 1])
-    bands = around.map(own => not_solid(own[screen]))
-    is_far =
-      Flags { canvas: artwork.canvas, first, bands, outside: true }.surrounded(band, @distance)
-    spread(edit masks[screen], is_covered, is_far, is_exact)
+    invariant masks.size == untrapped.size and is_uncovered.size == own.size()
+    invariant every i in 0..own.size() {
+      is_uncovered[i] == not @is_under_solid(screen - 1, own.pixel(i))
+    }
+
+    invariant every other, mask in masks {
+      mask.size == own.size() and every i in 0..own.size() {
+        mask[i]
+          == if other >= screen and @spreads_to(other, band, i, own.pixel(i)) {
+            solid
+          } else {
+            untrapped[other][i]
+          }
+      }
+    }
+
+    is_far = @far_from_solid(screen, band, first, around)
+    spread(edit masks[screen], edit is_uncovered, is_far, is_exact)
   }
 
   masks
 }
 
-simd fn not_solid(mask: Mask) -> List<Bool> { mask.map(coverage => coverage != solid) }
+// Says which of a band's pixels have none within the distance where a screen is solid. `around` has
+// the masks of the bands that are near it, from `first` on.
+fn Trap.far_from_solid(
+  self,
+  screen: Size,
+  band: Size,
+  first: Size,
+  around: [List<Mask>],
+) -> List<Bool> {
+  proved require nearby.has_near_rows(@choke.artwork.canvas, band, @distance, first, around.size)
+  proved require every k, masks in around {
+    @choke.artwork.bands.get(first + k) is some(own)
+      and screen < masks.size
+      and masks[screen].size == own.size()
+      and every i, coverage in masks[screen] {
+        coverage == @choke.separator.coverage(screen, own.pixel(i))
+      }
+  }
 
-simd fn cover(edit is_covered: [Bool], later: Mask) {
-  require later.size == is_covered.size
+  claim every i, is_far in result {
+    canvas = @choke.artwork.canvas
+    is_far == not @is_near_solid(
+      screen,
+      i % canvas.width,
+      band * canvas.band_height() + i / canvas.width,
+    )
+  }
 
-  for i in 0..later.size { is_covered[i] = is_covered[i] or later[i] == solid }
+  bands = around.map(masks => not_solid(masks[screen]))
+  canvas = @choke.artwork.canvas
+  flags = Flags { canvas, first, bands, outside: true }
+  spec top = band * canvas.band_height()
+  prove every y in top - @distance..top + canvas.rows_in(band) + @distance {
+    every x: Int { flags.is_set(x, y) == not @is_solid(screen, x, y) }
+  }
+
+  flags.surrounded(band, @distance)
 }
 
+simd fn not_solid(mask: Mask) -> List<Bool> { mask.map(coverage => coverage != solid) }
+
+// `is_uncovered` says where no later screen is solid, and is updated for the screen before this.
 // No other ink but the base may touch an exact color, so nothing spreads under one.
-simd fn spread(edit mask: [u8], is_covered: [Bool], is_far: [Bool], is_exact: [Bool]) {
-  require is_covered.size == mask.size, is_far.size == mask.size, is_exact.size == mask.size
+simd fn spread(edit mask: [u8], edit is_uncovered: [Bool], is_far: [Bool], is_exact: [Bool]) {
+  require is_uncovered.size == mask.size, is_far.size == mask.size, is_exact.size == mask.size
+  claim mask.size == is_far.size and is_uncovered.size == is_far.size
+  claim every i, coverage in old mask {
+    mask[i] == if (old is_uncovered)[i] or is_far[i] or is_exact[i] { coverage } else { solid }
+  }
+
+  claim every i, coverage in old mask {
+    is_uncovered[i] == ((old is_uncovered)[i] and coverage != solid)
+  }
 
   for i in 0..mask.size {
-    mask[i] = if is_covered[i] and not is_far[i] and not is_exact[i] { solid } else { mask[i] }
+    coverage = mask[i]
+    mask[i] = if is_uncovered[i] or is_far[i] or is_exact[i] { coverage } else { solid }
+    is_uncovered[i] = is_uncovered[i] and coverage != solid
   }
 }
