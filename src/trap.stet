@@ -95,6 +95,30 @@ pub fn Trap.masks(self, band: Size) -> List<Mask> {
   var is_uncovered = not_solid(masks[masks.size - 1])
   spec untrapped = masks
   spec own = artwork.bands[band]
+
+  // A pixel that can take one solid ink can take another, unless its color is exact.
+  spec exact = separator.design.job.exact
+  prove every screen in 0..masks.size {
+    every i in 0..own.size() {
+      is_faithful(
+        separator.coverage(screen, own.pixel(i)),
+        own.pixel(i),
+        separator.plan,
+        screen,
+        exact,
+        separator.dots,
+      )
+    }
+  }
+
+  prove every screen in 0..masks.size {
+    every i in 0..own.size() {
+      if @spreads_to(screen, band, i, own.pixel(i)) {
+        is_faithful(solid, own.pixel(i), separator.plan, screen, exact, separator.dots)
+      }
+    }
+  }
+
   for screen in reverse lowest..masks.size - 1 {
     invariant masks.size == untrapped.size and is_uncovered.size == own.size()
     invariant every i in 0..own.size() {
