@@ -70,18 +70,14 @@ pub fn Flags.surrounded(self, band: Size, distance: Distance) -> List<Bool> {
   joined(by_row, width)
 }
 
+// This is `flatten` for rows of one width, which lets it say where each flag goes.
 fn joined(rows: [List<Bool>], width: Side) -> List<Bool> {
   require every row in rows { row.size == width }
   claim result.size == rows.size * width
   claim every i, own in result { own == rows[i / width][i % width] }
 
   var all = List<Bool>()
-  for y, row in rows {
-    invariant all.size == y * width and every i, own in all { own == rows[i / width][i % width] }
-
-    all.extend(row)
-  }
-
+  for row in rows { all.extend(row) }
   all
 }
 
