@@ -82,6 +82,17 @@ base, before fading. So it goes from under solid ink, and stays where it's the c
 exact color's own ink is never choked. The plan and the table ignore the choke, and the masks, the
 previews and their figures show it.
 
+`--trap N` spreads inks under later ones, by 0 to 8 pixels (0), so that a small slip leaves no gap.
+A screen becomes solid where a later screen is solid, if it's solid itself at most N pixels away, in
+a straight line between centers.
+- Both are judged by the masks without the trap, after `--dots`. So a tint doesn't spread, nothing
+  spreads under tints alone, and ink that has spread doesn't spread again.
+- The base never spreads, though a second screen of its white does.
+- Nothing spreads under an exact color, so an edge where that's printed later gets no trap. Its own
+  ink spreads like any other.
+- It can put more inks on one spot than `--overprints` allows. The plan, the table and the quote
+  ignore the trap, and the masks, the films, the previews and their figures show it.
+
 `--lpi N`, from 20 to 85, also writes a film for each mask, such as `film-2-scarlet.png`. It's a PNG
 file with one bit a pixel, in which tints are round dots on a square grid, N to the inch.
 - `--angles` turns the grids counterclockwise, by degrees from 0 to 90 with at most one decimal
@@ -142,7 +153,8 @@ so a stock of 30 copies of one ink can take minutes on the painting.
 
 On the painting with 6 screens, `--choke 16` adds 0.2 s, and so do its films at 300 dpi. Artwork of
 29,400 × 29,400 at 600 dpi, which is the largest that can have films, took 8 s and 2.8 GB with 4
-screens, and 16 s and 3.4 GB with the choke and films.
+screens, and 16 s and 3.4 GB with the choke and films. `--trap 8` adds about 0.1 s on the painting,
+and 9 s on artwork of that largest size that's all small squares, with hardly any more memory.
 
 `bench/make_load.py FOLDER` writes the logo and the painting, which go with `bench/job.json`.
 
@@ -163,12 +175,18 @@ the right mixture is tested. The proof goes from the artwork's decoded pixels to
 coverages. Reading the job, and reading and writing the PNG format, are only tested.
 
 **Printable dots.** It's proved that every coverage of every mask is one that the mesh holds, with or
-without the choke, and that a coverage is moved to the nearest such one, or the lighter on a tie.
-That plans use just the printable steps is only tested, and so is finding which masks are `blank`.
+without the choke and the trap, and that a coverage is moved to the nearest such one, or the lighter
+on a tie. That plans use just the printable steps is only tested, and so is finding which masks are
+`blank`.
 
 **The choke.** It's proved that it changes no mask but the base's, never adds to that, and leaves an
 exact color's own ink alone. It's applied to just the pixels within its distance of bare shirt, even
 across bands. Finding a mixture's heaviest coverage, and so how much is taken away, is only tested.
+
+**The trap.** It's proved that it never takes ink away, and never changes the base's mask. It makes
+any other screen solid at just the pixels that are under a later solid one, within its distance of
+where that screen was already solid, and not of an exact color, even across bands. It changes no
+other pixel, and what's proved above of transparent and exact pixels still holds.
 
 **Films.** It's proved that each screen gets one, drawn from the file that's read back under its
 mask's name. A film has no ink where the rows that it's given have none, and no gap where they're
@@ -214,7 +232,7 @@ These are only tested, against plain versions in Stet, and the built program aga
 - A sketch's shares are added up at the right corners, and so bound a whole plan's mismatch.
 - Plans that are measured as a family get their own mismatches, and the search makes the same
   choices as one that measures each plan in full.
-- For opaque artwork, the masks print with exactly the reported difference.
+- For opaque artwork with no choke or trap, the masks print with exactly the reported difference.
 
 **Failures.** It's proved that a picture only gets its name after it's synced, and that the report
 is written after the pictures. That a named file is whole after a kill, a power cut or a disk fault,
