@@ -159,84 +159,85 @@ and 9 s on artwork of that largest size that's all small squares, with hardly an
 `bench/make_load.py FOLDER` writes the logo and the painting, which go with `bench/job.json`.
 
 ## What's proved, and what's tested
-Each rule is given with where its proof stops. `stet prove --list-claims` prints the claims.
+Each rule is given with where its proof stops. `stet prove --list-claims` prints the claims. These
+limits apply to them all:
+- Reading the options and the job, reading and writing the PNG format, and the report's wording are
+  only tested. So a proof about a picture is about its pixels before they're written, or after
+  they're read.
+- "The base" is the screen that the report marks `(base)`. It isn't proved that the base's white gets
+  that mark when it's printed first, and sometimes it doesn't (see REVIEWS.md). It's then an ink like
+  any other, so the choke does nothing, and the trap spreads it.
+- The proofs are about runs that don't panic. Indexes, sizes and overflow that the compiler couldn't
+  rule out are checked at run time.
 
 **Screens.** It's proved that the plan never has more screens than there are, counting the base, and
-that each exact color's ink has one. A run that succeeds has written one mask file for each screen
-of that plan, with every band of that screen's mask in order, and no other mask. The files' names
-and the report's wording are only tested.
+that each exact color's ink has one. A run that succeeds has written one whole mask for each screen
+of that plan, and no other. The files' names are only tested.
 
-**Transparent and exact pixels.** It's proved for every pixel of every mask that a transparent one
-gets no ink, and that an exact color gets its own ink at the printable coverage that's nearest to its
-alpha, and no other but the base. Before the choke, a base is solid under an opaque exact color, and
-fades as NOTES.md says under one that's partly transparent. For other colors, it's proved that no
-screen prints more than the printable coverage that's nearest to the alpha, and that they fade from
-the right mixture is tested. The proof goes from the artwork's decoded pixels to the mask's
-coverages. Reading the job, and reading and writing the PNG format, are only tested.
+**Transparent and exact pixels.** These are proved for every pixel of every mask:
+- A transparent pixel gets no ink.
+- An exact color gets its own ink, at the printable coverage that's nearest to its alpha, and no
+  other ink but the base.
+- Before the choke, the base is solid under an opaque exact color, and fades as NOTES.md says under
+  one that's partly transparent.
+- No pixel gets more of an ink than the printable coverage that's nearest to its alpha.
+
+That other colors fade from the right mixture is only tested.
 
 **Printable dots.** It's proved that every coverage of every mask is one that the mesh holds, with or
-without the choke and the trap, and that a coverage is moved to the nearest such one, or the lighter
-on a tie. That plans use just the printable steps is only tested, and so is finding which masks are
-`blank`.
+without the choke and the trap. Any other goes to the nearest such one, or the lighter on a tie. That
+plans use just the printable steps is only tested, and so is finding which masks are `blank`.
 
 **The choke.** It's proved that it changes no mask but the base's, never adds to that, and leaves an
-exact color's own ink alone. It's applied to just the pixels within its distance of bare shirt, even
-across bands. Finding a mixture's heaviest coverage, and so how much is taken away, is only tested.
+exact color's own ink alone. It's applied to just the pixels within its distance of bare shirt. How
+much base it takes away there, if any, is only tested.
 
 **The trap.** It's proved that it never takes ink away, and never changes the base's mask. It makes
-any other screen solid at just the pixels that are under a later solid one, within its distance of
-where that screen was already solid, and not of an exact color, even across bands. It changes no
-other pixel, and what's proved above of transparent and exact pixels still holds.
+any other screen solid at each pixel that's under a later solid one, is within its distance of where
+that screen was already solid, and isn't of an exact color. It changes no other pixel.
 
-**Films.** It's proved that each screen gets one, drawn from the file that's read back under its
-mask's name. A film has no ink where the rows that it's given have none, and no gap where they're
-solid. All films have one size, with the artwork and the crosses on the same pixels. Decoding those
-rows from the mask, and encoding the film, are only tested. So are the dots' shape, grid and share,
-where the crosses and the name go, the recorded resolution, and which artwork is refused.
+**Films.** It's proved that each screen gets one, drawn from its mask's file on disk. Inside its
+margins, a film has no ink where the mask has none, and no gap where it's solid. That the mask's rows
+are read back in their right places is only tested. It's also proved that all films have one size,
+with the artwork and the crosses on the same pixels. The size that a film prints at, its dots' shape,
+size and grid, how its crosses and name look, and which artwork is refused are only tested.
 
-**Previews.** It's proved that each shirt gets one, drawn from the files that are read back from the
-output folder under the masks' names. Each pixel is what those masks print there, in order, and so
-it's the bare shirt wherever none has ink. Decoding the masks and encoding the preview are only
-tested. So is the formula for one layer of ink, apart from no ink and a solid, opaque one.
+**Previews.** It's proved that each shirt gets one, drawn from the masks' files on disk. Each pixel is
+what those masks print there, in order. So it's the bare shirt where none has ink. The color that a
+layer of ink makes is proved for a solid, opaque ink, and is otherwise only tested.
 
-**The previews' figures.** It's proved that each band is measured from the very drawing that's
-encoded, against that band of the artwork, and that its total has every pixel's distance from the
-artwork's blend, times its alpha. The conversion to CIELAB, adding up the bands, and the root mean
-square in the report are only tested, against the files on disk.
+**The previews' figures.** A preview is measured a band of rows at a time. It's proved that each
+band's total counts every pixel that's written, by its alpha and its distance from the artwork as laid
+on that shirt. The conversion to CIELAB, and turning those totals into the figure, are only tested.
 
 **The choice of plan** is only tested. Tests check that each screen gains more than the least gain,
 that more screens never cost more, that costs are compared exactly, and that with up to 3 screens no
 plan is better. `bench/misses.stet` checks that last for 1,800 flat designs with the example's stock.
 
-**One more screen.** It's proved that a plan is quoted unless it could make too many mixtures. It
-fits in that many screens, and is never measured as further from the artwork. It's the same plan, or
-one that the comparison of costs takes as better. The same search with that screen isn't refused,
-and if it ends, it gives that very plan at that very mismatch. The report is made from those
-findings, but its figures and its advice are only tested.
+**One more screen.** It's proved that the quoted plan needs at most one more screen than you have,
+and that its measured ΔE is never higher than your plan's. Asking for that screen gives that very
+plan at that very ΔE, if the search ends, and the search isn't refused. There's always a quote, unless
+it would take too many mixtures. Counting those is only tested. So are that the quote finds an
+improvement where there is one, and the figures and advice that the report prints from it.
 
-**Integer distances.** The comparison is proved, but the code round it isn't. So that a whole run
-gives a plain version's answers is only tested. These parts are proved:
-- A recipe's score gives exactly the distance that a plain loop over the shirts adds up.
-- When recipes are compared with the tree of colors, each color ends up with the nearest of them, at
-  its true distance, unless it had one as near. That covers the vector code, the walk down the tree
-  and the caps, with all the rounding of their floats.
-- The sieve passes every recipe that's as near to some color as that color's match, again with all
-  the rounding.
-- A sketch shares each color among the corners of a cube so that, from any recipe, they're further
-  on average by just the amount that's later taken off.
+**Integer distances.** That a whole run gives a plain version's answers is only tested, since just
+the comparison at its center is proved:
+- The fast distance between a color and a mixture is exactly what a plain loop over the shirts adds up.
+- Of the mixtures that it's compared with, each color ends up with the nearest, at its true distance,
+  unless it already had one as near. That covers the vector code.
+- The shortcuts that skip mixtures (`caps`, `sieve`) never skip one that's as near to a color as the
+  best so far, however their floats round.
+- For a single color, the stand-in colors that rule out plans (`sketch`) are further from any mixture,
+  on average, by just the amount that's allowed for.
 
-These are only tested, against plain versions in Stet, and the built program against one in Python:
-- Every recipe is mixed, in its right colors, and is offered to the sieve and the tree.
-- The tree has every color of the artwork with its weight, and each seed gives way to a real match.
-  Each pixel that isn't exact gets its color's match, and the first recipe wins a tie.
-- A sketch's shares are added up at the right corners, and so bound a whole plan's mismatch.
-- Plans that are measured as a family get their own mismatches, and the search makes the same
-  choices as one that measures each plan in full.
+The rest is tested against plain versions in Stet, and the built program against one in Python:
+- Every mixture is made, in its right colors, and is offered for comparison.
+- Every color of the artwork is counted by its pixels' alphas, and ends up with a real mixture. Each
+  pixel that isn't exact gets its color's mixture, and the first one wins a tie.
+- The shortcuts that rule out plans, or share work between them, make the same choices as measuring
+  each plan in full.
 - For opaque artwork with no choke or trap, the masks print with exactly the reported difference.
 
-**Failures.** It's proved that a picture only gets its name after it's synced, and that the report
-is written after the pictures. That a named file is whole after a kill, a power cut or a disk fault,
-and that two runs never mix their files, are tested in simulation.
-
-The proofs are about runs that don't panic. Indexes, sizes and overflow that the compiler couldn't
-rule out are checked at run time.
+**Failures.** It's proved that a picture only gets its name once it's synced to disk, and that the
+report is written after the pictures. That a named file is whole after a kill, a power cut or a disk
+fault, and that two runs never mix their files, are tested in simulation.
