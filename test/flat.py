@@ -13,6 +13,7 @@ with open(os.path.join(os.path.dirname(os.path.abspath(__file__)), "..", "exampl
 
 BLACK, SAND, WHITE = (
     {"name": name, "color": color} for name, color in [("black", "#141416"), ("sand", "#d9c9a8"), ("white", "#ffffff")])
+NAVY_SHIRT = {"name": "navy", "color": "#1c2848"}
 SCARLET = {"color": "#c8102e", "ink": "scarlet"}
 
 
