@@ -75,6 +75,11 @@ fn run(options: Options) {
     moves.fits(separator.plan, separator.design.job, options.screens)
   }
 
+  // If the base's white is printed first, it's separated as the base.
+  claim before Output.save_masks(_, separator, _, _, _) {
+    moves.keeps_base_rule(separator.plan, separator.design.job)
+  }
+
   // That's the plan that the search gave.
   claim before Output.save_masks(_, separator, _, _, _) {
     last search.search(screens: screens) returned found

@@ -11,6 +11,11 @@ pub spec fn fits(plan: Plan, job: Job, screens: Int) -> Bool {
   plan.inks.size <= screens and every exact in job.exact { plan.inks.has(exact.ink) }
 }
 
+// The plan has a base just if the base's white is printed first.
+pub spec fn keeps_base_rule(plan: Plan, job: Job) -> Bool {
+  plan.has_base == (job.base is some(white) and plan.inks.first() == white)
+}
+
 // Returns the smallest plan on this base that has the inks of the exact colors.
 pub fn smallest(job: Job, base: InkId?) -> Plan {
   claim fits(result, job, result.inks.size)

@@ -6,7 +6,7 @@ import ./contest { Choice, Records }
 import ./cost { Gain }
 import ./design { Assessment, Design, Mismatch }
 import ./job { Job }
-import ./moves { fits }
+import ./moves { fits, keeps_base_rule }
 import ./press { Plan }
 import ./recipes { Detail }
 
@@ -30,6 +30,16 @@ pub fn search(design: Design, screens: Size, detail: Detail, least_gain: Gain) -
   claim if succeeds { fits(result.best.plan, design.job, screens) }
   claim if succeeds and result.with_one_more is some(quoted) {
     fits(quoted.plan, design.job, screens + 1) and quoted.mismatch <= result.best.mismatch
+  }
+
+  // In the plan, the table and the quote, the base's white is the base if it's printed first.
+  claim if succeeds {
+    keeps_base_rule(result.best.plan, design.job)
+      and every choice in result.fewer { keeps_base_rule(choice.plan, design.job) }
+  }
+
+  claim if succeeds and result.with_one_more is some(quoted) {
+    keeps_base_rule(quoted.plan, design.job)
   }
 
   // One more screen gives the same plan, or a better one.
