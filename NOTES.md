@@ -1,10 +1,11 @@
 # Notes
 
 ## Open questions
-- **Should the trap spread ink under an exact color?** The ticket for `--trap` makes no exception, but
-  rule 3 lets no other ink but the base touch one, and the ticket doesn't lift that. So the rule
-  stands, and nothing spreads onto an exact color's pixels. Its own ink still spreads under later
-  ones. An edge where the exact color is printed later gets no trap, so a slip can still show there.
+- **May a screen be there just to keep the white from being the base?** Under an exact color, the base
+  can cost more than a screen does. Take 9 pixels of #c8102e and one of #800a1e, exact in scarlet, on
+  black with 3 screens and the example's white, scarlet and kelly. The plan is `kelly, white, scarlet`
+  at 2.33, with kelly `blank`, where `white (base), scarlet` is 8.32. That keeps rule 16 to the letter,
+  so rule 9 calls for it. But if the blank screen is skipped, the white is first and isn't the base.
 
 ## Rules that must always hold
 1. I'm never asked for more screens than I have, and the white base is one of them.
@@ -27,6 +28,7 @@
 14. The trap only ever adds ink, and never changes the base's mask.
 15. The trap adds an ink only under a later solid one, and only within its distance of where that ink
     was already solid.
+16. When the base's white is printed first, it's the base. Rules 7 to 9 count only plans that keep this.
 
 ## Other rules
 - All shirts share one set of masks, and every screen is printed on every shirt, the base too.

@@ -55,7 +55,8 @@ The artwork is any PNG file, taken as sRGB. The job is a JSON file, such as:
 - `inks`: `color` is a solid print on white. `opacity` is a whole percentage, from 0 for a dye that
   only tints what's beneath it, to 100 for an ink that hides it.
 - `base` (optional): the white that may be printed under the others. It's used only if it's worth
-  its screen, and can go on a second screen for highlights.
+  its screen, and can go on a second screen for highlights. Whenever it's printed first, it's the
+  base, even if an exact color would be nearer without it.
 - `exact` (optional): artwork colors that are always a solid print of one ink.
 
 `--tints N` sets the steps from no ink to solid (20). With 1, opaque artwork gets no halftones, but
@@ -114,9 +115,10 @@ its nearest mixture by itself, so where two mixtures look alike, a gradient's ma
 between them in stripes that the preview doesn't show.
 
 ## How far the plan can be from the best
-With up to 3 screens, you get the best of all plans, in any order, with or without the base. That
-holds for any artwork, with up to 30 inks, 8 shirts and 20 printable tints. With more screens for
-such a job, the plan is at least as good as that one.
+With up to 3 screens, you get the best of all plans, in any order, with or without the base. Only
+plans that have the base's white as the base when it's first are counted. That holds for any artwork,
+with up to 30 inks, 8 shirts and 20 printable tints. With more screens for such a job, the plan is at
+least as good as that one.
 
 Otherwise the search changes one ink at a time, so it can miss a plan that needs several changed
 together, and a run with fewer inks in the job file can give a better plan. With a full stock of inks
@@ -164,15 +166,15 @@ limits apply to them all:
 - Reading the options and the job, reading and writing the PNG format, and the report's wording are
   only tested. So a proof about a picture is about its pixels before they're written, or after
   they're read.
-- "The base" is the screen that the report marks `(base)`. It isn't proved that the base's white gets
-  that mark when it's printed first, and sometimes it doesn't (see REVIEWS.md). It's then an ink like
-  any other, so the choke does nothing, and the trap spreads it.
 - The proofs are about runs that don't panic. Indexes, sizes and overflow that the compiler couldn't
   rule out are checked at run time.
 
 **Screens.** It's proved that the plan never has more screens than there are, counting the base, and
 that each exact color's ink has one. A run that succeeds has written one whole mask for each screen
 of that plan, and no other. The files' names are only tested.
+
+**The base.** It's proved that a plan has a base just if the base's white is printed first. That goes
+for the plan that's separated, and for those of the table and the quote.
 
 **Transparent and exact pixels.** These are proved for every pixel of every mask:
 - A transparent pixel gets no ink.

@@ -48,6 +48,7 @@ fn try_design(stock: Job, screens: Size, seed: Int) -> Outcome {
   design = Design.new(Job { ..stock, shirts: [shirt], exact: [] }, [Band.of(samples)])
   base = stock.base else panic("the example has a base")
   plans = every_plan(Plan { inks: [], has_base: false }, stock.inks.size, screens)
+      .filter(plan => plan.inks.first() != base)
     + every_plan(Plan { inks: [base], has_base: true }, stock.inks.size, screens - 1)
   least = plans.map(plan => design.mismatch(plan, detail)).min() else panic("there are plans")
   found = search.search(design, screens, detail, cost.any_gain).best.mismatch

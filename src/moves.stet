@@ -75,6 +75,18 @@ pub fn changes(plan: Plan, screen: Int, job: Job) -> List<Plan> {
   plans.filter(changed => prints_exact_inks(changed, job))
 }
 
+// Each later screen, moved to the front of a plan with no base.
+pub fn with_each_first(plan: Plan, job: Job) -> List<Plan> {
+  claim every moved in result { fits(moved, job, plan.inks.size) }
+
+  var plans = List<Plan>()
+  for screen in 1..plan.screen_count() {
+    plans.push(with_screen(without_screen(plan, screen), 0, plan.inks[screen]))
+  }
+
+  plans.filter(moved => prints_exact_inks(moved, job))
+}
+
 // The plan without each of its screens in turn.
 pub fn removals(plan: Plan, job: Job) -> List<Plan> {
   claim every smaller in result { fits(smaller, job, plan.inks.size - 1) }
@@ -83,12 +95,21 @@ pub fn removals(plan: Plan, job: Job) -> List<Plan> {
   plans.filter(smaller => prints_exact_inks(smaller, job))
 }
 
-// Every plan with just this many screens, in every order, with those on the base first. The plans
-// of a family only differ in their last ink, and no family is empty.
+// The same, as they'd be printed. Taking out the first screen can make the next one the base.
+pub fn printed_removals(plan: Plan, job: Job) -> List<Plan> {
+  claim every smaller in result {
+    fits(smaller, job, plan.inks.size - 1) and keeps_base_rule(smaller, job)
+  }
+
+  removals(plan, job).map(smaller => smaller.as_printed(job))
+}
+
+// Every plan that can be printed with just this many screens, in every order, with those on the
+// base first. The plans of a family only differ in their last ink, and no family is empty.
 pub fn families(job: Job, screens: Size) -> List<List<Plan>> {
   require screens >= 1
   claim every family in result {
-    every plan in family { fits(plan, job, screens) }
+    every plan in family { fits(plan, job, screens) and keeps_base_rule(plan, job) }
   }
 
   bare = Plan { inks: [], has_base: false }
@@ -103,7 +124,9 @@ pub fn families(job: Job, screens: Size) -> List<List<Plan>> {
   }
 
   all
-    .map(family => family.filter(plan => prints_exact_inks(plan, job)))
+    .map(
+      family => family.filter(plan => prints_exact_inks(plan, job) and plan == plan.as_printed(job))
+    )
     .filter(family => not family.is_empty())
 }
 

@@ -26,6 +26,13 @@ test "a screen can change its ink or its place, but the base can't" {
   expect changes(on_base, 0, free).is_empty()
 }
 
+test "taking out the screen before the base's white makes that the base" {
+  expect printed_removals(Plan { inks: [red, white], has_base: false }, free)
+    == [Plan { inks: [white], has_base: true }, Plan { inks: [red], has_base: false }]
+  expect printed_removals(Plan { inks: [white, white], has_base: true }, free)
+    .all(plan => plan == Plan { inks: [white], has_base: true })
+}
+
 test "an exact color's ink can only move" {
   expect inks_of(changes(on_base, 1, needs_red)) == [[white, cyan, red]]
   expect removals(on_base, needs_red)

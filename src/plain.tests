@@ -3,7 +3,7 @@ import random
 import ./candidates { Bias, Candidate, Pull }
 import ./color { Coordinate, Lab, Rgb, max_coordinate }
 import ./fixed
-import ./job { Job }
+import ./job { InkId, Job }
 import ./picture { Pixel }
 import ./press { Coverage, Plan }
 import ./recipes { Detail, Recipes }
@@ -19,6 +19,11 @@ pub fn nearest(target: Lab, predicted: [List<Lab>]) -> (Int, Int) {
   }
 
   best
+}
+
+// Whenever the base's white is printed first, it's the base.
+pub fn plan_of(job: Job, inks: [InkId]) -> Plan {
+  Plan { inks, has_base: not inks.is_empty() and job.base == inks[0] }
 }
 
 pub fn printed(job: Job, plan: Plan, shirt: Rgb, coverage: fn(Int) -> Coverage) -> Rgb {

@@ -33,7 +33,13 @@ pub fn search(
   Findings { fewer, best: progress.best, with_one_more: judge.add_screen(progress, last + 1).best }
 }
 
-type Judge { job: read Job, pixels: [Pixel], detail: Detail, least_gain: Gain }
+type Judge {
+  job: read Job,
+  pixels: [Pixel],
+  detail: Detail,
+  least_gain: Gain,
+  is_strict: Bool = false,
+}
 
 data Progress { without_base: Plan, with_base: Plan?, best: Choice }
 
@@ -63,9 +69,9 @@ fn Judge.add_screen(self, take progress: Progress, allowed: Int) -> Progress {
   leader = progress.best.plan
   if allowed > 3
       and leader.screen_count() == allowed - 1
-      and leader != progress.without_base
+      and leader.inks != progress.without_base.inks
       and leader != progress.with_base {
-    found.push(@trim(@judge(@grow(leader))))
+    found.push(@finish(@grow(leader)))
   }
 
   best = @challenge(progress.best, @try_all(@first_best(found), allowed))
@@ -111,13 +117,26 @@ fn Judge.challenge(self, best: Choice, found: Choice) -> Choice {
 }
 
 fn Judge.best_of(self, without_base: Plan, with_base: Plan?) -> Choice {
-  bare = @judge(without_base)
-  based = @judge(with_base else return @trim(bare))
-  @trim(if based.mismatch <= bare.mismatch { based } else { bare })
+  based = @trim(with_base else return @finish(without_base))
+  if based.mismatch <= plain.mismatch(@job, @pixels, without_base, @detail) { return based }
+  other = @finish(without_base)
+  if based.mismatch <= other.mismatch { based } else { other }
 }
 
-fn Judge.trim(self, take start: Choice) -> Choice {
-  var current = start
+fn Judge.finish(self, plan: Plan) -> Choice {
+  var found: List<Choice> = [@trim(plan)]
+  exact = @pixels.filter(pixel => @job.exact.any(entry => entry.color == pixel.color))
+  is_harmed = plain.mismatch(@job, exact, plain.plan_of(@job, plan.inks), @detail)
+    > plain.mismatch(@job, exact, plan, @detail)
+  if is_harmed and @pick(moves.with_each_first(plan, @job)) is some(moved) {
+    found.push(@trim(Judge { ..self, is_strict: true }.improve(moved.plan)))
+  }
+
+  @first_best(found)
+}
+
+fn Judge.trim(self, start: Plan) -> Choice {
+  var current = @judge(start)
   loop {
     smaller = moves.removals(current.plan, @job).map(plan => @judge(plan))
     current = smaller.first_where(choice => choice.mismatch <= current.mismatch) else return current
@@ -162,10 +181,13 @@ fn Judge.settle(self, take start: Choice) -> Choice {
 }
 
 fn Judge.pick(self, plans: [Plan]) -> Choice? {
-  plans.map(plan => @estimate(plan)).min_by(choice => choice.mismatch)
+  allowed = plans.filter(plan => not @is_strict or plan == plain.plan_of(@job, plan.inks))
+  allowed.map(plan => @estimate(plan)).min_by(choice => choice.mismatch)
 }
 
-fn Judge.judge(self, plan: Plan) -> Choice {
+// Measures what would be printed with a plan's inks.
+fn Judge.judge(self, draft: Plan) -> Choice {
+  plan = plain.plan_of(@job, draft.inks)
   Choice { plan, mismatch: plain.mismatch(@job, @pixels, plan, @detail) }
 }
 

@@ -1,7 +1,7 @@
 // What happens on the press: which screens are printed, and the color that each one leaves.
 import ./color { Rgb }
 import ./fixed
-import ./job { Ink, InkId, Percent }
+import ./job { Ink, InkId, Job, Percent }
 
 // How much of a spot a screen covers with ink, from 0 for none to `solid`.
 pub type Coverage = u8
@@ -15,6 +15,12 @@ pub data Plan { inks: List<InkId>, has_base: Bool }
 pub fn Plan.screen_count(self) -> Size { @inks.size }
 
 pub fn Plan.is_base(self, screen: Int) -> Bool { @has_base and screen == 0 }
+
+// Whenever the base's white is printed first, it's the base. The search's changes can put it there
+// without saying so, and this returns the plan that would then be printed.
+pub fn Plan.as_printed(self, job: Job) -> Plan {
+  Plan { inks: @inks, has_base: job.base is not none and @inks.first() == job.base }
+}
 
 // An exact color is a solid print of its own ink, on a solid base if there's one.
 pub fn Plan.exact_coverage(self, screen: Int, assigned: InkId) -> Coverage {

@@ -79,6 +79,7 @@ pub fn search(design: Design, screens: Size, detail: Detail, least_gain: Gain) -
     // Each pass allows one more screen, and no plan ever has more than are allowed so far.
     invariant progress.is_within(job, allowed)
     invariant judge.after(allowed) == progress
+    invariant every choice in fewer { keeps_base_rule(choice.plan, job) }
 
     earlier = copy progress.best
     progress = judge.add_screen(progress, allowed + 1)
@@ -139,15 +140,18 @@ fn has_too_many_recipes(job: Job, screens: Int, detail: Detail) -> Bool {
   recipes.count(min(screens, stocked(job)), job.base is not none, detail) is none
 }
 
-type Judge { design: read Design, detail: Detail, least_gain: Gain }
+// A judge that `is_strict` makes no change that leaves the base's white first but not the base.
+type Judge { design: read Design, detail: Detail, least_gain: Gain, is_strict: Bool = false }
 
 // A base seldom pays until there are inks to put on it, and then it changes which inks are best. So
-// a plan with a base and one without grow side by side.
+// a plan with a base and one without grow side by side. The one without may come to have the base's
+// white first, which finds plans that the other misses. `finish` deals with that.
 data Progress { without_base: Plan, with_base: Plan?, best: Choice }
 
 spec fn Progress.is_within(self, job: Job, allowed: Int) -> Bool {
   fits(@without_base, job, allowed)
     and fits(@best.plan, job, allowed)
+    and keeps_base_rule(@best.plan, job)
     and if @with_base is some(plan) { fits(plan, job, allowed) } else { true }
 }
 
@@ -155,7 +159,7 @@ spec fn Progress.is_within(self, job: Job, allowed: Int) -> Bool {
 // long as it stays the best and uses all the screens.
 fn Progress.third_plan(self, allowed: Int) -> Plan? {
   plan = @best.plan
-  if plan.screen_count() == allowed and plan != @without_base and plan != @with_base {
+  if plan.screen_count() == allowed and plan.inks != @without_base.inks and plan != @with_base {
     plan
   } else {
     none
@@ -202,8 +206,7 @@ fn Judge.add_screen(self, take progress: Progress, allowed: Int) -> Progress {
 
   var ahead = @better_of(progress.best, @best_of(without_base, with_base))
   if not @can_try_all(allowed) and progress.third_plan(allowed - 1) is some(plan) {
-    grown = @grow(plan)
-    ahead = @better_of(ahead, @trim(grown, @design.assess(grown, @detail)))
+    ahead = @better_of(ahead, @finish(@grow(plan)))
   }
 
   Progress { without_base, with_base, best: @challenge(progress.best, @try_all(ahead, allowed)) }
@@ -220,7 +223,8 @@ fn Judge.can_try_all(self, screens: Int) -> Bool {
 // Returns the best of all plans with just this many screens, if they can be tried and it's better
 // than the one that's `known`. The closer that is, the sooner the others are ruled out.
 fn Judge.try_all(self, take known: Choice, screens: Int) -> Choice {
-  claim result == old known or fits(result.plan, @design.job, screens)
+  claim result == old known
+    or (fits(result.plan, @design.job, screens) and keeps_base_rule(result.plan, @design.job))
 
   var best = known
   if not @can_try_all(screens) { return best }
@@ -250,7 +254,10 @@ fn Judge.is_better(self, choice: Choice, rival: Choice) -> Bool {
 // either.
 fn Judge.challenge(self, best: Choice, found: Choice) -> Choice {
   proved require fits(found.plan, @design.job, found.plan.inks.size)
+  proved require keeps_base_rule(best.plan, @design.job)
+    and keeps_base_rule(found.plan, @design.job)
   claim result == best or fits(result.plan, @design.job, found.plan.inks.size)
+  claim keeps_base_rule(result.plan, @design.job)
 
   // Weighing each screen of a large plan takes long, so that's kept for a plan that's ahead.
   lean = if @is_better(found, best) { @economize(found) } else { found }
@@ -261,38 +268,55 @@ fn Judge.challenge(self, best: Choice, found: Choice) -> Choice {
 // gain nothing at all have to be gone already.
 fn Judge.economize(self, take trimmed: Choice) -> Choice {
   proved require fits(trimmed.plan, @design.job, trimmed.plan.inks.size)
+  proved require keeps_base_rule(trimmed.plan, @design.job)
   claim fits(result.plan, @design.job, (old trimmed).plan.inks.size)
+  claim keeps_base_rule(result.plan, @design.job)
 
   var current = trimmed, records = Records()
   while @least_gain != cost.any_gain and current.plan.screen_count() > 0 {
     limit = cost.limit(@design, @least_gain, current.plan.screen_count() - 1, current)
-    smaller = moves.removals(current.plan, @design.job)
+    smaller = moves.printed_removals(current.plan, @design.job)
     current = contest.winner(@design, smaller, none, @detail, limit, edit records) else break
   }
 
   current
 }
 
-// The base wins a tie, as it does with the same white printed first but not called a base.
+// The base wins a tie.
 fn Judge.best_of(self, without_base: Plan, with_base: Plan?) -> Choice {
   proved require fits(without_base, @design.job, without_base.inks.size)
   proved require if with_base is some(plan) { fits(plan, @design.job, plan.inks.size) }
   claim fits(result.plan, @design.job, max(without_base.inks.size, with_base?.inks.size else 0))
+  claim keeps_base_rule(result.plan, @design.job)
 
-  based = with_base else return @trim(without_base, @design.assess(without_base, @detail))
-  assessment = @design.assess(based, @detail)
-  if not @is_below(without_base, assessment.mismatch) { return @trim(based, assessment) }
-  @trim(without_base, @design.assess(without_base, @detail))
+  based = @trim(with_base else return @finish(without_base))
+  if not @is_below(without_base, based.mismatch) { return based }
+  other = @finish(without_base)
+  if other.mismatch < based.mismatch { other } else { based }
 }
 
-// Takes out any screens that do nothing for the print.
-fn Judge.trim(self, plan: Plan, take assessment: Assessment) -> Choice {
+// If a plan has grown to have the base's white first, that becomes the base. It then lies under the
+// exact colors, and where that harms them, it may be better to print another screen first.
+fn Judge.finish(self, plan: Plan) -> Choice {
   proved require fits(plan, @design.job, plan.inks.size)
-  claim fits(result.plan, @design.job, plan.inks.size)
+  claim fits(result.plan, @design.job, plan.inks.size) and keeps_base_rule(result.plan, @design.job)
 
-  var current = copy plan, known = assessment
+  (job, trimmed) = (@design.job, @trim(plan))
+  if @design.exact_mismatch(plan.as_printed(job)) <= @design.exact_mismatch(plan) { return trimmed }
+
+  var records = Records()
+  moved = @pick(moves.with_each_first(plan, job), none, none, edit records) else return trimmed
+  @better_of(trimmed, @trim(Judge { ..self, is_strict: true }.improve(moved.plan, records)))
+}
+
+// Measures the plan as it would be printed, and takes out any screens that do nothing for it.
+fn Judge.trim(self, plan: Plan) -> Choice {
+  proved require fits(plan, @design.job, plan.inks.size)
+  claim fits(result.plan, @design.job, plan.inks.size) and keeps_base_rule(result.plan, @design.job)
+
+  var current = plan.as_printed(@design.job), known = @design.assess(current, @detail)
   loop {
-    smaller = moves.removals(current, @design.job)
+    smaller = moves.printed_removals(current, @design.job)
     current = smaller.first_where(rest => @is_as_good(rest, current, known))
       else return Choice { plan: current, mismatch: known.mismatch }
     known = @design.assess(current, @detail)
@@ -302,7 +326,12 @@ fn Judge.trim(self, plan: Plan, take assessment: Assessment) -> Choice {
 // `rest` is the plan without one of its screens.
 fn Judge.is_as_good(self, rest: Plan, plan: Plan, known: Assessment) -> Bool {
   screen = if rest.has_base == plan.has_base { plan.inks.common_prefix(rest.inks).size } else { 0 }
-  if known.is_needed[screen] and @design.exact_mismatch(rest) >= @design.exact_mismatch(plan) {
+
+  // A white that becomes the base stops counting as an overprint, so the rest has new recipes.
+  has_new_recipes = rest.has_base and not plan.has_base
+  if known.is_needed[screen]
+      and not has_new_recipes
+      and @design.exact_mismatch(rest) >= @design.exact_mismatch(plan) {
     return false
   }
 
@@ -380,7 +409,8 @@ fn Judge.pick(
 ) -> Choice? {
   claim if result is some(choice) { plans.has(choice.plan) }
 
-  contest.winner(@design, plans, rest, @rough_detail(try plans.first()), limit, edit records)
+  allowed = plans.filter(plan => not @is_strict or plan == plan.as_printed(@design.job))
+  contest.winner(@design, allowed, rest, @rough_detail(try plans.first()), limit, edit records)
 }
 
 const quick_recipes = 10_000

@@ -48,6 +48,15 @@ test "the base can be the screen of an exact white" {
   expect found.best == Choice { plan: Plan { inks: [white, red], has_base: true }, mismatch: 0 }
 }
 
+test "a first screen that's in use still goes, if the white after it does better as the base" {
+  // With one overprint, white can only lie under the yellow as the base.
+  (given, one) = (job_on([0x000000]), Detail { tints: 1, overprints: 1 })
+  design = studio.design(given, List.filled(9, pixel(0xffff00)) + [pixel(0x800000)])
+  judge = Judge { design, detail: one, least_gain: any_gain }
+  expect judge.trim(Plan { inks: [red, white, yellow], has_base: false }).plan
+    == Plan { inks: [white, yellow], has_base: true }
+}
+
 test "more exact inks than screens are refused, and so are too many recipes" {
   expect find(0, [1, 2], 1, [(1, red), (2, cyan)]) fails Refusal.too_few_screens(2)
   design = studio.design(job_on([0]), [pixel(1)])
@@ -97,7 +106,7 @@ test "each screen lowers ΔE by more than the least gain, or has an exact color'
   plan = search(design, screens, coarse, least_gain).best.plan
   own = design.delta_e(plain.mismatch(given, pixels, plan, coarse))
   for screen in 0..plan.screen_count() {
-    rest = moves.without_screen(plan, screen)
+    rest = plain.plan_of(given, moves.without_screen(plan, screen).inks)
     if given.exact.all(exact => rest.inks.has(exact.ink)) {
       expect design.delta_e(plain.mismatch(given, pixels, rest, coarse)) - own
         > F64(least_gain.delta_e)
@@ -167,14 +176,17 @@ fn every_plan(start: Plan, ink_count: Int, more: Int) -> List<Plan> {
   plans
 }
 
-// Every plan that has the exact colors' inks, and at most this many screens.
+// Every plan that has the exact colors' inks and at most this many screens, and in which the base's
+// white is the base if it's first.
 fn allowed_plans(given: Job, screens: Int) -> List<Plan> {
   var plans = every_plan(Plan { inks: [], has_base: false }, given.inks.size, screens)
   if given.base is some(base) {
     plans.append(every_plan(Plan { inks: [base], has_base: true }, given.inks.size, screens - 1))
   }
 
-  plans.filter(plan => given.exact.all(exact => plan.inks.has(exact.ink)))
+  plans.filter(plan => {
+    given.exact.all(exact => plan.inks.has(exact.ink)) and plan == plain.plan_of(given, plan.inks)
+  })
 }
 
 test "with up to 3 screens, no plan is better than the one that's given" {

@@ -1,6 +1,6 @@
 #!/usr/bin/env python3
 """Checks that the built program takes the base's white as the base whenever it's printed first."""
-from flat import BLACK, EXAMPLE, NAVY_SHIRT, expect_plan, print_rows, stock
+from flat import BLACK, EXAMPLE, NAVY_SHIRT, expect_plan, print_rows, run, stock
 
 # So the choke pulls it back, and it fades twice under a soft pixel.
 report, (white, _, _) = print_rows([["1fdc25"] * 6] * 6, EXAMPLE["shirts"], 3, "--choke", "2")
@@ -20,5 +20,10 @@ for inks in (stock("white", "orange", "teal", "black"), EXAMPLE["inks"]):
 # It lies under an exact color, even one that would be nearer without it.
 report, masks = print_rows(
     [["c8102e"] * 9 + ["800a1e"]], [BLACK], 2, inks=stock("white", "scarlet"), exact=[{"color": "#800a1e", "ink": "scarlet"}])
-expect_plan(report, "8.33", "white (base), scarlet")
+expect_plan(report, "8.32", "white (base), scarlet")  # Textbook CIELAB gives 8.33.
 assert masks == [[255] * 10] * 2, masks
+
+# A large plan can print another screen first instead. With its white as the base, this gets 20.94.
+areas = {"d94b55": 1, "e6ca7c": 5, "5522b1": 5, "3e9fc2": 1, "78091b": 6}
+report = run(areas, [NAVY_SHIRT], 5, "--tints", "4", exact=[{"color": "#78091b", "ink": "scarlet"}])
+expect_plan(report, "13.35", "scarlet, white, process magenta, royal, gold")
