@@ -1,5 +1,5 @@
 #!/usr/bin/env python3
-"""Checks that the built program pulls the base back from the border and from a hole."""
+"""Checks that the built program pulls the base's white back from the border and from a hole."""
 import re
 
 from flat import BLACK, SCARLET, expect_plan, print_rows, stock
@@ -27,3 +27,16 @@ assert figures[0] == 2.56 and figures == sorted(set(figures)), figures
 
 report, masks = print_rows([["c8102e"]], [BLACK], 2, "--choke", "1", inks=stock("white", "scarlet"), exact=[SCARLET])
 assert masks == [[0], [255]] and "screen-1-white-base.png  blank\n" in report, report
+
+# A second coat of white is choked too, and the trap doesn't put it back.
+MIDDLE = [255 * (i in (14, 15, 20, 21)) for i in range(36)]
+for trap in ("0", "2"):
+    report, masks = print_rows([["ffed00"] * 6] * 6, [BLACK], 3, "--choke", "2", "--trap", trap)
+    assert re.search(r"^> .*  white \(base\), white, process yellow$", report, re.MULTILINE), report
+    assert masks == [MIDDLE, MIDDLE, [255] * 36], masks
+
+# It stays as far as it's the color that shows.
+report, masks = print_rows(
+    [["ffed00", "fafaf7", "fcf494"]], [BLACK], 3, "--choke", "1", inks=stock("white", "process yellow"))
+expect_plan(report, "1.84", "white (base), white, process yellow")
+assert masks == [[0, 0, 0], [0, 255, 153], [255, 0, 102]] and "screen-1-white-base.png  blank\n" in report, masks
