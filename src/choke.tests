@@ -1,8 +1,9 @@
 import random
 import ./design { Design }
 import ./dots { Dots, any_dots }
-import ./job
+import ./job { Job }
 import ./picture { Pixel }
+import ./plain { is_near_bare_shirt }
 import ./press { Plan }
 import ./recipes { Detail }
 import ./studio { job_on, picture_of, pixel, red, white, yellow }
@@ -15,22 +16,20 @@ fn whole_masks(separator: Separator, artwork: Picture, distance: Distance) -> Li
   List.filled_by(separator.plan.screen_count(), screen => bands.flat_map(masks => masks[screen]))
 }
 
-fn is_near_bare_shirt(masks: [Mask], width: Size, i: Size, distance: Int) -> Bool {
-  for y in i / width - distance..=i / width + distance {
-    for x in i % width - distance..=i % width + distance {
-      if F64((x - i % width).pow(2) + (y - i / width).pow(2)).sqrt() > F64(distance) { continue }
-      if not 0 <= x < width or not 0 <= y < masks[0].size / width { return true }
-      if masks.all(mask => mask[y * width + x] == 0) { return true }
-    }
-  }
-
-  false
-}
-
-test "the masks are the plain version's" (seed: Int, width: Side, distance: Distance, mesh: Dots) {
-  (given, drawn) = studio.random_job(seed)
-  var rng = random.new(seed), plan = Plan { inks: [0, given.inks.size - 1], has_base: true }
-  for exact in given.exact { plan.inks.push_unique(exact.ink) }
+test "the masks are the plain version's" (
+  seed: Int,
+  width: Side,
+  distance: Distance,
+  has_base: Bool,
+  mesh: Dots,
+) {
+  // The first ink is the base's white. It may be the base, be printed later, or both.
+  (stocked, drawn) = studio.random_job(seed)
+  given = Job { ..stocked, base: 0 }
+  var rng = random.new(seed), inks = List<Size>.filled_by(given.inks.size, ink => ink)
+  rng.shuffle(edit inks)
+  if has_base { inks.insert(0, 0) }
+  plan = plain.plan_of(given, inks)
 
   // Most pixels are opaque, or few would be far from bare shirt.
   pixels = List.filled_by(width * (2 + rng.below(38)), i => {
@@ -44,11 +43,14 @@ test "the masks are the plain version's" (seed: Int, width: Side, distance: Dist
   unchoked = separator.separate(pixels)
   var expected = copy unchoked
   for i, own in pixels {
-    if given.exact.has(job.Exact { color: own.color, ink: plan.inks[0] }) { continue }
-    if unchoked[0][i] == 0 or not is_near_bare_shirt(unchoked, width, i, distance) { continue }
+    if given.exact.has(job.Exact { color: own.color, ink: 0 }) { continue }
+    if own.alpha == 0 or not is_near_bare_shirt(unchoked, width, i, distance) { continue }
     mixture = separator.separate([Pixel { ..own, alpha: 255 }]).flatten()
-    left = F64(unchoked[0][i]) * F64(255 - (mixture[1..].max() else 0)) / 255.0
-    expected[0][i] = dots.nearest(u8(left.round().to_int() else panic("it's a number")))
+    for screen, ink in plan.inks {
+      if ink != 0 { continue }
+      left = F64(unchoked[screen][i]) * F64(255 - (mixture[screen + 1..].max() else 0)) / 255.0
+      expected[screen][i] = dots.nearest(u8(left.round().to_int() else panic("it's a number")))
+    }
   }
 
   expect whole_masks(separator, artwork, distance) == expected

@@ -78,6 +78,19 @@ fn blend(over: u8, under: u8, share: F64) -> u8 {
   u8((F64(over) * share + F64(under) * (1.0 - share)).round().to_int() else panic("it's a number"))
 }
 
+// `masks` have neither the choke nor the trap.
+pub fn is_near_bare_shirt(masks: [List<Coverage>], width: Size, i: Size, distance: Int) -> Bool {
+  for y in i / width - distance..=i / width + distance {
+    for x in i % width - distance..=i % width + distance {
+      if F64((x - i % width).pow(2) + (y - i / width).pow(2)).sqrt() > F64(distance) { continue }
+      if not 0 <= x < width or not 0 <= y < masks[0].size / width { return true }
+      if masks.all(mask => mask[y * width + x] == 0) { return true }
+    }
+  }
+
+  false
+}
+
 pub table Spread | reach: Int     | step: Int {
   same           | 0              | 1
   full_of_ties   | 2              | 1

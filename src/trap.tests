@@ -1,8 +1,10 @@
 import random
 import ./design { Design }
 import ./dots { Dots, any_dots }
+import ./job { Job }
 import ./nearby { Distance }
 import ./picture { Picture, Pixel }
+import ./plain
 import ./press { Plan }
 import ./recipes { Detail }
 import ./separation { Separator }
@@ -61,6 +63,44 @@ test "the masks are the plain version's" (
   }
 
   expect whole_masks(choke, distance) == expected
+}
+
+type Near = Int where 1 <= it <= 3
+
+// Few pixels are bare, and the rest are solid prints, so that most inks have somewhere to spread.
+fn patches(seed: Int, width: Size) -> List<Pixel> {
+  var rng = random.new(seed)
+  paints: List<u32> = [0xffffff, 0xffff00, 0x00ffff, 0x00ff00, 0xff0000, 0x000000]
+  List.filled_by(width * (1 + rng.below(12)), _ => {
+    pixel(paints[rng.below(paints.size)], if rng.chance(0.05) { 0 } else { 255 })
+  })
+}
+
+test "beside bare shirt, no white is left under a solid ink to peek out" (
+  seed: Int,
+  width: Side,
+  distance: Spread,
+  choked_by: Near,
+  has_base: Bool,
+) {
+  (given, pixels) = (job_on([0x404040]), patches(seed, width))
+  var rng = random.new(seed), inks: List<Size> = [white, black, red, yellow, cyan]
+  rng.shuffle(edit inks)
+  if has_base { inks.insert(0, white) }
+
+  (artwork, plan) = (picture_of(width, pixels), plain.plan_of(given, inks))
+  design = Design.new(given, artwork.bands)
+  separator = Separator.new(design, plan, Detail { tints: 1, overprints: 3 })
+  masks = whole_masks(Choke.new(separator, artwork, choked_by), distance)
+  unchoked = separator.separate(pixels)
+  for i in 0..pixels.size {
+    if not plain.is_near_bare_shirt(unchoked, width, i, choked_by) { continue }
+    for screen, ink in inks {
+      if ink == white and unchoked[screen + 1..].any(later => later[i] == solid) {
+        expect masks[screen][i] == 0
+      }
+    }
+  }
 }
 
 const solids = Detail { tints: 1, overprints: 1 }
