@@ -22,7 +22,8 @@
    I get.
 10. The figure beside a preview is that preview's true distance from my artwork on that shirt.
 11. No mask has a coverage that my mesh can't hold.
-12. The choke only ever takes away base, and only within its distance of bare shirt.
+12. The choke only ever takes away the base's white, and only within its distance of bare shirt. The
+    trap never puts it back.
 13. A film has no ink where its mask has none, and no gap where its mask is solid. All of a run's
     films line up, with their crosses on the same pixels.
 14. The trap only ever adds ink, and never changes the base's mask.
@@ -47,13 +48,13 @@
   the pixel's alpha, and a faint pixel of an exact color can get no ink.
 - A screen's gain is measured as if each pixel were opaque, and without the choke. So faint artwork,
   or a base that's all choked away, can keep a screen whose mask is `blank`. It still gets its film.
-- On a soft pixel, the choke multiplies the base that's already printable.
+- On a soft pixel, the choke multiplies the white that's already printable.
+- The base's white is choked even in a plan that has no base. Only the base is scaled twice by alpha.
 - A soft pixel counts as solid for the trap if `--dots` has made its coverage solid.
 - A pixel is exact only if its color is the marked one to the last bit, so blended edges aren't.
 - If the plan has a base, it lies under every exact color that it isn't choked from, and is solid where
   that's opaque. Scaled twice, it rounds to nothing under an alpha of 11 or less.
-- Under an exact color in the base's own white, the base isn't choked, even if that white has a second
-  screen.
+- An exact color in the base's own white gets all of each screen of that white, and neither is choked.
 - An exact color that no visible pixel has is refused, as a likely typo. So are more exact inks than
   screens, a color that's marked twice, a repeated name and an unknown field.
 - A plan can have fewer screens than are available, or none. The report's table shows only plans

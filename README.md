@@ -76,19 +76,20 @@ printable if it's none, solid, or in that range when it's rounded to the nearest
 chosen, measured and quoted with only the printable steps of `--tints`. A soft pixel's faded coverage
 goes to the nearest printable one, and the lighter on a tie.
 
-`--choke N` pulls the base back from bare shirt, by 0 to 16 pixels (0). Bare shirt is all that's
-outside the picture, and each pixel where no screen would print. Within N pixels of it, the base is
-multiplied by (255 − H) / 255 and made printable, where H is the mixture's heaviest coverage above the
-base, before fading. So it goes from under solid ink, and stays where it's the color that shows. An
-exact color's own ink is never choked. The plan and the table ignore the choke, and the masks, the
-previews and their figures show it.
+`--choke N` pulls every screen of the base's white back from bare shirt, by 0 to 16 pixels (0). Bare
+shirt is all that's outside the picture, and each pixel where no screen would print. Within N pixels
+of it, such a screen is multiplied by (255 − H) / 255 and made printable, where H is the mixture's
+heaviest coverage on the screens after that one, before fading. So white goes from under solid ink,
+and stays where it's the color that shows. An exact color's own ink is never choked. The plan and the
+table ignore the choke, and the masks, the previews and their figures show it.
 
 `--trap N` spreads inks under later ones, by 0 to 8 pixels (0), so that a small slip leaves no gap.
 A screen becomes solid where a later screen is solid, if it's solid itself at most N pixels away, in
 a straight line between centers.
-- Both are judged by the masks without the trap, after `--dots`. So a tint doesn't spread, nothing
-  spreads under tints alone, and ink that has spread doesn't spread again.
-- The base never spreads, though a second screen of its white does.
+- Both are judged by the masks without the trap, after `--dots` and the choke. So a tint doesn't
+  spread, nothing spreads under tints alone, and ink that has spread doesn't spread again.
+- The base never spreads. A later screen of its white does, but not to within the choke's distance of
+  bare shirt.
 - Nothing spreads under an exact color, so an edge where that's printed later gets no trap. Its own
   ink spreads like any other.
 - It can put more inks on one spot than `--overprints` allows. The plan, the table and the quote
@@ -190,13 +191,14 @@ That other colors fade from the right mixture is only tested.
 without the choke and the trap. Any other goes to the nearest such one, or the lighter on a tie. That
 plans use just the printable steps is only tested, and so is finding which masks are `blank`.
 
-**The choke.** It's proved that it changes no mask but the base's, never adds to that, and leaves an
-exact color's own ink alone. It's applied to just the pixels within its distance of bare shirt. How
-much base it takes away there, if any, is only tested.
+**The choke.** It's proved that it changes no masks but those of the base's white, never adds to them,
+and leaves an exact color's own ink alone. It's applied to each such screen, at just the pixels within
+its distance of bare shirt. How much white it takes away there, if any, is only tested.
 
-**The trap.** It's proved that it never takes ink away, and never changes the base's mask. It makes
-any other screen solid at each pixel that's under a later solid one, is within its distance of where
-that screen was already solid, and isn't of an exact color. It changes no other pixel.
+**The trap.** It's proved that it never takes ink away, never changes the base's mask, and adds no
+white where the choke is applied. Elsewhere it makes a screen solid at each pixel that's under a later
+solid one, is within its distance of where that screen was already solid, and isn't of an exact color.
+It changes no other pixel.
 
 **Films.** It's proved that each screen gets one, drawn from its mask's file on disk. Inside its
 margins, a film has no ink where the mask has none, and no gap where it's solid. That the mask's rows

@@ -1,7 +1,8 @@
-// Pulls the base back from bare shirt, so that it can't peek out from under the other inks.
+// Pulls the base's white back from bare shirt, so that it can't peek out from under the other inks.
 import parallel
 import ./nearby { Distance, Flags }
 import ./picture { Picture, Pixel }
+import ./press { Coverage }
 import ./separation { Mask, Separator }
 
 // Whether any screen would print without the choke, for each of a band's flats and details.
@@ -14,12 +15,15 @@ pub type Choke {
   pub readonly distance: Distance,
   inked: List<Inked>,
 }
-  claim @inked.size
-    == if @distance > 0 and @separator.plan.has_base { @artwork.bands.size } else { 0 }
+  claim @inked.size == if @distance > 0 and has_white(@separator) { @artwork.bands.size } else { 0 }
   claim every band, own in @inked {
     is_right(own.flats, @artwork.bands[band].flats, @separator)
       and is_right(own.details, @artwork.bands[band].details, @separator)
   }
+
+fn has_white(separator: Separator) -> Bool {
+  separator.design.job.base is some(white) and separator.plan.inks.has(white)
+}
 
 spec fn is_right(inked: [Bool], pixels: [Pixel], separator: Separator) -> Bool {
   inked.size == pixels.size and every i, pixel in pixels { inked[i] == separator.has_ink(pixel) }
@@ -39,12 +43,37 @@ pub spec fn Choke.is_near_bare(self, x: Int, y: Int) -> Bool {
   }
 }
 
+pub fn Choke.applies_to(self, screen: Int) -> Bool { @distance > 0 and @separator.is_white(screen) }
+
+// Only the base's white is choked, and just where it's near bare shirt.
+pub spec fn Choke.is_choked(self, screen: Int, x: Int, y: Int) -> Bool {
+  @applies_to(screen) and @is_near_bare(x, y)
+}
+
+// What one screen prints for the pixel that's at this place, without the trap.
+pub spec fn Choke.coverage(self, screen: Int, x: Int, y: Int, pixel: Pixel) -> Coverage {
+  if @is_choked(screen, x, y) {
+    @separator.choked_coverage(screen, pixel)
+  } else {
+    @separator.coverage(screen, pixel)
+  }
+}
+
+// Whether this is one band of a screen's mask, with the choke.
+pub spec fn Choke.is_mask(self, screen: Int, band: Int, mask: [Coverage]) -> Bool {
+  own = @artwork.bands.get(band) else return false
+  mask.size == own.size() and every i in 0..own.size() {
+    (x, y) = @artwork.canvas.place(band, i)
+    mask[i] == @coverage(screen, x, y, own.pixel(i))
+  }
+}
+
 pub fn Choke.new(separator: Separator, artwork: Picture, distance: Distance) -> Choke {
   from separator, artwork
   claim identical(result.separator, separator) and result.artwork == artwork
   claim result.distance == distance
 
-  if distance == 0 or not separator.plan.has_base {
+  if distance == 0 or not has_white(separator) {
     return Choke { separator, artwork, distance, inked: [] }
   }
 
@@ -58,20 +87,7 @@ pub fn Choke.new(separator: Separator, artwork: Picture, distance: Distance) -> 
 // Returns each screen's mask for one band of the artwork.
 pub fn Choke.masks(self, band: Size) -> List<Mask> {
   claim result.size == @separator.plan.screen_count()
-
-  // Only the base is choked, and just where it's near bare shirt.
-  claim every screen, mask in result {
-    (own, canvas) = (@artwork.bands[band], @artwork.canvas)
-    mask.size == own.size() and every i in 0..own.size() {
-      (x, y) = (i % canvas.width, band * canvas.band_height() + i / canvas.width)
-      mask[i]
-        == if @separator.plan.is_base(screen) and @distance > 0 and @is_near_bare(x, y) {
-          @separator.choked_coverage(own.pixel(i))
-        } else {
-          @separator.coverage(screen, own.pixel(i))
-        }
-    }
-  }
+  claim every screen, mask in result { @is_mask(screen, band, mask) }
 
   // So no mask gains ink, or gets a coverage that the mesh can't hold.
   claim every screen, mask in result {
@@ -81,19 +97,32 @@ pub fn Choke.masks(self, band: Size) -> List<Mask> {
     }
   }
 
-  var masks = @separator.masks(@artwork.bands[band])
-  if @inked.is_empty() { return masks }
+  var masks = List<Mask>()
+  for screen, unchoked in take @separator.masks(@artwork.bands[band]) {
+    masks.push(@mask(screen, band, unchoked))
+  }
 
-  (choked, inside) = (@separator.choked_base(@artwork.bands[band]), @inside(band))
-  masks[0] = List.filled_by(choked.size, i => if inside[i] { masks[0][i] } else { choked[i] })
   masks
 }
 
+// Returns one band of a screen's mask, given the separator's.
+pub fn Choke.mask(self, screen: Size, band: Size, take unchoked: Mask) -> Mask {
+  proved require @artwork.bands.get(band) is some(own)
+    and unchoked.size == own.size()
+    and every i, coverage in unchoked { coverage == @separator.coverage(screen, own.pixel(i)) }
+  claim @is_mask(screen, band, result)
+
+  if not @applies_to(screen) { return unchoked }
+
+  (choked, inside) = (@separator.choked_mask(screen, @artwork.bands[band]), @inside(band))
+  List.filled_by(choked.size, i => if inside[i] { unchoked[i] } else { choked[i] })
+}
+
 // Says which of a band's pixels have no bare shirt within the distance.
-fn Choke.inside(self, band: Size) -> List<Bool> {
+pub fn Choke.inside(self, band: Size) -> List<Bool> {
   claim every i, is_inside in result {
-    canvas = @artwork.canvas
-    is_inside == not @is_near_bare(i % canvas.width, band * canvas.band_height() + i / canvas.width)
+    (x, y) = @artwork.canvas.place(band, i)
+    is_inside == not @is_near_bare(x, y)
   }
 
   (first, count) = nearby.bands(@artwork.canvas, band, @distance)

@@ -78,10 +78,18 @@ test "it reaches across several bands, from a transparent pixel or one in the sh
   }
 }
 
-test "white that's printed first isn't choked unless it's a base, nor if it's an exact color's ink" {
+test "an exact color's own white isn't choked, on either of its screens" {
   artwork = picture_of(2, [pixel(0xff0000), pixel(0xffffff)])
   design = Design.new(job_on([0], [(0xffffff, white)]), artwork.bands)
-  plan = Plan { inks: [white, red, white], has_base: each(false, true) }
+  plan = Plan { inks: [white, white, red], has_base: true }
   masks = whole_masks(Separator.new(design, plan, Detail { tints: 1, overprints: 3 }), artwork, 16)
-  expect masks == [[if plan.has_base { 0 } else { 255 }, 255], [255, 0], [0, 255]]
+  expect masks == [[0, 255], [0, 255], [255, 0]]
+}
+
+test "no white is choked in a job that has no base" {
+  artwork = picture_of(1, [pixel(0xff0000)])
+  design = Design.new(Job { ..job_on([0]), base: none }, artwork.bands)
+  plan = Plan { inks: [white, red], has_base: false }
+  masks = whole_masks(Separator.new(design, plan, Detail { tints: 1, overprints: 3 }), artwork, 16)
+  expect masks == [[255], [255]]
 }

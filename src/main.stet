@@ -36,7 +36,7 @@ data Options {
   overprints: Overprints = 3,     // how many inks may lie on one spot, apart from the base
   least_gain: Gain = usual_gain,  // each screen has to lower ΔE by more than this
   dots: Dots = any_dots,          // the tints that the mesh holds, in percent
-  choke: Distance = 0,            // pull the base back this many pixels from bare shirt
+  choke: Distance = 0,            // pull white back this many pixels from bare shirt
   trap: Spread = 0,               // spread inks this many pixels under later solid ones
   lpi: Lpi?,                      // also write films, with this many dots to the inch
   angles: Angles?,                // the films' angles in degrees (default: 22.5,52.5,82.5,7.5)

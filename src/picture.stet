@@ -22,6 +22,11 @@ pub fn Canvas.rows_in(self, band: Size) -> Size {
   min(@band_height(), @height - band * @band_height())
 }
 
+// The column and the row of one of a band's pixels.
+pub spec fn Canvas.place(self, band: Int, i: Int) -> (Int, Int) {
+  (i % @width, band * @band_height() + i / @width)
+}
+
 pub const tile_size = 64
 
 // A band's pixels go row by row from the top left, in tiles. A tile that's all one pixel is kept as

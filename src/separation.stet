@@ -11,7 +11,7 @@ pub type Mask = List<Coverage>
 
 // The recipes that are used are numbered afresh as *formulas*, so that their tables are small. The
 // first formulas are those of the exact colors. `coverages` has each screen's share of each
-// formula, `over_base` has how much of its base is printed over, and `formulas` has the nearest one
+// formula, `above` has how much of that share is printed over, and `formulas` has the nearest one
 // for each color of the palette.
 pub type Separator {
   pub readonly design: read Design,
@@ -19,13 +19,15 @@ pub type Separator {
   pub readonly dots: Dots,
   formulas: List<u32>,
   coverages: List<List<Coverage>>,
-  over_base: List<Coverage>,
+  above: List<List<Coverage>>,
 }
-  claim @coverages.size == @plan.screen_count()
+  claim @coverages.size == @plan.screen_count() and @above.size == @plan.screen_count()
   claim every screen, column in @coverages {
     every i, exact in @design.job.exact { column.get(i) == @plan.exact_coverage(screen, exact.ink) }
   }
-  claim every i, exact in @design.job.exact { @over_base.get(i) == exact_over_base(@plan, exact) }
+  claim every screen, column in @above {
+    every i, exact in @design.job.exact { column.get(i) == exact_above(@plan, screen, exact) }
+  }
 
 pub fn Separator.new(design: Design, plan: Plan, detail: Detail) -> Separator {
   from design, plan
@@ -38,21 +40,24 @@ pub fn Separator.new(design: Design, plan: Plan, detail: Detail) -> Separator {
     design.job.exact.map(exact => plan.exact_coverage(screen, exact.ink)) + nearest[screen]
   })
 
-  over_base =
-    design.job.exact.map(exact => exact_over_base(plan, exact)) + heaviest_over_base(nearest)
-  Separator { design, plan, dots: detail.dots, formulas, coverages, over_base }
+  above = List.filled_by(plan.screen_count(), screen => {
+    design.job.exact.map(exact => exact_above(plan, screen, exact))
+      + heaviest_after(nearest, screen)
+  })
+
+  Separator { design, plan, dots: detail.dots, formulas, coverages, above }
 }
 
-// An exact color whose own ink is the base has to get all of it.
-fn exact_over_base(plan: Plan, exact: Exact) -> Coverage {
-  if plan.inks.first() == exact.ink { 0 } else { press.solid }
+// An exact color has to get all of its own ink, even if that's the base's white.
+fn exact_above(plan: Plan, screen: Int, exact: Exact) -> Coverage {
+  if plan.inks.get(screen) == exact.ink { 0 } else { press.solid }
 }
 
-// Returns each recipe's highest coverage on any screen after the first.
-fn heaviest_over_base(coverages: [List<Coverage>]) -> List<Coverage> {
-  var heaviest = List.filled(coverages.first()?.size else 0, u8(0))
-  for screen in 1..coverages.size {
-    for i, coverage in coverages[screen] { heaviest[i] = max(heaviest[i], coverage) }
+// Returns each recipe's highest coverage on any screen after this one.
+fn heaviest_after(coverages: [List<Coverage>], screen: Size) -> List<Coverage> {
+  var heaviest = List.filled(coverages[screen].size, u8(0))
+  for later in coverages[screen + 1..] {
+    for i, coverage in later { heaviest[i] = max(heaviest[i], coverage) }
   }
 
   heaviest
@@ -112,7 +117,7 @@ pub fn Separator.separate(self, pixels: [Pixel]) -> List<Mask> {
 
     // A base fades again as far as it's printed over, or it would show as a pale rim round soft
     // edges. Where nothing is on it, it's the color that's meant to show.
-    over_base = @over_base[..]
+    over_base = @above[screen][..]
     kept = List.filled_by(pixels.size, i => 255 - fade(over_base[formulas[i]], 255 - alphas[i]))
     printable(faded(mask, kept), @dots)
   })
@@ -125,13 +130,18 @@ pub spec fn Separator.coverage(self, screen: Int, pixel: Pixel) -> Coverage {
   claim @dots.holds(result)
 
   mixed = @coverages.get(screen)?.get(@formula(pixel)) else 0
-  kept = if @plan.is_base(screen) { 255 - fade(@heaviest(pixel), 255 - pixel.alpha) } else { 255 }
+  kept = if @plan.is_base(screen) {
+    255 - fade(@heaviest(screen, pixel), 255 - pixel.alpha)
+  } else {
+    255
+  }
+
   @dots.nearest(fade(fade(mixed, pixel.alpha), kept))
 }
 
-// How much of a pixel's base is printed over, before fading.
-pub spec fn Separator.heaviest(self, pixel: Pixel) -> Coverage {
-  @over_base.get(@formula(pixel)) else 0
+// How much of a screen's ink is printed over at a pixel, before fading.
+pub spec fn Separator.heaviest(self, screen: Int, pixel: Pixel) -> Coverage {
+  @above.get(screen)?.get(@formula(pixel)) else 0
 }
 
 spec fn Separator.formula(self, pixel: Pixel) -> Int {
@@ -207,36 +217,42 @@ pub fn Separator.inked(self, pixels: [Pixel]) -> List<Bool> {
   List.filled_by(pixels.size, i => masks.any(mask => mask[i] > 0))
 }
 
-// What the base prints for a pixel that's near bare shirt.
-pub spec fn Separator.choked_coverage(self, pixel: Pixel) -> Coverage {
+// Whether a screen prints the base's white, as the base or later on.
+pub fn Separator.is_white(self, screen: Int) -> Bool {
+  @plan.inks.get(screen) is some(ink) and @design.job.base == ink
+}
+
+// What a screen of white prints for a pixel that's near bare shirt.
+pub spec fn Separator.choked_coverage(self, screen: Int, pixel: Pixel) -> Coverage {
   claim @dots.holds(result)
-  claim result <= @coverage(0, pixel)
+  claim result <= @coverage(screen, pixel)
 
   // An exact color's own ink is never choked.
   claim if @design.job.exact.first_where(entry => entry.color == pixel.color) is some(marked)
-      and @plan.inks.first() == marked.ink {
-    result == @coverage(0, pixel)
+      and @plan.inks.get(screen) == marked.ink {
+    result == @coverage(screen, pixel)
   }
 
-  @dots.nearest(fade(@coverage(0, pixel), 255 - @heaviest(pixel)))
+  @dots.nearest(fade(@coverage(screen, pixel), 255 - @heaviest(screen, pixel)))
 }
 
-// Returns the base's mask for one band, as it would be if every pixel were choked.
-pub fn Separator.choked_base(self, band: Band) -> Mask {
+// Returns a screen's mask for one band, as it would be if every pixel were choked.
+pub fn Separator.choked_mask(self, screen: Size, band: Band) -> Mask {
   claim result.size == band.size()
-  claim every i in 0..band.size() { result[i] == @choked_coverage(band.pixel(i)) }
+  claim every i in 0..band.size() { result[i] == @choked_coverage(screen, band.pixel(i)) }
 
   var mask = List.filled(band.size(), u8(0))
-  band.lay_out(@choked(band.flats), @choked(band.details), edit mask)
+  band.lay_out(@choked(screen, band.flats), @choked(screen, band.details), edit mask)
   mask
 }
 
-fn Separator.choked(self, pixels: [Pixel]) -> Mask {
+fn Separator.choked(self, screen: Size, pixels: [Pixel]) -> Mask {
   claim result.size == pixels.size
-  claim every i, pixel in pixels { result[i] == @choked_coverage(pixel) }
+  claim every i, pixel in pixels { result[i] == @choked_coverage(screen, pixel) }
 
-  showing = pixels.map(pixel => 255 - @over_base[@formula_for(pixel)])
-  printable(faded(@separate(pixels)[0], showing), @dots)
+  above = @above[screen][..]
+  showing = pixels.map(pixel => 255 - above[@formula_for(pixel)])
+  printable(faded(@separate(pixels)[screen], showing), @dots)
 }
 
 // Says which of a band's pixels have an exact color.

@@ -8,14 +8,13 @@ import ./separation { Mask, is_faithful }
 // In pixels, in a straight line between their centers.
 pub type Spread = Int where 0 <= it <= 8
 
-// The choke only changes the base, which neither spreads nor is spread under. So the trap can judge
-// by the separator's masks.
+// The trap judges by the choke's masks, so white that's choked away neither spreads nor covers.
 pub data Trap { choke: read Choke, distance: Spread }
 
 // Whether a screen would be solid without the trap.
 spec fn Trap.is_solid(self, screen: Int, x: Int, y: Int) -> Bool {
   pixel = @choke.artwork.pixel(x, y) else return false
-  @choke.separator.coverage(screen, pixel) == solid
+  @choke.coverage(screen, x, y, pixel) == solid
 }
 
 spec fn Trap.is_near_solid(self, screen: Int, x: Int, y: Int) -> Bool {
@@ -27,20 +26,22 @@ spec fn Trap.is_near_solid(self, screen: Int, x: Int, y: Int) -> Bool {
   }
 }
 
-spec fn Trap.is_under_solid(self, screen: Int, pixel: Pixel) -> Bool {
+spec fn Trap.is_under_solid(self, screen: Int, band: Int, i: Int, pixel: Pixel) -> Bool {
+  (x, y) = @choke.artwork.canvas.place(band, i)
   any later in screen + 1..@choke.separator.plan.screen_count() {
-    @choke.separator.coverage(later, pixel) == solid
+    @choke.coverage(later, x, y, pixel) == solid
   }
 }
 
 // Whether the trap makes a screen solid at one of a band's pixels.
 spec fn Trap.spreads_to(self, screen: Int, band: Int, i: Int, pixel: Pixel) -> Bool {
-  canvas = @choke.artwork.canvas
+  (x, y) = @choke.artwork.canvas.place(band, i)
   @distance > 0
     and not @choke.separator.plan.is_base(screen)
     and not @choke.separator.is_exact(pixel)
-    and @is_under_solid(screen, pixel)
-    and @is_near_solid(screen, i % canvas.width, band * canvas.band_height() + i / canvas.width)
+    and not @choke.is_choked(screen, x, y)
+    and @is_under_solid(screen, band, i, pixel)
+    and @is_near_solid(screen, x, y)
 }
 
 // Returns each screen's mask for one band of the artwork.
@@ -68,6 +69,14 @@ pub fn Trap.masks(self, band: Size) -> List<Mask> {
   }
 
   claim if @choke.separator.plan.has_base { result.first() == @choke.masks(band).first() }
+
+  // No white is added within the choke's distance of bare shirt.
+  claim every screen, mask in result {
+    every i, coverage in mask {
+      (x, y) = @choke.artwork.canvas.place(band, i)
+      if @choke.is_choked(screen, x, y) { coverage == @choke.masks(band)[screen][i] }
+    }
+  }
 
   // Transparent pixels stay bare, and exact colors keep just their own ink.
   claim every screen, mask in result {
@@ -122,7 +131,7 @@ pub fn Trap.masks(self, band: Size) -> List<Mask> {
   for screen in reverse lowest..masks.size - 1 {
     invariant masks.size == untrapped.size and is_uncovered.size == own.size()
     invariant every i in 0..own.size() {
-      is_uncovered[i] == not @is_under_solid(screen - 1, own.pixel(i))
+      is_uncovered[i] == not @is_under_solid(screen - 1, band, i, own.pixel(i))
     }
 
     invariant every other, mask in masks {
@@ -137,14 +146,28 @@ pub fn Trap.masks(self, band: Size) -> List<Mask> {
     }
 
     is_far = @far_from_solid(screen, band, first, around)
-    spread(edit masks[screen], edit is_uncovered, is_far, is_exact)
+    spread(edit masks[screen], edit is_uncovered, is_far, @spared(screen, band, is_exact))
   }
 
   masks
 }
 
+// Says which of a band's pixels a screen mustn't spread to. No other ink but the base may touch an
+// exact color, and white isn't put back where the choke would take it away.
+fn Trap.spared(self, screen: Size, band: Size, is_exact: [Bool]) -> List<Bool> {
+  claim result.size == is_exact.size and every i, is_spared in result {
+    (x, y) = @choke.artwork.canvas.place(band, i)
+    is_spared == (is_exact[i] or @choke.is_choked(screen, x, y))
+  }
+
+  if not @choke.applies_to(screen) { return copy is_exact }
+
+  inside = @choke.inside(band)
+  List.filled_by(is_exact.size, i => is_exact[i] or not inside[i])
+}
+
 // Says which of a band's pixels have none within the distance where a screen is solid. `around` has
-// the masks of the bands that are near it, from `first` on.
+// the separator's masks of the bands that are near it, from `first` on.
 fn Trap.far_from_solid(
   self,
   screen: Size,
@@ -163,15 +186,12 @@ fn Trap.far_from_solid(
   }
 
   claim every i, is_far in result {
-    canvas = @choke.artwork.canvas
-    is_far == not @is_near_solid(
-      screen,
-      i % canvas.width,
-      band * canvas.band_height() + i / canvas.width,
-    )
+    (x, y) = @choke.artwork.canvas.place(band, i)
+    is_far == not @is_near_solid(screen, x, y)
   }
 
-  bands = around.map(masks => not_solid(masks[screen]))
+  bands =
+    List.filled_by(around.size, k => not_solid(@choke.mask(screen, first + k, around[k][screen])))
   canvas = @choke.artwork.canvas
   flags = Flags { canvas, first, bands, outside: true }
   spec top = band * canvas.band_height()
@@ -185,12 +205,11 @@ fn Trap.far_from_solid(
 simd fn not_solid(mask: Mask) -> List<Bool> { mask.map(coverage => coverage != solid) }
 
 // `is_uncovered` says where no later screen is solid, and is updated for the screen before this.
-// No other ink but the base may touch an exact color, so nothing spreads under one.
-simd fn spread(edit mask: [u8], edit is_uncovered: [Bool], is_far: [Bool], is_exact: [Bool]) {
-  require is_uncovered.size == mask.size, is_far.size == mask.size, is_exact.size == mask.size
+simd fn spread(edit mask: [u8], edit is_uncovered: [Bool], is_far: [Bool], is_spared: [Bool]) {
+  require is_uncovered.size == mask.size, is_far.size == mask.size, is_spared.size == mask.size
   claim mask.size == is_far.size and is_uncovered.size == is_far.size
   claim every i, coverage in old mask {
-    mask[i] == if (old is_uncovered)[i] or is_far[i] or is_exact[i] { coverage } else { solid }
+    mask[i] == if (old is_uncovered)[i] or is_far[i] or is_spared[i] { coverage } else { solid }
   }
 
   claim every i, coverage in old mask {
@@ -199,7 +218,7 @@ simd fn spread(edit mask: [u8], edit is_uncovered: [Bool], is_far: [Bool], is_ex
 
   for i in 0..mask.size {
     coverage = mask[i]
-    mask[i] = if is_uncovered[i] or is_far[i] or is_exact[i] { coverage } else { solid }
+    mask[i] = if is_uncovered[i] or is_far[i] or is_spared[i] { coverage } else { solid }
     is_uncovered[i] = is_uncovered[i] and coverage != solid
   }
 }

@@ -39,7 +39,8 @@ test "the masks are the plain version's" (
   has_base: Bool,
   mesh: Dots,
 ) {
-  (given, drawn) = studio.random_job(seed)
+  (stocked, drawn) = studio.random_job(seed)
+  given = Job { ..stocked, base: 0 }
   var rng = random.new(seed), plan = Plan { inks: [0, given.inks.size - 1, 0], has_base }
   for ink in 0..given.inks.size { plan.inks.push_unique(ink) }
 
@@ -53,11 +54,15 @@ test "the masks are the plain version's" (
   design = Design.new(given, artwork.bands)
   separator = Separator.new(design, plan, Detail { tints: 3, overprints: 2, dots })
   choke = Choke.new(separator, artwork, choked_by)
-  untrapped = choke.masks(0)
+  (unchoked, untrapped) = (separator.separate(pixels), choke.masks(0))
   var expected = copy untrapped
   for screen in Int(has_base)..plan.screen_count() {
     for i, own in pixels {
       if given.exact.any(exact => exact.color == own.color) { continue }
+      if plan.inks[screen] == 0 and plain.is_near_bare_shirt(unchoked, width, i, choked_by) {
+        continue
+      }
+
       expected[screen][i] = plain_coverage(untrapped, screen, width, i, distance)
     }
   }
@@ -158,6 +163,24 @@ test "white that's printed first spreads unless it's a base, and so does its sec
   plan = Plan { inks: [white, white, black], has_base: true }
   expect trapped_row(0x808080, pixels, plan, [(0xffffff, white)])
     == [[255, 0], [255, 255], [0, 255]]
+}
+
+test "white that's choked away doesn't spread, and nothing spreads under it" {
+  // The border is a tint of yellow on solid white, and the middle is solid black.
+  pixels = List.filled_by(9, i => pixel(if i == 4 { 0x000000 } else { 0xffff7f }))
+  artwork = picture_of(3, pixels)
+  design = Design.new(job_on([0x0000ff]), artwork.bands)
+  inks: List<Size> = if each(false, true) {
+    [red, white, yellow, black]
+  } else {
+    [red, black, white, yellow]
+  }
+
+  plan = Plan { inks, has_base: false }
+  separator = Separator.new(design, plan, Detail { tints: 2, overprints: 2 })
+  (unchoked, choked) = (Choke.new(separator, artwork, 0), Choke.new(separator, artwork, 1))
+  expect whole_masks(unchoked, 1)[1] != whole_masks(unchoked, 0)[1]
+  expect whole_masks(choked, 1) == whole_masks(choked, 0)
 }
 
 test "nothing spreads under an exact color, though its own ink spreads under others" {

@@ -39,4 +39,5 @@ for trap in ("0", "2"):
 report, masks = print_rows(
     [["ffed00", "fafaf7", "fcf494"]], [BLACK], 3, "--choke", "1", inks=stock("white", "process yellow"))
 expect_plan(report, "1.84", "white (base), white, process yellow")
-assert masks == [[0, 0, 0], [0, 255, 153], [255, 0, 102]] and "screen-1-white-base.png  blank\n" in report, masks
+assert masks == [[0, 0, 0], [0, 255, 153], [255, 0, 102]], masks
+assert re.search(r"screen-1-white-base.png +blank\n", report), report
