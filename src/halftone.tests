@@ -1,4 +1,5 @@
 import math { pi }
+import ./angles { usual_angles }
 
 type Dpi = Int where 600 <= it < 1200
 
@@ -41,6 +42,25 @@ test "dots are round, and their rows rise to the right at the angle" {
       down = (F64(x) * radians.sin() + F64(y) * radians.cos()) / pitch
       distance = pitch * (along - along.floor() - 0.5).hypot(down - down.floor() - 0.5)
       if (distance - radius).abs() > 0.75 { expect is_inked == (distance < radius) }
+    }
+  }
+}
+
+test "by default, any two of six screens' tints overlap at random, as previews take them to" (
+  dpi: Dpi,
+  lpi: Lpi,
+) {
+  set_time_limit(120s)
+  side = 20 * dpi / lpi
+  halves = List.filled_by(6, screen => {
+    flat_tint(Halftone.new(dpi, lpi, usual_angles.of_screen(screen)), 128, 0, side).flatten()
+  })
+
+  for later in 1..6 {
+    for earlier in 0..later {
+      var both = 0
+      for i, is_inked in halves[earlier] { both += Int(is_inked and halves[later][i]) }
+      expect (F64(both) / F64(side * side) - 0.25).abs() <= 0.02
     }
   }
 }

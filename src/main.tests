@@ -3,6 +3,7 @@ import server/scenarios {
   CommandResult, check_concurrent, read_file, read_file_bytes, run_command, write_file,
 }
 import ./color { Rgb }
+import ./halftone { Halftone }
 import ./picture { Canvas, Resolution }
 import ./plain
 import ./pngs
@@ -109,6 +110,27 @@ test "the report names each film after its mask" with scenarios {
 
     expect colors_in("out/film-2-yellow.png")[300 * 602 + 299..][..4]
       == [0xffffff, 0, 0xffffff, 0xffffff]
+  })
+}
+
+test "the report warns of each film that has an earlier one's grid, and names the earliest"
+    with scenarios {
+  set_time_limit(120s)
+  degrees = [each(0, 45), each(0, 45, 90), each(0, 45, 90)]
+  grids = degrees.map(angle => Halftone.new(600, 60, 10 * angle))
+  var warnings = List<Text>()
+  for later in 0..3 {
+    earliest = grids[..later].find(grids[later]) else continue
+    warnings.push(
+      "Screens {earliest + 1} and {later + 1} share an angle, so their tints may not print as previewed."
+    )
+  }
+
+  with_tool(() => {
+    write_artwork(at_600_dpi)
+    listed = degrees.map(angle => "{angle}").join(",")
+    report = run_command("job.json art.png -s 3 -o out --tints 1 --lpi 60 --angles {listed}").stdout
+    expect report.cut_text("\n\n").0.lines()[4..].map(line => "{line}") == warnings
   })
 }
 
