@@ -74,6 +74,8 @@
   same. A film's inches, for its dots and margins, are those of the whole dpi.
 - A film's grid is within 0.05% of `--lpi` and 0.03 degrees of its angle. Its dots stay round as they
   grow, so from about 79% they run together.
+- Only equal angles get a warning, and a `blank` screen's film counts. Angles that are merely close
+  get none, though their dots can also fall together.
 - A film isn't mirrored. Its name is left of the top cross, and gets smaller before it's cut short.
 - A run that fails partway leaves its files with no report, and the folder has to be emptied. A
   picture's name ends in `.part` until all of it is on disk.

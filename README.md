@@ -98,7 +98,9 @@ a straight line between centers.
 `--lpi N`, from 20 to 85, also writes a film for each mask, such as `film-2-scarlet.png`. It's a PNG
 file with one bit a pixel, in which tints are round dots on a square grid, N to the inch.
 - `--angles` turns the grids counterclockwise, by degrees from 0 to 90 with at most one decimal
-  (22.5,52.5,82.5,7.5). Screens take them in printing order, and start over when they run out.
+  (22.5,52.5,82.5,7.5,37.5,67.5). Screens take them in printing order, and start over when they run
+  out. The report warns of each film whose angle an earlier one has, counting 0 and 90 as the same,
+  since their tints may not print as previewed.
 - The artwork is enlarged by the smallest whole factor that reaches 600 dpi, and prints at its own size.
 - Each side has half an inch of margin with a registration cross, and the top one has the film's name.
 - The run is refused if the artwork has no physical resolution, has different ones across and down,

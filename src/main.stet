@@ -39,7 +39,7 @@ data Options {
   choke: Distance = 0,            // pull white back this many pixels from bare shirt
   trap: Spread = 0,               // spread inks this many pixels under later solid ones
   lpi: Lpi?,                      // also write films, with this many dots to the inch
-  angles: Angles?,                // the films' angles in degrees (default: 22.5,52.5,82.5,7.5)
+  angles: Angles?,                // the films' degrees (default: 22.5,52.5,82.5,7.5,37.5,67.5)
 } where angles is none or lpi is not none, "--angles needs --lpi"
 
 Options is cli.Cli {
@@ -88,7 +88,7 @@ fn run(options: Options) {
   }
 
   // The report is about all that the search found, and the masks and previews that were saved.
-  claim before report.text(design, told, told_ink, told_previews, screens, least_gain, has_films) {
+  claim before report.text(design, told, told_ink, told_previews, screens, least_gain, angles) {
     (last search.search(design: searched) returned found
         and told == found
         and identical(design, searched))
@@ -96,7 +96,11 @@ fn run(options: Options) {
       and (last Output.save_previews returned previews and told_previews == previews)
       and screens == options.screens
       and least_gain == options.least_gain
-      and has_films == (options.lpi is not none)
+      and if options.lpi is none {
+        angles is none
+      } else {
+        angles == (options.angles else usual_angles)
+      }
   }
 
   claim before Output.save_report(_, saved) { last report.text returned text and saved == text }
@@ -187,7 +191,7 @@ fn run(options: Options) {
       previews,
       options.screens,
       options.least_gain,
-      screening is not none,
+      screening?.angles,
     )
     out.save_report(summary)
     io.with_stdout(print => print(summary))

@@ -1,5 +1,6 @@
 // What the studio reads: the screens to prepare, and what each number of screens would buy.
 import unicode
+import ./angles { Angles }
 import ./design { Design, Mismatch }
 import ./contest { Choice }
 import ./cost { Gain }
@@ -9,7 +10,7 @@ import ./press { Plan }
 import ./search { Findings }
 
 // `has_ink` says whether each mask has any. `previews` has each preview's mismatch with the artwork
-// on its shirt.
+// on its shirt. `film_angles` is none if there are no films.
 pub fn text(
   design: Design,
   findings: Findings,
@@ -17,10 +18,11 @@ pub fn text(
   previews: [Mismatch],
   screens: Size,
   least_gain: Gain,
-  has_films: Bool = false,
+  film_angles: Angles? = none,
 ) -> Text {
   [
-    screen_list(design.job, findings.best.plan, has_ink, has_films, screens),
+    screen_list(design.job, findings.best.plan, has_ink, film_angles is not none, screens)
+      + shared_angles(findings.best.plan, film_angles),
     preview_list(design, previews),
     comparison(design, findings),
     one_more_screen(design, findings, screens, least_gain),
@@ -49,6 +51,19 @@ fn screen_list(job: Job, plan: Plan, has_ink: [Bool], has_films: Bool, screens: 
 
   "Screens in printing order, using {plan.screen_count()} of {screens}:\n"
     + unicode.format_table(rows, [:left, :right])
+}
+
+// A preview takes tints to overlap at random, but dots on one grid fall right on each other.
+fn shared_angles(plan: Plan, film_angles: Angles?) -> Text {
+  angles = film_angles else return ""
+  var lines = ""
+  for screen in 0..plan.screen_count() {
+    earlier = angles.earlier_twin(screen) else continue
+    lines.add("Screens {earlier + 1} and {screen + 1} share an angle, ")
+    lines.add("so their tints may not print as previewed.\n")
+  }
+
+  lines
 }
 
 fn preview_list(design: Design, previews: [Mismatch]) -> Text {

@@ -31,7 +31,7 @@ for square in range(5):
             color = printed(color, INKS[name], 255 * int(dot))
         total = [so_far + count * own for so_far, own in zip(total, color)]
     average, shown = tuple(round(own / 200**2) for own in total), tuple(preview[300 * square :][:3])
-    assert math.dist(lab(average), lab(shown)) / 10 < 1.5, (square, average, shown)
+    assert math.dist(lab(average), lab(shown)) / 10 < (1 if square == 1 else 1.5), (square, average, shown)
 
 # The warnings come right after the list of screens.
 for screens, options, pairs in [(6, [], []), (7, [], [(1, 7)]), (4, ["--angles", "0,45,90,0"], [(1, 3), (1, 4)])]:
