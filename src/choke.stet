@@ -133,7 +133,7 @@ pub fn Choke.inside(self, band: Size) -> List<Bool> {
     every x: Int { flags.is_set(x, y) == not @is_bare(x, y) }
   }
 
-  flags.surrounded(band, @distance)
+  flags.clearances(band, @distance).map(clearance => clearance > @distance * @distance)
 }
 
 fn Choke.inked_pixels(self, band: Size) -> List<Bool> {

@@ -40,43 +40,40 @@ pub spec fn Flags.is_set(self, x: Int, y: Int) -> Bool {
     == true
 }
 
-pub spec fn Flags.is_surrounded(self, x: Int, y: Int, distance: Distance) -> Bool {
-  every down in -distance..=distance {
-    every across in -distance..=distance {
-      if across * across + down * down <= distance * distance { @is_set(x + across, y + down) }
-    }
-  }
+// The squared distance from a pixel to the nearest flag that isn't set. If there's none within the
+// distance that was looked at, it's one more than the square of that.
+pub type Clearance = u16 where it <= 16 * 16 + 1
+
+pub spec fn Flags.has_clearance(self, x: Int, y: Int, distance: Distance, clearance: Int) -> Bool {
+  @is_least(x, y, distance, distance + 1, clearance)
 }
 
-// Says which of a band's pixels have every flag set within the distance.
-pub fn Flags.surrounded(self, band: Size, distance: Distance) -> List<Bool> {
+// Returns the clearance of each of a band's pixels.
+pub fn Flags.clearances(self, band: Size, distance: Distance) -> List<Clearance> {
   claim result.size == @canvas.rows_in(band) * @canvas.width
   claim every i, own in result {
-    own == @is_surrounded(
-      i % @canvas.width,
-      band * @canvas.band_height() + i / @canvas.width,
-      distance,
-    )
+    (x, y) = @canvas.place(band, i)
+    @has_clearance(x, y, distance, own)
   }
 
   (top, count, width) = (band * @canvas.band_height(), @canvas.rows_in(band), @canvas.width)
   rows = List.filled_by(count + 2 * distance, y => @row(top - distance + y, distance))
   by_row =
-    List.filled_by(count, y => surrounded_row(rows[y..y + 2 * distance + 1], width, distance))
+    List.filled_by(count, y => @row_clearances(rows[y..y + 2 * distance + 1], top + y, distance))
   prove every y, row in by_row {
-    every x, own in row { own == @is_surrounded(x, top + y, distance) }
+    every x, own in row { @has_clearance(x, top + y, distance, own) }
   }
 
   joined(by_row, width)
 }
 
-// This is `flatten` for rows of one width, which lets it say where each flag goes.
-fn joined(rows: [List<Bool>], width: Side) -> List<Bool> {
+// This is `flatten` for rows of one width, which lets it say where each pixel goes.
+fn joined(rows: [List<Clearance>], width: Side) -> List<Clearance> {
   require every row in rows { row.size == width }
   claim result.size == rows.size * width
   claim every i, own in result { own == rows[i / width][i % width] }
 
-  var all = List<Bool>()
+  var all = List<Clearance>()
   for row in rows { all.extend(row) }
   all
 }
@@ -97,44 +94,96 @@ fn Flags.row(self, y: Int, distance: Distance) -> List<Bool> {
   row
 }
 
-// Says which pixels of the middle row have every flag set within the distance.
-simd fn surrounded_row(rows: [List<Bool>], width: Size, distance: Distance) -> List<Bool> {
-  claim result.size == width
-  claim every x in 0..width {
-    result[x] == is_set_above(rows, x, distance, 2 * distance + 1)
+// `rows` are those within the distance of row `y`, as `Flags.row` gives them.
+spec fn Flags.are_rows_round(self, rows: [List<Bool>], y: Int, distance: Distance) -> Bool {
+  rows.size == 2 * distance + 1 and every k, row in rows {
+    row.size == @canvas.width + 2 * distance
+      and every x, own in row { own == @is_set(x - distance, y - distance + k) }
+  }
+}
+
+// A squared distance is a sum of two parts, so the columns are searched first, and then the row.
+simd fn Flags.row_clearances(
+  self,
+  rows: [List<Bool>],
+  y: Int,
+  distance: Distance,
+) -> List<Clearance> {
+  proved require @are_rows_round(rows, y, distance)
+  claim result.size == @canvas.width
+  claim every x, own in result { @has_clearance(x, y, distance, own) }
+
+  (columns, width) = (@column_clearances(rows, y, distance), @canvas.width)
+  var least = List.filled(width, Clearance(distance * distance + 1))
+  for across in -distance..distance + 1 {
+    invariant least.size == width
+    invariant every x, own in least { @is_least(x, y, distance, across, own) }
+
+    (shifted, squared) = (columns[distance + across..][..width], u16(across * across))
+    prove every x, own in shifted {
+      @is_least_in_column(x + across, y, distance, distance + 1, own)
+    }
+
+    for x in 0..width { least[x] = min(u16(least[x]), shifted[x] + squared) }
   }
 
-  var all = List.filled(width, true)
-  for down in 0..2 * distance + 1 {
-    for across in 0..2 * distance + 1 {
-      invariant every x in 0..width {
-        all[x]
-          == (is_set_above(rows, x, distance, down)
-            and is_set_before(rows, x, distance, down, across))
-      }
+  least
+}
 
-      if not is_within(across - distance, down - distance, distance) { continue }
-      shifted = rows[down][across..across + width]
-      for x in 0..width { all[x] = all[x] and shifted[x] }
+// Looks only up and down. Like the rows, the result goes on for the distance to either side.
+simd fn Flags.column_clearances(
+  self,
+  rows: [List<Bool>],
+  y: Int,
+  distance: Distance,
+) -> List<Clearance> {
+  proved require @are_rows_round(rows, y, distance)
+  claim result.size == @canvas.width + 2 * distance
+  claim every x, own in result {
+    @is_least_in_column(x - distance, y, distance, distance + 1, own)
+  }
+
+  width = @canvas.width + 2 * distance
+  var least = List.filled(width, Clearance(distance * distance + 1))
+  for down in -distance..distance + 1 {
+    invariant least.size == width
+    invariant every x, own in least { @is_least_in_column(x - distance, y, distance, down, own) }
+
+    (row, squared) = (rows[distance + down][..width], Clearance(down * down))
+    for x in 0..width {
+      least[x] = if row[x] { least[x] } else { min(least[x], squared) }
     }
   }
 
-  all
+  least
 }
 
-// The circle round a pixel is set in all of its rows above `end`.
-spec fn is_set_above(rows: [List<Bool>], x: Int, distance: Distance, end: Int) -> Bool {
-  every down in 0..end { is_set_before(rows, x, distance, down, 2 * distance + 1) }
+// It's the clearance in a pixel's own column, counting just the rows that are less than `end` down.
+spec fn Flags.is_least_in_column(
+  self,
+  x: Int,
+  y: Int,
+  distance: Distance,
+  end: Int,
+  least: Int,
+) -> Bool {
+  least <= distance * distance + 1
+    and (every down in -distance..end { @is_set(x, y + down) or least <= down * down })
+    and (least > distance * distance
+      or any down in -distance..end { not @is_set(x, y + down) and least == down * down })
 }
 
-// One row of it is set in all of its columns before `end`.
-spec fn is_set_before(rows: [List<Bool>], x: Int, distance: Distance, down: Int, end: Int) -> Bool {
-  every across in 0..end {
-    (u, v) = (across - distance, down - distance)
-    if u * u + v * v <= distance * distance { rows.get(down)?.get(x + across) == true }
-  }
-}
-
-inline fn is_within(across: Int, down: Int, distance: Distance) -> Bool {
-  across * across + down * down <= distance * distance
+// It's a pixel's clearance, counting just the columns that are less than `end` across.
+spec fn Flags.is_least(self, x: Int, y: Int, distance: Distance, end: Int, least: Int) -> Bool {
+  least <= distance * distance + 1
+    and (every down in -distance..=distance {
+      every across in -distance..end {
+        @is_set(x + across, y + down) or least <= across * across + down * down
+      }
+    })
+    and (least > distance * distance or any down in -distance..=distance {
+      any across in -distance..end {
+        not @is_set(x + across, y + down) and least == across * across + down * down
+      }
+    })
 }

@@ -1,22 +1,23 @@
 import random
 
 // `all` has a flag for each pixel of the picture.
-fn is_surrounded(all: [Bool], canvas: Canvas, outside: Bool, i: Size, distance: Int) -> Bool {
+fn clearance(all: [Bool], canvas: Canvas, outside: Bool, i: Size, distance: Int) -> Int {
   (middle_x, middle_y) = (i % canvas.width, i / canvas.width)
+  var least = distance.pow(2) + 1
   for y in middle_y - distance..=middle_y + distance {
     for x in middle_x - distance..=middle_x + distance {
-      if F64((x - middle_x).pow(2) + (y - middle_y).pow(2)).sqrt() > F64(distance) { continue }
       is_in_picture = 0 <= x < canvas.width and 0 <= y < canvas.height
-      if not (if is_in_picture { all[y * canvas.width + x] } else { outside }) { return false }
+      if (if is_in_picture { all[y * canvas.width + x] } else { outside }) { continue }
+      least = min(least, (x - middle_x).pow(2) + (y - middle_y).pow(2))
     }
   }
 
-  true
+  least
 }
 
 type Short = Int where 1 <= it <= 24
 
-test "the surrounded pixels are the plain version's, whatever is outside the picture" (
+test "the clearances are the plain version's, whatever is outside the picture" (
   seed: Int,
   width: Short,
   height: Short,
@@ -25,8 +26,9 @@ test "the surrounded pixels are the plain version's, whatever is outside the pic
 ) {
   var rng = random.new(seed)
   (canvas, all) = (Canvas { width, height }, List.filled_by(width * height, _ => rng.chance(0.98)))
-  expect Flags { canvas, first: 0, bands: [all], outside }.surrounded(0, distance)
-    == List.filled_by(all.size, i => is_surrounded(all, canvas, outside, i, distance))
+  expect Flags { canvas, first: 0, bands: [all], outside }.clearances(0, distance)
+      .map(own => Int(own))
+    == List.filled_by(all.size, i => clearance(all, canvas, outside, i, distance))
 }
 
 test "the bands within a distance stop at the top and the bottom of the picture" {

@@ -199,7 +199,7 @@ fn Trap.far_from_solid(
     every x: Int { flags.is_set(x, y) == not @is_solid(screen, x, y) }
   }
 
-  flags.surrounded(band, @distance)
+  flags.clearances(band, @distance).map(clearance => clearance > @distance * @distance)
 }
 
 simd fn not_solid(mask: Mask) -> List<Bool> { mask.map(coverage => coverage != solid) }
