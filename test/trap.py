@@ -56,3 +56,15 @@ assert navy_films[0] == navy_films[1]
 for color, ink, solid in [(NAVY, "navy", 3), (GOLD, "gold", 5)]:
     _, masks = print_rows([ROW], [WHITE], 2, "--trap", "2", exact=[{"color": f"#{color}", "ink": ink}], **TWO_INKS)
     assert masks == [[255] * solid + [0] * (8 - solid), [102, 0, 0] + [255] * 5], masks
+
+# No ink jumps a gap of bare shirt.
+report, masks = print_rows([[GOLD] * 3 + ["00000000"] + [NAVY] * 3], [WHITE], 2, "--trap", "3", **TWO_INKS)
+assert sorted(masks) == [[0] * 4 + [255] * 3, [255] * 3 + [0] * 4], masks
+assert "preview-1-white.png  ΔE 0.00\n" in report, report
+
+# It stops where bare shirt is nearer than it is, but not on a tie, nor for the edge of the picture.
+rows = [["00000000"] * 7] + [[GOLD] * 2 + [NAVY] * 5] * 3 + [["a17e2b", GOLD] + [NAVY] * 5]
+(_, untrapped), (report, (gold, navy)) = (print_rows(rows, [WHITE], 2, "--trap", trap, **TWO_INKS) for trap in "03")
+expect_plan(report, "0.00", "gold, navy")
+assert gold == [255 * (x < solid) for solid in (0, 3, 4, 5, 5) for x in range(7)], gold
+assert navy == untrapped[1], navy
