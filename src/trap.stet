@@ -17,6 +17,24 @@ spec fn Trap.is_solid(self, screen: Int, x: Int, y: Int) -> Bool {
   @choke.coverage(screen, x, y, pixel) == solid
 }
 
+// Bare shirt is as for the choke, but the outside of the picture doesn't count.
+spec fn Trap.is_bare(self, x: Int, y: Int) -> Bool {
+  pixel = @choke.artwork.pixel(x, y) else return false
+  not @choke.separator.has_ink(pixel)
+}
+
+// The screen is solid somewhere near, and there's no bare shirt in the box that has both pixels at
+// its corners. So there's none on the way from one to the other.
+spec fn Trap.is_joined_to_solid(self, screen: Int, x: Int, y: Int) -> Bool {
+  any down in -@distance..=@distance {
+    any across in -@distance..=@distance {
+      @is_solid(screen, x + across, y + down) and every v in min(down, 0)..=max(down, 0) {
+        every u in min(across, 0)..=max(across, 0) { not @is_bare(x + u, y + v) }
+      }
+    }
+  }
+}
+
 spec fn Trap.is_near_solid(self, screen: Int, x: Int, y: Int) -> Bool {
   any down in -@distance..=@distance {
     any across in -@distance..=@distance {
@@ -75,6 +93,14 @@ pub fn Trap.masks(self, band: Size) -> List<Mask> {
     every i, coverage in mask {
       (x, y) = @choke.artwork.canvas.place(band, i)
       if @choke.is_choked(screen, x, y) { coverage == @choke.masks(band)[screen][i] }
+    }
+  }
+
+  // No ink is carried across bare shirt.
+  claim every screen, mask in result {
+    every i, coverage in mask {
+      (x, y) = @choke.artwork.canvas.place(band, i)
+      coverage == @choke.masks(band)[screen][i] or @is_joined_to_solid(screen, x, y)
     }
   }
 

@@ -17,18 +17,49 @@ fn whole_masks(choke: Choke, distance: Spread) -> List<Mask> {
   List.filled_by(bands[0].size, screen => bands.flat_map(masks => masks[screen]))
 }
 
-// What the ticket asks for at one pixel of a screen that isn't the base. `masks` have no trap.
-fn plain_coverage(masks: [Mask], screen: Size, width: Size, i: Size, distance: Int) -> u8 {
+// What the tickets ask for at one pixel of a screen that isn't the base. `masks` have no trap, and
+// `unchoked` have no choke either.
+fn plain_coverage(
+  masks: [Mask],
+  unchoked: [Mask],
+  screen: Size,
+  width: Size,
+  i: Size,
+  distance: Int,
+) -> u8 {
   if not masks[screen + 1..].any(later => later[i] == 255) { return masks[screen][i] }
 
+  var to_solid = F64.infinity(), to_bare = F64.infinity()
   for y in max(i / width - distance, 0)..=min(i / width + distance, masks[0].size / width - 1) {
     for x in max(i % width - distance, 0)..=min(i % width + distance, width - 1) {
-      if F64((x - i % width).pow(2) + (y - i / width).pow(2)).sqrt() > F64(distance) { continue }
-      if masks[screen][y * width + x] == 255 { return 255 }
+      away = F64((x - i % width).pow(2) + (y - i / width).pow(2)).sqrt()
+      if masks[screen][y * width + x] == 255 { to_solid = min(to_solid, away) }
+      if unchoked.all(mask => mask[y * width + x] == 0) { to_bare = min(to_bare, away) }
     }
   }
 
-  masks[screen][i]
+  if to_solid > F64(distance) or to_bare < to_solid { masks[screen][i] } else { 255 }
+}
+
+// The artwork has to be a single band.
+fn expect_plain_masks(choke: Choke, distance: Spread) {
+  (given, plan) = (choke.separator.design.job, choke.separator.plan)
+  (pixels, width) = (choke.artwork.pixels(), choke.artwork.canvas.width)
+  (unchoked, untrapped) = (choke.separator.separate(pixels), choke.masks(0))
+  var expected = copy untrapped
+  for screen in Int(plan.has_base)..plan.screen_count() {
+    for i, own in pixels {
+      if given.exact.any(exact => exact.color == own.color) { continue }
+      if plan.inks[screen] == given.base
+          and plain.is_near_bare_shirt(unchoked, width, i, choke.distance) {
+        continue
+      }
+
+      expected[screen][i] = plain_coverage(untrapped, unchoked, screen, width, i, distance)
+    }
+  }
+
+  expect whole_masks(choke, distance) == expected
 }
 
 test "the masks are the plain version's" (
@@ -53,21 +84,7 @@ test "the masks are the plain version's" (
   (artwork, dots) = (picture_of(width, pixels), each(any_dots, mesh))
   design = Design.new(given, artwork.bands)
   separator = Separator.new(design, plan, Detail { tints: 3, overprints: 2, dots })
-  choke = Choke.new(separator, artwork, choked_by)
-  (unchoked, untrapped) = (separator.separate(pixels), choke.masks(0))
-  var expected = copy untrapped
-  for screen in Int(has_base)..plan.screen_count() {
-    for i, own in pixels {
-      if given.exact.any(exact => exact.color == own.color) { continue }
-      if plan.inks[screen] == 0 and plain.is_near_bare_shirt(unchoked, width, i, choked_by) {
-        continue
-      }
-
-      expected[screen][i] = plain_coverage(untrapped, screen, width, i, distance)
-    }
-  }
-
-  expect whole_masks(choke, distance) == expected
+  expect_plain_masks(Choke.new(separator, artwork, choked_by), distance)
 }
 
 type Near = Int where 1 <= it <= 3
@@ -79,6 +96,15 @@ fn patches(seed: Int, width: Size) -> List<Pixel> {
   List.filled_by(width * (1 + rng.below(12)), _ => {
     pixel(paints[rng.below(paints.size)], if rng.chance(0.05) { 0 } else { 255 })
   })
+}
+
+test "and so they are for solid patches with holes among them" {
+  seed = each(0..32)
+  artwork = picture_of(16, patches(seed, 16))
+  design = Design.new(job_on([0x404040]), artwork.bands)
+  plan = Plan { inks: [white, red, white, yellow, cyan, black], has_base: true }
+  separator = Separator.new(design, plan, Detail { tints: 1, overprints: 3 })
+  expect_plain_masks(Choke.new(separator, artwork, seed / 16), 1 + seed % 8)
 }
 
 test "beside bare shirt, no white is left under a solid ink to peek out" (
@@ -128,9 +154,23 @@ test "it reaches across several bands, and not round the end of a row" {
   expect spread_yellow.count(coverage => coverage == solid) == 11 + 29 + 29 + 18 + 18
   for y in 0..height {
     for i in y * width - 5 * min(y, 1)..y * width + 30 {
-      expect spread_yellow[i] == plain_coverage(untrapped, 0, width, i, distance)
+      expect spread_yellow[i] == plain_coverage(untrapped, untrapped, 0, width, i, distance)
     }
   }
+}
+
+test "it sees bare shirt that's in another band" {
+  set_time_limit(120s)
+  (width, height) = (44_000, 6)
+  var pixels = List.filled(width * height, pixel(0x000000))
+  (pixels[width], pixels[3 * width]) = (pixel(0xffff00), pixel(0, 0))
+  artwork = picture_of(width, pixels)
+  expect artwork.canvas.band_height() == 2
+
+  design = Design.new(job_on([0xffffff]), artwork.bands)
+  separator = Separator.new(design, Plan { inks: [yellow, black], has_base: false }, solids)
+  spread_yellow = whole_masks(Choke.new(separator, artwork, 0), 4)[0]
+  expect List.filled_by(height, y => spread_yellow[y * width]) == [255, 255, 255, 0, 0, 0]
 }
 
 // Returns the masks for one row, with a trap of 1.
