@@ -30,6 +30,7 @@
 15. The trap adds an ink only under a later solid one, and only within its distance of where that ink
     was already solid.
 16. When the base's white is printed first, it's the base. Rules 7 to 9 count only plans that keep this.
+17. The trap never carries an ink across bare shirt.
 
 ## Other rules
 - All shirts share one set of masks, and every screen is printed on every shirt, the base too.

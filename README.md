@@ -88,6 +88,8 @@ A screen becomes solid where a later screen is solid, if it's solid itself at mo
 a straight line between centers.
 - Both are judged by the masks without the trap, after `--dots` and the choke. So a tint doesn't
   spread, nothing spreads under tints alone, and ink that has spread doesn't spread again.
+- An ink doesn't spread to a pixel that's nearer to bare shirt than to that ink's nearest solid pixel.
+  On a tie, it spreads. Bare shirt is as for the choke, but the outside of the picture doesn't count.
 - The base never spreads. A later screen of its white does, but not to within the choke's distance of
   bare shirt.
 - Nothing spreads under an exact color, so an edge where that's printed later gets no trap. Its own
@@ -198,9 +200,10 @@ and leaves an exact color's own ink alone. It's applied to each such screen, at 
 its distance of bare shirt. How much white it takes away there, if any, is only tested.
 
 **The trap.** It's proved that it never takes ink away, never changes the base's mask, and adds no
-white where the choke is applied. Elsewhere it makes a screen solid at each pixel that's under a later
-solid one, is within its distance of where that screen was already solid, and isn't of an exact color.
-It changes no other pixel.
+white where the choke is applied. Otherwise it makes a screen solid at each pixel that's under a later
+solid one and isn't of an exact color, if that screen was already solid within its distance, and no
+bare shirt is nearer. It changes no other pixel. It's also proved that it never carries an ink across
+bare shirt: there's none in the box between a pixel that gains an ink and one that already had it.
 
 **Films.** It's proved that each screen gets one, drawn from its mask's file on disk. Inside its
 margins, a film has no ink where the mask has none, and no gap where it's solid. That the mask's rows

@@ -1,6 +1,6 @@
 // Spreads solid inks under later ones, so that a small slip of the press leaves no gap.
 import ./choke { Choke }
-import ./nearby { Flags }
+import ./nearby { Clearance, Flags }
 import ./picture { Pixel }
 import ./press { solid }
 import ./separation { Mask, is_faithful }
@@ -35,13 +35,29 @@ spec fn Trap.is_joined_to_solid(self, screen: Int, x: Int, y: Int) -> Bool {
   }
 }
 
-spec fn Trap.is_near_solid(self, screen: Int, x: Int, y: Int) -> Bool {
+spec fn Trap.has_bare_nearer(self, x: Int, y: Int, squared_distance: Int) -> Bool {
+  any down in -@distance..=@distance {
+    any across in -@distance..=@distance {
+      across * across + down * down < squared_distance and @is_bare(x + across, y + down)
+    }
+  }
+}
+
+// The screen is solid within the distance, at a pixel that's no further than any bare shirt.
+spec fn Trap.reaches(self, screen: Int, x: Int, y: Int) -> Bool {
   any down in -@distance..=@distance {
     any across in -@distance..=@distance {
       across * across + down * down <= @distance * @distance
         and @is_solid(screen, x + across, y + down)
+        and not @has_bare_nearer(x, y, across * across + down * down)
     }
   }
+}
+
+// Every other pixel of the box is nearer than its far corner.
+proof fn Trap.reaches_only_joined(self, screen: Int, x: Int, y: Int) {
+  require 0 <= screen < @choke.separator.plan.screen_count()
+  claim if @reaches(screen, x, y) { @is_joined_to_solid(screen, x, y) }
 }
 
 spec fn Trap.is_under_solid(self, screen: Int, band: Int, i: Int, pixel: Pixel) -> Bool {
@@ -59,14 +75,15 @@ spec fn Trap.spreads_to(self, screen: Int, band: Int, i: Int, pixel: Pixel) -> B
     and not @choke.separator.is_exact(pixel)
     and not @choke.is_choked(screen, x, y)
     and @is_under_solid(screen, band, i, pixel)
-    and @is_near_solid(screen, x, y)
+    and @reaches(screen, x, y)
 }
 
 // Returns each screen's mask for one band of the artwork.
 pub fn Trap.masks(self, band: Size) -> List<Mask> {
   claim result.size == @choke.separator.plan.screen_count()
 
-  // An ink is added just under a later solid one, and within the distance of where it was solid.
+  // An ink is added just under a later solid one, and where it reaches from a solid pixel of its
+  // own.
   claim every screen, mask in result {
     own = @choke.artwork.bands[band]
     mask.size == own.size() and every i in 0..own.size() {
@@ -126,6 +143,7 @@ pub fn Trap.masks(self, band: Size) -> List<Mask> {
 
   (first, count) = nearby.bands(artwork.canvas, band, @distance)
   around = List.filled_by(count, i => separator.masks(artwork.bands[first + i]))
+  to_bare = @to_bare_shirt(band, first, around)
   is_exact = separator.exact_pixels(artwork.bands[band])
   var is_uncovered = not_solid(masks[masks.size - 1])
   spec untrapped = masks
@@ -154,6 +172,15 @@ pub fn Trap.masks(self, band: Size) -> List<Mask> {
     }
   }
 
+  prove every screen in 0..masks.size {
+    every i in 0..own.size() {
+      (x, y) = artwork.canvas.place(band, i)
+      if @reaches(screen, x, y) { @is_joined_to_solid(screen, x, y) }
+    }
+  } by {
+    @reaches_only_joined(screen, artwork.canvas.place(band, i).0, artwork.canvas.place(band, i).1)
+  }
+
   for screen in reverse lowest..masks.size - 1 {
     invariant masks.size == untrapped.size and is_uncovered.size == own.size()
     invariant every i in 0..own.size() {
@@ -171,7 +198,7 @@ pub fn Trap.masks(self, band: Size) -> List<Mask> {
       }
     }
 
-    is_far = @far_from_solid(screen, band, first, around)
+    is_far = @out_of_reach(screen, band, first, around, to_bare)
     spread(edit masks[screen], edit is_uncovered, is_far, @spared(screen, band, is_exact))
   }
 
@@ -192,28 +219,58 @@ fn Trap.spared(self, screen: Size, band: Size, is_exact: [Bool]) -> List<Bool> {
   List.filled_by(is_exact.size, i => is_exact[i] or not inside[i])
 }
 
-// Says which of a band's pixels have none within the distance where a screen is solid. `around` has
-// the separator's masks of the bands that are near it, from `first` on.
-fn Trap.far_from_solid(
+// `around` has the separator's masks of the bands that are near this one, from `first` on.
+spec fn Trap.is_around(self, band: Int, first: Int, around: [List<Mask>]) -> Bool {
+  nearby.has_near_rows(@choke.artwork.canvas, band, @distance, first, around.size)
+    and every k, masks in around {
+      @choke.artwork.bands.get(first + k) is some(own)
+        and masks.size == @choke.separator.plan.screen_count()
+        and every screen, mask in masks {
+          mask.size == own.size() and every i, coverage in mask {
+            coverage == @choke.separator.coverage(screen, own.pixel(i))
+          }
+        }
+    }
+}
+
+spec fn Trap.is_to_bare(self, band: Int, to_bare: [Clearance]) -> Bool {
+  every i, own in to_bare {
+    (x, y) = @choke.artwork.canvas.place(band, i)
+    every squared in 0..=@distance * @distance {
+      (own < squared) == @has_bare_nearer(x, y, squared)
+    }
+  }
+}
+
+// Returns how far each of a band's pixels is from bare shirt.
+fn Trap.to_bare_shirt(self, band: Size, first: Size, around: [List<Mask>]) -> List<Clearance> {
+  proved require @is_around(band, first, around)
+  claim @is_to_bare(band, result)
+
+  canvas = @choke.artwork.canvas
+  flags = Flags { canvas, first, bands: around.map(masks => any_ink(masks)), outside: true }
+  spec top = band * canvas.band_height()
+  prove every y in top - @distance..top + canvas.rows_in(band) + @distance {
+    every x: Int { flags.is_set(x, y) == not @is_bare(x, y) }
+  }
+
+  flags.clearances(band, @distance)
+}
+
+// Says which of a band's pixels a screen doesn't reach.
+fn Trap.out_of_reach(
   self,
   screen: Size,
   band: Size,
   first: Size,
   around: [List<Mask>],
+  to_bare: [Clearance],
 ) -> List<Bool> {
-  proved require nearby.has_near_rows(@choke.artwork.canvas, band, @distance, first, around.size)
-  proved require every k, masks in around {
-    @choke.artwork.bands.get(first + k) is some(own)
-      and screen < masks.size
-      and masks[screen].size == own.size()
-      and every i, coverage in masks[screen] {
-        coverage == @choke.separator.coverage(screen, own.pixel(i))
-      }
-  }
-
+  proved require @is_around(band, first, around) and @is_to_bare(band, to_bare)
+  proved require screen < @choke.separator.plan.screen_count()
   claim every i, is_far in result {
     (x, y) = @choke.artwork.canvas.place(band, i)
-    is_far == not @is_near_solid(screen, x, y)
+    is_far == not @reaches(screen, x, y)
   }
 
   bands =
@@ -225,7 +282,36 @@ fn Trap.far_from_solid(
     every x: Int { flags.is_set(x, y) == not @is_solid(screen, x, y) }
   }
 
-  flags.clearances(band, @distance).map(clearance => clearance > @distance * @distance)
+  too_far(flags.clearances(band, @distance), to_bare, @distance)
+}
+
+simd fn too_far(to_solid: [Clearance], to_bare: [Clearance], distance: Spread) -> List<Bool> {
+  require to_solid.size == to_bare.size
+  claim result.size == to_solid.size
+  claim every i, own in to_solid { result[i] == (own > distance * distance or own > to_bare[i]) }
+
+  furthest = Clearance(distance * distance)
+  List.filled_by(to_solid.size, i => to_solid[i] > min(furthest, to_bare[i]))
+}
+
+simd fn any_ink(masks: [Mask]) -> List<Bool> {
+  require masks.size > 0, every mask in masks { mask.size == masks[0].size }
+  claim result.size == masks[0].size
+  claim every i, own in result {
+    own == any mask in masks { mask[i] > 0 }
+  }
+
+  var all = List.filled(masks[0].size, false)
+  for done, mask in masks {
+    invariant all.size == masks[0].size
+    invariant every i, own in all {
+      own == any screen in 0..done { masks[screen][i] > 0 }
+    }
+
+    for i in 0..all.size { all[i] = all[i] or mask[i] > 0 }
+  }
+
+  all
 }
 
 simd fn not_solid(mask: Mask) -> List<Bool> { mask.map(coverage => coverage != solid) }
