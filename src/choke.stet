@@ -107,15 +107,22 @@ pub fn Choke.masks(self, band: Size) -> List<Mask> {
 
 // Returns one band of a screen's mask, given the separator's.
 pub fn Choke.mask(self, screen: Size, band: Size, take unchoked: Mask) -> Mask {
-  proved require @artwork.bands.get(band) is some(own)
-    and unchoked.size == own.size()
-    and every i, coverage in unchoked { coverage == @separator.coverage(screen, own.pixel(i)) }
+  proved require @artwork.bands.get(band) is some(own) and @separator.is_mask(screen, own, unchoked)
   claim @is_mask(screen, band, result)
 
   if not @applies_to(screen) { return unchoked }
 
-  (choked, inside) = (@separator.choked_mask(screen, @artwork.bands[band]), @inside(band))
-  List.filled_by(choked.size, i => if inside[i] { unchoked[i] } else { choked[i] })
+  blended(unchoked, @separator.choked_mask(screen, @artwork.bands[band], unchoked), @inside(band))
+}
+
+simd fn blended(unchoked: Mask, choked: Mask, inside: [Bool]) -> Mask {
+  require unchoked.size == inside.size, choked.size == inside.size
+  claim result.size == inside.size
+  claim every i, own in result {
+    own == if inside[i] { unchoked[i] } else { choked[i] }
+  }
+
+  List.filled_by(inside.size, i => if inside[i] { unchoked[i] } else { choked[i] })
 }
 
 // Says which of a band's pixels have no bare shirt within the distance.

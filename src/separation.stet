@@ -236,23 +236,28 @@ pub spec fn Separator.choked_coverage(self, screen: Int, pixel: Pixel) -> Covera
   @dots.nearest(fade(@coverage(screen, pixel), 255 - @heaviest(screen, pixel)))
 }
 
-// Returns a screen's mask for one band, as it would be if every pixel were choked.
-pub fn Separator.choked_mask(self, screen: Size, band: Band) -> Mask {
+// Whether this is a screen's mask for one band, without the choke.
+pub spec fn Separator.is_mask(self, screen: Int, band: Band, mask: [Coverage]) -> Bool {
+  mask.size == band.size() and every i, own in mask { own == @coverage(screen, band.pixel(i)) }
+}
+
+// Returns that mask as it would be if every pixel were choked.
+pub fn Separator.choked_mask(self, screen: Size, band: Band, unchoked: Mask) -> Mask {
+  proved require @is_mask(screen, band, unchoked)
   claim result.size == band.size()
   claim every i in 0..band.size() { result[i] == @choked_coverage(screen, band.pixel(i)) }
 
-  var mask = List.filled(band.size(), u8(0))
-  band.lay_out(@choked(screen, band.flats), @choked(screen, band.details), edit mask)
-  mask
+  var showing = List.filled(band.size(), u8(0))
+  band.lay_out(@showing(screen, band.flats), @showing(screen, band.details), edit showing)
+  printable(faded(unchoked, showing), @dots)
 }
 
-fn Separator.choked(self, screen: Size, pixels: [Pixel]) -> Mask {
+fn Separator.showing(self, screen: Size, pixels: [Pixel]) -> List<Coverage> {
   claim result.size == pixels.size
-  claim every i, pixel in pixels { result[i] == @choked_coverage(screen, pixel) }
+  claim every i, pixel in pixels { result[i] == 255 - @heaviest(screen, pixel) }
 
   above = @above[screen][..]
-  showing = pixels.map(pixel => 255 - above[@formula_for(pixel)])
-  printable(faded(@separate(pixels)[screen], showing), @dots)
+  pixels.map(pixel => 255 - above[@formula_for(pixel)])
 }
 
 // Says which of a band's pixels have an exact color.

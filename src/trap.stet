@@ -225,11 +225,7 @@ spec fn Trap.is_around(self, band: Int, first: Int, around: [List<Mask>]) -> Boo
     and every k, masks in around {
       @choke.artwork.bands.get(first + k) is some(own)
         and masks.size == @choke.separator.plan.screen_count()
-        and every screen, mask in masks {
-          mask.size == own.size() and every i, coverage in mask {
-            coverage == @choke.separator.coverage(screen, own.pixel(i))
-          }
-        }
+        and every screen, mask in masks { @choke.separator.is_mask(screen, own, mask) }
     }
 }
 
