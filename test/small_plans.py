@@ -5,7 +5,10 @@ import os
 
 from flat import BLACK, SAND, expect_plan, run
 
-expect_plan(run({"215f04": 7, "d9b387": 3, "247344": 1}, [SAND], 3), "0.85", "process magenta, kelly, process yellow")
+# Finer tints are too many to try every plan with, but they don't lose the one that 20 find.
+for options, delta_e in [([], "0.85"), (["--tints", "40"], "0.79"), (["--tints", "21"], "1.21")]:
+    report = run({"215f04": 7, "d9b387": 3, "247344": 1}, [SAND], 3, *options)
+    expect_plan(report, delta_e, "process magenta, kelly, process yellow")
 
 GREEN = {"2bba15": 3, "69b3e7": 1}
 expect_plan(run(GREEN, [SAND], 2), "23.51", "sky, process yellow")
