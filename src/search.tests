@@ -1,5 +1,5 @@
 import ./cost { any_gain }
-import ./dots { Dots }
+import ./dots { Dots, any_dots }
 import ./picture { Pixel }
 import ./plain
 import ./plain_search
@@ -214,6 +214,34 @@ test "nor is one for artwork whose plans are ruled out by a tiny sketch" {
   expect design.with_tiny_sketch().ladder.exact_level() == 1
   expect search(design, 3, coarse, any_gain).best.mismatch
     == allowed_plans(free, 3).map(plan => design.mismatch(plan, coarse)).min()
+}
+
+fn expect_as_good_as_20_tints(given: Job, pixels: [Pixel], seed: Int, dots: Dots = any_dots) {
+  design = studio.design(given, pixels)
+  least_gain = [any_gain, Gain { delta_e: 0.25 }, Gain { delta_e: 4 }][seed % 3]
+  fine = Detail { tints: 21 + seed % 20, overprints: 2 + seed % 2, dots }
+  for screens in max(fewest_screens(given), 1)..=3 {
+    plan = search(design, screens, Detail { ..fine, tints: 20 }, least_gain).best.plan
+    rival = Choice { plan, mismatch: design.mismatch(plan, fine) }
+    best = search(design, screens, fine, least_gain).best
+    expect best.mismatch == design.mismatch(best.plan, fine)
+    expect not cost.is_better(design, least_gain, rival, best)
+  }
+}
+
+test "with finer tints, the plan that 20 tints give is no better than the one that's given" {
+  set_time_limit(120s)
+  seed = each(0..40)
+  (given, pixels) = studio.random_job(seed, max_inks: 8, colors: 3)
+  expect_as_good_as_20_tints(given, pixels, seed, Dots { low: seed % 7, high: 100 })
+}
+
+// These are among the 4% of such jobs on which the search misses it by itself.
+test "nor is it where one change at a time wouldn't find that plan" {
+  set_time_limit(120s)
+  seed = each(1, 141, 245, 272, 299, 330, 345)
+  (given, pixels) = studio.random_job(seed, max_inks: 14, colors: 3)
+  expect_as_good_as_20_tints(Job { ..given, shirts: [given.shirts[0]], exact: [] }, pixels, seed)
 }
 
 // With 4 screens the search is local, so it can miss. It seldom does with at most 9 inks and 2
