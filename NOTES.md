@@ -19,7 +19,7 @@
 8. My plan never costs more than the one I'd get with fewer screens, and a quote never has a higher
    ΔE than my plan.
 9. With up to 3 screens, 30 inks, 8 shirts and 20 tints, no plan from my stock is better than the one
-   I get.
+   I get. With more tints, mine costs no more than the one for 20, when both are measured with mine.
 10. The figure beside a preview is that preview's true distance from my artwork on that shirt.
 11. No mask has a coverage that my mesh can't hold.
 12. The choke only ever takes away the base's white, and only within its distance of bare shirt. The

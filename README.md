@@ -125,6 +125,9 @@ plans that have the base's white as the base when it's first are counted. That h
 with up to 30 inks, 8 shirts and 20 printable tints. With more screens for such a job, the plan is at
 least as good as that one.
 
+With over 20 printable tints, and within the other limits, the plan costs no more than the one that
+`--tints 20` gives, when both are measured with your tints. That can add about the time of such a run.
+
 Otherwise the search changes one ink at a time, so it can miss a plan that needs several changed
 together, and a run with fewer inks in the job file can give a better plan. With a full stock of inks
 the miss can be several ΔE, and how often that happens hasn't been measured. On 100 small jobs with 4
@@ -222,6 +225,7 @@ on that shirt. The conversion to CIELAB, and turning those totals into the figur
 **The choice of plan** is only tested. Tests check that each screen gains more than the least gain,
 that more screens never cost more, that costs are compared exactly, and that with up to 3 screens no
 plan is better. `bench/misses.stet` checks that last for 1,800 flat designs with the example's stock.
+Tests also check that finer tints never give such a run a costlier plan than 20 do.
 
 **One more screen.** It's proved that the quoted plan needs at most one more screen than you have,
 and that its measured ΔE is never higher than your plan's. Asking for that screen gives that very

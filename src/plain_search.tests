@@ -79,12 +79,11 @@ fn Judge.add_screen(self, take progress: Progress, allowed: Int) -> Progress {
 }
 
 fn Judge.try_all(self, known: Choice, screens: Int) -> Choice {
-  if screens == 0
-      or screens > 3
-      or @job.inks.size > 30
-      or @job.shirts.size > 8
-      or @detail.steps().size > 20 {
-    return known
+  if screens == 0 or screens > 3 or @job.inks.size > 30 or @job.shirts.size > 8 { return known }
+
+  if @detail.steps().size > 20 {
+    with_20 = search(@job, @pixels, screens, Detail { ..@detail, tints: 20 }, @least_gain).best.plan
+    return @first_best([known, @trim(with_20)])
   }
 
   @first_best([known] + moves.families(@job, screens).flatten().map(plan => @judge(plan)))

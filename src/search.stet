@@ -73,7 +73,8 @@ pub fn search(design: Design, screens: Size, detail: Detail, least_gain: Gain) -
   if has_too_many_recipes(job, screens, detail) { fail Refusal.too_many_recipes }
 
   judge = Judge { design, detail, least_gain }
-  var progress = judge.start(moves.smallest(job, none)), fewer = List<Choice>()
+  var progress = judge.start(moves.smallest(job, none), judge.coarse_plan(needed))
+  var fewer = List<Choice>()
   last = max(needed, min(screens, stocked(job)))
   for allowed in needed..last {
     // Each pass allows one more screen, and no plan ever has more than are allowed so far.
@@ -82,7 +83,7 @@ pub fn search(design: Design, screens: Size, detail: Detail, least_gain: Gain) -
     invariant every choice in fewer { keeps_base_rule(choice.plan, job) }
 
     earlier = copy progress.best
-    progress = judge.add_screen(progress, allowed + 1)
+    progress = judge.add_screen(progress, allowed + 1, judge.coarse_plan(allowed + 1))
     if progress.best != earlier { fewer.push(earlier) }
   }
 
@@ -92,7 +93,8 @@ pub fn search(design: Design, screens: Size, detail: Detail, least_gain: Gain) -
   }
 
   if last >= stocked(job) { return Findings { fewer, best, with_one_more: best } }
-  Findings { fewer, best, with_one_more: judge.add_screen(progress, last + 1).best }
+  quoted = judge.add_screen(progress, last + 1, judge.coarse_plan(last + 1)).best
+  Findings { fewer, best, with_one_more: quoted }
 }
 
 // A run with one more screen isn't refused, and gives the plan and the mismatch that were quoted.
@@ -123,12 +125,15 @@ spec fn Judge.after(self, allowed: Int) -> Progress? {
 }
 
 // To a proof, these two are none if the step never returns.
-fn Judge.first_step(self) -> Progress? { @start(moves.smallest(@design.job, none)) }
+fn Judge.first_step(self) -> Progress? {
+  @start(moves.smallest(@design.job, none), @coarse_plan(fewest_screens(@design.job)))
+}
 
 fn Judge.next_step(self, progress: Progress, allowed: Int) -> Progress? {
   proved require progress.is_within(@design.job, allowed - 1)
+  proved require allowed > fewest_screens(@design.job)
 
-  @add_screen(progress, allowed)
+  @add_screen(progress, allowed, @coarse_plan(allowed))
 }
 
 fn fewest_screens(job: Job) -> Int { moves.smallest(job, none).screen_count() }
@@ -166,14 +171,16 @@ fn Progress.third_plan(self, allowed: Int) -> Plan? {
   }
 }
 
-fn Judge.start(self, smallest: Plan) -> Progress {
+// Here and in `add_screen`, the best plan is to be no worse than the `rival`.
+fn Judge.start(self, smallest: Plan, rival: Plan?) -> Progress {
   proved require fits(smallest, @design.job, smallest.inks.size)
+  proved require if rival is some(plan) { fits(plan, @design.job, smallest.inks.size) }
   claim result.is_within(@design.job, smallest.inks.size)
 
   without_base = @improve(smallest)
   with_base = @start_on_base(smallest.screen_count())
-  best = @try_all(@best_of(without_base, with_base), smallest.screen_count())
-  Progress { without_base, with_base, best }
+  ahead = @try_rival(@best_of(without_base, with_base), rival)
+  Progress { without_base, with_base, best: @try_all(ahead, smallest.screen_count()) }
 }
 
 fn Judge.start_on_base(self, allowed: Int) -> Plan? {
@@ -191,8 +198,9 @@ fn Judge.grow_on_base(self, with_base: Plan?, allowed: Int) -> Plan? {
 }
 
 // `allowed` is the number of screens with the new one.
-fn Judge.add_screen(self, take progress: Progress, allowed: Int) -> Progress {
+fn Judge.add_screen(self, take progress: Progress, allowed: Int, rival: Plan?) -> Progress {
   proved require progress.is_within(@design.job, allowed - 1)
+  proved require if rival is some(plan) { fits(plan, @design.job, allowed) }
   claim result.is_within(@design.job, allowed)
   claim result.best.mismatch <= (old progress).best.mismatch
   claim result.best == (old progress).best or @is_better(result.best, (old progress).best)
@@ -209,15 +217,43 @@ fn Judge.add_screen(self, take progress: Progress, allowed: Int) -> Progress {
     ahead = @better_of(ahead, @finish(@grow(plan)))
   }
 
-  Progress { without_base, with_base, best: @challenge(progress.best, @try_all(ahead, allowed)) }
+  ahead = @try_all(@try_rival(ahead, rival), allowed)
+  Progress { without_base, with_base, best: @challenge(progress.best, ahead) }
 }
+
+// If it's only the tints that are too many to try every plan, this returns the one that a run with
+// few enough would give.
+fn Judge.coarse_plan(self, screens: Int) -> Plan? {
+  proved require screens >= fewest_screens(@design.job)
+  claim if result is some(plan) { fits(plan, @design.job, screens) }
+
+  coarse = Judge { ..self, detail: Detail { ..@detail, tints: most_tints_to_try_all } }
+  if @can_try_all(screens) or not coarse.can_try_all(screens) { return none }
+
+  var progress = coarse.start(moves.smallest(@design.job, none), none)
+  for allowed in fewest_screens(@design.job)..screens {
+    invariant progress.is_within(@design.job, allowed)
+
+    progress = coarse.add_screen(progress, allowed + 1, none)
+  }
+
+  progress.best.plan
+}
+
+fn Judge.try_rival(self, known: Choice, rival: Plan?) -> Choice {
+  proved require if rival is some(plan) { fits(plan, @design.job, plan.inks.size) }
+
+  if rival is some(plan) and plan != known.plan { @better_of(known, @trim(plan)) } else { known }
+}
+
+const most_tints_to_try_all = 20
 
 // These limits are those that README.md gives.
 fn Judge.can_try_all(self, screens: Int) -> Bool {
   1 <= screens <= 3
     and @design.job.inks.size <= 30
     and @design.job.shirts.size <= 8
-    and @detail.steps().size <= 20
+    and @detail.steps().size <= most_tints_to_try_all
 }
 
 // Returns the best of all plans with just this many screens, if they can be tried and it's better

@@ -220,12 +220,16 @@ fn expect_as_good_as_20_tints(given: Job, pixels: [Pixel], seed: Int, dots: Dots
   design = studio.design(given, pixels)
   least_gain = [any_gain, Gain { delta_e: 0.25 }, Gain { delta_e: 4 }][seed % 3]
   fine = Detail { tints: 21 + seed % 20, overprints: 2 + seed % 2, dots }
-  for screens in max(fewest_screens(given), 1)..=3 {
-    plan = search(design, screens, Detail { ..fine, tints: 20 }, least_gain).best.plan
-    rival = Choice { plan, mismatch: design.mismatch(plan, fine) }
-    best = search(design, screens, fine, least_gain).best
-    expect best.mismatch == design.mismatch(best.plan, fine)
-    expect not cost.is_better(design, least_gain, rival, best)
+
+  // A quote is the plan for one more screen, so this goes up to 3.
+  for screens in max(fewest_screens(given), 1)..=2 {
+    with_20 = search(design, screens, Detail { ..fine, tints: 20 }, least_gain)
+    found = search(design, screens, fine, least_gain)
+    for (own, plan) in [(found.best, with_20.best.plan), (found.quoted(), with_20.quoted().plan)] {
+      rival = Choice { plan, mismatch: design.mismatch(plan, fine) }
+      expect own.mismatch == design.mismatch(own.plan, fine)
+      expect not cost.is_better(design, least_gain, rival, own)
+    }
   }
 }
 

@@ -6,7 +6,7 @@ import os
 from flat import BLACK, SAND, expect_plan, run
 
 # Finer tints are too many to try every plan with, but they don't lose the one that 20 find.
-for options, delta_e in [([], "0.85"), (["--tints", "40"], "0.79"), (["--tints", "21"], "1.21")]:
+for options, delta_e in [([], "0.85"), (["--tints", "40"], "0.79"), (["--tints", "21"], "1.18")]:
     report = run({"215f04": 7, "d9b387": 3, "247344": 1}, [SAND], 3, *options)
     expect_plan(report, delta_e, "process magenta, kelly, process yellow")
 
