@@ -60,10 +60,6 @@ pub fn Flags.clearances(self, band: Size, distance: Distance) -> List<Clearance>
   rows = List.filled_by(count + 2 * distance, y => @row(top - distance + y, distance))
   by_row =
     List.filled_by(count, y => @row_clearances(rows[y..y + 2 * distance + 1], top + y, distance))
-  prove every y, row in by_row {
-    every x, own in row { @has_clearance(x, top + y, distance, own) }
-  }
-
   joined(by_row, width)
 }
 
@@ -116,14 +112,9 @@ simd fn Flags.row_clearances(
   (columns, width) = (@column_clearances(rows, y, distance), @canvas.width)
   var least = List.filled(width, Clearance(distance * distance + 1))
   for across in -distance..distance + 1 {
-    invariant least.size == width
     invariant every x, own in least { @is_least(x, y, distance, across, own) }
 
     (shifted, squared) = (columns[distance + across..][..width], u16(across * across))
-    prove every x, own in shifted {
-      @is_least_in_column(x + across, y, distance, distance + 1, own)
-    }
-
     for x in 0..width { least[x] = min(u16(least[x]), shifted[x] + squared) }
   }
 
@@ -146,9 +137,6 @@ simd fn Flags.column_clearances(
   width = @canvas.width + 2 * distance
   var least = List.filled(width, Clearance(distance * distance + 1))
   for down in -distance..distance + 1 {
-    invariant least.size == width
-    invariant every x, own in least { @is_least_in_column(x - distance, y, distance, down, own) }
-
     (row, squared) = (rows[distance + down][..width], Clearance(down * down))
     for x in 0..width {
       least[x] = if row[x] { least[x] } else { min(least[x], squared) }

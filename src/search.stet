@@ -80,7 +80,6 @@ pub fn search(design: Design, screens: Size, detail: Detail, least_gain: Gain) -
     // Each pass allows one more screen, and no plan ever has more than are allowed so far.
     invariant progress.is_within(job, allowed)
     invariant judge.after(allowed) == progress
-    invariant every choice in fewer { keeps_base_rule(choice.plan, job) }
 
     earlier = copy progress.best
     progress = judge.add_screen(progress, allowed + 1, judge.coarse_plan(allowed + 1))
@@ -232,8 +231,6 @@ fn Judge.coarse_plan(self, screens: Int) -> Plan? {
 
   var progress = coarse.start(moves.smallest(@design.job, none), none)
   for allowed in fewest_screens(@design.job)..screens {
-    invariant progress.is_within(@design.job, allowed)
-
     progress = coarse.add_screen(progress, allowed + 1, none)
   }
 

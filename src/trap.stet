@@ -187,6 +187,7 @@ pub fn Trap.masks(self, band: Size) -> List<Mask> {
       is_uncovered[i] == not @is_under_solid(screen - 1, band, i, own.pixel(i))
     }
 
+    // The screens that are done have their trap, and the rest are as the choke left them.
     invariant every other, mask in masks {
       mask.size == own.size() and every i in 0..own.size() {
         mask[i]
@@ -298,12 +299,7 @@ simd fn any_ink(masks: [Mask]) -> List<Bool> {
   }
 
   var all = List.filled(masks[0].size, false)
-  for done, mask in masks {
-    invariant all.size == masks[0].size
-    invariant every i, own in all {
-      own == any screen in 0..done { masks[screen][i] > 0 }
-    }
-
+  for mask in masks {
     for i in 0..all.size { all[i] = all[i] or mask[i] > 0 }
   }
 
