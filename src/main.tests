@@ -199,6 +199,8 @@ test "the options for finishing masks are checked before the artwork is read" wi
     for options in [
       "--dots 50-50 --choke 16 --lpi 85 --angles 0,22.5,90",
       "--trap 0",
+      "--lpi 50 --angles 22.5,22.5,0,90",
+      "--tints 255 --choke 2 --trap 8",
       "--trap 8 --choke 2 --dots 10-85 --lpi 55",
     ] {
       expect run_command("job.json art.png -s 3 -o out {options}")
@@ -206,6 +208,7 @@ test "the options for finishing masks are checked before the artwork is read" wi
     }
 
     for (options, named) in [
+      ("--tints 256", "tints"),
       ("--dots 85-10", "dots"),
       ("--choke 17", "choke"),
       ("--choke -1", "choke"),
@@ -221,6 +224,10 @@ test "the options for finishing masks are checked before the artwork is read" wi
       result = run_command("job.json art.png -s 3 -o out {options}")
       expect result.exit_code == 2 and result.stdout == "" and result.stderr.contains(named)
     }
+
+    write_file("job.json", job_file.replace(`"base": "white"`, `"base": "underlay"`))
+    expect run_command("job.json art.png -s 3 -o out --choke 2")
+      == refusal(2, "job.json: no stocked ink is named underlay")
   })
 }
 
