@@ -164,7 +164,8 @@ so a stock of 30 copies of one ink can take minutes on the painting.
 On the painting with 6 screens, `--choke 16` adds 0.2 s, and so do its films at 300 dpi. Artwork of
 29,400 × 29,400 at 600 dpi, which is the largest that can have films, took 8 s and 2.8 GB with 4
 screens, and 16 s and 3.4 GB with the choke and films. `--trap 8` adds about 0.1 s on the painting,
-and 9 s on artwork of that largest size that's all small squares, with hardly any more memory.
+and 9 s on artwork of that largest size that's all small squares, with hardly any more memory. If
+that has a second white, which the trap has to choke again, `--choke 16 --trap 8` add 35 s together.
 
 `bench/make_load.py FOLDER` writes the logo and the painting, which go with `bench/job.json`.
 
@@ -212,7 +213,8 @@ bare shirt: there's none in the box between a pixel that gains an ink and one th
 margins, a film has no ink where the mask has none, and no gap where it's solid. That the mask's rows
 are read back in their right places is only tested. It's also proved that all films have one size,
 with the artwork and the crosses on the same pixels. The size that a film prints at, its dots' shape,
-size and grid, how its crosses and name look, and which artwork is refused are only tested.
+size and grid, how its crosses and name look, and which artwork is refused are only tested. So are that
+the default angles' dots overlap as previewed, and the report's warnings of shared angles.
 
 **Previews.** It's proved that each shirt gets one, drawn from the masks' files on disk. Each pixel is
 what those masks print there, in order. So it's the bare shirt where none has ink. The color that a
