@@ -81,7 +81,8 @@ shirt is all that's outside the picture, and each pixel where no screen would pr
 of it, such a screen is multiplied by (255 − H) / 255 and made printable, where H is the mixture's
 heaviest coverage on the screens after that one, before fading. So white goes from under solid ink,
 and stays where it's the color that shows. An exact color's own ink is never choked. The plan and the
-table ignore the choke, and the masks, the previews and their figures show it.
+table ignore the choke, and the masks, the previews and their figures show it. That white is choked
+even in a plan that has no base.
 
 `--trap N` spreads inks under later ones, by 0 to 8 pixels (0), so that a small slip leaves no gap.
 A screen becomes solid where a later screen is solid, if it's solid itself at most N pixels away, in
@@ -115,10 +116,6 @@ RIP or `--lpi` to turn into dots. If a mask has no ink, its row in the report en
 `report.txt` is written last. The exit code is 1 for a job that can't be done as asked, 2 for a bad
 option or input file, and 3 if the output couldn't be written.
 
-The colors are a model's predictions, which haven't been compared with real prints. Each color gets
-its nearest mixture by itself, so where two mixtures look alike, a gradient's masks can alternate
-between them in stripes that the preview doesn't show.
-
 ## How far the plan can be from the best
 With up to 3 screens, you get the best of all plans, in any order, with or without the base. Only
 plans that have the base's white as the base when it's first are counted. That holds for any artwork,
@@ -129,14 +126,29 @@ With over 20 printable tints, and within the other limits, the plan costs no mor
 `--tints 20` gives, when both are measured with your tints. That can add about the time of such a run.
 
 Otherwise the search changes one ink at a time, so it can miss a plan that needs several changed
-together, and a run with fewer inks in the job file can give a better plan. With a full stock of inks
-the miss can be several ΔE, and how often that happens hasn't been measured. On 100 small jobs with 4
-screens, at most 9 inks and 2 tints, it found the best plan for 97, and was within 3% for the rest.
+together, and a run with fewer inks in the job file can give a better plan.
 The reported ΔE is always that of the plan that you get.
 
 A run with one more screen can also come upon a better plan that doesn't need it. The report then
 says so, and how to get that plan. For the same reason, its table can have two rows with the same
 number of screens.
+
+## Limits
+- **From 4 screens up, the search can miss the best plan.** With 4 screens, 18 inks and `--tints 1`, a
+  review found that it missed on 86 of 300 designs. The worst got ΔE 24.51, where the best plan has 19.86.
+- **A ground at alpha 1 isn't bare shirt.** An eraser can leave such an invisible haze round a design,
+  and it turns the choke off unless `--dots` clears it, as `--dots 5-100` does.
+- **A blended edge takes a pixel off the trap.** The blended pixel is a tint of both inks, so `--trap 1`
+  adds nothing there, and `--trap 2` adds one pixel.
+- **An exact color in a dye can get no base on a dark shirt.** It keeps its ink, but can be all but
+  invisible, and there's no warning. So look at the preview.
+- **Tied plans can take minutes,** since each has to be measured in full. That can happen without any
+  copies of an ink, as with a large painting and 30 dyes on a #000000 shirt.
+- **A plan can spend a screen just so that white isn't first.** That happens where the base would harm
+  an exact color, and the screen can even be a `blank` one.
+- **The colors are a model's predictions,** which haven't been compared with real prints.
+- **A gradient's masks can have stripes that the preview doesn't show.** Each color gets its nearest
+  mixture by itself, so the masks can alternate between two mixtures that look alike.
 
 ## Speed
 Comparisons run 16 at a time in vector lanes, and most are never made. The choices are still those
@@ -158,8 +170,7 @@ On four cores with AVX-512:
 | All 16.7 million colors | 18, 3 | 4 | 10 s | 1 GB |
 
 Those jobs have exact colors, which leave few small plans to try. With none, 30 inks make 25,000, and
-any run with 2 screens or more takes 2 to 10 s longer. Plans that tie all have to be measured in full,
-so a stock of 30 copies of one ink can take minutes on the painting.
+any run with 2 screens or more takes 2 to 10 s longer.
 
 On the painting with 6 screens, `--choke 16` adds 0.2 s, and so do its films at 300 dpi. Artwork of
 29,400 × 29,400 at 600 dpi, which is the largest that can have films, took 8 s and 2.8 GB with 4
