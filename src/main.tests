@@ -178,37 +178,44 @@ test "bad input exits with 2" with scenarios {
   })
 }
 
-test "the least gain is checked before the artwork is read" with scenarios {
-  with_tool(() => {
-    write_file("art.png", "not a picture\n")
-    for gain in ["0", "100.00"] {
-      expect run_command("job.json art.png -s 3 -o out --least-gain {gain}")
-        == refusal(2, "art.png: it isn't a PNG file")
-    }
+// These get as far as the artwork, and are only refused because that isn't a picture.
+fn expect_accepted(options: Str) {
+  write_file("art.png", "not a picture\n")
+  expect run_command("job.json art.png -o out {options}")
+    == refusal(2, "art.png: it isn't a PNG file")
+}
 
-    for gain in ["100.01", "0.125"] {
-      result = run_command("job.json art.png -s 3 -o out --least-gain {gain}")
-      expect result.exit_code == 2 and result.stdout == "" and result.stderr.contains("least-gain")
-    }
+// These are refused first, with a message that has the words that are `named`.
+fn expect_refused(options: Str, named: Str) {
+  write_file("art.png", "not a picture\n")
+  result = run_command("job.json art.png -o out {options}")
+  expect result.exit_code == 2 and result.stdout == "" and result.stderr.contains(named)
+}
+
+test "the options for choosing a plan are checked before the artwork is read" with scenarios {
+  with_tool(() => {
+    expect_accepted("-s 3 --least-gain 0")
+    expect_accepted("-s 3 --least-gain 100.00")
+    expect_accepted("-s 3 --tints 255 --choke 2 --trap 8")
+    expect_refused("-s 3 --least-gain 100.01", "least-gain")
+    expect_refused("-s 3 --least-gain 0.125", "least-gain")
+    expect_refused("-s 3 --tints 256", "tints")
+    expect_refused("-s 0", "screens")
   })
 }
 
 test "the options for finishing masks are checked before the artwork is read" with scenarios {
   with_tool(() => {
-    write_file("art.png", "not a picture\n")
     for options in [
       "--dots 50-50 --choke 16 --lpi 85 --angles 0,22.5,90",
       "--trap 0",
       "--lpi 50 --angles 22.5,22.5,0,90",
-      "--tints 255 --choke 2 --trap 8",
       "--trap 8 --choke 2 --dots 10-85 --lpi 55",
     ] {
-      expect run_command("job.json art.png -s 3 -o out {options}")
-        == refusal(2, "art.png: it isn't a PNG file")
+      expect_accepted("-s 3 {options}")
     }
 
     for (options, named) in [
-      ("--tints 256", "tints"),
       ("--dots 85-10", "dots"),
       ("--choke 17", "choke"),
       ("--choke -1", "choke"),
@@ -220,14 +227,43 @@ test "the options for finishing masks are checked before the artwork is read" wi
       ("--lpi 86", "lpi"),
       ("--lpi 50.5", "lpi"),
       ("--lpi 50 --angles 90.1", "angles"),
+      ("--lpi 50 --angles 22.50", "angles"),
     ] {
-      result = run_command("job.json art.png -s 3 -o out {options}")
-      expect result.exit_code == 2 and result.stdout == "" and result.stderr.contains(named)
+      expect_refused("-s 3 {options}", named)
+    }
+  })
+}
+
+test "the job is checked before the artwork is read" with scenarios {
+  with_tool(() => {
+    marked_again = `"yellow"}, {"color": "#FFFF00", "ink": "yellow"}]`
+    for (right, wrong, named) in [
+      (`"name": "cyan"`, `"name": "white"`, "two inks"),
+      (`"opacity": 100`, `"opacity": 101`, "opacity"),
+      (`"yellow"}]`, marked_again, "twice"),
+      (`"exact"`, `"exacts"`, "exacts"),
+    ] {
+      write_file("job.json", job_file.replace(right, wrong))
+      expect_refused("-s 3", named)
     }
 
     write_file("job.json", job_file.replace(`"base": "white"`, `"base": "underlay"`))
     expect run_command("job.json art.png -s 3 -o out --choke 2")
       == refusal(2, "job.json: no stocked ink is named underlay")
+  })
+}
+
+fn job_file_with_shirts(count: Size) -> Text {
+  more = List.filled_by(count - 2, i => `{"color": "#141416", "name": "` + "s{i}\"}, ")
+  job_file.replace(`"shirts": [`, `"shirts": [` + more.join(""))
+}
+
+test "a job can have 64 shirts, and no more" with scenarios {
+  with_tool(() => {
+    write_file("job.json", job_file_with_shirts(64))
+    expect_accepted("-s 3")
+    write_file("job.json", job_file_with_shirts(65))
+    expect_refused("-s 3", "64")
   })
 }
 
