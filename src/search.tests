@@ -4,6 +4,7 @@ import ./picture { Pixel }
 import ./plain
 import ./plain_search
 import ./studio { black, cyan, job_on, pixel, red, white, yellow }
+import ./tuner { Tuner }
 
 const coarse = Detail { tints: 2, overprints: 2 }
 
@@ -46,15 +47,6 @@ test "an exact color's ink takes a screen that another ink would use better" {
 test "the base can be the screen of an exact white" {
   found = find(0x000000, [0xffffff, 0xff0000], 2, [(0xff0000, red), (0xffffff, white)])
   expect found.best == Choice { plan: Plan { inks: [white, red], has_base: true }, mismatch: 0 }
-}
-
-test "a first screen that's in use still goes, if the white after it does better as the base" {
-  // With one overprint, white can only lie under the yellow as the base.
-  (given, one) = (job_on([0x000000]), Detail { tints: 1, overprints: 1 })
-  design = studio.design(given, List.filled(9, pixel(0xffff00)) + [pixel(0x800000)])
-  judge = Judge { design, detail: one, least_gain: any_gain }
-  expect judge.trim(Plan { inks: [red, white, yellow], has_base: false }).plan
-    == Plan { inks: [white, yellow], has_base: true }
 }
 
 test "more exact inks than screens are refused, and so are too many recipes" {
@@ -158,10 +150,7 @@ test "a large plan is reported with all of its tints, and not by its estimate" {
   (design, fine) = (studio.design(given, pixels), Detail { tints: 12, overprints: 3 })
   best = search(design, 4, fine, any_gain).best
   expect best.mismatch == design.mismatch(best.plan, fine)
-  expect best.mismatch != design.mismatch(
-    best.plan,
-    Judge { design, detail: fine, least_gain: any_gain }.rough_detail(best.plan),
-  )
+  expect best.mismatch != design.mismatch(best.plan, Tuner(design, fine).rough_detail(best.plan))
 }
 
 // Every plan that adds up to `more` inks at the end of this one.

@@ -1,0 +1,150 @@
+// Measures plans in full, and says which of them is best and which of its screens are worth
+// preparing.
+import ./contest { Choice, Records }
+import ./cost { Gain }
+import ./design { Assessment, Design, Mismatch }
+import ./moves { fits, keeps_base_rule }
+import ./press { Plan }
+import ./recipes { Detail }
+import ./tuner { Tuner }
+
+pub data Judge { design: read Design, detail: Detail, least_gain: Gain }
+
+pub fn Judge.tuner(self) -> Tuner { Tuner(@design, @detail) }
+
+pub fn Judge.try_rival(self, known: Choice, rival: Plan?) -> Choice {
+  proved require if rival is some(plan) { fits(plan, @design.job, plan.inks.size) }
+
+  if rival is some(plan) and plan != known.plan { @better_of(known, @trim(plan)) } else { known }
+}
+
+pub const most_tints_to_try_all = 20
+
+// These limits are those that README.md gives.
+pub fn Judge.can_try_all(self, screens: Int) -> Bool {
+  1 <= screens <= 3
+    and @design.job.inks.size <= 30
+    and @design.job.shirts.size <= 8
+    and @detail.steps().size <= most_tints_to_try_all
+}
+
+// Returns the best of all plans with just this many screens, if they can be tried and it's better
+// than the one that's `known`. The closer that is, the sooner the others are ruled out.
+pub fn Judge.try_all(self, take known: Choice, screens: Int) -> Choice {
+  claim result == old known
+    or (fits(result.plan, @design.job, screens) and keeps_base_rule(result.plan, @design.job))
+
+  var best = known
+  if not @can_try_all(screens) { return best }
+
+  sketched = @design.with_tiny_sketch()
+  for family in moves.families(@design.job, screens) {
+    rest = moves.without_screen(family[0], screens - 1)
+    limit = cost.limit(@design, @least_gain, screens, best)
+    var records = Records()
+    best = contest.winner(sketched, family, rest, @detail, limit, edit records) else continue
+  }
+
+  best
+}
+
+// The first wins a tie.
+pub fn Judge.better_of(self, first: Choice, second: Choice) -> Choice {
+  if @is_better(second, first) { second } else { first }
+}
+
+pub fn Judge.is_better(self, choice: Choice, rival: Choice) -> Bool {
+  cost.is_better(@design, @least_gain, choice, rival)
+}
+
+// Returns what's worth printing of the plan that was `found`, if that's better than the best so
+// far. It's going to be the quote for one more screen, so it mustn't be further from the artwork
+// either.
+pub fn Judge.challenge(self, best: Choice, found: Choice) -> Choice {
+  proved require fits(found.plan, @design.job, found.plan.inks.size)
+  proved require keeps_base_rule(best.plan, @design.job)
+    and keeps_base_rule(found.plan, @design.job)
+  claim result == best or fits(result.plan, @design.job, found.plan.inks.size)
+  claim keeps_base_rule(result.plan, @design.job)
+
+  // Weighing each screen of a large plan takes long, so that's kept for a plan that's ahead.
+  lean = if @is_better(found, best) { @economize(found) } else { found }
+  if @is_better(lean, best) and lean.mismatch <= best.mismatch { lean } else { best }
+}
+
+// Takes out the screen that's missed least, until each gains more than the least gain. Those that
+// gain nothing at all have to be gone already.
+fn Judge.economize(self, take trimmed: Choice) -> Choice {
+  proved require fits(trimmed.plan, @design.job, trimmed.plan.inks.size)
+  proved require keeps_base_rule(trimmed.plan, @design.job)
+  claim fits(result.plan, @design.job, (old trimmed).plan.inks.size)
+  claim keeps_base_rule(result.plan, @design.job)
+
+  var current = trimmed, records = Records()
+  while @least_gain != cost.any_gain and current.plan.screen_count() > 0 {
+    limit = cost.limit(@design, @least_gain, current.plan.screen_count() - 1, current)
+    smaller = moves.printed_removals(current.plan, @design.job)
+    current = contest.winner(@design, smaller, none, @detail, limit, edit records) else break
+  }
+
+  current
+}
+
+// The base wins a tie.
+pub fn Judge.best_of(self, without_base: Plan, with_base: Plan?) -> Choice {
+  proved require fits(without_base, @design.job, without_base.inks.size)
+  proved require if with_base is some(plan) { fits(plan, @design.job, plan.inks.size) }
+  claim fits(result.plan, @design.job, max(without_base.inks.size, with_base?.inks.size else 0))
+  claim keeps_base_rule(result.plan, @design.job)
+
+  based = @trim(with_base else return @finish(without_base))
+  if not @is_below(without_base, based.mismatch) { return based }
+  other = @finish(without_base)
+  if other.mismatch < based.mismatch { other } else { based }
+}
+
+// If a plan has grown to have the base's white first, that becomes the base. It then lies under the
+// exact colors, and where that harms them, it may be better to print another screen first.
+pub fn Judge.finish(self, plan: Plan) -> Choice {
+  proved require fits(plan, @design.job, plan.inks.size)
+  claim fits(result.plan, @design.job, plan.inks.size) and keeps_base_rule(result.plan, @design.job)
+
+  (job, trimmed) = (@design.job, @trim(plan))
+  if @design.exact_mismatch(plan.as_printed(job)) <= @design.exact_mismatch(plan) { return trimmed }
+
+  @better_of(trimmed, @trim(@tuner().with_another_first(plan) else return trimmed))
+}
+
+// Measures the plan as it would be printed, and takes out any screens that do nothing for it.
+fn Judge.trim(self, plan: Plan) -> Choice {
+  proved require fits(plan, @design.job, plan.inks.size)
+  claim fits(result.plan, @design.job, plan.inks.size) and keeps_base_rule(result.plan, @design.job)
+
+  var current = plan.as_printed(@design.job), known = @design.assess(current, @detail)
+  loop {
+    smaller = moves.printed_removals(current, @design.job)
+    current = smaller.first_where(rest => @is_as_good(rest, current, known))
+      else return Choice { plan: current, mismatch: known.mismatch }
+    known = @design.assess(current, @detail)
+  }
+}
+
+// `rest` is the plan without one of its screens.
+fn Judge.is_as_good(self, rest: Plan, plan: Plan, known: Assessment) -> Bool {
+  screen = if rest.has_base == plan.has_base { plan.inks.common_prefix(rest.inks).size } else { 0 }
+
+  // A white that becomes the base stops counting as an overprint, so the rest has new recipes.
+  has_new_recipes = rest.has_base and not plan.has_base
+  if known.is_needed[screen]
+      and not has_new_recipes
+      and @design.exact_mismatch(rest) >= @design.exact_mismatch(plan) {
+    return false
+  }
+
+  @is_below(rest, known.mismatch + 1)
+}
+
+fn Judge.is_below(self, plan: Plan, limit: Mismatch) -> Bool {
+  var records = Records()
+  contest.winner(@design, [plan], none, @detail, limit, edit records) is not none
+}
