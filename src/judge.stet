@@ -12,13 +12,7 @@ pub data Judge { design: read Design, detail: Detail, least_gain: Gain }
 
 pub fn Judge.tuner(self) -> Tuner { Tuner(@design, @detail) }
 
-pub fn Judge.try_rival(self, known: Choice, rival: Plan?) -> Choice {
-  proved require if rival is some(plan) { fits(plan, @design.job, plan.inks.size) }
-
-  if rival is some(plan) and plan != known.plan { @better_of(known, @trim(plan)) } else { known }
-}
-
-pub const most_tints_to_try_all = 20
+const most_tints_to_try_all = 20
 
 // These limits are those that README.md gives.
 pub fn Judge.can_try_all(self, screens: Int) -> Bool {
@@ -28,9 +22,29 @@ pub fn Judge.can_try_all(self, screens: Int) -> Bool {
     and @detail.steps().size <= most_tints_to_try_all
 }
 
+// If it's only the tints that are too many to try every plan, this returns a judge with few enough.
+pub fn Judge.coarser(self, screens: Int) -> Judge? {
+  from self
+  claim if result is some(coarse) { coarse.design.job == @design.job }
+
+  coarse = Judge { ..self, detail: Detail { ..@detail, tints: most_tints_to_try_all } }
+  if coarse.can_try_all(screens) and not @can_try_all(screens) { coarse } else { none }
+}
+
+// Looks beyond what the tuner found, which is `known`. That's at a plan that's `offered`, or else
+// at all of those with this many screens.
+pub fn Judge.try_others(self, take known: Choice, screens: Int, offered: Plan?) -> Choice {
+  proved require if offered is some(plan) { fits(plan, @design.job, screens) }
+  claim result == old known
+    or (fits(result.plan, @design.job, screens) and keeps_base_rule(result.plan, @design.job))
+
+  plan = offered else return @try_all(known, screens)
+  if plan == known.plan { known } else { @better_of(known, @trim(plan)) }
+}
+
 // Returns the best of all plans with just this many screens, if they can be tried and it's better
 // than the one that's `known`. The closer that is, the sooner the others are ruled out.
-pub fn Judge.try_all(self, take known: Choice, screens: Int) -> Choice {
+fn Judge.try_all(self, take known: Choice, screens: Int) -> Choice {
   claim result == old known
     or (fits(result.plan, @design.job, screens) and keeps_base_rule(result.plan, @design.job))
 

@@ -1,12 +1,11 @@
-// Chooses the inks and their order. It adds one screen at a time, and after each it changes inks
-// and reorders screens until no single change helps. While the plans are small, it
-// also tries them all.
+// Chooses the inks and their order. It allows one more screen at a time, has the tuner grow its
+// plans to fill it, and keeps the one that the judge finds best.
 import parallel
 import ./contest { Choice }
 import ./cost { Gain }
 import ./design { Design }
 import ./job { Job }
-import ./judge { Judge, most_tints_to_try_all }
+import ./judge { Judge }
 import ./moves { fits, keeps_base_rule }
 import ./press { Plan }
 import ./recipes { Detail }
@@ -73,28 +72,26 @@ pub fn search(design: Design, screens: Size, detail: Detail, least_gain: Gain) -
 
   if has_too_many_recipes(job, screens, detail) { fail Refusal.too_many_recipes }
 
-  lead = Search { judge: Judge { design, detail, least_gain } }
-  var progress = lead.start(moves.smallest(job, none), lead.coarse_plan(needed))
-  var fewer = List<Choice>()
+  judge = Judge { design, detail, least_gain }
+  var progress = Progress.start(judge), fewer = List<Choice>()
   last = max(needed, min(screens, stocked(job)))
   for allowed in needed..last {
     // Each pass allows one more screen, and no plan ever has more than are allowed so far.
     invariant progress.is_within(job, allowed)
-    invariant lead.after(allowed) == progress
+    invariant progress_with(judge, allowed) == progress
 
-    earlier = copy progress.best
-    progress = lead.add_screen(progress, allowed + 1, lead.coarse_plan(allowed + 1))
-    if progress.best != earlier { fewer.push(earlier) }
+    earlier = copy progress.own.best
+    progress = progress.add_screen(judge, allowed + 1)
+    if progress.own.best != earlier { fewer.push(earlier) }
   }
 
-  best = copy progress.best
+  best = copy progress.own.best
   if has_too_many_recipes(job, screens + 1, detail) {
     return Findings { fewer, best, with_one_more: none }
   }
 
   if last >= stocked(job) { return Findings { fewer, best, with_one_more: best } }
-  quoted = lead.add_screen(progress, last + 1, lead.coarse_plan(last + 1)).best
-  Findings { fewer, best, with_one_more: quoted }
+  Findings { fewer, best, with_one_more: progress.add_screen(judge, last + 1).own.best }
 }
 
 // A run with one more screen isn't refused, and gives the plan and the mismatch that were quoted.
@@ -111,31 +108,26 @@ pub proof fn quote_is_kept(design: Design, screens: Size, detail: Detail, least_
 spec fn best_with(design: Design, detail: Detail, least_gain: Gain, screens: Int) -> Choice? {
   opaque
 
-  Search { judge: Judge { design, detail, least_gain } }.after(
-    min(screens, stocked(design.job))
-  )?.best
+  progress_with(Judge { design, detail, least_gain }, min(screens, stocked(design.job)))?.own.best
 }
 
 // The search's progress once it has been allowed this many screens.
-spec fn Search.after(self, allowed: Int) -> Progress? {
+spec fn progress_with(judge: Judge, allowed: Int) -> Progress? {
   decreases max(allowed, 0)
 
-  if allowed <= max(fewest_screens(@judge.design.job), 0) { return @first_step() }
-  progress = try @after(allowed - 1)
-  if allowed > 1 << 56 or not progress.is_within(@judge.design.job, allowed - 1) { return none }
-  @next_step(progress, allowed)
+  if allowed <= max(fewest_screens(judge.design.job), 0) { return first_step(judge) }
+  progress = try progress_with(judge, allowed - 1)
+  if allowed > 1 << 56 or not progress.is_within(judge.design.job, allowed - 1) { return none }
+  next_step(judge, progress, allowed)
 }
 
 // To a proof, these two are none if the step never returns.
-fn Search.first_step(self) -> Progress? {
-  @start(moves.smallest(@judge.design.job, none), @coarse_plan(fewest_screens(@judge.design.job)))
-}
+fn first_step(judge: Judge) -> Progress? { Progress.start(judge) }
 
-fn Search.next_step(self, progress: Progress, allowed: Int) -> Progress? {
-  proved require progress.is_within(@judge.design.job, allowed - 1)
-  proved require allowed > fewest_screens(@judge.design.job)
+fn next_step(judge: Judge, progress: Progress, allowed: Int) -> Progress? {
+  proved require progress.is_within(judge.design.job, allowed - 1)
 
-  @add_screen(progress, allowed, @coarse_plan(allowed))
+  progress.add_screen(judge, allowed)
 }
 
 fn fewest_screens(job: Job) -> Int { moves.smallest(job, none).screen_count() }
@@ -147,24 +139,94 @@ fn has_too_many_recipes(job: Job, screens: Int, detail: Detail) -> Bool {
   recipes.count(min(screens, stocked(job)), job.base is not none, detail) is none
 }
 
-// Leads the search from screen to screen.
-data Search { judge: Judge }
+// Where it's only the tints that are too many to try every plan, a `coarse` search with few enough
+// goes along beside the run's `own`, and offers it its best plan at each step.
+data Progress { own: Standing, coarse: Standing? }
+
+spec fn Progress.is_within(self, job: Job, allowed: Int) -> Bool {
+  @own.is_within(job, allowed)
+    and if @coarse is some(standing) { standing.is_within(job, allowed) } else { true }
+}
+
+fn Progress.start(judge: Judge) -> Progress {
+  claim result.is_within(judge.design.job, fewest_screens(judge.design.job))
+
+  // A search that starts from no screens needs the coarse one from its next step on.
+  screens = max(fewest_screens(judge.design.job), 1)
+  coarse = judge.coarser(screens).map(coarser => Standing.start(coarser))
+  Progress { own: Standing.start(judge, coarse?.best.plan), coarse }
+}
+
+// `allowed` is the number of screens with the new one.
+fn Progress.add_screen(self, judge: Judge, allowed: Int) -> Progress {
+  proved require @is_within(judge.design.job, allowed - 1)
+  claim result.is_within(judge.design.job, allowed)
+  claim result.own.best.mismatch <= @own.best.mismatch
+  claim result.own.best == @own.best or judge.is_better(result.own.best, @own.best)
+
+  coarse: Standing? = if @coarse is some(standing) and judge.coarser(allowed) is some(coarser) {
+    standing.add_screen(coarser, allowed)
+  } else {
+    none
+  }
+
+  Progress { own: @own.add_screen(judge, allowed, coarse?.best.plan), coarse }
+}
 
 // A base seldom pays until there are inks to put on it, and then it changes which inks are best. So
 // a plan with a base and one without grow side by side. The one without may come to have the base's
 // white first, which finds plans that the other misses. `finish` deals with that.
-data Progress { without_base: Plan, with_base: Plan?, best: Choice }
+data Standing { without_base: Plan, with_base: Plan?, best: Choice }
 
-spec fn Progress.is_within(self, job: Job, allowed: Int) -> Bool {
+spec fn Standing.is_within(self, job: Job, allowed: Int) -> Bool {
   fits(@without_base, job, allowed)
     and fits(@best.plan, job, allowed)
     and keeps_base_rule(@best.plan, job)
     and if @with_base is some(plan) { fits(plan, job, allowed) } else { true }
 }
 
-// Trying every plan can give a best one that's neither of those two. It grows beside them, for as
-// long as it stays the best and uses all the screens.
-fn Progress.third_plan(self, allowed: Int) -> Plan? {
+// Here and in `add_screen`, the best plan is to be no worse than one that's `offered`.
+fn Standing.start(judge: Judge, offered: Plan? = none) -> Standing {
+  proved require if offered is some(plan) {
+    fits(plan, judge.design.job, fewest_screens(judge.design.job))
+  }
+
+  claim result.is_within(judge.design.job, fewest_screens(judge.design.job))
+
+  smallest = moves.smallest(judge.design.job, none)
+  without_base = judge.tuner().improve(smallest)
+  with_base = grow_on_base(judge, none, smallest.screen_count())
+  ahead = judge.best_of(without_base, with_base)
+  best = judge.try_others(ahead, smallest.screen_count(), offered)
+  Standing { without_base, with_base, best }
+}
+
+fn Standing.add_screen(self, judge: Judge, allowed: Int, offered: Plan? = none) -> Standing {
+  proved require @is_within(judge.design.job, allowed - 1)
+  proved require if offered is some(plan) { fits(plan, judge.design.job, allowed) }
+  claim result.is_within(judge.design.job, allowed)
+  claim result.best.mismatch <= @best.mismatch
+  claim result.best == @best or judge.is_better(result.best, @best)
+
+  if @best.mismatch == 0 { return self }
+
+  (with_base, without_base) = parallel.both_complete(
+    () => grow_on_base(judge, @with_base, allowed),
+    () => judge.tuner().grow(@without_base),
+  )
+
+  var ahead = judge.better_of(@best, judge.best_of(without_base, with_base))
+  if not judge.can_try_all(allowed) and @third_plan(allowed - 1) is some(plan) {
+    ahead = judge.better_of(ahead, judge.finish(judge.tuner().grow(plan)))
+  }
+
+  ahead = judge.try_others(ahead, allowed, offered)
+  Standing { without_base, with_base, best: judge.challenge(@best, ahead) }
+}
+
+// Trying every plan can give a best one that's neither of the other two. It grows beside them, for
+// as long as it stays the best and uses all the screens.
+fn Standing.third_plan(self, allowed: Int) -> Plan? {
   plan = @best.plan
   if plan.screen_count() == allowed and plan.inks != @without_base.inks and plan != @with_base {
     plan
@@ -173,72 +235,12 @@ fn Progress.third_plan(self, allowed: Int) -> Plan? {
   }
 }
 
-// Here and in `add_screen`, the best plan is to be no worse than the `rival`.
-fn Search.start(self, smallest: Plan, rival: Plan?) -> Progress {
-  proved require fits(smallest, @judge.design.job, smallest.inks.size)
-  proved require if rival is some(plan) { fits(plan, @judge.design.job, smallest.inks.size) }
-  claim result.is_within(@judge.design.job, smallest.inks.size)
+// There's no plan with a base until the screens have room for it beside the exact colors' inks.
+fn grow_on_base(judge: Judge, so_far: Plan?, allowed: Int) -> Plan? {
+  proved require if so_far is some(plan) { fits(plan, judge.design.job, allowed - 1) }
+  claim if result is some(grown) { fits(grown, judge.design.job, allowed) }
 
-  without_base = @judge.tuner().improve(smallest)
-  with_base = @start_on_base(smallest.screen_count())
-  ahead = @judge.try_rival(@judge.best_of(without_base, with_base), rival)
-  Progress { without_base, with_base, best: @judge.try_all(ahead, smallest.screen_count()) }
-}
-
-fn Search.start_on_base(self, allowed: Int) -> Plan? {
-  claim if result is some(started) { fits(started, @judge.design.job, allowed) }
-
-  plan = moves.smallest(@judge.design.job, try @judge.design.job.base)
-  if plan.screen_count() <= allowed { @judge.tuner().improve(plan) } else { none }
-}
-
-fn Search.grow_on_base(self, with_base: Plan?, allowed: Int) -> Plan? {
-  proved require if with_base is some(plan) { fits(plan, @judge.design.job, allowed - 1) }
-  claim if result is some(grown) { fits(grown, @judge.design.job, allowed) }
-
-  if with_base is some(smaller) { @judge.tuner().grow(smaller) } else { @start_on_base(allowed) }
-}
-
-// `allowed` is the number of screens with the new one.
-fn Search.add_screen(self, take progress: Progress, allowed: Int, rival: Plan?) -> Progress {
-  proved require progress.is_within(@judge.design.job, allowed - 1)
-  proved require if rival is some(plan) { fits(plan, @judge.design.job, allowed) }
-  claim result.is_within(@judge.design.job, allowed)
-  claim result.best.mismatch <= (old progress).best.mismatch
-  claim result.best == (old progress).best or @judge.is_better(result.best, (old progress).best)
-
-  if progress.best.mismatch == 0 { return progress }
-
-  (with_base, without_base) = parallel.both_complete(
-    () => @grow_on_base(progress.with_base, allowed),
-    () => @judge.tuner().grow(progress.without_base),
-  )
-
-  var ahead = @judge.better_of(progress.best, @judge.best_of(without_base, with_base))
-  if not @judge.can_try_all(allowed) and progress.third_plan(allowed - 1) is some(plan) {
-    ahead = @judge.better_of(ahead, @judge.finish(@judge.tuner().grow(plan)))
-  }
-
-  ahead = @judge.try_all(@judge.try_rival(ahead, rival), allowed)
-  Progress { without_base, with_base, best: @judge.challenge(progress.best, ahead) }
-}
-
-// If it's only the tints that are too many to try every plan, this returns the one that a run with
-// few enough would give.
-fn Search.coarse_plan(self, screens: Int) -> Plan? {
-  proved require screens >= fewest_screens(@judge.design.job)
-  claim if result is some(plan) { fits(plan, @judge.design.job, screens) }
-
-  coarse = Search {
-    judge: Judge { ..@judge, detail: Detail { ..@judge.detail, tints: most_tints_to_try_all } },
-  }
-
-  if @judge.can_try_all(screens) or not coarse.judge.can_try_all(screens) { return none }
-
-  var progress = coarse.start(moves.smallest(@judge.design.job, none), none)
-  for allowed in fewest_screens(@judge.design.job)..screens {
-    progress = coarse.add_screen(progress, allowed + 1, none)
-  }
-
-  progress.best.plan
+  if so_far is some(smaller) { return judge.tuner().grow(smaller) }
+  smallest = moves.smallest(judge.design.job, try judge.design.job.base)
+  if smallest.screen_count() <= allowed { judge.tuner().improve(smallest) } else { none }
 }
