@@ -4,7 +4,7 @@ import io
 import parallel
 import ./choke { Choke }
 import ./design { Mismatch }
-import ./drafts { Drafts }
+import ./part_files { PartFiles }
 import ./marks
 import ./mask_file { MaskFile, MaskRows }
 import ./film { Film, Screening }
@@ -54,37 +54,38 @@ pub fn Output.save_masks(
   require artwork.bands.size == artwork.canvas.band_count()
 
   // There's one whole file for each screen of the plan, and no other.
-  claim never uses files except [Drafts.start, Drafts.add, Drafts.finish]
-  claim Drafts.start.calls.size <= 1
-  claim if succeeds { Drafts.finish returned _ }
-  claim before Drafts.finish(drafts) {
-    drafts.canvas == artwork.canvas
-      and drafts.names.size == separator.plan.screen_count()
-      and every screen, name in drafts.names {
+  claim never uses files except [PartFiles.start, PartFiles.add, PartFiles.finish]
+  claim PartFiles.start.calls.size <= 1
+  claim if succeeds { PartFiles.finish returned _ }
+  claim before PartFiles.finish(parts) {
+    parts.canvas == artwork.canvas
+      and parts.names.size == separator.plan.screen_count()
+      and every screen, name in parts.names {
         name == names.mask(separator.design.job, separator.plan, screen)
       }
   }
 
   // Each band of a screen's file is that screen's mask for the same band of the artwork.
-  claim before Drafts.add(drafts, chunks) {
+  claim before PartFiles.add(parts, chunks) {
     asked = Trap { choke: Choke.new(separator, artwork, choke_by), distance: trap_by }
-    chunks == encode_masks(asked, drafts.added).chunks
+    chunks == encode_masks(asked, parts.added).chunks
   }
 
   (job, plan, canvas) = (separator.design.job, separator.plan, artwork.canvas)
   choke = Choke.new(separator, artwork, choke_by)
   trap = Trap { choke, distance: trap_by }
   files = List.filled_by(plan.screen_count(), screen => names.mask(job, plan, screen))
-  var drafts = Drafts.start(@folder, files, canvas, :gray), has_ink = List.filled(files.size, false)
-  while drafts.added < canvas.band_count() {
-    (first, count) = (copy drafts.added, min(bands_at_once, canvas.band_count() - drafts.added))
+  var parts = PartFiles.start(@folder, files, canvas, :gray)
+  var has_ink = List.filled(files.size, false)
+  while parts.added < canvas.band_count() {
+    (first, count) = (copy parts.added, min(bands_at_once, canvas.band_count() - parts.added))
     for encoded in parallel.filled_by(count, i => encode_masks(trap, first + i)) {
-      drafts.add(encoded.chunks)
+      parts.add(encoded.chunks)
       for screen, own in encoded.has_ink { has_ink[screen] = has_ink[screen] or own }
     }
   }
 
-  drafts.finish()
+  parts.finish()
   has_ink
 }
 
@@ -116,13 +117,13 @@ pub fn Output.save_previews(self, job: Job, plan: Plan, artwork: Picture) -> Lis
   require artwork.bands.size == artwork.canvas.band_count()
 
   // There's one whole file for each shirt, and no other.
-  claim never uses files except [files.read, Drafts.start, Drafts.add, Drafts.finish]
-  claim Drafts.start.calls.size <= 1
-  claim if succeeds { Drafts.finish returned _ }
-  claim before Drafts.finish(drafts) {
-    drafts.canvas == artwork.canvas
-      and drafts.names.size == job.shirts.size
-      and every shirt, name in drafts.names { name == names.preview(job, shirt) }
+  claim never uses files except [files.read, PartFiles.start, PartFiles.add, PartFiles.finish]
+  claim PartFiles.start.calls.size <= 1
+  claim if succeeds { PartFiles.finish returned _ }
+  claim before PartFiles.finish(parts) {
+    parts.canvas == artwork.canvas
+      and parts.names.size == job.shirts.size
+      and every shirt, name in parts.names { name == names.preview(job, shirt) }
   }
 
   // They're drawn with the plan's inks, from what's read from each screen's file.
@@ -139,37 +140,36 @@ pub fn Output.save_previews(self, job: Job, plan: Plan, artwork: Picture) -> Lis
   }
 
   // Each band goes in its own place.
-  claim before Drafts.add(drafts, chunks) {
+  claim before PartFiles.add(parts, chunks) {
     last encode_previews(first: first) returned bands
-      and bands.get(drafts.added - first)?.chunks == chunks
+      and bands.get(parts.added - first)?.chunks == chunks
   }
 
   canvas = artwork.canvas
   var masks = @open_masks(job, plan, canvas), totals = List<Mismatch>.filled(job.shirts.size, 0)
   inks = plan.inks.map(ink => job.inks[ink])
   files = List.filled_by(job.shirts.size, shirt => names.preview(job, shirt))
-  var drafts = Drafts.start(@folder, files, canvas, :rgb)
+  var parts = PartFiles.start(@folder, files, canvas, :rgb)
   spec opened = masks
-  while drafts.added < canvas.band_count() {
-    invariant masks.size == opened.size and every screen, own in masks {
-      own.file == opened[screen].file and own.next == drafts.added
-    }
+  while parts.added < canvas.band_count() {
+    invariant masks.size == opened.size
+      and every screen, own in masks { own.file == opened[screen].file and own.next == parts.added }
 
-    (first, count) = (copy drafts.added, min(bands_at_once, canvas.band_count() - drafts.added))
+    (first, count) = (copy parts.added, min(bands_at_once, canvas.band_count() - parts.added))
     read_bands(edit masks, count)
     if masks.find_where(own => own.is_damaged) is some(screen) {
       fail Trouble.mask_changed(names.mask(job, plan, screen))
     }
 
     for i, band in encode_previews(job.shirts, inks, artwork, masks, first, count) {
-      invariant drafts.added == first + i
+      invariant parts.added == first + i
 
-      drafts.add(band.chunks)
+      parts.add(band.chunks)
       for shirt, own in band.mismatches { totals[shirt] += own }
     }
   }
 
-  drafts.finish()
+  parts.finish()
   totals
 }
 
@@ -234,13 +234,13 @@ fn encode_previews(
 
 pub fn Output.save_films(self, job: Job, plan: Plan, screening: Screening) {
   // There's one whole file for each screen, and no other.
-  claim never uses files except [files.read, Drafts.start, Drafts.add, Drafts.finish]
-  claim Drafts.start.calls.size <= 1
-  claim if succeeds { Drafts.finish returned _ }
-  claim before Drafts.finish(drafts) {
-    drafts.canvas == screening.sheet.canvas
-      and drafts.names.size == plan.screen_count()
-      and every screen, name in drafts.names { name == names.film(job, plan, screen) }
+  claim never uses files except [files.read, PartFiles.start, PartFiles.add, PartFiles.finish]
+  claim PartFiles.start.calls.size <= 1
+  claim if succeeds { PartFiles.finish returned _ }
+  claim before PartFiles.finish(parts) {
+    parts.canvas == screening.sheet.canvas
+      and parts.names.size == plan.screen_count()
+      and every screen, name in parts.names { name == names.film(job, plan, screen) }
   }
 
   // They share one sheet and its crosses, and each is drawn from what's read from its mask's file.
@@ -262,8 +262,8 @@ pub fn Output.save_films(self, job: Job, plan: Plan, screening: Screening) {
   }
 
   // Each band goes in its own place.
-  claim before Drafts.add(drafts, chunks) {
-    last encode_films(first: first) returned bands and bands.get(drafts.added - first) == chunks
+  claim before PartFiles.add(parts, chunks) {
+    last encode_films(first: first) returned bands and bands.get(parts.added - first) == chunks
   }
 
   Screening { sheet, lpi, angles } = screening
@@ -274,9 +274,9 @@ pub fn Output.save_films(self, job: Job, plan: Plan, screening: Screening) {
 
   canvas = sheet.canvas
   var masks = rows_of(@open_masks(job, plan, sheet.artwork))
-  var drafts = Drafts.start(@folder, files, canvas, :gray, depth: 1)
-  while drafts.added < canvas.band_count() {
-    (first, count) = (copy drafts.added, min(bands_at_once, canvas.band_count() - drafts.added))
+  var parts = PartFiles.start(@folder, files, canvas, :gray, depth: 1)
+  while parts.added < canvas.band_count() {
+    (first, count) = (copy parts.added, min(bands_at_once, canvas.band_count() - parts.added))
     (top, _) = sheet.rows_above(first * canvas.band_height())
     (_, end) = sheet.rows_above((first + count) * canvas.band_height())
     move_rows(edit masks, top, end)
@@ -285,13 +285,13 @@ pub fn Output.save_films(self, job: Job, plan: Plan, screening: Screening) {
     }
 
     for i, chunks in encode_films(films, masks, first, count) {
-      invariant drafts.added == first + i
+      invariant parts.added == first + i
 
-      drafts.add(chunks)
+      parts.add(chunks)
     }
   }
 
-  drafts.finish()
+  parts.finish()
 }
 
 fn rows_of(take files: List<MaskFile>) -> List<MaskRows> {

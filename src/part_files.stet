@@ -7,7 +7,7 @@ import ./png_read { ColorType }
 import ./png_write { Chunk }
 
 // `added` counts the bands that each picture has so far.
-pub type Drafts {
+pub type PartFiles {
   folder: read io.Folder,
   pub readonly names: List<Text>,
   pub readonly canvas: Canvas,
@@ -16,29 +16,29 @@ pub type Drafts {
   checksums: List<Checksum>,
 }
   claim @files.size == @names.size and @checksums.size == @names.size
-  claim every i, file in @files { file.name == @folder.name_of(draft_name(@names[i])) }
+  claim every i, file in @files { file.name == @folder.name_of(part_name(@names[i])) }
 
-fn draft_name(name: Str) -> Text { "{name}.part" }
+fn part_name(name: Str) -> Text { "{name}.part" }
 
-pub fn Drafts.start(
+pub fn PartFiles.start(
   folder: io.Folder,
   take names: List<Text>,
   canvas: Canvas,
   color_type: ColorType,
   depth: u8 = 8,
-) -> Drafts {
+) -> PartFiles {
   from folder
   claim if succeeds {
     result.names == old names and result.canvas == canvas and result.added == 0
   }
 
-  files = names.map(name => folder.create_new(draft_name(name), none))
+  files = names.map(name => folder.create_new(part_name(name), none))
   for file in files { file.add(png_write.start(canvas, color_type, depth)) }
-  Drafts { folder, checksums: List.filled(names.size, Checksum {}), names, canvas, files }
+  PartFiles { folder, checksums: List.filled(names.size, Checksum {}), names, canvas, files }
 }
 
 // `chunks` has the next band of each picture.
-pub fn Drafts.add(edit self, chunks: [Chunk]) {
+pub fn PartFiles.add(edit self, chunks: [Chunk]) {
   require chunks.size == @names.size
   claim @names == old @names and @canvas == old @canvas
   claim if succeeds { @added == old @added + 1 }
@@ -59,15 +59,15 @@ pub fn Drafts.add(edit self, chunks: [Chunk]) {
   @added += 1
 }
 
-pub fn Drafts.finish(self) {
+pub fn PartFiles.finish(self) {
   proved require @added == @canvas.band_count()
 
-  // Each picture's draft gets that picture's name, and only after it's synced.
+  // Each picture's .part file gets that picture's name, and only after it's synced.
   claim before io.Folder.rename(_, from, to, _, _) {
     i = io.Folder.rename.calls.size
     i < @names.size
       and to == @names[i]
-      and from == draft_name(to)
+      and from == part_name(to)
       and any io.File.sync(file) returned _ { file.name == @files[i].name }
   }
 
@@ -85,6 +85,6 @@ pub fn Drafts.finish(self) {
     own.sync()
   }
 
-  for name in @names { @folder.rename(draft_name(name), name, durable: false) }
+  for name in @names { @folder.rename(part_name(name), name, durable: false) }
   @folder.sync()
 }
