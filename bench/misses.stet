@@ -50,7 +50,8 @@ fn try_design(stock: Job, screens: Size, seed: Int) -> Outcome {
   plans = every_plan(Plan { inks: [], has_base: false }, stock.inks.size, screens)
       .filter(plan => plan.inks.first() != base)
     + every_plan(Plan { inks: [base], has_base: true }, stock.inks.size, screens - 1)
-  least = plans.map(plan => design.mismatch(plan, detail)).min() else panic("there are plans")
+  least =
+    plans.map(plan => design.mismatch(plan.draft(), detail)).min() else panic("there are plans")
   found = search.search(design, screens, detail, cost.any_gain).best.mismatch
   Outcome { name, found: design.delta_e(found), least: design.delta_e(least) }
 }

@@ -1,60 +1,60 @@
-// Finds the best of many plans without measuring them all in full. Each level of the ladder gives a
-// closer bound, and a plan drops out once its bound shows that it can't win.
+// Finds the best of many drafts without measuring them all in full. Each level of the ladder gives
+// a closer bound, and a draft drops out once its bound shows that it can't win.
 import parallel
 import ./design { Design, Mismatch }
 import ./family { Family, Member }
-import ./press { Plan }
+import ./press { Draft }
 import ./recipes { Detail }
 
-pub data Choice { plan: Plan, mismatch: Mismatch }
+pub data Trial { draft: Draft, mismatch: Mismatch }
 
-// A plan's mismatch is at least `bound`, which came from `level`, or from none if that's -1.
+// A draft's mismatch is at least `bound`, which came from `level`, or from none if that's -1.
 data Record { bound: Mismatch = 0, level: Int = -1 }
 
-// What earlier contests found out. They have to have given plans of one shape the same detail.
-pub type Records { by_plan: Map<Plan, Record> }
+// What earlier contests found out. They have to have given drafts of one shape the same detail.
+pub type Records { by_draft: Map<Draft, Record> }
 
-pub fn Records.new() -> Records { Records { by_plan: Map() } }
+pub fn Records.new() -> Records { Records { by_draft: Map() } }
 
 const no_limit = Mismatch.max_value()
 
-// A plan has to come before `to_beat` to win: by its mismatch, and then by its position.
+// A draft has to come before `to_beat` to win: by its mismatch, and then by its position.
 type Contest {
   design: read Design,
-  plans: [Plan],
+  drafts: [Draft],
   detail: Detail,
   records: List<Record>,
   to_beat: (Mismatch, Int),
   family: Family? = none,
 }
 
-// Returns the first of the plans with the least mismatch, if that's below the limit. If there's a
-// `rest`, each plan has to be that with one more ink.
+// Returns the first of the drafts with the least mismatch, if that's below the limit. If there's a
+// `rest`, each draft has to be that with one more ink.
 pub fn winner(
   design: Design,
-  plans: [Plan],
-  rest: read Plan?,
+  drafts: [Draft],
+  rest: read Draft?,
   detail: Detail,
   limit: Mismatch?,
   edit known: Records,
-) -> Choice? {
-  claim if result is some(choice) { plans.has(choice.plan) }
+) -> Trial? {
+  claim if result is some(trial) { drafts.has(trial.draft) }
 
-  records = plans.map(plan => known.by_plan.get(plan) else Record {})
+  records = drafts.map(draft => known.by_draft.get(draft) else Record {})
   to_beat = (limit else no_limit, -1)
-  var contest = Contest { design, plans, detail, records, to_beat }
+  var contest = Contest { design, drafts, detail, records, to_beat }
   contest.run(rest)
-  for i, plan in plans { known.by_plan[plan] = contest.records[i] }
+  for i, draft in drafts { known.by_draft[draft] = contest.records[i] }
 
   (mismatch, position) = contest.to_beat
-  Choice { plan: try plans.get(position), mismatch }
+  Trial { draft: try drafts.get(position), mismatch }
 }
 
-fn Contest.run(edit self, rest: read Plan?) {
+fn Contest.run(edit self, rest: read Draft?) {
   from rest
 
   exact = @design.ladder.exact_level()
-  for i in 0..@plans.size { @note_leader(i) }
+  for i in 0..@drafts.size { @note_leader(i) }
   if rest is some(shared) and @contenders().size > 1 {
     @family = Family.new(@design, shared, @detail)
   }
@@ -73,9 +73,9 @@ fn Contest.run(edit self, rest: read Plan?) {
   @measure(@contenders(), exact)
 }
 
-// The plans that might still win, and haven't been measured in full.
+// The drafts that might still win, and haven't been measured in full.
 fn Contest.contenders(self) -> List<Int> {
-  List.filled_by(@plans.size, i => i).filter(i => {
+  List.filled_by(@drafts.size, i => i).filter(i => {
     @records[i].level < @design.ladder.exact_level() and (@records[i].bound, i) < @to_beat
   })
 }
@@ -93,7 +93,7 @@ fn Contest.is_worth_bounding(self, i: Int, level: Size) -> Bool {
     return @guess(i) - slack * 3 / 4 > @to_beat.0 or @to_beat.0 == no_limit
   }
 
-  // Until a plan has been looked at, it's likely to be about as bad as the rest is by itself.
+  // Until a draft has been looked at, it's likely to be about as bad as the rest is by itself.
   if @rest_guess() is some(rest) and @to_beat.0 != no_limit { return slack < rest - @to_beat.0 }
   slack < (@rest_guess() else no_limit) / 3
 }
@@ -103,17 +103,17 @@ fn Contest.rest_guess(self) -> Mismatch? { @family?.guess }
 fn Contest.measure(edit self, chosen: [Int], level: Size) {
   if chosen.is_empty() { return }
 
-  // A plan that hasn't been looked at can only matter if it's about as good as the one to beat.
+  // A draft that hasn't been looked at can only matter if it's about as good as the one to beat.
   members = chosen.map(i => Member {
-    plan: @plans[i],
+    draft: @drafts[i],
     guess: if @records[i].level < 0 { @to_beat.0 } else { @guess(i) },
   })
 
-  // The rest takes about as long to measure as one plan does.
+  // The rest takes about as long to measure as one draft does.
   bounds = if edit @family is some(family) and (chosen.size > 1 or family.is_prepared(level)) {
     family.bounds(members, level)
   } else {
-    parallel.map(members, member => @design.bound(member.plan, @detail, level))
+    parallel.map(members, member => @design.bound(member.draft, @detail, level))
   }
 
   for k, i in chosen {

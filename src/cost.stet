@@ -2,8 +2,11 @@
 // and on a tie, fewer screens.
 import big { Integer }
 import ./color { units_per_delta_e }
-import ./contest { Choice }
 import ./design { Design, Mismatch }
+import ./press { Plan }
+
+// A plan, and its mismatch with all of the run's tints.
+pub data Choice { plan: Plan, mismatch: Mismatch }
 
 // The ΔE that a screen has to gain more than, to be worth preparing.
 pub data Gain { delta_e: Amount }

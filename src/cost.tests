@@ -1,4 +1,3 @@
-import ./press { Plan }
 import ./studio { job_on, pixel }
 
 type Screens = Int where 0 <= it <= 20

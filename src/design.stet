@@ -1,4 +1,4 @@
-// One artwork on one job's shirts: says how well a plan would print it, and with which recipes.
+// One artwork on one job's shirts: says how well a draft would print it, and with which recipes.
 import parallel
 import ./color { Rgb }
 import ./job { Exact, Job }
@@ -7,7 +7,7 @@ import ./matches { Matches }
 import ./mixer { Mixer }
 import ./palette { Palette }
 import ./picture { Band }
-import ./press { Plan }
+import ./press { Draft }
 import ./recipes { Detail, Recipes }
 import ./survey { Survey }
 import ./targets { Target }
@@ -53,7 +53,7 @@ pub fn Design.new(take job: Job, bands: [Band], smallest_sketch: Size = 800) -> 
   Design { job, palette, ladder, exact_weights, total_weight }
 }
 
-// A tiny sketch pays where most plans are quick to mix and far from the best. Elsewhere it only
+// A tiny sketch pays where most drafts are quick to mix and far from the best. Elsewhere it only
 // slows a contest down.
 pub fn Design.with_tiny_sketch(self) -> Design {
   Design { ..self, ladder: @ladder.with_tiny_sketch() }
@@ -64,36 +64,36 @@ fn targets_of(palette: Palette, bands: [Band]) -> List<Target> {
   parallel.filled_by(palette.size, i => Target { lab: colors[i].lab(), weight: weights[i] })
 }
 
-pub fn Design.mismatch(self, plan: Plan, detail: Detail) -> Mismatch {
-  @bound(plan, detail, @ladder.exact_level())
+pub fn Design.mismatch(self, draft: Draft, detail: Detail) -> Mismatch {
+  @bound(draft, detail, @ladder.exact_level())
 }
 
 // `is_needed` is true for each screen without which some color would be sure to print worse, and
 // none better, leaving the exact colors aside.
 pub data Assessment { mismatch: Mismatch, is_needed: List<Bool> }
 
-pub fn Design.assess(self, plan: Plan, detail: Detail) -> Assessment {
-  recipes = Recipes.new(plan.screen_count(), plan.has_base, detail)
-  found = @matches(plan, detail, @ladder.exact_level())
-  var is_needed = List.filled(plan.screen_count(), false), previous: u32 = 0
+pub fn Design.assess(self, draft: Draft, detail: Detail) -> Assessment {
+  recipes = Recipes.new(draft.screen_count(), draft.has_base, detail)
+  found = @matches(draft, detail, @ladder.exact_level())
+  var is_needed = List.filled(draft.screen_count(), false), previous: u32 = 0
   found.each_sole_winner(recipe => {
     if replace(edit previous, recipe) == recipe { return true }
     recipes.each_layer(recipe, (screen, _) => { is_needed[screen] = true })
     is_needed.has(false)
   })
 
-  Assessment { mismatch: found.total_distance() + @exact_mismatch(plan), is_needed }
+  Assessment { mismatch: found.total_distance() + @exact_mismatch(draft), is_needed }
 }
 
-// Returns a number that the plan's mismatch isn't below, from one level of the ladder.
-pub fn Design.bound(self, plan: Plan, detail: Detail, level: Size) -> Mismatch {
-  found = @matches(plan, detail, level)
-  found.total_distance() - @ladder.slack(level) + @exact_mismatch(plan)
+// Returns a number that the draft's mismatch isn't below, from one level of the ladder.
+pub fn Design.bound(self, draft: Draft, detail: Detail, level: Size) -> Mismatch {
+  found = @matches(draft, detail, level)
+  found.total_distance() - @ladder.slack(level) + @exact_mismatch(draft)
 }
 
 // Returns the recipe for each color of the palette.
-pub fn Design.nearest_recipes(self, plan: Plan, detail: Detail) -> List<u32> {
-  @matches(plan, detail, @ladder.exact_level()).winners(@palette.size)
+pub fn Design.nearest_recipes(self, draft: Draft, detail: Detail) -> List<u32> {
+  @matches(draft, detail, @ladder.exact_level()).winners(@palette.size)
 }
 
 // What a mismatch is added up over: every pixel's alpha, on every shirt.
@@ -109,36 +109,36 @@ pub fn Design.delta_e_over(self, shirts: Size, mismatch: Mismatch) -> F64 {
   mean.sqrt() / F64(color.units_per_delta_e)
 }
 
-pub fn Design.survey(self, plan: Plan, detail: Detail) -> Survey {
+pub fn Design.survey(self, draft: Draft, detail: Detail) -> Survey {
   from self
 
-  mixer = Mixer.new(@job, plan.inks, Recipes.new(plan.screen_count(), plan.has_base, detail))
-  if not plan.has_base { return Survey.new(@ladder, mixer, mixer) }
+  mixer = Mixer.new(@job, draft.inks, Recipes.new(draft.screen_count(), draft.has_base, detail))
+  if not draft.has_base { return Survey.new(@ladder, mixer, mixer) }
 
-  above = Recipes.new(plan.screen_count() - 1, false, detail)
-  Survey.new(@ladder, mixer, Mixer.on_solid_base(@job, plan.inks, above))
+  above = Recipes.new(draft.screen_count() - 1, false, detail)
+  Survey.new(@ladder, mixer, Mixer.on_solid_base(@job, draft.inks, above))
 }
 
-fn Design.matches(self, plan: Plan, detail: Detail, level: Size) -> Matches {
-  var survey = @survey(plan, detail)
+fn Design.matches(self, draft: Draft, detail: Detail, level: Size) -> Matches {
+  var survey = @survey(draft, detail)
   survey.find(level)
 }
 
-// The part of a plan's mismatch that comes from the exact colors.
-pub fn Design.exact_mismatch(self, plan: Plan) -> Mismatch {
+// The part of a draft's mismatch that comes from the exact colors.
+pub fn Design.exact_mismatch(self, draft: Draft) -> Mismatch {
   var total: Mismatch = 0
   for i, exact in @job.exact {
-    total += i128(@exact_weights[i]) * @exact_distance(plan, exact)
+    total += i128(@exact_weights[i]) * @exact_distance(draft, exact)
   }
 
   total
 }
 
-fn Design.exact_distance(self, plan: Plan, exact: Exact) -> Int {
+fn Design.exact_distance(self, draft: Draft, exact: Exact) -> Int {
   @job.shirts.sum(shirt => {
     var printed = shirt.color
-    for screen, ink in plan.inks {
-      printed = press.print(printed, @job.inks[ink], plan.exact_coverage(screen, exact.ink))
+    for screen, ink in draft.inks {
+      printed = press.print(printed, @job.inks[ink], draft.exact_coverage(screen, exact.ink))
     }
 
     color.distance(exact.color.lab(), printed.lab())

@@ -1,4 +1,4 @@
-// Measures plans that each add one ink to the same smaller plan. That plan's matches are found
+// Measures drafts that each add one ink to the same smaller draft. That draft's matches are found
 // once, and then only the recipes that have the new ink are mixed, and few of those get past its
 // caps.
 import parallel
@@ -6,7 +6,7 @@ import ./design { Design, Mismatch }
 import ./job { InkId }
 import ./matches { Matches }
 import ./mixer { Mixer, shares }
-import ./press { Plan }
+import ./press { Draft }
 import ./recipes { Detail, Recipes, max_places }
 import ./sieve { Sieve }
 import ./survey { Survey }
@@ -14,7 +14,7 @@ import ./survey { Survey }
 // `guess` is roughly the mismatch of the `rest` by itself.
 pub type Family {
   design: read Design,
-  rest: read Plan,
+  rest: read Draft,
   detail: Detail,
   survey: Survey,
   steps: Map<Size, Step>,
@@ -30,7 +30,7 @@ fn Step.new(edit survey: Survey, level: Size) -> Step {
   Step { total: matches.total_distance(), matches }
 }
 
-pub fn Family.new(design: Design, rest: Plan, detail: Detail) -> Family {
+pub fn Family.new(design: Design, rest: Draft, detail: Detail) -> Family {
   var survey = design.survey(rest, detail)
   step = Step.new(edit survey, 0)
   Family {
@@ -45,8 +45,8 @@ pub fn Family.new(design: Design, rest: Plan, detail: Detail) -> Family {
 
 pub fn Family.is_prepared(self, level: Size) -> Bool { @steps.has(level) }
 
-// A plan, and roughly what its mismatch is expected to be. That only changes the speed.
-pub data Member { plan: Plan, guess: Mismatch }
+// A draft, and roughly what its mismatch is expected to be. That only changes the speed.
+pub data Member { draft: Draft, guess: Mismatch }
 
 // One ink at several places in the order. It `is_far` if they're all far better than the rest.
 data Batch { ink: InkId, places: List<Size> = [], is_far: Bool = true }
@@ -54,8 +54,8 @@ data Batch { ink: InkId, places: List<Size> = [], is_far: Bool = true }
 fn Family.batches(self, members: [Member]) -> List<Batch> {
   var batches = List<Batch>()
   for member in members {
-    place = member.plan.inks.common_prefix(@rest.inks).size
-    ink = member.plan.inks[place]
+    place = member.draft.inks.common_prefix(@rest.inks).size
+    ink = member.draft.inks[place]
     if not (batches.last() is some(last) and last.ink == ink and last.places.size < max_places) {
       batches.push(Batch { ink })
     }
@@ -68,7 +68,7 @@ fn Family.batches(self, members: [Member]) -> List<Batch> {
   batches
 }
 
-// Returns what `Design.bound` would for each plan.
+// Returns what `Design.bound` would for each draft.
 pub fn Family.bounds(edit self, members: [Member], level: Size) -> List<Mismatch> {
   batches = @batches(members)
   if not @is_prepared(level) { @steps[level] = Step.new(edit @survey, level) }
@@ -90,7 +90,7 @@ pub fn Family.bounds(edit self, members: [Member], level: Size) -> List<Mismatch
     .flatten()
 
   without = step.total - @design.ladder.slack(level)
-  List.filled_by(members.size, i => without - gains[i] + @design.exact_mismatch(members[i].plan))
+  List.filled_by(members.size, i => without - gains[i] + @design.exact_mismatch(members[i].draft))
 }
 
 fn Family.gains<n>(self, batch: Batch, step: Step) -> [i128; n] {

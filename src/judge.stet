@@ -1,10 +1,10 @@
-// Measures plans in full, and says which of them is best and which of its screens are worth
-// preparing.
-import ./contest { Choice, Records }
-import ./cost { Gain }
+// Turns drafts into plans, measures them in full, and says which is best and which of its screens
+// are worth preparing.
+import ./contest { Records }
+import ./cost { Choice, Gain }
 import ./design { Assessment, Design, Mismatch }
-import ./moves { fits, keeps_base_rule }
-import ./press { Plan }
+import ./moves { draft_fits, fits, keeps_base_rule }
+import ./press { Draft, Plan }
 import ./recipes { Detail }
 import ./tuner { Tuner }
 
@@ -34,7 +34,10 @@ pub fn Judge.coarser(self, screens: Int) -> Judge? {
 // Looks beyond what the tuner found, which is `known`. That's at a plan that's `offered`, or else
 // at all of those with this many screens.
 pub fn Judge.try_others(self, take known: Choice, screens: Int, offered: Plan?) -> Choice {
-  proved require if offered is some(plan) { fits(plan, @design.job, screens) }
+  proved require if offered is some(plan) {
+    fits(plan, @design.job, screens) and keeps_base_rule(plan, @design.job)
+  }
+
   claim result == old known
     or (fits(result.plan, @design.job, screens) and keeps_base_rule(result.plan, @design.job))
 
@@ -51,12 +54,13 @@ fn Judge.try_all(self, take known: Choice, screens: Int) -> Choice {
   var best = known
   if not @can_try_all(screens) { return best }
 
-  sketched = @design.with_tiny_sketch()
+  design = @design.with_tiny_sketch()
+  sketched = Judge { ..self, design }
   for family in moves.families(@design.job, screens) {
-    rest = moves.without_screen(family[0], screens - 1)
+    rest = moves.without_screen(family[0].draft(), screens - 1)
     limit = cost.limit(@design, @least_gain, screens, best)
     var records = Records()
-    best = contest.winner(sketched, family, rest, @detail, limit, edit records) else continue
+    best = sketched.winner(family, rest, limit, edit records) else continue
   }
 
   best
@@ -97,68 +101,83 @@ fn Judge.economize(self, take trimmed: Choice) -> Choice {
   var current = trimmed, records = Records()
   while @least_gain != cost.any_gain and current.plan.screen_count() > 0 {
     limit = cost.limit(@design, @least_gain, current.plan.screen_count() - 1, current)
-    smaller = moves.printed_removals(current.plan, @design.job)
-    current = contest.winner(@design, smaller, none, @detail, limit, edit records) else break
+    smaller = moves.smaller_plans(current.plan, @design.job)
+    current = @winner(smaller, none, limit, edit records) else break
   }
 
   current
 }
 
 // The base wins a tie.
-pub fn Judge.best_of(self, without_base: Plan, with_base: Plan?) -> Choice {
-  proved require fits(without_base, @design.job, without_base.inks.size)
-  proved require if with_base is some(plan) { fits(plan, @design.job, plan.inks.size) }
+pub fn Judge.best_of(self, without_base: Draft, with_base: Draft?) -> Choice {
+  proved require draft_fits(without_base, @design.job, without_base.inks.size)
+  proved require if with_base is some(draft) { draft_fits(draft, @design.job, draft.inks.size) }
   claim fits(result.plan, @design.job, max(without_base.inks.size, with_base?.inks.size else 0))
   claim keeps_base_rule(result.plan, @design.job)
 
-  based = @trim(with_base else return @finish(without_base))
+  based = @plan_for(with_base else return @plan_for(without_base))
   if not @is_below(without_base, based.mismatch) { return based }
-  other = @finish(without_base)
+  other = @plan_for(without_base)
   if other.mismatch < based.mismatch { other } else { based }
 }
 
-// If a plan has grown to have the base's white first, that becomes the base. It then lies under the
-// exact colors, and where that harms them, it may be better to print another screen first.
-pub fn Judge.finish(self, plan: Plan) -> Choice {
-  proved require fits(plan, @design.job, plan.inks.size)
-  claim fits(result.plan, @design.job, plan.inks.size) and keeps_base_rule(result.plan, @design.job)
+// If a draft has grown to have the base's white first, that becomes the base. It then lies under
+// the exact colors, and where that harms them, it may be better to print another screen first.
+pub fn Judge.plan_for(self, draft: Draft) -> Choice {
+  proved require draft_fits(draft, @design.job, draft.inks.size)
+  claim fits(result.plan, @design.job, draft.inks.size)
+    and keeps_base_rule(result.plan, @design.job)
 
-  (job, trimmed) = (@design.job, @trim(plan))
-  if @design.exact_mismatch(plan.as_printed(job)) <= @design.exact_mismatch(plan) { return trimmed }
+  plan = draft.as_printed(@design.job)
+  trimmed = @trim(plan)
+  if @design.exact_mismatch(plan.draft()) <= @design.exact_mismatch(draft) { return trimmed }
 
-  @better_of(trimmed, @trim(@tuner().with_another_first(plan) else return trimmed))
+  moved = @tuner().with_another_first(draft) else return trimmed
+  @better_of(trimmed, @trim(moved.as_printed(@design.job)))
 }
 
-// Measures the plan as it would be printed, and takes out any screens that do nothing for it.
+// Measures the plan, and takes out any screens that do nothing for it.
 fn Judge.trim(self, plan: Plan) -> Choice {
-  proved require fits(plan, @design.job, plan.inks.size)
+  proved require fits(plan, @design.job, plan.inks.size) and keeps_base_rule(plan, @design.job)
   claim fits(result.plan, @design.job, plan.inks.size) and keeps_base_rule(result.plan, @design.job)
 
-  var current = plan.as_printed(@design.job), known = @design.assess(current, @detail)
+  var current = copy plan
   loop {
-    smaller = moves.printed_removals(current, @design.job)
-    current = smaller.first_where(rest => @is_as_good(rest, current, known))
-      else return Choice { plan: current, mismatch: known.mismatch }
-    known = @design.assess(current, @detail)
+    known = @design.assess(current.draft(), @detail)
+    current = moves.smaller_plans(current, @design.job).first_where(rest => {
+      not @is_surely_worse(rest, current, known) and @is_below(rest.draft(), known.mismatch + 1)
+    }) else return Choice { plan: current, mismatch: known.mismatch }
   }
 }
 
-// `rest` is the plan without one of its screens.
-fn Judge.is_as_good(self, rest: Plan, plan: Plan, known: Assessment) -> Bool {
+// `rest` is the plan without one of its screens. This saves measuring it, if some color needs that
+// screen and nothing else can gain by its loss.
+fn Judge.is_surely_worse(self, rest: Plan, plan: Plan, known: Assessment) -> Bool {
+  // A white that becomes the base stops counting as an overprint, so more mixtures are allowed.
+  if rest.has_base and not plan.has_base { return false }
+
   screen = if rest.has_base == plan.has_base { plan.inks.common_prefix(rest.inks).size } else { 0 }
-
-  // A white that becomes the base stops counting as an overprint, so the rest has new recipes.
-  has_new_recipes = rest.has_base and not plan.has_base
-  if known.is_needed[screen]
-      and not has_new_recipes
-      and @design.exact_mismatch(rest) >= @design.exact_mismatch(plan) {
-    return false
-  }
-
-  @is_below(rest, known.mismatch + 1)
+  known.is_needed[screen]
+    and @design.exact_mismatch(rest.draft()) >= @design.exact_mismatch(plan.draft())
 }
 
-fn Judge.is_below(self, plan: Plan, limit: Mismatch) -> Bool {
+fn Judge.is_below(self, draft: Draft, limit: Mismatch) -> Bool {
   var records = Records()
-  contest.winner(@design, [plan], none, @detail, limit, edit records) is not none
+  contest.winner(@design, [draft], none, @detail, limit, edit records) is not none
+}
+
+// This is `contest.winner` for plans.
+fn Judge.winner(
+  self,
+  plans: [Plan],
+  rest: Draft?,
+  limit: Mismatch,
+  edit records: Records,
+) -> Choice? {
+  proved require every plan in plans { keeps_base_rule(plan, @design.job) }
+  claim if result is some(choice) { plans.has(choice.plan) }
+
+  drafts = plans.map(plan => plan.draft())
+  won = try contest.winner(@design, drafts, rest, @detail, limit, edit records)
+  Choice { plan: won.draft.as_printed(@design.job), mismatch: won.mismatch }
 }

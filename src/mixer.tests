@@ -1,5 +1,5 @@
 import ./plain
-import ./press { Plan }
+import ./press { Draft }
 import ./recipes { Detail }
 import ./studio
 
@@ -12,12 +12,12 @@ test "a recipe's colors come from printing its screens in order" (
   overprints: Few,
 ) {
   (given, _) = studio.random_job(seed)
-  plan = Plan { inks: [2, 0, 3, 1].map(ink => ink % given.inks.size), has_base }
+  draft = Draft { inks: [2, 0, 3, 1].map(ink => ink % given.inks.size), has_base }
   detail = Detail { tints, overprints }
-  expect Mixer.new(given, plan.inks, Recipes.new(4, has_base, detail))
+  expect Mixer.new(given, draft.inks, Recipes.new(4, has_base, detail))
       .candidates(Sieve.open())
       .flatten()
-    == plain.candidates_of(plain.predict(given, plan, detail))
+    == plain.candidates_of(plain.predict(given, draft, detail))
 }
 
 test "the shares have each recipe once, and about as many as each other" {

@@ -78,7 +78,7 @@ fn expect_previews_of_other_masks(size: Canvas, plan: Plan, stripe: Size) {
   for i, shirt in on_three.shirts {
     shown = png_read.decode(io.read("out/{names.preview(on_three, i)}"))
     expected = stripes.flat_map(own => {
-      color = plain.printed(on_three, plan, shirt.color, screen => own[screen])
+      color = plain.printed(on_three, plan.inks, shirt.color, screen => own[screen])
       List.filled(stripe, Pixel { color, alpha: 255 })
     })
 

@@ -5,7 +5,7 @@ import ./color { Coordinate, Lab, Rgb, max_coordinate }
 import ./fixed
 import ./job { InkId, Job }
 import ./picture { Pixel }
-import ./press { Coverage, Plan }
+import ./press { Coverage, Draft, Plan }
 import ./recipes { Detail, Recipes }
 
 // Returns the first recipe that's nearest to `target`, and its distance. `predicted` has a list
@@ -26,32 +26,33 @@ pub fn plan_of(job: Job, inks: [InkId]) -> Plan {
   Plan { inks, has_base: not inks.is_empty() and job.base == inks[0] }
 }
 
-pub fn printed(job: Job, plan: Plan, shirt: Rgb, coverage: fn(Int) -> Coverage) -> Rgb {
+pub fn printed(job: Job, inks: [InkId], shirt: Rgb, coverage: fn(Int) -> Coverage) -> Rgb {
   var shown = shirt
-  for screen, ink in plan.inks { shown = press.print(shown, job.inks[ink], coverage(screen)) }
+  for screen, ink in inks { shown = press.print(shown, job.inks[ink], coverage(screen)) }
   shown
 }
 
 // Returns a list of the recipes' colors for each shirt.
-pub fn predict(job: Job, plan: Plan, detail: Detail) -> List<List<Lab>> {
-  all = Recipes.new(plan.screen_count(), plan.has_base, detail)
-  coverages = List.filled_by(plan.screen_count(), screen => all.coverages(screen))
+pub fn predict(job: Job, draft: Draft, detail: Detail) -> List<List<Lab>> {
+  all = Recipes.new(draft.screen_count(), draft.has_base, detail)
+  coverages = List.filled_by(draft.screen_count(), screen => all.coverages(screen))
   job.shirts.map(shirt => {
     List.filled_by(
       all.size,
-      i => printed(job, plan, shirt.color, screen => coverages[screen][i]).lab(),
+      i => printed(job, draft.inks, shirt.color, screen => coverages[screen][i]).lab(),
     )
   })
 }
 
-pub fn mismatch(job: Job, pixels: [Pixel], plan: Plan, detail: Detail) -> i128 {
-  predicted = predict(job, plan, detail)
+pub fn mismatch(job: Job, pixels: [Pixel], draft: Draft, detail: Detail) -> i128 {
+  predicted = predict(job, draft, detail)
   pixels.sum(pixel => {
     wanted = pixel.color.lab()
     exact = job.exact.first_where(entry => entry.color == pixel.color)
       else return i128(pixel.alpha) * nearest(wanted, predicted).1
     i128(pixel.alpha) * job.shirts.sum(shirt => {
-      shown = printed(job, plan, shirt.color, screen => plan.exact_coverage(screen, exact.ink))
+      shown =
+        printed(job, draft.inks, shirt.color, screen => draft.exact_coverage(screen, exact.ink))
       color.distance(wanted, shown.lab())
     })
   })

@@ -8,24 +8,41 @@ pub type Coverage = u8
 
 pub const solid: Coverage = 255
 
-// `inks` has the ink of each screen, in printing order. If there's a base, it's the first of them,
-// so it's counted wherever screens are.
+// What's printed. `inks` has the ink of each screen, in printing order. There's a base just if the
+// base's white is the first of them, so it's counted wherever screens are.
 pub data Plan { inks: List<InkId>, has_base: Bool }
 
 pub fn Plan.screen_count(self) -> Size { @inks.size }
 
 pub fn Plan.is_base(self, screen: Int) -> Bool { @has_base and screen == 0 }
 
-// Whenever the base's white is printed first, it's the base. The search's changes can put it there
-// without saying so, and this returns the plan that would then be printed.
-pub fn Plan.as_printed(self, job: Job) -> Plan {
+pub fn Plan.exact_coverage(self, screen: Int, assigned: InkId) -> Coverage {
+  @draft().exact_coverage(screen, assigned)
+}
+
+// Any plan can be measured or changed as a draft.
+pub fn Plan.draft(self) -> Draft { Draft { inks: copy @inks, has_base: @has_base } }
+
+// What the search measures and changes. Unlike a plan, a draft can have the base's white first and
+// still have no base, since that lets the search reach plans that it would otherwise miss.
+pub data Draft { inks: List<InkId>, has_base: Bool }
+
+pub fn Draft.screen_count(self) -> Size { @inks.size }
+
+pub fn Draft.is_base(self, screen: Int) -> Bool { @has_base and screen == 0 }
+
+// An exact color is a solid print of its own ink, on a solid base if there's one.
+pub fn Draft.exact_coverage(self, screen: Int, assigned: InkId) -> Coverage {
+  if @is_base(screen) or @inks[screen] == assigned { solid } else { 0 }
+}
+
+// Every plan that's printed comes from here. Whenever the base's white is first, it's the base.
+pub fn Draft.as_printed(self, job: Job) -> Plan {
   Plan { inks: @inks, has_base: job.base is not none and @inks.first() == job.base }
 }
 
-// An exact color is a solid print of its own ink, on a solid base if there's one.
-pub fn Plan.exact_coverage(self, screen: Int, assigned: InkId) -> Coverage {
-  if @is_base(screen) or @inks[screen] == assigned { solid } else { 0 }
-}
+// Whether it would be printed just as it's measured.
+pub fn Draft.is_printable(self, job: Job) -> Bool { @as_printed(job).has_base == @has_base }
 
 // Predicts the color after one more screen is printed on `beneath`.
 //

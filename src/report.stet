@@ -2,8 +2,7 @@
 import unicode
 import ./angles { Angles }
 import ./design { Design, Mismatch }
-import ./contest { Choice }
-import ./cost { Gain }
+import ./cost { Choice, Gain }
 import ./job { Job }
 import ./names
 import ./press { Plan }

@@ -1,13 +1,12 @@
 // Chooses the inks and their order. It allows one more screen at a time, has the tuner grow its
-// plans to fill it, and keeps the one that the judge finds best.
+// drafts to fill it, and keeps the one that the judge finds best.
 import parallel
-import ./contest { Choice }
-import ./cost { Gain }
+import ./cost { Choice, Gain }
 import ./design { Design }
 import ./job { Job }
 import ./judge { Judge }
-import ./moves { fits, keeps_base_rule }
-import ./press { Plan }
+import ./moves { draft_fits, fits, keeps_base_rule }
+import ./press { Draft, Plan }
 import ./recipes { Detail }
 
 // `fewer` has the best choices with fewer screens, smallest first. `with_one_more` is the same as
@@ -174,21 +173,21 @@ fn Progress.add_screen(self, judge: Judge, allowed: Int) -> Progress {
 }
 
 // A base seldom pays until there are inks to put on it, and then it changes which inks are best. So
-// a plan with a base and one without grow side by side. The one without may come to have the base's
-// white first, which finds plans that the other misses. `finish` deals with that.
-data Standing { without_base: Plan, with_base: Plan?, best: Choice }
+// a draft with a base and one without grow side by side.
+data Standing { without_base: Draft, with_base: Draft?, best: Choice }
 
 spec fn Standing.is_within(self, job: Job, allowed: Int) -> Bool {
-  fits(@without_base, job, allowed)
+  draft_fits(@without_base, job, allowed)
     and fits(@best.plan, job, allowed)
     and keeps_base_rule(@best.plan, job)
-    and if @with_base is some(plan) { fits(plan, job, allowed) } else { true }
+    and if @with_base is some(draft) { draft_fits(draft, job, allowed) } else { true }
 }
 
 // Here and in `add_screen`, the best plan is to be no worse than one that's `offered`.
 fn Standing.start(judge: Judge, offered: Plan? = none) -> Standing {
   proved require if offered is some(plan) {
     fits(plan, judge.design.job, fewest_screens(judge.design.job))
+      and keeps_base_rule(plan, judge.design.job)
   }
 
   claim result.is_within(judge.design.job, fewest_screens(judge.design.job))
@@ -203,7 +202,10 @@ fn Standing.start(judge: Judge, offered: Plan? = none) -> Standing {
 
 fn Standing.add_screen(self, judge: Judge, allowed: Int, offered: Plan? = none) -> Standing {
   proved require @is_within(judge.design.job, allowed - 1)
-  proved require if offered is some(plan) { fits(plan, judge.design.job, allowed) }
+  proved require if offered is some(plan) {
+    fits(plan, judge.design.job, allowed) and keeps_base_rule(plan, judge.design.job)
+  }
+
   claim result.is_within(judge.design.job, allowed)
   claim result.best.mismatch <= @best.mismatch
   claim result.best == @best or judge.is_better(result.best, @best)
@@ -216,8 +218,8 @@ fn Standing.add_screen(self, judge: Judge, allowed: Int, offered: Plan? = none) 
   )
 
   var ahead = judge.better_of(@best, judge.best_of(without_base, with_base))
-  if not judge.can_try_all(allowed) and @third_plan(allowed - 1) is some(plan) {
-    ahead = judge.better_of(ahead, judge.finish(judge.tuner().grow(plan)))
+  if not judge.can_try_all(allowed) and @third_draft(allowed - 1) is some(draft) {
+    ahead = judge.better_of(ahead, judge.plan_for(judge.tuner().grow(draft)))
   }
 
   ahead = judge.try_others(ahead, allowed, offered)
@@ -226,19 +228,19 @@ fn Standing.add_screen(self, judge: Judge, allowed: Int, offered: Plan? = none) 
 
 // Trying every plan can give a best one that's neither of the other two. It grows beside them, for
 // as long as it stays the best and uses all the screens.
-fn Standing.third_plan(self, allowed: Int) -> Plan? {
-  plan = @best.plan
-  if plan.screen_count() == allowed and plan.inks != @without_base.inks and plan != @with_base {
-    plan
+fn Standing.third_draft(self, allowed: Int) -> Draft? {
+  draft = @best.plan.draft()
+  if draft.screen_count() == allowed and draft.inks != @without_base.inks and draft != @with_base {
+    draft
   } else {
     none
   }
 }
 
-// There's no plan with a base until the screens have room for it beside the exact colors' inks.
-fn grow_on_base(judge: Judge, so_far: Plan?, allowed: Int) -> Plan? {
-  proved require if so_far is some(plan) { fits(plan, judge.design.job, allowed - 1) }
-  claim if result is some(grown) { fits(grown, judge.design.job, allowed) }
+// There's no draft with a base until the screens have room for it beside the exact colors' inks.
+fn grow_on_base(judge: Judge, so_far: Draft?, allowed: Int) -> Draft? {
+  proved require if so_far is some(draft) { draft_fits(draft, judge.design.job, allowed - 1) }
+  claim if result is some(grown) { draft_fits(grown, judge.design.job, allowed) }
 
   if so_far is some(smaller) { return judge.tuner().grow(smaller) }
   smallest = moves.smallest(judge.design.job, try judge.design.job.base)

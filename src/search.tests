@@ -96,11 +96,11 @@ test "each screen lowers ΔE by more than the least gain, or has an exact color'
   (given, pixels) = lopsided_job(seed, area)
   design = studio.design(given, pixels)
   plan = search(design, screens, coarse, least_gain).best.plan
-  own = design.delta_e(plain.mismatch(given, pixels, plan, coarse))
+  own = design.delta_e(plain.mismatch(given, pixels, plan.draft(), coarse))
   for screen in 0..plan.screen_count() {
-    rest = plain.plan_of(given, moves.without_screen(plan, screen).inks)
+    rest = plain.plan_of(given, moves.without_screen(plan.draft(), screen).inks)
     if given.exact.all(exact => rest.inks.has(exact.ink)) {
-      expect design.delta_e(plain.mismatch(given, pixels, rest, coarse)) - own
+      expect design.delta_e(plain.mismatch(given, pixels, rest.draft(), coarse)) - own
         > F64(least_gain.delta_e)
     }
   }
@@ -116,7 +116,7 @@ test "more screens never cost more, and the table only has plans that some numbe
   var so_far = List<Choice>(), least = F64.infinity()
   for screens in fewest_screens(given)..=5 {
     Findings { fewer, best, .. } = search(design, screens, coarse, least_gain)
-    expect best.mismatch == plain.mismatch(given, pixels, best.plan, coarse)
+    expect best.mismatch == plain.mismatch(given, pixels, best.plan.draft(), coarse)
     own = design.delta_e(best.mismatch) + F64(least_gain.delta_e * best.plan.screen_count())
     expect own <= least
     least = own
@@ -149,8 +149,9 @@ test "a large plan is reported with all of its tints, and not by its estimate" {
     (job_on([0x303030, 0xffffff]), List.filled_by(50, i => pixel(u32(i * 0x04_fb35))))
   (design, fine) = (studio.design(given, pixels), Detail { tints: 12, overprints: 3 })
   best = search(design, 4, fine, any_gain).best
-  expect best.mismatch == design.mismatch(best.plan, fine)
-  expect best.mismatch != design.mismatch(best.plan, Tuner(design, fine).rough_detail(best.plan))
+  expect best.mismatch == design.mismatch(best.plan.draft(), fine)
+  expect best.mismatch
+    != design.mismatch(best.plan.draft(), Tuner(design, fine).rough_detail(best.plan.draft()))
 }
 
 // Every plan that adds up to `more` inks at the end of this one.
@@ -184,7 +185,7 @@ test "with up to 3 screens, no plan is better than the one that's given" {
   (given, pixels) = studio.random_job(seed, max_inks: 10, colors: [3, 4, 30][seed % 3])
   design = studio.design(given, pixels, if seed % 2 == 0 { 1 } else { 800 })
   all = allowed_plans(given, 3)
-    .map(plan => Choice { plan, mismatch: design.mismatch(plan, coarse) })
+    .map(plan => Choice { plan, mismatch: design.mismatch(plan.draft(), coarse) })
   for least_gain in [any_gain, Gain { delta_e: 0.25 }, Gain { delta_e: 4 }] {
     for screens in max(fewest_screens(given), 1)..=3 {
       best = search(design, screens, coarse, least_gain).best
@@ -202,7 +203,7 @@ test "nor is one for artwork whose plans are ruled out by a tiny sketch" {
   design = studio.design(free, List.filled_by(2000, i => pixel(u32(i * 0x01_0d07) & 0x7f_7f7f)))
   expect design.with_tiny_sketch().ladder.exact_level() == 1
   expect search(design, 3, coarse, any_gain).best.mismatch
-    == allowed_plans(free, 3).map(plan => design.mismatch(plan, coarse)).min()
+    == allowed_plans(free, 3).map(plan => design.mismatch(plan.draft(), coarse)).min()
 }
 
 fn expect_as_good_as_20_tints(given: Job, pixels: [Pixel], seed: Int, dots: Dots = any_dots) {
@@ -215,8 +216,8 @@ fn expect_as_good_as_20_tints(given: Job, pixels: [Pixel], seed: Int, dots: Dots
     with_20 = search(design, screens, Detail { ..fine, tints: 20 }, least_gain)
     found = search(design, screens, fine, least_gain)
     for (own, plan) in [(found.best, with_20.best.plan), (found.quoted(), with_20.quoted().plan)] {
-      rival = Choice { plan, mismatch: design.mismatch(plan, fine) }
-      expect own.mismatch == design.mismatch(own.plan, fine)
+      rival = Choice { plan, mismatch: design.mismatch(plan.draft(), fine) }
+      expect own.mismatch == design.mismatch(own.plan.draft(), fine)
       expect not cost.is_better(design, least_gain, rival, own)
     }
   }
@@ -246,7 +247,8 @@ test "it finds the best of all plans for 297 of 300 small jobs, and is within 3%
     (given, pixels) = studio.random_job(seed, max_inks: 9)
     (design, screens) = (studio.design(given, pixels), 2 + seed % 3)
     allowed = allowed_plans(given, screens)
-    least = allowed.map(plan => design.mismatch(plan, coarse)).min() else panic("some plan fits")
+    least =
+      allowed.map(plan => design.mismatch(plan.draft(), coarse)).min() else panic("some plan fits")
     found = search(design, screens, coarse, any_gain).best.mismatch
     expect found >= least
     misses += Int(found > least)

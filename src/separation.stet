@@ -34,7 +34,7 @@ pub fn Separator.new(design: Design, plan: Plan, detail: Detail) -> Separator {
   claim result.plan == plan and result.design.job == design.job and result.dots == detail.dots
 
   all = Recipes.new(plan.screen_count(), plan.has_base, detail)
-  var formulas = design.nearest_recipes(plan, detail)
+  var formulas = design.nearest_recipes(plan.draft(), detail)
   nearest = renumber(edit formulas, all, plan.screen_count(), design.job.exact.size)
   coverages = List.filled_by(plan.screen_count(), screen => {
     design.job.exact.map(exact => plan.exact_coverage(screen, exact.ink)) + nearest[screen]

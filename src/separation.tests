@@ -87,8 +87,8 @@ test "a color that takes one screen blends into each shirt as the artwork does" 
   for i in 0..colors.size {
     if full.count(mask => mask[i] > 0) != 1 { continue }
     for shirt in given.shirts {
-      whole = plain.printed(given, plan, shirt.color, screen => full[screen][i])
-      shown = plain.printed(given, plan, shirt.color, screen => thinned[screen][i])
+      whole = plain.printed(given, plan.inks, shirt.color, screen => full[screen][i])
+      shown = plain.printed(given, plan.inks, shirt.color, screen => thinned[screen][i])
       for (bare, solid, own) in [
         (shirt.color.red, whole.red, shown.red),
         (shirt.color.green, whole.green, shown.green),
@@ -132,7 +132,7 @@ test "a band's masks are the plain version's" (seed: Int, has_base: Bool, mesh: 
   pixels = drawn + drawn[..8].flat_map(own => List.filled(100, own))
   (design, plan) =
     (studio.design(given, pixels), Plan { inks: [0, given.inks.size - 1, 0], has_base })
-  (predicted, all) = (plain.predict(given, plan, detail), Recipes.new(3, has_base, detail))
+  (predicted, all) = (plain.predict(given, plan.draft(), detail), Recipes.new(3, has_base, detail))
   nearest = design.palette.colors().map(own => plain.nearest(own.lab(), predicted).0)
   by_color = List.filled_by(3, screen => {
     by_recipe = all.coverages(screen)
