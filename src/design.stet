@@ -61,7 +61,7 @@ pub fn Design.with_tiny_sketch(self) -> Design {
 
 fn targets_of(palette: Palette, bands: [Band]) -> List<Target> {
   (weights, colors) = (palette.weights(bands), palette.colors())
-  parallel.filled_by(palette.size, i => Target { lab: colors[i].lab(), weight: weights[i] })
+  parallel.filled_by(palette.size(), i => Target { lab: colors[i].lab(), weight: weights[i] })
 }
 
 pub fn Design.mismatch(self, draft: Draft, detail: Detail) -> Mismatch {
@@ -93,7 +93,7 @@ pub fn Design.bound(self, draft: Draft, detail: Detail, level: Size) -> Mismatch
 
 // Returns the recipe for each color of the palette.
 pub fn Design.nearest_recipes(self, draft: Draft, detail: Detail) -> List<u32> {
-  @matches(draft, detail, @ladder.exact_level()).winners(@palette.size)
+  @matches(draft, detail, @ladder.exact_level()).winners(@palette.size())
 }
 
 // What a mismatch is added up over: every pixel's alpha, on every shirt.

@@ -1,18 +1,19 @@
 // The distinct colors of an artwork, and how much of it each one covers.
 import parallel
 import ./color { Rgb }
+import ./numbering { Numbering }
 import ./picture { Band, Pixel, tile_size }
 
-// The colors are in the order of their packed values. A bit for each of the 16 million colors, and
-// a count of the bits before each word, find a color's position from tables that fit in the
-// processor's cache.
-pub type Palette { pub readonly size: Size, is_present: List<u64>, count_before: List<u32> }
+// The colors are in the order of their packed values.
+pub type Palette { packed: Numbering }
+
+pub fn Palette.size(self) -> Size { @packed.size }
 
 // Leaves out transparent pixels, whose colors nobody sees.
 pub fn Palette.of(bands: [Band]) -> Palette {
   is_present = tally<u64>(
     bands,
-    1 << 18,
+    numbering.words_for(1 << 24),
     0,
     (a, b) => a | b,
     (band, edit own) => {
@@ -21,26 +22,13 @@ pub fn Palette.of(bands: [Band]) -> Palette {
     },
   )
 
-  var size = 0, count_before = List.filled(is_present.size, u32(0))
-  for i, word in is_present {
-    count_before[i] = u32(size)
-    size += word.count_ones()
-  }
-
-  Palette { size, is_present, count_before }
+  Palette { packed: Numbering.of(is_present) }
 }
 
 pub fn Palette.colors(self) -> List<Rgb> {
   var colors = List<Rgb>()
-  colors.reserve_exact(@size)
-  for i, word in @is_present {
-    var rest = word
-    while rest != 0 {
-      colors.push(Rgb.unpack(u32(64 * i + rest.trailing_zeros())))
-      rest &= rest - 1
-    }
-  }
-
+  colors.reserve_exact(@size())
+  @packed.each(bits => colors.push(Rgb.unpack(bits)))
   colors
 }
 
@@ -48,7 +36,7 @@ pub fn Palette.colors(self) -> List<Rgb> {
 pub fn Palette.weights(self, bands: [Band]) -> List<Size> {
   tally<Size>(
     bands,
-    @size,
+    @size(),
     0,
     (a, b) => a + b,
     (band, edit own) => {
@@ -91,8 +79,7 @@ fn mark(pixels: [Pixel], edit is_present: [u64]) {
   require is_present.size == 1 << 18
 
   for pixel in pixels {
-    bits = pixel.color.pack()
-    is_present[bits / 64] |= u64(pixel.alpha > 0) << (bits % 64)
+    numbering.mark(edit is_present, pixel.color.pack(), pixel.alpha > 0)
   }
 }
 
@@ -108,17 +95,11 @@ fn Palette.weigh(self, pixels: [Pixel], times: Size, edit weights: [Size]) {
 pub spec fn Palette.position(self, color: Rgb) -> Int? {
   opaque
 
-  bits = color.pack()
-  (word, bit) = (try @is_present.get(bits / 64), u64(1) << (bits % 64))
-  if (word & bit) == 0 { return none }
-  Int(try @count_before.get(bits / 64)) + (word & (bit - 1)).count_ones()
+  @packed.number_of(color.pack())
 }
 
 pub inline fn Palette.find(self, color: Rgb) -> Size? {
   claim result == @position(color)
 
-  bits = color.pack()
-  (word, bit) = (@is_present[bits / 64], u64(1) << (bits % 64))
-  if (word & bit) == 0 { return none }
-  Int(@count_before[bits / 64]) + (word & (bit - 1)).count_ones()
+  @packed.find(color.pack())
 }

@@ -29,7 +29,7 @@ test "it has each visible color once, with the sum of its alphas" (drawn: List<(
     position += 1
   }
 
-  expect palette.size == position and colors.size == position
+  expect palette.size() == position and colors.size == position
 }
 
 test "artwork that's large enough to be counted in parts has each color once, with all its weight" {

@@ -2,6 +2,7 @@
 import ./design { Design }
 import ./dots { Dots }
 import ./job { Exact }
+import ./numbering { Numbering }
 import ./picture { Band, Pixel }
 import ./press { Coverage, Plan }
 import ./recipes { Detail, Recipes }
@@ -63,35 +64,27 @@ fn heaviest_after(coverages: [List<Coverage>], screen: Size) -> List<Coverage> {
   heaviest
 }
 
-// Numbers some recipes from `first` on, and returns each screen's coverage in each of them. There's
-// always one, which a transparent pixel can be given.
+// A plan can have millions of recipes, of which the artwork uses few. This replaces each of
+// `recipes` by its formula, numbered from `first` on, and returns each screen's coverage in each of
+// those formulas.
 fn renumber(edit recipes: [u32], all: Recipes, screens: Size, first: Size) -> List<List<Coverage>> {
-  var is_used = List.filled(all.size.ceil_div(64), u64(0))
-  is_used[0] = 1
-  for recipe in recipes { is_used[recipe / 64] |= u64(1) << (recipe % 64) }
+  // The bare shirt always counts as used, so that a transparent pixel has a formula to be given.
+  var is_used = List.filled(numbering.words_for(all.size), u64(0))
+  numbering.mark(edit is_used, 0)
+  for recipe in recipes { numbering.mark(edit is_used, recipe) }
 
-  var used = List<Size>(), used_before = List<Size>()
-  for i, word in is_used {
-    used_before.push(first + used.size)
-    var rest = word
-    while rest != 0 {
-      used.push(64 * i + rest.trailing_zeros())
-      rest &= rest - 1
-    }
-  }
-
+  used = Numbering.of(is_used)
   recipes.parallel_chunks(1 << 16, (_, edit part) => {
     for edit own in part {
-      own = u32(
-        used_before[own / 64] + (is_used[own / 64] & ((u64(1) << (own % 64)) - 1)).count_ones()
-      )
+      own = u32(first + (used.find(own) else panic("it was marked")))
     }
   })
 
-  var coverages = List.filled(screens, List.filled(used.size, u8(0)))
-  for i, recipe in used {
-    all.each_layer(recipe, (screen, coverage) => { coverages[screen][i] = coverage })
-  }
+  var coverages = List.filled(screens, List.filled(used.size, u8(0))), next = 0
+  used.each(recipe => {
+    all.each_layer(recipe, (screen, coverage) => { coverages[screen][next] = coverage })
+    next += 1
+  })
 
   coverages
 }
