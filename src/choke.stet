@@ -1,22 +1,25 @@
 // Pulls the base's white back from bare shirt, so that it can't peek out from under the other inks.
 import parallel
+import ./bare
+import ./dots { Dots }
 import ./nearby { Distance, Flags }
 import ./picture { Picture, Pixel }
 import ./press { Coverage }
-import ./separation { Mask, Separator }
+import ./separation { Mask, Separator, fade }
 
-// Whether any screen would print without the choke, for each of a band's flats and details.
-data Inked { flats: List<Bool>, details: List<Bool> }
+// Whether the shirt is bare, for each of a band's flats and details.
+data BareBand { flats: List<Bool>, details: List<Bool> }
 
-// `inked` has an entry for each band, or is empty if there's nothing to choke.
+// `bare_bands` has an entry for each band, or is empty if there's nothing to choke.
 pub type Choke {
   pub readonly separator: read Separator,
   pub readonly artwork: read Picture,
   pub readonly distance: Distance,
-  inked: List<Inked>,
+  bare_bands: List<BareBand>,
 }
-  claim @inked.size == if @distance > 0 and has_white(@separator) { @artwork.bands.size } else { 0 }
-  claim every band, own in @inked {
+  claim @bare_bands.size
+    == if @distance > 0 and has_white(@separator) { @artwork.bands.size } else { 0 }
+  claim every band, own in @bare_bands {
     is_right(own.flats, @artwork.bands[band].flats, @separator)
       and is_right(own.details, @artwork.bands[band].details, @separator)
   }
@@ -25,14 +28,15 @@ fn has_white(separator: Separator) -> Bool {
   separator.design.job.base is some(white) and separator.plan.inks.has(white)
 }
 
-spec fn is_right(inked: [Bool], pixels: [Pixel], separator: Separator) -> Bool {
-  inked.size == pixels.size and every i, pixel in pixels { inked[i] == separator.has_ink(pixel) }
+spec fn is_right(flags: [Bool], pixels: [Pixel], separator: Separator) -> Bool {
+  flags.size == pixels.size
+    and every i, pixel in pixels { flags[i] == bare.is_bare(separator, pixel) }
 }
 
-// Bare shirt is all that's outside the picture, and wherever no screen would print.
+// For the choke, all that's outside the picture is bare shirt too.
 spec fn Choke.is_bare(self, x: Int, y: Int) -> Bool {
   pixel = @artwork.pixel(x, y) else return true
-  not @separator.has_ink(pixel)
+  bare.is_bare(@separator, pixel)
 }
 
 pub spec fn Choke.is_near_bare(self, x: Int, y: Int) -> Bool {
@@ -43,17 +47,38 @@ pub spec fn Choke.is_near_bare(self, x: Int, y: Int) -> Bool {
   }
 }
 
-pub fn Choke.applies_to(self, screen: Int) -> Bool { @distance > 0 and @separator.is_white(screen) }
+// It applies to each screen of the base's white, whether that's the base or is printed later.
+pub fn Choke.applies_to(self, screen: Int) -> Bool {
+  @distance > 0
+    and @separator.plan.inks.get(screen) is some(ink)
+    and @separator.design.job.base == ink
+}
 
 // Only the base's white is choked, and just where it's near bare shirt.
 pub spec fn Choke.is_choked(self, screen: Int, x: Int, y: Int) -> Bool {
   @applies_to(screen) and @is_near_bare(x, y)
 }
 
+// What a screen of white prints for a pixel that's near bare shirt.
+spec fn Choke.choked_coverage(self, screen: Int, pixel: Pixel) -> Coverage {
+  claim @separator.dots.holds(result)
+  claim result <= @separator.coverage(screen, pixel)
+
+  // An exact color's own ink is never choked.
+  claim if @separator.design.job.exact.first_where(entry => entry.color == pixel.color)
+        is some(marked)
+      and @separator.plan.inks.get(screen) == marked.ink {
+    result == @separator.coverage(screen, pixel)
+  }
+
+  showing = 255 - @separator.printed_over_at(screen, pixel)
+  @separator.dots.nearest(fade(@separator.coverage(screen, pixel), showing))
+}
+
 // What one screen prints for the pixel that's at this place, without the trap.
 pub spec fn Choke.coverage(self, screen: Int, x: Int, y: Int, pixel: Pixel) -> Coverage {
   if @is_choked(screen, x, y) {
-    @separator.choked_coverage(screen, pixel)
+    @choked_coverage(screen, pixel)
   } else {
     @separator.coverage(screen, pixel)
   }
@@ -74,14 +99,17 @@ pub fn Choke.new(separator: Separator, artwork: Picture, distance: Distance) -> 
   claim result.distance == distance
 
   if distance == 0 or not has_white(separator) {
-    return Choke { separator, artwork, distance, inked: [] }
+    return Choke { separator, artwork, distance, bare_bands: [] }
   }
 
-  inked = parallel.map(artwork.bands, band => {
-    Inked { flats: separator.inked(band.flats), details: separator.inked(band.details) }
+  bare_bands = parallel.map(artwork.bands, band => {
+    BareBand {
+      flats: bare.pixels(separator.separate(band.flats)),
+      details: bare.pixels(separator.separate(band.details)),
+    }
   })
 
-  Choke { separator, artwork, distance, inked }
+  Choke { separator, artwork, distance, bare_bands }
 }
 
 // Returns each screen's mask for one band of the artwork.
@@ -112,17 +140,22 @@ pub fn Choke.mask(self, screen: Size, band: Size, take unchoked: Mask) -> Mask {
 
   if not @applies_to(screen) { return unchoked }
 
-  blended(unchoked, @separator.choked_mask(screen, @artwork.bands[band], unchoked), @inside(band))
+  printed_over = @separator.printed_over_in(screen, @artwork.bands[band])
+  pulled_back(unchoked, printed_over, @inside(band), @separator.dots)
 }
 
-simd fn blended(unchoked: Mask, choked: Mask, inside: [Bool]) -> Mask {
-  require unchoked.size == inside.size, choked.size == inside.size
+// Near bare shirt, only as much white is left as would show.
+simd fn pulled_back(white: Mask, printed_over: [Coverage], inside: [Bool], dots: Dots) -> Mask {
+  require white.size == inside.size, printed_over.size == inside.size
   claim result.size == inside.size
   claim every i, own in result {
-    own == if inside[i] { unchoked[i] } else { choked[i] }
+    own == if inside[i] { white[i] } else { dots.nearest(fade(white[i], 255 - printed_over[i])) }
   }
 
-  List.filled_by(inside.size, i => if inside[i] { unchoked[i] } else { choked[i] })
+  List.filled_by(inside.size, i => {
+    showing = dots.nearest(fade(white[i], 255 - printed_over[i]))
+    if inside[i] { white[i] } else { showing }
+  })
 }
 
 // Says which of a band's pixels have no bare shirt within the distance.
@@ -133,7 +166,7 @@ pub fn Choke.inside(self, band: Size) -> List<Bool> {
   }
 
   (first, count) = nearby.bands(@artwork.canvas, band, @distance)
-  bands = List.filled_by(count, i => @inked_pixels(first + i))
+  bands = List.filled_by(count, i => @bare_pixels(first + i).map(own => not own))
   flags = Flags { canvas: @artwork.canvas, first, bands, outside: false }
   spec top = band * flags.canvas.band_height()
   prove every y in top - @distance..top + flags.canvas.rows_in(band) + @distance {
@@ -143,11 +176,13 @@ pub fn Choke.inside(self, band: Size) -> List<Bool> {
   flags.clearances(band, @distance).map(clearance => clearance > @distance * @distance)
 }
 
-fn Choke.inked_pixels(self, band: Size) -> List<Bool> {
+fn Choke.bare_pixels(self, band: Size) -> List<Bool> {
   claim band < @artwork.bands.size and result.size == @artwork.bands[band].size()
-  claim every i, has_ink in result { has_ink == @separator.has_ink(@artwork.bands[band].pixel(i)) }
+  claim every i, own in result {
+    own == bare.is_bare(@separator, @artwork.bands[band].pixel(i))
+  }
 
   var all = List.filled(@artwork.bands[band].size(), false)
-  @artwork.bands[band].lay_out(@inked[band].flats, @inked[band].details, edit all)
+  @artwork.bands[band].lay_out(@bare_bands[band].flats, @bare_bands[band].details, edit all)
   all
 }

@@ -12,22 +12,24 @@ pub type Mask = List<Coverage>
 
 // The recipes that are used are numbered afresh as *formulas*, so that their tables are small. The
 // first formulas are those of the exact colors. `coverages` has each screen's share of each
-// formula, `above` has how much of that share is printed over, and `formulas` has the nearest one
-// for each color of the palette.
+// formula, `printed_over` has how much of that share lies under later screens, and `formulas` has
+// the nearest one for each color of the palette.
 pub type Separator {
   pub readonly design: read Design,
   pub readonly plan: read Plan,
   pub readonly dots: Dots,
   formulas: List<u32>,
   coverages: List<List<Coverage>>,
-  above: List<List<Coverage>>,
+  printed_over: List<List<Coverage>>,
 }
-  claim @coverages.size == @plan.screen_count() and @above.size == @plan.screen_count()
+  claim @coverages.size == @plan.screen_count() and @printed_over.size == @plan.screen_count()
   claim every screen, column in @coverages {
     every i, exact in @design.job.exact { column.get(i) == @plan.exact_coverage(screen, exact.ink) }
   }
-  claim every screen, column in @above {
-    every i, exact in @design.job.exact { column.get(i) == exact_above(@plan, screen, exact) }
+  claim every screen, column in @printed_over {
+    every i, exact in @design.job.exact {
+      column.get(i) == exact_printed_over(@plan, screen, exact)
+    }
   }
 
 pub fn Separator.new(design: Design, plan: Plan, detail: Detail) -> Separator {
@@ -41,27 +43,27 @@ pub fn Separator.new(design: Design, plan: Plan, detail: Detail) -> Separator {
     design.job.exact.map(exact => plan.exact_coverage(screen, exact.ink)) + nearest[screen]
   })
 
-  above = List.filled_by(plan.screen_count(), screen => {
-    design.job.exact.map(exact => exact_above(plan, screen, exact))
-      + heaviest_after(nearest, screen)
+  printed_over = List.filled_by(plan.screen_count(), screen => {
+    design.job.exact.map(exact => exact_printed_over(plan, screen, exact))
+      + recipes_printed_over(nearest, screen)
   })
 
-  Separator { design, plan, dots: detail.dots, formulas, coverages, above }
+  Separator { design, plan, dots: detail.dots, formulas, coverages, printed_over }
 }
 
 // An exact color has to get all of its own ink, even if that's the base's white.
-fn exact_above(plan: Plan, screen: Int, exact: Exact) -> Coverage {
+fn exact_printed_over(plan: Plan, screen: Int, exact: Exact) -> Coverage {
   if plan.inks.get(screen) == exact.ink { 0 } else { press.solid }
 }
 
-// Returns each recipe's highest coverage on any screen after this one.
-fn heaviest_after(coverages: [List<Coverage>], screen: Size) -> List<Coverage> {
-  var heaviest = List.filled(coverages[screen].size, u8(0))
+// In any other formula, a screen is printed over by as much as the heaviest later screen covers.
+fn recipes_printed_over(coverages: [List<Coverage>], screen: Size) -> List<Coverage> {
+  var most = List.filled(coverages[screen].size, u8(0))
   for later in coverages[screen + 1..] {
-    for i, coverage in later { heaviest[i] = max(heaviest[i], coverage) }
+    for i, coverage in later { most[i] = max(most[i], coverage) }
   }
 
-  heaviest
+  most
 }
 
 // A plan can have millions of recipes, of which the artwork uses few. This replaces each of
@@ -110,8 +112,8 @@ pub fn Separator.separate(self, pixels: [Pixel]) -> List<Mask> {
 
     // A base fades again as far as it's printed over, or it would show as a pale rim round soft
     // edges. Where nothing is on it, it's the color that's meant to show.
-    over_base = @above[screen][..]
-    kept = List.filled_by(pixels.size, i => 255 - fade(over_base[formulas[i]], 255 - alphas[i]))
+    printed_over = @printed_over[screen][..]
+    kept = List.filled_by(pixels.size, i => 255 - fade(printed_over[formulas[i]], 255 - alphas[i]))
     printable(faded(mask, kept), @dots)
   })
 }
@@ -124,7 +126,7 @@ pub spec fn Separator.coverage(self, screen: Int, pixel: Pixel) -> Coverage {
 
   mixed = @coverages.get(screen)?.get(@formula(pixel)) else 0
   kept = if @plan.is_base(screen) {
-    255 - fade(@heaviest(screen, pixel), 255 - pixel.alpha)
+    255 - fade(@printed_over_at(screen, pixel), 255 - pixel.alpha)
   } else {
     255
   }
@@ -133,8 +135,14 @@ pub spec fn Separator.coverage(self, screen: Int, pixel: Pixel) -> Coverage {
 }
 
 // How much of a screen's ink is printed over at a pixel, before fading.
-pub spec fn Separator.heaviest(self, screen: Int, pixel: Pixel) -> Coverage {
-  @above.get(screen)?.get(@formula(pixel)) else 0
+pub spec fn Separator.printed_over_at(self, screen: Int, pixel: Pixel) -> Coverage {
+  // An exact color's own ink never counts as printed over.
+  claim if @design.job.exact.first_where(entry => entry.color == pixel.color) is some(marked)
+      and @plan.inks.get(screen) == marked.ink {
+    result == 0
+  }
+
+  @printed_over.get(screen)?.get(@formula(pixel)) else 0
 }
 
 spec fn Separator.formula(self, pixel: Pixel) -> Int {
@@ -198,77 +206,25 @@ pub fn Separator.masks(self, band: Band) -> List<Mask> {
   })
 }
 
-pub spec fn Separator.has_ink(self, pixel: Pixel) -> Bool {
-  any screen in 0..@plan.screen_count() { @coverage(screen, pixel) > 0 }
-}
-
-// Says which of the pixels any screen prints.
-pub fn Separator.inked(self, pixels: [Pixel]) -> List<Bool> {
-  claim result.size == pixels.size and every i, pixel in pixels { result[i] == @has_ink(pixel) }
-
-  masks = @separate(pixels)
-  List.filled_by(pixels.size, i => masks.any(mask => mask[i] > 0))
-}
-
-// Whether a screen prints the base's white, as the base or later on.
-pub fn Separator.is_white(self, screen: Int) -> Bool {
-  @plan.inks.get(screen) is some(ink) and @design.job.base == ink
-}
-
-// What a screen of white prints for a pixel that's near bare shirt.
-pub spec fn Separator.choked_coverage(self, screen: Int, pixel: Pixel) -> Coverage {
-  claim @dots.holds(result)
-  claim result <= @coverage(screen, pixel)
-
-  // An exact color's own ink is never choked.
-  claim if @design.job.exact.first_where(entry => entry.color == pixel.color) is some(marked)
-      and @plan.inks.get(screen) == marked.ink {
-    result == @coverage(screen, pixel)
-  }
-
-  @dots.nearest(fade(@coverage(screen, pixel), 255 - @heaviest(screen, pixel)))
-}
-
 // Whether this is a screen's mask for one band, without the choke.
 pub spec fn Separator.is_mask(self, screen: Int, band: Band, mask: [Coverage]) -> Bool {
   mask.size == band.size() and every i, own in mask { own == @coverage(screen, band.pixel(i)) }
 }
 
-// Returns that mask as it would be if every pixel were choked.
-pub fn Separator.choked_mask(self, screen: Size, band: Band, unchoked: Mask) -> Mask {
-  proved require @is_mask(screen, band, unchoked)
+// Returns `printed_over_at` for each of a band's pixels.
+pub fn Separator.printed_over_in(self, screen: Size, band: Band) -> List<Coverage> {
   claim result.size == band.size()
-  claim every i in 0..band.size() { result[i] == @choked_coverage(screen, band.pixel(i)) }
+  claim every i, own in result { own == @printed_over_at(screen, band.pixel(i)) }
 
-  var showing = List.filled(band.size(), u8(0))
-  band.lay_out(@showing(screen, band.flats), @showing(screen, band.details), edit showing)
-  printable(faded(unchoked, showing), @dots)
-}
-
-fn Separator.showing(self, screen: Size, pixels: [Pixel]) -> List<Coverage> {
-  claim result.size == pixels.size
-  claim every i, pixel in pixels { result[i] == 255 - @heaviest(screen, pixel) }
-
-  above = @above[screen][..]
-  pixels.map(pixel => 255 - above[@formula_for(pixel)])
-}
-
-// Says which of a band's pixels have an exact color.
-pub fn Separator.exact_pixels(self, band: Band) -> List<Bool> {
-  claim result.size == band.size() and every i, own in result { own == @is_exact(band.pixel(i)) }
-
-  var all = List.filled(band.size(), false)
+  by_formula = @printed_over[screen][..]
+  var all = List.filled(band.size(), u8(0))
   band.lay_out(
-    band.flats.map(pixel => @is_exact(pixel)),
-    band.details.map(pixel => @is_exact(pixel)),
+    band.flats.map(pixel => by_formula[@formula_for(pixel)]),
+    band.details.map(pixel => by_formula[@formula_for(pixel)]),
     edit all,
   )
 
   all
-}
-
-pub inline fn Separator.is_exact(self, pixel: Pixel) -> Bool {
-  @design.job.exact.any(entry => entry.color == pixel.color)
 }
 
 // What a studio relies on, for one pixel on one screen.
@@ -296,6 +252,6 @@ pub spec fn is_faithful(
   coverage == dots.nearest(u8((Int(pixel.alpha) * pixel.alpha + 127) / 255))
 }
 
-inline fn fade(coverage: Coverage, alpha: u8) -> Coverage {
+pub inline fn fade(coverage: Coverage, alpha: u8) -> Coverage {
   u8((u16(coverage) * alpha + 127) / 255)
 }

@@ -1,7 +1,8 @@
 // Spreads solid inks under later ones, so that a small slip of the press leaves no gap.
+import ./bare
 import ./choke { Choke }
 import ./nearby { Clearance, Flags }
-import ./picture { Pixel }
+import ./picture { Band, Pixel }
 import ./press { solid }
 import ./separation { Mask, is_faithful }
 
@@ -20,7 +21,7 @@ spec fn Trap.is_solid(self, screen: Int, x: Int, y: Int) -> Bool {
 // Bare shirt is as for the choke, but the outside of the picture doesn't count.
 spec fn Trap.is_bare(self, x: Int, y: Int) -> Bool {
   pixel = @choke.artwork.pixel(x, y) else return false
-  not @choke.separator.has_ink(pixel)
+  bare.is_bare(@choke.separator, pixel)
 }
 
 // The screen is solid somewhere near, and there's no bare shirt in the box that has both pixels at
@@ -72,7 +73,7 @@ spec fn Trap.spreads_to(self, screen: Int, band: Int, i: Int, pixel: Pixel) -> B
   (x, y) = @choke.artwork.canvas.place(band, i)
   @distance > 0
     and not @choke.separator.plan.is_base(screen)
-    and not @choke.separator.is_exact(pixel)
+    and not @is_exact(pixel)
     and not @choke.is_choked(screen, x, y)
     and @is_under_solid(screen, band, i, pixel)
     and @reaches(screen, x, y)
@@ -144,7 +145,7 @@ pub fn Trap.masks(self, band: Size) -> List<Mask> {
   (first, count) = nearby.bands(artwork.canvas, band, @distance)
   around = List.filled_by(count, i => separator.masks(artwork.bands[first + i]))
   to_bare = @to_bare_shirt(band, first, around)
-  is_exact = separator.exact_pixels(artwork.bands[band])
+  is_exact = @exact_pixels(artwork.bands[band])
   var is_uncovered = not_solid(masks[masks.size - 1])
   spec untrapped = masks
   spec own = artwork.bands[band]
@@ -206,6 +207,24 @@ pub fn Trap.masks(self, band: Size) -> List<Mask> {
   masks
 }
 
+inline fn Trap.is_exact(self, pixel: Pixel) -> Bool {
+  @choke.separator.design.job.exact.any(entry => entry.color == pixel.color)
+}
+
+// Says which of a band's pixels have an exact color.
+fn Trap.exact_pixels(self, band: Band) -> List<Bool> {
+  claim result.size == band.size() and every i, own in result { own == @is_exact(band.pixel(i)) }
+
+  var all = List.filled(band.size(), false)
+  band.lay_out(
+    band.flats.map(pixel => @is_exact(pixel)),
+    band.details.map(pixel => @is_exact(pixel)),
+    edit all,
+  )
+
+  all
+}
+
 // Says which of a band's pixels a screen mustn't spread to. No other ink but the base may touch an
 // exact color, and white isn't put back where the choke would take it away.
 fn Trap.spared(self, screen: Size, band: Size, is_exact: [Bool]) -> List<Bool> {
@@ -245,7 +264,13 @@ fn Trap.to_bare_shirt(self, band: Size, first: Size, around: [List<Mask>]) -> Li
   claim @is_to_bare(band, result)
 
   canvas = @choke.artwork.canvas
-  flags = Flags { canvas, first, bands: around.map(masks => any_ink(masks)), outside: true }
+  flags = Flags {
+    canvas,
+    first,
+    bands: around.map(masks => bare.pixels(masks).map(own => not own)),
+    outside: true,
+  }
+
   spec top = band * canvas.band_height()
   prove every y in top - @distance..top + canvas.rows_in(band) + @distance {
     every x: Int { flags.is_set(x, y) == not @is_bare(x, y) }
@@ -289,21 +314,6 @@ simd fn too_far(to_solid: [Clearance], to_bare: [Clearance], distance: Spread) -
 
   furthest = Clearance(distance * distance)
   List.filled_by(to_solid.size, i => to_solid[i] > min(furthest, to_bare[i]))
-}
-
-simd fn any_ink(masks: [Mask]) -> List<Bool> {
-  require masks.size > 0, every mask in masks { mask.size == masks[0].size }
-  claim result.size == masks[0].size
-  claim every i, own in result {
-    own == any mask in masks { mask[i] > 0 }
-  }
-
-  var all = List.filled(masks[0].size, false)
-  for mask in masks {
-    for i in 0..all.size { all[i] = all[i] or mask[i] > 0 }
-  }
-
-  all
 }
 
 simd fn not_solid(mask: Mask) -> List<Bool> { mask.map(coverage => coverage != solid) }
