@@ -141,39 +141,33 @@ pub fn Choke.mask(self, screen: Size, band: Size, take unchoked: Mask) -> Mask {
   if not @applies_to(screen) { return unchoked }
 
   printed_over = @separator.printed_over_in(screen, @artwork.bands[band])
-  pulled_back(unchoked, printed_over, @inside(band), @separator.dots)
+  pulled_back(unchoked, printed_over, @near_bare(band), @separator.dots)
 }
 
 // Near bare shirt, only as much white is left as would show.
-simd fn pulled_back(white: Mask, printed_over: [Coverage], inside: [Bool], dots: Dots) -> Mask {
-  require white.size == inside.size, printed_over.size == inside.size
-  claim result.size == inside.size
+simd fn pulled_back(white: Mask, printed_over: [Coverage], is_near: [Bool], dots: Dots) -> Mask {
+  require white.size == is_near.size, printed_over.size == is_near.size
+  claim result.size == is_near.size
   claim every i, own in result {
-    own == if inside[i] { white[i] } else { dots.nearest(fade(white[i], 255 - printed_over[i])) }
+    own == if is_near[i] { dots.nearest(fade(white[i], 255 - printed_over[i])) } else { white[i] }
   }
 
-  List.filled_by(inside.size, i => {
+  List.filled_by(is_near.size, i => {
     showing = dots.nearest(fade(white[i], 255 - printed_over[i]))
-    if inside[i] { white[i] } else { showing }
+    if is_near[i] { showing } else { white[i] }
   })
 }
 
-// Says which of a band's pixels have no bare shirt within the distance.
-pub fn Choke.inside(self, band: Size) -> List<Bool> {
-  claim every i, is_inside in result {
+// Says which of a band's pixels have bare shirt within the distance.
+pub fn Choke.near_bare(self, band: Size) -> List<Bool> {
+  claim every i, is_near in result {
     (x, y) = @artwork.canvas.place(band, i)
-    is_inside == not @is_near_bare(x, y)
+    is_near == @is_near_bare(x, y)
   }
 
-  (first, count) = nearby.bands(@artwork.canvas, band, @distance)
-  bands = List.filled_by(count, i => @bare_pixels(first + i).map(own => not own))
-  flags = Flags { canvas: @artwork.canvas, first, bands, outside: false }
-  spec top = band * flags.canvas.band_height()
-  prove every y in top - @distance..top + flags.canvas.rows_in(band) + @distance {
-    every x: Int { flags.is_set(x, y) == not @is_bare(x, y) }
-  }
-
-  flags.clearances(band, @distance).map(clearance => clearance > @distance * @distance)
+  flags = Flags.around(@artwork.canvas, band, @distance, :flagged, near => @bare_pixels(near))
+  prove flags.are_set_where((x, y) => @is_bare(x, y))
+  flags.clearances().map(clearance => clearance <= @distance * @distance)
 }
 
 fn Choke.bare_pixels(self, band: Size) -> List<Bool> {

@@ -1,14 +1,16 @@
 import random
 
 // `all` has a flag for each pixel of the picture.
-fn clearance(all: [Bool], canvas: Canvas, outside: Bool, i: Size, distance: Int) -> Int {
+fn clearance(all: [Bool], canvas: Canvas, outside: Outside, i: Size, distance: Int) -> Int {
   (middle_x, middle_y) = (i % canvas.width, i / canvas.width)
   var least = distance.pow(2) + 1
   for y in middle_y - distance..=middle_y + distance {
     for x in middle_x - distance..=middle_x + distance {
       is_in_picture = 0 <= x < canvas.width and 0 <= y < canvas.height
-      if (if is_in_picture { all[y * canvas.width + x] } else { outside }) { continue }
-      least = min(least, (x - middle_x).pow(2) + (y - middle_y).pow(2))
+      is_flagged = if is_in_picture { all[y * canvas.width + x] } else { outside == :flagged }
+      if is_flagged {
+        least = min(least, (x - middle_x).pow(2) + (y - middle_y).pow(2))
+      }
     }
   }
 
@@ -22,12 +24,11 @@ test "the clearances are the plain version's, whatever is outside the picture" (
   width: Short,
   height: Short,
   distance: Distance,
-  outside: Bool,
+  outside: Outside,
 ) {
   var rng = random.new(seed)
-  (canvas, all) = (Canvas { width, height }, List.filled_by(width * height, _ => rng.chance(0.98)))
-  expect Flags { canvas, first: 0, bands: [all], outside }.clearances(0, distance)
-      .map(own => Int(own))
+  (canvas, all) = (Canvas { width, height }, List.filled_by(width * height, _ => rng.chance(0.02)))
+  expect Flags.around(canvas, 0, distance, outside, _ => all).clearances().map(own => Int(own))
     == List.filled_by(all.size, i => clearance(all, canvas, outside, i, distance))
 }
 

@@ -146,7 +146,7 @@ pub fn Trap.masks(self, band: Size) -> List<Mask> {
   around = List.filled_by(count, i => separator.masks(artwork.bands[first + i]))
   to_bare = @to_bare_shirt(band, first, around)
   is_exact = @exact_pixels(artwork.bands[band])
-  var is_uncovered = not_solid(masks[masks.size - 1])
+  var is_covered = solid_pixels(masks[masks.size - 1])
   spec untrapped = masks
   spec own = artwork.bands[band]
 
@@ -183,9 +183,9 @@ pub fn Trap.masks(self, band: Size) -> List<Mask> {
   }
 
   for screen in reverse lowest..masks.size - 1 {
-    invariant masks.size == untrapped.size and is_uncovered.size == own.size()
+    invariant masks.size == untrapped.size and is_covered.size == own.size()
     invariant every i in 0..own.size() {
-      is_uncovered[i] == not @is_under_solid(screen - 1, band, i, own.pixel(i))
+      is_covered[i] == @is_under_solid(screen - 1, band, i, own.pixel(i))
     }
 
     // The screens that are done have their trap, and the rest are as the choke left them.
@@ -200,8 +200,8 @@ pub fn Trap.masks(self, band: Size) -> List<Mask> {
       }
     }
 
-    is_far = @out_of_reach(screen, band, first, around, to_bare)
-    spread(edit masks[screen], edit is_uncovered, is_far, @spared(screen, band, is_exact))
+    is_reached = @reached(screen, band, first, around, to_bare)
+    spread(edit masks[screen], edit is_covered, is_reached, @spared(screen, band, is_exact))
   }
 
   masks
@@ -235,8 +235,8 @@ fn Trap.spared(self, screen: Size, band: Size, is_exact: [Bool]) -> List<Bool> {
 
   if not @choke.applies_to(screen) { return copy is_exact }
 
-  inside = @choke.inside(band)
-  List.filled_by(is_exact.size, i => is_exact[i] or not inside[i])
+  is_near_bare = @choke.near_bare(band)
+  List.filled_by(is_exact.size, i => is_exact[i] or is_near_bare[i])
 }
 
 // `around` has the separator's masks of the bands that are near this one, from `first` on.
@@ -263,24 +263,16 @@ fn Trap.to_bare_shirt(self, band: Size, first: Size, around: [List<Mask>]) -> Li
   proved require @is_around(band, first, around)
   claim @is_to_bare(band, result)
 
-  canvas = @choke.artwork.canvas
-  flags = Flags {
-    canvas,
-    first,
-    bands: around.map(masks => bare.pixels(masks).map(own => not own)),
-    outside: true,
-  }
+  flags = Flags.around(@choke.artwork.canvas, band, @distance, :ignored, near => {
+    bare.pixels(around[near - first])
+  })
 
-  spec top = band * canvas.band_height()
-  prove every y in top - @distance..top + canvas.rows_in(band) + @distance {
-    every x: Int { flags.is_set(x, y) == not @is_bare(x, y) }
-  }
-
-  flags.clearances(band, @distance)
+  prove flags.are_set_where((x, y) => @is_bare(x, y))
+  flags.clearances()
 }
 
-// Says which of a band's pixels a screen doesn't reach.
-fn Trap.out_of_reach(
+// Says which of a band's pixels a screen reaches.
+fn Trap.reached(
   self,
   screen: Size,
   band: Size,
@@ -290,49 +282,48 @@ fn Trap.out_of_reach(
 ) -> List<Bool> {
   proved require @is_around(band, first, around) and @is_to_bare(band, to_bare)
   proved require screen < @choke.separator.plan.screen_count()
-  claim every i, is_far in result {
+  claim every i, is_reached in result {
     (x, y) = @choke.artwork.canvas.place(band, i)
-    is_far == not @reaches(screen, x, y)
+    is_reached == @reaches(screen, x, y)
   }
 
-  bands =
-    List.filled_by(around.size, k => not_solid(@choke.mask(screen, first + k, around[k][screen])))
-  canvas = @choke.artwork.canvas
-  flags = Flags { canvas, first, bands, outside: true }
-  spec top = band * canvas.band_height()
-  prove every y in top - @distance..top + canvas.rows_in(band) + @distance {
-    every x: Int { flags.is_set(x, y) == not @is_solid(screen, x, y) }
-  }
+  flags = Flags.around(@choke.artwork.canvas, band, @distance, :ignored, near => {
+    solid_pixels(@choke.mask(screen, near, around[near - first][screen]))
+  })
 
-  too_far(flags.clearances(band, @distance), to_bare, @distance)
+  prove flags.are_set_where((x, y) => @is_solid(screen, x, y))
+  within_reach(flags.clearances(), to_bare, @distance)
 }
 
-simd fn too_far(to_solid: [Clearance], to_bare: [Clearance], distance: Spread) -> List<Bool> {
+simd fn within_reach(to_solid: [Clearance], to_bare: [Clearance], distance: Spread) -> List<Bool> {
   require to_solid.size == to_bare.size
   claim result.size == to_solid.size
-  claim every i, own in to_solid { result[i] == (own > distance * distance or own > to_bare[i]) }
+  claim every i, own in to_solid {
+    result[i] == (own <= distance * distance and own <= to_bare[i])
+  }
 
   furthest = Clearance(distance * distance)
-  List.filled_by(to_solid.size, i => to_solid[i] > min(furthest, to_bare[i]))
+  List.filled_by(to_solid.size, i => to_solid[i] <= min(furthest, to_bare[i]))
 }
 
-simd fn not_solid(mask: Mask) -> List<Bool> { mask.map(coverage => coverage != solid) }
+simd fn solid_pixels(mask: Mask) -> List<Bool> { mask.map(coverage => coverage == solid) }
 
-// `is_uncovered` says where no later screen is solid, and is updated for the screen before this.
-simd fn spread(edit mask: [u8], edit is_uncovered: [Bool], is_far: [Bool], is_spared: [Bool]) {
-  require is_uncovered.size == mask.size, is_far.size == mask.size, is_spared.size == mask.size
-  claim mask.size == is_far.size and is_uncovered.size == is_far.size
+// `is_covered` says where a later screen is solid, and is updated for the screen before this.
+simd fn spread(edit mask: [u8], edit is_covered: [Bool], is_reached: [Bool], is_spared: [Bool]) {
+  require is_covered.size == mask.size, is_reached.size == mask.size, is_spared.size == mask.size
+  claim mask.size == is_reached.size and is_covered.size == is_reached.size
   claim every i, coverage in old mask {
-    mask[i] == if (old is_uncovered)[i] or is_far[i] or is_spared[i] { coverage } else { solid }
+    mask[i]
+      == if (old is_covered)[i] and is_reached[i] and not is_spared[i] { solid } else { coverage }
   }
 
   claim every i, coverage in old mask {
-    is_uncovered[i] == ((old is_uncovered)[i] and coverage != solid)
+    is_covered[i] == ((old is_covered)[i] or coverage == solid)
   }
 
   for i in 0..mask.size {
     coverage = mask[i]
-    mask[i] = if is_uncovered[i] or is_far[i] or is_spared[i] { coverage } else { solid }
-    is_uncovered[i] = is_uncovered[i] and coverage != solid
+    mask[i] = if is_covered[i] and is_reached[i] and not is_spared[i] { solid } else { coverage }
+    is_covered[i] = is_covered[i] or coverage == solid
   }
 }
