@@ -134,6 +134,11 @@ pub spec fn Separator.coverage(self, screen: Int, pixel: Pixel) -> Coverage {
   @dots.nearest(fade(fade(mixed, pixel.alpha), kept))
 }
 
+pub proof fn Separator.coverage_is_faithful(self, screen: Int, pixel: Pixel) {
+  require 0 <= screen < @plan.screen_count()
+  claim is_faithful(@coverage(screen, pixel), pixel, @plan, screen, @design.job.exact, @dots)
+}
+
 // How much of a screen's ink is printed over at a pixel, before fading.
 pub spec fn Separator.printed_over_at(self, screen: Int, pixel: Pixel) -> Coverage {
   // An exact color's own ink never counts as printed over.

@@ -1,9 +1,11 @@
 // Spreads solid inks under later ones, so that a small slip of the press leaves no gap.
+part proofs/trap
+
 import ./bare
 import ./choke { Choke }
 import ./nearby { Clearance, Flags }
 import ./picture { Band, Pixel }
-import ./press { solid }
+import ./press { Coverage, solid }
 import ./separation { Mask, is_faithful }
 
 // In pixels, in a straight line between their centers.
@@ -22,18 +24,6 @@ spec fn Trap.is_solid(self, screen: Int, x: Int, y: Int) -> Bool {
 spec fn Trap.is_bare(self, x: Int, y: Int) -> Bool {
   pixel = @choke.artwork.pixel(x, y) else return false
   bare.is_bare(@choke.separator, pixel)
-}
-
-// The screen is solid somewhere near, and there's no bare shirt in the box that has both pixels at
-// its corners. So there's none on the way from one to the other.
-spec fn Trap.is_joined_to_solid(self, screen: Int, x: Int, y: Int) -> Bool {
-  any down in -@distance..=@distance {
-    any across in -@distance..=@distance {
-      @is_solid(screen, x + across, y + down) and every v in min(down, 0)..=max(down, 0) {
-        every u in min(across, 0)..=max(across, 0) { not @is_bare(x + u, y + v) }
-      }
-    }
-  }
 }
 
 spec fn Trap.has_bare_nearer(self, x: Int, y: Int, squared_distance: Int) -> Bool {
@@ -55,12 +45,6 @@ spec fn Trap.reaches(self, screen: Int, x: Int, y: Int) -> Bool {
   }
 }
 
-// Every other pixel of the box is nearer than its far corner.
-proof fn Trap.reaches_only_joined(self, screen: Int, x: Int, y: Int) {
-  require 0 <= screen < @choke.separator.plan.screen_count()
-  claim if @reaches(screen, x, y) { @is_joined_to_solid(screen, x, y) }
-}
-
 spec fn Trap.is_under_solid(self, screen: Int, band: Int, i: Int, pixel: Pixel) -> Bool {
   (x, y) = @choke.artwork.canvas.place(band, i)
   any later in screen + 1..@choke.separator.plan.screen_count() {
@@ -79,129 +63,51 @@ spec fn Trap.spreads_to(self, screen: Int, band: Int, i: Int, pixel: Pixel) -> B
     and @reaches(screen, x, y)
 }
 
-// Returns each screen's mask for one band of the artwork.
+// What `Choke.masks` gives a screen at one of a band's pixels.
+spec fn Trap.untrapped(self, screen: Int, band: Int, i: Int) -> Coverage {
+  (x, y) = @choke.artwork.canvas.place(band, i)
+  own = @choke.artwork.bands.get(band) else return 0
+  if 0 <= i < own.size() { @choke.coverage(screen, x, y, own.pixel(i)) } else { 0 }
+}
+
+// Whether this is one band of a screen's mask, with the trap.
+spec fn Trap.is_mask(self, screen: Int, band: Int, mask: [Coverage]) -> Bool {
+  own = @choke.artwork.bands.get(band) else return false
+  mask.size == own.size() and every i in 0..own.size() {
+    mask[i]
+      == if @spreads_to(screen, band, i, own.pixel(i)) {
+        solid
+      } else {
+        @untrapped(screen, band, i)
+      }
+  }
+}
+
+// Returns each screen's mask for one band of the artwork. proofs/trap has what follows from these
+// claims.
 pub fn Trap.masks(self, band: Size) -> List<Mask> {
   claim result.size == @choke.separator.plan.screen_count()
+  claim every screen, mask in result { @is_mask(screen, band, mask) }
 
-  // An ink is added just under a later solid one, and where it reaches from a solid pixel of its
-  // own.
-  claim every screen, mask in result {
-    own = @choke.artwork.bands[band]
-    mask.size == own.size() and every i in 0..own.size() {
-      mask[i]
-        == if @spreads_to(screen, band, i, own.pixel(i)) {
-          solid
-        } else {
-          @choke.masks(band)[screen][i]
-        }
-    }
-  }
-
-  // So no mask loses ink, or gets a coverage that the mesh can't hold, and the base is as it was.
-  claim every screen, mask in result {
-    every i, coverage in mask {
-      coverage >= @choke.masks(band)[screen][i] and @choke.separator.dots.holds(coverage)
-    }
-  }
-
-  claim if @choke.separator.plan.has_base { result.first() == @choke.masks(band).first() }
-
-  // No white is added within the choke's distance of bare shirt.
-  claim every screen, mask in result {
-    every i, coverage in mask {
-      (x, y) = @choke.artwork.canvas.place(band, i)
-      if @choke.is_choked(screen, x, y) { coverage == @choke.masks(band)[screen][i] }
-    }
-  }
-
-  // No ink is carried across bare shirt.
-  claim every screen, mask in result {
-    every i, coverage in mask {
-      (x, y) = @choke.artwork.canvas.place(band, i)
-      coverage == @choke.masks(band)[screen][i] or @is_joined_to_solid(screen, x, y)
-    }
-  }
-
-  // Transparent pixels stay bare, and exact colors keep just their own ink.
-  claim every screen, mask in result {
-    (own, made_by) = (@choke.artwork.bands[band], @choke.separator)
-    made_by.plan.is_base(screen) or every i in 0..own.size() {
-      is_faithful(
-        mask[i],
-        own.pixel(i),
-        made_by.plan,
-        screen,
-        made_by.design.job.exact,
-        made_by.dots,
-      )
-    }
-  }
-
-  (separator, artwork) = (@choke.separator, @choke.artwork)
-  lowest = Int(separator.plan.has_base)
   var masks = @choke.masks(band)
+  lowest = Int(@choke.separator.plan.has_base)
   if @distance == 0 or masks.size < lowest + 2 { return masks }
 
-  (first, count) = nearby.bands(artwork.canvas, band, @distance)
-  around = List.filled_by(count, i => separator.masks(artwork.bands[first + i]))
-  to_bare = @to_bare_shirt(band, first, around)
-  is_exact = @exact_pixels(artwork.bands[band])
+  vicinity = Vicinity.new(self, band)
   var is_covered = solid_pixels(masks[masks.size - 1])
-  spec untrapped = masks
-  spec own = artwork.bands[band]
-
-  // A pixel that can take one solid ink can take another, unless its color is exact.
-  spec exact = separator.design.job.exact
-  prove every screen in 0..masks.size {
-    every i in 0..own.size() {
-      is_faithful(
-        separator.coverage(screen, own.pixel(i)),
-        own.pixel(i),
-        separator.plan,
-        screen,
-        exact,
-        separator.dots,
-      )
-    }
-  }
-
-  prove every screen in 0..masks.size {
-    every i in 0..own.size() {
-      if @spreads_to(screen, band, i, own.pixel(i)) {
-        is_faithful(solid, own.pixel(i), separator.plan, screen, exact, separator.dots)
-      }
-    }
-  }
-
-  prove every screen in 0..masks.size {
-    every i in 0..own.size() {
-      (x, y) = artwork.canvas.place(band, i)
-      if @reaches(screen, x, y) { @is_joined_to_solid(screen, x, y) }
-    }
-  } by {
-    @reaches_only_joined(screen, artwork.canvas.place(band, i).0, artwork.canvas.place(band, i).1)
-  }
-
+  spec own = @choke.artwork.bands[band]
   for screen in reverse lowest..masks.size - 1 {
-    invariant masks.size == untrapped.size and is_covered.size == own.size()
+    invariant masks.size == @choke.separator.plan.screen_count() and is_covered.size == own.size()
     invariant every i in 0..own.size() {
       is_covered[i] == @is_under_solid(screen - 1, band, i, own.pixel(i))
     }
 
     // The screens that are done have their trap, and the rest are as the choke left them.
     invariant every other, mask in masks {
-      mask.size == own.size() and every i in 0..own.size() {
-        mask[i]
-          == if other >= screen and @spreads_to(other, band, i, own.pixel(i)) {
-            solid
-          } else {
-            untrapped[other][i]
-          }
-      }
+      if other >= screen { @is_mask(other, band, mask) } else { @choke.is_mask(other, band, mask) }
     }
 
-    is_reached = @reached(screen, band, first, around, to_bare)
-    spread(edit masks[screen], edit is_covered, is_reached, @spared(screen, band, is_exact))
+    spread(edit masks[screen], edit is_covered, vicinity.reached(screen), vicinity.spared(screen))
   }
 
   masks
@@ -225,74 +131,79 @@ fn Trap.exact_pixels(self, band: Band) -> List<Bool> {
   all
 }
 
-// Says which of a band's pixels a screen mustn't spread to. No other ink but the base may touch an
-// exact color, and white isn't put back where the choke would take it away.
-fn Trap.spared(self, screen: Size, band: Size, is_exact: [Bool]) -> List<Bool> {
-  claim result.size == is_exact.size and every i, is_spared in result {
-    (x, y) = @choke.artwork.canvas.place(band, i)
-    is_spared == (is_exact[i] or @choke.is_choked(screen, x, y))
-  }
-
-  if not @choke.applies_to(screen) { return copy is_exact }
-
-  is_near_bare = @choke.near_bare(band)
-  List.filled_by(is_exact.size, i => is_exact[i] or is_near_bare[i])
-}
-
-// `around` has the separator's masks of the bands that are near this one, from `first` on.
-spec fn Trap.is_around(self, band: Int, first: Int, around: [List<Mask>]) -> Bool {
-  nearby.has_near_rows(@choke.artwork.canvas, band, @distance, first, around.size)
-    and every k, masks in around {
-      @choke.artwork.bands.get(first + k) is some(own)
-        and masks.size == @choke.separator.plan.screen_count()
-        and every screen, mask in masks { @choke.separator.is_mask(screen, own, mask) }
-    }
-}
-
-spec fn Trap.is_to_bare(self, band: Int, to_bare: [Clearance]) -> Bool {
-  every i, own in to_bare {
-    (x, y) = @choke.artwork.canvas.place(band, i)
-    every squared in 0..=@distance * @distance {
-      (own < squared) == @has_bare_nearer(x, y, squared)
-    }
-  }
-}
-
-// Returns how far each of a band's pixels is from bare shirt.
-fn Trap.to_bare_shirt(self, band: Size, first: Size, around: [List<Mask>]) -> List<Clearance> {
-  proved require @is_around(band, first, around)
-  claim @is_to_bare(band, result)
-
-  flags = Flags.around(@choke.artwork.canvas, band, @distance, :ignored, near => {
-    bare.pixels(around[near - first])
-  })
-
-  prove flags.are_set_where((x, y) => @is_bare(x, y))
-  flags.clearances()
-}
-
-// Says which of a band's pixels a screen reaches.
-fn Trap.reached(
-  self,
-  screen: Size,
+// What all the screens need to know about one band. `around` has the separator's masks of the bands
+// that are near it, from `first` on, and `to_bare` has how far each pixel is from bare shirt.
+type Vicinity {
+  trap: read Trap,
   band: Size,
   first: Size,
-  around: [List<Mask>],
-  to_bare: [Clearance],
-) -> List<Bool> {
-  proved require @is_around(band, first, around) and @is_to_bare(band, to_bare)
-  proved require screen < @choke.separator.plan.screen_count()
+  around: List<List<Mask>>,
+  to_bare: List<Clearance>,
+  is_exact: List<Bool>,
+}
+  claim nearby.has_near_rows(
+    @trap.choke.artwork.canvas, @band, @trap.distance, @first, @around.size,
+  )
+  claim every k, masks in @around {
+    @trap.choke.artwork.bands.get(@first + k) is some(own)
+      and masks.size == @trap.choke.separator.plan.screen_count()
+      and every screen, mask in masks { @trap.choke.separator.is_mask(screen, own, mask) }
+  }
+  claim every i, own in @to_bare {
+    (x, y) = @trap.choke.artwork.canvas.place(@band, i)
+    every squared in 0..=@trap.distance * @trap.distance {
+      (own < squared) == @trap.has_bare_nearer(x, y, squared)
+    }
+  }
+  claim @trap.choke.artwork.bands.get(@band) is some(own)
+    and @is_exact.size == own.size()
+    and every i, is_exact in @is_exact { is_exact == @trap.is_exact(own.pixel(i)) }
+
+fn Vicinity.new(trap: Trap, band: Size) -> Vicinity {
+  from trap
+  claim identical(result.trap, trap) and result.band == band
+
+  (separator, artwork) = (trap.choke.separator, trap.choke.artwork)
+  (first, count) = nearby.bands(artwork.canvas, band, trap.distance)
+  around = List.filled_by(count, i => separator.masks(artwork.bands[first + i]))
+  flags = trap.flags_around(band, near => bare.pixels(around[near - first]))
+  prove flags.are_set_where((x, y) => trap.is_bare(x, y))
+  is_exact = trap.exact_pixels(artwork.bands[band])
+  Vicinity { trap, band, first, around, to_bare: flags.clearances(), is_exact }
+}
+
+inline fn Trap.flags_around(self, band: Size, flags_in: fn(Size) -> List<Bool>) -> Flags {
+  Flags.around(@choke.artwork.canvas, band, @distance, :ignored, flags_in)
+}
+
+// Says which of the band's pixels a screen reaches.
+fn Vicinity.reached(self, screen: Size) -> List<Bool> {
+  proved require screen < @trap.choke.separator.plan.screen_count()
   claim every i, is_reached in result {
-    (x, y) = @choke.artwork.canvas.place(band, i)
-    is_reached == @reaches(screen, x, y)
+    (x, y) = @trap.choke.artwork.canvas.place(@band, i)
+    is_reached == @trap.reaches(screen, x, y)
   }
 
-  flags = Flags.around(@choke.artwork.canvas, band, @distance, :ignored, near => {
-    solid_pixels(@choke.mask(screen, near, around[near - first][screen]))
+  flags = @trap.flags_around(@band, near => {
+    solid_pixels(@trap.choke.mask(screen, near, @around[near - @first][screen]))
   })
 
-  prove flags.are_set_where((x, y) => @is_solid(screen, x, y))
-  within_reach(flags.clearances(), to_bare, @distance)
+  prove flags.are_set_where((x, y) => @trap.is_solid(screen, x, y))
+  within_reach(flags.clearances(), @to_bare, @trap.distance)
+}
+
+// Says which of the band's pixels a screen mustn't spread to. No other ink but the base may touch
+// an exact color, and white isn't put back where the choke would take it away.
+fn Vicinity.spared(self, screen: Size) -> List<Bool> {
+  claim result.size == @is_exact.size and every i, is_spared in result {
+    (x, y) = @trap.choke.artwork.canvas.place(@band, i)
+    is_spared == (@is_exact[i] or @trap.choke.is_choked(screen, x, y))
+  }
+
+  if not @trap.choke.applies_to(screen) { return copy @is_exact }
+
+  is_near_bare = @trap.choke.near_bare(@band)
+  List.filled_by(@is_exact.size, i => @is_exact[i] or is_near_bare[i])
 }
 
 simd fn within_reach(to_solid: [Clearance], to_bare: [Clearance], distance: Spread) -> List<Bool> {
