@@ -1,6 +1,5 @@
 // A film that's ready to burn: a mask that's enlarged and turned into dots, with marks round it.
 import ./angles { Angles }
-import ./deflate
 import ./halftone { Angle, Halftone, Lpi }
 import ./marks { Mark }
 import ./mask_file { MaskRows }
@@ -69,15 +68,10 @@ fn enlarged(coverages: [Coverage], factor: Size) -> List<Coverage> {
 
 // Returns one band of the film's file, which has a bit for each pixel.
 pub fn Film.encode(self, band: Size, mask: MaskRows) -> Chunk {
-  // Each row begins with a 0, which says that it isn't filtered.
   canvas = @sheet.canvas
-  stride = 1 + Int(canvas.width).ceil_div(8)
-  var rows = List.filled(canvas.rows_in(band) * stride, u8(0))
-  for y in 0..canvas.rows_in(band) {
-    pack(@row(band * canvas.band_height() + y, mask), edit rows.chunk(y, stride)[1..])
-  }
-
-  png_write.chunk(deflate.compress(rows, stride))
+  png_write.chunk_of_rows(canvas.rows_in(band), Int(canvas.width).ceil_div(8), (y, edit row) => {
+    pack(@row(band * canvas.band_height() + y, mask), edit row)
+  })
 }
 
 // The first pixel goes in the highest bit, and a 0 is black.

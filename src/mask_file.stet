@@ -1,5 +1,4 @@
 // A mask as a file. It's a positive: black is solid ink, white is none, and a gray is a tint.
-import ./deflate
 import ./picture { Canvas }
 import ./png_read { Problem, Reds }
 import ./png_write { Chunk }
@@ -8,14 +7,9 @@ import ./separation { Mask }
 
 // `mask` is that of one band.
 pub fn encode(canvas: Canvas, mask: Mask) -> Chunk {
-  // Each row begins with a 0, which says that it isn't filtered.
-  stride = 1 + canvas.width
-  var rows = List.filled(mask.size / canvas.width * stride, u8(0))
-  for y in 0..mask.size / canvas.width {
-    invert(mask.chunk(y, canvas.width), edit rows.chunk(y, stride)[1..])
-  }
-
-  png_write.chunk(deflate.compress(rows, stride))
+  png_write.chunk_of_rows(mask.size / canvas.width, canvas.width, (y, edit row) => {
+    invert(mask.chunk(y, canvas.width), edit row)
+  })
 }
 
 simd fn invert(from: [u8], edit to: [u8]) {

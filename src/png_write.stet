@@ -1,6 +1,7 @@
 // Writes PNG files, in gray for masks and films and in color for previews. A file is its start, a
 // chunk for each band, and its end.
 import crc
+import ./deflate
 import ./deflate_format { Checksum }
 import ./huffman_write { Segment }
 import ./picture { Canvas }
@@ -31,6 +32,15 @@ pub fn chunk(segment: Segment) -> Chunk {
   bytes.reserve(segment.bytes.size + 12)
   for piece in segment.bytes.chunks(1 << 20) { put_chunk(edit bytes, "IDAT", piece) }
   Chunk { bytes, checksum: segment.checksum }
+}
+
+// Returns a chunk of `count` rows with `row_size` bytes in each, which `fill` is given in turn.
+pub inline fn chunk_of_rows(count: Size, row_size: Size, fill: fn(Size, edit [u8])) -> Chunk {
+  // Each row begins with a 0, which says that it isn't filtered.
+  stride = 1 + row_size
+  var rows = List.filled(count * stride, u8(0))
+  for y in 0..count { fill(y, edit rows.chunk(y, stride)[1..]) }
+  chunk(deflate.compress(rows, stride))
 }
 
 // `all` is the checksum of all the chunks.
