@@ -8,7 +8,7 @@ import ./pngs
 // Returns whether each pixel of a film's file is black.
 fn read_back(film: Film, mask: [u8]) -> List<Bool> {
   Sheet { artwork, canvas, .. } = film.sheet
-  opened = MaskFile.open(artwork, pngs.of_mask(artwork, mask)) else panic("it's a mask")
+  opened = MaskFile.open("mask.png", artwork, pngs.of_mask(artwork, mask)) else panic("it's a mask")
   var rows = MaskRows.new(opened), file = png_write.start(canvas, :gray, 1)
   var checksum = deflate_format.Checksum {}
   rows.move_to(0, artwork.height)

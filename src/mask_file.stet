@@ -21,6 +21,7 @@ simd fn invert(from: [u8], edit to: [u8]) {
 // A mask that's being read from a `file`. `bands` are those that were read last, and `next` is the
 // number of the one after them.
 pub type MaskFile {
+  pub readonly name: Text,
   reds: Reds,
   pub readonly file: ProofOnly<List<u8>>,
   pub readonly bands: List<Mask> = [],
@@ -29,12 +30,12 @@ pub type MaskFile {
 }
 
 // Returns none unless the file is a picture of this canvas.
-pub fn MaskFile.open(canvas: Canvas, take file: List<u8>) -> MaskFile? {
+pub fn MaskFile.open(name: Str, canvas: Canvas, take file: List<u8>) -> MaskFile? {
   claim if result is some(opened) { opened.file == old file and opened.next == 0 }
 
   spec source = file
   reds = Reds.open(file) catch Problem(_) { return none }
-  if reds.canvas == canvas { MaskFile { reds, file: proof_only(source) } } else { none }
+  if reds.canvas == canvas { MaskFile { name, reds, file: proof_only(source) } } else { none }
 }
 
 // Reads the next bands, or finds that the file `is_damaged`.

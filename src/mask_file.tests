@@ -4,7 +4,7 @@ import ./pngs
 const canvas = Canvas { width: 2, height: 2 }
 
 fn decode(size: Canvas, file: [u8]) -> Mask? {
-  var opened = try MaskFile.open(size, file.list())
+  var opened = try MaskFile.open("mask.png", size, file.list())
   opened.read_bands(1)
   if opened.is_damaged { none } else { opened.bands[0] }
 }

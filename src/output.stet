@@ -41,8 +41,6 @@ pub fn Output.open(path: Path) -> Output {
   Output { folder, _lock: lock }
 }
 
-const bands_at_once = 12
-
 // Returns whether each mask has any ink.
 pub fn Output.save_masks(
   self,
@@ -77,15 +75,16 @@ pub fn Output.save_masks(
   files = List.filled_by(plan.screen_count(), screen => names.mask(job, plan, screen))
   var parts = PartFiles.start(@folder, files, canvas, :gray)
   var has_ink = List.filled(files.size, false)
-  while parts.added < canvas.band_count() {
-    (first, count) = (copy parts.added, min(bands_at_once, canvas.band_count() - parts.added))
-    for encoded in parallel.filled_by(count, i => encode_masks(trap, first + i)) {
-      parts.add(encoded.chunks)
-      for screen, own in encoded.has_ink { has_ink[screen] = has_ink[screen] or own }
+  parts.fill((first, count) => {
+    var bands = List<List<Chunk>>()
+    for band in take parallel.filled_by(count, i => encode_masks(trap, first + i)) {
+      for screen, own in band.has_ink { has_ink[screen] = has_ink[screen] or own }
+      bands.push(band.chunks)
     }
-  }
 
-  parts.finish()
+    bands
+  })
+
   has_ink
 }
 
@@ -151,25 +150,24 @@ pub fn Output.save_previews(self, job: Job, plan: Plan, artwork: Picture) -> Lis
   files = List.filled_by(job.shirts.size, shirt => names.preview(job, shirt))
   var parts = PartFiles.start(@folder, files, canvas, :rgb)
   spec opened = masks
-  while parts.added < canvas.band_count() {
+  parts.fill((first, count) => {
     invariant masks.size == opened.size
-      and every screen, own in masks { own.file == opened[screen].file and own.next == parts.added }
+      and every screen, own in masks { own.file == opened[screen].file and own.next == first }
 
-    (first, count) = (copy parts.added, min(bands_at_once, canvas.band_count() - parts.added))
     read_bands(edit masks, count)
-    if masks.find_where(own => own.is_damaged) is some(screen) {
-      fail Trouble.mask_changed(names.mask(job, plan, screen))
-    }
+    encoded = encode_previews(job.shirts, inks, artwork, masks, first, count)
+    spec drawn = encoded
+    var bands = List<List<Chunk>>()
+    for i, band in take encoded {
+      invariant bands.size == i and every k, chunks in bands { chunks == drawn[k].chunks }
 
-    for i, band in encode_previews(job.shirts, inks, artwork, masks, first, count) {
-      invariant parts.added == first + i
-
-      parts.add(band.chunks)
       for shirt, own in band.mismatches { totals[shirt] += own }
+      bands.push(band.chunks)
     }
-  }
 
-  parts.finish()
+    bands
+  })
+
   totals
 }
 
@@ -184,7 +182,7 @@ fn Output.open_masks(self, job: Job, plan: Plan, canvas: Canvas) -> List<MaskFil
 
   List.filled_by(plan.screen_count(), screen => {
     name = names.mask(job, plan, screen)
-    MaskFile.open(canvas, @folder.read(name)) else fail Trouble.mask_changed(name)
+    MaskFile.open(name, canvas, @folder.read(name)) else fail Trouble.mask_changed(name)
   })
 }
 
@@ -195,7 +193,12 @@ fn read_bands(edit masks: [MaskFile], count: Size) {
       and own.bands.size == count
   }
 
+  claim if succeeds {
+    every own in masks { not own.is_damaged }
+  }
+
   masks.parallel_each((_, edit own) => own.read_bands(count))
+  for own in masks { check(own) }
 }
 
 // One band of each shirt's preview.
@@ -275,23 +278,12 @@ pub fn Output.save_films(self, job: Job, plan: Plan, screening: Screening) {
   canvas = sheet.canvas
   var masks = rows_of(@open_masks(job, plan, sheet.artwork))
   var parts = PartFiles.start(@folder, files, canvas, :gray, depth: 1)
-  while parts.added < canvas.band_count() {
-    (first, count) = (copy parts.added, min(bands_at_once, canvas.band_count() - parts.added))
+  parts.fill((first, count) => {
     (top, _) = sheet.rows_above(first * canvas.band_height())
     (_, end) = sheet.rows_above((first + count) * canvas.band_height())
     move_rows(edit masks, top, end)
-    if masks.find_where(own => own.source.is_damaged) is some(screen) {
-      fail Trouble.mask_changed(names.mask(job, plan, screen))
-    }
-
-    for i, chunks in encode_films(films, masks, first, count) {
-      invariant parts.added == first + i
-
-      parts.add(chunks)
-    }
-  }
-
-  parts.finish()
+    encode_films(films, masks, first, count)
+  })
 }
 
 fn rows_of(take files: List<MaskFile>) -> List<MaskRows> {
@@ -308,6 +300,12 @@ fn move_rows(edit masks: [MaskRows], first: Size, end: Size) {
     and every screen, own in masks { own.source.file == (old masks)[screen].source.file }
 
   masks.parallel_each((_, edit own) => own.move_to(first, end))
+  for own in masks { check(own.source) }
+}
+
+// This comes after the masks are all read side by side, so that the first damaged one is named.
+fn check(mask: MaskFile) {
+  if mask.is_damaged { fail Trouble.mask_changed(mask.name) }
 }
 
 // Returns some bands, each with a chunk of every film.

@@ -3,6 +3,7 @@ import system { FakeDisk }
 import ./angles { Angles }
 import ./design { Design }
 import ./halftone { Halftone }
+import ./part_files { bands_at_once }
 import ./picture { Resolution, Band, Pixel }
 import ./plain
 import ./pngs

@@ -37,8 +37,26 @@ pub fn PartFiles.start(
   PartFiles { folder, checksums: List.filled(names.size, Checksum {}), names, canvas, files }
 }
 
+// Enough to keep the cores busy, and few enough to hold in memory.
+pub const bands_at_once = 12
+
+// Adds every band, and finishes. `encode` is given the first of some bands and their count, in
+// order from the top, and returns each of those bands with a chunk of every picture.
+pub inline fn PartFiles.fill<E>(edit self, encode: fn(Int, Size) -> List<List<Chunk>> fails E) {
+  while @added < @canvas.band_count() {
+    (first, count) = (copy @added, min(bands_at_once, @canvas.band_count() - @added))
+    for i, chunks in encode(first, count) {
+      invariant @added == first + i
+
+      @add(chunks)
+    }
+  }
+
+  @finish()
+}
+
 // `chunks` has the next band of each picture.
-pub fn PartFiles.add(edit self, chunks: [Chunk]) {
+fn PartFiles.add(edit self, chunks: [Chunk]) {
   require chunks.size == @names.size
   claim @names == old @names and @canvas == old @canvas
   claim if succeeds { @added == old @added + 1 }
@@ -59,7 +77,7 @@ pub fn PartFiles.add(edit self, chunks: [Chunk]) {
   @added += 1
 }
 
-pub fn PartFiles.finish(self) {
+fn PartFiles.finish(self) {
   proved require @added == @canvas.band_count()
 
   // Each picture's .part file gets that picture's name, and only after it's synced.
