@@ -7,13 +7,16 @@ import ./cost { Gain }
 import ./design { Design }
 import ./dots { Dots, any_dots }
 import ./film { Screening }
+import ./film_output
 import ./halftone { Lpi }
 import ./job
+import ./mask_output
 import ./moves
 import ./nearby { Distance }
 import ./output { Output }
 import ./picture { Canvas }
 import ./png_read
+import ./preview_output
 import ./recipes { Detail, Overprints, Tints }
 import ./report
 import ./search
@@ -69,19 +72,19 @@ fn screening_for(options: Options, artwork: Canvas) -> Screening? {
 
 fn run(options: Options) {
   // One set of masks is saved, for a plan that fits the screens and has one for each exact ink.
-  claim Output.save_masks.calls.size <= 1
-  claim if succeeds { Output.save_masks returned _ }
-  claim before Output.save_masks(_, separator, _, _, _) {
+  claim mask_output.save.calls.size <= 1
+  claim if succeeds { mask_output.save returned _ }
+  claim before mask_output.save(_, separator, _, _, _) {
     moves.fits(separator.plan, separator.design.job, options.screens)
   }
 
   // If the base's white is printed first, it's separated as the base.
-  claim before Output.save_masks(_, separator, _, _, _) {
+  claim before mask_output.save(_, separator, _, _, _) {
     moves.keeps_base_rule(separator.plan, separator.design.job)
   }
 
   // That's the plan that the search gave.
-  claim before Output.save_masks(_, separator, _, _, _) {
+  claim before mask_output.save(_, separator, _, _, _) {
     last search.search(screens: screens) returned found
       and screens == options.screens
       and found.best.plan == separator.plan
@@ -92,8 +95,8 @@ fn run(options: Options) {
     (last search.search(design: searched) returned found
         and told == found
         and identical(design, searched))
-      and (last Output.save_masks returned has_ink and told_ink == has_ink)
-      and (last Output.save_previews returned previews and told_previews == previews)
+      and (last mask_output.save returned has_ink and told_ink == has_ink)
+      and (last preview_output.save returned previews and told_previews == previews)
       and screens == options.screens
       and least_gain == options.least_gain
       and if options.lpi is none {
@@ -119,12 +122,12 @@ fn run(options: Options) {
       and used.dots == options.dots
   }
 
-  claim before Output.save_masks(_, _, _, choke_by, trap_by) {
+  claim before mask_output.save(_, _, _, choke_by, trap_by) {
     choke_by == options.choke and trap_by == options.trap
   }
 
   // They're made from the job and the artwork that were read, and nothing else writes a file.
-  claim before Output.save_masks(_, separator, picture, _, _) {
+  claim before mask_output.save(_, separator, picture, _, _) {
     (last job.parse returned parsed and separator.design.job == parsed)
       and (last png_read.decode returned decoded and picture == decoded)
   }
@@ -132,24 +135,24 @@ fn run(options: Options) {
   claim never uses files except [
     files.read,
     Output.open,
-    Output.save_masks,
-    Output.save_films,
-    Output.save_previews,
+    mask_output.save,
+    film_output.save,
+    preview_output.save,
     Output.save_report,
   ]
 
   // The previews wait for the masks, and a folder that has a report is complete.
-  claim before Output.save_previews(_, shown_job, shown_plan, compared) {
-    any Output.save_masks(_, separator, picture, _, _) returned _ {
+  claim before preview_output.save(_, shown_job, shown_plan, compared) {
+    any mask_output.save(_, separator, picture, _, _) returned _ {
       shown_job == separator.design.job and shown_plan == separator.plan and compared == picture
     }
   }
 
-  claim before Output.save_report(_, _) { Output.save_previews returned _ }
+  claim before Output.save_report(_, _) { preview_output.save returned _ }
 
   // So do the films, and artwork that can't have them is refused before the folder is touched.
-  claim before Output.save_films(_, film_job, film_plan, screening) {
-    any Output.save_masks(_, separator, picture, _, _) returned _ {
+  claim before film_output.save(_, film_job, film_plan, screening) {
+    any mask_output.save(_, separator, picture, _, _) returned _ {
       film_job == separator.design.job
         and film_plan == separator.plan
         and screening.sheet.artwork == picture.canvas
@@ -158,7 +161,7 @@ fn run(options: Options) {
     }
   }
 
-  claim before Output.save_report(_, _) { options.lpi is none or Output.save_films returned _ }
+  claim before Output.save_report(_, _) { options.lpi is none or film_output.save returned _ }
   claim before Output.open(_) { options.lpi is none or Sheet.new returned _ }
 
   (job_file, artwork_file) = (read_input(options.job), read_input(options.artwork))
@@ -181,9 +184,9 @@ fn run(options: Options) {
   separator = Separator.new(design, plan, detail)
 
   {
-    has_ink = out.save_masks(separator, artwork, options.choke, options.trap)
-    if screening is some(asked) { out.save_films(design.job, plan, asked) }
-    previews = out.save_previews(design.job, plan, artwork)
+    has_ink = mask_output.save(out, separator, artwork, options.choke, options.trap)
+    if screening is some(asked) { film_output.save(out, design.job, plan, asked) }
+    previews = preview_output.save(out, design.job, plan, artwork)
     summary = report.text(
       design,
       findings,

@@ -1,16 +1,16 @@
 import random
 import system { FakeDisk }
-import ./angles { Angles }
 import ./design { Design }
-import ./halftone { Halftone }
+import ./mask_output
 import ./part_files { bands_at_once }
-import ./picture { Resolution, Band, Pixel }
+import ./picture { Band, Canvas, Pixel }
 import ./plain
+import ./png_read
 import ./pngs
 import ./recipes { Detail }
-import ./sheet { Sheet }
+import ./saved_masks { MaskChanged }
+import ./separation { Separator }
 import ./studio { cyan, job_on, pixel, red, white, yellow }
-import ./png_read
 
 with Fs, Disk, FileInfo, FileControl = FakeDisk.new()
 
@@ -27,10 +27,14 @@ fn preview_after_replacing_mask(file: [u8]) -> List<u32> {
   out = Output.open("out")
   artwork = red_and_white()
   design = Design.new(on_white, artwork.bands)
-  _ = out.save_masks(Separator.new(design, just_red, Detail { tints: 1, overprints: 1 }), artwork)
+  _ = mask_output.save(
+    out,
+    Separator.new(design, just_red, Detail { tints: 1, overprints: 1 }),
+    artwork,
+  )
   expect io.read("out/screen-1-red.png") == pngs.of_mask(canvas, [255, 0])
   io.save("out/screen-1-red.png", file)
-  _ = out.save_previews(on_white, just_red, artwork)
+  _ = save(out, on_white, just_red, artwork)
   png_read.decode(io.read("out/preview-1-16777215.png")).pixels().map(pixel => pixel.color.pack())
 }
 
@@ -39,13 +43,14 @@ test "a preview follows the mask on disk, and not the one that was in memory" {
 }
 
 test "there's no preview if the mask on disk can't be read" {
-  expect preview_after_replacing_mask("junk") fails Trouble.mask_changed("screen-1-red.png")
+  expect preview_after_replacing_mask("junk") fails MaskChanged { name: "screen-1-red.png" }
 }
 
 test "nor if it turns out to be damaged partway" {
-  expect preview_after_replacing_mask(pngs.of_mask(canvas, [
-    0, 0, 0, 0,
-  ])) fails Trouble.mask_changed("screen-1-red.png")
+  expect preview_after_replacing_mask(pngs.of_mask(canvas, [0, 0, 0, 0])) fails MaskChanged {
+    name: "screen-1-red.png",
+  }
+
   expect not io.exists("out/preview-1-16777215.png")
 }
 
@@ -62,7 +67,7 @@ fn expect_previews_of_other_masks(size: Canvas, plan: Plan, stripe: Size) {
   design = Design.new(on_three, bands)
   separator = Separator.new(design, plan, Detail { tints: 1, overprints: 1 })
   artwork = Picture { canvas: size, bands }
-  _ = out.save_masks(separator, artwork)
+  _ = mask_output.save(out, separator, artwork)
 
   var rng = random.new(1)
   stripes = List.filled_by(size.width * size.height / stripe, i => {
@@ -74,7 +79,7 @@ fn expect_previews_of_other_masks(size: Canvas, plan: Plan, stripe: Size) {
     io.save("out/{names.mask(on_three, plan, screen)}", pngs.of_mask(size, mask))
   }
 
-  mismatches = out.save_previews(on_three, plan, artwork)
+  mismatches = save(out, on_three, plan, artwork)
   expect io.list_names("out").size == plan.screen_count() + on_three.shirts.size
   for i, shirt in on_three.shirts {
     shown = png_read.decode(io.read("out/{names.preview(on_three, i)}"))
@@ -116,65 +121,5 @@ test "it's the damaged one of several masks that's named" {
     )
   }
 
-  expect out.save_previews(on_white, plan, red_and_white()) fails Trouble.mask_changed(
-    "screen-2-red.png"
-  )
-}
-
-test "a mask has ink if any one of its bands does" {
-  size = Canvas { width: 1 << 17, height: 3 }
-  inked = each(0..=3)
-  bands = List.filled_by(3, band => {
-    var samples = List.filled(4 * size.width, u8(0))
-    if band == inked { samples[400..404].copy_from([255, 0, 0, 1]) }
-    Band.of(samples)
-  })
-
-  (design, plan) = (Design.new(on_white, bands), Plan { inks: [cyan, red], has_base: false })
-  separator = Separator.new(design, plan, Detail { tints: 1, overprints: 1 })
-  expect Output.open("out").save_masks(separator, Picture { canvas: size, bands })
-    == [false, inked < 3]
-}
-
-// At 200 dpi, each pixel of a mask is 3 of a film's, so some rows are shared by two of its bands.
-fn screening_for(width: Size, height: Size) -> Screening {
-  resolution = Resolution { across: 7874, down: 7874, unit: 1 }
-  sheet = Sheet.new(Canvas { width, height, resolution })
-  Screening { sheet, lpi: 60, angles: Angles { tenths: [450, 0] } }
-}
-
-const three_screens = Plan { inks: [white, red, cyan], has_base: true }
-
-test "each film follows its mask on disk at its own angle, over more bands than are made at once" {
-  set_time_limit(120s)
-  (out, screening) = (Output.open("out"), screening_for(500, 300))
-  Sheet { artwork, canvas: size, .. } = screening.sheet
-  expect artwork.band_count() > 1 and size.band_count() > bands_at_once
-
-  var rng = random.new(1)
-  masks = List.filled_by(3, _ => List.filled_by(500 * 300, _ => u8(rng.below(4) * 85)))
-  for screen, mask in masks {
-    io.save("out/{names.mask(on_white, three_screens, screen)}", pngs.of_mask(artwork, mask))
-  }
-
-  out.save_films(on_white, three_screens, screening)
-  for screen, name in ["film-1-white-base.png", "film-2-red.png", "film-3-cyan.png"] {
-    shown = png_read.decode(io.read("out/{name}"))
-    (pixels, halftone) = (shown.pixels(), Halftone.new(600, 60, [450, 0, 450][screen]))
-    expect shown.canvas == size
-    for y in 0..900 {
-      is_right = pixels[(300 + y) * size.width + 300..][..1500].map(own => own.color.red == 0)
-        == halftone.inked(List.filled_by(1500, x => masks[screen][y / 3 * 500 + x / 3]), y)
-      expect is_right
-    }
-  }
-}
-
-test "there's no film if a mask on disk is damaged" {
-  (out, screening) = (Output.open("out"), screening_for(2, 1))
-  io.save("out/screen-1-red.png", pngs.of_mask(screening.sheet.artwork, [0, 0, 0, 0]))
-  expect out.save_films(on_white, just_red, screening) fails Trouble.mask_changed(
-    "screen-1-red.png"
-  )
-  expect not io.exists("out/film-1-red.png")
+  expect save(out, on_white, plan, red_and_white()) fails MaskChanged { name: "screen-2-red.png" }
 }
