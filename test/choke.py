@@ -1,8 +1,7 @@
 #!/usr/bin/env python3
 """Checks that the built program pulls the base's white back from the border and from a hole."""
-import re
-
-from flat import BLACK, SCARLET, expect_plan, print_rows, stock
+from flat import BLACK, SCARLET, print_rows, stock
+from reports import chosen_row, expect_plan, preview_figures, screens
 
 rows = [["c8102e"] * 7 for _ in range(7)]
 rows[0][0], rows[0][6], rows[3][3] = "fafaf7", "d8919b", "c8102e00"
@@ -20,7 +19,7 @@ for options, base in [
     assert masks[0] == [base.get(i, 0) for i in range(49)], masks
     assert masks[1] == [{0: 0, 6: 102, 24: 0}.get(i, 255) for i in range(49)], masks
     expect_plan(report, "2.56", "white (base), scarlet")
-    figures.append(float(re.search(r"\.png  ΔE (\S+)", report)[1]))
+    figures.append(float(preview_figures(report)[0]))
 
 # The preview shows the choke, which the table ignores.
 assert figures[0] == 2.56 and figures == sorted(set(figures)), figures
@@ -32,7 +31,7 @@ assert masks == [[0], [255]] and "screen-1-white-base.png  blank\n" in report, r
 MIDDLE = [255 * (i in (14, 15, 20, 21)) for i in range(36)]
 for trap in ("0", "2"):
     report, masks = print_rows([["ffed00"] * 6] * 6, [BLACK], 3, "--choke", "2", "--trap", trap)
-    assert re.search(r"^> .*  white \(base\), white, process yellow$", report, re.MULTILINE), report
+    assert chosen_row(report).inks == "white (base), white, process yellow", report
     assert masks == [MIDDLE, MIDDLE, [255] * 36], masks
 
 # It stays as far as it's the color that shows.
@@ -40,4 +39,4 @@ report, masks = print_rows(
     [["ffed00", "fafaf7", "fcf494"]], [BLACK], 3, "--choke", "1", inks=stock("white", "process yellow"))
 expect_plan(report, "1.84", "white (base), white, process yellow")
 assert masks == [[0, 0, 0], [0, 255, 153], [255, 0, 102]], masks
-assert re.search(r"screen-1-white-base.png +blank\n", report), report
+assert screens(report)[0] == ("white", True, "screen-1-white-base.png", "", True), report

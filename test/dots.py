@@ -1,15 +1,7 @@
 #!/usr/bin/env python3
 """Checks that the built program only prints the tints that a mesh holds."""
-import re
-
 from flat import SCARLET, WHITE, print_rows, stock
-
-
-def expect_delta_e(report, textbook):
-    """The table and the preview agree. The program's integers may miss textbook CIELAB by up to 0.2."""
-    figure = re.search(r"^> +\d+ +(\S+)", report, re.MULTILINE)[1]
-    assert abs(float(figure) - textbook) <= 0.2 and f".png  ΔE {figure}\n" in report, report
-
+from reports import chosen_row, expect_figures_near, preview_figures, screens
 
 GRAYS, ONLY_BLACK = ["f3f3f3", "e7e7e7", "151515"], {"inks": stock("black"), "base": None}
 for row, options, coverages, delta_e in [
@@ -19,7 +11,8 @@ for row, options, coverages, delta_e in [
 ]:
     report, masks = print_rows([row], [WHITE], 1, *options, **ONLY_BLACK)
     assert masks == coverages, masks
-    expect_delta_e(report, delta_e)
+    assert preview_figures(report) == [chosen_row(report).delta_e], report
+    expect_figures_near(report, delta_e)
 
 SOFT = [f"c8102e{alpha:02x}" for alpha in [12, 13, 100, 236, 237]]
 report, masks = print_rows([SOFT], [WHITE], 1, "--dots", "10-85", exact=[SCARLET])
@@ -30,4 +23,4 @@ assert masks == [[0]] and "  1  scarlet  screen-1-scarlet.png  exact: #c8102e  b
 
 # Artwork that's faint all over keeps its plan, with or without the option.
 report, masks = print_rows([["ffe0e001"]], [WHITE], 3)
-assert masks and masks == [[0]] * len(re.findall(r"\.png +blank$", report, re.MULTILINE)), report
+assert masks and masks == [[0]] * sum(screen.is_blank for screen in screens(report)), report

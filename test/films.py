@@ -1,24 +1,14 @@
 #!/usr/bin/env python3
 """Checks the built program's films: their dots, their marks, and the largest that there can be."""
 import glob
-import json
 import math
 import os
-import subprocess
 
 import pngs
 from flat import WHITE, stock
+from program import EXAMPLE_ARTWORK_FILE, EXAMPLE_JOB_FILE, report_of, run, write_job
 
-EXAMPLE = os.path.join(os.path.dirname(os.path.abspath(__file__)), "..", "example")
-
-with open("job.json", "w") as file:
-    json.dump({"shirts": [WHITE], "inks": stock("black")}, file)
-
-
-def run(out, *options, job="job.json", artwork="art.png", screens=1):
-    return subprocess.run(
-        [os.environ["PROGRAM"], job, artwork, "--screens", str(screens), "--out", out, *options],
-        capture_output=True, encoding="utf-8")
+write_job("job.json", {"shirts": [WHITE], "inks": stock("black")})
 
 
 def write_gray(side, extra):
@@ -42,7 +32,7 @@ def centers_of_dots(rows):
 
 # A flat tint gets its share of dots, in rows that rise to the right.
 write_gray(300, pngs.resolution(11811))
-assert "screen-1-black.png  film-1-black.png\n" in run("flat", "--lpi", "50").stdout
+assert "screen-1-black.png  film-1-black.png\n" in report_of("job.json", "art.png", 1, "flat", "--lpi", "50")
 assert set(pngs.read("flat/screen-1-black.png")[2]) == {255 - 102}
 width, per_meter, rows = pngs.read_film("flat/film-1-black.png")
 assert (width, len(rows), per_meter) == (1200, 1200, 23622)
@@ -56,12 +46,11 @@ for step in range(40):
     assert min(abs(center - wanted) for center in centers) < 1, step
 
 write_gray(300, b"")
-refused = run("refused", "--lpi", "50")
+refused = run("job.json", "art.png", 1, "refused", "--lpi", "50")
 assert refused.returncode == 1 and "no physical resolution" in refused.stderr and not os.path.exists("refused")
 
 # The example's films follow its masks, and their margins only differ by their names.
-finish = {"job": f"{EXAMPLE}/job.json", "artwork": f"{EXAMPLE}/sunset.png", "screens": 3}
-assert run("sunset", "--lpi", "45", "--dots", "10-90", "--tints", "10", **finish).returncode == 0
+report_of(EXAMPLE_JOB_FILE, EXAMPLE_ARTWORK_FILE, 3, "sunset", "--lpi", "45", "--dots", "10-90", "--tints", "10")
 names, margins = set(), set()
 for path in glob.glob("sunset/screen-*"):
     levels, (width, per_meter, rows) = pngs.read(path)[2], pngs.read_film(path.replace("screen-", "film-"))
@@ -80,7 +69,7 @@ assert len(names) == 3 and len(margins) == 1
 
 # The largest film has the tint's share in its furthest square inch.
 write_gray(2450, pngs.resolution(1969))
-assert run("largest", "--lpi", "85", "--angles", "45").returncode == 0
+report_of("job.json", "art.png", 1, "largest", "--lpi", "85", "--angles", "45")
 width, _, rows = pngs.read_film("largest/film-1-black.png")
 assert width == len(rows) == 30000
 assert 0.38 <= sum(row[-900:-300].count("1") for row in as_text(width, rows[-900:-300])) / 600**2 <= 0.42

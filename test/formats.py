@@ -3,12 +3,10 @@
 
 Cyan, magenta and yellow dyes on white can print any color, so the preview should be the artwork.
 """
-import json
-import os
 import random
-import subprocess
 
 import pngs
+from program import report_of, write_job
 
 WIDTH, HEIGHT = 13, 11
 PASSES = [(0, 0, 8, 8), (4, 0, 8, 8), (0, 4, 4, 8), (2, 0, 4, 4), (0, 2, 2, 4), (1, 0, 2, 2), (0, 1, 1, 2)]
@@ -57,14 +55,13 @@ def check(color_type, depth, interlaced):
     name = f"{color_type}-{depth}-{interlaced}"
     extra = pngs.chunk(b"PLTE", bytes(sum(palette[: steps + 1], []))) if color_type == 3 else b""
     pngs.write(f"{name}.png", WIDTH, HEIGHT, color_type, stored, depth, interlaced, extra, rng.choice([0, 1, 9]))
-    subprocess.check_output([os.environ["PROGRAM"], "job.json", f"{name}.png", "-s", "3", "--tints", "15", "-o", name])
+    report_of("job.json", f"{name}.png", 3, name, "--tints", "15")
     expected = bytes(value for row in grid for pixel in row for value in shown(pixel))
     assert pngs.read(f"{name}/preview-1-white.png") == (WIDTH, HEIGHT, expected), name
 
 
-with open("job.json", "w") as file:
-    dyes = [{"name": color, "color": color, "opacity": 0} for color in ("#00ffff", "#ff00ff", "#ffff00")]
-    json.dump({"shirts": [{"name": "white", "color": "#ffffff"}], "inks": dyes}, file)
+dyes = [{"name": color, "color": color, "opacity": 0} for color in ("#00ffff", "#ff00ff", "#ffff00")]
+write_job("job.json", {"shirts": [{"name": "white", "color": "#ffffff"}], "inks": dyes})
 for color_type, depths in DEPTHS.items():
     for depth in depths:
         check(color_type, depth, False)

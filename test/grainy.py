@@ -7,11 +7,10 @@ Only the base at the soft left edge, and its previews, come from a later one.
 import hashlib
 import os
 import random
-import subprocess
 
 import pngs
+from program import EXAMPLE_JOB_FILE, report_of
 
-JOB = os.path.join(os.path.dirname(os.path.abspath(__file__)), "..", "example", "job.json")
 SIDE = 400
 
 TABLE = """\
@@ -39,9 +38,7 @@ for y in range(SIDE):
 rows[0][-4:] = b"\xc8\x10\x2e\xff"  # The job's exact color.
 pngs.write("art.png", SIDE, SIDE, 6, rows)
 
-report = subprocess.check_output(
-    [os.environ["PROGRAM"], JOB, "art.png", "--screens", "6", "--least-gain", "0", "--out", "out"],
-    encoding="utf-8")
+report = report_of(EXAMPLE_JOB_FILE, "art.png", 6, "out", "--least-gain", "0")
 assert report.endswith(TABLE), report
 
 pixels = hashlib.sha256()

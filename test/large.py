@@ -1,13 +1,11 @@
 #!/usr/bin/env python3
 """Runs a full shirt front, 15 by 18 inches at 300 dpi, with a million colors and a clear margin."""
 import glob
-import os
 import random
-import subprocess
 
 import pngs
+from program import EXAMPLE_JOB_FILE, report_of
 
-JOB = os.path.join(os.path.dirname(os.path.abspath(__file__)), "..", "example", "job.json")
 WIDTH, HEIGHT, MARGIN, BANDS = 4500, 5400, 100, 256
 
 rng, inner, bands = random.Random(1), WIDTH - 2 * MARGIN, []
@@ -18,7 +16,7 @@ for _ in range(BANDS):
     bands.append(bytes(1 + 4 * MARGIN) + pixels + bytes(4 * MARGIN))
 pngs.write("art.png", WIDTH, HEIGHT, 6, [bands[y * BANDS // HEIGHT] for y in range(HEIGHT)], level=1)
 
-subprocess.check_output([os.environ["PROGRAM"], JOB, "art.png", "--screens", "4", "--out", "out"])
+report_of(EXAMPLE_JOB_FILE, "art.png", 4, "out")
 
 masks = glob.glob("out/screen-*")
 assert len(masks) == 4 and len(glob.glob("out/preview-*")) == 3

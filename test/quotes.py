@@ -1,24 +1,16 @@
 #!/usr/bin/env python3
 """Asks the built program for each screen that it quotes, up to the largest plan that it can compare."""
-import os
-import re
-import subprocess
-
-EXAMPLE = os.path.join(os.path.dirname(os.path.abspath(__file__)), "..", "example")
+from program import EXAMPLE_ARTWORK_FILE, EXAMPLE_JOB_FILE, report_of, run
+from reports import chosen_row, quoted_row
 
 
-def run(screens):
-    return subprocess.run(
-        [os.environ["PROGRAM"], f"{EXAMPLE}/job.json", f"{EXAMPLE}/sunset.png", "--screens", str(screens),
-         "--least-gain", "0", "--out", f"out-{screens}"], capture_output=True, encoding="utf-8")
+def asking_for(screens):
+    return EXAMPLE_JOB_FILE, EXAMPLE_ARTWORK_FILE, screens, f"out-{screens}", "--least-gain", "0"
 
 
 for screens in [1, 4, 14]:
-    fewer, more = run(screens), run(screens + 1)
-    assert fewer.returncode == more.returncode == 0, fewer.stderr + more.stderr
-    quoted = re.search(r"^>.*\n +(\d.*)\n\nOne more screen would lower", fewer.stdout, re.MULTILINE)
-    given = re.search(r"^> +(.*)", more.stdout, re.MULTILINE)
-    assert quoted[1] == given[1], fewer.stdout + more.stdout
+    fewer, more = report_of(*asking_for(screens)), report_of(*asking_for(screens + 1))
+    assert quoted_row(fewer) == chosen_row(more), fewer + more
 
-assert more.stdout.endswith("One more screen would make too many mixtures to compare.\n"), more.stdout
-assert run(16).returncode == 1
+assert more.endswith("One more screen would make too many mixtures to compare.\n"), more
+assert run(*asking_for(16)).returncode == 1

@@ -6,16 +6,13 @@ The other tests run vector code a lane at a time, so this is what checks the rea
 import functools
 import glob
 import itertools
-import json
-import os
 import random
-import re
-import subprocess
 
 import pngs
+import reports
 from colors import lab, printed, rgb
+from program import EXAMPLE_ARTWORK_FILE, EXAMPLE_JOB_FILE, read_job, report_of
 
-EXAMPLE = os.path.join(os.path.dirname(os.path.abspath(__file__)), "..", "example")
 SCREENS, TINTS = 5, 6
 
 
@@ -24,19 +21,16 @@ def distance(wanted, shown_on_shirts):
     return sum((l - p) ** 2 + (a - q) ** 2 + (b - r) ** 2 for p, q, r in map(lab, shown_on_shirts))
 
 
-with open(f"{EXAMPLE}/job.json") as file:
-    job = json.load(file)
-report = subprocess.check_output(
-    [os.environ["PROGRAM"], f"{EXAMPLE}/job.json", f"{EXAMPLE}/sunset.png", "--out", "out",
-     "--screens", str(SCREENS), "--tints", str(TINTS)], encoding="utf-8")
+job = read_job(EXAMPLE_JOB_FILE)
+report = report_of(EXAMPLE_JOB_FILE, EXAMPLE_ARTWORK_FILE, SCREENS, "out", "--tints", str(TINTS))
 
 stock = {ink["name"]: ink for ink in job["inks"]}
-listed = re.findall(r"^ +\d+  (.+?)( \(base\))? +(screen-\S+)", report, re.MULTILINE)
-assert len(listed) == len(glob.glob("out/screen-*")) == SCREENS and listed[0][1], report
-inks = [stock[name] for name, _, _ in listed]
-masks = [[255 - level for level in pngs.read(f"out/{name}")[2]] for _, _, name in listed]
+listed = reports.screens(report)
+assert len(listed) == len(glob.glob("out/screen-*")) == SCREENS and listed[0].is_base, report
+inks = [stock[screen.ink] for screen in listed]
+masks = reports.read_masks(report, "out")
 previews = [pngs.read(path)[2] for path in sorted(glob.glob("out/preview-*"))]
-artwork = pngs.read(f"{EXAMPLE}/sunset.png")[2]
+artwork = pngs.read(EXAMPLE_ARTWORK_FILE)[2]
 exact = {rgb(entry["color"]): entry["ink"] for entry in job["exact"]}
 
 
@@ -69,7 +63,7 @@ for color in random.Random(1).sample(sorted(chosen), 200):
     least = min(distance(color, on_shirts(recipe)) for recipe in recipes)
     assert distance(color, on_shirts(chosen[color])) == least, color
 
-figures = re.findall(r"preview-\S+ +ΔE (\S+)", report)
+figures = reports.preview_figures(report)
 for shirt, preview, figure in zip(job["shirts"], previews, figures, strict=True):
     total = 0
     for i, alpha in enumerate(artwork[3::4]):

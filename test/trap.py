@@ -1,19 +1,18 @@
 #!/usr/bin/env python3
 """Checks that the built program's masks, previews and films show the trap, and its plan doesn't."""
-import re
-
 import pngs
-from flat import BLACK, WHITE, expect_plan, output, print_rows, stock
+from flat import BLACK, WHITE, output, print_rows, stock
+from reports import chosen_row, expect_figures_near, expect_plan
 
 GOLD, NAVY, TWO_INKS = "ffb81c", "13294b", {"inks": stock("gold", "navy"), "base": None}
 ROW = ["a17e2b"] + [GOLD] * 2 + [NAVY] * 5
 
-# Gold spreads under solid navy. The figures are by textbook CIELAB, which integers miss by a little.
+# Gold spreads under solid navy.
 tables = set()
 for trap, figure in [(0, 0), (1, 2.00), (2, 2.82)]:
     report, masks = print_rows([ROW], [WHITE], 2, "--trap", str(trap), **TWO_INKS)
     assert masks == [[255] * (3 + trap) + [0] * (5 - trap), [102, 0, 0] + [255] * 5], masks
-    assert abs(float(re.search(r"\.png  ΔE (\S+)", report)[1]) - figure) <= 0.2, report
+    expect_figures_near(report, figure)
     expect_plan(report, "0.00", "gold, navy")
     tables.add(report[report.index("Difference") :])
 assert len(tables) == 1, tables
@@ -35,7 +34,7 @@ bases = []
 for trap in (0, 1):
     report, (base, gold, _) = print_rows(
         rows, [BLACK], 3, "--tints", "5", "--choke", "1", "--trap", str(trap), inks=stock("white", "gold", "navy"))
-    assert re.search(r"^> .*  white \(base\), gold, navy$", report, re.MULTILINE), report
+    assert chosen_row(report).inks == "white (base), gold, navy", report
     assert gold == ([255] * (3 + trap) + [0] * (3 - trap)) * 3, gold
     assert [i for i, coverage in enumerate(base) if coverage == 255] == [7, 8, 9, 10], base
     bases.append(base)
