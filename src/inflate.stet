@@ -67,14 +67,6 @@ pub fn Inflater.finish(edit self, stream: [u8]) {
   if stream.be32(@position.ceil_div(8)) != @checksum.value() { fail Damaged {} }
 }
 
-// Returns the stream's bytes, which have to number exactly `size`.
-pub fn decompress(stream: [u8], size: Int) -> List<u8> {
-  var inflater = Inflater.new(stream), piece = Piece()
-  inflater.read(stream, Size.of(size) else fail Damaged {}, edit piece)
-  inflater.finish(stream)
-  piece.bytes().list()
-}
-
 // Fills `out` from `start` until it reaches `goal` or the stream ends, and returns how far it got.
 fn Inflater.decode(edit self, stream: [u8], edit out: [u8], start: Size, goal: Size) -> Size {
   var filled = start

@@ -5,6 +5,14 @@ import ./plain_inflate
 
 fn from_hex(text: Str) -> List<u8> { codec.from_hex(text) else panic("valid hex") }
 
+// Returns the stream's bytes, which have to number exactly `size`.
+fn decompress(stream: [u8], size: Int) -> List<u8> {
+  var inflater = Inflater.new(stream), piece = Piece()
+  inflater.read(stream, Size.of(size) else fail Damaged {}, edit piece)
+  inflater.finish(stream)
+  piece.bytes().list()
+}
+
 // These streams were made by zlib itself.
 const stored = from_hex("7801010500faff706c61696e06480215")
 const fixed = from_hex("78da4b4c4a1c858308260300f1cd98bc")

@@ -610,6 +610,7 @@ pub fn Matches.sieve(self, recipes: Size) -> Sieve {
   @sieve_for(@patches, recipes)
 }
 
+// Only tests call this. It gives them a sieve of any fineness without the recipes to call for one.
 pub fn Matches.sieve_with(self, side: Side) -> Sieve { @sieve_over(@patches, side) }
 
 fn Matches.sieve_for(self, patches: [Patch], recipes: Size) -> Sieve {

@@ -32,14 +32,28 @@ pub fn printed(job: Job, inks: [InkId], shirt: Rgb, coverage: fn(Int) -> Coverag
   shown
 }
 
+// Returns how much of one screen each recipe prints.
+pub fn coverages(recipes: Recipes, screen: Int) -> List<Coverage> {
+  var values = List.filled(recipes.size, u8(0))
+  for run in recipes.runs {
+    if run.screen == screen {
+      values[run.start..run.start + run.count].fill(run.coverage)
+    } else {
+      values.copy_items(run.beneath, run.start, run.count)
+    }
+  }
+
+  values
+}
+
 // Returns a list of the recipes' colors for each shirt.
 pub fn predict(job: Job, draft: Draft, detail: Detail) -> List<List<Lab>> {
   all = Recipes.new(draft.screen_count(), draft.has_base, detail)
-  coverages = List.filled_by(draft.screen_count(), screen => all.coverages(screen))
+  by_screen = List.filled_by(draft.screen_count(), screen => coverages(all, screen))
   job.shirts.map(shirt => {
     List.filled_by(
       all.size,
-      i => printed(job, draft.inks, shirt.color, screen => coverages[screen][i]).lab(),
+      i => printed(job, draft.inks, shirt.color, screen => by_screen[screen][i]).lab(),
     )
   })
 }

@@ -80,8 +80,6 @@ pub inline fn Ramp.over(self, beneath: u8) -> u8 { u8((@scale * beneath + @offse
 // One ink at one coverage, with a ramp for each channel.
 pub type Layer = [Ramp; 3]
 
-pub const no_layer: Layer = [Ramp { scale: whole, offset: 0 }; 3]
-
 pub fn layer(ink: Ink, coverage: Coverage) -> Layer {
   opacity = u32(ink.opacity)
   fixed.map([ink.color.red, ink.color.green, ink.color.blue], value => {

@@ -162,20 +162,6 @@ fn Recipes.add_tints(
   }
 }
 
-// Returns how much of one screen each recipe prints.
-pub fn Recipes.coverages(self, screen: Int) -> List<Coverage> {
-  var values = List.filled(@size, u8(0))
-  for run in @runs {
-    if run.screen == screen {
-      values[run.start..run.start + run.count].fill(run.coverage)
-    } else {
-      values.copy_items(run.beneath, run.start, run.count)
-    }
-  }
-
-  values
-}
-
 // Visits each screen that one recipe prints, from the top down.
 pub fn Recipes.each_layer(self, recipe: Size, visit: fn(Size, Coverage)) {
   var at = recipe

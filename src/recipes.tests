@@ -1,7 +1,9 @@
+import ./plain
+
 type Few = Int where 1 <= it <= 4
 
 fn coverages(recipes: Recipes, screens: Size) -> List<List<u8>> {
-  by_screen = List.filled_by(screens, screen => recipes.coverages(screen))
+  by_screen = List.filled_by(screens, screen => plain.coverages(recipes, screen))
   List.filled_by(recipes.size, recipe => by_screen.map(column => column[recipe]))
 }
 

@@ -135,7 +135,7 @@ test "a band's masks are the plain version's" (seed: Int, has_base: Bool, mesh: 
   (predicted, all) = (plain.predict(given, plan.draft(), detail), Recipes.new(3, has_base, detail))
   nearest = design.palette.colors().map(own => plain.nearest(own.lab(), predicted).0)
   by_color = List.filled_by(3, screen => {
-    by_recipe = all.coverages(screen)
+    by_recipe = plain.coverages(all, screen)
     nearest.map(recipe => by_recipe[recipe])
   })
 
