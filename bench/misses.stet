@@ -1,6 +1,6 @@
 // Checks that the search misses no small plan, by measuring them all for flat designs. Each has
 // four colors, and is printed on one of the example's shirts with all its inks and the default
-// options. It takes about ten minutes on four cores.
+// options. Its last run took 19 minutes on four cores.
 //
 //     stet build bench/misses.stet -o tmp/misses && tmp/misses
 import parallel

@@ -1,4 +1,5 @@
-// A picture in memory, whether it's the artwork, a mask or a preview.
+// The artwork in memory, and the canvas and bands that any picture is laid out by. Masks, films and
+// previews are only ever made a few bands at a time.
 import masks
 import ./color { Rgb }
 

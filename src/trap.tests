@@ -17,7 +17,7 @@ fn whole_masks(choke: Choke, distance: Spread) -> List<Mask> {
   List.filled_by(bands[0].size, screen => bands.flat_map(masks => masks[screen]))
 }
 
-// What the tickets ask for at one pixel of a screen that isn't the base. `masks` have no trap, and
+// What the trap should give at one pixel of a screen that isn't the base. `masks` have no trap, and
 // `unchoked` have no choke either.
 fn plain_coverage(
   masks: [Mask],
@@ -194,15 +194,21 @@ test "an ink spreads under any later one, whatever the overprints, and spreads j
     == [[0, 255, 255, 255, 0, 0], [0, 0, 0, 255, 255, 0], [255, 255, 0, 255, 0, 0]]
 }
 
-test "white that's printed first spreads unless it's a base, and so does its second screen" {
+test "the base never spreads, but a later screen of its white does" {
   pixels = [pixel(0xffffff), pixel(0x000000)]
-  has_base = each(false, true)
-  expect trapped_row(0x808080, pixels, Plan { inks: [white, black], has_base })
-    == [[255, if has_base { 0 } else { 255 }], [0, 255]]
+  expect trapped_row(0x808080, pixels, Plan { inks: [white, black], has_base: true })
+    == [[255, 0], [0, 255]]
 
   plan = Plan { inks: [white, white, black], has_base: true }
   expect trapped_row(0x808080, pixels, plan, [(0xffffff, white)])
     == [[255, 0], [255, 255], [0, 255]]
+}
+
+test "white that's printed first spreads in a job that has no base" {
+  artwork = picture_of(2, [pixel(0xffffff), pixel(0x000000)])
+  design = Design.new(Job { ..job_on([0x808080]), base: none }, artwork.bands)
+  separator = Separator.new(design, Plan { inks: [white, black], has_base: false }, solids)
+  expect whole_masks(Choke.new(separator, artwork, 0), 1) == [[255, 255], [0, 255]]
 }
 
 test "white that's choked away doesn't spread, and nothing spreads under it" {
