@@ -1,12 +1,22 @@
 # Shirt Ink Chooser
 
-Picks a few stocked inks for a screen-printed shirt design. It predicts every tint and overprint
-that a set of inks can make, compares them with every color of the artwork, and tries other inks
-and printing orders. It writes a mask for each screen and a preview on each shirt, and says what
-one more screen would buy. It can also write films that are ready to burn.
+This command helps a print shop choose a few of its stocked inks for a shirt design. Each ink is
+pushed onto the shirt through its own *screen*, which is a mesh stencil that takes time to prepare. So
+a shop wants the best print that it can get from just a few of them.
+
+You give it the artwork, your shirt colors and your inks. It predicts every tint and overprint that a
+set of inks can make, compares them with every color of the artwork, and tries other inks and printing
+orders. The inks that it chooses, in their order, are the *plan*. It writes a *mask* for each screen,
+which is a gray picture of where that ink goes, and a preview on each shirt. It also says what one
+more screen would buy.
+
+## Choosing inks
+Build the program, and ask for the example's plan with four screens:
 
     stet build -o tmp/shirt-ink
     tmp/shirt-ink example/job.json example/sunset.png --screens 4 --out tmp/sunset
+
+It saves its files in tmp/sunset, and prints this report:
 
 ```
 Screens in printing order, using 4 of 4:
@@ -31,10 +41,42 @@ Difference from the artwork, over all shirts:
 One more screen would lower ΔE from 9.50 to 3.14, by 67.0%.
 ```
 
-ΔE is the root mean square distance in CIELAB. About 2 is just noticeable. Each pixel counts by its
-alpha. The figure beside a preview is that preview's own distance from the artwork as laid on that
-shirt, with its channels blended by alpha. The table and the choice of plan match partly transparent
-pixels as if they were opaque, so judge soft artwork by the previews' figures.
+The *base* is a layer of white that's printed first, so that the other inks show on a dark shirt. It
+takes one of your screens. The row marked `>` is your plan, and the row below it is the *quote* for
+one more screen.
+
+ΔE says how far a print is from the artwork, and about 2 is just noticeable. It's the root mean square
+distance in CIELAB, in which each pixel counts by its alpha, or how opaque it is. The figure beside a
+preview is that preview's own distance from the artwork as laid on that shirt, with its channels
+blended by alpha. The table and the choice of plan match partly transparent pixels as if they were
+opaque, so judge soft artwork by the previews' figures.
+
+## Going on to films
+A *film* is a mask that has been turned into black dots, ready to burn onto a screen. This run writes
+one for each screen too:
+
+    tmp/shirt-ink example/job.json example/sunset.png --screens 4 --out tmp/films \
+        --lpi 45 --dots 10-90 --choke 1 --trap 1
+
+Its report begins like this:
+
+```
+Screens in printing order, using 4 of 4:
+  1  white (base)    screen-1-white-base.png      film-1-white-base.png
+  2  scarlet         screen-2-scarlet.png         film-2-scarlet.png         exact: #c8102e
+  3  royal           screen-3-royal.png           film-3-royal.png
+  4  process yellow  screen-4-process-yellow.png  film-4-process-yellow.png
+```
+
+- `--lpi 45` asks for films with 45 dots to the inch.
+- `--dots 10-90` says that your mesh only holds tints from 10% to 90%. That can change the plan, as it
+  changes the order here.
+- `--choke 1` asks for a *choke* of one pixel. That pulls the white back from the edges of the design,
+  so that it can't peek out from under the other inks if the press slips.
+- `--trap 1` asks for a *trap* of one pixel. That spreads each ink a little way under the later inks
+  beside it, so that a slip leaves no gap between them.
+
+[Finishing](#finishing) has the rules for each of these.
 
 ## Input
 The artwork is any PNG file, taken as sRGB. The job is a JSON file, such as:
@@ -51,40 +93,47 @@ The artwork is any PNG file, taken as sRGB. The job is a JSON file, such as:
 }
 ```
 
-- `shirts`: up to 64 colors, which all share one set of masks.
-- `inks`: `color` is a solid print on white. `opacity` is a whole percentage, from 0 for a dye that
-  only tints what's beneath it, to 100 for an ink that hides it.
-- `base` (optional): the white that may be printed under the others. It's used only if it's worth
-  its screen, and can go on a second screen for highlights. Whenever it's printed first, it's the
-  base, even if an exact color would be nearer without it.
-- `exact` (optional): artwork colors that are always a solid print of one ink.
+- `shirts` lists up to 64 colors, which all share one set of masks.
+- `inks` lists your stock. An ink's `color` is that of a solid print on white. Its `opacity` is a whole
+  percentage, from 0 for a *dye* that only tints what's beneath it, to 100 for an ink that hides it.
+- `base` names the white that may be printed under the others, and can be left out. That white is used
+  only if it's worth its screen, and can go on a second screen for highlights. Whenever it's printed
+  first, it's the base, even if an exact color would be nearer without it.
+- `exact` lists any artwork colors that must be a solid print of one ink, such as a brand's red.
 
-`--tints N` sets the steps from no ink to solid (20). With 1, opaque artwork gets no halftones, but
-partly transparent pixels, such as those of soft edges, still do. `--overprints N` sets how many inks
-may lie on one spot, apart from the base (3).
+Each color that isn't exact gets the nearest *mixture*, which is a tint or an overprint of the plan's
+inks.
 
-`--least-gain X` sets how much ΔE a screen has to be worth, from 0 to 100 with at most two decimals
-(0.25). A plan's cost is its unrounded ΔE plus X for each screen, counting the base. The lower cost
-is better, and on a tie, fewer screens, so with 0 any gain is enough. A small detail can be worth
-less than X. To keep it, lower X, or mark its color as exact, since that ink always has a screen.
+`--tints N` sets the steps from no ink to solid, which is 20 by default. With 1, opaque artwork gets
+no halftones, but partly transparent pixels, such as those of soft edges, still do. `--overprints N`
+sets how many inks may lie on one spot apart from the base, which is 3 by default.
+
+`--least-gain X` sets how much ΔE a screen has to be worth, from 0 to 100 with at most two decimals.
+The default is 0.25. A plan's cost is its unrounded ΔE plus X for each screen, counting the base. The
+lower cost is better, and fewer screens win a tie, so with 0 any gain is enough. A small detail can be
+worth less than X. To keep it, lower X, or mark its color as exact, since that ink always has a screen.
 
 ## Finishing
-Here a coverage runs from 0 for no ink to 255 for solid.
+A mask gives each pixel a *coverage*, from 0 for no ink to 255 for solid.
 
-`--dots LOW-HIGH` gives the tints that your mesh holds, in whole percentages (0-100). A coverage is
-printable if it's none, solid, or in that range when it's rounded to the nearest percent. Plans are
-chosen, measured and quoted with only the printable steps of `--tints`. A soft pixel's faded coverage
-goes to the nearest printable one, and the lighter on a tie.
+### Dots
+`--dots LOW-HIGH` gives the tints that your mesh holds, in whole percentages. The default is 0-100. A
+coverage is *printable* if it's none, solid, or in that range when it's rounded to the nearest percent.
+Plans are chosen, measured and quoted with only the printable steps of `--tints`. A soft pixel's faded
+coverage goes to the nearest printable one, and the lighter on a tie.
 
-`--choke N` pulls every screen of the base's white back from bare shirt, by 0 to 16 pixels (0). Bare
-shirt is all that's outside the picture, and each pixel where no screen would print. Within N pixels
-of it, such a screen is multiplied by (255 − H) / 255 and made printable, where H is the mixture's
-heaviest coverage on the screens after that one, before fading. So white goes from under solid ink,
-and stays where it's the color that shows. An exact color's own ink is never choked. The plan and the
-table ignore the choke, and the masks, the previews and their figures show it. That white is choked
-even in a plan that has no base.
+### The choke
+`--choke N` pulls every screen of the base's white back from bare shirt, even in a plan that has no
+base. N is from 0 to 16 pixels, and is 0 by default. *Bare shirt* is all that's outside the picture,
+and each pixel where no screen would print.
 
-`--trap N` spreads inks under later ones, by 0 to 8 pixels (0), so that a small slip leaves no gap.
+Within N pixels of bare shirt, such a screen is multiplied by (255 − H) / 255 and made printable, where
+H is the mixture's heaviest coverage on the screens after that one, before fading. So white goes from
+under solid ink, and stays where it's the color that shows. An exact color's own ink is never choked.
+The plan and the table ignore the choke, and the masks, the previews and their figures show it.
+
+### The trap
+`--trap N` spreads inks under later ones. N is from 0 to 8 pixels, and is 0 by default.
 A screen becomes solid where a later screen is solid, if it's solid itself at most N pixels away, in
 a straight line between centers.
 - Both are judged by the masks without the trap, after `--dots` and the choke. So a tint doesn't
@@ -98,12 +147,13 @@ a straight line between centers.
 - It can put more inks on one spot than `--overprints` allows. The plan, the table and the quote
   ignore the trap, and the masks, the films, the previews and their figures show it.
 
+### Films
 `--lpi N`, from 20 to 85, also writes a film for each mask, such as `film-2-scarlet.png`. It's a PNG
 file with one bit a pixel, in which tints are round dots on a square grid, N to the inch.
-- `--angles` turns the grids counterclockwise, by degrees from 0 to 90 with at most one decimal
-  (22.5,52.5,82.5,7.5,37.5,67.5). Screens take them in printing order, and start over when they run
-  out. The report warns of each film whose angle an earlier one has, counting 0 and 90 as the same,
-  since their tints may not print as previewed.
+- `--angles` turns the grids counterclockwise, by degrees from 0 to 90 with at most one decimal. The
+  default is 22.5,52.5,82.5,7.5,37.5,67.5. Screens take them in printing order, and start over when
+  they run out. The report warns of each film whose angle an earlier one has, counting 0 and 90 as the
+  same, since their tints may not print as previewed.
 - The artwork is enlarged by the smallest whole factor that reaches 600 dpi, and prints at its own size.
 - Each side has half an inch of margin with a registration cross, and the top one has the film's name.
 - The run is refused if the artwork has no physical resolution, has different ones across and down,
@@ -126,8 +176,8 @@ With over 20 printable tints, and within the other limits, the plan costs no mor
 `--tints 20` gives, when both are measured with your tints. That can add about the time of such a run.
 
 Otherwise the search changes one ink at a time, so it can miss a plan that needs several changed
-together, and a run with fewer inks in the job file can give a better plan.
-The reported ΔE is always that of the plan that you get.
+together, and a run with fewer inks in the job file can give a better plan. The reported ΔE is always
+that of the plan that you get.
 
 A run with one more screen can also come upon a better plan that doesn't need it. The report then
 says so, and how to get that plan. For the same reason, its table can have two rows with the same
@@ -151,38 +201,31 @@ number of screens.
   mixture by itself, so the masks can alternate between two mixtures that look alike.
 
 ## Speed
-Comparisons run 16 at a time in vector lanes, and most are never made. The choices are still those
-of comparing every color with every mixture, for every plan that's tried:
+Most jobs take seconds. These were timed on four cores with AVX-512, for artwork of 3600 × 4800 pixels
+with 30 inks and 4 shirts:
 
-- Neighboring colors share the work of ruling out mixtures (`caps`), and one look at a table rules
-  out most before that (`sieve`).
-- A few stand-in colors give a bound that puts most plans out of the running (`sketch`, `contest`).
-- Plans that differ by one ink share the work on the other inks (`family`).
-- Masks, films and previews are made and written a band of rows at a time.
+| Artwork | Screens | Time | Memory |
+|-|-|-|-|
+| A flat logo | 4 | 0.3 s | 50 MB |
+| A painting with a million colors | 6 | 3 s | 175 MB |
+| The same painting | 8 | 8 s | 195 MB |
 
-On four cores with AVX-512:
+A job with no exact color can take up to 10 s longer, since it has more plans to try. The choke, the
+trap and films add under a second at that size. The largest artwork that can have films is 29,400
+pixels square at 600 dpi, and with all three it takes about a minute and 4.4 GB.
 
-| Artwork | Inks, shirts | Screens | Time | Memory |
-|-|-|-|-|-|
-| The example | 18, 3 | 5, 8, 14 | 0.6 s, 1.5 s, 4.5 s | 50, 75, 80 MB |
-| A flat logo, 3600 × 4800 | 30, 4 | 4 | 0.3 s | 48 MB |
-| A painting, 3600 × 4800, a million colors | 30, 4 | 6, 8 | 3.2 s, 8 s | 175, 195 MB |
-| All 16.7 million colors | 18, 3 | 4 | 10 s | 1 GB |
-
-Those jobs have exact colors, which leave few small plans to try. With none, 30 inks make 25,000, and
-any run with 2 screens or more takes 2 to 10 s longer.
-
-On the painting with 6 screens, `--choke 16` adds 0.2 s, and so do its films at 300 dpi. Artwork of
-29,400 × 29,400 at 600 dpi, which is the largest that can have films, took 8 s and 2.8 GB with 4
-screens, and 16 s and 3.4 GB with the choke and films. `--trap 8` adds about 0.1 s on the painting,
-and 9 s on artwork of that largest size that's all small squares, with hardly any more memory. If
-that has a second white, which the trap has to choke again, `--choke 16 --trap 8` add 35 s together.
-
-`bench/make_load.py FOLDER` writes the logo and the painting, which go with `bench/job.json`.
+To time it yourself, `bench/make_load.py FOLDER` writes the logo and the painting, which go with
+`bench/job.json`.
 
 ## What's proved, and what's tested
-Each rule is given with where its proof stops. `stet prove --list-claims` prints the claims. These
-limits apply to them all:
+The program is written in Stet, whose compiler proves claims about code. A rule that's *proved* holds
+for every input, and one that's *only tested* has been checked on some. In short, it's proved that the
+plan fits your screens, that transparent pixels stay bare and that exact colors keep their ink. How
+good the plan is has only been tested.
+
+`stet prove --thorough` checks the proofs, `stet test --thorough --scripts` runs the tests, and
+`stet prove --list-claims` prints the claims. Each rule below says where its proof stops, and two
+things apply to them all:
 - Reading the options and the job, reading and writing the PNG format, and the report's wording are
   only tested. So a proof about a picture is about its pixels before they're written, or after
   they're read.
@@ -246,8 +289,9 @@ plan at that very ΔE, if the search ends, and the search isn't refused. There's
 it would take too many mixtures. Counting those is only tested. So are that the quote finds an
 improvement where there is one, and the figures and advice that the report prints from it.
 
-**Integer distances.** That a whole run gives a plain version's answers is only tested, since just
-the comparison at its center is proved:
+**Integer distances.** Colors are compared 16 at a time in vector lanes, and shortcuts skip most of the
+comparisons. That a whole run still gives a plain version's answers is only tested, since just the
+comparison at its center is proved:
 - The fast distance between a color and a mixture is exactly what a plain loop over the shirts adds up.
 - Of the mixtures that it's compared with, each color ends up with the nearest, at its true distance,
   unless it already had one as near. That covers the vector code.
