@@ -139,6 +139,7 @@ simd fn Flags.row_clearances(self, rows: [List<Bool>], y: Int) -> List<Clearance
   (columns, width) = (@column_clearances(rows, y), @canvas.width)
   var least = List.filled(width, Clearance(@distance * @distance + 1))
   for across in -@distance..@distance + 1 {
+    // Each pixel has the nearest flag in the columns that are done.
     invariant every x, own in least { @is_least(x, y, across, own) }
 
     (shifted, squared) = (columns[@distance + across..][..width], u16(across * across))
